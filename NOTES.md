@@ -1,0 +1,38 @@
+# Notes
+
+## Open questions about the spec
+- **Can a modification depend on another, clash with one, or be impossible to undo?** The brief doesn't say, so each is independent and can be undone. Bench work lists what to undo before what to apply, and any other caution goes in the modification's instructions.
+- **Does your own change in another tab count as "somebody else's"?** We say yes, since that screen is just as out of date.
+- **May a build's needs be corrected after it's registered?** We say yes, by any firmware engineer, since a conflict is often found later. The build shows who edited it last, but not what it said before. The same goes for a modification's instructions.
+
+## Rules that must always hold
+Who may do what:
+- Only people whom an admin has invited can sign in, and a visitor sees nothing of the lab.
+- Everyone who is signed in sees every board, modification, build and log entry.
+- Only hardware engineers can add a board or change its record.
+- Only hardware engineers can define or edit a modification.
+- Only firmware engineers can register, edit or archive a build.
+- Only admins can say who is a hardware or a firmware engineer, and only they see email addresses.
+
+Which board runs what:
+- A board suits a build exactly when it has every modification that the build requires, and none that it forbids.
+- Doing the bench work that's shown makes the board suit the build, and none of that work can be left out.
+- No build both requires and forbids the same modification.
+- Boards and builds only name modifications that have been defined.
+
+The record:
+- A change to a board is refused if the board has been altered since the screen was loaded, even if it has been put back as it was.
+- Nobody can apply a modification that a board already has, or undo one that it doesn't have.
+- Every change to a board is in its log, with who made it and when, and the log accounts for every modification on it.
+- The log is never rewritten. A mistake is corrected by recording the opposite, with a note.
+- No board, modification or build is ever deleted.
+
+## Other rules that a user would notice
+- Someone can be a hardware engineer, a firmware engineer, both or neither. Being an admin makes them neither, but an admin can make themselves either.
+- Modifications are numbered M1, M2 and so on, in the order that they're defined.
+- No two boards share a name, and no two builds share a name and a version. Case and extra spaces don't make a name different.
+- Work with several steps is recorded whole or not at all. A note can be logged with no steps.
+- After someone else's change, a screen that alters a board shows what they did, and is refused until you say that you've read it or load the screen again.
+- A retired board is left out of every answer, and has to be returned to service before anything else about it can change.
+- An archived build is left off the overview and the boards' screens, but its own screen still says which boards suit it.
+- Boards that need work are listed quickest first, by the minutes that were estimated for each modification.
