@@ -3,6 +3,7 @@
 import server/members
 import server/saved_state
 import server/store
+import ../share/disciplines { Discipline }
 import ./records { Mod }
 import ./roles { Role }
 
@@ -14,7 +15,8 @@ pub type UserName = Text
 pub type State {
   // By user id. Show these to others, and not email addresses.
   pub names: store.Table<Text, UserName> = store.Table(),
-  pub mods: store.Table<Int, Mod> = store.Table(),  // by number
+  pub disciplines: store.Table<Text, Set<Discipline>> = store.Table(),  // by user id
+  pub mods: store.Table<Int, Mod> = store.Table(),                      // by number
 }
 
 pub State is store.Tables
@@ -26,8 +28,7 @@ pub const store_options: saved_state.Options = saved_state.Options {
   members: members.Options {
     token_transport: :cookie,
     names: :confirmed_emails,
-    // So that an admin who leaves can be removed by another. Any admin can then demote or disable
-    // the rest, so say that in your README.
+    // So that an admin who leaves can be removed by another.
     top_role: Role.admin.rank(),
   },
 }
@@ -35,18 +36,28 @@ pub const store_options: saved_state.Options = saved_state.Options {
 pub State is saved_state.Stored {
   keeps_members = true
   keeps_jobs = true
-  staff_role = Role.staff.rank()  // The lowest rank for an export that takes `Staff`.
+  staff_role = Role.admin.rank()  // An export that takes `Staff` is only for admins.
 
-  // This runs after every change, whichever mutation, job or sign-up made it. If a rule is broken,
-  // nothing is saved. To add a rule, copy one of these, and test it in state.tests.
+  // This runs after every change, and nothing is saved if a rule is broken. Each `proved require`
+  // shows that no mutation can break its rule.
   fn rules(before: State, after: State, edit tx: saved_state.Tx) {
-    // A new table won't compile until it's listed here. Give it a rule, or write `name: _`.
-    State { names, mods: _ } = after
+    State { names, disciplines, mods: _ } = after
+    is_admin = tx.role >= Role.admin.rank()
 
     only_own_name = names.all_changes(before.names, (member_id, _, _) => member_id == tx.user_id)
-    tx.guard_rule(
-      "only staff can set someone else's name",
-      only_own_name or tx.role >= Role.staff.rank(),
+    tx.guard_rule("only an admin can set someone else's name", only_own_name or is_admin)
+
+    kept_disciplines = tx.keeps_rule(
+      "only an admin can say who is an engineer",
+      is_admin or disciplines.all_changes(before.disciplines, (_, _, _) => false),
     )
+    proved require kept_disciplines
   }
+}
+
+pub fn State.is_engineer(self, user_id: Str, discipline: Discipline) -> Bool {
+  // The rules and the mutations both call this, so only this claim would notice a mistake in it.
+  claim result == (@disciplines.row(user_id) is some(given) and given.has(discipline))
+
+  @disciplines.get(user_id) is some(theirs) and theirs.has(discipline)
 }

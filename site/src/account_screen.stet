@@ -3,17 +3,15 @@ import ../../src/account
 import ./layout { Field, Shell }
 
 view AccountScreen() at "/account" in Shell {
-  live is_staff = await Server.account.is_staff()
+  live me = await Server.account.me()
   var is_changed = false
 
   <title>"Your account"</title>
-  <nav class="row">
-    <a href="/">"Back"</a>
-    if @is_staff { <a href="/people">"People"</a> }
-  </nav>
-  <h1>"Your account"</h1>
+  <hgroup>
+    <h1>"Your account"</h1><p>{what_they_may_do(@me.is_hardware, @me.is_firmware)}</p>
+  </hgroup>
   <form
-    class="card"
+    class="card short-form"
     on.submit={
       @is_changed = false
       await Server.account.change_password(form)
@@ -40,4 +38,11 @@ view AccountScreen() at "/account" in Shell {
       if @is_changed { "Your password has been changed." }
     </p>
   </form>
+}
+
+table what_they_may_do(is_hardware: Bool, is_firmware: Bool) -> Str {
+  true  | true  => "You're a hardware and firmware engineer, so you can change boards, modifications and builds."
+  true  | false => "You're a hardware engineer, so you can change boards and modifications."
+  false | true  => "You're a firmware engineer, so you can register and edit builds."
+  false | false => "You can see everything. To make changes, ask an admin to make you an engineer."
 }

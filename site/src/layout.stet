@@ -29,7 +29,7 @@ pub view Lobby(children: view()) in Layout {
 
 // Goes around the screens that need an account.
 pub view Shell(children: view()) in Layout {
-  live name = await Server.account.my_name()
+  live me = await Server.account.me()
 
   task live { await Server.follow_changes() }
 
@@ -38,10 +38,13 @@ pub view Shell(children: view()) in Layout {
       <a class="brand" href="/"><Icon name={icons.circuit_board}/>"Which Board Runs This"</a>
       <nav>
         <NavLink section=""><Icon name={icons.wrench}/>"Mods"</NavLink>
+        if @me.is_admin {
+          <NavLink section="people"><Icon name={icons.users}/>"People"</NavLink>
+        }
       </nav>
       <div class="row">
-        <Avatar name={@name}/>
-        <a class="my-name" href="/account">{@name}</a>
+        <Avatar name={@me.name}/>
+        <a class="my-name" href="/account">{@me.name}</a>
         <button
           class="ghost icon end"
           aria-label="Sign out"

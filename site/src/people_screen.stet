@@ -1,77 +1,118 @@
-// The staff's list of accounts. For anyone else the query is refused, and they get the error page.
-import ../../src/account
+// The admins' list of accounts. For anyone else the query is refused, and they get the error page.
+import icons { Icon }
+import extra/data_table
+import widgets/dialog
+import widgets/menus
+import widgets/toasts
+import ../../share/disciplines { Discipline }
 import ../../src/people { Person }
 import ../../src/roles { Role }
 import ./layout { Field, Shell }
 
 view PeopleScreen() at "/people" in Shell {
   live everyone = await Server.people.list()
-  live is_admin = await Server.account.is_admin()
+  live columns = [
+    data_table.column("name", "Name"),
+    data_table.column("email", "Email"),
+    data_table.column("hardware", "Hardware", has_data: false),
+    data_table.column("firmware", "Firmware", has_data: false),
+    data_table.actions_column("Manage"),
+  ]
+  live table = data_table.table(
+    @everyone,
+    person => person.id,
+    @columns,
+    default_sort: "name",
+    is_paged: false,
+  )
+  var is_inviting = false
 
   <title>"People"</title>
-  <nav><a href="/account">"Back"</a></nav>
-  <h1>"People"</h1>
-  <ul class="list">
-    for person in @everyone { <PersonRow person={person} is_admin={@is_admin}/> }
-  </ul>
-  <h2>"Invite someone"</h2>
-  <form
-    class="card"
-    on.submit={
-      await Server.people.invite(form)
-      form.reset()
+  <header>
+    <hgroup>
+      <h1>"People"</h1>
+      <p>"Hardware engineers keep the boards' records, and firmware engineers register builds."</p>
+    </hgroup>
+    <button class="primary" on.click={@is_inviting = true}>"Invite someone"</button>
+  </header>
+  <data_table.Table table={@table} label="People">
+    view cell(person, field) {
+      match field {
+        "name" => <NameAndStanding person={person}/>
+        "email" => "{person.email}"
+        "hardware" => <DisciplineSwitch person={person} discipline={:hardware}/>
+        "firmware" => <DisciplineSwitch person={person} discipline={:firmware}/>
+        else => if person.may_change { <AccountMenu person={person}/> }
+      }
     }
-  >
-    <Field label="Their name" name="name" required autocomplete="off"/>
-    <Field label="Their email" name="email" type="email" required autocomplete="off"/>
-    <label>
-      "Their role"
-      <select name="role">
-        for role in Role.all.filter(it => @is_admin or it is :member) key role {
-          <option value={role}>{role.name}</option>
-        }
-      </select>
-    </label>
-    if @is_admin {
-      <p class="muted">"An admin can demote or disable any other admin, including you."</p>
-    }
-    <button class="primary">"Invite"</button>
-  </form>
+  </data_table.Table>
+  <p class="muted">"An admin can demote or disable any other admin, including you."</p>
+  if @is_inviting { <InviteDialog on.close={@is_inviting = false}/> }
 }
 
-view PersonRow(person: Person, is_admin: Bool) {
-  <li tabindex="-1">
-    <div>
-      "{person.name} ({person.email})"
-      <small>
-        {person.role.name}
-        if person.is_invited { ", invited" }
-      </small>
-    </div>
-    if person.may_change {
-      for role in Role.all.filter(it => is_admin and it != person.role) key role {
-        <button
-          aria-label="Make {person.email} {role.name}"
-          on.click={await Server.people.set_role(person.id, role)}
-        >
-          "Make {role.name}"
-        </button>
-      }
-      verb = if person.is_disabled { "Enable" } else { "Disable" }
-      <button
-        aria-label="{verb} {person.email}"
-        on.click={await Server.people.set_disabled(person.id, not person.is_disabled)}
-      >
-        {verb}
-      </button>
-      if person.is_invited {
-        <button
-          aria-label="Delete {person.email}"
-          on.click={await Server.people.withdraw(person.id)}
-        >
-          "Delete"
-        </button>
-      }
+view NameAndStanding(person: Person) {
+  <span class="row">
+    <strong>{person.name}</strong>
+    if person.role is :admin { <span class="badge primary">"Admin"</span> }
+    if person.is_invited { <span class="badge">"Invited"</span> }
+    if person.is_disabled { <span class="badge danger">"Disabled"</span> }
+  </span>
+}
+
+view DisciplineSwitch(person: Person, discipline: Discipline) {
+  <input
+    type="checkbox"
+    role="switch"
+    aria-label="{person.name} is a {discipline.name} engineer"
+    checked={person.disciplines.has(discipline)}
+    on.change={await Server.people.set_discipline(person.id, discipline, checked)}
+  />
+}
+
+view AccountMenu(person: Person) {
+  live other_role = if person.role is :admin { Role.member } else { Role.admin }
+
+  <menus.Menu class="ghost icon small" aria-label="Manage {person.email}">
+    view label() { <Icon name={icons.ellipsis}/> }
+    <menus.MenuItem on.click={Server.people.set_role(person.id, @other_role)}>
+      "Make {@other_role.name}"
+    </menus.MenuItem>
+    <menus.MenuItem on.click={Server.people.set_disabled(person.id, not person.is_disabled)}>
+      if person.is_disabled { "Enable" } else { "Disable" }
+    </menus.MenuItem>
+    if person.is_invited {
+      <menus.MenuItem on.click={Server.people.withdraw(person.id)}>
+        "Withdraw invitation"
+      </menus.MenuItem>
     }
-  </li>
+  </menus.Menu>
+}
+
+view InviteDialog(on.close) {
+  <dialog.Dialog aria-label="Invitation" on.close={on.close()}>
+    <form
+      on.submit={
+        await Server.people.invite(form)
+        toasts.show("The invitation is on its way.", kind: :success)
+        on.close()
+      }
+    >
+      <h2>"Invite someone"</h2>
+      <Field label="Their name" name="name" required autocomplete="off"/>
+      <Field label="Their email" name="email" type="email" required autocomplete="off"/>
+      <fieldset>
+        <legend>"What they do"</legend>
+        for discipline in Discipline.all {
+          <label>
+            <input type="checkbox" name="disciplines" value={discipline.name}/>{discipline.title}
+          </label>
+        }
+        <small class="muted">"With neither, they can see everything and change nothing."</small>
+      </fieldset>
+      <footer>
+        <button type="button" on.click={on.close()}>"Cancel"</button>
+        <button class="primary">"Invite"</button>
+      </footer>
+    </form>
+  </dialog.Dialog>
 }
