@@ -29,3 +29,14 @@ fieldset[name=code] { display: contents }
 
 /* Forms */
 .short-form { max-width: 28rem }
+.long-form { max-width: 52rem }
+textarea.tall { min-height: 8rem }
+
+/* What several screens share */
+.back { display: inline-flex; gap: .35rem; align-items: center; width: fit-content; margin-bottom: -.75rem; color: var(--muted-foreground); text-decoration: none }
+.back:hover { color: var(--foreground) }
+.prose { max-width: 72ch; white-space: pre-wrap; overflow-wrap: anywhere }
+.titled { display: grid; gap: .1rem }
+.titled > a { font-weight: 600 }
+.titled > small { color: var(--muted-foreground) }
+.mod-number { padding: .12em .4em; border-radius: 4px; background: var(--copper-tint); color: var(--copper); font: 600 .86em var(--silkscreen); text-decoration: none; white-space: nowrap }

@@ -1,9 +1,26 @@
 // Who may see and do what. Queries and mutations get their rows from these functions, and don't
 // test the user themselves. The whole team shares one lab, so reading takes only a `User`, which
 // shows that the caller is signed in.
-import server/backend { User }
-import ./records { Mod }
+import calls
+import server/backend { Tx, User }
+import ../share/disciplines { Discipline }
+import ./records { Mod, Stamp }
 import ./state { State }
+
+// Refuses anyone who isn't this kind of engineer. Otherwise it returns the stamp for their change.
+pub fn as_engineer(db: State, tx: Tx, discipline: Discipline) -> Stamp {
+  claim succeeds == db.is_engineer(tx.user_id, discipline)
+
+  if not db.is_engineer(tx.user_id, discipline) {
+    fail calls.forbidden("Only {discipline.name} engineers can do that. An admin can make you one.")
+  }
+
+  Stamp { user_id: tx.user_id, at: tx.now }
+}
 
 // Every modification, in the order of their numbers.
 pub fn mods(db: State, _user: User) -> Map<Int, Mod> { db.mods.all().to_map() }
+
+pub fn mod(db: State, _user: User, number: Int) -> Mod {
+  db.mods.get(number) else fail calls.not_found("There's no modification M{number}.")
+}

@@ -9,7 +9,7 @@ import ./reset
 // Returns someone whom the admin has invited, and their account's id.
 pub fn invited(name: Str, disciplines: [Discipline] = []) -> (TestClient, Text) {
   (admin, since) = (signed_in("admin"), checkpoint())
-  admin.send(Server.people.invite(name, "{name}@example.com", Set.of(disciplines)))
+  admin.send(Server.people.invite(name, "{name.lower_ascii()}@example.com", Set.of(disciplines)))
   anonymous().send(Server.reset.set_password(mailed_code(name, since), "a-password"))
   (signed_in(name), id_of(admin, name.lower_ascii()))
 }

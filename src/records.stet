@@ -1,4 +1,5 @@
 // The rows that the server saves. A form shows the message that follows each `where`.
+import fields
 import unicode
 
 // Who did something, and when.
@@ -22,4 +23,8 @@ pub type Minutes = Int where 1 <= it <= 9_999, "Enter from 1 to 9,999 minutes."
 pub data Procedure { instructions: Instructions, minutes: Minutes }
 
 pub data ModDetails { title: ModTitle, reason: Note, apply: Procedure, undo: Procedure }
+
+pub Procedure is fields.Fields
+pub ModDetails is fields.Fields
+
 pub data Mod { details: ModDetails, defined: Stamp, edited: Stamp? = none }

@@ -41,7 +41,7 @@ pub State is saved_state.Stored {
   // This runs after every change, and nothing is saved if a rule is broken. Each `proved require`
   // shows that no mutation can break its rule.
   fn rules(before: State, after: State, edit tx: saved_state.Tx) {
-    State { names, disciplines, mods: _ } = after
+    State { names, disciplines, mods } = after
     is_admin = tx.role >= Role.admin.rank()
 
     only_own_name = names.all_changes(before.names, (member_id, _, _) => member_id == tx.user_id)
@@ -52,6 +52,17 @@ pub State is saved_state.Stored {
       is_admin or disciplines.all_changes(before.disciplines, (_, _, _) => false),
     )
     proved require kept_disciplines
+
+    is_hardware = before.is_engineer(tx.user_id, :hardware)
+    kept_mods = tx.keeps_rule(
+      "only a hardware engineer can define or edit a modification",
+      mods.all_changes(before.mods, (_, _, _) => is_hardware),
+    )
+    proved require kept_mods
+
+    nothing_is_deleted = mods.all_changes(before.mods, (_, _, mod) => mod is not none)
+    kept_rows = tx.keeps_rule("nothing is deleted", nothing_is_deleted)
+    proved require kept_rows
   }
 }
 

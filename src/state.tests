@@ -1,9 +1,26 @@
 // These tests break each rule in `State.rules` on purpose. The mutations never do, so nothing else
-// would notice if a rule were weakened or removed. The same works for a rule that you add.
+// would notice if a rule were weakened or removed.
+import ./lab { mod_details }
+import ./records { Stamp }
+
+fn stamp(user_id: Str) -> Stamp { Stamp { user_id, at: Moment.epoch() } }
+
+fn a_mod() -> Mod {
+  Mod { details: mod_details("Pull-ups"), defined: stamp("hana") }
+}
+
+// Hana is a hardware engineer, and Finn is a firmware engineer. M1 and M2 have been defined.
+fn small_lab() -> State {
+  var sample = State {}
+  sample.disciplines.put("hana", Set.of([Discipline.hardware]))
+  sample.disciplines.put("finn", Set.of([Discipline.firmware]))
+  for number in 1..=2 { sample.mods.put(number, a_mod()) }
+  sample
+}
 
 // Returns whether the rules let `user_id` make this edit.
 fn is_allowed(user_id: Str, role: Int = 0, make_edit: fn(edit State)) -> Bool {
-  before = State {}
+  before = small_lab()
   var after = copy before, tx = saved_state.fake_tx(user_id, Moment.epoch(), role)
   make_edit(edit after)
   saved_state.run_rules(before, after, edit tx)
@@ -20,4 +37,14 @@ test "only an admin can say who is an engineer" {
   hardware = Set.of([Discipline.hardware])
   expect is_allowed("bo", Role.admin.rank(), current => current.disciplines.put("bo", hardware))
   expect not is_allowed("bo", current => current.disciplines.put("bo", hardware))
+}
+
+test "only a hardware engineer can define or edit a modification" {
+  (number, mod) = (each(1, 3), Mod { ..a_mod(), details: mod_details("Crystal") })
+  expect is_allowed("hana", current => current.mods.put(number, mod))
+  expect not is_allowed("finn", Role.admin.rank(), current => current.mods.put(number, mod))
+}
+
+test "nothing is deleted" {
+  expect not is_allowed("hana", current => current.mods.remove(2))
 }

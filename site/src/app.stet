@@ -4,7 +4,10 @@ import calls { CallError }
 import site
 import ./layout { Lobby }
 import ./account_screen
+import ./mod_forms
+import ./mod_screen
 import ./mods_screen
+import ./overview_screen
 import ./people_screen
 import ./reset_screens
 import ./sign_in { SignInForm }

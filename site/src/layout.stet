@@ -37,7 +37,8 @@ pub view Shell(children: view()) in Layout {
     <header class="dark">
       <a class="brand" href="/"><Icon name={icons.circuit_board}/>"Which Board Runs This"</a>
       <nav>
-        <NavLink section=""><Icon name={icons.wrench}/>"Mods"</NavLink>
+        <NavLink section=""><Icon name={icons.layout_grid}/>"Overview"</NavLink>
+        <NavLink section="mods"><Icon name={icons.wrench}/>"Mods"</NavLink>
         if @me.is_admin {
           <NavLink section="people"><Icon name={icons.users}/>"People"</NavLink>
         }

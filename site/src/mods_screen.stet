@@ -1,14 +1,62 @@
 // The catalog of modifications.
-import extra/data_table { DataTable }
-import ../../src/mods
+import icons { Icon }
+import extra/data_table
+import ../../src/account
+import ../../src/mods { ShownMod }
 import ./layout { Shell }
+import ./parts { ModNumber }
+import ./words
 
-view ModsScreen() at "/" in Shell {
+view ModsScreen() at "/mods" in Shell {
+  live me = await Server.account.me()
   live listed = await Server.mods.list()
-  live columns = [data_table.column("title", "Modification")]
-  live table = data_table.table(@listed, mod => "{mod.number}", @columns)
+  live columns = [
+    data_table.column("number", "No."),
+    data_table.column("details.title", "Modification", cell_class: "wrap", also_shows: [
+      "details.reason",
+    ]),
+    data_table.column("details.apply.minutes", "To apply"),
+    data_table.column("details.undo.minutes", "To undo"),
+  ]
+  live table = data_table.table(
+    @listed,
+    mod => "{mod.number}",
+    @columns,
+    default_sort: "number",
+    is_paged: false,
+  )
 
   <title>"Modifications"</title>
-  <h1>"Modifications"</h1>
-  <DataTable table={@table} label="Modifications" empty="No modifications have been defined yet."/>
+  <header>
+    <hgroup>
+      <h1>"Modifications"</h1>
+      <p>"The changes that can be made to a board by hand, and how to undo each one."</p>
+    </hgroup>
+    if @me.is_hardware {
+      <a class="button primary" href="/mods/new">
+        <Icon name={icons.plus}/>"Define a modification"
+      </a>
+    }
+  </header>
+  <data_table.Search table={@table}/>
+  <data_table.Table
+    table={@table}
+    label="Modifications"
+    empty="No modifications have been defined yet."
+    cell={ModCell}
+  />
+}
+
+view ModCell(mod: ShownMod, field: Text) {
+  match field {
+    "number" => <ModNumber number={mod.number}/>
+    "details.title" => {
+      <div class="titled">
+        <a class="row-link" href="/mods/{mod.number}">{mod.details.title}</a>
+        <small>{mod.details.reason}</small>
+      </div>
+    }
+    "details.apply.minutes" => "{words.duration(mod.details.apply.minutes)}"
+    else => "{words.duration(mod.details.undo.minutes)}"
+  }
 }

@@ -1,0 +1,40 @@
+// One modification, with its instructions.
+import icons { Icon }
+import ../../src/account
+import ../../src/mods
+import ../../src/records { Procedure }
+import ./layout { Shell }
+import ./parts { BackLink, Credits, ModNumber }
+import ./words
+
+view ModScreen(number: Int) at "/mods/{number}" in Shell {
+  live me = await Server.account.me()
+  live mod = await Server.mods.one(number)
+
+  <title>"M{number} {@mod.details.title}"</title>
+  <BackLink href="/mods">"All modifications"</BackLink>
+  <header>
+    <hgroup>
+      <h1><ModNumber number={number}/>" {@mod.details.title}"</h1>
+      <Credits verb="Defined" made={@mod.defined} edited={@mod.edited}/>
+    </hgroup>
+    if @me.is_hardware {
+      <a class="button" href="/mods/{number}/edit"><Icon name={icons.pencil}/>"Edit"</a>
+    }
+  </header>
+  if not @mod.details.reason.is_blank() { <p class="prose">{@mod.details.reason}</p> }
+  <div class="columns">
+    <ProcedureCard title="To apply it" procedure={@mod.details.apply}/>
+    <ProcedureCard title="To undo it" procedure={@mod.details.undo}/>
+  </div>
+}
+
+view ProcedureCard(title: Str, procedure: Procedure) {
+  <div class="card stack procedure">
+    <div class="row">
+      <h2>{title}</h2>
+      <span class="muted end">{words.duration(procedure.minutes)}</span>
+    </div>
+    <p class="prose">{procedure.instructions}</p>
+  </div>
+}

@@ -1,0 +1,30 @@
+// Small views that several screens draw.
+import icons { Icon }
+import widgets/relative_time { RelativeTime }
+import ../../src/labels { Byline }
+
+pub view BackLink(children: view(), ...a) {
+  <a class="back" ...><Icon name={icons.arrow_left}/>children()</a>
+}
+
+// A modification's number, as it might be written on the board.
+pub view ModNumber(number: Int) { <span class="mod-number">"M{number}"</span> }
+
+// Says who made a record, and who last edited it.
+pub view Credits(verb: Str, made: Byline, edited: Byline?) {
+  <p class="credits muted">
+    "{verb} by {made.name} " <RelativeTime at={made.at} is_past={true}/>
+    if edited is some(last) {
+      " · Edited by {last.name} " <RelativeTime at={last.at} is_past={true}/>
+    }
+  </p>
+}
+
+// Draws a form only for those whom the server would let send it.
+pub view OnlyFor(engineers: Str, is_one: Bool, children: view()) {
+  if is_one {
+    children()
+  } else {
+    <p class="alert">"Only {engineers} engineers can do this. An admin can make you one."</p>
+  }
+}

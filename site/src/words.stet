@@ -1,0 +1,11 @@
+// How the screens put figures into words.
+
+pub fn duration(minutes: Int) -> Text {
+  match (minutes / 60, minutes % 60) {
+    (0, rest) => "{rest} min"
+    (hours, 0) => "{hours} h"
+    (hours, rest) => "{hours} h {rest} min"
+  }
+}
+
+expect duration(59) == "59 min" and duration(60) == "1 h" and duration(135) == "2 h 15 min"
