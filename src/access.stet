@@ -2,9 +2,10 @@
 // test the user themselves. The whole team shares one lab, so reading takes only a `User`, which
 // shows that the caller is signed in.
 import calls
+import extra/text_order
 import server/backend { Tx, User }
 import ../share/disciplines { Discipline }
-import ./records { Mod, Stamp }
+import ./records { Board, Mod, Stamp }
 import ./state { State }
 
 // Refuses anyone who isn't this kind of engineer. Otherwise it returns the stamp for their change.
@@ -24,3 +25,12 @@ pub fn mods(db: State, _user: User) -> Map<Int, Mod> { db.mods.all().to_map() }
 pub fn mod(db: State, _user: User, number: Int) -> Mod {
   db.mods.get(number) else fail calls.not_found("There's no modification M{number}.")
 }
+
+// Every board with its id, in the order of their names, so that EVT-2 comes before EVT-10.
+pub fn boards(db: State, _user: User) -> List<(Text, Board)> {
+  var all = db.boards.all().to_list()
+  text_order.sort_by(edit all, ((_, saved)) => saved.details.name)
+  all
+}
+
+pub fn board(db: State, _user: User, id: Str) -> Board { db.board(id) }

@@ -1,8 +1,10 @@
 // What the scenes use to set up a lab.
 import server/scenarios { TestClient }
+import ../share/fit { Work }
+import ./boards
 import ./mods
 import ./people { invited }
-import ./records { Minutes, ModDetails, ModTitle, Procedure }
+import ./records { BoardDetails, Minutes, ModDetails, ModTitle, Name, Procedure }
 
 pub fn hardware_engineer(name: Str) -> TestClient { invited(name, [:hardware]).0 }
 pub fn firmware_engineer(name: Str) -> TestClient { invited(name, [:firmware]).0 }
@@ -23,4 +25,29 @@ pub fn define_mods(engineer: TestClient) {
   ] {
     _ = engineer.send(Server.mods.define(details))
   }
+}
+
+pub fn board_details(name: Name) -> BoardDetails {
+  BoardDetails { name, design: "Rev A", location: "Bench 1" }
+}
+
+pub fn work(undo: [Int] = [], apply: [Int] = []) -> Work {
+  Work { undo: Set.of(undo), apply: Set.of(apply) }
+}
+
+// Returns the id of a new board that has these modifications.
+pub fn add_board(engineer: TestClient, name: Name, applied: [Int] = []) -> Text {
+  id = engineer.send(Server.boards.add(board_details(name)))
+  if not applied.is_empty() { record(engineer, id, work(apply: applied)) }
+  id
+}
+
+// Records work as if from a screen that has just been loaded.
+pub fn record(engineer: TestClient, id: Str, done: Work) {
+  revision = engineer.send(Server.boards.one(id)).revision
+  engineer.send(Server.boards.record_work(id, revision, done, ""))
+}
+
+pub fn mods_on(viewer: TestClient, id: Str) -> List<Int> {
+  viewer.send(Server.boards.one(id)).mods.map(mod => mod.number)
 }

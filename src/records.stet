@@ -1,6 +1,7 @@
 // The rows that the server saves. A form shows the message that follows each `where`.
 import fields
 import unicode
+import ../share/fit { Work }
 
 // Who did something, and when.
 pub data Stamp { user_id: Text, at: Moment }
@@ -28,3 +29,52 @@ pub Procedure is fields.Fields
 pub ModDetails is fields.Fields
 
 pub data Mod { details: ModDetails, defined: Stamp, edited: Stamp? = none }
+
+// ## Boards
+
+pub type Name = Text
+  where not unicode.trim(it).is_empty() and it.char_count() <= 40, "Enter from 1 to 40 characters."
+
+// Names that have the same key count as the same name.
+pub fn name_key(name: Str) -> Text { unicode.name_key(name).replace(" ", "") }
+
+pub type Detail = Text where it.char_count() <= 60, "Keep this to 60 characters."
+
+// `design` is the version of the layout that the board was made from, such as "Rev B".
+pub data BoardDetails { name: Name, design: Detail, location: Detail }
+
+pub BoardDetails is fields.Fields
+
+// `revision` counts the entries in the board's log.
+pub data Board {
+  details: BoardDetails,
+  mods: Set<Int> = Set(),
+  is_retired: Bool = false,
+  revision: Int = 0,
+}
+
+// Work with no steps is how a note is logged by itself.
+pub type Change =
+  | added(BoardDetails)
+  | edited(was: BoardDetails, now: BoardDetails)
+  | worked(Work)
+  | retired
+  | returned
+
+pub data Entry { change: Change, note: Note, made: Stamp }
+
+pub fn Board.after(self, change: Change) -> Board {
+  // The log's rule calls this too, so only these claims would notice a mistake in it.
+  claim result.revision == @revision + 1
+  claim result.mods == (if change is :worked(done) { done.done_on(@mods) } else { @mods })
+
+  var next = Board { ..self, revision: @revision + 1 }
+  match change {
+    :added(details) | :edited(_, details) => next.details = details
+    :worked(work) => next.mods = work.done_on(@mods)
+    :retired => next.is_retired = true
+    :returned => next.is_retired = false
+  }
+
+  next
+}

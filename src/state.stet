@@ -1,11 +1,15 @@
 // What the server saves, and the rules that it follows. Rows are held in memory, and each change is
 // synced to a log on disk before the reply is sent.
+part ledger
+
+import calls
 import server/members
 import server/saved_state
 import server/store
 import ../share/disciplines { Discipline }
-import ./records { Mod }
+import ./records { Board, BoardDetails, Change, Entry, Mod, Stamp }
 import ./roles { Role }
+import ./rules
 
 // A form shows the message that follows each `where`.
 pub type UserName = Text
@@ -17,9 +21,22 @@ pub type State {
   pub names: store.Table<Text, UserName> = store.Table(),
   pub disciplines: store.Table<Text, Set<Discipline>> = store.Table(),  // by user id
   pub mods: store.Table<Int, Mod> = store.Table(),                      // by number
+
+  // These are written only by ledger.stet. A board is under its id, and an entry is under its
+  // board's id and the revision that it made.
+  pub readonly boards: store.Table<Text, Board, store.InMemory, BoardIndexes> = store.Table(),
+  pub readonly log: store.Table<(Text, Int), Entry> = store.Table(),
 }
 
 pub State is store.Tables
+
+pub data BoardIndexes { name: store.Index<Text> }
+
+pub BoardIndexes is store.Indexes<Text, Board> {
+  fn add_keys(edit self, _id: Text, board: Board) {
+    @name.add_unique(records.name_key(board.details.name))
+  }
+}
 
 pub const database = saved_state.Database<State>.new()
 
@@ -41,7 +58,7 @@ pub State is saved_state.Stored {
   // This runs after every change, and nothing is saved if a rule is broken. Each `proved require`
   // shows that no mutation can break its rule.
   fn rules(before: State, after: State, edit tx: saved_state.Tx) {
-    State { names, disciplines, mods } = after
+    State { names, disciplines, mods, boards: _, log: _ } = after
     is_admin = tx.role >= Role.admin.rank()
 
     only_own_name = names.all_changes(before.names, (member_id, _, _) => member_id == tx.user_id)
@@ -60,8 +77,31 @@ pub State is saved_state.Stored {
     )
     proved require kept_mods
 
-    nothing_is_deleted = mods.all_changes(before.mods, (_, _, mod) => mod is not none)
-    kept_rows = tx.keeps_rule("nothing is deleted", nothing_is_deleted)
+    kept_boards = tx.keeps_rule(
+      "only a hardware engineer can change a board's record",
+      is_hardware or rules.boards_are_untouched(before, after),
+    )
+    proved require kept_boards
+
+    kept_logged = tx.keeps_rule(
+      "every change to a board is in its log",
+      rules.changes_are_logged(before, after),
+    )
+    proved require kept_logged
+
+    kept_log = tx.keeps_rule(
+      "the log is never rewritten or forged",
+      rules.log_only_grows(before, after, Stamp { user_id: tx.user_id, at: tx.now }),
+    )
+    proved require kept_log
+
+    kept_defined = tx.keeps_rule(
+      "only modifications that exist are named",
+      rules.mods_are_defined(before, after),
+    )
+    proved require kept_defined
+
+    kept_rows = tx.keeps_rule("nothing is deleted", rules.nothing_is_deleted(before, after))
     proved require kept_rows
   }
 }
@@ -71,4 +111,10 @@ pub fn State.is_engineer(self, user_id: Str, discipline: Discipline) -> Bool {
   claim result == (@disciplines.row(user_id) is some(given) and given.has(discipline))
 
   @disciplines.get(user_id) is some(theirs) and theirs.has(discipline)
+}
+
+pub fn State.check_defined(self, numbers: Set<Int>) {
+  if not numbers.all(number => @mods.has(number)) {
+    fail calls.invalid("One of those modifications hasn't been defined.")
+  }
 }

@@ -1,7 +1,6 @@
 // These tests break each rule in `State.rules` on purpose. The mutations never do, so nothing else
 // would notice if a rule were weakened or removed.
-import ./lab { mod_details }
-import ./records { Stamp }
+import ./lab { board_details, mod_details, work }
 
 fn stamp(user_id: Str) -> Stamp { Stamp { user_id, at: Moment.epoch() } }
 
@@ -9,12 +8,14 @@ fn a_mod() -> Mod {
   Mod { details: mod_details("Pull-ups"), defined: stamp("hana") }
 }
 
-// Hana is a hardware engineer, and Finn is a firmware engineer. M1 and M2 have been defined.
+// Hana is a hardware engineer, and Finn is a firmware engineer. M1 and M2 have been defined, and
+// the board "b" has neither.
 fn small_lab() -> State {
   var sample = State {}
   sample.disciplines.put("hana", Set.of([Discipline.hardware]))
   sample.disciplines.put("finn", Set.of([Discipline.firmware]))
   for number in 1..=2 { sample.mods.put(number, a_mod()) }
+  sample.add_board("b", board_details("EVT-1"), stamp("hana"))
   sample
 }
 
@@ -47,4 +48,45 @@ test "only a hardware engineer can define or edit a modification" {
 
 test "nothing is deleted" {
   expect not is_allowed("hana", current => current.mods.remove(2))
+  expect not is_allowed("hana", current => current.boards.remove("b"))
+}
+
+// Gives the board one modification and logs another, without any of the ledger's checks.
+fn force_work(edit current: State, made: Stamp, applied: Int = 1, logged: Int = 1) {
+  current.boards.put("b", Board {
+    details: board_details("EVT-1"),
+    mods: Set.of([applied]),
+    revision: 2,
+  })
+
+  current.log.put(("b", 2), Entry { change: :worked(work(apply: [logged])), note: "", made })
+}
+
+test "only a hardware engineer can change a board's record" {
+  expect is_allowed("hana", current => force_work(edit current, stamp("hana")))
+  expect not is_allowed(
+    "finn",
+    Role.admin.rank(),
+    current => force_work(edit current, stamp("finn")),
+  )
+}
+
+test "every change to a board is in its log" {
+  expect not is_allowed("hana", current => force_work(edit current, stamp("hana"), logged: 2))
+  expect not is_allowed("hana", current => {
+    force_work(edit current, stamp("hana"))
+    current.log.remove(("b", 2))
+  })
+}
+
+test "the log is never rewritten or forged" {
+  rewritten = Entry { change: :added(board_details("EVT-1")), note: "Later", made: stamp("hana") }
+  expect not is_allowed("hana", current => current.log.put(("b", 1), rewritten))
+  expect not is_allowed("hana", current => current.log.remove(("b", 1)))
+  forged = each(stamp("finn"), Stamp { user_id: "hana", at: Moment.epoch() + 1h })
+  expect not is_allowed("hana", current => force_work(edit current, forged))
+}
+
+test "only modifications that exist are named" {
+  expect not is_allowed("hana", current => force_work(edit current, stamp("hana"), 3, 3))
 }

@@ -1,0 +1,63 @@
+// The only code that can write to a board or its log.
+part of state
+
+pub fn State.add_board(edit self, id: Str, details: BoardDetails, made: Stamp) {
+  @check_name_is_free(id, details.name)
+  board = Board { details }.after(:added(details))
+  @log.insert((id, board.revision), Entry { change: :added(details), note: "", made })
+  @boards.insert(id, board)
+}
+
+// `seen_revision` is the one that the person's screen was loaded with. Revisions only go up, so a
+// board that has been altered and put back doesn't pass for unchanged.
+pub fn State.change_board(edit self, id: Str, seen_revision: Int, entry: Entry) {
+  claim if succeeds {
+    (old @boards).row(id) is some(was)
+      and was.revision == seen_revision
+      and @boards.row(id)?.revision == seen_revision + 1
+      and (if entry.change is :worked(done) { done.is_possible_on(was.mods) })
+  }
+
+  board = @board(id)
+  if board.revision != seen_revision { fail @out_of_date(id, board) }
+  @check_possible(id, board, entry.change)
+  changed = board.after(entry.change)
+  @log.insert((id, changed.revision), entry)
+  @boards.put(id, changed)
+}
+
+pub fn State.board(self, id: Str) -> Board {
+  @boards.get(id) else fail calls.not_found("There's no such board.")
+}
+
+pub fn State.last_change(self, id: Str, board: Board) -> Stamp {
+  @log.get((id, board.revision))?.made else panic("every revision is logged")
+}
+
+fn State.out_of_date(self, id: Str, board: Board) -> calls.CallError {
+  who = @names.get(@last_change(id, board).user_id) else "Someone"
+  message: Text = "{who} changed {board.details.name} after this screen was loaded, so nothing was saved. Read what changed, and then try again."
+  calls.invalid(message).with_code("board_changed")
+}
+
+fn State.check_possible(self, id: Str, board: Board, change: Change) {
+  name = board.details.name
+  match change {
+    :returned => if not board.is_retired { fail calls.invalid("{name} is already in service.") }
+    _ if board.is_retired => fail calls.invalid("{name} is retired. Return it to service first.")
+    :retired => {}
+    :added(details) | :edited(_, details) => @check_name_is_free(id, details.name)
+    :worked(work) => {
+      @check_defined(work.apply)
+      if not work.is_possible_on(board.mods) {
+        fail calls.invalid("You can only undo what {name} has, and apply what it doesn't have.")
+      }
+    }
+  }
+}
+
+fn State.check_name_is_free(self, id: Str, name: Str) {
+  if @boards.find(it => it.name, records.name_key(name)) is some((other_id, _)) and other_id != id {
+    fail calls.invalid("Another board already has that name.", field: "name")
+  }
+}
