@@ -5,6 +5,11 @@
 pub data Needs { required: Set<Int> = Set(), forbidden: Set<Int> = Set() }
   where not required.has_any(forbidden), "A build can't both require and forbid a modification."
 
+pub table Verb | to_do: Str | done: Str {
+  undo         | "Undo"     | "Undid"
+  apply        | "Apply"    | "Applied"
+}
+
 // Steps at the bench.
 pub data Work { undo: Set<Int> = Set(), apply: Set<Int> = Set() }
 

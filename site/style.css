@@ -40,3 +40,23 @@ textarea.tall { min-height: 8rem }
 .titled > a { font-weight: 600 }
 .titled > small { color: var(--muted-foreground) }
 .mod-number { padding: .12em .4em; border-radius: 4px; background: var(--copper-tint); color: var(--copper); font: 600 .86em var(--silkscreen); text-decoration: none; white-space: nowrap }
+.mod-numbers { line-height: 1.9 }
+.mod-numbers a { position: relative; z-index: 1 } /* This lifts them over a row's own link. */
+.board-name { font-family: var(--silkscreen); font-weight: 650; overflow-wrap: anywhere }
+a.quiet { color: inherit; text-decoration: none }
+a.quiet:hover { color: var(--primary-text); text-decoration: underline }
+.columns.roomy, .stack.roomy { gap: 2rem 3rem }
+.verb { display: inline-block; min-width: 3.6em; font-weight: 600 }
+.verb.apply { color: var(--primary-text) }
+.verb.undo { color: light-dark(#b3261e, #ffa79e) }
+
+/* A log is drawn as a copper trace, with a pad for each entry. */
+.trace { padding: 0; list-style: none }
+.trace > li { position: relative; margin: 0 0 0 .4rem; padding: 0 0 1.25rem 1.4rem }
+.trace > li::before { content: ""; position: absolute; inset: .5rem auto -.5rem -1px; border-left: 2px solid var(--copper); opacity: .3 }
+.trace > li:last-child::before { display: none }
+.trace > li::after { content: ""; position: absolute; top: .3rem; left: -6px; box-sizing: border-box; width: 12px; height: 12px; border: 3px solid var(--copper); border-radius: 50%; background: var(--background) }
+.entry, .event { display: grid; gap: .3rem }
+.entry p { margin: 0 }
+.event:empty { display: none }
+.note { font-style: italic }

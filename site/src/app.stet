@@ -4,6 +4,9 @@ import calls { CallError }
 import site
 import ./layout { Lobby }
 import ./account_screen
+import ./board_forms
+import ./board_screen
+import ./boards_screen
 import ./mod_forms
 import ./mod_screen
 import ./mods_screen

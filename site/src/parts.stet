@@ -1,7 +1,7 @@
 // Small views that several screens draw.
 import icons { Icon }
 import widgets/relative_time { RelativeTime }
-import ../../src/labels { Byline }
+import ../../src/labels { Byline, ModLabel }
 
 pub view BackLink(children: view(), ...a) {
   <a class="back" ...><Icon name={icons.arrow_left}/>children()</a>
@@ -9,6 +9,20 @@ pub view BackLink(children: view(), ...a) {
 
 // A modification's number, as it might be written on the board.
 pub view ModNumber(number: Int) { <span class="mod-number">"M{number}"</span> }
+
+pub view ModLink(mod: ModLabel) {
+  <a class="quiet" href="/mods/{mod.number}"><ModNumber number={mod.number}/>" {mod.title}"</a>
+}
+
+// A compact list, with each title in a tooltip.
+pub view ModNumbers(mods: [ModLabel], if_none: Str) {
+  <span class="mod-numbers">
+    if mods.is_empty() { <span class="muted">{if_none}</span> }
+    for mod in mods {
+      <a class="mod-number" href="/mods/{mod.number}" data-tip={mod.title}>"M{mod.number}"</a>" "
+    }
+  </span>
+}
 
 // Says who made a record, and who last edited it.
 pub view Credits(verb: Str, made: Byline, edited: Byline?) {

@@ -9,3 +9,6 @@ pub fn duration(minutes: Int) -> Text {
 }
 
 expect duration(59) == "59 min" and duration(60) == "1 h" and duration(135) == "2 h 15 min"
+
+// Joins the parts that aren't blank.
+pub fn dotted(parts: [Text]) -> Text { parts.filter(part => not part.is_blank()).join(" · ") }

@@ -1,0 +1,48 @@
+// One entry of a board's log.
+import locale
+import ../../share/fit { Verb }
+import ../../src/history { Event, ShownEntry }
+import ../../src/labels { ModLabel }
+import ./parts { ModLink }
+
+pub view LogEntry(entry: ShownEntry) {
+  <div class="entry">
+    <div class="event"><EventLines event={entry.event}/></div>
+    if not entry.note.is_blank() { <p class="note prose">{entry.note}</p> }
+    <small class="muted">"{entry.made.name} · {locale.date_time(entry.made.at)}"</small>
+  </div>
+}
+
+view EventLines(event: Event) {
+  match event {
+    :added => <p>"Added to the lab"</p>
+    :retired => <p>"Retired"</p>
+    :returned => <p>"Returned to service"</p>
+    :worked(undone, applied) => {
+      for mod in undone { <DoneStep verb={:undo} mod={mod}/> }
+      for mod in applied { <DoneStep verb={:apply} mod={mod}/> }
+    }
+    :edited(was, now) => {
+      <ChangedDetail label="Name" was={was.name} now={now.name}/>
+      <ChangedDetail label="Design" was={was.design} now={now.design}/>
+      <ChangedDetail label="Location" was={was.location} now={now.location}/>
+    }
+  }
+}
+
+view DoneStep(verb: Verb, mod: ModLabel) {
+  <p><span class="verb {verb.name}">{verb.done}</span>" "<ModLink mod={mod}/></p>
+}
+
+view ChangedDetail(label: Str, was: Str, now: Str) {
+  if was == now { return }
+  <p>
+    if was.is_blank() {
+      "{label} set to “{now}”"
+    } else if now.is_blank() {
+      "{label} “{was}” removed"
+    } else {
+      "{label} changed from “{was}” to “{now}”"
+    }
+  </p>
+}

@@ -1,0 +1,58 @@
+// What the screens say about a board and its past.
+import test_tabs { css }
+import server/scenarios
+import ./lab { add_board, define_mods, firmware_engineer, hardware_engineer, work }
+import ./main { play }
+import ./boards
+
+with scenarios, test_tabs
+
+test "a hardware engineer adds a board, but not under a name that's taken" {
+  play(() => {
+    hana = hardware_engineer("Hana")
+    tab = hana.open_tab("/boards")
+    expect tab.is_visible("No boards have been added yet.")
+    _ = add_board(hana, "EVT-1")
+    tab.click("Add a board")
+    tab.type("Name", "evt-1")
+    tab.type("Location", "Thermal chamber")
+    tab.click("Add")
+    expect tab.is_visible("Another board already has that name.")
+    tab.type("Name", "EVT-2")
+    tab.click("Add")
+    expect tab.texts(css("hgroup > *")) == ["EVT-2", "Thermal chamber"]
+    expect tab.is_visible("It has no modifications.")
+  })
+}
+
+test "boards are listed by name with their modifications, and retired ones last" {
+  play(() => {
+    hana = hardware_engineer("Hana")
+    define_mods(hana)
+    _ = (add_board(hana, "EVT-10", [3, 1]), add_board(hana, "EVT-2", [2]))
+    hana.send(Server.boards.set_retired(add_board(hana, "EVT-1"), 1, true, ""))
+    tab = firmware_engineer("Finn").open_tab("/boards")
+    expect tab.texts(css("tbody .board-name")) == ["EVT-2", "EVT-10", "EVT-1"]
+    expect tab.texts(css(".mod-numbers")) == ["M2", "M1 M3", "Unmodified"]
+    expect not tab.is_visible("Add a board")
+  })
+}
+
+test "a board's screen has only its own log, newest first, with who did what" {
+  play(() => {
+    (hana, hugo) = (hardware_engineer("Hana"), hardware_engineer("Hugo"))
+    define_mods(hana)
+    (id, _) = (add_board(hana, "EVT-1", [1, 3]), add_board(hana, "EVT-2", [2]))
+    hugo.send(Server.boards.record_work(id, 2, work(undo: [3], apply: [2]), "Lifted a pad."))
+    tab = hana.open_tab("/boards/{id}")
+    expect tab.texts(css("#mods li")) == ["M1 Pull-ups", "M2 Crystal"]
+    expect tab.texts(css(".event")) == [
+      "Undid M3 Bypass Applied M2 Crystal",
+      "Applied M1 Pull-ups Applied M3 Bypass",
+      "Added to the lab",
+    ]
+    expect tab.texts(css(".entry small")).map(line => Text(line.cut(' ').0))
+      == ["Hugo", "Hana", "Hana"]
+    expect tab.texts(css(".note")) == ["Lifted a pad."]
+  })
+}
