@@ -60,3 +60,18 @@ a.quiet:hover { color: var(--primary-text); text-decoration: underline }
 .entry p { margin: 0 }
 .event:empty { display: none }
 .note { font-style: italic }
+
+/* Recording work */
+.checklist { display: grid; gap: .5rem; margin: 0; padding: 0; list-style: none }
+.checklist > li { margin: 0; padding: .75rem 1rem; border: 1px solid var(--border); border-radius: var(--radius); background: var(--card); break-inside: avoid }
+.checklist > li:has(:checked) { border-color: var(--primary); background: color-mix(in srgb, var(--primary) 6%, var(--card)) }
+.checklist label { display: flex; gap: .75rem; align-items: center; width: 100%; cursor: pointer }
+.checklist p { margin: .5rem 0 0 }
+.checklist label + p { margin-inline-start: 1.75rem }
+.step { display: flex; flex: 1; gap: .5rem; align-items: baseline }
+.step > .title { flex: 1; overflow-wrap: anywhere }
+.step > .muted { white-space: nowrap }
+.changed { padding: 1rem; border: 1px solid var(--copper); border-radius: var(--radius); background: color-mix(in srgb, var(--copper-tint) 50%, var(--card)) }
+
+/* A person's own change can arrive before the answer to their save, and isn't news to them. */
+form[aria-busy] .changed { display: none }

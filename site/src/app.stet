@@ -13,7 +13,9 @@ import ./mods_screen
 import ./overview_screen
 import ./people_screen
 import ./reset_screens
+import ./service_screen
 import ./sign_in { SignInForm }
+import ./work_screen
 
 // The page's settings, which an ordinary app leaves as they are.
 const config = site.Config {}

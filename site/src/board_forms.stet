@@ -1,8 +1,10 @@
-// The screen that adds a board.
+// The screens that add a board and edit its details.
 import router
 import ../../src/account
+import ../../src/bench
 import ../../src/boards
 import ../../src/records { BoardDetails }
+import ./changed_notice { ChangedNotice }
 import ./layout { Field, Shell }
 import ./parts { OnlyFor }
 
@@ -28,6 +30,33 @@ view NewBoard() at "/boards/new" in Shell {
   </OnlyFor>
 }
 
+view EditBoard(id: Text) at "/boards/{id}/edit" in Shell {
+  live me = await Server.account.me()
+  live on_bench = await Server.bench.open(id)
+  live details = @on_bench.board.details
+  var seen_revision = @on_bench.board.revision
+
+  <title>"Edit {@details.name}"</title>
+  <h1>"Edit " <span class="board-name">{@details.name}</span></h1>
+  <OnlyFor engineers="hardware" is_one={@me.is_hardware}>
+    <form
+      class="card short-form"
+      on.submit={
+        await Server.boards.update(id, @seen_revision, form)
+        router.push("/boards/{id}")
+      }
+    >
+      <BoardFields saved={@details}/>
+      <ChangedNotice log={@on_bench.log} seen_revision={edit @seen_revision}/>
+      <footer>
+        <button type="button" on.click={router.push("/boards/{id}")}>"Cancel"</button>
+        <button class="primary">"Save"</button>
+      </footer>
+    </form>
+  </OnlyFor>
+}
+
+// A field follows what's saved until it's typed in, so it won't put back what someone else changed.
 view BoardFields(saved: BoardDetails?) {
   <Field
     label="Name"

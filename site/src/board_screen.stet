@@ -1,5 +1,7 @@
 // One board's record.
-import ../../src/boards
+import icons { Icon }
+import ../../src/account
+import ../../src/boards { ShownBoard }
 import ../../src/history
 import ./layout { Shell }
 import ./log_entry { LogEntry }
@@ -7,6 +9,7 @@ import ./parts { BackLink, ModLink }
 import ./words
 
 view BoardScreen(id: Text) at "/boards/{id}" in Shell {
+  live me = await Server.account.me()
   live board = await Server.boards.one(id)
   live log = await Server.history.of_board(id)
 
@@ -17,6 +20,7 @@ view BoardScreen(id: Text) at "/boards/{id}" in Shell {
       <h1 class="board-name">{@board.details.name}</h1>
       <p>{words.dotted([@board.details.design, @board.details.location])}</p>
     </hgroup>
+    if @me.is_hardware { <BoardButtons board={@board}/> }
   </header>
   if @board.is_retired {
     <p class="alert warning">"This board is retired, so it isn't offered for any build."</p>
@@ -38,4 +42,16 @@ view BoardScreen(id: Text) at "/boards/{id}" in Shell {
       </ol>
     </section>
   </div>
+}
+
+view BoardButtons(board: ShownBoard) {
+  if board.is_retired {
+    <a class="button" href="/boards/{board.id}/service">"Return to service"</a>
+  } else {
+    <a class="button ghost" href="/boards/{board.id}/service">"Retire"</a>
+    <a class="button" href="/boards/{board.id}/edit"><Icon name={icons.pencil}/>"Edit"</a>
+    <a class="button primary" href="/boards/{board.id}/work">
+      <Icon name={icons.wrench}/>"Record work"
+    </a>
+  }
 }

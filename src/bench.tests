@@ -1,0 +1,127 @@
+// Hardware engineers change boards through the page.
+import test_tabs { css }
+import server/scenarios { becomes_true, wait }
+import ./boards
+import ./lab {
+  add_board, board_details, define_mods, firmware_engineer, hardware_engineer, mods_on, record,
+  work,
+}
+import ./main { play }
+
+with scenarios, test_tabs
+
+test "only the steps that are left ticked are recorded" {
+  play(() => {
+    hana = hardware_engineer("Hana")
+    define_mods(hana)
+    tab = hana.open_tab("/boards/{add_board(hana, "EVT-1", [2])}")
+    tab.click("Record work")
+    expect tab.texts(css(".step"))
+      == ["Undo M2 Crystal 25 min", "Apply M1 Pull-ups 10 min", "Apply M3 Bypass 15 min"]
+    tab.click("Save to the log")
+    expect tab.is_visible("Tick the steps that you've done, or write a note.")
+
+    for step in ["Apply M1 Pull-ups", "Undo M2 Crystal", "Apply M3 Bypass", "Apply M1 Pull-ups"] {
+      tab.click(step)
+    }
+
+    expect tab.texts(css(".checklist p")) == ["Remove Crystal.", "Fit Bypass."]
+    tab.click("Save to the log")
+    expect tab.texts(css("#mods li")) == ["M3 Bypass"]
+  })
+}
+
+test "work is refused until someone else's change has been read" {
+  play(() => {
+    (hana, hugo) = (hardware_engineer("Hana"), hardware_engineer("Hugo"))
+    define_mods(hana)
+    id = add_board(hana, "EVT-1")
+    tab = hana.open_tab("/boards/{id}/work")
+    tab.click("Apply M1 Pull-ups")
+    tab.click("Apply M2 Crystal")
+    record(hugo, id, work(apply: [1]))
+    expect becomes_true(15s, () => tab.texts(css(".changed .event")) == ["Applied M1 Pull-ups"])
+
+    for _ in 0..2 {
+      tab.click("Save to the log")
+      expect tab.has_text(css("form"), "Hugo changed EVT-1 after this screen was loaded")
+      expect mods_on(hana, id) == [1]
+    }
+
+    tab.click("I've read this")
+    expect not tab.is_checked("Undo M1 Pull-ups")
+    tab.click("Save to the log")
+    expect mods_on(hana, id) == [1, 2]
+  })
+}
+
+test "a tick for Apply doesn't come back as Undo after a reload" {
+  play(() => {
+    hana = hardware_engineer("Hana")
+    define_mods(hana)
+    id = add_board(hana, "EVT-1")
+    tab = hana.open_tab("/boards/{id}/work")
+    tab.click("Apply M1 Pull-ups")
+    record(hardware_engineer("Hugo"), id, work(apply: [1]))
+    tab.reload()
+    expect not tab.is_checked("Undo M1 Pull-ups")
+  })
+}
+
+test "work is logged once, whatever the network does" {
+  play(() => {
+    hana = hardware_engineer("Hana")
+    define_mods(hana)
+    tab = hana.open_tab("/boards/{add_board(hana, "EVT-1")}/work")
+    tab.click("Apply M1 Pull-ups")
+    tab.set_network(each(:lost_request(1), :lost_reply(1), :repeat(5s)))
+    tab.click("Save to the log")
+    wait(45s)
+    expect tab.texts(css(".trace .event")) == ["Applied M1 Pull-ups", "Added to the lab"]
+  })
+}
+
+test "an edit is refused after someone else's, and then keeps both" {
+  play(() => {
+    hana = hardware_engineer("Hana")
+    id = add_board(hana, "EVT-1")
+    tab = hana.open_tab("/boards/{id}/edit")
+    tab.type("Location", "Finn's desk")
+    hardware_engineer("Hugo").send(Server.boards.update(id, 1, board_details("EVT-01")))
+    tab.click("Save")
+    expect tab.has_text(css("main"), "Hugo changed EVT-01 after this screen was loaded")
+    tab.click("I've read this")
+    tab.click("Save")
+    expect tab.texts(css(".event")) == [
+      "Location changed from “Bench 1” to “Finn's desk”",
+      "Name changed from “EVT-1” to “EVT-01”",
+      "Added to the lab",
+    ]
+  })
+}
+
+test "a board is retired and returned to service" {
+  play(() => {
+    hana = hardware_engineer("Hana")
+    tab = hana.open_tab("/boards/{add_board(hana, "EVT-1")}")
+    tab.click("Retire")
+    tab.type("Why", "Dead regulator.")
+    tab.click("Retire EVT-1")
+    expect tab.is_visible("Dead regulator.") and not tab.is_visible("Record work")
+    tab.click("Return to service")
+    tab.click("Return EVT-1 to service")
+    expect tab.texts(css(".event")) == ["Returned to service", "Retired", "Added to the lab"]
+  })
+}
+
+test "a firmware engineer is offered no way to change a board" {
+  play(() => {
+    id = add_board(hardware_engineer("Hana"), "EVT-1")
+    tab = firmware_engineer("Finn").open_tab("/boards/{id}")
+    expect tab.count(css("main .button")) == 0
+    for screen in ["work", "edit", "service"] {
+      tab.visit("/boards/{id}/{screen}")
+      expect tab.is_visible("Only hardware engineers can do this. An admin can make you one.")
+    }
+  })
+}
