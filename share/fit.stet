@@ -1,9 +1,12 @@
 // Whether a board suits a build, and what it would take to make it. A modification is known by its
 // number, and a board by the set of those that it has.
+import fields
 
 // What a build asks of a board.
 pub data Needs { required: Set<Int> = Set(), forbidden: Set<Int> = Set() }
   where not required.has_any(forbidden), "A build can't both require and forbid a modification."
+
+pub Needs is fields.Fields
 
 pub table Verb | to_do: Str | done: Str {
   undo         | "Undo"     | "Undid"

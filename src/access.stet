@@ -5,7 +5,7 @@ import calls
 import extra/text_order
 import server/backend { Tx, User }
 import ../share/disciplines { Discipline }
-import ./records { Board, Entry, Mod, Stamp }
+import ./records { Board, Build, Entry, Mod, Stamp }
 import ./state { State }
 
 // Refuses anyone who isn't this kind of engineer. Otherwise it returns the stamp for their change.
@@ -38,4 +38,13 @@ pub fn board(db: State, _user: User, id: Str) -> Board { db.board(id) }
 // One board's entries with their keys, newest first.
 pub fn log_of(db: State, _user: User, board_id: Str) -> List<((Text, Int), Entry)> {
   db.log.all().under(board_id).reversed().to_list()
+}
+
+// Every build with its id, newest first.
+pub fn builds(db: State, _user: User) -> List<(Text, Build)> {
+  db.builds.all().reversed().to_list()
+}
+
+pub fn build(db: State, _user: User, id: Str) -> Build {
+  db.builds.get(id) else fail calls.not_found("There's no such build.")
 }

@@ -1,10 +1,11 @@
 // What the scenes use to set up a lab.
 import server/scenarios { TestClient }
-import ../share/fit { Work }
+import ../share/fit { Needs, Work }
 import ./boards
+import ./builds
 import ./mods
 import ./people { invited }
-import ./records { BoardDetails, Minutes, ModDetails, ModTitle, Name, Procedure }
+import ./records { BoardDetails, BuildDetails, Minutes, ModDetails, ModTitle, Name, Procedure }
 
 pub fn hardware_engineer(name: Str) -> TestClient { invited(name, [:hardware]).0 }
 pub fn firmware_engineer(name: Str) -> TestClient { invited(name, [:firmware]).0 }
@@ -50,4 +51,19 @@ pub fn record(engineer: TestClient, id: Str, done: Work) {
 
 pub fn mods_on(viewer: TestClient, id: Str) -> List<Int> {
   viewer.send(Server.boards.one(id)).mods.map(mod => mod.number)
+}
+
+pub fn build_details(version: Name, required: [Int] = [], forbidden: [Int] = []) -> BuildDetails {
+  needs = Needs { required: Set.of(required), forbidden: Set.of(forbidden) }
+  BuildDetails { name: "hub", version, notes: "", needs }
+}
+
+// Returns the id of a new build of the firmware "hub".
+pub fn register_build(
+  engineer: TestClient,
+  version: Name,
+  required: [Int] = [],
+  forbidden: [Int] = [],
+) -> Text {
+  engineer.send(Server.builds.register(build_details(version, required, forbidden)))
 }

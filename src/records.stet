@@ -1,12 +1,18 @@
 // The rows that the server saves. A form shows the message that follows each `where`.
 import fields
 import unicode
-import ../share/fit { Work }
+import ../share/fit { Needs, Work }
 
 // Who did something, and when.
 pub data Stamp { user_id: Text, at: Moment }
 
 pub type Note = Text where it.char_count() <= 1_000, "Keep this to 1,000 characters."
+
+pub type Name = Text
+  where not unicode.trim(it).is_empty() and it.char_count() <= 40, "Enter from 1 to 40 characters."
+
+// Names that have the same key count as the same name.
+pub fn name_key(name: Str) -> Text { unicode.name_key(name).replace(" ", "") }
 
 // ## Modifications
 
@@ -31,12 +37,6 @@ pub ModDetails is fields.Fields
 pub data Mod { details: ModDetails, defined: Stamp, edited: Stamp? = none }
 
 // ## Boards
-
-pub type Name = Text
-  where not unicode.trim(it).is_empty() and it.char_count() <= 40, "Enter from 1 to 40 characters."
-
-// Names that have the same key count as the same name.
-pub fn name_key(name: Str) -> Text { unicode.name_key(name).replace(" ", "") }
 
 pub type Detail = Text where it.char_count() <= 60, "Keep this to 60 characters."
 
@@ -77,4 +77,20 @@ pub fn Board.after(self, change: Change) -> Board {
   }
 
   next
+}
+
+// ## Builds
+
+// `name` is the firmware's, which its builds share.
+pub data BuildDetails { name: Name, version: Name, notes: Note, needs: Needs }
+
+pub BuildDetails is fields.Fields
+
+pub fn BuildDetails.release_key(self) -> (Text, Text) { (name_key(@name), name_key(@version)) }
+
+pub data Build {
+  details: BuildDetails,
+  registered: Stamp,
+  edited: Stamp? = none,
+  is_archived: Bool = false,
 }

@@ -5,6 +5,7 @@ import ./account
 import ./account_mail
 import ./bench
 import ./boards
+import ./builds
 import ./history
 import ./mods
 import ./people
@@ -23,6 +24,7 @@ pub fn add(edit router: backend.Router) {
   account.add_routes(edit router)
   bench.add_routes(edit router)
   boards.add_routes(edit router)
+  builds.add_routes(edit router)
   history.add_routes(edit router)
   mods.add_routes(edit router)
   people.add_routes(edit router)

@@ -29,12 +29,24 @@ pub fn boards_are_untouched(before: State, after: State) -> Bool {
 pub fn nothing_is_deleted(before: State, after: State) -> Bool {
   after.mods.all_changes(before.mods, (_, _, mod) => mod is not none)
     and after.boards.all_changes(before.boards, (_, _, board) => board is not none)
+    and after.builds.all_changes(before.builds, (_, _, build) => build is not none)
 }
 
 // Modifications are never deleted, so only those that a row has gained need testing.
 pub fn mods_are_defined(before: State, after: State) -> Bool {
-  after.boards.all_changes(before.boards, (_, old_board, new_board) => {
+  on_boards = after.boards.all_changes(before.boards, (_, old_board, new_board) => {
     board = new_board else return true
     board.mods.all(number => after.mods.has(number) or old_board?.mods.has(number) == true)
   })
+
+  in_builds = after.builds.all_new_values(
+    before.builds,
+    build => build.details.needs,
+    needs => {
+      needs.required.all(number => after.mods.has(number))
+        and needs.forbidden.all(number => after.mods.has(number))
+    },
+  )
+
+  on_boards and in_builds
 }

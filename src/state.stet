@@ -7,7 +7,7 @@ import server/members
 import server/saved_state
 import server/store
 import ../share/disciplines { Discipline }
-import ./records { Board, BoardDetails, Change, Entry, Mod, Stamp }
+import ./records { Board, BoardDetails, Build, Change, Entry, Mod, Stamp }
 import ./roles { Role }
 import ./rules
 
@@ -19,8 +19,9 @@ pub type UserName = Text
 pub type State {
   // By user id. Show these to others, and not email addresses.
   pub names: store.Table<Text, UserName> = store.Table(),
-  pub disciplines: store.Table<Text, Set<Discipline>> = store.Table(),  // by user id
-  pub mods: store.Table<Int, Mod> = store.Table(),                      // by number
+  pub disciplines: store.Table<Text, Set<Discipline>> = store.Table(),                 // by user id
+  pub mods: store.Table<Int, Mod> = store.Table(),                                     // by number
+  pub builds: store.Table<Text, Build, store.InMemory, BuildIndexes> = store.Table(),  // by id
 
   // These are written only by ledger.stet. A board is under its id, and an entry is under its
   // board's id and the revision that it made.
@@ -35,6 +36,14 @@ pub data BoardIndexes { name: store.Index<Text> }
 pub BoardIndexes is store.Indexes<Text, Board> {
   fn add_keys(edit self, _id: Text, board: Board) {
     @name.add_unique(records.name_key(board.details.name))
+  }
+}
+
+pub data BuildIndexes { release: store.Index<(Text, Text)> }
+
+pub BuildIndexes is store.Indexes<Text, Build> {
+  fn add_keys(edit self, _id: Text, build: Build) {
+    @release.add_unique(build.details.release_key())
   }
 }
 
@@ -58,7 +67,7 @@ pub State is saved_state.Stored {
   // This runs after every change, and nothing is saved if a rule is broken. Each `proved require`
   // shows that no mutation can break its rule.
   fn rules(before: State, after: State, edit tx: saved_state.Tx) {
-    State { names, disciplines, mods, boards: _, log: _ } = after
+    State { names, disciplines, mods, builds, boards: _, log: _ } = after
     is_admin = tx.role >= Role.admin.rank()
 
     only_own_name = names.all_changes(before.names, (member_id, _, _) => member_id == tx.user_id)
@@ -82,6 +91,13 @@ pub State is saved_state.Stored {
       is_hardware or rules.boards_are_untouched(before, after),
     )
     proved require kept_boards
+
+    is_firmware = before.is_engineer(tx.user_id, :firmware)
+    kept_builds = tx.keeps_rule(
+      "only a firmware engineer can register or change a build",
+      builds.all_changes(before.builds, (_, _, _) => is_firmware),
+    )
+    proved require kept_builds
 
     kept_logged = tx.keeps_rule(
       "every change to a board is in its log",

@@ -1,11 +1,15 @@
 // These tests break each rule in `State.rules` on purpose. The mutations never do, so nothing else
 // would notice if a rule were weakened or removed.
-import ./lab { board_details, mod_details, work }
+import ./lab { board_details, build_details, mod_details, work }
 
 fn stamp(user_id: Str) -> Stamp { Stamp { user_id, at: Moment.epoch() } }
 
 fn a_mod() -> Mod {
   Mod { details: mod_details("Pull-ups"), defined: stamp("hana") }
+}
+
+fn a_build(required: [Int] = [], forbidden: [Int] = []) -> Build {
+  Build { details: build_details("1.0", required, forbidden), registered: stamp("finn") }
 }
 
 // Hana is a hardware engineer, and Finn is a firmware engineer. M1 and M2 have been defined, and
@@ -16,6 +20,7 @@ fn small_lab() -> State {
   sample.disciplines.put("finn", Set.of([Discipline.firmware]))
   for number in 1..=2 { sample.mods.put(number, a_mod()) }
   sample.add_board("b", board_details("EVT-1"), stamp("hana"))
+  sample.builds.put("v1", a_build())
   sample
 }
 
@@ -49,6 +54,7 @@ test "only a hardware engineer can define or edit a modification" {
 test "nothing is deleted" {
   expect not is_allowed("hana", current => current.mods.remove(2))
   expect not is_allowed("hana", current => current.boards.remove("b"))
+  expect not is_allowed("finn", current => current.builds.remove("v1"))
 }
 
 // Gives the board one modification and logs another, without any of the ledger's checks.
@@ -89,4 +95,13 @@ test "the log is never rewritten or forged" {
 
 test "only modifications that exist are named" {
   expect not is_allowed("hana", current => force_work(edit current, stamp("hana"), 3, 3))
+  unknown = each(a_build(required: [3]), a_build(forbidden: [3]))
+  expect not is_allowed("finn", current => current.builds.put("v1", unknown))
+}
+
+test "only a firmware engineer can register or change a build" {
+  expect is_allowed("finn", current => current.builds.put("v1", a_build([1])))
+  expect not is_allowed("hana", Role.admin.rank(), current => current.builds.put("v1", a_build([
+    1,
+  ])))
 }
