@@ -75,3 +75,9 @@ a.quiet:hover { color: var(--primary-text); text-decoration: underline }
 
 /* A person's own change can arrive before the answer to their save, and isn't news to them. */
 form[aria-busy] .changed { display: none }
+
+/* Builds */
+.needs { align-content: start; --gap: .5rem }
+.need { flex-wrap: wrap }
+.need .required[aria-pressed=true] { background: var(--primary); color: var(--primary-foreground) }
+.need .forbidden[aria-pressed=true] { background: #b3261e; color: white }

@@ -1,3 +1,4 @@
+import test_tabs { css }
 import server/scenarios
 import ./account { joined, signed_in }
 import ./lab { build_details, define_mods, firmware_engineer, hardware_engineer, register_build }
@@ -51,5 +52,74 @@ test "an edit from an old screen doesn't overwrite a newer one" {
     _ = fay.send(Server.builds.update(id, Edit.of(seen, build_details("1.0", forbidden: [2]))))
     late = Server.builds.update(id, Edit.of(seen, build_details("1.0", required: [1])))
     expect finn.send(late) fails e and e.code == "changed_elsewhere"
+  })
+}
+
+// ## Through the page
+
+test "a firmware engineer registers a build, and then its next version" with test_tabs {
+  play(() => {
+    define_mods(hardware_engineer("Hana"))
+    tab = firmware_engineer("Finn").open_tab("/builds/new")
+    tab.type("Firmware", "hub")
+    tab.type("Version", "1.0")
+    for choice in ["M1 Required", "M2 Required", "M2 Forbidden", "M3 Forbidden", "M3 Either way"] {
+      tab.click(choice)
+    }
+
+    tab.click("Register")
+    expect tab.texts(css(".needs")) == ["Requires M1 Pull-ups", "Forbids M2 Crystal"]
+
+    tab.click("Next version")
+    tab.type("Version", "1.0")
+    tab.click("M3 Required")
+    tab.click("Register")
+    expect tab.is_visible("That version of hub is already registered.")
+    tab.type("Version", "1.1")
+    tab.click("Register")
+    tab.click("All builds")
+    expect tab.texts(css(".titled a, .mod-numbers"))
+      == ["hub 1.1", "M1 M3", "M2", "hub 1.0", "M1", "M2"]
+  })
+}
+
+test "a build is corrected, archived and brought back" with test_tabs {
+  play(() => {
+    (hana, finn) = (hardware_engineer("Hana"), firmware_engineer("Finn"))
+    define_mods(hana)
+    (id, _) = (register_build(finn, "1.0", required: [1]), register_build(finn, "1.1"))
+    tab = finn.open_tab("/builds/{id}/edit")
+    tab.click("M1 Forbidden")
+    tab.click("Save")
+    expect tab.texts(css(".needs")) == ["Requires Nothing", "Forbids M1 Pull-ups"]
+
+    tab.click("Archive")
+    other_tab = hana.open_tab("/builds")
+    expect other_tab.texts(css(".titled a")) == ["hub 1.1"]
+    other_tab.click("Archived")
+    other_tab.click("hub 1.0")
+    expect not other_tab.is_visible("Unarchive") and not other_tab.is_visible("Edit")
+    tab.click("Unarchive")
+    expect not finn.send(Server.builds.one(id)).is_archived
+  })
+}
+
+test "two edits that contradict each other aren't merged, and lose no other need" with test_tabs {
+  play(() => {
+    define_mods(hardware_engineer("Hana"))
+    (finn, fay) = (firmware_engineer("Finn"), firmware_engineer("Fay"))
+    id = register_build(finn, "1.0", required: [3])
+    (first, second) = (finn.open_tab("/builds/{id}/edit"), fay.open_tab("/builds/{id}/edit"))
+    first.click("M1 Required")
+    second.click("M1 Forbidden")
+    first.click("Save")
+    second.click("Save")
+    expect finn.send(Server.builds.one(id)).details == build_details("1.0", required: [1, 3])
+
+    expect second.is_visible("Someone else has chosen the opposite. Choose again.")
+    second.click("M1 Forbidden")
+    expect second.attribute("M3 Required", "aria-pressed") == "true"
+    second.click("Save")
+    expect second.texts(css(".needs")) == ["Requires M3 Bypass", "Forbids M1 Pull-ups"]
   })
 }

@@ -7,6 +7,9 @@ import ./account_screen
 import ./board_forms
 import ./board_screen
 import ./boards_screen
+import ./build_forms
+import ./build_screen
+import ./builds_screen
 import ./mod_forms
 import ./mod_screen
 import ./mods_screen

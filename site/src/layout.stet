@@ -38,6 +38,7 @@ pub view Shell(children: view()) in Layout {
       <a class="brand" href="/"><Icon name={icons.circuit_board}/>"Which Board Runs This"</a>
       <nav>
         <NavLink section=""><Icon name={icons.layout_grid}/>"Overview"</NavLink>
+        <NavLink section="builds"><Icon name={icons.binary}/>"Builds"</NavLink>
         <NavLink section="boards"><Icon name={icons.cpu}/>"Boards"</NavLink>
         <NavLink section="mods"><Icon name={icons.wrench}/>"Mods"</NavLink>
         if @me.is_admin {

@@ -1,0 +1,49 @@
+// One build, and what it needs.
+import icons { Icon }
+import ../../src/account
+import ../../src/builds { ShownBuild }
+import ../../src/labels { ModLabel }
+import ./layout { Shell }
+import ./parts { BackLink, Credits, ModLink }
+
+view BuildScreen(id: Text) at "/builds/{id}" in Shell {
+  live me = await Server.account.me()
+  live build = await Server.builds.one(id)
+
+  <title>{@build.title}</title>
+  <BackLink href="/builds">"All builds"</BackLink>
+  <header>
+    <hgroup>
+      <h1>{@build.title}</h1>
+      <Credits verb="Registered" made={@build.registered} edited={@build.edited}/>
+    </hgroup>
+    if @me.is_firmware { <BuildButtons build={@build}/> }
+  </header>
+  if @build.is_archived {
+    <p class="alert warning">"This build is archived, so it's left off the overview."</p>
+  }
+  if not @build.details.notes.is_blank() { <p class="prose">{@build.details.notes}</p> }
+  <div class="columns">
+    <NeedsCard id="required" title="Requires" mods={@build.required}/>
+    <NeedsCard id="forbidden" title="Forbids" mods={@build.forbidden}/>
+  </div>
+}
+
+view BuildButtons(build: ShownBuild) {
+  <button
+    class="ghost"
+    on.click={await Server.builds.set_archived(build.id, not build.is_archived)}
+  >
+    if build.is_archived { "Unarchive" } else { "Archive" }
+  </button>
+  <a class="button" href="/builds/{build.id}/edit"><Icon name={icons.pencil}/>"Edit"</a>
+  <a class="button" href="/builds/{build.id}/next"><Icon name={icons.copy_plus}/>"Next version"</a>
+}
+
+view NeedsCard(title: Str, mods: [ModLabel], ...div) {
+  <div class="card stack needs" ...>
+    <h2>{title}</h2>
+    if mods.is_empty() { <p class="muted">"Nothing"</p> }
+    for mod in mods { <ModLink mod={mod}/> }
+  </div>
+}
