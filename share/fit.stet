@@ -30,6 +30,13 @@ pub fn work_to_suit(board: Set<Int>, needs: Needs) -> Work {
 
 pub fn Work.is_empty(self) -> Bool { @undo.is_empty() and @apply.is_empty() }
 
+pub fn Work.includes(self, verb: Verb, mod: Int) -> Bool {
+  match verb {
+    :undo => @undo.has(mod)
+    :apply => @apply.has(mod)
+  }
+}
+
 pub fn Work.is_possible_on(self, board: Set<Int>) -> Bool {
   claim result
     == ((every mod in @undo { board.has(mod) }) and (every mod in @apply { not board.has(mod) }))

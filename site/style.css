@@ -81,3 +81,13 @@ form[aria-busy] .changed { display: none }
 .need { flex-wrap: wrap }
 .need .required[aria-pressed=true] { background: var(--primary); color: var(--primary-foreground) }
 .need .forbidden[aria-pressed=true] { background: #b3261e; color: white }
+.steps { display: grid; gap: .35rem }
+
+/* A board that suits a build is drawn as a little circuit board, with gold fingers along its edge. */
+.pcbs { display: grid; grid-template-columns: repeat(auto-fill, minmax(13rem, 1fr)); gap: .75rem }
+.pcbs:empty { display: none }
+.pcb { display: grid; gap: .2rem; align-content: start; padding: .9rem 1rem 1.4rem; border-radius: var(--radius); color: white; text-decoration: none;
+  background: repeating-linear-gradient(90deg, #e2b857 0 6px, transparent 6px 10px) 1rem 100% / 76px 9px no-repeat, #12694a }
+.pcb:hover { background-color: #0f5a3f }
+.pcb .board-name { display: flex; gap: .5rem; align-items: center; font-size: 1.15rem }
+.pcb small { color: #d3eee1 }

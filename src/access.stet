@@ -33,6 +33,10 @@ pub fn boards(db: State, _user: User) -> List<(Text, Board)> {
   all
 }
 
+pub fn boards_in_service(db: State, user: User) -> List<(Text, Board)> {
+  boards(db, user).filter(((_, saved)) => not saved.is_retired)
+}
+
 pub fn board(db: State, _user: User, id: Str) -> Board { db.board(id) }
 
 // One board's entries with their keys, newest first.
@@ -43,6 +47,10 @@ pub fn log_of(db: State, _user: User, board_id: Str) -> List<((Text, Int), Entry
 // Every build with its id, newest first.
 pub fn builds(db: State, _user: User) -> List<(Text, Build)> {
   db.builds.all().reversed().to_list()
+}
+
+pub fn current_builds(db: State, user: User) -> List<(Text, Build)> {
+  builds(db, user).filter(((_, saved)) => not saved.is_archived)
 }
 
 pub fn build(db: State, _user: User, id: Str) -> Build {

@@ -20,10 +20,10 @@ pub data ShownBuild {
 
 pub ShownBuild is fields.Fields
 
-pub fn shown(db: State, id: Str, saved: Build) -> ShownBuild {
+fn shown(db: State, id: Str, saved: Build) -> ShownBuild {
   ShownBuild {
     id,
-    title: "{saved.details.name} {saved.details.version}",
+    title: saved.title(),
     details: saved.details,
     required: labels.mods(db, saved.details.needs.required),
     forbidden: labels.mods(db, saved.details.needs.forbidden),

@@ -67,3 +67,20 @@ pub fn register_build(
 ) -> Text {
   engineer.send(Server.builds.register(build_details(version, required, forbidden)))
 }
+
+pub data Lab { hana: TestClient, finn: TestClient, evt_1: Text, v2: Text }
+
+// EVT-1 has M2, EVT-2 has M1 and M2, EVT-3 has M1 and M3, and EVT-4 has none. EVT-0 has M1, but is
+// retired. Build 1.0 requires M2, 2.0 requires M1 and forbids M2, and 0.9 is like 1.0, but
+// archived.
+pub fn stocked_lab() -> Lab {
+  (hana, finn) = (hardware_engineer("Hana"), firmware_engineer("Finn"))
+  define_mods(hana)
+  hana.send(Server.boards.set_retired(add_board(hana, "EVT-0", [1]), 2, true, ""))
+  evt_1 = add_board(hana, "EVT-1", [2])
+  _ = (add_board(hana, "EVT-2", [1, 2]), add_board(hana, "EVT-3", [1, 3]), add_board(hana, "EVT-4"))
+  finn.send(Server.builds.set_archived(register_build(finn, "0.9", required: [2]), true))
+  _ = register_build(finn, "1.0", required: [2])
+  v2 = register_build(finn, "2.0", required: [1], forbidden: [2])
+  Lab { hana, finn, evt_1, v2 }
+}

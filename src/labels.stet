@@ -24,6 +24,8 @@ pub fn mods(db: State, numbers: Set<Int>) -> List<ModLabel> {
 
 pub data Step { verb: Verb, mod: ModLabel, procedure: Procedure }
 
+pub Step is fields.Fields
+
 // What's undone comes first, since two modifications may want the same pads.
 pub fn steps(db: State, work: Work) -> List<Step> {
   mods(db, work.undo).map(mod => step(db, :undo, mod))

@@ -94,3 +94,5 @@ pub data Build {
   edited: Stamp? = none,
   is_archived: Bool = false,
 }
+
+pub fn Build.title(self) -> Text { "{@details.name} {@details.version}" }

@@ -7,6 +7,7 @@ import ./bench
 import ./boards
 import ./builds
 import ./history
+import ./matching
 import ./mods
 import ./people
 import ./reset
@@ -26,6 +27,7 @@ pub fn add(edit router: backend.Router) {
   boards.add_routes(edit router)
   builds.add_routes(edit router)
   history.add_routes(edit router)
+  matching.add_routes(edit router)
   mods.add_routes(edit router)
   people.add_routes(edit router)
   reset.add_routes(edit router)

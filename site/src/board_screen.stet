@@ -3,8 +3,10 @@ import icons { Icon }
 import ../../src/account
 import ../../src/boards { ShownBoard }
 import ../../src/history
+import ../../src/matching
 import ./layout { Shell }
 import ./log_entry { LogEntry }
+import ./matches { BuildsForBoard }
 import ./parts { BackLink, ModLink }
 import ./words
 
@@ -12,6 +14,7 @@ view BoardScreen(id: Text) at "/boards/{id}" in Shell {
   live me = await Server.account.me()
   live board = await Server.boards.one(id)
   live log = await Server.history.of_board(id)
+  live found = await Server.matching.builds_for(id)
 
   <title>{@board.details.name}</title>
   <BackLink href="/boards">"All boards"</BackLink>
@@ -34,6 +37,7 @@ view BoardScreen(id: Text) at "/boards/{id}" in Shell {
           for mod in @board.mods { <li><ModLink mod={mod}/></li> }
         </ul>
       </section>
+      if not @board.is_retired { <BuildsForBoard matches={@found}/> }
     </div>
     <section>
       <h2>"Its log"</h2>

@@ -1,14 +1,17 @@
-// One build, and what it needs.
+// One build: what it needs, and which boards suit it.
 import icons { Icon }
 import ../../src/account
 import ../../src/builds { ShownBuild }
 import ../../src/labels { ModLabel }
+import ../../src/matching
 import ./layout { Shell }
+import ./matches { BoardsToRework, SuitableBoards }
 import ./parts { BackLink, Credits, ModLink }
 
 view BuildScreen(id: Text) at "/builds/{id}" in Shell {
   live me = await Server.account.me()
   live build = await Server.builds.one(id)
+  live found = await Server.matching.boards_for(id)
 
   <title>{@build.title}</title>
   <BackLink href="/builds">"All builds"</BackLink>
@@ -27,6 +30,8 @@ view BuildScreen(id: Text) at "/builds/{id}" in Shell {
     <NeedsCard id="required" title="Requires" mods={@build.required}/>
     <NeedsCard id="forbidden" title="Forbids" mods={@build.forbidden}/>
   </div>
+  <SuitableBoards matches={@found}/>
+  <BoardsToRework matches={@found}/>
 }
 
 view BuildButtons(build: ShownBuild) {

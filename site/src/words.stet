@@ -10,5 +10,9 @@ pub fn duration(minutes: Int) -> Text {
 
 expect duration(59) == "59 min" and duration(60) == "1 h" and duration(135) == "2 h 15 min"
 
+pub fn effort(steps: Int, minutes: Int) -> Text {
+  "{steps.with_noun("step", "steps")}, {duration(minutes)}"
+}
+
 // Joins the parts that aren't blank.
 pub fn dotted(parts: [Text]) -> Text { parts.filter(part => not part.is_blank()).join(" · ") }

@@ -1,0 +1,89 @@
+// The answers to "Which board runs this?" and "What does this board run?".
+import icons { Icon }
+import extra/data_table
+import ../../src/matching { BoardMatch, BuildMatch }
+import ./parts { ModNumber }
+import ./words
+
+pub view SuitableBoards(matches: [BoardMatch]) {
+  live suitable = matches.filter(found => found.plan.steps.is_empty()).map(found => found.board)
+
+  <section id="suitable">
+    <h2>"Runs on {@suitable.size} of {matches.size.with_noun("board", "boards")}"</h2>
+    if matches.is_empty() {
+      <p class="muted">"There are no boards in service."</p>
+    } else if @suitable.is_empty() {
+      <p class="muted">"No board suits this build yet. The quickest to rework is first below."</p>
+    }
+    <div class="pcbs">
+      for board in @suitable {
+        <a class="pcb" href="/boards/{board.id}">
+          <span class="board-name"><Icon name={icons.circle_check}/>{board.details.name}</span>
+          <small>{words.dotted([board.details.design, board.details.location])}</small>
+        </a>
+      }
+    </div>
+  </section>
+}
+
+pub view BoardsToRework(matches: [BoardMatch]) {
+  live unsuitable = matches.filter(found => not found.plan.steps.is_empty())
+  live columns = [
+    data_table.column("board.details.name", "Board", cell_class: "wrap"),
+    data_table.column("steps", "Bench work", cell_class: "wrap", has_data: false),
+    data_table.column("plan.minutes", "Time"),
+  ]
+  live table = data_table.table(@unsuitable, found => found.board.id, @columns, is_paged: false)
+
+  if @unsuitable.is_empty() { return }
+  <section id="rework">
+    <h2>"{@unsuitable.size.with_noun("board needs", "boards need")} bench work"</h2>
+    <data_table.Table table={@table} label="Boards that need bench work">
+      view cell(found, field) { <ReworkCell found={found} field={field}/> }
+    </data_table.Table>
+  </section>
+}
+
+view ReworkCell(found: BoardMatch, field: Str) {
+  details = found.board.details
+
+  match field {
+    "board.details.name" => {
+      <div class="titled">
+        <a class="row-link board-name" href="/boards/{found.board.id}">{details.name}</a>
+        <small>{words.dotted([details.design, details.location])}</small>
+      </div>
+    }
+    "steps" => {
+      <div class="steps">
+        for i, step in found.plan.steps key i {
+          <span>
+            <span class="verb {step.verb.name}">{step.verb.to_do}</span>" "
+            <ModNumber number={step.mod.number}/>
+            " {step.mod.title}"
+          </span>
+        }
+      </div>
+    }
+    else => "{words.duration(found.plan.minutes)}"
+  }
+}
+
+pub view BuildsForBoard(matches: [BuildMatch]) {
+  <section id="builds">
+    <h2>"What it runs"</h2>
+    if matches.is_empty() { <p class="muted">"There are no current builds."</p> }
+    <ul class="list">
+      for found in matches {
+        <li>
+          <div><a class="quiet" href="/builds/{found.build_id}">{found.title}</a></div>
+          if found.plan.steps.is_empty() {
+            <span class="badge success">"Runs"</span>
+          } else {
+            <span class="muted">{words.effort(found.plan.steps.size, found.plan.minutes)}</span>
+          }
+        </li>
+      }
+    </ul>
+  </section>
+}

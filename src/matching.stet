@@ -1,0 +1,64 @@
+// Which boards suit which builds. Nothing here is saved, so an answer can't fall behind the
+// records.
+import fields
+import server/backend { User }
+import ../share/fit
+import ../share/fit { Needs }
+import ./access
+import ./boards { ShownBoard }
+import ./labels { Step }
+import ./records { Board }
+import ./state { State }
+
+// What it would take for a board to suit a build. There are no steps if it does already.
+pub data Plan { steps: List<Step>, minutes: Int }
+
+pub Plan is fields.Fields
+
+pub fn plan(db: State, board: Board, needs: Needs) -> Plan {
+  claim result.steps.is_empty() == fit.suits(board.mods, needs)
+
+  // The page is sent all of the work, and nothing else.
+  spec work = fit.work_to_suit(board.mods, needs)
+  claim every step in result.steps { work.includes(step.verb, step.mod.number) }
+  claim every number in work.undo {
+    any step in result.steps { step.verb is :undo and step.mod.number == number }
+  }
+
+  claim every number in work.apply {
+    any step in result.steps { step.verb is :apply and step.mod.number == number }
+  }
+
+  steps = labels.steps(db, fit.work_to_suit(board.mods, needs))
+  Plan { steps, minutes: steps.sum(step => Int(step.procedure.minutes)) }
+}
+
+pub data BoardMatch { board: ShownBoard, plan: Plan }
+
+pub BoardMatch is fields.Fields
+
+// Gives each board that's in service, with those that need the least time first.
+export query boards_for(user: User, db: State, build_id: Text) -> List<BoardMatch> {
+  build = access.build(db, user, build_id)
+  matches = access.boards_in_service(db, user).map(((id, board)) => BoardMatch {
+    board: boards.shown(db, id, board),
+    plan: plan(db, board, build.details.needs),
+  })
+
+  matches.sorted_by(found => found.plan.minutes)
+}
+
+pub data BuildMatch { key build_id: Text, title: Text, plan: Plan }
+
+// Gives each current build, with those that need the least time first. A retired board has none.
+export query builds_for(user: User, db: State, board_id: Text) -> List<BuildMatch> {
+  board = access.board(db, user, board_id)
+  if board.is_retired { return [] }
+  matches = access.current_builds(db, user).map(((build_id, build)) => BuildMatch {
+    build_id,
+    title: build.title(),
+    plan: plan(db, board, build.details.needs),
+  })
+
+  matches.sorted_by(found => found.plan.minutes)
+}
