@@ -42,6 +42,7 @@ view EditBoard(id: Text) at "/boards/{id}/edit" in Shell {
     <form
       class="card short-form"
       on.submit={
+        // allow(unchecked-edit): The revision refuses this if the board has changed at all.
         await Server.boards.update(id, @seen_revision, form)
         router.push("/boards/{id}")
       }

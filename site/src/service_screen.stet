@@ -26,6 +26,7 @@ view ServiceScreen(id: Text) at "/boards/{id}/service" in Shell {
     <form
       class="card short-form"
       on.submit={
+        // allow(unchecked-edit): The only field is a new note, which replaces nothing.
         await Server.boards.set_retired(id, @seen_revision, @is_retiring, form)
         router.push("/boards/{id}")
       }

@@ -35,6 +35,7 @@ pub view WorkForm(on_bench: Bench, on.close) {
   <form
     class="long-form"
     on.submit={
+      // allow(unchecked-edit): The only named field is a new note, which replaces nothing.
       await Server.boards.record_work(on_bench.board.id, @seen_revision, @done, form)
       toasts.show("Saved in the log of {on_bench.board.details.name}.", kind: :success)
       on.close()
