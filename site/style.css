@@ -91,3 +91,8 @@ form[aria-busy] .changed { display: none }
 .pcb:hover { background-color: #0f5a3f }
 .pcb .board-name { display: flex; gap: .5rem; align-items: center; font-size: 1.15rem }
 .pcb small { color: #d3eee1 }
+a.sheet-link { color: var(--primary-text); font-weight: 550 }
+
+@media print {
+  .back, main button, .shell > header { display: none }
+}

@@ -3,7 +3,7 @@
 import fields
 import server/backend { User }
 import ../share/fit
-import ../share/fit { Needs }
+import ../share/fit { Needs, Work }
 import ./access
 import ./boards { ShownBoard }
 import ./labels { Step }
@@ -61,4 +61,18 @@ export query builds_for(user: User, db: State, board_id: Text) -> List<BuildMatc
   })
 
   matches.sorted_by(found => found.plan.minutes)
+}
+
+// Gives the titles of the current builds that the board suits now, and wouldn't after this work.
+export query builds_lost(user: User, db: State, board_id: Text, work: Work) -> List<Text> {
+  board = access.board(db, user, board_id)
+  reworked = work.done_on(board.mods)
+  access.current_builds(db, user).filter_map(((_, build)) => {
+    needs = build.details.needs
+    if fit.suits(board.mods, needs) and not fit.suits(reworked, needs) {
+      build.title()
+    } else {
+      none
+    }
+  })
 }

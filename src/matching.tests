@@ -1,7 +1,12 @@
 // These read the answers off the screens, and compare them with ones worked out by hand.
+import calls { Edit }
 import test_tabs { css }
-import server/scenarios { becomes_true }
-import ./lab { firmware_engineer, record, register_build, stocked_lab, work }
+import server/scenarios { becomes_true, wait }
+import ./builds
+import ./lab {
+  build_details, firmware_engineer, hardware_engineer, mods_on, record, register_build, stocked_lab,
+  work,
+}
 import ./main { play }
 
 with scenarios, test_tabs
@@ -43,5 +48,67 @@ test "a build's screen says so if there are no boards" {
     expect tab.is_visible("There are no boards in service.")
     tab.visit("/builds/unknown")
     expect tab.is_visible("There's no such build.")
+  })
+}
+
+// ## Bench sheets
+
+test "a bench sheet has the instructions, and warns of the builds that will be lost" {
+  play(() => {
+    lab = stocked_lab()
+    tab = lab.finn.open_tab("/builds/{lab.v2}")
+    tab.click("Bench sheet for EVT-1")
+    expect tab.texts(css("h2")) == ["2 steps, 35 min"]
+    expect tab.texts(css(".checklist li"))
+      == ["Undo M2 Crystal 25 min Remove Crystal.", "Apply M1 Pull-ups 10 min Fit Pull-ups."]
+    expect tab.texts(css(".lost")) == ["After this work, the board will no longer run hub 1.0."]
+    expect not tab.is_visible("Save to the log")
+    tab.back()
+    tab.click("Bench sheet for EVT-4")
+    expect tab.texts(css("h2")) == ["1 step, 10 min"] and tab.count(css(".lost")) == 0
+  })
+}
+
+test "a sheet can be done in two sittings, and the board then suits the build" {
+  play(() => {
+    lab = stocked_lab()
+    tab = lab.hana.open_tab("/builds/{lab.v2}/on/{lab.evt_1}")
+    tab.click("Undo M2 Crystal")
+    tab.click("Save to the log")
+    expect tab.texts(css("#suitable .board-name")) == ["EVT-3"]
+
+    tab.click("Bench sheet for EVT-1")
+    expect tab.texts(css(".step")) == ["Apply M1 Pull-ups 10 min"]
+    tab.click("Apply M1 Pull-ups")
+    tab.click("Save to the log")
+    expect tab.texts(css("#suitable .board-name")) == ["EVT-1", "EVT-3"]
+    tab.back()
+    expect tab.is_visible("EVT-1 suits hub 2.0 as it is.")
+  })
+}
+
+test "a sheet is refused if the board has changed, even in a way that the build ignores" {
+  play(() => {
+    lab = stocked_lab()
+    tab = hardware_engineer("Hugo").open_tab("/builds/{lab.v2}/on/{lab.evt_1}")
+    record(lab.hana, lab.evt_1, work(apply: [3]))
+    wait(1h)
+    tab.click("Undo M2 Crystal")
+    tab.click("Save to the log")
+    expect tab.has_text(css("form"), "Hana changed EVT-1 after this screen was loaded")
+    expect mods_on(lab.hana, lab.evt_1) == [2, 3]
+  })
+}
+
+test "a ticked step can still be recorded after the build stops needing it" {
+  play(() => {
+    lab = stocked_lab()
+    tab = lab.hana.open_tab("/builds/{lab.v2}/on/{lab.evt_1}")
+    tab.click("Undo M2 Crystal")
+    relaxed = Edit.of(build_details("2.0", [1], [2]), build_details("2.0"))
+    _ = lab.finn.send(Server.builds.update(lab.v2, relaxed))
+    expect becomes_true(15s, () => tab.texts(css(".step")) == ["Undo M2 Crystal 25 min"])
+    tab.click("Save to the log")
+    expect mods_on(lab.hana, lab.evt_1).is_empty()
   })
 }

@@ -17,6 +17,7 @@ import ./overview_screen
 import ./people_screen
 import ./reset_screens
 import ./service_screen
+import ./sheet_screen
 import ./sign_in { SignInForm }
 import ./work_screen
 

@@ -37,7 +37,7 @@ view BoardScreen(id: Text) at "/boards/{id}" in Shell {
           for mod in @board.mods { <li><ModLink mod={mod}/></li> }
         </ul>
       </section>
-      if not @board.is_retired { <BuildsForBoard matches={@found}/> }
+      if not @board.is_retired { <BuildsForBoard board_id={id} matches={@found}/> }
     </div>
     <section>
       <h2>"Its log"</h2>

@@ -31,7 +31,7 @@ view BuildScreen(id: Text) at "/builds/{id}" in Shell {
     <NeedsCard id="forbidden" title="Forbids" mods={@build.forbidden}/>
   </div>
   <SuitableBoards matches={@found}/>
-  <BoardsToRework matches={@found}/>
+  <BoardsToRework build_id={id} matches={@found}/>
 }
 
 view BuildButtons(build: ShownBuild) {

@@ -26,12 +26,13 @@ pub view SuitableBoards(matches: [BoardMatch]) {
   </section>
 }
 
-pub view BoardsToRework(matches: [BoardMatch]) {
+pub view BoardsToRework(build_id: Str, matches: [BoardMatch]) {
   live unsuitable = matches.filter(found => not found.plan.steps.is_empty())
   live columns = [
     data_table.column("board.details.name", "Board", cell_class: "wrap"),
     data_table.column("steps", "Bench work", cell_class: "wrap", has_data: false),
     data_table.column("plan.minutes", "Time"),
+    data_table.actions_column("Bench sheet", width: 130),
   ]
   live table = data_table.table(@unsuitable, found => found.board.id, @columns, is_paged: false)
 
@@ -39,18 +40,20 @@ pub view BoardsToRework(matches: [BoardMatch]) {
   <section id="rework">
     <h2>"{@unsuitable.size.with_noun("board needs", "boards need")} bench work"</h2>
     <data_table.Table table={@table} label="Boards that need bench work">
-      view cell(found, field) { <ReworkCell found={found} field={field}/> }
+      view cell(found, field) {
+        <ReworkCell build_id={build_id} found={found} field={field}/>
+      }
     </data_table.Table>
   </section>
 }
 
-view ReworkCell(found: BoardMatch, field: Str) {
+view ReworkCell(build_id: Str, found: BoardMatch, field: Str) {
   details = found.board.details
 
   match field {
     "board.details.name" => {
       <div class="titled">
-        <a class="row-link board-name" href="/boards/{found.board.id}">{details.name}</a>
+        <span class="board-name">{details.name}</span>
         <small>{words.dotted([details.design, details.location])}</small>
       </div>
     }
@@ -65,11 +68,20 @@ view ReworkCell(found: BoardMatch, field: Str) {
         }
       </div>
     }
-    else => "{words.duration(found.plan.minutes)}"
+    "plan.minutes" => "{words.duration(found.plan.minutes)}"
+    else => {
+      <a
+        class="row-link sheet-link"
+        href="/builds/{build_id}/on/{found.board.id}"
+        aria-label="Bench sheet for {details.name}"
+      >
+        "Bench sheet"
+      </a>
+    }
   }
 }
 
-pub view BuildsForBoard(matches: [BuildMatch]) {
+pub view BuildsForBoard(board_id: Str, matches: [BuildMatch]) {
   <section id="builds">
     <h2>"What it runs"</h2>
     if matches.is_empty() { <p class="muted">"There are no current builds."</p> }
@@ -80,7 +92,9 @@ pub view BuildsForBoard(matches: [BuildMatch]) {
           if found.plan.steps.is_empty() {
             <span class="badge success">"Runs"</span>
           } else {
-            <span class="muted">{words.effort(found.plan.steps.size, found.plan.minutes)}</span>
+            <a href="/builds/{found.build_id}/on/{board_id}">
+              {words.effort(found.plan.steps.size, found.plan.minutes)}
+            </a>
           }
         </li>
       }

@@ -4,6 +4,7 @@ import ../../share/fit { Verb, Work }
 import ../../src/bench { Bench }
 import ../../src/boards
 import ../../src/labels { Step }
+import ../../src/matching
 import ./changed_notice { ChangedNotice }
 import ./parts { ModNumber }
 import ./words
@@ -22,8 +23,8 @@ fn numbers_with(steps: [Step], verb: Verb) -> Set<Int> {
   Set.of(steps.filter(step => step.verb == verb).map(step => step.mod.number))
 }
 
-pub view WorkForm(on_bench: Bench, on.close) {
-  var seen_revision = on_bench.board.revision
+// With `needed`, it lists only those steps, and any that have been ticked.
+pub view WorkForm(on_bench: Bench, edit seen_revision: Int, needed: Work? = none, on.close) {
   var ticks: List<Tick> = []
   live done = work_of(on_bench.steps.filter(step => @ticks.has(tick_for(step))))
 
@@ -44,6 +45,8 @@ pub view WorkForm(on_bench: Bench, on.close) {
     <ul class="checklist">
       for step in on_bench.steps key "{step.verb.name} {step.mod.number}" {
         is_ticked = @ticks.has(tick_for(step))
+        is_open = is_ticked or needed?.includes(step.verb, step.mod.number) == true
+        if needed is not none and not is_open { continue }
         <li>
           <label>
             <input
@@ -54,10 +57,11 @@ pub view WorkForm(on_bench: Bench, on.close) {
             />
             <StepHeading step={step}/>
           </label>
-          if is_ticked { <p class="prose">{step.procedure.instructions}</p> }
+          if is_open { <p class="prose">{step.procedure.instructions}</p> }
         </li>
       }
     </ul>
+    if needed is none { <LostBuilds board_id={on_bench.board.id} work={@done}/> }
     <div>
       <label>
         "Note"
@@ -72,7 +76,17 @@ pub view WorkForm(on_bench: Bench, on.close) {
   </form>
 }
 
-view StepHeading(step: Step) {
+pub view LostBuilds(board_id: Text, work: Work) {
+  live lost = Server.matching.builds_lost(board_id, work)
+
+  if @lost is some(titles) and not titles.is_empty() {
+    <p class="alert warning long-form lost">
+      "After this work, the board will no longer run {titles.join(", ")}."
+    </p>
+  }
+}
+
+pub view StepHeading(step: Step) {
   <span class="step">
     <span class="verb {step.verb.name}">{step.verb.to_do}</span>
     <ModNumber number={step.mod.number}/>

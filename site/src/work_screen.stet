@@ -9,6 +9,7 @@ import ./work_form { WorkForm }
 view WorkScreen(id: Text) at "/boards/{id}/work" in Shell {
   live me = await Server.account.me()
   live on_bench = await Server.bench.open(id)
+  var seen_revision = @on_bench.board.revision
   live name = @on_bench.board.details.name
 
   <title>"Record work on {@name}"</title>
@@ -17,6 +18,10 @@ view WorkScreen(id: Text) at "/boards/{id}/work" in Shell {
     <p>"Tick what you've done, or just leave a note."</p>
   </hgroup>
   <OnlyFor engineers="hardware" is_one={@me.is_hardware}>
-    <WorkForm on_bench={@on_bench} on.close={router.push("/boards/{id}")}/>
+    <WorkForm
+      on_bench={@on_bench}
+      seen_revision={edit @seen_revision}
+      on.close={router.push("/boards/{id}")}
+    />
   </OnlyFor>
 }
