@@ -93,6 +93,16 @@ form[aria-busy] .changed { display: none }
 .pcb small { color: #d3eee1 }
 a.sheet-link { color: var(--primary-text); font-weight: 550 }
 
+/* The overview */
+.matrix :is(th, td):not(:first-child) { padding-inline: .35rem; text-align: center }
+.matrix thead th:not(:first-child) { font: 600 .8rem var(--silkscreen) }
+.pad { display: inline-grid; place-items: center; box-sizing: border-box; width: 1.9rem; height: 1.9rem; border: 1px solid var(--border); border-radius: 50%; color: var(--muted-foreground); text-decoration: none; vertical-align: middle }
+.pad.runs { border-color: var(--primary); background: var(--primary); color: var(--primary-foreground) }
+a.pad:hover { outline: 2px solid var(--copper) }
+.titled > .none-suit { color: var(--copper); font-weight: 600 }
+.legend { font-size: .9em }
+.trace > .news { display: grid; grid-template-columns: 6.5rem 1fr; gap: .75rem; align-items: start }
+
 @media print {
   .back, main button, .shell > header { display: none }
 }

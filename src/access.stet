@@ -44,6 +44,10 @@ pub fn log_of(db: State, _user: User, board_id: Str) -> List<((Text, Int), Entry
   db.log.all().under(board_id).reversed().to_list()
 }
 
+pub fn latest_entries(db: State, _user: User, count: Int) -> List<((Text, Int), Entry)> {
+  db.log.all_by(it => it.time).reversed().limit(count).to_list()
+}
+
 // Every build with its id, newest first.
 pub fn builds(db: State, _user: User) -> List<(Text, Build)> {
   db.builds.all().reversed().to_list()

@@ -15,7 +15,7 @@ test "each route keeps users apart" with scenarios {
     :shared("/_calls/account/join"),
     :shared("/_calls/reset/*"),
     :shared("/_calls/mods/* /_calls/boards/* /_calls/history/* /_calls/bench/*"),
-    :shared("/_calls/builds/* /_calls/matching/*"),
+    :shared("/_calls/builds/* /_calls/matching/* /_calls/overview/*"),
   ])
 }
 

@@ -1,7 +1,7 @@
 // Reading the boards' logs.
 import server/backend { User }
 import ./access
-import ./labels { Byline, ModLabel }
+import ./labels { BoardLabel, Byline, ModLabel }
 import ./records { BoardDetails, Change, Entry }
 import ./state { State }
 
@@ -37,4 +37,16 @@ fn event_for(db: State, change: Change) -> Event {
 // Gives the newest first.
 export query of_board(user: User, db: State, id: Text) -> List<ShownEntry> {
   access.log_of(db, user, id).map((((_, revision), saved)) => shown(db, revision, saved))
+}
+
+pub data News { board: BoardLabel, entry: ShownEntry }
+
+const latest_count = 8
+
+// Gives the newest few entries, whichever boards they're for.
+export query latest(user: User, db: State) -> List<News> {
+  access.latest_entries(db, user, latest_count).map((((id, revision), saved)) => News {
+    board: BoardLabel { id, name: access.board(db, user, id).details.name },
+    entry: shown(db, revision, saved),
+  })
 }

@@ -13,6 +13,7 @@ pub fn byline(db: State, stamp: Stamp) -> Byline {
   Byline { name: account.name_of(db, stamp.user_id), at: stamp.at }
 }
 
+pub data BoardLabel { key id: Text, name: Text }
 pub data ModLabel { key number: Int, title: Text }
 
 pub ModLabel is fields.Fields

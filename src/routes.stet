@@ -9,6 +9,7 @@ import ./builds
 import ./history
 import ./matching
 import ./mods
+import ./overview
 import ./people
 import ./reset
 import ./state { database }
@@ -29,6 +30,7 @@ pub fn add(edit router: backend.Router) {
   history.add_routes(edit router)
   matching.add_routes(edit router)
   mods.add_routes(edit router)
+  overview.add_routes(edit router)
   people.add_routes(edit router)
   reset.add_routes(edit router)
   backend.add_sign_out(edit router, database)

@@ -26,7 +26,7 @@ pub type State {
   // These are written only by ledger.stet. A board is under its id, and an entry is under its
   // board's id and the revision that it made.
   pub readonly boards: store.Table<Text, Board, store.InMemory, BoardIndexes> = store.Table(),
-  pub readonly log: store.Table<(Text, Int), Entry> = store.Table(),
+  pub readonly log: store.Table<(Text, Int), Entry, store.InMemory, LogIndexes> = store.Table(),
 }
 
 pub State is store.Tables
@@ -37,6 +37,12 @@ pub BoardIndexes is store.Indexes<Text, Board> {
   fn add_keys(edit self, _id: Text, board: Board) {
     @name.add_unique(records.name_key(board.details.name))
   }
+}
+
+pub data LogIndexes { time: store.Index<Moment> }
+
+pub LogIndexes is store.Indexes<(Text, Int), Entry> {
+  fn add_keys(edit self, _key: (Text, Int), entry: Entry) { @time.add(entry.made.at) }
 }
 
 pub data BuildIndexes { release: store.Index<(Text, Text)> }

@@ -1,0 +1,32 @@
+// Every current build against every board in service.
+import fields
+import server/backend { User }
+import ./access
+import ./labels { BoardLabel }
+import ./matching
+import ./state { State }
+
+pub data Cell { board_id: Text, steps: Int, minutes: Int }
+pub data BuildRow { key id: Text, title: Text, cells: List<Cell> }
+pub data Grid { boards: List<BoardLabel>, builds: List<BuildRow>, has_mods: Bool }
+
+pub Cell is fields.Fields
+pub BuildRow is fields.Fields
+
+export query grid(user: User, db: State) -> Grid {
+  boards = access.boards_in_service(db, user)
+  builds = access.current_builds(db, user).map(((id, build)) => {
+    cells = boards.map(((board_id, board)) => {
+      plan = matching.plan(db, board, build.details.needs)
+      Cell { board_id, steps: plan.steps.size, minutes: plan.minutes }
+    })
+
+    BuildRow { id, title: build.title(), cells }
+  })
+
+  Grid {
+    boards: boards.map(((id, board)) => BoardLabel { id, name: board.details.name }),
+    builds,
+    has_mods: not access.mods(db, user).is_empty(),
+  }
+}
