@@ -14,6 +14,10 @@
 /* The frame */
 .shell > header { background: var(--solder-mask); color: var(--foreground) }
 .brand svg, .lobby-brand svg { color: var(--copper) }
+.brand { line-height: 1.2; text-wrap: balance }
+.shell > header nav a[aria-current] { background: rgb(255 255 255 / .1) }
+main section { padding-top: 0; border-top: 0 }
+h1 { overflow-wrap: anywhere }
 .my-name { color: inherit; text-decoration: none }
 
 /* Signing in */
@@ -33,7 +37,7 @@ fieldset[name=code] { display: contents }
 textarea.tall { min-height: 8rem }
 
 /* What several screens share */
-.back { display: inline-flex; gap: .35rem; align-items: center; width: fit-content; margin-bottom: -.75rem; color: var(--muted-foreground); text-decoration: none }
+.back { display: inline-flex; gap: .35rem; align-items: center; width: fit-content; margin-bottom: -.4rem; color: var(--muted-foreground); text-decoration: none }
 .back:hover { color: var(--foreground) }
 .prose { max-width: 72ch; white-space: pre-wrap; overflow-wrap: anywhere }
 .titled { display: grid; gap: .1rem }
@@ -46,7 +50,7 @@ textarea.tall { min-height: 8rem }
 a.quiet { color: inherit; text-decoration: none }
 a.quiet:hover { color: var(--primary-text); text-decoration: underline }
 .columns.roomy, .stack.roomy { gap: 2rem 3rem }
-.verb { display: inline-block; min-width: 3.6em; font-weight: 600 }
+.verb { display: inline-block; min-width: 3.9em; font-weight: 600 }
 .verb.apply { color: var(--primary-text) }
 .verb.undo { color: light-dark(#b3261e, #ffa79e) }
 
@@ -62,7 +66,7 @@ a.quiet:hover { color: var(--primary-text); text-decoration: underline }
 .note { font-style: italic }
 
 /* Recording work */
-.checklist { display: grid; gap: .5rem; margin: 0; padding: 0; list-style: none }
+.checklist { display: grid; gap: .5rem; padding: 0; list-style: none }
 .checklist > li { margin: 0; padding: .75rem 1rem; border: 1px solid var(--border); border-radius: var(--radius); background: var(--card); break-inside: avoid }
 .checklist > li:has(:checked) { border-color: var(--primary); background: color-mix(in srgb, var(--primary) 6%, var(--card)) }
 .checklist label { display: flex; gap: .75rem; align-items: center; width: 100%; cursor: pointer }
@@ -78,10 +82,10 @@ form[aria-busy] .changed { display: none }
 
 /* Builds */
 .needs { align-content: start; --gap: .5rem }
-.need { flex-wrap: wrap }
+.need { flex-wrap: wrap; align-items: center }
 .need .required[aria-pressed=true] { background: var(--primary); color: var(--primary-foreground) }
 .need .forbidden[aria-pressed=true] { background: #b3261e; color: white }
-.steps { display: grid; gap: .35rem }
+.steps { display: grid; gap: .35rem; padding-block: .3rem }
 
 /* A board that suits a build is drawn as a little circuit board, with gold fingers along its edge. */
 .pcbs { display: grid; grid-template-columns: repeat(auto-fill, minmax(13rem, 1fr)); gap: .75rem }
@@ -100,9 +104,15 @@ a.sheet-link { color: var(--primary-text); font-weight: 550 }
 .pad.runs { border-color: var(--primary); background: var(--primary); color: var(--primary-foreground) }
 a.pad:hover { outline: 2px solid var(--copper) }
 .titled > .none-suit { color: var(--copper); font-weight: 600 }
-.legend { font-size: .9em }
+.legend { gap: .5rem 1.5rem; font-size: .9em }
+.legend .pad { width: 1.5rem; height: 1.5rem; margin-inline-end: .5rem }
+.matrix .titled { min-width: 8rem }
 .trace > .news { display: grid; grid-template-columns: 6.5rem 1fr; gap: .75rem; align-items: start }
 
+@media (max-width: 40rem) {
+  .trace > .news { grid-template-columns: 1fr; gap: .3rem }
+}
+
 @media print {
-  .back, main button, .shell > header { display: none }
+  .back, .hint, form > footer, main button, .shell > header { display: none }
 }

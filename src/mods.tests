@@ -34,7 +34,7 @@ test "a hardware engineer defines a modification, after a mistake is explained" 
     expect tab.texts(css(".procedure"))
       == ["To apply it 1 h 15 min Cross R1 and R2.", "To undo it 5 min Refit R1 and R2."]
     tab.click("All modifications")
-    expect tab.texts(css("tbody td")) == ["M1", "Swap TX and RX", "1 h 15 min", "5 min"]
+    expect tab.texts(css("tbody td")) == ["M1 Swap TX and RX", "1 h 15 min", "5 min"]
   })
 }
 

@@ -5,7 +5,7 @@ import widgets/relative_time { RelativeTime }
 import ../../src/account
 import ../../src/boards { ShownBoard }
 import ./layout { Shell }
-import ./parts { ModNumbers }
+import ./parts { ModNumbers, Pages }
 
 view BoardsScreen() at "/boards" in Shell {
   live me = await Server.account.me()
@@ -17,12 +17,8 @@ view BoardsScreen() at "/boards" in Shell {
     data_table.column("details.location", "Location", cell_class: "wrap"),
     data_table.column("changed.at", "Last change"),
   ]
-  live table = data_table.table(
-    @listed.sorted_by(board => board.is_retired),
-    board => board.id,
-    @columns,
-    is_paged: false,
-  )
+  live table =
+    data_table.table(@listed.sorted_by(board => board.is_retired), board => board.id, @columns)
 
   <title>"Boards"</title>
   <header>
@@ -40,6 +36,7 @@ view BoardsScreen() at "/boards" in Shell {
     empty="No boards have been added yet."
     cell={BoardCell}
   />
+  <Pages table={@table}/>
 }
 
 view BoardCell(board: ShownBoard, field: Text) {

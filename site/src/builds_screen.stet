@@ -6,7 +6,7 @@ import widgets/tabs
 import ../../src/account
 import ../../src/builds { ShownBuild }
 import ./layout { Shell }
-import ./parts { ModNumbers }
+import ./parts { ModNumbers, Pages }
 
 table Shelf | label: Str | if_empty: Str {
   current   | "Current"  | "There are no current builds."
@@ -42,9 +42,9 @@ view BuildsScreen(edit shelf: Shelf = :current) at "/builds" in Shell {
     view label(tab) { {tab.label} }
   </tabs.Tabs>
   <tabs.Panel id="shelves" class="stack">
-    <data_table.Search table={@table}/>
+    <div><data_table.Search table={@table}/></div>
     <data_table.Table table={@table} label="Builds" empty={@shelf.if_empty} cell={BuildCell}/>
-    <data_table.Footer table={@table}/>
+    <Pages table={@table}/>
   </tabs.Panel>
 }
 

@@ -19,8 +19,8 @@ pub view Layout(children: view()) {
   if Server.session_ended { <title>"Sign in again"</title> }
 }
 
-// Goes around the screens that a visitor can reach.
-pub view Lobby(children: view()) in Layout {
+// The screens that a visitor can reach draw this around themselves.
+pub view Lobby(children: view()) {
   <main class="flow narrow lobby">
     <p class="lobby-brand"><Icon name={icons.circuit_board}/>"Which Board Runs This"</p>
     children()

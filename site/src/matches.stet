@@ -2,7 +2,7 @@
 import icons { Icon }
 import extra/data_table
 import ../../src/matching { BoardMatch, BuildMatch }
-import ./parts { ModNumber }
+import ./parts { ModNumber, Pages }
 import ./words
 
 pub view SuitableBoards(matches: [BoardMatch]) {
@@ -34,7 +34,7 @@ pub view BoardsToRework(build_id: Str, matches: [BoardMatch]) {
     data_table.column("plan.minutes", "Time"),
     data_table.actions_column("Bench sheet", width: 130),
   ]
-  live table = data_table.table(@unsuitable, found => found.board.id, @columns, is_paged: false)
+  live table = data_table.table(@unsuitable, found => found.board.id, @columns)
 
   if @unsuitable.is_empty() { return }
   <section id="rework">
@@ -44,6 +44,7 @@ pub view BoardsToRework(build_id: Str, matches: [BoardMatch]) {
         <ReworkCell build_id={build_id} found={found} field={field}/>
       }
     </data_table.Table>
+    <Pages table={@table}/>
   </section>
 }
 

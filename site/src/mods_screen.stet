@@ -4,27 +4,20 @@ import extra/data_table
 import ../../src/account
 import ../../src/mods { ShownMod }
 import ./layout { Shell }
-import ./parts { ModNumber }
+import ./parts { ModNumber, Pages }
 import ./words
 
 view ModsScreen() at "/mods" in Shell {
   live me = await Server.account.me()
   live listed = await Server.mods.list()
   live columns = [
-    data_table.column("number", "No."),
     data_table.column("details.title", "Modification", cell_class: "wrap", also_shows: [
-      "details.reason",
+      "number", "details.reason",
     ]),
     data_table.column("details.apply.minutes", "To apply"),
     data_table.column("details.undo.minutes", "To undo"),
   ]
-  live table = data_table.table(
-    @listed,
-    mod => "{mod.number}",
-    @columns,
-    default_sort: "number",
-    is_paged: false,
-  )
+  live table = data_table.table(@listed, mod => "{mod.number}", @columns)
 
   <title>"Modifications"</title>
   <header>
@@ -45,14 +38,16 @@ view ModsScreen() at "/mods" in Shell {
     empty="No modifications have been defined yet."
     cell={ModCell}
   />
+  <Pages table={@table}/>
 }
 
 view ModCell(mod: ShownMod, field: Text) {
   match field {
-    "number" => <ModNumber number={mod.number}/>
     "details.title" => {
       <div class="titled">
-        <a class="row-link" href="/mods/{mod.number}">{mod.details.title}</a>
+        <a class="row-link" href="/mods/{mod.number}">
+          <ModNumber number={mod.number}/>" {mod.details.title}"
+        </a>
         <small>{mod.details.reason}</small>
       </div>
     }

@@ -8,6 +8,7 @@ import ../../src/overview { BuildRow, Grid }
 import ./first_steps { FirstSteps }
 import ./layout { Shell }
 import ./log_entry { LogEntry }
+import ./parts { Pages }
 import ./words
 
 view OverviewScreen() at "/" in Shell {
@@ -41,7 +42,7 @@ view OverviewScreen() at "/" in Shell {
 
 view GridTable(grid: Grid) {
   live columns = columns_for(grid.boards)
-  live table = data_table.table(grid.builds, build => build.id, @columns, is_paged: false)
+  live table = data_table.table(grid.builds, build => build.id, @columns)
 
   <div class="stack">
     <data_table.Table
@@ -58,16 +59,17 @@ view GridTable(grid: Grid) {
         }
       }
     </data_table.Table>
+    <Pages table={@table}/>
     <p class="row muted legend">
-      <span class="pad runs"><Icon name={icons.check}/></span>"Runs as it is"
-      <span class="pad">"2"</span>"Steps of bench work. Open one for its bench sheet."
+      <span><span class="pad runs"><Icon name={icons.check}/></span>"Runs as it is"</span>
+      <span><span class="pad">"2"</span>"Steps of work needed. Click for the bench sheet."</span>
     </p>
   </div>
 }
 
 fn columns_for(boards: [BoardLabel]) -> List<data_table.Column> {
   var columns = boards.map(board => data_table.column(board.id, board.name, has_data: false))
-  columns.insert(0, data_table.column("title", "Build"))
+  columns.insert(0, data_table.column("title", "Build", cell_class: "wrap"))
   columns
 }
 

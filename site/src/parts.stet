@@ -1,5 +1,7 @@
 // Small views that several screens draw.
+import fields
 import icons { Icon }
+import extra/data_table
 import widgets/relative_time { RelativeTime }
 import ../../src/labels { Byline, ModLabel }
 
@@ -40,5 +42,12 @@ pub view OnlyFor(engineers: Str, is_one: Bool, children: view()) {
     children()
   } else {
     <p class="alert">"Only {engineers} engineers can do this. An admin can make you one."</p>
+  }
+}
+
+// A table's footer, which is only drawn if the rows may not fit on one page.
+pub view Pages<T: fields.Fields + Owned + Copy>(table: data_table.table<T>) {
+  if table.page_count > 1 or (table.total else 0) > data_table.Query {}.page_size {
+    <data_table.Footer table={table}/>
   }
 }

@@ -8,6 +8,7 @@ import ../../share/disciplines { Discipline }
 import ../../src/people { Person }
 import ../../src/roles { Role }
 import ./layout { Field, Shell }
+import ./parts { Pages }
 
 view PeopleScreen() at "/people" in Shell {
   live everyone = await Server.people.list()
@@ -18,13 +19,7 @@ view PeopleScreen() at "/people" in Shell {
     data_table.column("firmware", "Firmware", has_data: false),
     data_table.actions_column("Manage"),
   ]
-  live table = data_table.table(
-    @everyone,
-    person => person.id,
-    @columns,
-    default_sort: "name",
-    is_paged: false,
-  )
+  live table = data_table.table(@everyone, person => person.id, @columns, default_sort: "name")
   var is_inviting = false
 
   <title>"People"</title>
@@ -46,6 +41,7 @@ view PeopleScreen() at "/people" in Shell {
       }
     }
   </data_table.Table>
+  <Pages table={@table}/>
   <p class="muted">"An admin can demote or disable any other admin, including you."</p>
   if @is_inviting { <InviteDialog on.close={@is_inviting = false}/> }
 }

@@ -67,7 +67,7 @@ view Instructions(steps: [Step]) {
       <li><StepHeading step={step}/><p class="prose">{step.procedure.instructions}</p></li>
     }
   </ul>
-  <p class="muted">
+  <p class="muted hint">
     "Send this page's address to a hardware engineer, who can record the work here."
   </p>
 }

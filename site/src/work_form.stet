@@ -81,7 +81,7 @@ pub view LostBuilds(board_id: Text, work: Work) {
 
   if @lost is some(titles) and not titles.is_empty() {
     <p class="alert warning long-form lost">
-      "After this work, the board will no longer run {titles.join(", ")}."
+      "After this work, the board will no longer run {titles.join(" or ")}."
     </p>
   }
 }
