@@ -14,6 +14,7 @@ pub fn byline(db: State, stamp: Stamp) -> Byline {
 }
 
 pub data BoardLabel { key id: Text, name: Text }
+pub data BuildLabel { key id: Text, title: Text }
 pub data ModLabel { key number: Int, title: Text }
 
 pub ModLabel is fields.Fields

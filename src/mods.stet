@@ -2,8 +2,9 @@
 import calls { Edit }
 import fields
 import server/backend { Tx, User }
+import ../share/fit { Needs }
 import ./access
-import ./labels { Byline }
+import ./labels { BoardLabel, BuildLabel, Byline }
 import ./records { Mod, ModDetails }
 import ./state { State }
 
@@ -26,6 +27,29 @@ export query list(user: User, db: State) -> List<ShownMod> {
 
 export query one(user: User, db: State, number: Int) -> ShownMod {
   shown(db, number, access.mod(db, user, number))
+}
+
+// Where a modification matters, among the boards in service and the current builds.
+pub data Uses {
+  boards: List<BoardLabel>,
+  required_by: List<BuildLabel>,
+  forbidden_by: List<BuildLabel>,
+}
+
+export query uses(user: User, db: State, number: Int) -> Uses {
+  Uses {
+    boards: access.boards_in_service(db, user)
+      .filter(((_, board)) => board.mods.has(number))
+      .map(((id, board)) => BoardLabel { id, name: board.details.name }),
+    required_by: builds_where(user, db, needs => needs.required.has(number)),
+    forbidden_by: builds_where(user, db, needs => needs.forbidden.has(number)),
+  }
+}
+
+fn builds_where(user: User, db: State, is_wanted: fn(Needs) -> Bool) -> List<BuildLabel> {
+  access.current_builds(db, user)
+    .filter(((_, build)) => is_wanted(build.details.needs))
+    .map(((id, build)) => BuildLabel { id, title: build.title() })
 }
 
 // Returns the new modification's number. None is ever deleted, so a number is never reused.

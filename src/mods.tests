@@ -1,7 +1,7 @@
 import test_tabs { css, open_tab }
 import server/scenarios
 import ./account { join_by_form, joined, signed_in }
-import ./lab { define_mods, firmware_engineer, hardware_engineer, mod_details }
+import ./lab { define_mods, firmware_engineer, hardware_engineer, mod_details, stocked_lab }
 import ./main { play }
 
 with scenarios
@@ -64,5 +64,19 @@ test "nobody but a hardware engineer can define or edit a modification" with tes
       tab = other.open_tab("/mods/1")
       expect tab.is_visible("Fit Pull-ups.") and not tab.is_visible("Edit")
     }
+  })
+}
+
+test "a modification's screen lists the boards that have it and the builds that care"
+    with test_tabs {
+  play(() => {
+    (tab, listed) = (stocked_lab().finn.open_tab("/mods/2"), css(".uses h2, .uses a"))
+    expect tab.texts(listed) == [
+      "On 2 boards in service", "EVT-1", "EVT-2",
+      "Required by 1 current build", "hub 1.0",
+      "Forbidden by 1 current build", "hub 2.0",
+    ]
+    tab.visit("/mods/1")
+    expect tab.texts(css(".uses a")) == ["EVT-2", "EVT-3", "hub 2.0"]
   })
 }

@@ -1,6 +1,7 @@
-// One modification, with its instructions.
+// One modification, with its instructions and where it matters.
 import icons { Icon }
 import ../../src/account
+import ../../src/labels { BuildLabel }
 import ../../src/mods
 import ../../src/records { Procedure }
 import ./layout { Shell }
@@ -10,6 +11,7 @@ import ./words
 view ModScreen(number: Int) at "/mods/{number}" in Shell {
   live me = await Server.account.me()
   live mod = await Server.mods.one(number)
+  live uses = await Server.mods.uses(number)
 
   <title>"M{number} {@mod.details.title}"</title>
   <BackLink href="/mods">"All modifications"</BackLink>
@@ -27,6 +29,29 @@ view ModScreen(number: Int) at "/mods/{number}" in Shell {
     <ProcedureCard title="To apply it" procedure={@mod.details.apply}/>
     <ProcedureCard title="To undo it" procedure={@mod.details.undo}/>
   </div>
+  <div class="columns roomy uses">
+    <section>
+      <h2>"On {@uses.boards.size.with_noun("board", "boards")} in service"</h2>
+      <div class="row">
+        for board in @uses.boards {
+          <a class="button small board-name" href="/boards/{board.id}">{board.name}</a>
+        }
+      </div>
+    </section>
+    <BuildLinks verb="Required" builds={@uses.required_by}/>
+    <BuildLinks verb="Forbidden" builds={@uses.forbidden_by}/>
+  </div>
+}
+
+view BuildLinks(verb: Str, builds: [BuildLabel]) {
+  <section>
+    <h2>"{verb} by {builds.size.with_noun("current build", "current builds")}"</h2>
+    <div class="row">
+      for build in builds {
+        <a class="button small" href="/builds/{build.id}">{build.title}</a>
+      }
+    </div>
+  </section>
 }
 
 view ProcedureCard(title: Str, procedure: Procedure) {
