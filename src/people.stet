@@ -3,7 +3,7 @@
 //
 // Nothing here sets a password or an address, since whoever can do that can sign in as anyone, and
 // read what's private to them. People choose their own passwords, by a link that's mailed to them.
-import calls
+import calls { Edit }
 import fields
 import server/backend { After, Staff, Tx }
 import server/members
@@ -30,7 +30,7 @@ pub fn add_first_admin() {
 
 pub data Person {
   key id: Text,
-  name: Text,
+  name: UserName,
   email: Text,
   role: Role,
   disciplines: List<Discipline>,
@@ -44,7 +44,7 @@ pub Person is fields.Fields
 export query list(staff: Staff) -> List<Person> {
   database.members().list().items.map(member => Person {
     id: member.id,
-    name: account.name_of(database.state(), member.id),
+    name: database.state().names.get(member.id) else panic("an account is saved with its name"),
     email: member.name,
     role: roles.with_rank(member.role),
     disciplines: database.state().disciplines.get(member.id)?.keys() else [],
@@ -82,6 +82,14 @@ export mutation withdraw(staff: Staff, edit db: State, edit tx: Tx, id: Text) {
   members.withdraw_invitation(edit tx, id, members.as_staff(staff), database)
   db.names.remove(id)
   db.disciplines.remove(id)
+}
+
+// Only admins can rename people, since a name signs the entries in the log.
+export mutation rename(_: Staff, edit db: State, id: Text, change: Edit<UserName>) -> UserName {
+  saved = db.names.get(id) else fail calls.not_found("That person no longer has an account.")
+  name = change.over(saved)
+  db.names.put(id, name)
+  name
 }
 
 // This sets one discipline, so that a screen that's out of date can't put back the other.

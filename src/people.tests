@@ -62,6 +62,8 @@ test "an engineer can't invite anyone, give a role or change an account" with sc
     ((ann, ann_id), (_, bo_id)) = (invited("ann", [:firmware]), invited("bo"))
     inviting = Server.people.invite("cy", "cy@example.com", Set())
     expect ann.send(inviting) fails e and e.kind is :forbidden
+    renaming = Server.people.rename(ann_id, Edit.of("ann", "bo"))
+    expect ann.send(renaming) fails e and e.kind is :forbidden
     for call in [
       Server.people.set_discipline(ann_id, :hardware, true),
       Server.people.set_role(ann_id, :admin),
@@ -78,5 +80,18 @@ test "an admin can disable another, even the first, but not themselves" with sce
     ann.send(Server.people.set_disabled(id_of(ann, "admin"), true))
     expect first.send(Server.people.list()) fails e and e.kind is :signed_out
     expect ann.send(Server.people.set_disabled(ann_id, true)) fails e and e.kind is :forbidden
+  })
+}
+
+test "the first admin can take their own name" with scenarios, test_tabs {
+  play(() => {
+    admin = signed_in("admin")
+    tab = admin.open_tab("/people")
+    tab.click("Manage admin@example.com")
+    expect not tab.is_visible("Disable")
+    tab.click("Rename")
+    tab.type("Their name", "Ada")
+    tab.click("Save")
+    expect admin.send(Server.account.me()).name == "Ada"
   })
 }

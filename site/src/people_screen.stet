@@ -1,14 +1,13 @@
 // The admins' list of accounts. For anyone else the query is refused, and they get the error page.
 import icons { Icon }
 import extra/data_table
-import widgets/dialog
 import widgets/menus
-import widgets/toasts
 import ../../share/disciplines { Discipline }
 import ../../src/people { Person }
 import ../../src/roles { Role }
-import ./layout { Field, Shell }
+import ./layout { Shell }
 import ./parts { Pages }
+import ./people_dialogs { InviteDialog, RenameDialog }
 
 view PeopleScreen() at "/people" in Shell {
   live everyone = await Server.people.list()
@@ -37,7 +36,7 @@ view PeopleScreen() at "/people" in Shell {
         "email" => "{person.email}"
         "hardware" => <DisciplineSwitch person={person} discipline={:hardware}/>
         "firmware" => <DisciplineSwitch person={person} discipline={:firmware}/>
-        else => if person.may_change { <AccountMenu person={person}/> }
+        else => <AccountMenu person={person}/>
       }
     }
   </data_table.Table>
@@ -67,48 +66,26 @@ view DisciplineSwitch(person: Person, discipline: Discipline) {
 
 view AccountMenu(person: Person) {
   live other_role = if person.role is :admin { Role.member } else { Role.admin }
+  var is_renaming = false
 
   <menus.Menu class="ghost icon small" aria-label="Manage {person.email}">
     view label() { <Icon name={icons.ellipsis}/> }
-    <menus.MenuItem on.click={Server.people.set_role(person.id, @other_role)}>
-      "Make {@other_role.name}"
-    </menus.MenuItem>
-    <menus.MenuItem on.click={Server.people.set_disabled(person.id, not person.is_disabled)}>
-      if person.is_disabled { "Enable" } else { "Disable" }
-    </menus.MenuItem>
+    <menus.MenuItem on.click={@is_renaming = true}>"Rename"</menus.MenuItem>
+    if person.may_change {
+      <menus.MenuItem on.click={Server.people.set_role(person.id, @other_role)}>
+        "Make {@other_role.name}"
+      </menus.MenuItem>
+      <menus.MenuItem on.click={Server.people.set_disabled(person.id, not person.is_disabled)}>
+        if person.is_disabled { "Enable" } else { "Disable" }
+      </menus.MenuItem>
+    }
     if person.is_invited {
       <menus.MenuItem on.click={Server.people.withdraw(person.id)}>
         "Withdraw invitation"
       </menus.MenuItem>
     }
   </menus.Menu>
-}
-
-view InviteDialog(on.close) {
-  <dialog.Dialog aria-label="Invitation" on.close={on.close()}>
-    <form
-      on.submit={
-        await Server.people.invite(form)
-        toasts.show("The invitation is on its way.", kind: :success)
-        on.close()
-      }
-    >
-      <h2>"Invite someone"</h2>
-      <Field label="Their name" name="name" required autocomplete="off"/>
-      <Field label="Their email" name="email" type="email" required autocomplete="off"/>
-      <fieldset>
-        <legend>"What they do"</legend>
-        for discipline in Discipline.all {
-          <label>
-            <input type="checkbox" name="disciplines" value={discipline.name}/>{discipline.title}
-          </label>
-        }
-        <small class="muted">"With neither, they can see everything and change nothing."</small>
-      </fieldset>
-      <footer>
-        <button type="button" on.click={on.close()}>"Cancel"</button>
-        <button class="primary">"Invite"</button>
-      </footer>
-    </form>
-  </dialog.Dialog>
+  if @is_renaming {
+    <RenameDialog person={person} on.close={@is_renaming = false}/>
+  }
 }
