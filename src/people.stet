@@ -42,9 +42,10 @@ pub data Person {
 pub Person is fields.Fields
 
 export query list(staff: Staff) -> List<Person> {
-  database.members().list().items.map(member => Person {
+  database.members().list().items.filter_map(member => Person {
     id: member.id,
-    name: database.state().names.get(member.id) else panic("an account is saved with its name"),
+    // There's no name if their invitation was withdrawn just after the members were read.
+    name: try database.state().names.get(member.id),
     email: member.name,
     role: roles.with_rank(member.role),
     disciplines: database.state().disciplines.get(member.id)?.keys() else [],
