@@ -3,25 +3,23 @@ import server/scenarios { anonymous }
 import server/two_worlds
 import ../share/disciplines { Discipline }
 import ./account { joined, signed_in }
+import ./lab { firmware_engineer, hardware_engineer }
 import ./main { play }
 import ./people { invited }
 
-// This fails if a user can see or change what's another's, or use what's only for staff. It finds
-// each export by itself, so keep it when you replace the example. If the app is meant to share
-// something, list that here.
+// This finds each export by itself, and fails if someone can use one that isn't for them. The lab's
+// routes are `:shared`, since the whole team works on the same rows.
 test "each route keeps users apart" with scenarios {
   set_time_limit(5m)
   access_test.run(play, set_up_users, [
     :shared("/_calls/account/join"),
     :shared("/_calls/reset/*"),
-    :shared("/_calls/mods/* /_calls/boards/* /_calls/history/* /_calls/bench/*"),
-    :shared("/_calls/builds/* /_calls/matching/* /_calls/overview/*"),
+    :shared(lab_routes),
   ])
 }
 
 // The test above lets a `:shared` route send anything. This one plays a scene twice, changing only
-// a secret, and fails if any route then sends an outsider something different. Copy it for each
-// thing that your app hides, such as a private title or a bid.
+// a secret, and fails if any route then sends an outsider something different.
 test "only admins can tell what a member's email address is" with scenarios {
   set_time_limit(5m)
   two_worlds.run(play, worlds => {
@@ -35,6 +33,19 @@ test "only admins can tell what a member's email address is" with scenarios {
   })
 }
 
+// What may be used follows `except`, so that a route that's added later is refused too.
+const only_for_hardware = """
+  /_calls/boards/* /_calls/mods/* except /_calls/boards/list /_calls/boards/one
+  /_calls/mods/list /_calls/mods/one /_calls/mods/uses
+  """
+
+const only_for_firmware = "/_calls/builds/* except /_calls/builds/list /_calls/builds/one"
+
+const lab_routes = """
+  /_calls/bench/* /_calls/boards/* /_calls/builds/* /_calls/history/* /_calls/matching/*
+  /_calls/mods/* /_calls/overview/*
+  """
+
 // This is called for each of two users, on one server. If the test can't make an export work, it
 // prints a line to add here, and a release waits for that.
 fn set_up_users(name: Str) -> Customer {
@@ -46,7 +57,11 @@ fn set_up_users(name: Str) -> Customer {
     people: [user],
     staff: [copy admin],
     staff_only: ["/_calls/people/*"],
-    refused: [(signed_out, "/_calls/account/me")],
+    refused: [
+      (signed_out, "/_calls/account/me {lab_routes}"),
+      (firmware_engineer("fw-{name}"), only_for_hardware),
+      (hardware_engineer("hw-{name}"), only_for_firmware),
+    ],
     leavers: [(leaver, admin.new_call(Server.people.set_disabled(leaver_id, true)))],
   }
 }

@@ -55,6 +55,8 @@ export mutation record_work(
   work: Work,
   note: Note,
 ) {
+  claim if succeeds { (old db).boards.row(id)?.revision == seen_revision }
+
   made = access.as_engineer(db, tx, :hardware)
   if work.is_empty() and unicode.trim(note).is_empty() {
     fail calls.invalid("Tick the steps that you've done, or write a note.")
@@ -71,6 +73,11 @@ export mutation update(
   seen_revision: Int,
   details: BoardDetails,
 ) {
+  spec was = (old db).boards.row(id)
+  claim if succeeds {
+    was?.revision == seen_revision or identical(db.boards.row(id), was)
+  }
+
   made = access.as_engineer(db, tx, :hardware)
   saved = access.board(db, user, id)
 
@@ -91,6 +98,8 @@ export mutation set_retired(
   is_retired: Bool,
   note: Note,
 ) {
+  claim if succeeds { (old db).boards.row(id)?.revision == seen_revision }
+
   made = access.as_engineer(db, tx, :hardware)
   change: Change = if is_retired { :retired } else { :returned }
   db.change_board(id, seen_revision, Entry { change, note, made })

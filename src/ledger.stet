@@ -18,6 +18,9 @@ pub fn State.change_board(edit self, id: Str, seen_revision: Int, entry: Entry) 
       and (if entry.change is :worked(done) { done.is_possible_on(was.mods) })
   }
 
+  // Nobody's work on another board is disturbed.
+  claim @boards.differs_only_at(old @boards, id)
+
   board = @board(id)
   if board.revision != seen_revision { fail @out_of_date(id, board) }
   @check_possible(id, board, entry.change)
@@ -46,7 +49,8 @@ fn State.check_possible(self, id: Str, board: Board, change: Change) {
     :returned => if not board.is_retired { fail calls.invalid("{name} is already in service.") }
     _ if board.is_retired => fail calls.invalid("{name} is retired. Return it to service first.")
     :retired => {}
-    :added(details) | :edited(_, details) => @check_name_is_free(id, details.name)
+    :added(_) => panic("only add_board logs that")
+    :edited(_, details) => @check_name_is_free(id, details.name)
     :worked(work) => {
       @check_defined(work.apply)
       if not work.is_possible_on(board.mods) {

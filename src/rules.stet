@@ -14,11 +14,11 @@ pub fn changes_are_logged(before: State, after: State) -> Bool {
   })
 }
 
+// An entry can only be added, under its board's latest revision, and with the true name and time.
 pub fn log_only_grows(before: State, after: State, made: Stamp) -> Bool {
-  after.log.all_changes(
-    before.log,
-    (_, old_entry, entry) => old_entry is none and entry?.made == made,
-  )
+  after.log.all_changes(before.log, ((id, revision), old_entry, entry) => {
+    old_entry is none and entry?.made == made and after.boards.get(id)?.revision == revision
+  })
 }
 
 pub fn boards_are_untouched(before: State, after: State) -> Bool {

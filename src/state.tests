@@ -88,6 +88,7 @@ test "every change to a board is in its log" {
 test "the log is never rewritten or forged" {
   rewritten = Entry { change: :added(board_details("EVT-1")), note: "Later", made: stamp("hana") }
   expect not is_allowed("hana", current => current.log.put(("b", 1), rewritten))
+  expect not is_allowed("hana", current => current.log.put(("b", 5), rewritten))
   expect not is_allowed("hana", current => current.log.remove(("b", 1)))
   forged = each(stamp("finn"), Stamp { user_id: "hana", at: Moment.epoch() + 1h })
   expect not is_allowed("hana", current => force_work(edit current, forged))
