@@ -8,13 +8,21 @@ import ./labels { BoardLabel, BuildLabel, Byline }
 import ./records { Mod, ModDetails }
 import ./state { State }
 
-pub data ShownMod { key number: Int, details: ModDetails, defined: Byline, edited: Byline? }
+// `code` is the number as people write it and search for it, such as "M4".
+pub data ShownMod {
+  key number: Int,
+  code: Text,
+  details: ModDetails,
+  defined: Byline,
+  edited: Byline?,
+}
 
 pub ShownMod is fields.Fields
 
 fn shown(db: State, number: Int, saved: Mod) -> ShownMod {
   ShownMod {
     number,
+    code: "M{number}",
     details: saved.details,
     defined: labels.byline(db, saved.defined),
     edited: saved.edited.map(stamp => labels.byline(db, stamp)),

@@ -80,3 +80,13 @@ test "a modification's screen lists the boards that have it and the builds that 
     expect tab.texts(css(".uses a")) == ["EVT-2", "EVT-3", "hub 2.0"]
   })
 }
+
+test "a modification is found by its number" with test_tabs {
+  play(() => {
+    hana = hardware_engineer("Hana")
+    define_mods(hana)
+    tab = hana.open_tab("/mods")
+    tab.type("Search", "m2")
+    expect scenarios.becomes_true(2s, () => tab.texts(css(".titled a")) == ["M2 Crystal"])
+  })
+}

@@ -12,7 +12,7 @@ view ModsScreen() at "/mods" in Shell {
   live listed = await Server.mods.list()
   live columns = [
     data_table.column("details.title", "Modification", cell_class: "wrap", also_shows: [
-      "number", "details.reason",
+      "code", "details.reason",
     ]),
     data_table.column("details.apply.minutes", "To apply"),
     data_table.column("details.undo.minutes", "To undo"),
