@@ -48,19 +48,18 @@ export query boards_for(user: User, db: State, build_id: Text) -> List<BoardMatc
   matches.sorted_by(found => found.plan.minutes)
 }
 
-pub data BuildMatch { key build_id: Text, title: Text, plan: Plan }
+pub data BuildMatch { key build_id: Text, title: Text, steps: Int, minutes: Int }
 
 // Gives each current build, with those that need the least time first. A retired board has none.
 export query builds_for(user: User, db: State, board_id: Text) -> List<BuildMatch> {
   board = access.board(db, user, board_id)
   if board.is_retired { return [] }
-  matches = access.current_builds(db, user).map(((build_id, build)) => BuildMatch {
-    build_id,
-    title: build.title(),
-    plan: plan(db, board, build.details.needs),
+  matches = access.current_builds(db, user).map(((build_id, build)) => {
+    needed = plan(db, board, build.details.needs)
+    BuildMatch { build_id, title: build.title(), steps: needed.steps.size, minutes: needed.minutes }
   })
 
-  matches.sorted_by(found => found.plan.minutes)
+  matches.sorted_by(found => found.minutes)
 }
 
 // Gives the titles of the current builds that the board suits now, and wouldn't after this work.

@@ -90,11 +90,11 @@ pub view BuildsForBoard(board_id: Str, matches: [BuildMatch]) {
       for found in matches {
         <li>
           <div><a class="quiet" href="/builds/{found.build_id}">{found.title}</a></div>
-          if found.plan.steps.is_empty() {
+          if found.steps == 0 {
             <span class="badge success">"Runs"</span>
           } else {
             <a href="/builds/{found.build_id}/on/{board_id}">
-              {words.effort(found.plan.steps.size, found.plan.minutes)}
+              {words.effort(found.steps, found.minutes)}
             </a>
           }
         </li>
