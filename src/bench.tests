@@ -88,6 +88,7 @@ test "an edit is refused after someone else's, and then keeps both" {
     tab = hana.open_tab("/boards/{id}/edit")
     tab.type("Location", "Finn's desk")
     hardware_engineer("Hugo").send(Server.boards.update(id, 1, board_details("EVT-01")))
+    wait(each(0s, 1m))  // The page may or may not have heard of it.
     tab.click("Save")
     expect tab.has_text(css("main"), "Hugo changed EVT-01 after this screen was loaded")
     tab.click("I've read this")
@@ -111,6 +112,19 @@ test "a board is retired and returned to service" {
     tab.click("Return to service")
     tab.click("Return EVT-1 to service")
     expect tab.texts(css(".event")) == ["Returned to service", "Retired", "Added to the lab"]
+  })
+}
+
+test "a board isn't retired if it has been worked on since the screen was loaded" {
+  play(() => {
+    hana = hardware_engineer("Hana")
+    id = add_board(hana, "EVT-1")
+    tab = hana.open_tab("/boards/{id}/service")
+    hardware_engineer("Hugo").send(Server.boards.record_work(id, 1, work(), "It boots again."))
+    expect becomes_true(15s, () => tab.is_visible("It boots again."))
+    tab.click("Retire EVT-1")
+    expect tab.has_text(css("form"), "Hugo changed EVT-1 after this screen was loaded")
+    expect not hana.send(Server.boards.one(id)).is_retired
   })
 }
 

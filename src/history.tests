@@ -34,6 +34,7 @@ test "boards are listed by name with their modifications, and retired ones last"
     tab = firmware_engineer("Finn").open_tab("/boards")
     expect tab.texts(css("tbody .board-name")) == ["EVT-2", "EVT-10", "EVT-1"]
     expect tab.texts(css(".mod-numbers")) == ["M2", "M1 M3", "Unmodified"]
+    expect tab.texts(css("tbody td"))[..4] == ["EVT-2", "M2", "Rev A", "Bench 1"]
     expect not tab.is_visible("Add a board")
   })
 }

@@ -51,6 +51,17 @@ test "a build's screen says so if there are no boards" {
   })
 }
 
+test "ticking a step warns of the builds that it would stop the board from running" {
+  play(() => {
+    lab = stocked_lab()
+    tab = lab.hana.open_tab("/boards/{lab.evt_1}/work")
+    tab.click("Apply M3 Bypass")
+    expect tab.count(css(".lost")) == 0
+    tab.click("Undo M2 Crystal")
+    expect tab.texts(css(".lost")) == ["After this work, the board will no longer run hub 1.0."]
+  })
+}
+
 // ## Bench sheets
 
 test "a bench sheet has the instructions, and warns of the builds that will be lost" {
