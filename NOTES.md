@@ -36,3 +36,5 @@ The record:
 - A retired board is left out of every answer, and has to be returned to service before anything else about it can change.
 - An archived build is left off the overview and the boards' screens, but its own screen still says which boards suit it.
 - Boards that need work are listed quickest first, by the minutes that were estimated for each modification.
+- Saving a board's details as they already are changes nothing, so it isn't logged or refused.
+- Only an admin can rename someone, and the log then shows the new name. It shows a modification's current title too.
