@@ -67,6 +67,12 @@ pub fn Board.after(self, change: Change) -> Board {
   // The log's rule calls this too, so only these claims would notice a mistake in it.
   claim result.revision == @revision + 1
   claim result.mods == (if change is :worked(done) { done.done_on(@mods) } else { @mods })
+  claim result.details == match change {
+    :added(given) | :edited(_, given) => given
+    else => @details
+  }
+
+  claim result.is_retired == (change is :retired or (@is_retired and change is not :returned))
 
   var next = Board { ..self, revision: @revision + 1 }
   match change {

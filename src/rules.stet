@@ -21,6 +21,30 @@ pub fn log_only_grows(before: State, after: State, made: Stamp) -> Bool {
   })
 }
 
+// Each new entry tells the truth about the board as it was just before. `Board.after` doesn't ask,
+// and would let an entry undo what was never there.
+pub fn entries_fit_their_boards(before: State, after: State) -> Bool {
+  after.log.all_changes(before.log, ((id, _), _, new_entry) => {
+    entry = new_entry else return true
+    board = before.boards.get(id) else return entry.change is :added(_)
+    match entry.change {
+      :added(_) => false
+      :edited(was, _) => was == board.details
+      :worked(work) => work.is_possible_on(board.mods)
+      :retired => not board.is_retired
+      :returned => board.is_retired
+    }
+  })
+}
+
+// This reads only the boards, so that it holds whatever the log says.
+pub fn retired_boards_only_return(before: State, after: State) -> Bool {
+  after.boards.all_changes(before.boards, (_, old_board, new_board) => {
+    (some(was), some(now)) = (old_board, new_board) else return true
+    not was.is_retired or (not now.is_retired and now.details == was.details and now.mods == was.mods)
+  })
+}
+
 pub fn boards_are_untouched(before: State, after: State) -> Bool {
   after.boards.all_changes(before.boards, (_, _, _) => false)
     and after.log.all_changes(before.log, (_, _, _) => false)

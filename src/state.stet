@@ -117,6 +117,18 @@ pub State is saved_state.Stored {
     )
     proved require kept_log
 
+    kept_truthful = tx.keeps_rule(
+      "an entry fits the board as it was",
+      rules.entries_fit_their_boards(before, after),
+    )
+    proved require kept_truthful
+
+    kept_retired = tx.keeps_rule(
+      "a retired board takes no change but its return",
+      rules.retired_boards_only_return(before, after),
+    )
+    proved require kept_retired
+
     kept_defined = tx.keeps_rule(
       "only modifications that exist are named",
       rules.mods_are_defined(before, after),

@@ -26,7 +26,10 @@ fn small_lab() -> State {
 
 // Returns whether the rules let `user_id` make this edit.
 fn is_allowed(user_id: Str, role: Int = 0, make_edit: fn(edit State)) -> Bool {
-  before = small_lab()
+  is_allowed_in(small_lab(), user_id, role, make_edit)
+}
+
+fn is_allowed_in(before: State, user_id: Str, role: Int, make_edit: fn(edit State)) -> Bool {
   var after = copy before, tx = saved_state.fake_tx(user_id, Moment.epoch(), role)
   make_edit(edit after)
   saved_state.run_rules(before, after, edit tx)
@@ -92,6 +95,45 @@ test "the log is never rewritten or forged" {
   expect not is_allowed("hana", current => current.log.remove(("b", 1)))
   forged = each(stamp("finn"), Stamp { user_id: "hana", at: Moment.epoch() + 1h })
   expect not is_allowed("hana", current => force_work(edit current, forged))
+}
+
+// Makes a change and logs it, without any of the ledger's checks.
+fn force_change(edit current: State, id: Str, change: Change) {
+  board = (current.boards.get(id) else Board { details: board_details("EVT-2") }).after(change)
+  current.log.put((id, board.revision), Entry { change, note: "", made: stamp("hana") })
+  current.boards.put(id, board)
+}
+
+fn is_change_allowed(before: State, id: Str, change: Change) -> Bool {
+  is_allowed_in(before, "hana", 0, current => force_change(edit current, id, change))
+}
+
+test "an entry fits the board as it was" {
+  var before = small_lab()
+  force_change(edit before, "b", :worked(work(apply: [1])))
+  (saved, other) = (board_details("EVT-1"), board_details("EVT-9"))
+
+  expect is_change_allowed(before, "b", :edited(saved, other))
+  expect not is_change_allowed(before, "b", :edited(other, other))
+  expect is_change_allowed(before, "b", :worked(work(undo: [1], apply: [2])))
+  expect not is_change_allowed(before, "b", :worked(work(apply: [1])))
+  expect not is_change_allowed(before, "b", :worked(work(undo: [2])))
+  expect is_change_allowed(before, "b", :retired)
+  expect not is_change_allowed(before, "b", :returned)
+  expect is_change_allowed(before, "new", :added(other))
+  expect not is_change_allowed(before, "b", :added(other))
+  expect not is_change_allowed(before, "new", :worked(work(apply: [1])))
+}
+
+test "a retired board takes no change but its return" {
+  var before = small_lab()
+  force_change(edit before, "b", :retired)
+  expect is_change_allowed(before, "b", :returned)
+
+  renamed = Change.edited(board_details("EVT-1"), board_details("EVT-9"))
+  for change in [renamed, :worked(work(apply: [1])), :worked(work()), :retired] {
+    expect not is_change_allowed(before, "b", change)
+  }
 }
 
 test "only modifications that exist are named" {
