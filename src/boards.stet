@@ -6,7 +6,7 @@ import server/backend { Tx, User }
 import ../share/fit { Work }
 import ./access
 import ./labels { Byline, ModLabel }
-import ./records { Board, BoardDetails, Change, Entry, Note }
+import ./records { Board, BoardDetails, Change, Entry, Note, Stamp }
 import ./state { State }
 
 pub data ShownBoard {
@@ -41,6 +41,21 @@ export query one(user: User, db: State, id: Text) -> ShownBoard {
 
 // Returns the new board's id. It starts with no modifications.
 export mutation add(edit db: State, edit tx: Tx, details: BoardDetails) -> Text {
+  claim if (old db).is_engineer(tx.user_id, :hardware)
+      and is_name_free(old db, details.name, none) {
+    succeeds
+  }
+
+  claim if succeeds {
+    is_name_free(old db, details.name, result)
+      and (old db).boards.row(result) is none
+      and db.boards.row(result) is some(now)
+      and now.details == details
+      and now.mods.is_empty()
+      and not now.is_retired
+      and logs_only(old db, db, tx, result, :added(details), "")
+  }
+
   made = access.as_engineer(db, tx, :hardware)
   id = tx.new_id()
   db.add_board(id, details, made)
@@ -55,7 +70,22 @@ export mutation record_work(
   work: Work,
   note: Note,
 ) {
-  claim if succeeds { (old db).boards.row(id)?.revision == seen_revision }
+  claim succeeds
+    == (may_change(old db, tx, id, seen_revision)
+      and (old db).boards.row(id) is some(was)
+      and not was.is_retired
+      and work.is_possible_on(was.mods)
+      and (old db).defines(work.apply)
+      and not (work.is_empty() and unicode.trim(note).is_empty()))
+
+  claim if succeeds {
+    (old db).boards.row(id) is some(was)
+      and db.boards.row(id) is some(now)
+      and now.mods == work.done_on(was.mods)
+      and now.details == was.details
+      and not now.is_retired
+      and logs_only(old db, db, tx, id, :worked(work), note)
+  }
 
   made = access.as_engineer(db, tx, :hardware)
   if work.is_empty() and unicode.trim(note).is_empty() {
@@ -73,9 +103,23 @@ export mutation update(
   seen_revision: Int,
   details: BoardDetails,
 ) {
-  spec was = (old db).boards.row(id)
-  claim if succeeds {
-    was?.revision == seen_revision or identical(db.boards.row(id), was)
+  spec is_same = (old db).boards.row(id)?.details == details
+  claim if is_same {
+    succeeds == db.is_engineer(tx.user_id, :hardware) and identical(db, old db)
+  } else {
+    succeeds
+      == (may_change(old db, tx, id, seen_revision)
+        and (old db).boards.row(id)?.is_retired == false
+        and is_name_free(old db, details.name, id))
+  }
+
+  claim if succeeds and not is_same {
+    (old db).boards.row(id) is some(was)
+      and db.boards.row(id) is some(now)
+      and now.details == details
+      and now.mods == was.mods
+      and not now.is_retired
+      and logs_only(old db, db, tx, id, :edited(was.details, details), "")
   }
 
   made = access.as_engineer(db, tx, :hardware)
@@ -98,9 +142,56 @@ export mutation set_retired(
   is_retired: Bool,
   note: Note,
 ) {
-  claim if succeeds { (old db).boards.row(id)?.revision == seen_revision }
+  claim succeeds
+    == (may_change(old db, tx, id, seen_revision)
+      and (old db).boards.row(id)?.is_retired != is_retired)
+
+  claim if succeeds {
+    (old db).boards.row(id) is some(was)
+      and db.boards.row(id) is some(now)
+      and now.is_retired == is_retired
+      and now.details == was.details
+      and now.mods == was.mods
+      and logs_only(old db, db, tx, id, if is_retired { :retired } else { :returned }, note)
+  }
 
   made = access.as_engineer(db, tx, :hardware)
   change: Change = if is_retired { :retired } else { :returned }
   db.change_board(id, seen_revision, Entry { change, note, made })
+}
+
+// ## The words that those claims use
+
+// The caller is a hardware engineer, and nobody has altered the board since their screen was
+// loaded.
+spec fn may_change(db: State, tx: Tx, id: Text, seen_revision: Int) -> Bool {
+  db.is_engineer(tx.user_id, :hardware) and db.boards.row(id)?.revision == seen_revision
+}
+
+spec fn is_name_free(db: State, name: Str, own_id: Text?) -> Bool {
+  every id: Text {
+    if db.boards.row(id) is some(board) and own_id != id {
+      records.name_key(board.details.name) != records.name_key(name)
+    }
+  }
+}
+
+// The board has moved on by one revision, whose entry is this change, signed by the caller. No
+// other board or entry is touched.
+spec fn logs_only(
+  before: State,
+  after: State,
+  tx: Tx,
+  id: Text,
+  change: Change,
+  note: Str,
+) -> Bool {
+  after.boards.row(id) is some(board)
+    and board.revision == (before.boards.row(id)?.revision else 0) + 1
+    and after.log.row((id, board.revision)) is some(entry)
+    and identical(entry.change, change)
+    and entry.note == note
+    and entry.made == Stamp { user_id: tx.user_id, at: tx.now }
+    and after.boards.differs_only_at(before.boards, id)
+    and after.log.differs_only_at(before.log, (id, board.revision))
 }

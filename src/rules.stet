@@ -41,7 +41,8 @@ pub fn entries_fit_their_boards(before: State, after: State) -> Bool {
 pub fn retired_boards_only_return(before: State, after: State) -> Bool {
   after.boards.all_changes(before.boards, (_, old_board, new_board) => {
     (some(was), some(now)) = (old_board, new_board) else return true
-    not was.is_retired or (not now.is_retired and now.details == was.details and now.mods == was.mods)
+    not was.is_retired
+      or (not now.is_retired and now.details == was.details and now.mods == was.mods)
   })
 }
 

@@ -147,6 +147,10 @@ pub fn State.is_engineer(self, user_id: Str, discipline: Discipline) -> Bool {
   @disciplines.get(user_id) is some(theirs) and theirs.has(discipline)
 }
 
+pub spec fn State.defines(self, numbers: Set<Int>) -> Bool {
+  every number in numbers { @mods.row(number) is not none }
+}
+
 pub fn State.check_defined(self, numbers: Set<Int>) {
   if not numbers.all(number => @mods.has(number)) {
     fail calls.invalid("One of those modifications hasn't been defined.")
