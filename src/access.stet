@@ -19,6 +19,9 @@ pub fn as_engineer(db: State, tx: Tx, discipline: Discipline) -> Stamp {
   Stamp { user_id: tx.user_id, at: tx.now }
 }
 
+// How a change has to be signed.
+pub spec fn stamp_of(tx: Tx) -> Stamp { Stamp { user_id: tx.user_id, at: tx.now } }
+
 // Every modification, in the order of their numbers.
 pub fn mods(db: State, _user: User) -> Map<Int, Mod> { db.mods.all().to_map() }
 

@@ -6,7 +6,7 @@ import server/backend { Tx, User }
 import ../share/fit { Work }
 import ./access
 import ./labels { Byline, ModLabel }
-import ./records { Board, BoardDetails, Change, Entry, Note, Stamp }
+import ./records { Board, BoardDetails, Change, Entry, Note }
 import ./state { State }
 
 pub data ShownBoard {
@@ -191,7 +191,7 @@ spec fn logs_only(
     and after.log.row((id, board.revision)) is some(entry)
     and identical(entry.change, change)
     and entry.note == note
-    and entry.made == Stamp { user_id: tx.user_id, at: tx.now }
+    and entry.made == access.stamp_of(tx)
     and after.boards.differs_only_at(before.boards, id)
     and after.log.differs_only_at(before.log, (id, board.revision))
 }

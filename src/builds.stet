@@ -43,6 +43,17 @@ export query one(user: User, db: State, id: Text) -> ShownBuild {
 
 // Returns the new build's id.
 export mutation register(edit db: State, edit tx: Tx, details: BuildDetails) -> Text {
+  claim if (old db).is_engineer(tx.user_id, :firmware) and can_save(old db, details, none) {
+    succeeds
+  }
+
+  claim if succeeds {
+    can_save(old db, details, result)
+      and (old db).builds.row(result) is none
+      and db.builds.row(result) == Build { details, registered: access.stamp_of(tx) }
+      and db.builds.differs_only_at((old db).builds, result)
+  }
+
   registered = access.as_engineer(db, tx, :firmware)
   id = tx.new_id()
   check_details(db, id, details)
@@ -57,6 +68,25 @@ export mutation update(
   id: Text,
   change: Edit<BuildDetails>,
 ) -> BuildDetails {
+  // `over` gives what was typed, unless the build has been edited since the form began.
+  claim succeeds
+    == ((old db).is_engineer(tx.user_id, :firmware)
+      and (old db).builds.row(id) is some(was)
+      and change.over(was.details) returns typed
+      and can_save(old db, typed, id))
+
+  claim if succeeds {
+    (old db).builds.row(id) is some(was)
+      and result == change.over(was.details)
+      and db.builds.row(id)
+        == (if result == was.details {
+          was
+        } else {
+          Build { ..was, details: result, edited: access.stamp_of(tx) }
+        })
+      and db.builds.differs_only_at((old db).builds, id)
+  }
+
   edited = access.as_engineer(db, tx, :firmware)
   saved = access.build(db, user, id)
   details = change.over(saved.details)
@@ -66,6 +96,14 @@ export mutation update(
 }
 
 export mutation set_archived(user: User, edit db: State, edit tx: Tx, id: Text, is_archived: Bool) {
+  claim succeeds
+    == ((old db).is_engineer(tx.user_id, :firmware) and (old db).builds.row(id) is not none)
+  claim if succeeds {
+    (old db).builds.row(id) is some(was)
+      and db.builds.row(id) == Build { ..was, is_archived }
+      and db.builds.differs_only_at((old db).builds, id)
+  }
+
   _ = access.as_engineer(db, tx, :firmware)
   saved = access.build(db, user, id)
   db.builds.put(id, Build { ..saved, is_archived })
@@ -77,5 +115,16 @@ fn check_details(db: State, id: Str, details: BuildDetails) {
   if db.builds.find(it => it.release, details.release_key()) is some((other_id, _))
       and other_id != id {
     fail calls.invalid("That version of {details.name} is already registered.", field: "version")
+  }
+}
+
+// ## The words that those claims use
+
+// The details name only modifications that exist, and no other build has their name and version.
+spec fn can_save(db: State, details: BuildDetails, own_id: Text?) -> Bool {
+  db.defines(details.needs.required) and db.defines(details.needs.forbidden) and every id: Text {
+    if db.builds.row(id) is some(other) and own_id != id {
+      other.details.release_key() != details.release_key()
+    }
   }
 }

@@ -62,6 +62,13 @@ fn builds_where(user: User, db: State, is_wanted: fn(Needs) -> Bool) -> List<Bui
 
 // Returns the new modification's number. None is ever deleted, so a number is never reused.
 export mutation define(edit db: State, edit tx: Tx, details: ModDetails) -> Int {
+  claim succeeds == (old db).is_engineer(tx.user_id, :hardware)
+  claim if succeeds {
+    (old db).mods.row(result) is none
+      and db.mods.row(result) == Mod { details, defined: access.stamp_of(tx) }
+      and db.mods.differs_only_at((old db).mods, result)
+  }
+
   defined = access.as_engineer(db, tx, :hardware)
   number = db.mods.size() + 1
   db.mods.insert(number, Mod { details, defined })
@@ -75,6 +82,24 @@ export mutation update(
   number: Int,
   change: Edit<ModDetails>,
 ) -> ModDetails {
+  // `over` gives what was typed, unless the modification has been edited since the form began.
+  claim succeeds
+    == ((old db).is_engineer(tx.user_id, :hardware)
+      and (old db).mods.row(number) is some(was)
+      and change.over(was.details) returns _)
+
+  claim if succeeds {
+    (old db).mods.row(number) is some(was)
+      and result == change.over(was.details)
+      and db.mods.row(number)
+        == (if result == was.details {
+          was
+        } else {
+          Mod { ..was, details: result, edited: access.stamp_of(tx) }
+        })
+      and db.mods.differs_only_at((old db).mods, number)
+  }
+
   edited = access.as_engineer(db, tx, :hardware)
   saved = access.mod(db, user, number)
   details = change.over(saved.details)
