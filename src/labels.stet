@@ -21,6 +21,18 @@ pub ModLabel is fields.Fields
 
 // Returns them in the order of their numbers.
 pub fn mods(db: State, numbers: Set<Int>) -> List<ModLabel> {
+  claim every label in result {
+    numbers.has(label.number) and db.mods.row(label.number)?.details.title == label.title
+  }
+
+  claim every number in numbers {
+    any label in result { label.number == number }
+  }
+
+  claim every j in 0..result.size {
+    every i in 0..j { result[i].number < result[j].number }
+  }
+
   numbers.keys().sorted().map(number => ModLabel { number, title: details_of(db, number).title })
 }
 
@@ -30,6 +42,8 @@ pub Step is fields.Fields
 
 // What's undone comes first, since two modifications may want the same pads.
 pub fn steps(db: State, work: Work) -> List<Step> {
+  claim are_steps_of(db, result, work)
+
   mods(db, work.undo).map(mod => step(db, :undo, mod))
     + mods(db, work.apply).map(mod => step(db, :apply, mod))
 }
@@ -41,4 +55,39 @@ fn step(db: State, verb: Verb, mod: ModLabel) -> Step {
 
 fn details_of(db: State, number: Int) -> ModDetails {
   db.mods.get(number)?.details else panic("saved rows only name modifications that exist")
+}
+
+// ## What a list of steps has to be
+
+// The steps are all of the work and nothing else. Each comes once, in order, as the catalog has it.
+pub spec fn are_steps_of(db: State, listed: [Step], work: Work) -> Bool {
+  (every one in listed {
+    work.includes(one.verb, one.mod.number) and is_as_defined(db, one)
+  })
+    and (every number in work.undo { has_step(listed, :undo, number) })
+    and (every number in work.apply { has_step(listed, :apply, number) })
+    and (every j in 0..listed.size {
+      every i in 0..j { comes_before(listed[i], listed[j]) }
+    })
+}
+
+pub spec fn has_step(listed: [Step], verb: Verb, number: Int) -> Bool {
+  any one in listed { one.verb == verb and one.mod.number == number }
+}
+
+// It has its modification's title, and the instructions and minutes for its own verb.
+spec fn is_as_defined(db: State, one: Step) -> Bool {
+  db.mods.row(one.mod.number) is some(saved)
+    and one.mod.title == saved.details.title
+    and (if one.verb is :undo { one.procedure == saved.details.undo })
+    and (if one.verb is :apply { one.procedure == saved.details.apply })
+}
+
+// Every Undo is before every Apply, and numbers go up within each. No step comes before itself.
+spec fn comes_before(earlier: Step, later: Step) -> Bool {
+  if earlier.verb == later.verb {
+    earlier.mod.number < later.mod.number
+  } else {
+    earlier.verb is :undo
+  }
 }

@@ -17,16 +17,17 @@ pub Plan is fields.Fields
 
 pub fn plan(db: State, board: Board, needs: Needs) -> Plan {
   claim result.steps.is_empty() == fit.suits(board.mods, needs)
+  claim labels.are_steps_of(db, result.steps, fit.work_to_suit(board.mods, needs))
+  claim result.minutes == result.steps.sum(step => Int(step.procedure.minutes))
 
-  // The page is sent all of the work, and nothing else.
-  spec work = fit.work_to_suit(board.mods, needs)
-  claim every step in result.steps { work.includes(step.verb, step.mod.number) }
-  claim every number in work.undo {
-    any step in result.steps { step.verb is :undo and step.mod.number == number }
+  // Nobody is told to remove what the build needs, to fit what it can't tolerate, or to do two
+  // things to one modification.
+  claim every step in result.steps {
+    not (if step.verb is :undo { needs.required } else { needs.forbidden }).has(step.mod.number)
   }
 
-  claim every number in work.apply {
-    any step in result.steps { step.verb is :apply and step.mod.number == number }
+  claim every j in 0..result.steps.size {
+    every i in 0..j { result.steps[i].mod.number != result.steps[j].mod.number }
   }
 
   steps = labels.steps(db, fit.work_to_suit(board.mods, needs))
