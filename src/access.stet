@@ -53,10 +53,25 @@ pub fn latest_entries(db: State, _user: User, count: Int) -> List<((Text, Int), 
 
 // Every build with its id, newest first.
 pub fn builds(db: State, _user: User) -> List<(Text, Build)> {
-  db.builds.all().reversed().to_list()
+  claim identical(result, db.builds.entries().reversed())
+
+  // A proof doesn't know the order of a reversed walk, so this reverses the list.
+  var all = db.builds.all().to_list()
+  all.reverse()
+  all
 }
 
 pub fn current_builds(db: State, user: User) -> List<(Text, Build)> {
+  claim every (id, saved) in result {
+    identical(db.builds.row(id), some(saved)) and not saved.is_archived
+  }
+
+  claim every id: Text {
+    if db.builds.row(id)?.is_archived == false {
+      any (listed, _) in result { listed == id }
+    }
+  }
+
   builds(db, user).filter(((_, saved)) => not saved.is_archived)
 }
 

@@ -7,7 +7,7 @@ import ../share/fit { Needs, Work }
 import ./access
 import ./boards { ShownBoard }
 import ./labels { Step }
-import ./records { Board }
+import ./records { Board, Build }
 import ./state { State }
 
 // What it would take for a board to suit a build. There are no steps if it does already.
@@ -63,16 +63,48 @@ export query builds_for(user: User, db: State, board_id: Text) -> List<BuildMatc
   matches.sorted_by(found => found.minutes)
 }
 
-// Gives the titles of the current builds that the board suits now, and wouldn't after this work.
+// Gives the titles of the current builds that the board suits now, and wouldn't after this work. A
+// retired board has none to lose.
 export query builds_lost(user: User, db: State, board_id: Text, work: Work) -> List<Text> {
-  board = access.board(db, user, board_id)
+  claim succeeds == (db.boards.row(board_id) is not none)
+  claim if succeeds and db.boards.row(board_id) is some(saved) { are_lost(db, result, saved, work) }
+
+  lost_by(user, db, access.board(db, user, board_id), work)
+}
+
+pub fn lost_by(user: User, db: State, board: Board, work: Work) -> List<Text> {
+  claim are_lost(db, result, board, work)
+
+  if board.is_retired { return [] }
   reworked = work.done_on(board.mods)
-  access.current_builds(db, user).filter_map(((_, build)) => {
-    needs = build.details.needs
-    if fit.suits(board.mods, needs) and not fit.suits(reworked, needs) {
-      build.title()
-    } else {
-      none
+  access.current_builds(db, user)
+    .filter(((_, build)) => {
+      fit.suits(board.mods, build.details.needs) and not fit.suits(reworked, build.details.needs)
+    })
+    .map(((_, build)) => build.title())
+}
+
+// No build that would be lost goes unmentioned, and there's no false alarm.
+pub spec fn are_lost(db: State, titles: [Text], board: Board, work: Work) -> Bool {
+  (every id: Text {
+    if db.builds.row(id) is some(build) and is_lost(build, board, work) {
+      titles.has(build.title())
     }
   })
+    and (every title in titles {
+      any (_, build) in db.builds.entries() {
+        is_lost(build, board, work) and build.title() == title
+      }
+    })
+}
+
+// The board runs the build, and the work takes off something that it requires, or fits something
+// that it forbids.
+spec fn is_lost(build: Build, board: Board, work: Work) -> Bool {
+  needs = build.details.needs
+  not board.is_retired
+    and not build.is_archived
+    and fit.suits(board.mods, needs)
+    and ((any mod in needs.required { work.undo.has(mod) and not work.apply.has(mod) })
+      or (any mod in needs.forbidden { work.apply.has(mod) }))
 }

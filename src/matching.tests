@@ -62,6 +62,16 @@ test "ticking a step warns of the builds that it would stop the board from runni
   })
 }
 
+test "a retired board runs no builds, so there are none to warn of" {
+  play(() => {
+    lab = stocked_lab()
+    lab.hana.send(Server.boards.set_retired(lab.evt_1, 2, true, ""))
+    tab = lab.hana.open_tab("/boards/{lab.evt_1}/work")
+    tab.click("Undo M2 Crystal")
+    expect tab.texts(css(".lost")).is_empty()
+  })
+}
+
 // ## Bench sheets
 
 test "a bench sheet has the instructions, and warns of the builds that will be lost" {
