@@ -31,13 +31,24 @@ pub fn mod(db: State, _user: User, number: Int) -> Mod {
 
 // Every board with its id, in the order of their names, so that EVT-2 comes before EVT-10.
 pub fn boards(db: State, _user: User) -> List<(Text, Board)> {
+  claim is_permutation(result, db.boards.entries())
+
   var all = db.boards.all().to_list()
   text_order.sort_by(edit all, ((_, saved)) => saved.details.name)
   all
 }
 
 pub fn boards_in_service(db: State, user: User) -> List<(Text, Board)> {
+  claim every (id, saved) in result { identical(db.boards.row(id), some(saved)) }
+  claim are_in_service(db, result.map(((id, _)) => id))
+
   boards(db, user).filter(((_, saved)) => not saved.is_retired)
+}
+
+// These are the ids of all the boards in service, once each, and of no others.
+pub spec fn are_in_service(db: State, ids: [Text]) -> Bool {
+  ids.all_distinct(id => id)
+    and every id: Text { ids.has(id) == (db.boards.row(id)?.is_retired == false) }
 }
 
 pub fn board(db: State, _user: User, id: Str) -> Board { db.board(id) }
@@ -62,10 +73,11 @@ pub fn builds(db: State, _user: User) -> List<(Text, Build)> {
 }
 
 pub fn current_builds(db: State, user: User) -> List<(Text, Build)> {
-  claim every (id, saved) in result {
-    identical(db.builds.row(id), some(saved)) and not saved.is_archived
-  }
+  claim every (id, saved) in result { identical(db.builds.row(id), some(saved)) }
+  claim are_current(db, result.map(((id, _)) => id))
 
+  // The same again by rows, for a caller that doesn't keep the ids.
+  claim every (_, saved) in result { not saved.is_archived }
   claim every id: Text {
     if db.builds.row(id)?.is_archived == false {
       any (listed, _) in result { listed == id }
@@ -73,6 +85,12 @@ pub fn current_builds(db: State, user: User) -> List<(Text, Build)> {
   }
 
   builds(db, user).filter(((_, saved)) => not saved.is_archived)
+}
+
+// These are the ids of all the builds that aren't archived, once each, and of no others.
+pub spec fn are_current(db: State, ids: [Text]) -> Bool {
+  ids.all_distinct(id => id)
+    and every id: Text { ids.has(id) == (db.builds.row(id)?.is_archived == false) }
 }
 
 pub fn build(db: State, _user: User, id: Str) -> Build {

@@ -30,6 +30,8 @@ pub fn State.change_board(edit self, id: Str, seen_revision: Int, entry: Entry) 
 }
 
 pub fn State.board(self, id: Str) -> Board {
+  claim if succeeds { identical(@boards.row(id), some(result)) } else { @boards.row(id) is none }
+
   @boards.get(id) else fail calls.not_found("There's no such board.")
 }
 

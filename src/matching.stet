@@ -34,18 +34,48 @@ pub fn plan(db: State, board: Board, needs: Needs) -> Plan {
   Plan { steps, minutes: steps.sum(step => Int(step.procedure.minutes)) }
 }
 
+// The one answer for a board and a build. Each screen's query claims to give this, so they agree.
+pub spec fn answer(db: State, board_id: Text, build_id: Text) -> Plan? {
+  plan(db, try db.boards.row(board_id), (try db.builds.row(build_id)).details.needs)
+}
+
+// The same, for a screen that shows only how much work there is.
+pub spec fn is_effort(db: State, board_id: Text, build_id: Text, steps: Int, minutes: Int) -> Bool {
+  answer(db, board_id, build_id) is some(needed)
+    and steps == needed.steps.size
+    and minutes == needed.minutes
+}
+
 pub data BoardMatch { board: ShownBoard, plan: Plan }
 
 pub BoardMatch is fields.Fields
 
 // Gives each board that's in service, with those that need the least time first.
 export query boards_for(user: User, db: State, build_id: Text) -> List<BoardMatch> {
+  claim succeeds == (db.builds.row(build_id) is not none)
+  claim if succeeds {
+    access.are_in_service(db, result.map(found => found.board.id))
+  }
+
+  claim if succeeds {
+    every found in result {
+      answer(db, found.board.id, build_id) == found.plan
+        and db.boards.row(found.board.id)?.details == found.board.details
+    }
+  }
+
+  claim if succeeds {
+    every i in 1..result.size { result[i - 1].plan.minutes <= result[i].plan.minutes }
+  }
+
   build = access.build(db, user, build_id)
   matches = access.boards_in_service(db, user).map(((id, board)) => BoardMatch {
     board: boards.shown(db, id, board),
     plan: plan(db, board, build.details.needs),
   })
 
+  // Sorting then loses no board, and repeats none.
+  prove access.are_in_service(db, matches.map(found => found.board.id))
   matches.sorted_by(found => found.plan.minutes)
 }
 
@@ -53,6 +83,23 @@ pub data BuildMatch { key build_id: Text, title: Text, steps: Int, minutes: Int 
 
 // Gives each current build, with those that need the least time first. A retired board has none.
 export query builds_for(user: User, db: State, board_id: Text) -> List<BuildMatch> {
+  claim succeeds == (db.boards.row(board_id) is not none)
+  claim if succeeds and db.boards.row(board_id)?.is_retired == true { result.is_empty() }
+  claim if succeeds and db.boards.row(board_id)?.is_retired == false {
+    access.are_current(db, result.map(found => found.build_id))
+  }
+
+  claim if succeeds {
+    every found in result {
+      is_effort(db, board_id, found.build_id, found.steps, found.minutes)
+        and db.builds.row(found.build_id)?.title() == found.title
+    }
+  }
+
+  claim if succeeds {
+    every i in 1..result.size { result[i - 1].minutes <= result[i].minutes }
+  }
+
   board = access.board(db, user, board_id)
   if board.is_retired { return [] }
   matches = access.current_builds(db, user).map(((build_id, build)) => {
@@ -60,6 +107,9 @@ export query builds_for(user: User, db: State, board_id: Text) -> List<BuildMatc
     BuildMatch { build_id, title: build.title(), steps: needed.steps.size, minutes: needed.minutes }
   })
 
+  // Sorting then loses no build, and repeats none.
+  prove access.are_current(db, matches.map(found => found.build_id))
+  prove matches.all_distinct(found => found.build_id)
   matches.sorted_by(found => found.minutes)
 }
 
