@@ -31,11 +31,26 @@ pub fn shown(db: State, id: Str, saved: Board) -> ShownBoard {
   }
 }
 
+// A screen has the board as it's saved, with the revision that a change will be tested against.
+pub spec fn is_as_saved(db: State, board: ShownBoard) -> Bool {
+  db.boards.row(board.id) is some(saved)
+    and board.details == saved.details
+    and board.is_retired == saved.is_retired
+    and board.revision == saved.revision
+    and labels.are_labels_of(db, board.mods, saved.mods)
+}
+
 export query list(user: User, db: State) -> List<ShownBoard> {
   access.boards(db, user).map(((id, saved)) => shown(db, id, saved))
 }
 
 export query one(user: User, db: State, id: Text) -> ShownBoard {
+  claim if succeeds {
+    result.id == id and is_as_saved(db, result)
+  } else {
+    db.boards.row(id) is none
+  }
+
   shown(db, id, access.board(db, user, id))
 }
 

@@ -21,17 +21,7 @@ pub ModLabel is fields.Fields
 
 // Returns them in the order of their numbers.
 pub fn mods(db: State, numbers: Set<Int>) -> List<ModLabel> {
-  claim every label in result {
-    numbers.has(label.number) and db.mods.row(label.number)?.details.title == label.title
-  }
-
-  claim every number in numbers {
-    any label in result { label.number == number }
-  }
-
-  claim every j in 0..result.size {
-    every i in 0..j { result[i].number < result[j].number }
-  }
+  claim are_labels_of(db, result, numbers)
 
   numbers.keys().sorted().map(number => ModLabel { number, title: details_of(db, number).title })
 }
@@ -57,7 +47,20 @@ fn details_of(db: State, number: Int) -> ModDetails {
   db.mods.get(number)?.details else panic("saved rows only name modifications that exist")
 }
 
-// ## What a list of steps has to be
+// ## What those lists have to be
+
+// Each of the numbers comes once, in order, with its modification's title.
+pub spec fn are_labels_of(db: State, listed: [ModLabel], numbers: Set<Int>) -> Bool {
+  (every label in listed {
+    numbers.has(label.number) and db.mods.row(label.number)?.details.title == label.title
+  })
+    and (every number in numbers {
+      any label in listed { label.number == number }
+    })
+    and (every j in 0..listed.size {
+      every i in 0..j { listed[i].number < listed[j].number }
+    })
+}
 
 // The steps are all of the work and nothing else. Each comes once, in order, as the catalog has it.
 pub spec fn are_steps_of(db: State, listed: [Step], work: Work) -> Bool {
@@ -71,12 +74,12 @@ pub spec fn are_steps_of(db: State, listed: [Step], work: Work) -> Bool {
     })
 }
 
-pub spec fn has_step(listed: [Step], verb: Verb, number: Int) -> Bool {
+spec fn has_step(listed: [Step], verb: Verb, number: Int) -> Bool {
   any one in listed { one.verb == verb and one.mod.number == number }
 }
 
 // It has its modification's title, and the instructions and minutes for its own verb.
-spec fn is_as_defined(db: State, one: Step) -> Bool {
+pub spec fn is_as_defined(db: State, one: Step) -> Bool {
   db.mods.row(one.mod.number) is some(saved)
     and one.mod.title == saved.details.title
     and (if one.verb is :undo { one.procedure == saved.details.undo })

@@ -133,3 +133,27 @@ test "a ticked step can still be recorded after the build stops needing it" {
     expect mods_on(lab.hana, lab.evt_1).is_empty()
   })
 }
+
+test "a sheet follows an edit to the build, and keeps a dropped step on top while it's ticked" {
+  play(() => {
+    lab = stocked_lab()
+    tab = lab.hana.open_tab("/builds/{lab.v2}/on/{lab.evt_1}")
+    tab.click("Apply M1 Pull-ups")
+    swapped = Edit.of(build_details("2.0", [1], [2]), build_details("2.0", [3], [2]))
+    _ = lab.finn.send(Server.builds.update(lab.v2, swapped))
+    expect becomes_true(15s, () => tab.texts(css("h2")) == ["2 steps, 40 min"])
+    expect tab.texts(css(".step .title")) == ["Pull-ups", "Crystal", "Bypass"]
+    tab.click("Apply M1 Pull-ups")
+    expect tab.texts(css(".step .title")) == ["Crystal", "Bypass"]
+  })
+}
+
+test "a retired board's sheet has no work, and doesn't say that it suits" {
+  play(() => {
+    lab = stocked_lab()
+    lab.hana.send(Server.boards.set_retired(lab.evt_1, 2, true, ""))
+    tab = lab.hana.open_tab("/builds/{lab.v2}/on/{lab.evt_1}")
+    expect tab.texts(css(".alert, .step"))
+      == ["This board is retired, so it isn't offered for any build."]
+  })
+}

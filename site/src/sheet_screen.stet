@@ -2,10 +2,8 @@
 // and a hardware engineer can tick it off.
 import icons { Icon }
 import router
-import ../../share/fit
 import ../../src/account
 import ../../src/bench
-import ../../src/builds
 import ../../src/labels { Step }
 import ./layout { Shell }
 import ./parts { BackLink }
@@ -14,47 +12,44 @@ import ./work_form { LostBuilds, StepHeading, WorkForm }
 
 view SheetScreen(build_id: Text, board_id: Text) at "/builds/{build_id}/on/{board_id}" in Shell {
   live me = await Server.account.me()
-  live build = await Server.builds.one(build_id)
-  live on_bench = await Server.bench.open(board_id)
-  var seen_revision = @on_bench.board.revision
-  live details = @on_bench.board.details
-  live needed =
-    fit.work_to_suit(Set.of(@on_bench.board.mods.map(mod => mod.number)), @build.details.needs)
-  live steps = @on_bench.steps.filter(step => @needed.includes(step.verb, step.mod.number))
-  live effort = words.effort(@steps.size, @steps.sum(step => Int(step.procedure.minutes)))
+  live sheet = await Server.bench.sheet(build_id, board_id)
+  var seen_revision = @sheet.on_bench.board.revision
+  live details = @sheet.on_bench.board.details
 
   // Work that has been done still has to be recorded if the build stops needing it meanwhile.
-  var began_with_work = not @needed.is_empty()
+  var began_with_work = @sheet.plan?.steps.is_empty() == false
 
-  <title>"{@details.name} for {@build.title}"</title>
-  <BackLink href="/builds/{build_id}">"All boards for {@build.title}"</BackLink>
+  <title>"{@details.name} for {@sheet.build_title}"</title>
+  <BackLink href="/builds/{build_id}">"All boards for {@sheet.build_title}"</BackLink>
   <header>
     <hgroup>
       <h1>
         <a class="quiet board-name" href="/boards/{board_id}">{@details.name}</a>
-        " for {@build.title}"
+        " for {@sheet.build_title}"
       </h1>
       <p>{words.dotted(["Bench sheet", @details.design, @details.location])}</p>
     </hgroup>
     <button on.click={Window.print()}><Icon name={icons.printer}/>"Print"</button>
   </header>
-  if @on_bench.board.is_retired {
+  if @sheet.on_bench.board.is_retired {
     <p class="alert warning">"This board is retired, so it isn't offered for any build."</p>
-    return
   }
-  if @needed.is_empty() {
-    <p class="alert success">"{@details.name} suits {@build.title} as it is."</p>
+
+  plan = @sheet.plan else return
+
+  if plan.steps.is_empty() {
+    <p class="alert success">"{@details.name} suits {@sheet.build_title} as it is."</p>
   } else {
-    <h2>{@effort}</h2>
-    <LostBuilds board_id={board_id} work={@needed}/>
+    <h2>{words.effort(plan.steps.size, plan.minutes)}</h2>
+    <LostBuilds titles={@sheet.lost}/>
   }
   if not @me.is_hardware {
-    <Instructions steps={@steps}/>
-  } else if @began_with_work or not @needed.is_empty() {
+    <Instructions steps={plan.steps}/>
+  } else if @began_with_work or not plan.steps.is_empty() {
     <WorkForm
-      on_bench={@on_bench}
+      on_bench={@sheet.on_bench}
       seen_revision={edit @seen_revision}
-      needed={@needed}
+      planned={plan.steps}
       on.close={router.push("/builds/{build_id}")}
     />
   }

@@ -1,32 +1,25 @@
 // The checklist on which a hardware engineer records work.
 import widgets/toasts
-import ../../share/fit { Verb, Work }
+import ../../share/fit { Work }
 import ../../src/bench { Bench }
 import ../../src/boards
 import ../../src/labels { Step }
 import ../../src/matching
 import ./changed_notice { ChangedNotice }
+import ./checklist { Tick, tick_for }
 import ./parts { ModNumber }
 import ./words
 
-// A tick has its verb, so that it can't turn from Apply to Undo when someone else changes the
-// board.
-type Tick = (Verb, Int)
-
-fn tick_for(step: Step) -> Tick { (step.verb, step.mod.number) }
-
-fn work_of(steps: [Step]) -> Work {
-  Work { undo: numbers_with(steps, :undo), apply: numbers_with(steps, :apply) }
-}
-
-fn numbers_with(steps: [Step], verb: Verb) -> Set<Int> {
-  Set.of(steps.filter(step => step.verb == verb).map(step => step.mod.number))
-}
-
-// With `needed`, it lists only those steps, and any that have been ticked.
-pub view WorkForm(on_bench: Bench, edit seen_revision: Int, needed: Work? = none, on.close) {
+// With `planned`, it lists only those steps, and any that have been ticked.
+pub view WorkForm(on_bench: Bench, edit seen_revision: Int, planned: List<Step>? = none, on.close) {
   var ticks: List<Tick> = []
-  live done = work_of(on_bench.steps.filter(step => @ticks.has(tick_for(step))))
+  live listed = if planned is some(steps) {
+    checklist.for_sheet(steps, on_bench.steps, @ticks)
+  } else {
+    on_bench.steps
+  }
+
+  live done = checklist.ticked_work(@listed, @ticks)
 
   fn set_tick(tick: Tick, is_ticked: Bool) {
     @ticks.retain(other => other != tick)
@@ -43,10 +36,8 @@ pub view WorkForm(on_bench: Bench, edit seen_revision: Int, needed: Work? = none
     }
   >
     <ul class="checklist">
-      for step in on_bench.steps key "{step.verb.name} {step.mod.number}" {
+      for step in @listed key "{step.verb.name} {step.mod.number}" {
         is_ticked = @ticks.has(tick_for(step))
-        is_open = is_ticked or needed?.includes(step.verb, step.mod.number) == true
-        if needed is not none and not is_open { continue }
         <li>
           <label>
             <input
@@ -57,11 +48,11 @@ pub view WorkForm(on_bench: Bench, edit seen_revision: Int, needed: Work? = none
             />
             <StepHeading step={step}/>
           </label>
-          if is_open { <p class="prose">{step.procedure.instructions}</p> }
+          if is_ticked or planned is not none { <p class="prose">{step.procedure.instructions}</p> }
         </li>
       }
     </ul>
-    if needed is none { <LostBuilds board_id={on_bench.board.id} work={@done}/> }
+    if planned is none { <LostByWork board_id={on_bench.board.id} work={@done}/> }
     <div>
       <label>
         "Note"
@@ -76,10 +67,14 @@ pub view WorkForm(on_bench: Bench, edit seen_revision: Int, needed: Work? = none
   </form>
 }
 
-pub view LostBuilds(board_id: Text, work: Work) {
+view LostByWork(board_id: Text, work: Work) {
   live lost = Server.matching.builds_lost(board_id, work)
 
-  if @lost is some(titles) and not titles.is_empty() {
+  if @lost is some(titles) { <LostBuilds titles={titles}/> }
+}
+
+pub view LostBuilds(titles: [Text]) {
+  if not titles.is_empty() {
     <p class="alert warning long-form lost">
       "After this work, the board will no longer run {titles.join(" or ")}."
     </p>

@@ -1,0 +1,39 @@
+// Which steps a checklist has, and what its ticks record.
+import ../../share/fit { Verb, Work }
+import ../../src/labels { Step }
+
+// A tick has its verb, so that it can't turn from Apply to Undo when someone else changes the
+// board.
+pub type Tick = (Verb, Int)
+
+pub fn tick_for(step: Step) -> Tick { (step.verb, step.mod.number) }
+
+// A sheet lists its plan. Above that go any steps that were ticked before the plan dropped them.
+pub fn for_sheet(planned: [Step], possible: [Step], ticks: [Tick]) -> List<Step> {
+  spec above = result.size - planned.size
+  claim above >= 0 and result[above..] == planned
+  claim every step in result[..above] { ticks.has(tick_for(step)) and not planned.has(step) }
+  claim every step in possible {
+    if ticks.has(tick_for(step)) { result.has(step) }
+  }
+
+  possible.filter(step => ticks.has(tick_for(step)) and not planned.has(step)) + planned
+}
+
+// What's recorded is just the steps that are listed and ticked.
+pub fn ticked_work(listed: [Step], ticks: [Tick]) -> Work {
+  claim every verb: Verb {
+    every number: Int {
+      result.includes(verb, number)
+        == (ticks.has((verb, number))
+          and any step in listed { step.verb == verb and step.mod.number == number })
+    }
+  }
+
+  ticked = listed.filter(step => ticks.has(tick_for(step)))
+  Work { undo: numbers_with(ticked, :undo), apply: numbers_with(ticked, :apply) }
+}
+
+fn numbers_with(steps: [Step], verb: Verb) -> Set<Int> {
+  Set.of(steps.filter(step => step.verb == verb).map(step => step.mod.number))
+}
