@@ -157,3 +157,19 @@ test "a retired board's sheet has no work, and doesn't say that it suits" {
       == ["This board is retired, so it isn't offered for any build."]
   })
 }
+
+test "a ticked step is kept even if the board suited the build when its sheet was opened" {
+  play(() => {
+    lab = stocked_lab()
+    id = register_build(lab.finn, "3.0")
+    tab = lab.hana.open_tab("/builds/{id}/on/{lab.evt_1}")
+    (relaxed, strict) = (build_details("3.0"), build_details("3.0", required: [3]))
+    _ = lab.finn.send(Server.builds.update(id, Edit.of(relaxed, strict)))
+    expect becomes_true(15s, () => tab.is_visible("Apply M3 Bypass"))
+    tab.click("Apply M3 Bypass")
+    _ = lab.finn.send(Server.builds.update(id, Edit.of(strict, relaxed)))
+    expect becomes_true(15s, () => tab.is_visible("EVT-1 suits hub 3.0 as it is."))
+    tab.click("Save to the log")
+    expect mods_on(lab.hana, lab.evt_1) == [2, 3]
+  })
+}

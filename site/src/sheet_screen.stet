@@ -17,7 +17,13 @@ view SheetScreen(build_id: Text, board_id: Text) at "/builds/{build_id}/on/{boar
   live details = @sheet.on_bench.board.details
 
   // Work that has been done still has to be recorded if the build stops needing it meanwhile.
-  var began_with_work = @sheet.plan?.steps.is_empty() == false
+  var has_had_work = false
+
+  task notice_work {
+    run while @sheet.plan?.steps.is_empty() == false
+
+    @has_had_work = true
+  }
 
   <title>"{@details.name} for {@sheet.build_title}"</title>
   <BackLink href="/builds/{build_id}">"All boards for {@sheet.build_title}"</BackLink>
@@ -45,7 +51,7 @@ view SheetScreen(build_id: Text, board_id: Text) at "/builds/{build_id}/on/{boar
   }
   if not @me.is_hardware {
     <Instructions steps={plan.steps}/>
-  } else if @began_with_work or not plan.steps.is_empty() {
+  } else if @has_had_work or not plan.steps.is_empty() {
     <WorkForm
       on_bench={@sheet.on_bench}
       seen_revision={edit @seen_revision}
