@@ -1,0 +1,138 @@
+// Runs generated days in the lab on both the server and a plain notebook. The proofs leave out a
+// call that panics, restarts, and the log as it's read back, and this covers those.
+import server/scenarios { TestClient, kill, start }
+import ./bench
+import ./boards
+import ./history { Event }
+import ./lab { add_board, board_details, define_mods, firmware_engineer, hardware_engineer, work }
+import ./main { play }
+import ./records { BoardDetails }
+
+with scenarios
+
+type Person = hana | hugo | finn
+type Which = first | second
+type Place = bench | chamber
+type Number = Int where 1 <= it <= 4  // M4 is never defined.
+
+// `flip` is whichever of Apply and Undo is possible, so that plenty of work is accepted.
+type Deed = flip(Number) | swap(undo: Number, apply: Number) | move(Place) | retire | bring_back
+
+// A screen is loaded just before `fresh`. `late` sends from whatever that person loaded last.
+type Action = fresh(Person, Which, Deed) | late(Person, Which, Deed) | restart
+type Day = List<Action> where it.size <= 24
+
+// One board's page in the notebook. `seen` has how many lines it had when each person last looked.
+data Page {
+  id: Text,
+  details: BoardDetails,
+  applied: List<Int> = [],
+  is_retired: Bool = false,
+  lines: List<Text> = ["hana: added"],
+  seen: List<Int> = [1, 1, 1],
+}
+
+fn Page.steps_of(self, deed: Deed) -> (List<Int>, List<Int>) {
+  match deed {
+    :flip(number) => if @applied.has(number) { ([number], []) } else { ([], [number]) }
+    :swap(undo, apply) => ([undo], [apply])
+    else => ([], [])
+  }
+}
+
+// Returns whether the deed is accepted.
+fn Page.write(edit self, person: Person, deed: Deed) -> Bool {
+  if person is :finn { return false }
+  if deed is :move(place) and place.name == @details.location { return true }
+  if @seen[Int(person)] != @lines.size or @is_retired != (deed is :bring_back) { return false }
+  match deed {
+    :flip(_) | :swap(_, _) => {
+      (undo, apply) = @steps_of(deed)
+      if undo.any(it => not @applied.has(it)) or apply.any(it => @applied.has(it) or it == 4) {
+        return false
+      }
+
+      @applied = (@applied.filter(it => not undo.has(it)) + apply).sorted()
+      @lines.push("{person.name}: {work_line(undo, apply)}")
+    }
+    :move(place) => {
+      @lines.push("{person.name}: moved from {@details.location} to {place.name}")
+      @details.location = place.name
+    }
+    :retire | :bring_back => {
+      @is_retired = deed is :retire
+      @lines.push("{person.name}: {if @is_retired { "retired" } else { "returned" }}")
+    }
+  }
+
+  true
+}
+
+fn work_line(undone: [Int], applied: [Int]) -> Text {
+  (undone.map(it => "undid M{it}") + applied.map(it => "applied M{it}")).join(", ")
+}
+
+fn send(client: TestClient, page: Page, seen: Int, deed: Deed) {
+  (undo, apply) = page.steps_of(deed)
+  client.send(match deed {
+    :flip(_) | :swap(_, _) => Server.boards.record_work(page.id, seen, work(undo, apply), "")
+    :move(place) =>
+      Server.boards.update(page.id, seen, BoardDetails { ..page.details, location: place.name })
+    :retire | :bring_back => Server.boards.set_retired(page.id, seen, deed is :retire, "")
+  })
+}
+
+fn line_for(event: Event) -> Text {
+  match event {
+    :added => "added"
+    :edited(was, now) => "moved from {was.location} to {now.location}"
+    :worked(undone, applied) => work_line(undone.map(it => it.number), applied.map(it => it.number))
+    :retired => "retired"
+    :returned => "returned"
+  }
+}
+
+fn expect_same(reader: TestClient, page: Page) {
+  shown = reader.send(Server.bench.open(page.id))
+  expect shown.board.details == page.details and shown.board.is_retired == page.is_retired
+  expect shown.board.mods.map(mod => mod.number) == page.applied
+  expect shown.board.revision == page.lines.size and shown.log[0].revision == page.lines.size
+  expect shown.log.reversed().map(entry => "{entry.made.name}: {line_for(entry.event)}")
+    == page.lines
+}
+
+fn run_day(day: [Action]) {
+  clients = [hardware_engineer("hana"), hardware_engineer("hugo"), firmware_engineer("finn")]
+  define_mods(clients[0])
+  var pages = ["EVT-1", "EVT-2"].map(name => Page {
+    id: add_board(clients[0], name),
+    details: board_details(name),
+  })
+
+  for action in day {
+    match action {
+      :fresh(person, which, deed) | :late(person, which, deed) => {
+        edit page = pages[Int(which)]
+        if action is :fresh(_, _, _) { page.seen[Int(person)] = page.lines.size }
+        (client, before, seen) = (clients[Int(person)], copy page, page.seen[Int(person)])
+        if page.write(person, deed) {
+          expect send(client, before, seen, deed) succeeds
+        } else {
+          expect send(client, before, seen, deed) fails e
+            and e.kind == (if person is :finn { :forbidden } else { :invalid })
+        }
+      }
+      :restart => {
+        kill()
+        start([])
+      }
+    }
+
+    for page in pages { expect_same(clients[2], page) }
+  }
+}
+
+test "the boards and their logs agree with a plain notebook" (day: Day) {
+  set_time_limit(5m)
+  play(() => run_day(day))
+}
