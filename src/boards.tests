@@ -2,6 +2,7 @@
 import tasks
 import server/scenarios { anonymous, kill, start }
 import ./account { joined, signed_in }
+import ./builds
 import ./lab {
   add_board, board_details, define_mods, firmware_engineer, hardware_engineer, mods_on, record,
   work,
@@ -125,8 +126,39 @@ test "no two boards share a name, however it's typed" {
     (_, id) = (add_board(hana, "EVT 1"), add_board(hana, "EVT 2"))
     taken = "Another board already has that name."
     expect add_board(hana, " evt  1 ") fails e and e.message == taken
+    expect add_board(hana, "EVT1") fails e and e.message == taken
     expect hana.send(Server.boards.update(id, 1, board_details("Evt 1"))) fails e
       and e.message == taken
     hana.send(Server.boards.update(id, 1, board_details("Evt 2")))
+  })
+}
+
+test "names that grow when they're normalized can still be saved" {
+  play(() => {
+    (hana, finn) = (hardware_engineer("Hana"), firmware_engineer("Finn"))
+    name = each("ﷺ", "𝔸", "ß").repeat(40)
+    expect hana.send(Server.boards.one(add_board(hana, name))).details.name == name
+    details = records.BuildDetails { ..lab.build_details(name), name }
+    expect finn.send(Server.builds.one(finn.send(Server.builds.register(details)))).details
+      == details
+  })
+}
+
+test "of work, an edit and a retirement that are sent at once, exactly one is saved" {
+  play(() => {
+    engineers = ["Hana", "Hugo", "Hal"].map(name => hardware_engineer(name))
+    define_mods(engineers[0])
+    id = add_board(engineers[0], "EVT-1")
+    changes = [
+      Server.boards.record_work(id, 1, work(apply: [1]), ""),
+      Server.boards.update(id, 1, board_details("EVT-9")),
+      Server.boards.set_retired(id, 1, true, ""),
+    ]
+
+    replies = simulate(only: [], () => tasks.map_index(3, i => engineers[i].post_call(changes[i])))
+    expect replies.count(reply => reply.contains("board_changed")) == 2
+    board = engineers[0].send(Server.boards.one(id))
+    expect replies.map(reply => reply.status() == 200)
+      == [not board.mods.is_empty(), board.details.name == "EVT-9", board.is_retired]
   })
 }
