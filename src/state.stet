@@ -79,6 +79,13 @@ pub State is saved_state.Stored {
     only_own_name = names.all_changes(before.names, (member_id, _, _) => member_id == tx.user_id)
     tx.guard_rule("only an admin can set someone else's name", only_own_name or is_admin)
 
+    // A name signs the log, so its owner can't change it either.
+    kept_names = tx.keeps_rule(
+      "only an admin can rename someone",
+      is_admin or names.all_old_rows(before.names, _ => false),
+    )
+    proved require kept_names
+
     kept_disciplines = tx.keeps_rule(
       "only an admin can say who is an engineer",
       is_admin or disciplines.all_changes(before.disciplines, (_, _, _) => false),

@@ -42,6 +42,18 @@ test "only an admin can set someone else's name" {
   expect is_allowed("bo", Role.admin.rank(), current => current.names.put("ann", "Ann"))
 }
 
+test "only an admin can rename someone" {
+  var before = small_lab()
+  before.names.put("hana", "Hana")
+  expect is_allowed_in(
+    before,
+    "bo",
+    Role.admin.rank(),
+    current => current.names.put("hana", "Finn"),
+  )
+  expect not is_allowed_in(before, "hana", 0, current => current.names.put("hana", "Finn"))
+}
+
 test "only an admin can say who is an engineer" {
   hardware = Set.of([Discipline.hardware])
   expect is_allowed("bo", Role.admin.rank(), current => current.disciplines.put("bo", hardware))
