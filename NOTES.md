@@ -17,6 +17,7 @@ Who may do what:
 Which board runs what:
 - A board suits a build exactly when it has every modification that the build requires, and none that it forbids.
 - Doing the bench work that's shown makes the board suit the build, and none of that work can be left out.
+- The bench sheet, the overview, a build's screen and a board's screen give the same answer, and no board in service is left out.
 - No build both requires and forbids the same modification.
 - Boards and builds only name modifications that have been defined.
 

@@ -15,26 +15,56 @@ Sign in at http://127.0.0.1:8080. Under People, switch on Hardware or Firmware f
     stet test --thorough --scripts    # runs the tests, which need Node 22.15 or later, and Chromium
 
 ## What's proved
-For any board and any build (share/fit.stet, and `plan` in src/matching.stet):
+The bench work, for any board and any build (share/fit.stet, src/labels.stet, and `plan` in src/matching.stet):
 - The server finds no work to do exactly when the board has every required modification and no forbidden one.
 - Otherwise the steps that it lists can be done, make the board suit the build, are all necessary, and leave the other modifications alone.
+- Each step comes once, with the instructions and minutes for its own modification and verb. Every Undo is before every Apply, and the time is the sum of the steps'.
 
-For every mutation, including any that's added later (`State.rules` in src/state.stet):
-- Only hardware engineers change boards and modifications, only firmware engineers change builds, and only admins say who is an engineer.
+What the server sends to the screens (src/overview.stet, src/matching.stet and src/bench.stet):
+- The bench sheet and a build's screen get that same work, and the overview and a board's screen get its number of steps and its time.
+- The overview and a build's screen get each board in service once, and no retired one. The overview and the screen of a board in service get each current build once, and no archived one. A retired board gets no builds, and no work on its sheet.
+- A build's boards and a board's builds come quickest first.
+- The builds that work is said to lose are just the current ones that the board runs now, and then wouldn't.
+- A form gets the board as it's saved, with its revision.
+
+The checklist (site/src/checklist.stet):
+- A sheet's list is the server's steps in their order, below any that were ticked and are no longer needed.
+- The work that it makes of its ticks is just the steps that are listed and ticked.
+
+Each mutation of the lab (src/boards.stet, src/builds.stet and src/mods.stet):
+- Work is accepted exactly when a hardware engineer sends it with the board's latest revision, the board is in service, it undoes only what the board has, it applies only defined modifications that the board hasn't, and it has a step or a note.
+- An edit, a retirement or a return also needs a hardware engineer and the latest revision. It's then only refused if it edits a retired board, takes another board's name, or asks for the status that the board has. Saving the details as they are changes nothing, whatever the revision.
+- The board and its one new log entry then hold exactly what was sent, and no other board or entry changes.
+- A hardware engineer can add a board under any free name, and define any modification. A firmware engineer can register any build whose version is free and whose modifications exist, edit one on the same terms, and archive it. Each is saved as it was sent, as is an edit to a modification. Whether an edit to a build or a modification is out of date is left to Stet's `Edit`.
+
+For every mutation, including any that's added later (`State.rules` in src/state.stet, and src/rules.stet):
+- Only hardware engineers change boards and modifications, only firmware engineers change builds, and only admins rename people or say who is an engineer.
 - Every change to a board adds a log entry that accounts for it, stamped with the account that made it and the time. No entry is edited or removed.
+- An edit's entry has the true old details, and no entry applies what the board had or undoes what it hadn't.
+- A retired board takes no change but its return.
 - Boards and builds are only given modifications that exist, and no board, build or modification is deleted.
 
-For the three mutations that change a board (src/boards.stet and src/ledger.stet):
-- The board isn't changed unless the revision that was sent is still its latest.
-- Work isn't recorded if it applies what the board has, or undoes what it hasn't.
+The call for joining without an invitation always fails (src/account.stet).
 
-These take Stet's store and accounts on trust.
+### Where the proofs stop
+- They take Stet's store and accounts on trust, including who the caller is, and that a refused change saves nothing.
+- They're about calls that end without a panic, so "accepted" means "not refused". A call panics if a board's latest entry or a modification that's named is missing, or if a new row's key is taken.
+- `State.rules` is about this version's changes, and doesn't look at rows that were saved some other way.
+- They go by `name_key` for which names count as the same, and by `Build.title` for what a build is called.
+- They don't cover the views, which draw the answers and pass on what's ticked and typed. Screens that were loaded at different times can differ until they hear of the change.
+
+## What's checked at run time
+- That no build both requires and forbids a modification, and the limits on lengths and minutes. A request that breaks one is refused as it's read.
+- That only an admin names someone else who has no name yet, which is the one `guard_rule`.
+- The store's indexes refuse a second board with a name, or a second build with a version, whichever mutation saves it.
 
 ## What's only tested
-- That a proper change is accepted, and saves what was asked for. The proofs about changes only say what's refused.
-- That each form sends the revision that its screen was loaded with, until the person has read what changed.
-- All that the screens show, including which boards and builds are compared, the instructions, the times, the order and the bench sheet.
-- That visitors see nothing, that only admins see email addresses, and that names are unique.
+- What the screens draw. src/screens.tests reads the overview, both kinds of screen and every bench sheet, for all the boards and builds that three modifications allow.
+- That each form sends what was entered, with the revision that its screen was loaded with, until the person has read what changed.
+- The log as it's read back, and that ordinary changes don't panic. src/notebook.tests compares generated days with a plain model.
+- The lists of boards, builds and modifications, a build's needs as they're shown, where a modification is used, and the order of names.
+- That case and spaces don't make a name different.
+- Signing in and invitations, that visitors see nothing, and that only admins see email addresses.
 - Several people saving at once, lost replies, crashes and restarts.
 
 ## Reading the code
