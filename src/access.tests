@@ -3,7 +3,8 @@ import server/scenarios { anonymous }
 import server/two_worlds
 import ../share/disciplines { Discipline }
 import ./account { joined, signed_in }
-import ./lab { firmware_engineer, hardware_engineer }
+import ./boards
+import ./lab { add_board, define_mods, firmware_engineer, hardware_engineer, record, work }
 import ./main { play }
 import ./people { invited }
 
@@ -50,6 +51,14 @@ const lab_routes = """
 // prints a line to add here, and a release waits for that.
 fn set_up_users(name: Str) -> Customer {
   ((user, _), admin) = (invited(name, Discipline.all), signed_in("admin"))
+
+  // The test seldom hits on an Undo or a return to service that's possible.
+  define_mods(user)
+  board_id = add_board(user, name, [1])
+  record(user, board_id, work(undo: [1]))
+  user.send(Server.boards.set_retired(board_id, 3, true, ""))
+  user.send(Server.boards.set_retired(board_id, 4, false, ""))
+
   signed_out = joined("old-{name}")
   expect signed_out.post("/_calls/sign_out", "").status() == 204
   (leaver, leaver_id) = invited("left-{name}", Discipline.all)
