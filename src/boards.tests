@@ -133,6 +133,15 @@ test "no two boards share a name, however it's typed" {
   })
 }
 
+test "a name that's pasted with a no-break space isn't a new board" {
+  play(() => {
+    hana = hardware_engineer("Hana")
+    _ = add_board(hana, "EVT 1")
+    expect add_board(hana, "EVT\u{a0}1") fails e
+      and e.message == "Another board already has that name."
+  })
+}
+
 test "names that grow when they're normalized can still be saved" {
   play(() => {
     (hana, finn) = (hardware_engineer("Hana"), firmware_engineer("Finn"))
