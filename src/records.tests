@@ -1,0 +1,28 @@
+// The claims about free names go by `name_key`, so only these tests would notice a mistake in it.
+
+fn chars_with(property: Str) -> List<Char> {
+  ranges = unicode.property_ranges(property) else panic("Unicode has that property")
+  var chars = List<Char>()
+  for range in ranges.chunks(2) {
+    for code in range[0]..=range[1] { chars.push(Char(code)) }
+  }
+
+  chars
+}
+
+const unseen = chars_with("White_Space") + chars_with("Default_Ignorable_Code_Point")
+
+test "nothing that leaves no mark makes a name different, wherever it's put" {
+  name = each("EVT-1", "Rev B 2", "Re\u{301}f")
+  for (at, _) in unicode.char_indices("{name}.") {
+    for extra in unseen {
+      expect name_key("{name[..at]}{extra}{name[at..]}") == name_key(name)
+    }
+  }
+}
+
+test "any further letter, digit or sign makes a name different" (before: Text, after: Text) {
+  for extra in "aZ0.-_é板".chars {
+    expect name_key("{before}{extra}{after}") != name_key("{before}{after}")
+  }
+}
