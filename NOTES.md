@@ -31,7 +31,7 @@ The record:
 ## Other rules that a user would notice
 - Someone can be a hardware engineer, a firmware engineer, both or neither. Being an admin makes them neither, but an admin can make themselves either.
 - Modifications are numbered M1, M2 and so on, in the order that they're defined.
-- No two boards share a name, and no two builds share a name and a version. Case and spaces don't make a name different.
+- No two boards share a name, and no two builds share a name and a version. Case, spaces of any kind and invisible characters don't make a name different.
 - Work with several steps is recorded whole or not at all. A note can be logged with no steps.
 - After someone else's change, a screen that alters a board shows what they did, and is refused until you say that you've read it or load the screen again.
 - A step that has been ticked on a bench sheet stays there, above the others, even if the build stops needing it.

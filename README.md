@@ -63,7 +63,7 @@ The call for joining without an invitation always fails (src/account.stet).
 - That each form sends what was entered, with the revision that its screen was loaded with, until the person has read what changed.
 - The log as it's read back, and that ordinary changes don't panic. src/notebook.tests compares generated days with a plain model.
 - The lists of boards, builds and modifications, a build's needs as they're shown, where a modification is used, and the order of names.
-- That case and spaces don't make a name different.
+- That case, spaces and invisible characters don't make a name different.
 - Signing in and invitations, that visitors see nothing, and that only admins see email addresses.
 - Several people saving at once, lost replies, crashes and restarts.
 

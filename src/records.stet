@@ -11,8 +11,12 @@ pub type Note = Text where it.char_count() <= 1_000, "Keep this to 1,000 charact
 pub type Name = Text
   where not unicode.trim(it).is_empty() and it.char_count() <= 40, "Enter from 1 to 40 characters."
 
-// Names that have the same key count as the same name.
-pub fn name_key(name: Str) -> Text { unicode.name_key(name).replace(" ", "") }
+// Names that have the same key count as the same name. One that's pasted may have any kind of
+// space in it, or characters that aren't drawn at all.
+pub fn name_key(name: Str) -> Text {
+  drawn = unicode.split_where(name, c => c.is_space() or unicode.is_default_ignorable(c))
+  unicode.name_key(drawn.join(""))
+}
 
 // ## Modifications
 
