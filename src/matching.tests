@@ -173,3 +173,16 @@ test "a ticked step is kept even if the board suited the build when its sheet wa
     expect mods_on(lab.hana, lab.evt_1) == [2, 3]
   })
 }
+
+test "a sheet warns of the builds that are lost by a ticked step which its build has dropped" {
+  play(() => {
+    lab = stocked_lab()
+    tab = lab.hana.open_tab("/builds/{lab.v2}/on/{lab.evt_1}")
+    tab.click("Undo M2 Crystal")
+    reversed = Edit.of(build_details("2.0", [1], [2]), build_details("2.0", required: [2]))
+    _ = lab.finn.send(Server.builds.update(lab.v2, reversed))
+    expect becomes_true(15s, () => tab.is_visible("EVT-1 suits hub 2.0 as it is."))
+    expect tab.texts(css(".lost"))
+      == ["After this work, the board will no longer run hub 2.0 or hub 1.0."]
+  })
+}
