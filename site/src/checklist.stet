@@ -30,8 +30,11 @@ pub fn ticked_work(listed: [Step], ticks: [Tick]) -> Work {
     }
   }
 
-  ticked = listed.filter(step => ticks.has(tick_for(step)))
-  Work { undo: numbers_with(ticked, :undo), apply: numbers_with(ticked, :apply) }
+  work_of(listed.filter(step => ticks.has(tick_for(step))))
+}
+
+pub fn work_of(steps: [Step]) -> Work {
+  Work { undo: numbers_with(steps, :undo), apply: numbers_with(steps, :apply) }
 }
 
 fn numbers_with(steps: [Step], verb: Verb) -> Set<Int> {

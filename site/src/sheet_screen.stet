@@ -47,15 +47,16 @@ view SheetScreen(build_id: Text, board_id: Text) at "/builds/{build_id}/on/{boar
     <p class="alert success">"{@details.name} suits {@sheet.build_title} as it is."</p>
   } else {
     <h2>{words.effort(plan.steps.size, plan.minutes)}</h2>
-    <LostBuilds titles={@sheet.lost}/>
   }
   if not @me.is_hardware {
+    <LostBuilds titles={@sheet.lost}/>
     <Instructions steps={plan.steps}/>
   } else if @has_had_work or not plan.steps.is_empty() {
     <WorkForm
       on_bench={@sheet.on_bench}
       seen_revision={edit @seen_revision}
       planned={plan.steps}
+      lost_by_plan={@sheet.lost}
       on.close={router.push("/builds/{build_id}")}
     />
   }

@@ -11,7 +11,7 @@ import ./parts { ModNumber }
 import ./words
 
 // With `planned`, it lists only those steps, and any that have been ticked.
-pub view WorkForm(on_bench: Bench, edit seen_revision: Int, planned: List<Step>? = none, on.close) {
+pub view WorkForm(on_bench: Bench, edit seen_revision: Int, planned: List<Step>? = none, lost_by_plan: List<Text> = [], on.close) {
   var ticks: List<Tick> = []
   live listed = if planned is some(steps) {
     checklist.for_sheet(steps, on_bench.steps, @ticks)
@@ -26,6 +26,12 @@ pub view WorkForm(on_bench: Bench, edit seen_revision: Int, planned: List<Step>?
     if is_ticked { @ticks.push(tick) }
   }
 
+  // A sheet's warning is about every step that's on it.
+  if planned == @listed {
+    <LostBuilds titles={lost_by_plan}/>
+  } else if planned is not none {
+    <LostByWork board_id={on_bench.board.id} work={checklist.work_of(@listed)}/>
+  }
   <form
     class="long-form"
     on.submit={
