@@ -68,6 +68,25 @@ test "a tick for Apply doesn't come back as Undo after a reload" {
   })
 }
 
+test "a tick doesn't come back once someone else has logged that step and then reversed it" {
+  play(() => {
+    (hana, hugo) = (hardware_engineer("Hana"), hardware_engineer("Hugo"))
+    define_mods(hana)
+    id = add_board(hana, "EVT-1")
+    tab = hana.open_tab("/boards/{id}/work")
+    tab.click("Apply M1 Pull-ups")
+    tab.click("Apply M2 Crystal")
+    for done in [work(apply: [1]), work(undo: [1])] {
+      record(hugo, id, done)
+      wait(3s)
+      tab.click("I've read this")
+    }
+
+    tab.click("Save to the log")
+    expect mods_on(hana, id) == [2]
+  })
+}
+
 test "work is logged once, whatever the network does" {
   play(() => {
     hana = hardware_engineer("Hana")
