@@ -2,11 +2,11 @@
 // compares it with a paper sheet that's kept by hand.
 import calls { Edit }
 import test_tabs { BrowserTab, css }
-import server/scenarios { wait }
+import server/scenarios { TestClient, wait }
 import ./builds
 import ./lab {
-  add_board, build_details, define_mods, firmware_engineer, hardware_engineer, mods_on,
-  register_build,
+  add_board, build_details, define_mods, firmware_engineer, hardware_engineer, mods_on, record,
+  register_build, work,
 }
 import ./main { play }
 
@@ -15,15 +15,21 @@ with scenarios, test_tabs
 type Number = Int where 1 <= it <= 3
 
 // Hana has the sheet open. `tick` ticks a step or unticks it, if it's listed. At `reverse`, the
-// build comes to forbid what it required, or to require what it forbade.
-type Event = tick(Number) | reverse(Number)
+// build comes to forbid what it required, or to require what it forbade. At `rework`, Hugo logs
+// whichever of Apply and Undo is possible, and at `try_out` he then logs the opposite too.
+type Event = tick(Number) | reverse(Number) | rework(Number) | try_out(Number)
 type Sitting = List<Event> where it.size <= 12
 
 const numbers: List<Int> = [1, 2, 3]
 const titles: List<Text> = ["Pull-ups", "Crystal", "Bypass"]
 
 // The build forbids whatever it doesn't require.
-data Paper { applied: List<Int> = [2], required: List<Int> = [1, 3], ticked: List<Int> = [] }
+data Paper {
+  applied: List<Int> = [2],
+  required: List<Int> = [1, 3],
+  ticked: List<Int> = [],
+  has_news: Bool = false,
+}
 
 fn toggled(listed: [Int], number: Int) -> List<Int> {
   numbers.filter(it => listed.has(it) != (it == number))
@@ -53,8 +59,17 @@ fn expect_same(tab: BrowserTab, paper: Paper) {
   expect tab.texts(css(".lost")) == paper.warnings()
 }
 
+fn rework(engineer: TestClient, board_id: Str, edit paper: Paper, number: Int) {
+  done = if paper.applied.has(number) { work(undo: [number]) } else { work(apply: [number]) }
+  record(engineer, board_id, done)
+  paper.applied = toggled(paper.applied, number)
+  paper.ticked.retain(it => it != number)
+  paper.has_news = true
+}
+
 fn run_sitting(sitting: [Event]) {
-  (hana, finn) = (hardware_engineer("Hana"), firmware_engineer("Finn"))
+  (hana, hugo, finn) =
+    (hardware_engineer("Hana"), hardware_engineer("Hugo"), firmware_engineer("Finn"))
   define_mods(hana)
   for number in numbers {
     _ = register_build(finn, "with M{number}", required: [number])
@@ -78,6 +93,8 @@ fn run_sitting(sitting: [Event]) {
         now = build_details("2.0", paper.required, paper.forbidden())
         _ = finn.send(Server.builds.update(build_id, Edit.of(was, now)))
       }
+      :rework(number) => rework(hugo, board_id, edit paper, number)
+      :try_out(number) => for _ in 0..2 { rework(hugo, board_id, edit paper, number) }
     }
 
     wait(3s)
@@ -85,6 +102,12 @@ fn run_sitting(sitting: [Event]) {
   }
 
   tab.type("Note", "That's all for today.")
+  if paper.has_news {
+    tab.click("Save to the log")
+    expect tab.has_text(css("form"), "Hugo changed EVT-1 after this screen was loaded")
+    tab.click("I've read this")
+  }
+
   tab.click("Save to the log")
   expect tab.address() == "/builds/{build_id}"
   expect mods_on(hana, board_id)
