@@ -35,6 +35,7 @@ The record:
 - Work with several steps is recorded whole or not at all. A note can be logged with no steps.
 - After someone else's change, a screen that alters a board shows what they did, and is refused until you say that you've read it or load the screen again.
 - A step that has been ticked on a bench sheet stays there, above the others, even if the build stops needing it. The warning of lost builds covers it too.
+- A tick is dropped once anyone logs work on its modification, even if they then reverse that.
 - A retired board is left out of every answer, and has to be returned to service before anything else about it can change.
 - An archived build is left off the overview and the boards' screens, but its own screen still says which boards suit it.
 - Boards that need work are listed quickest first, by the minutes that were estimated for each modification.

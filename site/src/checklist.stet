@@ -1,5 +1,6 @@
 // Which steps a checklist has, and what its ticks record.
 import ../../share/fit { Verb, Work }
+import ../../src/history { Event, ShownEntry }
 import ../../src/labels { Step }
 
 // A tick has its verb, so that it can't turn from Apply to Undo when someone else changes the
@@ -7,6 +8,20 @@ import ../../src/labels { Step }
 pub type Tick = (Verb, Int)
 
 pub fn tick_for(step: Step) -> Tick { (step.verb, step.mod.number) }
+
+// A tick, and the revision that the board had when it was made.
+pub data Mark { verb: Verb, key number: Int, revision: Int }
+
+// A tick ends for good once anyone logs work on its modification.
+pub fn standing_ticks(marks: [Mark], log: [ShownEntry]) -> List<Tick> {
+  marks
+    .filter(mark => not log.any(it => it.revision > mark.revision and is_work_on(it.event, mark.number)))
+    .map(mark => (mark.verb, mark.number))
+}
+
+fn is_work_on(event: Event, number: Int) -> Bool {
+  event is :worked(undone, applied) and (undone + applied).any(mod => mod.number == number)
+}
 
 // A sheet lists its plan. Above that go any steps that were ticked before the plan dropped them.
 pub fn for_sheet(planned: [Step], possible: [Step], ticks: [Tick]) -> List<Step> {

@@ -6,13 +6,14 @@ import ../../src/boards
 import ../../src/labels { Step }
 import ../../src/matching
 import ./changed_notice { ChangedNotice }
-import ./checklist { Tick, tick_for }
+import ./checklist { Mark, tick_for }
 import ./parts { ModNumber }
 import ./words
 
 // With `planned`, it lists only those steps, and any that have been ticked.
 pub view WorkForm(on_bench: Bench, edit seen_revision: Int, planned: List<Step>? = none, lost_by_plan: List<Text> = [], on.close) {
-  var ticks: List<Tick> = []
+  var marks: List<Mark> = []
+  live ticks = checklist.standing_ticks(@marks, on_bench.log)
   live listed = if planned is some(steps) {
     checklist.for_sheet(steps, on_bench.steps, @ticks)
   } else {
@@ -21,9 +22,10 @@ pub view WorkForm(on_bench: Bench, edit seen_revision: Int, planned: List<Step>?
 
   live done = checklist.ticked_work(@listed, @ticks)
 
-  fn set_tick(tick: Tick, is_ticked: Bool) {
-    @ticks.retain(other => other != tick)
-    if is_ticked { @ticks.push(tick) }
+  fn set_tick(step: Step, is_ticked: Bool) {
+    mark = Mark { verb: step.verb, number: step.mod.number, revision: on_bench.board.revision }
+    @marks.retain(other => other.number != mark.number)
+    if is_ticked { @marks.push(mark) }
   }
 
   // A sheet's warning is about every step that's on it.
@@ -50,7 +52,7 @@ pub view WorkForm(on_bench: Bench, edit seen_revision: Int, planned: List<Step>?
               type="checkbox"
               aria-label="{step.verb.to_do} M{step.mod.number} {step.mod.title}"
               checked={is_ticked}
-              on.change={set_tick(tick_for(step), checked)}
+              on.change={set_tick(step, checked)}
             />
             <StepHeading step={step}/>
           </label>
