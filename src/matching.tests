@@ -186,3 +186,16 @@ test "a sheet warns of the builds that are lost by a ticked step which its build
       == ["After this work, the board will no longer run hub 2.0 or hub 1.0."]
   })
 }
+
+test "a sheet's ticks and note are still there after a reload" {
+  play(() => {
+    lab = stocked_lab()
+    tab = lab.hana.open_tab("/builds/{lab.v2}/on/{lab.evt_1}")
+    tab.click("Undo M2 Crystal")
+    tab.type("Note", "Lifted a pad.")
+    tab.reload()
+    expect tab.is_checked("Undo M2 Crystal") and tab.value("Note") == "Lifted a pad."
+    tab.click("Save to the log")
+    expect mods_on(lab.hana, lab.evt_1).is_empty()
+  })
+}
