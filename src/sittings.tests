@@ -3,6 +3,7 @@
 import calls { Edit }
 import test_tabs { BrowserTab, css }
 import server/scenarios { TestClient, wait }
+import ./boards
 import ./builds
 import ./lab {
   add_board, build_details, define_mods, firmware_engineer, hardware_engineer, mods_on, record,
@@ -17,7 +18,15 @@ type Number = Int where 1 <= it <= 3
 // Hana has the sheet open. `tick` ticks a step or unticks it, if it's listed. At `reverse`, the
 // build comes to forbid what it required, or to require what it forbade. At `rework`, Hugo logs
 // whichever of Apply and Undo is possible, and at `try_out` he then logs the opposite too.
-type Event = tick(Number) | reverse(Number) | rework(Number) | try_out(Number)
+type Event =
+  | tick(Number)
+  | reverse(Number)
+  | rework(Number)
+  | try_out(Number)
+  | interrupt(Interruption)
+
+// None of these loses a tick.
+type Interruption = reload | look_at_board | retire_and_return
 type Sitting = List<Event> where it.size <= 12
 
 const numbers: List<Int> = [1, 2, 3]
@@ -28,6 +37,7 @@ data Paper {
   applied: List<Int> = [2],
   required: List<Int> = [1, 3],
   ticked: List<Int> = [],
+  has_begun: Bool = false,
   has_news: Bool = false,
 }
 
@@ -67,6 +77,14 @@ fn rework(engineer: TestClient, board_id: Str, edit paper: Paper, number: Int) {
   paper.has_news = true
 }
 
+fn retire_and_return(engineer: TestClient, board_id: Str) {
+  for is_retired in [true, false] {
+    revision = engineer.send(Server.boards.one(board_id)).revision
+    engineer.send(Server.boards.set_retired(board_id, revision, is_retired, ""))
+    wait(3s)
+  }
+}
+
 fn run_sitting(sitting: [Event]) {
   (hana, hugo, finn) =
     (hardware_engineer("Hana"), hardware_engineer("Hugo"), firmware_engineer("Finn"))
@@ -86,6 +104,7 @@ fn run_sitting(sitting: [Event]) {
         if not paper.listed().has(number) { continue }
         tab.click(paper.step(number))
         paper.ticked = toggled(paper.ticked, number)
+        paper.has_begun = true
       }
       :reverse(number) => {
         was = build_details("2.0", paper.required, paper.forbidden())
@@ -95,10 +114,29 @@ fn run_sitting(sitting: [Event]) {
       }
       :rework(number) => rework(hugo, board_id, edit paper, number)
       :try_out(number) => for _ in 0..2 { rework(hugo, board_id, edit paper, number) }
+      :interrupt(:reload) => tab.reload()
+      :interrupt(:look_at_board) => {
+        tab.click("EVT-1")
+        tab.back()
+      }
+      :interrupt(:retire_and_return) => {
+        retire_and_return(hugo, board_id)
+        paper.has_news = true
+      }
+    }
+
+    // Once she has begun, loading the screen again doesn't count as reading the news.
+    if event is :interrupt(:reload | :look_at_board) and not paper.has_begun {
+      paper.has_news = false
     }
 
     wait(3s)
     expect_same(tab, paper)
+  }
+
+  if paper.listed().is_empty() and not paper.has_begun {
+    expect tab.is_visible("EVT-1 suits hub 2.0 as it is.")
+    return
   }
 
   tab.type("Note", "That's all for today.")
