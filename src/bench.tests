@@ -87,6 +87,21 @@ test "a tick doesn't come back once someone else has logged that step and then r
   })
 }
 
+test "ticks wait on the work screen until they're saved or canceled" {
+  play(() => {
+    hana = hardware_engineer("Hana")
+    define_mods(hana)
+    tab = hana.open_tab("/boards/{add_board(hana, "EVT-1")}/work")
+    tab.click("Apply M1 Pull-ups")
+    tab.type("Note", "Lifted a pad.")
+    tab.reload()
+    expect tab.texts(css(".checklist p")) == ["Fit Pull-ups."]
+    tab.click(each("Save to the log", "Cancel"))
+    tab.click("Record work")
+    expect tab.count(css(".checklist p, .changed")) == 0 and tab.value("Note") == ""
+  })
+}
+
 test "work is logged once, whatever the network does" {
   play(() => {
     hana = hardware_engineer("Hana")

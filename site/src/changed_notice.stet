@@ -5,8 +5,8 @@ import ../../src/history { ShownEntry }
 import ./log_entry { LogEntry }
 
 // `log` has the newest entry first.
-pub view ChangedNotice(log: [ShownEntry], edit seen_revision: Int) {
-  live unread = log.filter(entry => entry.revision > @seen_revision)
+pub view ChangedNotice(log: [ShownEntry], seen_revision: Int, on.read: Int) {
+  live unread = log.filter(entry => entry.revision > seen_revision)
 
   newest = @unread.first() else return
 
@@ -14,7 +14,7 @@ pub view ChangedNotice(log: [ShownEntry], edit seen_revision: Int) {
     <strong>"This board has changed since you opened this screen."</strong>
     for entry in @unread { <LogEntry entry={entry}/> }
     <div class="row">
-      <button type="button" on.click={@seen_revision = newest.revision}>"I've read this"</button>
+      <button type="button" on.click={on.read(newest.revision)}>"I've read this"</button>
       <span class="muted">"Nothing can be saved until you have."</span>
     </div>
   </div>

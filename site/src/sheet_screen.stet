@@ -1,5 +1,6 @@
 // A bench sheet has the instructions that would make one board suit one build. Anyone can print it,
 // and a hardware engineer can tick it off.
+import drafts
 import icons { Icon }
 import router
 import ../../src/account
@@ -13,17 +14,11 @@ import ./work_form { LostBuilds, StepHeading, WorkForm }
 view SheetScreen(build_id: Text, board_id: Text) at "/builds/{build_id}/on/{board_id}" in Shell {
   live me = await Server.account.me()
   live sheet = await Server.bench.sheet(build_id, board_id)
-  var seen_revision = @sheet.on_bench.board.revision
+  var loaded_revision = @sheet.on_bench.board.revision
   live details = @sheet.on_bench.board.details
 
   // Work that has been done still has to be recorded if the build stops needing it meanwhile.
-  var has_had_work = false
-
-  task notice_work {
-    run while @sheet.plan?.steps.is_empty() == false
-
-    @has_had_work = true
-  }
+  live has_begun = drafts.exists(work_form.draft_name)
 
   <title>"{@details.name} for {@sheet.build_title}"</title>
   <BackLink href="/builds/{build_id}">"All boards for {@sheet.build_title}"</BackLink>
@@ -51,10 +46,10 @@ view SheetScreen(build_id: Text, board_id: Text) at "/builds/{build_id}/on/{boar
   if not @me.is_hardware {
     <LostBuilds titles={@sheet.lost}/>
     <Instructions steps={plan.steps}/>
-  } else if @has_had_work or not plan.steps.is_empty() {
+  } else if @has_begun or not plan.steps.is_empty() {
     <WorkForm
       on_bench={@sheet.on_bench}
-      seen_revision={edit @seen_revision}
+      loaded_revision={@loaded_revision}
       planned={plan.steps}
       lost_by_plan={@sheet.lost}
       on.close={router.push("/builds/{build_id}")}

@@ -1,18 +1,29 @@
 // The checklist on which a hardware engineer records work.
+import drafts
+import editing { Draft }
 import widgets/toasts
 import ../../share/fit { Work }
 import ../../src/bench { Bench }
 import ../../src/boards
 import ../../src/labels { Step }
 import ../../src/matching
+import ../../src/records { Note }
 import ./changed_notice { ChangedNotice }
 import ./checklist { Mark, tick_for }
 import ./parts { ModNumber }
 import ./words
 
+// What has been entered and not yet saved, which outlasts a reload. Ticks bring back the revision
+// that had been seen, so that they can't be saved over a change that nobody has read.
+data Sitting { marks: List<Mark> = [], note: Note = "", seen_revision: Int? = none }
+
+pub const draft_name = "work"
+
 // With `planned`, it lists only those steps, and any that have been ticked.
-pub view WorkForm(on_bench: Bench, edit seen_revision: Int, planned: List<Step>? = none, lost_by_plan: List<Text> = [], on.close) {
-  var marks: List<Mark> = []
+pub view WorkForm(on_bench: Bench, loaded_revision: Int, planned: List<Step>? = none, lost_by_plan: List<Text> = [], on.close) {
+  var draft = Draft<Sitting>.blank()
+  live seen_revision = @draft.seen_revision.value() else loaded_revision
+  live marks = @draft.marks.value() else panic("only whole marks are added")
   live ticks = checklist.standing_ticks(@marks, on_bench.log)
   live listed = if planned is some(steps) {
     checklist.for_sheet(steps, on_bench.steps, @ticks)
@@ -24,8 +35,14 @@ pub view WorkForm(on_bench: Bench, edit seen_revision: Int, planned: List<Step>?
 
   fn set_tick(step: Step, is_ticked: Bool) {
     mark = Mark { verb: step.verb, number: step.mod.number, revision: on_bench.board.revision }
-    @marks.retain(other => other.number != mark.number)
-    if is_ticked { @marks.push(mark) }
+    @draft.marks.retain(other => other.number.value() != mark.number)
+    if is_ticked { @draft.marks.push(Draft.of(mark)) }
+    @draft.seen_revision.set(@seen_revision)
+  }
+
+  fn save(entered: Sitting) {
+    await Server.boards.record_work(on_bench.board.id, @seen_revision, @done, entered.note)
+    toasts.show("Saved in the log of {on_bench.board.details.name}.", kind: :success)
   }
 
   // A sheet's warning is about every step that's on it.
@@ -36,13 +53,15 @@ pub view WorkForm(on_bench: Bench, edit seen_revision: Int, planned: List<Step>?
   }
   <form
     class="long-form"
+    edits={edit @draft}
+    key={on_bench.board.id}
     on.submit={
-      // allow(unchecked-edit): The only named field is a new note, which replaces nothing.
-      await Server.boards.record_work(on_bench.board.id, @seen_revision, @done, form)
-      toasts.show("Saved in the log of {on_bench.board.details.name}.", kind: :success)
+      await save(form)
+      form.reset()
       on.close()
     }
   >
+    <drafts.Autosave name={draft_name}/>
     <ul class="checklist">
       for step in @listed key "{step.verb.name} {step.mod.number}" {
         is_ticked = @ticks.has(tick_for(step))
@@ -64,12 +83,12 @@ pub view WorkForm(on_bench: Bench, edit seen_revision: Int, planned: List<Step>?
     <div>
       <label>
         "Note"
-        <textarea name="note" placeholder="Anything that the next person should know"></textarea>
+        <textarea value={edit @draft.note} placeholder="Anything that the next person should know"></textarea>
       </label>
     </div>
-    <ChangedNotice log={on_bench.log} seen_revision={edit @seen_revision}/>
+    <ChangedNotice log={on_bench.log} seen_revision={@seen_revision} on.read={@draft.seen_revision.set(value)}/>
     <footer>
-      <button type="button" on.click={on.close()}>"Cancel"</button>
+      <button type="button" on.click={form.reset(); on.close()}>"Cancel"</button>
       <button class="primary">"Save to the log"</button>
     </footer>
   </form>

@@ -9,7 +9,7 @@ import ./work_form { WorkForm }
 view WorkScreen(id: Text) at "/boards/{id}/work" in Shell {
   live me = await Server.account.me()
   live on_bench = await Server.bench.open(id)
-  var seen_revision = @on_bench.board.revision
+  var loaded_revision = @on_bench.board.revision
   live name = @on_bench.board.details.name
 
   <title>"Record work on {@name}"</title>
@@ -20,7 +20,7 @@ view WorkScreen(id: Text) at "/boards/{id}/work" in Shell {
   <OnlyFor engineers="hardware" is_one={@me.is_hardware}>
     <WorkForm
       on_bench={@on_bench}
-      seen_revision={edit @seen_revision}
+      loaded_revision={@loaded_revision}
       on.close={router.push("/boards/{id}")}
     />
   </OnlyFor>
