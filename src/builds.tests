@@ -1,5 +1,5 @@
-import test_tabs { css }
-import server/scenarios
+import test_tabs { BrowserTab, css }
+import server/scenarios { wait }
 import ./account { joined, signed_in }
 import ./lab { build_details, define_mods, firmware_engineer, hardware_engineer, register_build }
 import ./main { play }
@@ -122,4 +122,27 @@ test "two edits that contradict each other aren't merged, and lose no other need
     second.click("Save")
     expect second.texts(css(".needs")) == ["Requires M3 Bypass", "Forbids M1 Pull-ups"]
   })
+}
+
+test "an edit to one need doesn't drop another that someone has just added" with test_tabs {
+  play(() => {
+    define_mods(hardware_engineer("Hana"))
+    (finn, fay) = (firmware_engineer("Finn"), firmware_engineer("Fay"))
+    id = register_build(finn, "1.0")
+    (first, second) = (finn.open_tab("/builds/{id}/edit"), fay.open_tab("/builds/{id}/edit"))
+    first.click("M3 Forbidden")
+    second.click("M2 Forbidden")
+    first.click("Save")
+    insist_on_saving(second)
+    expect second.texts(css("#forbidden a")) == ["M2 Crystal", "M3 Bypass"]
+  })
+}
+
+// The first press is stopped if someone else has saved an edit.
+fn insist_on_saving(tab: BrowserTab) {
+  tab.click("Save")
+  if not tab.is_visible("Save") { return }
+  if tab.is_visible("Keep mine") { tab.click("Keep mine") }
+  wait(1s)
+  tab.click("Save")
 }
