@@ -138,6 +138,44 @@ test "an edit to one need doesn't drop another that someone has just added" with
   })
 }
 
+const stances: List<Text> = ["Required", "Either way", "Forbidden"]
+
+// Each person moves one modification on from the stance that it had.
+test "when two people edit a build, each need ends as the last who chose it left it"
+    with test_tabs {
+  set_time_limit(5m)
+  before = [each(0..3), each(0..3)]
+  (finns, fays_index) = ((before[0] + each(1, 2)) % 3, each(0, 1))
+  (fays, delay) = ((before[fays_index] + each(1, 2)) % 3, each(0s, 5s))
+  play(() => {
+    define_mods(hardware_engineer("Hana"))
+    (finn, fay) = (firmware_engineer("Finn"), firmware_engineer("Fay"))
+    id = register_build(
+      finn,
+      "1.0",
+      with_stance(before, "Required"),
+      with_stance(before, "Forbidden"),
+    )
+    (first, second) = (finn.open_tab("/builds/{id}/edit"), fay.open_tab("/builds/{id}/edit"))
+    first.click("M1 {stances[finns]}")
+    second.click("M{fays_index + 1} {stances[fays]}")
+    first.click("Save")
+    wait(delay)
+    insist_on_saving(second)
+
+    var after = [finns, before[1]]
+    after[fays_index] = fays
+    saved = finn.send(Server.builds.one(id))
+    expect second.address() == "/builds/{id}"
+    expect saved.required.map(mod => mod.number) == with_stance(after, "Required")
+    expect saved.forbidden.map(mod => mod.number) == with_stance(after, "Forbidden")
+  })
+}
+
+fn with_stance(chosen: [Int], stance: Str) -> List<Int> {
+  [1, 2].filter(number => stances[chosen[number - 1]] == stance)
+}
+
 // The first press is stopped if someone else has saved an edit.
 fn insist_on_saving(tab: BrowserTab) {
   tab.click("Save")
