@@ -32,6 +32,7 @@ The record:
 - Someone can be a hardware engineer, a firmware engineer, both or neither. Being an admin makes them neither, but an admin can make themselves either.
 - Modifications are numbered M1, M2 and so on, in the order that they're defined.
 - No two boards share a name, and no two builds share a name and a version. Case, spaces of any kind and invisible characters don't make a name different.
+- If two people edit a build at once, their needs are merged one modification at a time. The later is stopped once, and is asked about any that both have changed.
 - Work with several steps is recorded whole or not at all. A note can be logged with no steps.
 - After someone else's change, a screen that alters a board shows what they did, and is refused until you say that you've read it or load the screen again. Once you've ticked a step, loading it again isn't enough.
 - Ticks and their note stay on the device, for that screen, until they're saved, canceled or discarded.

@@ -2,6 +2,7 @@
 import tasks
 import server/scenarios { anonymous, kill, start }
 import ./account { joined, signed_in }
+import ./build_form { BuildForm }
 import ./builds
 import ./lab {
   add_board, board_details, define_mods, firmware_engineer, hardware_engineer, mods_on, record,
@@ -147,7 +148,7 @@ test "names that grow when they're normalized can still be saved" {
     (hana, finn) = (hardware_engineer("Hana"), firmware_engineer("Finn"))
     name = each("ﷺ", "𝔸", "ß").repeat(40)
     expect hana.send(Server.boards.one(add_board(hana, name))).details.name == name
-    details = records.BuildDetails { ..lab.build_details(name), name }
+    details = BuildForm { ..lab.build_details(name), name }
     expect finn.send(Server.builds.one(finn.send(Server.builds.register(details)))).details
       == details
   })

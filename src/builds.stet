@@ -3,6 +3,7 @@ import calls { Edit }
 import fields
 import server/backend { Tx, User }
 import ./access
+import ./build_form { BuildForm }
 import ./labels { Byline, ModLabel }
 import ./records { Build, BuildDetails }
 import ./state { State }
@@ -10,7 +11,7 @@ import ./state { State }
 pub data ShownBuild {
   key id: Text,
   title: Text,
-  details: BuildDetails,
+  details: BuildForm,
   required: List<ModLabel>,
   forbidden: List<ModLabel>,
   is_archived: Bool,
@@ -24,7 +25,7 @@ fn shown(db: State, id: Str, saved: Build) -> ShownBuild {
   ShownBuild {
     id,
     title: saved.title(),
-    details: saved.details,
+    details: build_form.of(saved.details),
     required: labels.mods(db, saved.details.needs.required),
     forbidden: labels.mods(db, saved.details.needs.forbidden),
     is_archived: saved.is_archived,
@@ -38,24 +39,32 @@ export query list(user: User, db: State) -> List<ShownBuild> {
 }
 
 export query one(user: User, db: State, id: Text) -> ShownBuild {
+  claim if succeeds {
+    db.builds.row(id) is some(saved) and result.details.says(saved.details)
+  } else {
+    db.builds.row(id) is none
+  }
+
   shown(db, id, access.build(db, user, id))
 }
 
 // Returns the new build's id.
-export mutation register(edit db: State, edit tx: Tx, details: BuildDetails) -> Text {
-  claim if (old db).is_engineer(tx.user_id, :firmware) and can_save(old db, details, none) {
+export mutation register(edit db: State, edit tx: Tx, entered: BuildForm) -> Text {
+  claim if (old db).is_engineer(tx.user_id, :firmware)
+      and can_save(old db, entered.to_save(), none) {
     succeeds
   }
 
   claim if succeeds {
-    can_save(old db, details, result)
+    can_save(old db, entered.to_save(), result)
       and (old db).builds.row(result) is none
-      and db.builds.row(result) == Build { details, registered: access.stamp_of(tx) }
+      and db.builds.row(result)
+        == Build { details: entered.to_save(), registered: access.stamp_of(tx) }
       and db.builds.differs_only_at((old db).builds, result)
   }
 
   registered = access.as_engineer(db, tx, :firmware)
-  id = tx.new_id()
+  (id, details) = (tx.new_id(), entered.to_save())
   check_details(db, id, details)
   db.builds.insert(id, Build { details, registered })
   id
@@ -66,33 +75,34 @@ export mutation update(
   edit db: State,
   edit tx: Tx,
   id: Text,
-  change: Edit<BuildDetails>,
-) -> BuildDetails {
+  change: Edit<BuildForm>,
+) -> BuildForm {
   // `over` gives what was typed, unless the build has been edited since the form began.
   claim succeeds
     == ((old db).is_engineer(tx.user_id, :firmware)
       and (old db).builds.row(id) is some(was)
-      and change.over(was.details) returns typed
-      and can_save(old db, typed, id))
+      and change.over(build_form.of(was.details)) returns typed
+      and can_save(old db, typed.to_save(), id))
 
   claim if succeeds {
     (old db).builds.row(id) is some(was)
-      and result == change.over(was.details)
+      and change.over(build_form.of(was.details)) returns typed
+      and result.says(typed.to_save())
       and db.builds.row(id)
-        == (if result == was.details {
+        == (if typed.to_save() == was.details {
           was
         } else {
-          Build { ..was, details: result, edited: access.stamp_of(tx) }
+          Build { ..was, details: typed.to_save(), edited: access.stamp_of(tx) }
         })
       and db.builds.differs_only_at((old db).builds, id)
   }
 
   edited = access.as_engineer(db, tx, :firmware)
   saved = access.build(db, user, id)
-  details = change.over(saved.details)
+  details = change.over(build_form.of(saved.details)).to_save()
   check_details(db, id, details)
   if details != saved.details { db.builds.put(id, Build { ..saved, details, edited }) }
-  details
+  build_form.of(details)
 }
 
 export mutation set_archived(user: User, edit db: State, edit tx: Tx, id: Text, is_archived: Bool) {
@@ -110,6 +120,8 @@ export mutation set_archived(user: User, edit db: State, edit tx: Tx, id: Text, 
 }
 
 fn check_details(db: State, id: Str, details: BuildDetails) {
+  claim succeeds == can_save(db, details, id)
+
   db.check_defined(details.needs.required)
   db.check_defined(details.needs.forbidden)
   if db.builds.find(it => it.release, details.release_key()) is some((other_id, _))

@@ -37,8 +37,8 @@ test "a build can't name an undefined modification, or take another's version" {
 test "a direct call can't both require and forbid a modification" {
   play(() => {
     define_mods(hardware_engineer("Hana"))
-    body =
-      `{"details":{"name":"a","version":"1","notes":"","needs":{"required":[1],"forbidden":[1]}}}`
+    needs = `[{"number":1,"stance":"required"},{"number":1,"stance":"forbidden"}]`
+    body = `{"entered":{"name":"a","version":"1","notes":"","needs":` + needs + "}}"
     reply = firmware_engineer("Finn").post("/_calls/builds/register", body)
     expect reply.contains("both require and forbid")
   })
@@ -116,8 +116,11 @@ test "two edits that contradict each other aren't merged, and lose no other need
     second.click("Save")
     expect finn.send(Server.builds.one(id)).details == build_details("1.0", required: [1, 3])
 
-    expect second.is_visible("Someone else has chosen the opposite. Choose again.")
-    second.click("M1 Forbidden")
+    expect second.has_text(
+      css(".need", showing: "Pull-ups"),
+      "This changed while you were editing.",
+    )
+    second.click("Keep mine")
     expect second.attribute("M3 Required", "aria-pressed") == "true"
     second.click("Save")
     expect second.texts(css(".needs")) == ["Requires M3 Bypass", "Forbids M1 Pull-ups"]
@@ -140,11 +143,11 @@ test "an edit to one need doesn't drop another that someone has just added" with
 
 const stances: List<Text> = ["Required", "Either way", "Forbidden"]
 
-// Each person moves one modification on from the stance that it had.
+// Each person moves one modification on from the stance that it had, and Finn also forbids M3.
 test "when two people edit a build, each need ends as the last who chose it left it"
     with test_tabs {
   set_time_limit(5m)
-  before = [each(0..3), each(0..3)]
+  before = [each(0..3), each(0..3), 1]
   (finns, fays_index) = ((before[0] + each(1, 2)) % 3, each(0, 1))
   (fays, delay) = ((before[fays_index] + each(1, 2)) % 3, each(0s, 5s))
   play(() => {
@@ -158,12 +161,13 @@ test "when two people edit a build, each need ends as the last who chose it left
     )
     (first, second) = (finn.open_tab("/builds/{id}/edit"), fay.open_tab("/builds/{id}/edit"))
     first.click("M1 {stances[finns]}")
+    first.click("M3 Forbidden")
     second.click("M{fays_index + 1} {stances[fays]}")
     first.click("Save")
     wait(delay)
     insist_on_saving(second)
 
-    var after = [finns, before[1]]
+    var after = [finns, before[1], 2]
     after[fays_index] = fays
     saved = finn.send(Server.builds.one(id))
     expect second.address() == "/builds/{id}"
@@ -173,7 +177,7 @@ test "when two people edit a build, each need ends as the last who chose it left
 }
 
 fn with_stance(chosen: [Int], stance: Str) -> List<Int> {
-  [1, 2].filter(number => stances[chosen[number - 1]] == stance)
+  [1, 2, 3].filter(number => stances[chosen[number - 1]] == stance)
 }
 
 // The first press is stopped if someone else has saved an edit.

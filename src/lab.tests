@@ -2,6 +2,7 @@
 import server/scenarios { TestClient }
 import ../share/fit { Needs, Work }
 import ./boards
+import ./build_form { BuildForm }
 import ./builds
 import ./mods
 import ./people { invited }
@@ -53,9 +54,9 @@ pub fn mods_on(viewer: TestClient, id: Str) -> List<Int> {
   viewer.send(Server.boards.one(id)).mods.map(mod => mod.number)
 }
 
-pub fn build_details(version: Name, required: [Int] = [], forbidden: [Int] = []) -> BuildDetails {
+pub fn build_details(version: Name, required: [Int] = [], forbidden: [Int] = []) -> BuildForm {
   needs = Needs { required: Set.of(required), forbidden: Set.of(forbidden) }
-  BuildDetails { name: "hub", version, notes: "", needs }
+  build_form.of(BuildDetails { name: "hub", version, notes: "", needs })
 }
 
 // Returns the id of a new build of the firmware "hub".

@@ -9,7 +9,7 @@ fn a_mod() -> Mod {
 }
 
 fn a_build(required: [Int] = [], forbidden: [Int] = []) -> Build {
-  Build { details: build_details("1.0", required, forbidden), registered: stamp("finn") }
+  Build { details: build_details("1.0", required, forbidden).to_save(), registered: stamp("finn") }
 }
 
 // Hana is a hardware engineer, and Finn is a firmware engineer. M1 and M2 have been defined, and

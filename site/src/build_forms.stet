@@ -2,9 +2,9 @@
 import editing { Draft }
 import router
 import ../../src/account
+import ../../src/build_form { BuildForm }
 import ../../src/builds
 import ../../src/mods { ShownMod }
-import ../../src/records { BuildDetails }
 import ./layout { Field, Shell }
 import ./needs_picker { NeedsPicker }
 import ./parts { OnlyFor }
@@ -34,8 +34,8 @@ view NextVersion(id: Text) at "/builds/{id}/next" in Shell {
   </OnlyFor>
 }
 
-view RegisterForm(catalog: [ShownMod], previous: BuildDetails?) {
-  var draft = Draft<BuildDetails>.blank().preset((edit new) => if previous is some(details) {
+view RegisterForm(catalog: [ShownMod], previous: BuildForm?) {
+  var draft = Draft<BuildForm>.blank().preset((edit new) => if previous is some(details) {
     new.name.set(details.name)
     new.needs.set(details.needs)
   })
@@ -84,7 +84,7 @@ view EditBuild(id: Text) at "/builds/{id}/edit" in Shell {
   </OnlyFor>
 }
 
-view BuildFields(catalog: [ShownMod], edit details: Draft<BuildDetails>) {
+view BuildFields(catalog: [ShownMod], edit details: Draft<BuildForm>) {
   <div class="columns">
     <Field label="Firmware" value={edit @details.name} placeholder="Such as sensor-hub" required/>
     <Field label="Version" value={edit @details.version} placeholder="A tag or a commit" required/>

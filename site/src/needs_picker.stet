@@ -1,35 +1,29 @@
 // Asks what a build makes of each modification.
 import editing { Draft }
-import ../../share/fit { Needs }
+import ../../src/build_form { Need, NeedRows, Stance }
 import ../../src/mods { ShownMod }
 import ./parts { ModNumber }
 
-table Stance | label: Str {
-  required   | "Required"
-  either     | "Either way"
-  forbidden  | "Forbidden"
+table Choice | label: Str | stance: Stance? {
+  required | "Required" | :required
+  either | "Either way" | none
+  forbidden | "Forbidden" | :forbidden
 }
 
-table stance_of(is_required: Bool, is_forbidden: Bool) -> Stance? {
-  true  | false => :required
-  false | false => :either
-  false | true  => :forbidden
-  true  | true  => none
-}
+pub view NeedsPicker(catalog: [ShownMod], edit needs: Draft<NeedRows>) {
+  fn row_of(number: Int) -> Int? { @needs.find_where(row => row.number.value() == number) }
 
-fn with_member(numbers: Set<Int>, number: Int, is_member: Bool) -> Set<Int> {
-  if is_member { numbers.union(Set.of([number])) } else { numbers.filter(other => other != number) }
-}
-
-// The two sets are read apart. Someone else's edit can be merged in and contradict this one, and
-// the draft then has no value as a whole until the person has chosen again.
-pub view NeedsPicker(catalog: [ShownMod], edit needs: Draft<Needs>) {
-  live required = @needs.required.value() else Set<Int>()
-  live forbidden = @needs.forbidden.value() else Set<Int>()
-
-  fn choose(number: Int, stance: Stance) {
-    @needs.required.set(with_member(@required, number, stance is :required))
-    @needs.forbidden.set(with_member(@forbidden, number, stance is :forbidden))
+  // The rows stay in the server's order, or else moving them would count as an edit.
+  fn choose(number: Int, choice: Choice) {
+    match (row_of(number), choice.stance) {
+      (some(row), some(stance)) => @needs[row].stance.set(stance)
+      (some(row), none) => _ = @needs.remove(row)
+      (none, some(stance)) => {
+        position = @needs.count(row => row.number.value() is some(other) and other < number)
+        @needs.insert(position, Draft.of(Need { number, stance }))
+      }
+      (none, none) => {}
+    }
   }
 
   <fieldset form-part={edit @needs}>
@@ -39,24 +33,25 @@ pub view NeedsPicker(catalog: [ShownMod], edit needs: Draft<Needs>) {
     }
     <ul class="list">
       for mod in catalog {
-        chosen = stance_of(@required.has(mod.number), @forbidden.has(mod.number))
+        position = row_of(mod.number)
+        chosen = if position is some(row) { @needs[row].stance.value() } else { none }
         <li class="need">
           <div>
             <span><ModNumber number={mod.number}/>" {mod.details.title}"</span>
-            if chosen is none {
-              <small class="danger">"Someone else has chosen the opposite. Choose again."</small>
-            }
+
+            // If someone else has chosen differently, Stet asks here which to keep.
+            if position is some(row) { <span form-part={edit @needs[row]}></span> }
           </div>
           <span class="segmented" role="group" aria-label={mod.details.title}>
-            for stance in Stance.all {
+            for choice in Choice.all {
               <button
                 type="button"
-                class="small {stance.name}"
-                aria-label="M{mod.number} {stance.label}"
-                aria-pressed={chosen == stance}
-                on.click={choose(mod.number, stance)}
+                class="small {choice.name}"
+                aria-label="M{mod.number} {choice.label}"
+                aria-pressed={chosen == choice.stance}
+                on.click={choose(mod.number, choice)}
               >
-                {stance.label}
+                {choice.label}
               </button>
             }
           </span>
