@@ -83,6 +83,20 @@ test "a firmware engineer registers a build, and then its next version" with tes
   })
 }
 
+test "the needs that were chosen are still there after a look at the catalog" with test_tabs {
+  play(() => {
+    define_mods(hardware_engineer("Hana"))
+    tab = firmware_engineer("Finn").open_tab("/builds/new")
+    tab.click("M2 Forbidden")
+    tab.click("Mods")
+    tab.back()
+    tab.type("Firmware", "hub")
+    tab.type("Version", "1.0")
+    tab.click("Register")
+    expect tab.texts(css("#forbidden a")) == ["M2 Crystal"]
+  })
+}
+
 test "a build is corrected, archived and brought back" with test_tabs {
   play(() => {
     (hana, finn) = (hardware_engineer("Hana"), firmware_engineer("Finn"))
