@@ -150,6 +150,7 @@ test "an edit to one need doesn't drop another that someone has just added" with
     first.click("M3 Forbidden")
     second.click("M2 Forbidden")
     first.click("Save")
+    if each(false, true) { second.reload() }
     insist_on_saving(second)
     expect second.texts(css("#forbidden a")) == ["M2 Crystal", "M3 Bypass"]
   })

@@ -1,4 +1,5 @@
 // The screens that register a build and edit one.
+import drafts
 import editing { Draft }
 import router
 import ../../src/account
@@ -49,9 +50,10 @@ view RegisterForm(catalog: [ShownMod], previous: BuildForm?) {
       router.push("/builds/{id}")
     }
   >
+    <drafts.Autosave name="build"/>
     <BuildFields catalog={catalog} details={edit @draft}/>
     <footer>
-      <button type="button" on.click={router.push("/builds")}>"Cancel"</button>
+      <button type="button" on.click={form.reset(); router.push("/builds")}>"Cancel"</button>
       <button class="primary">"Register"</button>
     </footer>
   </form>
@@ -75,9 +77,10 @@ view EditBuild(id: Text) at "/builds/{id}/edit" in Shell {
         router.push("/builds/{id}")
       }
     >
+      <drafts.Autosave name="build"/>
       <BuildFields catalog={@catalog} details={edit @draft}/>
       <footer>
-        <button type="button" on.click={router.push("/builds/{id}")}>"Cancel"</button>
+        <button type="button" on.click={form.reset(); router.push("/builds/{id}")}>"Cancel"</button>
         <button class="primary">"Save"</button>
       </footer>
     </form>
