@@ -42,3 +42,11 @@ test "the latest entries come from every board, newest first" {
     expect tab.texts(css(".event"))[0] == "Applied M2 Crystal"
   })
 }
+
+test "the sidebar's Overview link leads to the overview" {
+  play(() => {
+    tab = hardware_engineer("Hana").open_tab("/boards")
+    tab.click("Overview")
+    expect tab.texts(css("h1")) == ["Which board runs this?"]
+  })
+}
