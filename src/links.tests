@@ -1,0 +1,45 @@
+// Other tests open most screens by their addresses, so they wouldn't notice a dead link.
+import test_tabs { css }
+import server/scenarios
+import ../share/disciplines { Discipline }
+import ./account { signed_in }
+import ./lab { stocked_lab }
+import ./main { play }
+import ./people { invited }
+
+with scenarios, test_tabs
+
+// Stet leaves out a link's address if a value doesn't fit in it.
+test "every link on every screen has an address" {
+  play(() => {
+    lab = stocked_lab()
+    (board, build) = ("/boards/{lab.evt_1}", "/builds/{lab.v2}")
+    signed_in("admin").send(Server.people.set_role(invited("Ada", Discipline.all).1, :admin))
+    tab = signed_in("Ada").open_tab("/")
+    addresses: List<Text> = [
+      "/", "/account", "/people", "/forgot-password", "/reset", "/nowhere",
+      "/boards", "/boards/new", board, "{board}/edit", "{board}/service", "{board}/work",
+      "/builds", "/builds/new", build, "{build}/edit", "{build}/next", "{build}/on/{lab.evt_1}",
+      "/mods", "/mods/new", "/mods/2", "/mods/2/edit",
+    ]
+
+    for address in addresses {
+      tab.visit(address)
+      expect tab.texts(css("a[href^='/']")) == tab.texts(css("a"))
+    }
+  })
+}
+
+test "each link in the sidebar opens its screen, and is then marked as current" {
+  play(() => {
+    tab = signed_in("admin").open_tab("/account")
+    var headings = List<Text>()
+    for label in tab.texts(css("nav a")) {
+      tab.click(label)
+      expect tab.texts(css("nav a[aria-current]")) == [label]
+      headings += tab.texts(css("h1"))
+    }
+
+    expect headings == ["Which board runs this?", "Builds", "Boards", "Modifications", "People"]
+  })
+}
