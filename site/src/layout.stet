@@ -38,12 +38,12 @@ pub view Shell(children: view()) in Layout {
     <header class="dark">
       <a class="brand" href="/"><Icon name={icons.circuit_board}/>"Which Board Runs This"</a>
       <nav>
-        <NavLink section=""><Icon name={icons.layout_grid}/>"Overview"</NavLink>
-        <NavLink section="builds"><Icon name={icons.binary}/>"Builds"</NavLink>
-        <NavLink section="boards"><Icon name={icons.cpu}/>"Boards"</NavLink>
-        <NavLink section="mods"><Icon name={icons.wrench}/>"Mods"</NavLink>
+        <NavLink href="/"><Icon name={icons.layout_grid}/>"Overview"</NavLink>
+        <NavLink href="/builds"><Icon name={icons.binary}/>"Builds"</NavLink>
+        <NavLink href="/boards"><Icon name={icons.cpu}/>"Boards"</NavLink>
+        <NavLink href="/mods"><Icon name={icons.wrench}/>"Mods"</NavLink>
         if @me.is_admin {
-          <NavLink section="people"><Icon name={icons.users}/>"People"</NavLink>
+          <NavLink href="/people"><Icon name={icons.users}/>"People"</NavLink>
         }
       </nav>
       <div class="row">
@@ -65,10 +65,11 @@ pub view Shell(children: view()) in Layout {
   <tooltips.Tooltips/>
 }
 
-view NavLink(section: Str, children: view()) {
-  live is_current = (router.segments().first() else "") == section
+view NavLink(href: Href, children: view()) {
+  live section = router.segments().first() else ""
+  live is_current = "{href}" == "/{@section}"
 
-  <a href="/{section}" aria-current={if @is_current { "page" }}>
+  <a href={href} aria-current={if @is_current { "page" }}>
     children()
   </a>
 }
