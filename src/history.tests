@@ -1,9 +1,13 @@
-// What the screens say about a board and its past.
+// What the screens say about a board, and about the past.
+import calls { Edit }
 import test_tabs { css }
 import server/scenarios
-import ./lab { add_board, define_mods, firmware_engineer, hardware_engineer, work }
+import ./lab {
+  add_board, build_details, define_mods, firmware_engineer, hardware_engineer, stocked_lab, work,
+}
 import ./main { play }
 import ./boards
+import ./builds
 
 with scenarios, test_tabs
 
@@ -55,5 +59,20 @@ test "a board's screen has only its own log, newest first, with who did what" {
     expect tab.texts(css(".entry small")).map(line => Text(line.cut(' ').0))
       == ["Hugo", "Hana", "Hana"]
     expect tab.texts(css(".note")) == ["Lifted a pad."]
+  })
+}
+
+test "when a build or a modification was made and edited can be read without a mouse" {
+  play(() => {
+    lab = stocked_lab()
+    scenarios.wait(48h)
+    _ = lab.finn.send(
+      Server.builds.update(lab.v2, Edit.of(build_details("2.0", [1], [2]), build_details("2.0")))
+    )
+    tab = lab.finn.open_tab("/builds/{lab.v2}")
+    expect tab.texts(css(".credits"))
+      == ["Registered by Finn on Mar 1, 2027, 9:00 AM · Edited by Finn on Mar 3, 2027, 9:00 AM"]
+    tab.visit("/mods/1")
+    expect tab.texts(css(".credits")) == ["Defined by Hana on Mar 1, 2027, 9:00 AM"]
   })
 }
