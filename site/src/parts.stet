@@ -1,8 +1,8 @@
 // Small views that several screens draw.
 import fields
 import icons { Icon }
+import locale
 import extra/data_table
-import widgets/relative_time { RelativeTime }
 import ../../src/labels { Byline, ModLabel }
 
 pub view BackLink(children: view(), ...a) {
@@ -29,9 +29,9 @@ pub view ModNumbers(mods: [ModLabel], if_none: Str) {
 // Says who made a record, and who last edited it.
 pub view Credits(verb: Str, made: Byline, edited: Byline?) {
   <p class="credits muted">
-    "{verb} by {made.name} " <RelativeTime at={made.at} is_past={true}/>
+    "{verb} by {made.name} on {locale.date_time(made.at)}"
     if edited is some(last) {
-      " · Edited by {last.name} " <RelativeTime at={last.at} is_past={true}/>
+      " · Edited by {last.name} on {locale.date_time(last.at)}"
     }
   </p>
 }
