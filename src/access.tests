@@ -1,10 +1,15 @@
+import calls { Edit }
 import server/access_test { Customer }
 import server/scenarios { anonymous }
 import server/two_worlds
 import ../share/disciplines { Discipline }
 import ./account { joined, signed_in }
 import ./boards
-import ./lab { add_board, define_mods, firmware_engineer, hardware_engineer, record, work }
+import ./builds
+import ./lab {
+  add_board, build_details, define_mods, firmware_engineer, hardware_engineer, record,
+  register_build, work,
+}
 import ./main { play }
 import ./people { invited }
 
@@ -24,13 +29,20 @@ test "each route keeps users apart" with scenarios {
 test "only admins can tell what a member's email address is" with scenarios {
   set_time_limit(5m)
   two_worlds.run(play, worlds => {
-    (admin, (bo, _)) = (signed_in("admin"), invited("bo"))
+    (admin, (bo, _), visitor) = (signed_in("admin"), invited("bo"), anonymous())
     _ = worlds.secretly_either(
       owner: admin,
-      outsiders: [bo, anonymous()],
+      outsiders: [bo, visitor],
       () => admin.post_call(Server.people.invite("Ann", "ann@example.com", Set())),
       () => admin.post_call(Server.people.invite("Ann", "amy@example.com", Set())),
     )
+
+    // The test can't make up a build for itself.
+    details = build_details("1.0")
+    for outsider in [bo, visitor] {
+      _ = outsider.post_call(Server.builds.register(details))
+      _ = outsider.post_call(Server.builds.update("unknown", Edit.of(details, details)))
+    }
   })
 }
 
@@ -52,15 +64,20 @@ const lab_routes = """
 fn set_up_users(name: Str) -> Customer {
   ((user, _), admin) = (invited(name, Discipline.all), signed_in("admin"))
 
-  // The test seldom hits on an Undo or a return to service that's possible.
+  // The test seldom hits on an Undo, a return to service or a pair of needs that's possible.
   define_mods(user)
   board_id = add_board(user, name, [1])
   record(user, board_id, work(undo: [1]))
   user.send(Server.boards.set_retired(board_id, 3, true, ""))
   user.send(Server.boards.set_retired(board_id, 4, false, ""))
+  _ = register_build(user, name, required: [1], forbidden: [2])
 
   signed_out = joined("old-{name}")
   expect signed_out.post("/_calls/sign_out", "").status() == 204
+
+  // `leavers` may still use what's shared, so someone who has left is in `refused` too.
+  (disabled, disabled_id) = invited("gone-{name}", Discipline.all)
+  admin.send(Server.people.set_disabled(disabled_id, true))
   (leaver, leaver_id) = invited("left-{name}", Discipline.all)
   Customer {
     people: [user],
@@ -68,6 +85,7 @@ fn set_up_users(name: Str) -> Customer {
     staff_only: ["/_calls/people/*"],
     refused: [
       (signed_out, "/_calls/account/me {lab_routes}"),
+      (disabled, "/_calls/account/me {lab_routes}"),
       (firmware_engineer("fw-{name}"), only_for_hardware),
       (hardware_engineer("hw-{name}"), only_for_firmware),
     ],

@@ -102,6 +102,19 @@ export mutation set_discipline(
   discipline: Discipline,
   is_held: Bool,
 ) {
+  claim if succeeds {
+    every person: Text {
+      every kind: Discipline {
+        db.is_engineer(person, kind)
+          == (if person == id and kind == discipline {
+            is_held
+          } else {
+            (old db).is_engineer(person, kind)
+          })
+      }
+    }
+  }
+
   if tx.members.get(id) is none {
     fail calls.not_found("That person no longer has an account.")
   }

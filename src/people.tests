@@ -1,3 +1,4 @@
+import tasks
 import test_tabs { open_tab }
 import server/scenarios { TestClient, anonymous, checkpoint }
 import ../share/disciplines { Discipline }
@@ -80,6 +81,20 @@ test "an admin can disable another, even the first, but not themselves" with sce
     ann.send(Server.people.set_disabled(id_of(ann, "admin"), true))
     expect first.send(Server.people.list()) fails e and e.kind is :signed_out
     expect ann.send(Server.people.set_disabled(ann_id, true)) fails e and e.kind is :forbidden
+  })
+}
+
+test "an admin is left when two remove each other at once" with scenarios {
+  play(() => {
+    ((ann, ann_id), first) = (invited_admin("ann"), signed_in("admin"))
+    removals = [
+      (first, Server.people.set_role(ann_id, :member)),
+      (ann, Server.people.set_disabled(id_of(ann, "admin"), true)),
+    ]
+
+    replies =
+      simulate(only: [], () => tasks.map_index(2, i => removals[i].0.post_call(removals[i].1)))
+    expect replies.count(reply => reply.status() == 200) == 1
   })
 }
 
