@@ -37,7 +37,7 @@ Each mutation of the lab (src/boards.stet, src/builds.stet and src/mods.stet):
 - The board and its one new log entry then hold exactly what was sent, and no other board or entry changes.
 - A hardware engineer can add a board under any free name, and define any modification. A firmware engineer can register any build whose version is free and whose modifications exist, edit one on the same terms, and archive it. Each is saved as it was sent, as is an edit to a modification. Whether an edit to a build or a modification is out of date is left to Stet's `Edit`.
 
-For every mutation, including any that's added later (`State.rules` in src/state.stet, and src/rules.stet):
+For every mutation, including any that's added later (`State.rules` and `State.invariants` in src/state.stet, and src/rules.stet):
 - Only hardware engineers change boards and modifications, only firmware engineers change builds, and only admins rename people or say who is an engineer.
 - Every change to a board adds a log entry that accounts for it, stamped with the account that made it and the time. No entry is edited or removed.
 - An edit's entry has the true old details, and no entry applies what the board had or undoes what it hadn't.
@@ -49,7 +49,7 @@ The call for joining without an invitation always fails (src/account.stet).
 ### Where the proofs stop
 - They take Stet's store and accounts on trust, including who the caller is, and that a refused change saves nothing.
 - They're about calls that end without a panic, so "accepted" means "not refused". A call panics if a board's latest entry or a modification that's named is missing, or if a new row's key is taken.
-- `State.rules` is about this version's changes, and doesn't look at rows that were saved some other way.
+- `State.rules` is about this version's changes, and doesn't look at rows that were saved some other way. A start only checks that their boards and builds name modifications that exist, and that each board has its latest entry (`State.invariants`).
 - They go by `name_key` for which names count as the same, and by `Build.title` for what a build is called.
 - They don't cover the views, which draw the answers and pass on what's ticked and typed. Screens that were loaded at different times can differ until they hear of the change.
 

@@ -1,5 +1,5 @@
-// The longer conditions of `State.rules`. Each compares the State before a change with the one
-// after.
+// The longer conditions of `State.rules` and `State.invariants`. Each compares the State before a
+// change with the one after.
 import ./records { Board, Stamp }
 import ./state { State }
 
@@ -11,6 +11,13 @@ pub fn changes_are_logged(before: State, after: State) -> Bool {
     entry = after.log.get((id, board.revision)) else return false
     start = old_board else Board { details: board.details }
     not before.log.has((id, board.revision)) and board == start.after(entry.change)
+  })
+}
+
+pub fn latest_revisions_are_logged(before: State, after: State) -> Bool {
+  after.boards.all_changes(before.boards, (id, _, new_board) => {
+    board = new_board else return true
+    after.log.has((id, board.revision))
   })
 }
 

@@ -136,14 +136,24 @@ pub State is saved_state.Stored {
     )
     proved require kept_retired
 
-    kept_defined = tx.keeps_rule(
+    kept_rows = tx.keeps_rule("nothing is deleted", rules.nothing_is_deleted(before, after))
+    proved require kept_rows
+  }
+
+  // These are also tested at a start, on rows that another release saved. The queries would panic
+  // on a row that broke one.
+  fn invariants(before: State, after: State, edit checks: saved_state.Checks) {
+    kept_defined = checks.keeps_rule(
       "only modifications that exist are named",
       rules.mods_are_defined(before, after),
     )
     proved require kept_defined
 
-    kept_rows = tx.keeps_rule("nothing is deleted", rules.nothing_is_deleted(before, after))
-    proved require kept_rows
+    kept_latest = checks.keeps_rule(
+      "a board's latest revision has an entry",
+      rules.latest_revisions_are_logged(before, after),
+    )
+    proved require kept_latest
   }
 }
 

@@ -154,6 +154,15 @@ test "only modifications that exist are named" {
   expect not is_allowed("finn", current => current.builds.put("v1", unknown))
 }
 
+// A change that broke this would break another rule first, so this tries it as a start does.
+test "a board's latest revision has an entry" {
+  var found = small_lab()
+  force_work(edit found, stamp("hana"))
+  expect rules.latest_revisions_are_logged(State {}, found)
+  found.log.remove(("b", 2))
+  expect not rules.latest_revisions_are_logged(State {}, found)
+}
+
 test "only a firmware engineer can register or change a build" {
   expect is_allowed("finn", current => current.builds.put("v1", a_build([1])))
   expect not is_allowed("hana", Role.admin.rank(), current => current.builds.put("v1", a_build([
