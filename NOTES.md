@@ -3,7 +3,11 @@
 ## Open questions about the spec
 - **Can a modification depend on another, clash with one, or be impossible to undo?** The brief doesn't say, so each is independent and can be undone. Bench work lists what to undo before what to apply, and any other caution goes in the modification's instructions.
 - **Does your own change in another tab count as "somebody else's"?** We say yes, since that screen is just as out of date.
-- **May a build's needs be corrected after it's registered?** We say yes, by any firmware engineer, since a conflict is often found later. The build shows who edited it last, but not what it said before. The same goes for a modification's instructions.
+- **May a build's needs be corrected after it's registered?** We say yes, by any firmware engineer, since a conflict is often found later. The build shows who edited it last, but not what it said before. Archiving isn't signed at all.
+- **May a modification be rewritten once boards have it?** We say yes, and the form only advises against changing the circuit. So if "Pull-ups" is edited into "Pull-downs", every board and old log entry then says Pull-downs, and a step that was ticked before the edit is saved with no warning. The alternative is to freeze a modification at its first use, or to keep each wording.
+- **Does Back count as loading the screen again?** We say yes, unless a step has been ticked. So a half-typed retirement, edit or note can come back and be saved, with no word of what a colleague logged meanwhile. The alternative is to refuse it as ticks are.
+- **Should a printed sheet say how old it is?** It has no date, so nothing on paper shows that the board has changed since. The alternative is to print the board's last change on it.
+- **Are "hub debug" 1.0 and "hub" "debug 1.0" the same build?** We say no, so both can be registered with opposite needs, and every list calls both "hub debug 1.0". The alternative is to refuse a build whose whole title is taken.
 
 ## Rules that must always hold
 Who may do what:
@@ -30,6 +34,7 @@ The record:
 
 ## Other rules that a user would notice
 - Someone can be a hardware engineer, a firmware engineer, both or neither. Being an admin makes them neither, but an admin can make themselves either.
+- Inviting someone again, before they've accepted, replaces their name and what they do.
 - Modifications are numbered M1, M2 and so on, in the order that they're defined.
 - No two boards share a name, and no two builds share a name and a version. Case, spaces of any kind and invisible characters don't make a name different.
 - If two people edit a build at once, their needs are merged one modification at a time. The later is stopped once, and is asked about any that both have changed.

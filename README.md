@@ -25,7 +25,7 @@ What the server sends to the screens (src/overview.stet, src/matching.stet and s
 - The overview and a build's screen get each board in service once, and no retired one. The overview and the screen of a board in service get each current build once, and no archived one. A retired board gets no builds, and no work on its sheet.
 - A build's boards and a board's builds come quickest first.
 - The builds that work is said to lose are just the current ones that the board runs now, and then wouldn't.
-- A form gets the board as it's saved, with its revision.
+- A form gets the board as it's saved, with its revision. A build's form gets just the needs that are saved.
 
 The checklist (site/src/checklist.stet):
 - A sheet's list is the server's steps in their order, below any that were ticked and are no longer needed.
@@ -44,12 +44,13 @@ For every mutation, including any that's added later (`State.rules` and `State.i
 - A retired board takes no change but its return.
 - Boards and builds are only given modifications that exist, and no board, build or modification is deleted.
 
-The call for joining without an invitation always fails (src/account.stet).
+The call for joining without an invitation always fails (src/account.stet). Switching someone's Hardware or Firmware changes that, and nobody else's (src/people.stet).
 
 ### Where the proofs stop
 - They take Stet's store and accounts on trust, including who the caller is, and that a refused change saves nothing.
 - They're about calls that end without a panic, so "accepted" means "not refused". A call panics if a board's latest entry or a modification that's named is missing, or if a new row's key is taken.
 - `State.rules` is about this version's changes, and doesn't look at rows that were saved some other way. A start only checks that their boards and builds name modifications that exist, and that each board has its latest entry (`State.invariants`).
+- The revision is checked by each mutation of a board, and not by a rule. So one that's added later needs a claim of its own.
 - They go by `name_key` for which names count as the same, and by `Build.title` for what a build is called.
 - They don't cover the views, which draw the answers and pass on what's ticked and typed. Screens that were loaded at different times can differ until they hear of the change.
 
@@ -61,6 +62,9 @@ The call for joining without an invitation always fails (src/account.stet).
 ## What's only tested
 - What the screens draw. src/screens.tests reads the overview, both kinds of screen and every bench sheet, for all the boards and builds that three modifications allow.
 - That each form sends what was entered, with the revision that its screen was loaded with, until the person has read what changed.
+- Which ticks still count, and which work a sheet warns of, as the board and the build change under it. src/sittings.tests compares generated sittings with a paper sheet.
+- That the lab's forms keep what was entered through a reload or Back, and that two people's edits to a build are merged.
+- That every link has an address, and that the sidebar's lead to their screens.
 - The log as it's read back, and that ordinary changes don't panic. src/notebook.tests compares generated days with a plain model.
 - The lists of boards, builds and modifications, a build's needs as they're shown, where a modification is used, and the order of names.
 - That case, spaces and invisible characters don't make a name different.
@@ -84,3 +88,5 @@ For a hosting service, run `stet release --verify --target x86_64-linux-gnu` and
 - DATA is the folder that it saves in, which has to be on a disk that lasts. After the first start, set DATA_THERE=1, so that it won't start empty if that disk is missing. Back it up with `out/backup --from FOLDER --to NEW_FOLDER`, and never with cp.
 - ADMIN_EMAIL and ADMIN_PASSWORD add an admin. Use an address that's yours, since its mail can reset the password. If no admin can sign in, a new address adds another.
 - SMTP is the mail relay's HOST:PORT, and SMTP_LOGIN is user:password@HOST if it needs a login. MAIL_FROM is the sender's address, and SITE_URL is where a mail's links lead.
+
+A release won't start on data in which two boards, or two builds, have what it counts as the same name. Its log has their ids. Rename one in the release that saved them.
