@@ -8,7 +8,8 @@ pub type Stance = required | forbidden
 pub data Need { key number: Int, stance: Stance }
 
 pub type NeedRows = List<Need>
-  where Set.of(it.map(need => need.number)).size == it.size, "A build can't both require and forbid a modification."
+  where Set.of(it.map(need => need.number)).size == it.size,
+    "A build can't both require and forbid a modification."
 
 pub data BuildForm { name: Name, version: Name, notes: Note, needs: NeedRows }
 

@@ -48,7 +48,11 @@ view EditBoard(id: Text) at "/boards/{id}/edit" in Shell {
       }
     >
       <BoardFields saved={@details}/>
-      <ChangedNotice log={@on_bench.log} seen_revision={@seen_revision} on.read={@seen_revision = value}/>
+      <ChangedNotice
+        log={@on_bench.log}
+        seen_revision={@seen_revision}
+        on.read={@seen_revision = value}
+      />
       <footer>
         <button type="button" on.click={router.push("/boards/{id}")}>"Cancel"</button>
         <button class="primary">"Save"</button>

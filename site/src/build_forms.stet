@@ -53,7 +53,15 @@ view RegisterForm(catalog: [ShownMod], previous: BuildForm?) {
     <drafts.Autosave name="build"/>
     <BuildFields catalog={catalog} details={edit @draft}/>
     <footer>
-      <button type="button" on.click={form.reset(); router.push("/builds")}>"Cancel"</button>
+      <button
+        type="button"
+        on.click={
+          form.reset()
+          router.push("/builds")
+        }
+      >
+        "Cancel"
+      </button>
       <button class="primary">"Register"</button>
     </footer>
   </form>
@@ -80,7 +88,15 @@ view EditBuild(id: Text) at "/builds/{id}/edit" in Shell {
       <drafts.Autosave name="build"/>
       <BuildFields catalog={@catalog} details={edit @draft}/>
       <footer>
-        <button type="button" on.click={form.reset(); router.push("/builds/{id}")}>"Cancel"</button>
+        <button
+          type="button"
+          on.click={
+            form.reset()
+            router.push("/builds/{id}")
+          }
+        >
+          "Cancel"
+        </button>
         <button class="primary">"Save"</button>
       </footer>
     </form>

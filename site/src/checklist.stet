@@ -15,7 +15,9 @@ pub data Mark { verb: Verb, key number: Int, revision: Int }
 // A tick ends for good once anyone logs work on its modification.
 pub fn standing_ticks(marks: [Mark], log: [ShownEntry]) -> List<Tick> {
   marks
-    .filter(mark => not log.any(it => it.revision > mark.revision and is_work_on(it.event, mark.number)))
+    .filter(
+      mark => not log.any(it => it.revision > mark.revision and is_work_on(it.event, mark.number))
+    )
     .map(mark => (mark.verb, mark.number))
 }
 

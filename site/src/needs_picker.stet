@@ -4,10 +4,10 @@ import ../../src/build_form { Need, NeedRows, Stance }
 import ../../src/mods { ShownMod }
 import ./parts { ModNumber }
 
-table Choice | label: Str | stance: Stance? {
-  required | "Required" | :required
-  either | "Either way" | none
-  forbidden | "Forbidden" | :forbidden
+table Choice | label: Str   | stance: Stance? {
+  required   | "Required"   | :required
+  either     | "Either way" | none
+  forbidden  | "Forbidden"  | :forbidden
 }
 
 pub view NeedsPicker(catalog: [ShownMod], edit needs: Draft<NeedRows>) {

@@ -30,9 +30,7 @@ pub view ModNumbers(mods: [ModLabel], if_none: Str) {
 pub view Credits(verb: Str, made: Byline, edited: Byline?) {
   <p class="credits muted">
     "{verb} by {made.name} on {locale.date_time(made.at)}"
-    if edited is some(last) {
-      " · Edited by {last.name} on {locale.date_time(last.at)}"
-    }
+    if edited is some(last) { " · Edited by {last.name} on {locale.date_time(last.at)}" }
   </p>
 }
 

@@ -32,7 +32,11 @@ view ServiceScreen(id: Text) at "/boards/{id}/service" in Shell {
       }
     >
       <div><label>"Why" <textarea name="note"></textarea></label></div>
-      <ChangedNotice log={@on_bench.log} seen_revision={@seen_revision} on.read={@seen_revision = value}/>
+      <ChangedNotice
+        log={@on_bench.log}
+        seen_revision={@seen_revision}
+        on.read={@seen_revision = value}
+      />
       <footer>
         <button type="button" on.click={router.push("/boards/{id}")}>"Cancel"</button>
         <button class="primary">{@deed}</button>

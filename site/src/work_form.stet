@@ -20,7 +20,13 @@ data Sitting { marks: List<Mark> = [], note: Note = "", seen_revision: Int? = no
 pub const draft_name = "work"
 
 // With `planned`, it lists only those steps, and any that have been ticked.
-pub view WorkForm(on_bench: Bench, loaded_revision: Int, planned: List<Step>? = none, lost_by_plan: List<Text> = [], on.close) {
+pub view WorkForm(
+  on_bench: Bench,
+  loaded_revision: Int,
+  planned: List<Step>? = none,
+  lost_by_plan: List<Text> = [],
+  on.close,
+) {
   var draft = Draft<Sitting>.blank()
   live seen_revision = @draft.seen_revision.value() else loaded_revision
   live marks = @draft.marks.value() else panic("only whole marks are added")
@@ -83,12 +89,27 @@ pub view WorkForm(on_bench: Bench, loaded_revision: Int, planned: List<Step>? = 
     <div>
       <label>
         "Note"
-        <textarea value={edit @draft.note} placeholder="Anything that the next person should know"></textarea>
+        <textarea
+          value={edit @draft.note}
+          placeholder="Anything that the next person should know"
+        ></textarea>
       </label>
     </div>
-    <ChangedNotice log={on_bench.log} seen_revision={@seen_revision} on.read={@draft.seen_revision.set(value)}/>
+    <ChangedNotice
+      log={on_bench.log}
+      seen_revision={@seen_revision}
+      on.read={@draft.seen_revision.set(value)}
+    />
     <footer>
-      <button type="button" on.click={form.reset(); on.close()}>"Cancel"</button>
+      <button
+        type="button"
+        on.click={
+          form.reset()
+          on.close()
+        }
+      >
+        "Cancel"
+      </button>
       <button class="primary">"Save to the log"</button>
     </footer>
   </form>
