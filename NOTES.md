@@ -39,7 +39,7 @@ The record:
 - No two boards share a name, and no two builds share a name and a version. Case, spaces of any kind and invisible characters don't make a name different.
 - If two people edit a build at once, their needs are merged one modification at a time. The later is stopped once, and is asked about any that both have changed.
 - Work with several steps is recorded whole or not at all. A note can be logged with no steps.
-- After someone else's change, a screen that alters a board shows what they did, and is refused until you say that you've read it or load the screen again. Once you've ticked a step, loading it again isn't enough.
+- After someone else's change, a screen that alters a board shows what they did, and is refused until you say that you've read it or load the screen again. Once you've ticked a step or read a change on a checklist, loading that again isn't enough.
 - Ticks and their note, and whatever is entered for a build, stay on the device, for that screen, until they're saved, canceled or discarded.
 - A step that has been ticked on a bench sheet stays there, above the others, even if the build stops needing it. The warning of lost builds covers it too.
 - A tick is dropped once anyone logs work on its modification, even if they then reverse that.
