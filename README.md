@@ -50,7 +50,7 @@ The call for joining without an invitation always fails (src/account.stet). Swit
 - They take Stet's store and accounts on trust, including who the caller is, and that a refused change saves nothing.
 - They're about calls that end without a panic, so "accepted" means "not refused". A call panics if a board's latest entry or a modification that's named is missing, or if a new row's key is taken.
 - `State.rules` is about this version's changes, and doesn't look at rows that were saved some other way. A start only checks that their boards and builds name modifications that exist, and that each board has its latest entry (`State.invariants`).
-- The revision is checked by each mutation of a board, and not by a rule. So one that's added later needs a claim of its own.
+- That the revision is the screen's rests on a type, and not on a rule. Only src/ledger.stet can write to a board, its `change_board` takes a `calls.Seen`, and package.stet doesn't let the server call `Seen.of`. So a later mutation that passes the board's own revision doesn't compile (test/own_revision.sh). That doesn't stop one that decodes a `Seen` on purpose, as if it were a request, or a new way to write inside src/ledger.stet itself.
 - They go by `name_key` for which names count as the same, and by `Build.title` for what a build is called.
 - They don't cover the views, which draw the answers and pass on what's ticked and typed. Screens that were loaded at different times can differ until they hear of the change.
 
@@ -76,7 +76,7 @@ Start with share/fit.stet, and then src/records.stet, src/state.stet and src/led
 
 The page uses Stet's look, data tables, tabs, menus, dialogs, toasts, tooltips and icons. It leaves these:
 - `MultiSelect`, for a build's needs. One three-way choice for each modification shows the whole catalog, and can't be both required and forbidden.
-- `calls.Seen`, for boards. Its page half stops one press after a change and lets the next through, where the brief wants a refusal. So a form keeps its revision until the person says that they've read the change.
+- `calls.deciding_on`, for boards. It stops one press after a change and lets the next through, where the brief wants a refusal. So a form keeps its revision until the person says that they've read the change.
 - Shortcuts, since there are only four places to go.
 
 ## Putting it online

@@ -9,6 +9,8 @@ limits src/main.stet
   may edit ($DATA or data) including $MORE_DATA
   // So that no mutation can leave itself out of the proofs in `State.rules`.
   nobody may use saved_state.Tx.skip_proof
+  // So that what a screen has seen of a board can only come from the request.
+  nobody may use calls.Seen.of
 
 // The sites that the page may load from or send to. It checks each address against this as it runs (stet doc NEEDS, Pages).
 limits site

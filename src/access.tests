@@ -8,7 +8,7 @@ import ./boards
 import ./builds
 import ./lab {
   add_board, build_details, define_mods, firmware_engineer, hardware_engineer, record,
-  register_build, work,
+  register_build, seen_at, work,
 }
 import ./main { play }
 import ./people { invited }
@@ -68,8 +68,8 @@ fn set_up_users(name: Str) -> Customer {
   define_mods(user)
   board_id = add_board(user, name, [1])
   record(user, board_id, work(undo: [1]))
-  user.send(Server.boards.set_retired(board_id, 3, true, ""))
-  user.send(Server.boards.set_retired(board_id, 4, false, ""))
+  user.send(Server.boards.set_retired(board_id, seen_at(3), true, ""))
+  user.send(Server.boards.set_retired(board_id, seen_at(4), false, ""))
   _ = register_build(user, name, required: [1], forbidden: [2])
 
   signed_out = joined("old-{name}")

@@ -4,7 +4,7 @@ import server/scenarios { becomes_true, wait }
 import ./boards
 import ./lab {
   add_board, board_details, define_mods, firmware_engineer, hardware_engineer, mods_on, record,
-  work,
+  seen_at, work,
 }
 import ./main { play }
 
@@ -121,7 +121,7 @@ test "an edit is refused after someone else's, and then keeps both" {
     id = add_board(hana, "EVT-1")
     tab = hana.open_tab("/boards/{id}/edit")
     tab.type("Location", "Finn's desk")
-    hardware_engineer("Hugo").send(Server.boards.update(id, 1, board_details("EVT-01")))
+    hardware_engineer("Hugo").send(Server.boards.update(id, seen_at(1), board_details("EVT-01")))
     wait(each(0s, 1m))  // The page may or may not have heard of it.
     tab.click("Save")
     expect tab.has_text(css("main"), "Hugo changed EVT-01 after this screen was loaded")
@@ -154,7 +154,8 @@ test "a board isn't retired if it has been worked on since the screen was loaded
     hana = hardware_engineer("Hana")
     id = add_board(hana, "EVT-1")
     tab = hana.open_tab("/boards/{id}/service")
-    hardware_engineer("Hugo").send(Server.boards.record_work(id, 1, work(), "It boots again."))
+    hardware_engineer("Hugo")
+      .send(Server.boards.record_work(id, seen_at(1), work(), "It boots again."))
     expect becomes_true(15s, () => tab.is_visible("It boots again."))
     tab.click("Retire EVT-1")
     expect tab.has_text(css("form"), "Hugo changed EVT-1 after this screen was loaded")

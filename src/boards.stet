@@ -1,5 +1,5 @@
 // The boards, and the changes that hardware engineers record on them.
-import calls
+import calls { Seen }
 import fields
 import unicode
 import server/backend { Tx, User }
@@ -8,6 +8,7 @@ import ./access
 import ./labels { Byline, ModLabel }
 import ./records { Board, BoardDetails, Change, Entry, Note }
 import ./state { State }
+import ./viewed { Viewed }
 
 pub data ShownBoard {
   key id: Text,
@@ -81,12 +82,12 @@ export mutation record_work(
   edit db: State,
   edit tx: Tx,
   id: Text,
-  seen_revision: Int,
+  seen: Seen<Viewed>,
   work: Work,
   note: Note,
 ) {
   claim succeeds
-    == (may_change(old db, tx, id, seen_revision)
+    == (may_change(old db, tx, id, seen)
       and (old db).boards.row(id) is some(was)
       and not was.is_retired
       and work.is_possible_on(was.mods)
@@ -107,7 +108,7 @@ export mutation record_work(
     fail calls.invalid("Tick the steps that you've done, or write a note.")
   }
 
-  db.change_board(id, seen_revision, Entry { change: :worked(work), note, made })
+  db.change_board(id, seen, Entry { change: :worked(work), note, made })
 }
 
 export mutation update(
@@ -115,7 +116,7 @@ export mutation update(
   edit db: State,
   edit tx: Tx,
   id: Text,
-  seen_revision: Int,
+  seen: Seen<Viewed>,
   details: BoardDetails,
 ) {
   spec is_same = (old db).boards.row(id)?.details == details
@@ -123,7 +124,7 @@ export mutation update(
     succeeds == db.is_engineer(tx.user_id, :hardware) and identical(db, old db)
   } else {
     succeeds
-      == (may_change(old db, tx, id, seen_revision)
+      == (may_change(old db, tx, id, seen)
         and (old db).boards.row(id)?.is_retired == false
         and is_name_free(old db, details.name, id))
   }
@@ -142,24 +143,19 @@ export mutation update(
 
   // Saving the form as it was mustn't put everyone else's screens out of date.
   if details == saved.details { return }
-  db.change_board(id, seen_revision, Entry {
-    change: :edited(saved.details, details),
-    note: "",
-    made,
-  })
+  db.change_board(id, seen, Entry { change: :edited(saved.details, details), note: "", made })
 }
 
 export mutation set_retired(
   edit db: State,
   edit tx: Tx,
   id: Text,
-  seen_revision: Int,
+  seen: Seen<Viewed>,
   is_retired: Bool,
   note: Note,
 ) {
   claim succeeds
-    == (may_change(old db, tx, id, seen_revision)
-      and (old db).boards.row(id)?.is_retired != is_retired)
+    == (may_change(old db, tx, id, seen) and (old db).boards.row(id)?.is_retired != is_retired)
 
   claim if succeeds {
     (old db).boards.row(id) is some(was)
@@ -172,15 +168,15 @@ export mutation set_retired(
 
   made = access.as_engineer(db, tx, :hardware)
   change: Change = if is_retired { :retired } else { :returned }
-  db.change_board(id, seen_revision, Entry { change, note, made })
+  db.change_board(id, seen, Entry { change, note, made })
 }
 
 // ## The words that those claims use
 
 // The caller is a hardware engineer, and nobody has altered the board since their screen was
 // loaded.
-spec fn may_change(db: State, tx: Tx, id: Text, seen_revision: Int) -> Bool {
-  db.is_engineer(tx.user_id, :hardware) and db.boards.row(id)?.revision == seen_revision
+spec fn may_change(db: State, tx: Tx, id: Text, seen: Seen<Viewed>) -> Bool {
+  db.is_engineer(tx.user_id, :hardware) and db.boards.row(id)?.revision == seen.value.revision
 }
 
 spec fn is_name_free(db: State, name: Str, own_id: Text?) -> Bool {

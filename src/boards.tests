@@ -6,7 +6,7 @@ import ./build_form { BuildForm }
 import ./builds
 import ./lab {
   add_board, board_details, define_mods, firmware_engineer, hardware_engineer, mods_on, record,
-  work,
+  seen_at, work,
 }
 import ./main { play }
 import ./people { invited }
@@ -58,10 +58,10 @@ test "nobody but a hardware engineer can change a board, not even an admin or a 
 
 fn changes_to_new_board(id: Str) -> List<calls.ExportCall<()>> {
   [
-    Server.boards.record_work(id, 1, work(apply: [2]), ""),
-    Server.boards.record_work(id, 1, work(), "Smells warm."),
-    Server.boards.update(id, 1, board_details("EVT-9")),
-    Server.boards.set_retired(id, 1, true, ""),
+    Server.boards.record_work(id, seen_at(1), work(apply: [2]), ""),
+    Server.boards.record_work(id, seen_at(1), work(), "Smells warm."),
+    Server.boards.update(id, seen_at(1), board_details("EVT-9")),
+    Server.boards.set_retired(id, seen_at(1), true, ""),
   ]
 }
 
@@ -71,7 +71,7 @@ test "of three engineers who change a board at once, exactly one succeeds" {
     define_mods(engineers[0])
     id = add_board(engineers[0], "EVT-1")
     replies = simulate(only: [], () => tasks.map_index(3, i => {
-      engineers[i].post_call(Server.boards.record_work(id, 1, work(apply: [i + 1]), ""))
+      engineers[i].post_call(Server.boards.record_work(id, seen_at(1), work(apply: [i + 1]), ""))
     }))
 
     expect replies.count(reply => reply.contains("board_changed")) == 2
@@ -86,7 +86,7 @@ test "work is recorded once, even if the server crashes or its disk fails" {
     define_mods(hana)
     id = add_board(hana, "EVT-1")
     same_call = hana.with_header("idempotency-key", "rework")
-    recording = Server.boards.record_work(id, 1, work(apply: [1, 2]), "")
+    recording = Server.boards.record_work(id, seen_at(1), work(apply: [1, 2]), "")
     _ = simulate(() => same_call.post_call(recording))
     same_call.send(recording)
     expect mods_on(hana, id) == [1, 2] and hana.send(Server.boards.one(id)).revision == 2
@@ -114,9 +114,9 @@ test "a retired board takes no work until it's returned to service" {
     hana = hardware_engineer("Hana")
     define_mods(hana)
     id = add_board(hana, "EVT-1")
-    hana.send(Server.boards.set_retired(id, 1, true, "Dead regulator."))
+    hana.send(Server.boards.set_retired(id, seen_at(1), true, "Dead regulator."))
     expect record(hana, id, work(apply: [1])) fails e and e.message.starts_with("EVT-1 is retired")
-    hana.send(Server.boards.set_retired(id, 2, false, ""))
+    hana.send(Server.boards.set_retired(id, seen_at(2), false, ""))
     record(hana, id, work(apply: [1]))
   })
 }
@@ -128,9 +128,9 @@ test "no two boards share a name, however it's typed" {
     taken = "Another board already has that name."
     expect add_board(hana, " evt  1 ") fails e and e.message == taken
     expect add_board(hana, "EVT1") fails e and e.message == taken
-    expect hana.send(Server.boards.update(id, 1, board_details("Evt 1"))) fails e
+    expect hana.send(Server.boards.update(id, seen_at(1), board_details("Evt 1"))) fails e
       and e.message == taken
-    hana.send(Server.boards.update(id, 1, board_details("Evt 2")))
+    hana.send(Server.boards.update(id, seen_at(1), board_details("Evt 2")))
   })
 }
 
@@ -160,9 +160,9 @@ test "of work, an edit and a retirement that are sent at once, exactly one is sa
     define_mods(engineers[0])
     id = add_board(engineers[0], "EVT-1")
     changes = [
-      Server.boards.record_work(id, 1, work(apply: [1]), ""),
-      Server.boards.update(id, 1, board_details("EVT-9")),
-      Server.boards.set_retired(id, 1, true, ""),
+      Server.boards.record_work(id, seen_at(1), work(apply: [1]), ""),
+      Server.boards.update(id, seen_at(1), board_details("EVT-9")),
+      Server.boards.set_retired(id, seen_at(1), true, ""),
     ]
 
     replies = simulate(only: [], () => tasks.map_index(3, i => engineers[i].post_call(changes[i])))

@@ -3,7 +3,8 @@ import calls { Edit }
 import test_tabs { css }
 import server/scenarios
 import ./lab {
-  add_board, build_details, define_mods, firmware_engineer, hardware_engineer, stocked_lab, work,
+  add_board, build_details, define_mods, firmware_engineer, hardware_engineer, seen_at, stocked_lab,
+  work,
 }
 import ./main { play }
 import ./boards
@@ -34,7 +35,7 @@ test "boards are listed by name with their modifications, and retired ones last"
     hana = hardware_engineer("Hana")
     define_mods(hana)
     _ = (add_board(hana, "EVT-10", [3, 1]), add_board(hana, "EVT-2", [2]))
-    hana.send(Server.boards.set_retired(add_board(hana, "EVT-1"), 1, true, ""))
+    hana.send(Server.boards.set_retired(add_board(hana, "EVT-1"), seen_at(1), true, ""))
     tab = firmware_engineer("Finn").open_tab("/boards")
     expect tab.texts(css("tbody .board-name")) == ["EVT-2", "EVT-10", "EVT-1"]
     expect tab.texts(css(".mod-numbers")) == ["M2", "M1 M3", "Unmodified"]
@@ -48,7 +49,9 @@ test "a board's screen has only its own log, newest first, with who did what" {
     (hana, hugo) = (hardware_engineer("Hana"), hardware_engineer("Hugo"))
     define_mods(hana)
     (id, _) = (add_board(hana, "EVT-1", [1, 3]), add_board(hana, "EVT-2", [2]))
-    hugo.send(Server.boards.record_work(id, 2, work(undo: [3], apply: [2]), "Lifted a pad."))
+    hugo.send(
+      Server.boards.record_work(id, seen_at(2), work(undo: [3], apply: [2]), "Lifted a pad.")
+    )
     tab = hana.open_tab("/boards/{id}")
     expect tab.texts(css("#mods li")) == ["M1 Pull-ups", "M2 Crystal"]
     expect tab.texts(css(".event")) == [

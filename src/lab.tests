@@ -1,4 +1,5 @@
 // What the scenes use to set up a lab.
+import calls { Seen }
 import server/scenarios { TestClient }
 import ../share/fit { Needs, Work }
 import ./boards
@@ -7,6 +8,7 @@ import ./builds
 import ./mods
 import ./people { invited }
 import ./records { BoardDetails, BuildDetails, Minutes, ModDetails, ModTitle, Name, Procedure }
+import ./viewed { Viewed }
 
 pub fn hardware_engineer(name: Str) -> TestClient { invited(name, [:hardware]).0 }
 pub fn firmware_engineer(name: Str) -> TestClient { invited(name, [:firmware]).0 }
@@ -37,6 +39,9 @@ pub fn work(undo: [Int] = [], apply: [Int] = []) -> Work {
   Work { undo: Set.of(undo), apply: Set.of(apply) }
 }
 
+// What a screen sends if it was loaded at this revision of the board.
+pub fn seen_at(revision: Int) -> Seen<Viewed> { Seen.of(Viewed { revision }) }
+
 // Returns the id of a new board that has these modifications.
 pub fn add_board(engineer: TestClient, name: Name, applied: [Int] = []) -> Text {
   id = engineer.send(Server.boards.add(board_details(name)))
@@ -47,7 +52,7 @@ pub fn add_board(engineer: TestClient, name: Name, applied: [Int] = []) -> Text 
 // Records work as if from a screen that has just been loaded.
 pub fn record(engineer: TestClient, id: Str, done: Work) {
   revision = engineer.send(Server.boards.one(id)).revision
-  engineer.send(Server.boards.record_work(id, revision, done, ""))
+  engineer.send(Server.boards.record_work(id, seen_at(revision), done, ""))
 }
 
 pub fn mods_on(viewer: TestClient, id: Str) -> List<Int> {
@@ -77,7 +82,7 @@ pub data Lab { hana: TestClient, finn: TestClient, evt_1: Text, v2: Text }
 pub fn stocked_lab() -> Lab {
   (hana, finn) = (hardware_engineer("Hana"), firmware_engineer("Finn"))
   define_mods(hana)
-  hana.send(Server.boards.set_retired(add_board(hana, "EVT-0", [1]), 2, true, ""))
+  hana.send(Server.boards.set_retired(add_board(hana, "EVT-0", [1]), seen_at(2), true, ""))
   evt_1 = add_board(hana, "EVT-1", [2])
   _ = (add_board(hana, "EVT-2", [1, 2]), add_board(hana, "EVT-3", [1, 3]), add_board(hana, "EVT-4"))
   finn.send(Server.builds.set_archived(register_build(finn, "0.9", required: [2]), true))

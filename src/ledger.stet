@@ -8,13 +8,12 @@ pub fn State.add_board(edit self, id: Str, details: BoardDetails, made: Stamp) {
   @boards.insert(id, board)
 }
 
-// `seen_revision` is the one that the person's screen was loaded with. Revisions only go up, so a
-// board that has been altered and put back doesn't pass for unchanged.
-pub fn State.change_board(edit self, id: Str, seen_revision: Int, entry: Entry) {
+// Revisions only go up, so a board that has been altered and put back doesn't pass for unchanged.
+pub fn State.change_board(edit self, id: Str, seen: Seen<Viewed>, entry: Entry) {
   claim if succeeds {
     (old @boards).row(id) is some(was)
-      and was.revision == seen_revision
-      and @boards.row(id)?.revision == seen_revision + 1
+      and was.revision == seen.value.revision
+      and @boards.row(id)?.revision == seen.value.revision + 1
       and (if entry.change is :worked(done) { done.is_possible_on(was.mods) })
   }
 
@@ -22,7 +21,7 @@ pub fn State.change_board(edit self, id: Str, seen_revision: Int, entry: Entry) 
   claim @boards.differs_only_at(old @boards, id)
 
   board = @board(id)
-  if board.revision != seen_revision { fail @out_of_date(id, board) }
+  if board.revision != seen.value.revision { fail @out_of_date(id, board) }
   @check_possible(id, board, entry.change)
   changed = board.after(entry.change)
   @log.insert((id, changed.revision), entry)

@@ -4,8 +4,8 @@ import test_tabs { css }
 import server/scenarios { becomes_true, wait }
 import ./builds
 import ./lab {
-  build_details, firmware_engineer, hardware_engineer, mods_on, record, register_build, stocked_lab,
-  work,
+  build_details, firmware_engineer, hardware_engineer, mods_on, record, register_build, seen_at,
+  stocked_lab, work,
 }
 import ./main { play }
 
@@ -65,7 +65,7 @@ test "ticking a step warns of the builds that it would stop the board from runni
 test "a retired board runs no builds, so there are none to warn of" {
   play(() => {
     lab = stocked_lab()
-    lab.hana.send(Server.boards.set_retired(lab.evt_1, 2, true, ""))
+    lab.hana.send(Server.boards.set_retired(lab.evt_1, seen_at(2), true, ""))
     tab = lab.hana.open_tab("/boards/{lab.evt_1}/work")
     tab.click("Undo M2 Crystal")
     expect tab.texts(css(".lost")).is_empty()
@@ -151,7 +151,7 @@ test "a sheet follows an edit to the build, and keeps a dropped step on top whil
 test "a retired board's sheet has no work, and doesn't say that it suits" {
   play(() => {
     lab = stocked_lab()
-    lab.hana.send(Server.boards.set_retired(lab.evt_1, 2, true, ""))
+    lab.hana.send(Server.boards.set_retired(lab.evt_1, seen_at(2), true, ""))
     tab = lab.hana.open_tab("/builds/{lab.v2}/on/{lab.evt_1}")
     expect tab.texts(css(".alert, .step"))
       == ["This board is retired, so it isn't offered for any build."]

@@ -4,7 +4,9 @@ import server/scenarios { TestClient, kill, start }
 import ./bench
 import ./boards
 import ./history { Event }
-import ./lab { add_board, board_details, define_mods, firmware_engineer, hardware_engineer, work }
+import ./lab {
+  add_board, board_details, define_mods, firmware_engineer, hardware_engineer, seen_at, work,
+}
 import ./main { play }
 import ./records { BoardDetails }
 
@@ -75,10 +77,13 @@ fn work_line(undone: [Int], applied: [Int]) -> Text {
 fn send(client: TestClient, page: Page, seen: Int, deed: Deed) {
   (undo, apply) = page.steps_of(deed)
   client.send(match deed {
-    :flip(_) | :swap(_, _) => Server.boards.record_work(page.id, seen, work(undo, apply), "")
-    :move(place) =>
-      Server.boards.update(page.id, seen, BoardDetails { ..page.details, location: place.name })
-    :retire | :bring_back => Server.boards.set_retired(page.id, seen, deed is :retire, "")
+    :flip(_) | :swap(_, _) =>
+      Server.boards.record_work(page.id, seen_at(seen), work(undo, apply), "")
+    :move(place) => Server.boards.update(page.id, seen_at(seen), BoardDetails {
+      ..page.details,
+      location: place.name,
+    })
+    :retire | :bring_back => Server.boards.set_retired(page.id, seen_at(seen), deed is :retire, "")
   })
 }
 

@@ -7,7 +7,7 @@ import ./boards
 import ./builds
 import ./lab {
   add_board, build_details, define_mods, firmware_engineer, hardware_engineer, mods_on, record,
-  register_build, work,
+  register_build, seen_at, work,
 }
 import ./main { play }
 
@@ -80,7 +80,7 @@ fn rework(engineer: TestClient, board_id: Str, edit paper: Paper, number: Int) {
 fn retire_and_return(engineer: TestClient, board_id: Str) {
   for is_retired in [true, false] {
     revision = engineer.send(Server.boards.one(board_id)).revision
-    engineer.send(Server.boards.set_retired(board_id, revision, is_retired, ""))
+    engineer.send(Server.boards.set_retired(board_id, seen_at(revision), is_retired, ""))
     wait(3s)
   }
 }

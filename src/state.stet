@@ -2,7 +2,7 @@
 // synced to a log on disk before the reply is sent.
 part ledger
 
-import calls
+import calls { Seen }
 import server/members
 import server/saved_state
 import server/store
@@ -10,6 +10,7 @@ import ../share/disciplines { Discipline }
 import ./records { Board, BoardDetails, Build, Change, Entry, Mod, Stamp }
 import ./roles { Role }
 import ./rules
+import ./viewed { Viewed }
 
 // A form shows the message that follows each `where`.
 pub type UserName = Text

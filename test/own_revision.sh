@@ -9,7 +9,7 @@ cd "$project"
 cp -R package.stet saved share site src "$copy"
 cd "$copy"
 
-# $1 is the revision that it passes, and $2 is the code of the error that it has to get.
+# $1 is the revision that it passes, and $2 is part of the error that it has to get.
 expect_refused() {
   cat "$project/src/boards.stet" - > src/boards.stet <<END_OF_MUTATION
 
@@ -27,4 +27,5 @@ END_OF_MUTATION
   fi
 }
 
-expect_refused 'board.revision' 'mismatch'
+expect_refused 'board.revision' 'type-mismatch'
+expect_refused 'Seen.of(Viewed { revision: board.revision })' 'nobody may use'

@@ -42,8 +42,9 @@ view EditBoard(id: Text) at "/boards/{id}/edit" in Shell {
     <form
       class="card short-form"
       on.submit={
+        seen = changed_notice.seen_at(@seen_revision)
         // allow(unchecked-edit): The revision refuses this if the board has changed at all.
-        await Server.boards.update(id, @seen_revision, form)
+        await Server.boards.update(id, seen, form)
         router.push("/boards/{id}")
       }
     >

@@ -26,8 +26,9 @@ view ServiceScreen(id: Text) at "/boards/{id}/service" in Shell {
     <form
       class="card short-form"
       on.submit={
+        seen = changed_notice.seen_at(@seen_revision)
         // allow(unchecked-edit): The only field is a new note, which replaces nothing.
-        await Server.boards.set_retired(id, @seen_revision, @is_retiring, form)
+        await Server.boards.set_retired(id, seen, @is_retiring, form)
         router.push("/boards/{id}")
       }
     >

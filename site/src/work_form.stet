@@ -47,7 +47,8 @@ pub view WorkForm(
   }
 
   fn save(entered: Sitting) {
-    await Server.boards.record_work(on_bench.board.id, @seen_revision, @done, entered.note)
+    seen = changed_notice.seen_at(@seen_revision)
+    await Server.boards.record_work(on_bench.board.id, seen, @done, entered.note)
     toasts.show("Saved in the log of {on_bench.board.details.name}.", kind: :success)
   }
 
