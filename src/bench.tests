@@ -163,6 +163,28 @@ test "a board isn't retired if it has been worked on since the screen was loaded
   })
 }
 
+test "a reason for retiring that Back brings back isn't saved until the work since has been read" {
+  play(() => {
+    (hana, hugo) = (hardware_engineer("Hana"), hardware_engineer("Hugo"))
+    define_mods(hana)
+    id = add_board(hana, "EVT-1", [2])
+    tab = hana.open_tab("/boards/{id}/service")
+    tab.type("Why", "Dead")
+    tab.click("Mods")
+    record(hugo, id, work(apply: [1]))
+    tab.back()
+    wait(1s)
+    expect tab.value("Why") == "Dead"
+    tab.click("Retire EVT-1")
+    expect not hana.send(Server.boards.one(id)).is_retired
+    expect tab.texts(css(".changed .event")) == ["Applied M1 Pull-ups"]
+
+    tab.click("I've read this")
+    tab.click("Retire EVT-1")
+    expect tab.texts(css(".trace .event"))[0] == "Retired" and tab.texts(css(".note")) == ["Dead"]
+  })
+}
+
 test "a firmware engineer is offered no way to change a board" {
   play(() => {
     id = add_board(hardware_engineer("Hana"), "EVT-1")
