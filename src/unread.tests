@@ -1,0 +1,125 @@
+// Nothing that was begun before someone else's change to a board is saved until that change has
+// been read. List each new form that alters a board here.
+import test_tabs { BrowserTab, css }
+import server/scenarios { TestClient, wait }
+import ./boards
+import ./lab { Lab, hardware_engineer, record, seen_at, stocked_lab, work }
+import ./main { play }
+
+with scenarios, test_tabs
+
+table Form   | address: Str             | field: Str | button: Str {
+  edit_board | "/boards/BOARD/edit"     | "Location" | "Save"
+  retire     | "/boards/BOARD/service"  | "Why"      | "Retire EVT-1"
+  bring_back | "/boards/BOARD/service"  | "Why"      | "Return EVT-1 to service"
+  work       | "/boards/BOARD/work"     | "Note"     | "Save to the log"
+  sheet      | "/builds/BUILD/on/BOARD" | "Note"     | "Save to the log"
+}
+
+// The ways to leave a screen and come to it again.
+type Trip = reload | back | same_address | new_tab
+
+data Desk { form: Form, address: Text, lab: Lab, hugo: TestClient, tab: BrowserTab }
+
+fn sit_down(form: Form) -> Desk {
+  lab = stocked_lab()
+  if form is :bring_back {
+    lab.hana.send(Server.boards.set_retired(lab.evt_1, seen_at(2), true, ""))
+  }
+
+  address = form.address.replace("BOARD", lab.evt_1).replace("BUILD", lab.v2)
+  Desk { form, address, hugo: hardware_engineer("Hugo"), tab: lab.hana.open_tab(address), lab }
+}
+
+fn Desk.revision(self) -> Int { @hugo.send(Server.boards.one(@lab.evt_1)).revision }
+
+// Returns the entries that Hugo makes, newest first. The form's own change is still possible.
+fn Desk.let_hugo_work(self) -> List<Text> {
+  if @form is not :bring_back {
+    record(@hugo, @lab.evt_1, work(apply: [3]))
+    return ["Applied M3 Bypass"]
+  }
+
+  for is_retired in [false, true] {
+    @hugo.send(Server.boards.set_retired(@lab.evt_1, seen_at(@revision()), is_retired, ""))
+  }
+
+  ["Retired", "Returned to service"]
+}
+
+// Hugo works while Hana is away. Returns his entries.
+fn Desk.go(edit self, trip: Trip) -> List<Text> {
+  if trip is :back | :same_address { @tab.click("Mods") }
+  if trip is :new_tab { @tab.close() }
+  news = @let_hugo_work()
+  match trip {
+    :reload => @tab.reload()
+    :back => @tab.back()
+    :same_address => @tab.visit(@address)
+    :new_tab => @tab = @lab.hana.open_tab(@address)
+  }
+
+  wait(3s)
+  news
+}
+
+// Returns whether the press added an entry to the log.
+fn Desk.saves(self) -> Bool {
+  before = @revision()
+  @tab.click(@form.button)
+  wait(1s)
+  @revision() > before
+}
+
+test "whatever a form restores is refused until the entries since it was begun have been read" {
+  set_time_limit(5m)
+  (form, trip) = (each(Form.all), each(Trip.all))
+  play(() => {
+    var desk = sit_down(form)
+    desk.tab.type(form.field, "Half done")
+    news = desk.go(trip)
+    for _ in 0..2 {
+      expect desk.tab.value(form.field) == "Half done"
+      expect desk.tab.texts(css(".changed .event")) == news
+      expect not desk.saves()
+      desk.tab.reload()
+    }
+
+    // Nor does typing it again count as reading.
+    for text in ["", "All done"] { desk.tab.type(form.field, text) }
+    expect not desk.saves()
+
+    desk.tab.click("I've read this")
+    if each(false, true) { desk.tab.reload() }
+    expect desk.saves()
+    expect desk.hugo.open_tab("/boards/{desk.lab.evt_1}").has_text(css(".trace"), "All done")
+  })
+}
+
+test "a form with nothing to restore starts afresh" {
+  set_time_limit(5m)
+  (form, trip, was_erased) = (each(Form.all), each(Trip.reload, Trip.back), each(false, true))
+  play(() => {
+    var desk = sit_down(form)
+    if was_erased {
+      for text in ["Never mind", desk.tab.value(form.field)] { desk.tab.type(form.field, text) }
+    }
+
+    _ = desk.go(trip)
+    expect desk.tab.count(css(".changed")) == 0
+    desk.tab.type(form.field, "All done")
+    expect desk.saves()
+  })
+}
+
+test "a reason for retiring doesn't return a board that someone else has retired meanwhile" {
+  play(() => {
+    desk = sit_down(:retire)
+    desk.tab.type("Why", "Dead")
+    desk.hugo.send(Server.boards.set_retired(desk.lab.evt_1, seen_at(2), true, ""))
+    desk.tab.reload()
+    expect desk.tab.texts(css(".changed .event")) == ["Retired"]
+    desk.tab.click("I've read this")
+    expect not desk.saves()
+  })
+}
