@@ -5,7 +5,6 @@
 - **Does your own change in another tab count as "somebody else's"?** We say yes, since that screen is just as out of date.
 - **May a build's needs be corrected after it's registered?** We say yes, by any firmware engineer, since a conflict is often found later. The build shows who edited it last, but not what it said before. Archiving isn't signed at all.
 - **May a modification be rewritten once boards have it?** We say yes, and the form only advises against changing the circuit. So if "Pull-ups" is edited into "Pull-downs", every board and old log entry then says Pull-downs, and a step that was ticked before the edit is saved with no warning. The alternative is to freeze a modification at its first use, or to keep each wording.
-- **Does Back count as loading the screen again?** We say yes, unless a step has been ticked. So a half-typed retirement, edit or note can come back and be saved, with no word of what a colleague logged meanwhile. The alternative is to refuse it as ticks are.
 - **Should a printed sheet say how old it is?** It has no date, so nothing on paper shows that the board has changed since. The alternative is to print the board's last change on it.
 - **Are "hub debug" 1.0 and "hub" "debug 1.0" the same build?** We say no, so both can be registered with opposite needs, and every list calls both "hub debug 1.0". The alternative is to refuse a build whose whole title is taken.
 
@@ -27,6 +26,7 @@ Which board runs what:
 
 The record:
 - A change to a board is refused if the board has been altered since the screen was loaded, even if it has been put back as it was.
+- Nothing begun before someone else's change to a board is saved until that change has been read.
 - Nobody can apply a modification that a board already has, or undo one that it doesn't have.
 - Every change to a board is in its log, with who made it and when, and the log accounts for every modification on it.
 - The log is never rewritten. A mistake is corrected by recording the opposite, with a note.
@@ -39,8 +39,9 @@ The record:
 - No two boards share a name, and no two builds share a name and a version. Case, spaces of any kind and invisible characters don't make a name different.
 - If two people edit a build at once, their needs are merged one modification at a time. The later is stopped once, and is asked about any that both have changed.
 - Work with several steps is recorded whole or not at all. A note can be logged with no steps.
-- After someone else's change, a screen that alters a board shows what they did, and is refused until you say that you've read it or load the screen again. Once you've ticked a step or read a change on a checklist, loading that again isn't enough.
-- Ticks and their note, and whatever is entered for a build, stay on the device, for that screen, until they're saved, canceled or discarded.
+- After someone else's change, a screen that alters a board shows what they did, and is refused until you say that you've read it. Loading the screen again is only enough if it has no ticks or typing to bring back.
+- Whatever is entered to alter a board, or for a build, stays on the device, for that screen, until it's saved, canceled or discarded. A reason for retiring comes back as one, even if someone else has retired the board meanwhile.
+- If an edit to a board comes back after someone else has changed the same field, you're also asked which to keep.
 - A step that has been ticked on a bench sheet stays there, above the others, even if the build stops needing it. The warning of lost builds covers it too.
 - A tick is dropped once anyone logs work on its modification, even if they then reverse that.
 - A retired board is left out of every answer, and has to be returned to service before anything else about it can change.

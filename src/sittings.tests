@@ -32,11 +32,12 @@ type Sitting = List<Event> where it.size <= 12
 const numbers: List<Int> = [1, 2, 3]
 const titles: List<Text> = ["Pull-ups", "Crystal", "Bypass"]
 
-// The build forbids whatever it doesn't require.
+// The build forbids whatever it doesn't require. `marked` also has the ticks that Hugo has ended.
 data Paper {
   applied: List<Int> = [2],
   required: List<Int> = [1, 3],
   ticked: List<Int> = [],
+  marked: List<Int> = [],
   has_begun: Bool = false,
   has_news: Bool = false,
 }
@@ -104,6 +105,8 @@ fn run_sitting(sitting: [Event]) {
         if not paper.listed().has(number) { continue }
         tab.click(paper.step(number))
         paper.ticked = toggled(paper.ticked, number)
+        paper.marked.retain(it => it != number)
+        if paper.ticked.has(number) { paper.marked.push(number) }
         paper.has_begun = true
       }
       :reverse(number) => {
@@ -125,9 +128,9 @@ fn run_sitting(sitting: [Event]) {
       }
     }
 
-    // Once she has begun, loading the screen again doesn't count as reading the news.
-    if event is :interrupt(:reload | :look_at_board) and not paper.has_begun {
-      paper.has_news = false
+    // A screen with nothing to restore starts afresh.
+    if event is :interrupt(:reload | :look_at_board) and paper.marked.is_empty() {
+      (paper.has_begun, paper.has_news) = (false, false)
     }
 
     wait(3s)

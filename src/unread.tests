@@ -5,6 +5,7 @@ import server/scenarios { TestClient, wait }
 import ./boards
 import ./lab { Lab, hardware_engineer, record, seen_at, stocked_lab, work }
 import ./main { play }
+import ./records { BoardDetails }
 
 with scenarios, test_tabs
 
@@ -121,5 +122,26 @@ test "a reason for retiring doesn't return a board that someone else has retired
     expect desk.tab.texts(css(".changed .event")) == ["Retired"]
     desk.tab.click("I've read this")
     expect not desk.saves()
+  })
+}
+
+test "a restored edit keeps what someone else changed, and says at its field that a name is taken" {
+  play(() => {
+    desk = sit_down(:edit_board)
+    for (field, text) in [("Name", "EVT-2"), ("Location", "Chamber")] { desk.tab.type(field, text) }
+    desk.tab.click("Mods")
+    his = BoardDetails { name: "EVT-1", design: "Rev B", location: "Shelf" }
+    desk.hugo.send(Server.boards.update(desk.lab.evt_1, seen_at(2), his))
+    desk.tab.back()
+    wait(3s)
+    expect not desk.saves()
+    for answer in ["I've read this", "Keep mine"] { desk.tab.click(answer) }
+    expect not desk.saves()
+    expect desk.tab.texts(css("div:has(> .field-error)"))
+      == ["Name Another board already has that name."]
+    desk.tab.type("Name", "EVT-9")
+    expect desk.saves()
+    expect desk.hugo.send(Server.boards.one(desk.lab.evt_1)).details
+      == BoardDetails { name: "EVT-9", design: "Rev B", location: "Chamber" }
   })
 }

@@ -1,4 +1,6 @@
 // The screens that add a board and edit its details.
+import drafts
+import editing { Draft }
 import router
 import ../../src/account
 import ../../src/bench
@@ -7,21 +9,25 @@ import ../../src/records { BoardDetails }
 import ./changed_notice { ChangedNotice }
 import ./layout { Field, Shell }
 import ./parts { OnlyFor }
+import ./reading { Reading }
 
 view NewBoard() at "/boards/new" in Shell {
   live me = await Server.account.me()
+  var draft = Draft<BoardDetails>.blank()
 
   <title>"Add a board"</title>
   <hgroup><h1>"Add a board"</h1><p>"It starts unmodified. Record any work on it next."</p></hgroup>
   <OnlyFor engineers="hardware" is_one={@me.is_hardware}>
     <form
       class="card short-form"
+      edits={edit @draft}
+      key={"new"}
       on.submit={
         id = await Server.boards.add(form)
         router.push("/boards/{id}")
       }
     >
-      <BoardFields saved={none}/>
+      <BoardFields details={edit @draft}/>
       <footer>
         <button type="button" on.click={router.push("/boards")}>"Cancel"</button>
         <button class="primary">"Add"</button>
@@ -30,53 +36,65 @@ view NewBoard() at "/boards/new" in Shell {
   </OnlyFor>
 }
 
+data Correction { details: BoardDetails, so_far: Reading? = none }
+
+// A field follows what's saved until it's typed in, so it won't put back what someone else changed.
 view EditBoard(id: Text) at "/boards/{id}/edit" in Shell {
   live me = await Server.account.me()
   live on_bench = await Server.bench.open(id)
   live details = @on_bench.board.details
-  var seen_revision = @on_bench.board.revision
+  var so_far = Reading(@on_bench)
+  var draft = Draft.of(Correction { details: @details })
+
+  fn save(entered: Correction) {
+    await Server.boards.update(id, @so_far.seen(), entered.details)
+  }
 
   <title>"Edit {@details.name}"</title>
   <h1>"Edit " <span class="board-name">{@details.name}</span></h1>
   <OnlyFor engineers="hardware" is_one={@me.is_hardware}>
     <form
       class="card short-form"
+      edits={edit @draft}
+      key={id}
       on.submit={
-        seen = changed_notice.seen_at(@seen_revision)
-        // allow(unchecked-edit): The revision refuses this if the board has changed at all.
-        await Server.boards.update(id, seen, form)
+        await save(form)
+        form.reset()
         router.push("/boards/{id}")
       }
     >
-      <BoardFields saved={@details}/>
+      <drafts.Autosave name="board"/>
+      <BoardFields details={edit @draft.details}/>
       <ChangedNotice
         log={@on_bench.log}
-        seen_revision={@seen_revision}
-        on.read={@seen_revision = value}
+        so_far={edit @so_far}
+        kept={edit @draft.so_far}
+        has_entries={@draft.details.value() != @details}
       />
       <footer>
-        <button type="button" on.click={router.push("/boards/{id}")}>"Cancel"</button>
+        <button
+          type="button"
+          on.click={
+            form.reset()
+            router.push("/boards/{id}")
+          }
+        >
+          "Cancel"
+        </button>
         <button class="primary">"Save"</button>
       </footer>
     </form>
   </OnlyFor>
 }
 
-// A field follows what's saved until it's typed in, so it won't put back what someone else changed.
-view BoardFields(saved: BoardDetails?) {
+view BoardFields(edit details: Draft<BoardDetails>) {
   <Field
     label="Name"
-    name="name"
-    value={saved?.name else ""}
+    value={edit @details.name}
     placeholder="As on its label, such as EVT-03"
     required
     autocomplete="off"
   />
-  <Field label="Design" name="design" value={saved?.design else ""} placeholder="Such as Rev B"/>
-  <Field
-    label="Location"
-    name="location"
-    value={saved?.location else ""}
-    placeholder="Where to find it"
-  />
+  <Field label="Design" value={edit @details.design} placeholder="Such as Rev B"/>
+  <Field label="Location" value={edit @details.location} placeholder="Where to find it"/>
 }

@@ -1,14 +1,31 @@
-// A form that alters a board keeps the revision that it was loaded with, although the screen around
-// it follows other people's changes. The server refuses that revision once it's old. This notice
-// shows what has happened since, and only its button moves the revision on.
-import calls { Seen }
+// Every form that alters a board draws this. It shows the entries that the person hasn't read.
+import editing { Draft }
 import ../../src/history { ShownEntry }
-import ../../src/viewed { Viewed }
 import ./log_entry { LogEntry }
+import ./reading { Reading }
 
-// `log` has the newest entry first.
-pub view ChangedNotice(log: [ShownEntry], seen_revision: Int, on.read: Int) {
-  live unread = log.filter(entry => entry.revision > seen_revision)
+// `log` has the newest entry first. `kept` is the part of the form's draft that holds the Reading
+// while anything is entered. So whatever brings the entries back brings that too, and a form with
+// none starts afresh.
+pub view ChangedNotice(
+  log: [ShownEntry],
+  edit so_far: Reading,
+  edit kept: Draft<Reading?>,
+  has_entries: Bool,
+) {
+  live unread = log.filter(entry => entry.revision > @so_far.revision)
+
+  task restore {
+    restart on @kept
+
+    if @kept.value() is some(restored) { @so_far = restored }
+  }
+
+  task keep {
+    restart on @so_far, has_entries
+
+    @kept.set(if has_entries { @so_far } else { none })
+  }
 
   newest = @unread.first() else return
 
@@ -16,13 +33,8 @@ pub view ChangedNotice(log: [ShownEntry], seen_revision: Int, on.read: Int) {
     <strong>"This board has changed since you opened this screen."</strong>
     for entry in @unread { <LogEntry entry={entry}/> }
     <div class="row">
-      <button type="button" on.click={on.read(newest.revision)}>"I've read this"</button>
+      <button type="button" on.click={@so_far.revision = newest.revision}>"I've read this"</button>
       <span class="muted">"Nothing can be saved until you have."</span>
     </div>
   </div>
-}
-
-pub fn seen_at(revision: Int) -> Seen<Viewed> {
-  // allow(unchecked-edit): A refresh doesn't move the revision on.
-  Seen.of(Viewed { revision })
 }

@@ -1,21 +1,29 @@
 // The screen that retires a board, or returns it to service.
+import drafts
+import editing { Draft }
 import router
 import ../../src/account
 import ../../src/bench
 import ../../src/boards
+import ../../src/records { Note }
 import ./changed_notice { ChangedNotice }
 import ./layout { Shell }
 import ./parts { OnlyFor }
+import ./reading { Reading }
+
+data Reason { note: Note = "", so_far: Reading? = none }
 
 view ServiceScreen(id: Text) at "/boards/{id}/service" in Shell {
   live me = await Server.account.me()
   live on_bench = await Server.bench.open(id)
-  var seen_revision = @on_bench.board.revision
-
-  // This is a var, so that the button keeps its meaning if someone else gets there first.
-  var is_retiring = not @on_bench.board.is_retired
+  var so_far = Reading(@on_bench)
+  var draft = Draft<Reason>.blank()
   live name = @on_bench.board.details.name
-  live deed = if @is_retiring { "Retire {@name}" } else { "Return {@name} to service" }
+  live deed = if @so_far.was_retired { "Return {@name} to service" } else { "Retire {@name}" }
+
+  fn save(entered: Reason) {
+    await Server.boards.set_retired(id, @so_far.seen(), not @so_far.was_retired, entered.note)
+  }
 
   <title>{@deed}</title>
   <hgroup>
@@ -25,21 +33,32 @@ view ServiceScreen(id: Text) at "/boards/{id}/service" in Shell {
   <OnlyFor engineers="hardware" is_one={@me.is_hardware}>
     <form
       class="card short-form"
+      edits={edit @draft}
+      key={id}
       on.submit={
-        seen = changed_notice.seen_at(@seen_revision)
-        // allow(unchecked-edit): The only field is a new note, which replaces nothing.
-        await Server.boards.set_retired(id, seen, @is_retiring, form)
+        await save(form)
+        form.reset()
         router.push("/boards/{id}")
       }
     >
-      <div><label>"Why" <textarea name="note"></textarea></label></div>
+      <drafts.Autosave name="service"/>
+      <div><label>"Why" <textarea value={edit @draft.note}></textarea></label></div>
       <ChangedNotice
         log={@on_bench.log}
-        seen_revision={@seen_revision}
-        on.read={@seen_revision = value}
+        so_far={edit @so_far}
+        kept={edit @draft.so_far}
+        has_entries={@draft.note.text() != ""}
       />
       <footer>
-        <button type="button" on.click={router.push("/boards/{id}")}>"Cancel"</button>
+        <button
+          type="button"
+          on.click={
+            form.reset()
+            router.push("/boards/{id}")
+          }
+        >
+          "Cancel"
+        </button>
         <button class="primary">{@deed}</button>
       </footer>
     </form>

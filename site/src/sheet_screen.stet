@@ -8,17 +8,24 @@ import ../../src/bench
 import ../../src/labels { Step }
 import ./layout { Shell }
 import ./parts { BackLink }
+import ./reading { Reading }
 import ./words
 import ./work_form { LostBuilds, StepHeading, WorkForm }
 
 view SheetScreen(build_id: Text, board_id: Text) at "/builds/{build_id}/on/{board_id}" in Shell {
   live me = await Server.account.me()
   live sheet = await Server.bench.sheet(build_id, board_id)
-  var loaded_revision = @sheet.on_bench.board.revision
+  var so_far = Reading(@sheet.on_bench)
   live details = @sheet.on_bench.board.details
 
   // Work that has been done still has to be recorded if the build stops needing it meanwhile.
-  live has_begun = drafts.exists(work_form.draft_name)
+  var has_begun = false
+
+  task notice_draft {
+    run while drafts.exists(work_form.draft_name)
+
+    @has_begun = true
+  }
 
   <title>"{@details.name} for {@sheet.build_title}"</title>
   <BackLink href="/builds/{build_id}">"All boards for {@sheet.build_title}"</BackLink>
@@ -49,7 +56,7 @@ view SheetScreen(build_id: Text, board_id: Text) at "/builds/{build_id}/on/{boar
   } else if @has_begun or not plan.steps.is_empty() {
     <WorkForm
       on_bench={@sheet.on_bench}
-      loaded_revision={@loaded_revision}
+      so_far={edit @so_far}
       planned={plan.steps}
       lost_by_plan={@sheet.lost}
       on.close={router.push("/builds/{build_id}")}

@@ -11,24 +11,23 @@ import ../../src/records { Note }
 import ./changed_notice { ChangedNotice }
 import ./checklist { Mark, tick_for }
 import ./parts { ModNumber }
+import ./reading { Reading }
 import ./words
 
-// What has been entered and not yet saved, which outlasts a reload. Ticks bring back the revision
-// that had been seen, so that they can't be saved over a change that nobody has read.
-data Sitting { marks: List<Mark> = [], note: Note = "", seen_revision: Int? = none }
+// What has been entered and not yet saved, which outlasts a reload.
+data Sitting { marks: List<Mark> = [], note: Note = "", so_far: Reading? = none }
 
 pub const draft_name = "work"
 
 // With `planned`, it lists only those steps, and any that have been ticked.
 pub view WorkForm(
   on_bench: Bench,
-  loaded_revision: Int,
+  edit so_far: Reading,
   planned: List<Step>? = none,
   lost_by_plan: List<Text> = [],
   on.close,
 ) {
   var draft = Draft<Sitting>.blank()
-  live seen_revision = @draft.seen_revision.value() else loaded_revision
   live marks = @draft.marks.value() else panic("only whole marks are added")
   live ticks = checklist.standing_ticks(@marks, on_bench.log)
   live listed = if planned is some(steps) {
@@ -39,16 +38,18 @@ pub view WorkForm(
 
   live done = checklist.ticked_work(@listed, @ticks)
 
+  // A tick that someone else's work has ended still counts here, until that work has been read.
+  live read_log = on_bench.log.filter(entry => entry.revision <= @so_far.revision)
+  live has_ticks = not checklist.standing_ticks(@marks, @read_log).is_empty()
+
   fn set_tick(step: Step, is_ticked: Bool) {
     mark = Mark { verb: step.verb, number: step.mod.number, revision: on_bench.board.revision }
     @draft.marks.retain(other => other.number.value() != mark.number)
     if is_ticked { @draft.marks.push(Draft.of(mark)) }
-    @draft.seen_revision.set(@seen_revision)
   }
 
   fn save(entered: Sitting) {
-    seen = changed_notice.seen_at(@seen_revision)
-    await Server.boards.record_work(on_bench.board.id, seen, @done, entered.note)
+    await Server.boards.record_work(on_bench.board.id, @so_far.seen(), @done, entered.note)
     toasts.show("Saved in the log of {on_bench.board.details.name}.", kind: :success)
   }
 
@@ -98,8 +99,9 @@ pub view WorkForm(
     </div>
     <ChangedNotice
       log={on_bench.log}
-      seen_revision={@seen_revision}
-      on.read={@draft.seen_revision.set(value)}
+      so_far={edit @so_far}
+      kept={edit @draft.so_far}
+      has_entries={@has_ticks or @draft.note.text() != ""}
     />
     <footer>
       <button

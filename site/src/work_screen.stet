@@ -4,12 +4,13 @@ import ../../src/account
 import ../../src/bench
 import ./layout { Shell }
 import ./parts { OnlyFor }
+import ./reading { Reading }
 import ./work_form { WorkForm }
 
 view WorkScreen(id: Text) at "/boards/{id}/work" in Shell {
   live me = await Server.account.me()
   live on_bench = await Server.bench.open(id)
-  var loaded_revision = @on_bench.board.revision
+  var so_far = Reading(@on_bench)
   live name = @on_bench.board.details.name
 
   <title>"Record work on {@name}"</title>
@@ -18,10 +19,6 @@ view WorkScreen(id: Text) at "/boards/{id}/work" in Shell {
     <p>"Tick what you've done, or just leave a note."</p>
   </hgroup>
   <OnlyFor engineers="hardware" is_one={@me.is_hardware}>
-    <WorkForm
-      on_bench={@on_bench}
-      loaded_revision={@loaded_revision}
-      on.close={router.push("/boards/{id}")}
-    />
+    <WorkForm on_bench={@on_bench} so_far={edit @so_far} on.close={router.push("/boards/{id}")}/>
   </OnlyFor>
 }
