@@ -44,6 +44,8 @@ view EditBoard(id: Text) at "/boards/{id}/edit" in Shell {
   live on_bench = await Server.bench.open(id)
   live details = @on_bench.board.details
   var so_far = Reading(@on_bench)
+
+  // allow(unchecked-edit): The revision refuses this if the board has changed at all.
   var draft = Draft.of(Correction { details: @details })
 
   fn save(entered: Correction) {
