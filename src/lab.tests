@@ -1,5 +1,5 @@
 // What the scenes use to set up a lab.
-import calls { Seen }
+import calls { Edit, Seen }
 import server/scenarios { TestClient }
 import ../share/fit { Needs, Work }
 import ./boards
@@ -29,6 +29,13 @@ pub fn define_mods(engineer: TestClient) {
   ] {
     _ = engineer.send(Server.mods.define(details))
   }
+}
+
+pub fn edit_mod(engineer: TestClient, number: Int, change: fn(edit ModDetails)) {
+  was = engineer.send(Server.mods.one(number)).details
+  var now = copy was
+  change(edit now)
+  _ = engineer.send(Server.mods.update(number, Edit.of(was, now)))
 }
 
 pub fn board_details(name: Name) -> BoardDetails {

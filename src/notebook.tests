@@ -4,11 +4,13 @@ import server/scenarios { TestClient, kill, start }
 import ./bench
 import ./boards
 import ./history { Event }
+import ./labels { ModLabel }
 import ./lab {
-  add_board, board_details, define_mods, firmware_engineer, hardware_engineer, seen_at, work,
+  add_board, board_details, define_mods, edit_mod, firmware_engineer, hardware_engineer, seen_at,
+  work,
 }
 import ./main { play }
-import ./records { BoardDetails }
+import ./records { BoardDetails, ModDetails }
 
 with scenarios
 
@@ -16,12 +18,19 @@ type Person = hana | hugo | finn
 type Which = first | second
 type Place = bench | chamber
 type Number = Int where 1 <= it <= 4  // M4 is never defined.
+type Defined = Int where 1 <= it <= 3
+type Part = title | how_to_apply | how_to_undo | minutes | purpose
 
 // `flip` is whichever of Apply and Undo is possible, so that plenty of work is accepted.
 type Deed = flip(Number) | swap(undo: Number, apply: Number) | move(Place) | retire | bring_back
 
 // A screen is loaded just before `fresh`. `late` sends from whatever that person loaded last.
-type Action = fresh(Person, Which, Deed) | late(Person, Which, Deed) | restart
+type Action =
+  | fresh(Person, Which, Deed)
+  | late(Person, Which, Deed)
+  | amend(Defined, Part)
+  | restart
+
 type Day = List<Action> where it.size <= 24
 
 // One board's page in the notebook. `seen` has how many lines it had when each person last looked.
@@ -43,7 +52,7 @@ fn Page.steps_of(self, deed: Deed) -> (List<Int>, List<Int>) {
 }
 
 // Returns whether the deed is accepted.
-fn Page.write(edit self, person: Person, deed: Deed) -> Bool {
+fn Page.write(edit self, person: Person, deed: Deed, titles: [Text]) -> Bool {
   if person is :finn { return false }
   if deed is :move(place) and place.name == @details.location { return true }
   if @seen[Int(person)] != @lines.size or @is_retired != (deed is :bring_back) { return false }
@@ -55,7 +64,7 @@ fn Page.write(edit self, person: Person, deed: Deed) -> Bool {
       }
 
       @applied = (@applied.filter(it => not undo.has(it)) + apply).sorted()
-      @lines.push("{person.name}: {work_line(undo, apply)}")
+      @lines.push("{person.name}: {work_line(named(undo, titles), named(apply, titles))}")
     }
     :move(place) => {
       @lines.push("{person.name}: moved from {@details.location} to {place.name}")
@@ -70,8 +79,25 @@ fn Page.write(edit self, person: Person, deed: Deed) -> Bool {
   true
 }
 
-fn work_line(undone: [Int], applied: [Int]) -> Text {
-  (undone.map(it => "undid M{it}") + applied.map(it => "applied M{it}")).join(", ")
+fn named(numbers: [Int], titles: [Text]) -> List<Text> {
+  numbers.map(number => "M{number} {titles[number - 1]}")
+}
+
+fn named_as_shown(steps: [ModLabel]) -> List<Text> { steps.map(it => "M{it.number} {it.title}") }
+
+fn work_line(undone: [Text], applied: [Text]) -> Text {
+  (undone.map(it => "undid {it}") + applied.map(it => "applied {it}")).join(", ")
+}
+
+// `count` makes each edit different from the last.
+fn amend(edit details: ModDetails, part: Part, count: Int) {
+  match part {
+    :title => details.title = "Title {count}"
+    :how_to_apply => details.apply.instructions = "Fit {count}."
+    :how_to_undo => details.undo.instructions = "Remove {count}."
+    :minutes => (details.apply.minutes, details.undo.minutes) = (100 + count, 200 + count)
+    :purpose => details.reason = "For {count}."
+  }
 }
 
 fn send(client: TestClient, page: Page, seen: Int, deed: Deed) {
@@ -91,7 +117,7 @@ fn line_for(event: Event) -> Text {
   match event {
     :added => "added"
     :edited(was, now) => "moved from {was.location} to {now.location}"
-    :worked(undone, applied) => work_line(undone.map(it => it.number), applied.map(it => it.number))
+    :worked(undone, applied) => work_line(named_as_shown(undone), named_as_shown(applied))
     :retired => "retired"
     :returned => "returned"
   }
@@ -114,18 +140,23 @@ fn run_day(day: [Action]) {
     details: board_details(name),
   })
 
-  for action in day {
+  var titles: List<Text> = ["Pull-ups", "Crystal", "Bypass"]
+  for count, action in day {
     match action {
       :fresh(person, which, deed) | :late(person, which, deed) => {
         edit page = pages[Int(which)]
         if action is :fresh(_, _, _) { page.seen[Int(person)] = page.lines.size }
         (client, before, seen) = (clients[Int(person)], copy page, page.seen[Int(person)])
-        if page.write(person, deed) {
+        if page.write(person, deed, titles) {
           expect send(client, before, seen, deed) succeeds
         } else {
           expect send(client, before, seen, deed) fails e
             and e.kind == (if person is :finn { :forbidden } else { :invalid })
         }
+      }
+      :amend(number, part) => {
+        edit_mod(clients[1], number, (edit details) => amend(edit details, part, count))
+        if part is :title { titles[number - 1] = "Title {count}" }
       }
       :restart => {
         kill()

@@ -6,8 +6,8 @@ import server/scenarios { TestClient, wait }
 import ./boards
 import ./builds
 import ./lab {
-  add_board, build_details, define_mods, firmware_engineer, hardware_engineer, mods_on, record,
-  register_build, seen_at, work,
+  add_board, build_details, define_mods, edit_mod, firmware_engineer, hardware_engineer, mods_on,
+  record, register_build, seen_at, work,
 }
 import ./main { play }
 
@@ -17,12 +17,15 @@ type Number = Int where 1 <= it <= 3
 
 // Hana has the sheet open. `tick` ticks a step or unticks it, if it's listed. At `reverse`, the
 // build comes to forbid what it required, or to require what it forbade. At `rework`, Hugo logs
-// whichever of Apply and Undo is possible, and at `try_out` he then logs the opposite too.
+// whichever of Apply and Undo is possible, and at `try_out` he then logs the opposite too. At
+// `reword` he changes the instructions, and at `confirm` she accepts those, if she's asked to.
 type Event =
   | tick(Number)
   | reverse(Number)
   | rework(Number)
   | try_out(Number)
+  | reword(Number)
+  | confirm(Number)
   | interrupt(Interruption)
 
 // None of these loses a tick.
@@ -38,6 +41,7 @@ data Paper {
   required: List<Int> = [1, 3],
   ticked: List<Int> = [],
   marked: List<Int> = [],
+  reworded: List<Int> = [],
   has_begun: Bool = false,
   has_news: Bool = false,
 }
@@ -51,6 +55,10 @@ fn Paper.forbidden(self) -> List<Int> { numbers.filter(it => not @required.has(i
 fn Paper.listed(self) -> List<Int> {
   numbers.filter(it => @ticked.has(it) or @applied.has(it) != @required.has(it))
 }
+
+fn Paper.in_doubt(self) -> List<Int> { @ticked.filter(it => @reworded.has(it)) }
+
+fn confirmation(number: Int) -> Text { "My work matches the new wording of M{number}" }
 
 fn Paper.step(self, number: Int) -> Text {
   "{if @applied.has(number) { "Undo" } else { "Apply" }} M{number} {titles[number - 1]}"
@@ -68,6 +76,7 @@ fn expect_same(tab: BrowserTab, paper: Paper) {
   expect tab.count(css(".checklist li")) == paper.listed().size
   expect paper.listed().filter(it => tab.is_checked(paper.step(it))) == paper.ticked
   expect tab.texts(css(".lost")) == paper.warnings()
+  expect numbers.filter(it => tab.is_visible(confirmation(it))) == paper.in_doubt()
 }
 
 fn rework(engineer: TestClient, board_id: Str, edit paper: Paper, number: Int) {
@@ -99,7 +108,7 @@ fn run_sitting(sitting: [Event]) {
   board_id = add_board(hana, "EVT-1", paper.applied)
   build_id = register_build(finn, "2.0", paper.required, paper.forbidden())
   tab = hana.open_tab("/builds/{build_id}/on/{board_id}")
-  for event in sitting {
+  for count, event in sitting {
     match event {
       :tick(number) => {
         if not paper.listed().has(number) { continue }
@@ -117,6 +126,15 @@ fn run_sitting(sitting: [Event]) {
       }
       :rework(number) => rework(hugo, board_id, edit paper, number)
       :try_out(number) => for _ in 0..2 { rework(hugo, board_id, edit paper, number) }
+      :reword(number) => {
+        edit_mod(hugo, number, (edit details) => details.apply.instructions = "Fit {count}.")
+        paper.reworded.push(number)
+      }
+      :confirm(number) => {
+        if not paper.in_doubt().has(number) { continue }
+        tab.click(confirmation(number))
+        paper.reworded.retain(it => it != number)
+      }
       :interrupt(:reload) => tab.reload()
       :interrupt(:look_at_board) => {
         tab.click("EVT-1")
@@ -130,7 +148,7 @@ fn run_sitting(sitting: [Event]) {
 
     // A screen with nothing to restore starts afresh.
     if event is :interrupt(:reload | :look_at_board) and paper.marked.is_empty() {
-      (paper.has_begun, paper.has_news) = (false, false)
+      (paper.has_begun, paper.has_news, paper.reworded) = (false, false, [])
     }
 
     wait(3s)
@@ -147,6 +165,12 @@ fn run_sitting(sitting: [Event]) {
     tab.click("Save to the log")
     expect tab.has_text(css("form"), "Hugo changed EVT-1 after this screen was loaded")
     tab.click("I've read this")
+  }
+
+  for number in paper.in_doubt() {
+    tab.click("Save to the log")
+    expect mods_on(hana, board_id) == paper.applied
+    tab.click(confirmation(number))
   }
 
   tab.click("Save to the log")
