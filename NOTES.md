@@ -4,7 +4,7 @@
 - **Can a modification depend on another, clash with one, or be impossible to undo?** The brief doesn't say, so each is independent and can be undone. Bench work lists what to undo before what to apply, and any other caution goes in the modification's instructions.
 - **Does your own change in another tab count as "somebody else's"?** We say yes, since that screen is just as out of date.
 - **May a build's needs be corrected after it's registered?** We say yes, by any firmware engineer, since a conflict is often found later. The build shows who edited it last, but not what it said before. Archiving isn't signed at all.
-- **May a modification be rewritten once boards have it?** We say yes, and the form only advises against changing the circuit. So if "Pull-ups" is edited into "Pull-downs", every board and old log entry then says Pull-downs, and a step that was ticked before the edit is saved with no warning. The alternative is to freeze a modification at its first use, or to keep each wording.
+- **Who wrote a wording that was saved before wordings were kept?** The record doesn't say what an edit changed. So we credit whoever last edited the modification, or else whoever defined it. The alternative is always to credit the definer, who may never have seen those words.
 - **Should a printed sheet say how old it is?** It has no date, so nothing on paper shows that the board has changed since. The alternative is to print the board's last change on it.
 - **Are "hub debug" 1.0 and "hub" "debug 1.0" the same build?** We say no, so both can be registered with opposite needs, and every list calls both "hub debug 1.0". The alternative is to refuse a build whose whole title is taken.
 
@@ -30,12 +30,14 @@ The record:
 - Nobody can apply a modification that a board already has, or undo one that it doesn't have.
 - Every change to a board is in its log, with who made it and when, and the log accounts for every modification on it.
 - The log is never rewritten. A mistake is corrected by recording the opposite, with a note.
+- No edit loses a wording, or changes which wording a logged step shows.
 - No board, modification or build is ever deleted.
 
 ## Other rules that a user would notice
 - Someone can be a hardware engineer, a firmware engineer, both or neither. Being an admin makes them neither, but an admin can make themselves either.
 - Inviting someone again, before they've accepted, replaces their name and what they do.
 - Modifications are numbered M1, M2 and so on, in the order that they're defined.
+- A modification's *wording* is its title and its two sets of instructions, and not its minutes or purpose. Its screen has the earlier ones, newest first, with who wrote each and when. Putting an earlier one back makes a new one.
 - No two boards share a name, and no two builds share a name and a version. Case, spaces of any kind and invisible characters don't make a name different.
 - If two people edit a build at once, their needs are merged one modification at a time. The later is stopped once, and is asked about any that both have changed.
 - Work with several steps is recorded whole or not at all. A note can be logged with no steps.

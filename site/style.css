@@ -80,6 +80,11 @@ a.quiet:hover { color: var(--primary-text); text-decoration: underline }
 /* A person's own change can arrive before the answer to their save, and isn't news to them. */
 form[aria-busy] .changed { display: none }
 
+/* Wordings */
+.wording { align-content: start; --gap: .6rem }
+.wording h3 { overflow-wrap: anywhere }
+.wording p { margin: 0 }
+
 /* Builds */
 .needs { align-content: start; --gap: .5rem }
 .need { flex-wrap: wrap; align-items: center }

@@ -5,7 +5,7 @@ import server/backend { Tx, User }
 import ../share/fit { Needs }
 import ./access
 import ./labels { BoardLabel, BuildLabel, Byline }
-import ./records { Mod, ModDetails }
+import ./records { Mod, ModDetails, Wording }
 import ./state { State }
 
 // `code` is the number as people write it and search for it, such as "M4".
@@ -35,6 +35,31 @@ export query list(user: User, db: State) -> List<ShownMod> {
 
 export query one(user: User, db: State, number: Int) -> ShownMod {
   shown(db, number, access.mod(db, user, number))
+}
+
+pub data ShownWording { key version: Int, wording: Wording, written: Byline }
+
+// Gives every wording that a modification has had, starting with its present one.
+export query wordings(user: User, db: State, number: Int) -> List<ShownWording> {
+  claim if succeeds {
+    db.mods.row(number) is some(saved) and every i in 0..saved.version {
+      result.get(i) is some(listed)
+        and listed.version == saved.version - i
+        and db.wording(number, listed.version) is some(kept)
+        and listed.wording == kept.wording
+        and listed.written == labels.byline(db, kept.written)
+    }
+  }
+
+  latest = access.mod(db, user, number).version
+  List.filled_by(latest, age => {
+    kept = access.wording(db, user, number, latest - age)
+    ShownWording {
+      version: latest - age,
+      wording: kept.wording,
+      written: labels.byline(db, kept.written),
+    }
+  })
 }
 
 // Where a modification matters, among the boards in service and the current builds.
@@ -91,18 +116,33 @@ export mutation update(
   claim if succeeds {
     (old db).mods.row(number) is some(was)
       and result == change.over(was.details)
-      and db.mods.row(number)
-        == (if result == was.details {
-          was
-        } else {
-          Mod { ..was, details: result, edited: access.stamp_of(tx) }
-        })
+      and db.mods.row(number) is some(now)
+      and (if result == was.details {
+        now == was
+      } else {
+        now.details == result and now.defined == was.defined and now.edited == access.stamp_of(tx)
+      })
       and db.mods.differs_only_at((old db).mods, number)
   }
 
   edited = access.as_engineer(db, tx, :hardware)
   saved = access.mod(db, user, number)
   details = change.over(saved.details)
-  if details != saved.details { db.mods.put(number, Mod { ..saved, details, edited }) }
+  if details == saved.details { return details }
+
+  present = saved.present_wording()
+  if details.wording() == present.wording {
+    db.mods.put(number, Mod { ..saved, details, edited, worded: present.written })
+  } else {
+    db.earlier_wordings.insert((number, saved.version), present)
+    db.mods.put(number, Mod {
+      ..saved,
+      details,
+      edited,
+      version: saved.version + 1,
+      worded: edited,
+    })
+  }
+
   details
 }

@@ -38,7 +38,32 @@ pub data ModDetails { title: ModTitle, reason: Note, apply: Procedure, undo: Pro
 pub Procedure is fields.Fields
 pub ModDetails is fields.Fields
 
-pub data Mod { details: ModDetails, defined: Stamp, edited: Stamp? = none }
+// What someone at the bench goes by. A modification's minutes and purpose are no part of it.
+pub data Wording { title: ModTitle, to_apply: Instructions, to_undo: Instructions }
+
+pub fn ModDetails.wording(self) -> Wording {
+  // The rules and the mutations both call this, so only this claim would notice a mistake in it.
+  claim (result.title, result.to_apply, result.to_undo)
+    == (@title, @apply.instructions, @undo.instructions)
+
+  Wording { title: @title, to_apply: @apply.instructions, to_undo: @undo.instructions }
+}
+
+pub data SignedWording { wording: Wording, written: Stamp }
+
+// `version` counts its wordings, and `worded` signs the present one. Without that, whoever saved
+// the modification last is taken for the author.
+pub data Mod {
+  details: ModDetails,
+  defined: Stamp,
+  edited: Stamp? = none,
+  version: Int = 1,
+  worded: Stamp? = none,
+}
+
+pub fn Mod.present_wording(self) -> SignedWording {
+  SignedWording { wording: @details.wording(), written: @worded else @edited else @defined }
+}
 
 // ## Boards
 

@@ -58,6 +58,45 @@ pub fn boards_are_untouched(before: State, after: State) -> Bool {
     and after.log.all_changes(before.log, (_, _, _) => false)
 }
 
+// A wording stays as it was written, under the same version. A new one takes the next version, and
+// is signed with the true name and time.
+pub fn wordings_are_kept(before: State, after: State, made: Stamp) -> Bool {
+  in_mods = after.mods.all_changes(before.mods, (number, old_mod, new_mod) => {
+    now = new_mod else return false
+    is_signed = now.present_wording().written == made
+    was = old_mod else return now.version == 1 and is_signed
+    after.wording(number, was.version) == was.present_wording()
+      and if now.details.wording() == was.details.wording() {
+        now.version == was.version
+      } else {
+        now.version - 1 == was.version and is_signed
+      }
+  })
+
+  in_earlier = after.earlier_wordings.all_changes(
+    before.earlier_wordings,
+    ((number, version), old_wording, _) => {
+      old_wording is none
+        and before.mods.get(number)?.version == version
+        and after.mods.get(number)?.version != version
+    },
+  )
+
+  in_mods and in_earlier
+}
+
+// So whatever a modification's number and a version have once led to, they always will.
+pub proof fn no_wording_changes(
+  before: State,
+  after: State,
+  made: Stamp,
+  number: Int,
+  version: Int,
+) {
+  require wordings_are_kept(before, after, made)
+  claim if before.wording(number, version) is some(was) { after.wording(number, version) == was }
+}
+
 pub fn nothing_is_deleted(before: State, after: State) -> Bool {
   after.mods.all_changes(before.mods, (_, _, mod) => mod is not none)
     and after.boards.all_changes(before.boards, (_, _, board) => board is not none)

@@ -7,7 +7,7 @@ import server/members
 import server/saved_state
 import server/store
 import ../share/disciplines { Discipline }
-import ./records { Board, BoardDetails, Build, Change, Entry, Mod, Stamp }
+import ./records { Board, BoardDetails, Build, Change, Entry, Mod, SignedWording, Stamp }
 import ./roles { Role }
 import ./rules
 import ./viewed { Viewed }
@@ -23,6 +23,9 @@ pub type State {
   pub disciplines: store.Table<Text, Set<Discipline>> = store.Table(),                 // by user id
   pub mods: store.Table<Int, Mod> = store.Table(),                                     // by number
   pub builds: store.Table<Text, Build, store.InMemory, BuildIndexes> = store.Table(),  // by id
+
+  // The wordings that have been replaced, by their modification's number and their version.
+  pub earlier_wordings: store.Table<(Int, Int), SignedWording> = store.Table(),
 
   // These are written only by ledger.stet. A board is under its id, and an entry is under its
   // board's id and the revision that it made.
@@ -74,7 +77,8 @@ pub State is saved_state.Stored {
   // This runs after every change, and nothing is saved if a rule is broken. Each `proved require`
   // shows that no mutation can break its rule.
   fn rules(before: State, after: State, edit tx: saved_state.Tx) {
-    State { names, disciplines, mods, builds, boards: _, log: _ } = after
+    State { names, disciplines, mods, builds, earlier_wordings: _, boards: _, log: _ } = after
+    made = Stamp { user_id: tx.user_id, at: tx.now }
     is_admin = tx.role >= Role.admin.rank()
 
     only_own_name = names.all_changes(before.names, (member_id, _, _) => member_id == tx.user_id)
@@ -100,6 +104,12 @@ pub State is saved_state.Stored {
     )
     proved require kept_mods
 
+    kept_wordings = tx.keeps_rule(
+      "no wording is lost, changed or forged",
+      rules.wordings_are_kept(before, after, made),
+    )
+    proved require kept_wordings
+
     kept_boards = tx.keeps_rule(
       "only a hardware engineer can change a board's record",
       is_hardware or rules.boards_are_untouched(before, after),
@@ -121,7 +131,7 @@ pub State is saved_state.Stored {
 
     kept_log = tx.keeps_rule(
       "the log is never rewritten or forged",
-      rules.log_only_grows(before, after, Stamp { user_id: tx.user_id, at: tx.now }),
+      rules.log_only_grows(before, after, made),
     )
     proved require kept_log
 
@@ -163,6 +173,13 @@ pub fn State.is_engineer(self, user_id: Str, discipline: Discipline) -> Bool {
   claim result == (@disciplines.row(user_id) is some(given) and given.has(discipline))
 
   @disciplines.get(user_id) is some(theirs) and theirs.has(discipline)
+}
+
+// One of a modification's wordings, whether that's its present one or an earlier one.
+pub fn State.wording(self, number: Int, version: Int) -> SignedWording? {
+  mod = try @mods.get(number)
+  if version < mod.version { return @earlier_wordings.get((number, version)) }
+  if version == mod.version { mod.present_wording() } else { none }
 }
 
 pub spec fn State.defines(self, numbers: Set<Int>) -> Bool {

@@ -61,9 +61,45 @@ test "only an admin can say who is an engineer" {
 }
 
 test "only a hardware engineer can define or edit a modification" {
-  (number, mod) = (each(1, 3), Mod { ..a_mod(), details: mod_details("Crystal") })
+  (number, mod) = (each(1, 3), Mod { ..a_mod(), details: mod_details("Pull-ups", to_apply: 99) })
   expect is_allowed("hana", current => current.mods.put(number, mod))
-  expect not is_allowed("finn", Role.admin.rank(), current => current.mods.put(number, mod))
+
+  // A new one is signed by Finn, so that it breaks no other rule.
+  his = if number == 3 { Mod { ..mod, defined: stamp("finn") } } else { mod }
+  expect not is_allowed("finn", Role.admin.rank(), current => current.mods.put(number, his))
+}
+
+// Gives M1 a new wording, and saves `kept` as its first.
+fn force_rewording(edit current: State, kept: SignedWording?, version: Int = 2, by: Str = "hana") {
+  if kept is some(wording) { current.earlier_wordings.put((1, 1), wording) }
+  current.mods.put(1, Mod {
+    ..a_mod(),
+    details: mod_details("Crystal"),
+    version,
+    worded: stamp(by),
+  })
+}
+
+test "no wording is lost, changed or forged" {
+  first = a_mod().present_wording()
+  other = SignedWording { ..first, written: stamp("finn") }
+  expect is_allowed("hana", current => force_rewording(edit current, first))
+  expect not is_allowed("hana", current => force_rewording(edit current, none, version: 1))
+  expect not is_allowed("hana", current => force_rewording(edit current, none))
+  expect not is_allowed("hana", current => force_rewording(edit current, other))
+  expect not is_allowed("hana", current => force_rewording(edit current, first, version: 3))
+  expect not is_allowed("hana", current => force_rewording(edit current, first, by: "finn"))
+  expect not is_allowed("hana", current => current.earlier_wordings.put((1, 1), first))
+
+  var before = small_lab()
+  force_rewording(edit before, first)
+  expect not is_allowed_in(before, "hana", 0, current => current.earlier_wordings.remove((1, 1)))
+  expect not is_allowed_in(
+    before,
+    "hana",
+    0,
+    current => current.earlier_wordings.put((1, 1), other),
+  )
 }
 
 test "nothing is deleted" {

@@ -41,7 +41,7 @@ view EditMod(number: Int) at "/mods/{number}/edit" in Shell {
   <hgroup>
     <h1>"Edit M{number}"</h1>
     <p>
-      "Boards that have it will still count as having it. If the circuit is different, define a new modification."
+      "Its earlier wordings are kept, and boards that have it will still count as having it. If the circuit is different, define a new modification."
     </p>
   </hgroup>
   <OnlyFor engineers="hardware" is_one={@me.is_hardware}>

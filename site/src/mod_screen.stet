@@ -6,12 +6,14 @@ import ../../src/mods
 import ../../src/records { Procedure }
 import ./layout { Shell }
 import ./parts { BackLink, Credits, ModNumber }
+import ./wording_card { WordingCard }
 import ./words
 
 view ModScreen(number: Int) at "/mods/{number}" in Shell {
   live me = await Server.account.me()
   live mod = await Server.mods.one(number)
   live uses = await Server.mods.uses(number)
+  live wordings = await Server.mods.wordings(number)
 
   <title>"M{number} {@mod.details.title}"</title>
   <BackLink href="/mods">"All modifications"</BackLink>
@@ -41,6 +43,12 @@ view ModScreen(number: Int) at "/mods/{number}" in Shell {
     <BuildLinks verb="Required" builds={@uses.required_by}/>
     <BuildLinks verb="Forbidden" builds={@uses.forbidden_by}/>
   </div>
+  if @wordings.size > 1 {
+    <section id="earlier" class="stack long-form">
+      <h2>"Earlier wordings"</h2>
+      for shown in @wordings[1..] { <WordingCard shown={shown}/> }
+    </section>
+  }
 }
 
 view BuildLinks(verb: Str, builds: [BuildLabel]) {
