@@ -19,6 +19,7 @@ Who may do what:
 
 Which board runs what:
 - A board suits a build exactly when it has every modification that the build requires, and none that it forbids.
+- Wording never affects which boards suit a build.
 - Doing the bench work that's shown makes the board suit the build, and none of that work can be left out.
 - The bench sheet, the overview, a build's screen and a board's screen give the same answer, and no board in service is left out.
 - No build both requires and forbids the same modification.
@@ -50,4 +51,5 @@ The record:
 - An archived build is left off the overview and the boards' screens, but its own screen still says which boards suit it.
 - Boards that need work are listed quickest first, by the minutes that were estimated for each modification.
 - Saving a board's details as they already are changes nothing, so it isn't logged or refused.
-- Only an admin can rename someone, and the log then shows the new name. It shows a modification's current title too.
+- Only an admin can rename someone, and the log then shows the new name.
+- Wherever a log entry appears, a step has the title that stood when it was logged. If the wording has changed since, the step says so, and leads to the wording of that time. A board's screen marks each modification that was last applied under an earlier wording.

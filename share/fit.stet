@@ -30,6 +30,12 @@ pub fn work_to_suit(board: Set<Int>, needs: Needs) -> Work {
 
 pub fn Work.is_empty(self) -> Bool { @undo.is_empty() and @apply.is_empty() }
 
+pub fn Work.mods(self) -> Set<Int> {
+  claim every mod: Int { result.has(mod) == (@undo.has(mod) or @apply.has(mod)) }
+
+  @undo.union(@apply)
+}
+
 pub fn Work.includes(self, verb: Verb, mod: Int) -> Bool {
   claim result == ((verb is :undo and @undo.has(mod)) or (verb is :apply and @apply.has(mod)))
 

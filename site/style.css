@@ -83,6 +83,8 @@ form[aria-busy] .changed { display: none }
 /* Wordings */
 .wording { align-content: start; --gap: .6rem }
 .wording h3 { overflow-wrap: anywhere }
+a.badge { text-decoration: none }
+a.badge:hover { text-decoration: underline }
 .wording p { margin: 0 }
 
 /* Builds */

@@ -5,7 +5,7 @@ import calls
 import extra/text_order
 import server/backend { Tx, User }
 import ../share/disciplines { Discipline }
-import ./records { Board, Build, Entry, Mod, SignedWording, Stamp }
+import ./records { Board, Build, Entry, Mod, Stamp }
 import ./state { State }
 
 // Refuses anyone who isn't this kind of engineer. Otherwise it returns the stamp for their change.
@@ -27,10 +27,6 @@ pub fn mods(db: State, _user: User) -> Map<Int, Mod> { db.mods.all().to_map() }
 
 pub fn mod(db: State, _user: User, number: Int) -> Mod {
   db.mods.get(number) else fail calls.not_found("There's no modification M{number}.")
-}
-
-pub fn wording(db: State, _user: User, number: Int, version: Int) -> SignedWording {
-  db.wording(number, version) else panic("every wording is kept")
 }
 
 // Every board with its id, in the order of their names, so that EVT-2 comes before EVT-10.

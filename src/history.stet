@@ -1,15 +1,18 @@
 // Reading the boards' logs.
 import server/backend { User }
 import ./access
-import ./labels { BoardLabel, Byline, ModLabel }
-import ./records { BoardDetails, Change, Entry }
+import ./labels { BoardLabel, Byline }
+import ./records { BoardDetails, Entry }
 import ./state { State }
+
+// `title` and `version` are those of the wording that stood when the step was logged.
+pub data LoggedStep { key number: Int, title: Text, version: Int, is_reworded: Bool }
 
 // A `Change`, with its modifications named.
 pub type Event =
   | added
   | edited(was: BoardDetails, now: BoardDetails)
-  | worked(undone: List<ModLabel>, applied: List<ModLabel>)
+  | worked(undone: List<LoggedStep>, applied: List<LoggedStep>)
   | retired
   | returned
 
@@ -18,20 +21,54 @@ pub data ShownEntry { key revision: Int, event: Event, note: Text, made: Byline 
 fn shown(db: State, revision: Int, saved: Entry) -> ShownEntry {
   ShownEntry {
     revision,
-    event: event_for(db, saved.change),
+    event: event_for(db, saved),
     note: saved.note,
     made: labels.byline(db, saved.made),
   }
 }
 
-fn event_for(db: State, change: Change) -> Event {
-  match change {
+fn event_for(db: State, saved: Entry) -> Event {
+  claim if saved.change is :worked(work) {
+    result is :worked(undone, applied)
+      and are_as_logged(db, saved, undone, work.undo)
+      and are_as_logged(db, saved, applied, work.apply)
+  }
+
+  match saved.change {
     :added(_) => :added
     :edited(was, now) => :edited(was, now)
-    :worked(work) => :worked(labels.mods(db, work.undo), labels.mods(db, work.apply))
+    :worked(work) => :worked(steps(db, saved, work.undo), steps(db, saved, work.apply))
     :retired => :retired
     :returned => :returned
   }
+}
+
+fn steps(db: State, saved: Entry, numbers: Set<Int>) -> List<LoggedStep> {
+  claim are_as_logged(db, saved, result, numbers)
+
+  numbers.keys().sorted().map(number => {
+    version = saved.version_of(number)
+    LoggedStep {
+      number,
+      title: db.kept_wording(number, version).wording.title,
+      version,
+      is_reworded: version != db.mod(number).version,
+    }
+  })
+}
+
+// Each step has the wording that its entry names, and is marked unless that's still the present
+// one.
+spec fn are_as_logged(db: State, saved: Entry, listed: [LoggedStep], numbers: Set<Int>) -> Bool {
+  (every step in listed {
+    numbers.has(step.number)
+      and step.version == saved.version_of(step.number)
+      and db.wording(step.number, step.version)?.wording.title == step.title
+      and step.is_reworded == (db.mods.row(step.number)?.version != step.version)
+  })
+    and (every number in numbers {
+      any step in listed { step.number == number }
+    })
 }
 
 // Gives the newest first.

@@ -2,7 +2,7 @@
 import fields
 import ../share/fit { Verb, Work }
 import ./account
-import ./records { ModDetails, Procedure, Stamp }
+import ./records { Procedure, Stamp }
 import ./state { State }
 
 pub data Byline { name: Text, at: Moment }
@@ -23,7 +23,7 @@ pub ModLabel is fields.Fields
 pub fn mods(db: State, numbers: Set<Int>) -> List<ModLabel> {
   claim are_labels_of(db, result, numbers)
 
-  numbers.keys().sorted().map(number => ModLabel { number, title: details_of(db, number).title })
+  numbers.keys().sorted().map(number => ModLabel { number, title: db.mod(number).details.title })
 }
 
 pub data Step { verb: Verb, mod: ModLabel, procedure: Procedure }
@@ -39,12 +39,8 @@ pub fn steps(db: State, work: Work) -> List<Step> {
 }
 
 fn step(db: State, verb: Verb, mod: ModLabel) -> Step {
-  details = details_of(db, mod.number)
+  details = db.mod(mod.number).details
   Step { verb, mod, procedure: if verb is :undo { details.undo } else { details.apply } }
-}
-
-fn details_of(db: State, number: Int) -> ModDetails {
-  db.mods.get(number)?.details else panic("saved rows only name modifications that exist")
 }
 
 // ## What those lists have to be

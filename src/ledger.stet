@@ -24,8 +24,13 @@ pub fn State.change_board(edit self, id: Str, seen: Seen<Viewed>, entry: Entry) 
   if board.revision != seen.value.revision { fail @out_of_date(id, board) }
   @check_possible(id, board, entry.change)
   changed = board.after(entry.change)
-  @log.insert((id, changed.revision), entry)
+  @log.insert((id, changed.revision), Entry { ..entry, versions: @versions_for(entry.change) })
   @boards.put(id, changed)
+}
+
+fn State.versions_for(self, change: Change) -> Map<Int, Int> {
+  :worked(work) = change else return Map()
+  Map.of(work.mods().keys(), number => (number, @mod(number).version))
 }
 
 pub fn State.board(self, id: Str) -> Board {

@@ -3,7 +3,7 @@ import test_tabs { css }
 import server/scenarios
 import ../share/disciplines { Discipline }
 import ./account { signed_in }
-import ./lab { stocked_lab }
+import ./lab { edit_mod, stocked_lab }
 import ./main { play }
 import ./people { invited }
 
@@ -13,6 +13,7 @@ with scenarios, test_tabs
 test "every link on every screen has an address" {
   play(() => {
     lab = stocked_lab()
+    edit_mod(lab.hana, 2, (edit m2) => m2.title = "Watch crystal")
     (board, build) = ("/boards/{lab.evt_1}", "/builds/{lab.v2}")
     signed_in("admin").send(Server.people.set_role(invited("Ada", Discipline.all).1, :admin))
     tab = signed_in("Ada").open_tab("/")
@@ -20,7 +21,7 @@ test "every link on every screen has an address" {
       "/", "/account", "/people", "/forgot-password", "/reset", "/nowhere",
       "/boards", "/boards/new", board, "{board}/edit", "{board}/service", "{board}/work",
       "/builds", "/builds/new", build, "{build}/edit", "{build}/next", "{build}/on/{lab.evt_1}",
-      "/mods", "/mods/new", "/mods/2", "/mods/2/edit",
+      "/mods", "/mods/new", "/mods/2", "/mods/2/edit", "/mods/2/wordings/1",
     ]
 
     for address in addresses {

@@ -53,7 +53,7 @@ export query wordings(user: User, db: State, number: Int) -> List<ShownWording> 
 
   latest = access.mod(db, user, number).version
   List.filled_by(latest, age => {
-    kept = access.wording(db, user, number, latest - age)
+    kept = db.kept_wording(number, latest - age)
     ShownWording {
       version: latest - age,
       wording: kept.wording,

@@ -3,8 +3,7 @@
 import server/scenarios { TestClient, kill, start }
 import ./bench
 import ./boards
-import ./history { Event }
-import ./labels { ModLabel }
+import ./history { Event, LoggedStep }
 import ./lab {
   add_board, board_details, define_mods, edit_mod, firmware_engineer, hardware_engineer, seen_at,
   work,
@@ -83,7 +82,7 @@ fn named(numbers: [Int], titles: [Text]) -> List<Text> {
   numbers.map(number => "M{number} {titles[number - 1]}")
 }
 
-fn named_as_shown(steps: [ModLabel]) -> List<Text> { steps.map(it => "M{it.number} {it.title}") }
+fn named_as_shown(steps: [LoggedStep]) -> List<Text> { steps.map(it => "M{it.number} {it.title}") }
 
 fn work_line(undone: [Text], applied: [Text]) -> Text {
   (undone.map(it => "undid {it}") + applied.map(it => "applied {it}")).join(", ")

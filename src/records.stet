@@ -90,7 +90,11 @@ pub type Change =
   | retired
   | returned
 
-pub data Entry { change: Change, note: Note, made: Stamp }
+// `versions` has the wording that stood for each step, by its modification's number.
+pub data Entry { change: Change, note: Note, made: Stamp, versions: Map<Int, Int> = Map() }
+
+// An entry from before wordings were kept has no versions, and goes by each first wording.
+pub fn Entry.version_of(self, number: Int) -> Int { @versions.get(number) else 1 }
 
 pub fn Board.after(self, change: Change) -> Board {
   // The log's rule calls this too, so only these claims would notice a mistake in it.

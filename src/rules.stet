@@ -44,6 +44,14 @@ pub fn entries_fit_their_boards(before: State, after: State) -> Bool {
   })
 }
 
+pub fn steps_have_present_wordings(before: State, after: State) -> Bool {
+  after.log.all_changes(before.log, (_, _, new_entry) => {
+    entry = new_entry else return true
+    :worked(work) = entry.change else return true
+    work.mods().all(number => after.mods.get(number)?.version == entry.version_of(number))
+  })
+}
+
 // This reads only the boards, so that it holds whatever the log says.
 pub fn retired_boards_only_return(before: State, after: State) -> Bool {
   after.boards.all_changes(before.boards, (_, old_board, new_board) => {

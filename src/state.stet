@@ -141,6 +141,12 @@ pub State is saved_state.Stored {
     )
     proved require kept_truthful
 
+    kept_worded = tx.keeps_rule(
+      "a step is logged under the wording that stands",
+      rules.steps_have_present_wordings(before, after),
+    )
+    proved require kept_worded
+
     kept_retired = tx.keeps_rule(
       "a retired board takes no change but its return",
       rules.retired_boards_only_return(before, after),
@@ -175,11 +181,21 @@ pub fn State.is_engineer(self, user_id: Str, discipline: Discipline) -> Bool {
   @disciplines.get(user_id) is some(theirs) and theirs.has(discipline)
 }
 
+// For a number that a saved row has.
+pub fn State.mod(self, number: Int) -> Mod {
+  @mods.get(number) else panic("saved rows only name modifications that exist")
+}
+
 // One of a modification's wordings, whether that's its present one or an earlier one.
 pub fn State.wording(self, number: Int, version: Int) -> SignedWording? {
   mod = try @mods.get(number)
   if version < mod.version { return @earlier_wordings.get((number, version)) }
   if version == mod.version { mod.present_wording() } else { none }
+}
+
+// For a version that the modification is known to have had.
+pub fn State.kept_wording(self, number: Int, version: Int) -> SignedWording {
+  @wording(number, version) else panic("every wording is kept")
 }
 
 pub spec fn State.defines(self, numbers: Set<Int>) -> Bool {

@@ -173,6 +173,18 @@ test "an entry fits the board as it was" {
   expect not is_change_allowed(before, "new", :worked(work(apply: [1])))
 }
 
+test "a step is logged under the wording that stands" {
+  var before = small_lab()
+  force_rewording(edit before, a_mod().present_wording())
+  version = each(1, 2, 3)
+  is_saved = is_allowed_in(before, "hana", 0, current => {
+    force_work(edit current, stamp("hana"))
+    _ = current.log.update(("b", 2), entry => { entry.versions[1] = version })
+  })
+
+  expect is_saved == (version == 2)
+}
+
 test "a retired board takes no change but its return" {
   var before = small_lab()
   force_change(edit before, "b", :retired)

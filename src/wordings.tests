@@ -1,10 +1,25 @@
 // What happens to the log and to open checklists when a modification is reworded.
 import test_tabs { css }
-import server/scenarios { wait }
-import ./lab { edit_mod, hardware_engineer, mods_on, stocked_lab }
+import server/scenarios { kill, start, wait }
+import ./lab {
+  Lab, add_board, define_mods, edit_mod, firmware_engineer, hardware_engineer, mods_on, record,
+  register_build, stocked_lab, work,
+}
 import ./main { play }
 
 with scenarios, test_tabs
+
+// EVT-1 has M2, and hub 2.0 requires M1 and forbids M2.
+fn small_lab() -> Lab {
+  (hana, finn) = (hardware_engineer("Hana"), firmware_engineer("Finn"))
+  define_mods(hana)
+  Lab {
+    evt_1: add_board(hana, "EVT-1", [2]),
+    v2: register_build(finn, "2.0", [1], [2]),
+    hana,
+    finn,
+  }
+}
 
 test "an edit to a modification doesn't change what the log said" {
   play(() => {
@@ -50,5 +65,69 @@ test "a modification's screen has its earlier wordings, newest first, with who w
       "I2C pull-ups Written by Hugo on Mar 1, 2027, 9:02 AM {instructions}",
       "Pull-ups Written by Hana on Mar 1, 2027, 9:00 AM {instructions}",
     ]
+  })
+}
+
+test "a step keeps its wording, and a board is marked until the work is done again" {
+  play(() => {
+    (lab, hugo) = (small_lab(), hardware_engineer("Hugo"))
+    evt_2 = add_board(lab.hana, "EVT-2", [1])
+    edit_mod(
+      hugo,
+      1,
+      (edit m1) => (m1.title, m1.apply.instructions) = ("I2C pull-ups", "Fit 2.2k."),
+    )
+    if each(false, true) {
+      kill()
+      start([])
+    }
+
+    (tab, first) = (lab.finn.open_tab("/"), "Applied M1 Pull-ups Reworded since")
+    for (address, link) in [
+      ("/", "M1 Pull-ups Reworded since"),
+      ("/boards/{evt_2}", "M1 Pull-ups Reworded since"),
+      ("/boards/{evt_2}", "Applied under an earlier wording"),
+    ] {
+      tab.visit(address)
+      expect tab.texts(css(".event"))[0] == first
+      tab.click(link)
+      expect tab.texts(css(".wording :is(h3, .prose)"))
+        == ["Pull-ups", "Fit Pull-ups.", "Remove Pull-ups."]
+    }
+
+    tab.back()
+    expect tab.texts(css("#mods li")) == ["M1 I2C pull-ups Applied under an earlier wording"]
+    expect tab.texts(css("#builds li")) == ["hub 2.0 Runs"]
+
+    record(lab.hana, lab.evt_1, work(apply: [1]))
+    for done in [work(undo: [1]), work(apply: [1])] { record(lab.hana, evt_2, done) }
+    kill()
+    start([])
+    tab.reload()
+    expect tab.texts(css("#mods li")) == ["M1 I2C pull-ups"]
+    expect tab.texts(css(".event"))
+      == ["Applied M1 I2C pull-ups", "Undid M1 I2C pull-ups", first, "Added to the lab"]
+    tab.visit("/boards/{lab.evt_1}")
+    expect tab.texts(css("#mods li")) == ["M1 I2C pull-ups", "M2 Crystal"]
+    expect tab.texts(css(".event"))[0] == "Applied M1 I2C pull-ups"
+  })
+}
+
+test "each unread step leads to the wording of its own time" {
+  play(() => {
+    (lab, hugo) = (small_lab(), hardware_engineer("Hugo"))
+    tab = lab.hana.open_tab("/boards/{lab.evt_1}/service")
+    for (done, title) in [(work(apply: [1]), "Second"), (work(undo: [1]), "Third")] {
+      record(hugo, lab.evt_1, done)
+      edit_mod(hugo, 1, (edit m1) => m1.title = title)
+    }
+
+    wait(3s)
+    expect tab.texts(css(".changed .event"))
+      == ["Undid M1 Second Reworded since", "Applied M1 Pull-ups Reworded since"]
+    tab.click("M1 Second Reworded since")
+    expect tab.texts(css("h1, h3")) == ["M1 Wording 2 of 3", "Second"]
+    tab.visit("/mods/1/wordings/{each(0, 4)}")
+    expect tab.is_visible("M1 has no such wording.")
   })
 }

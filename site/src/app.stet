@@ -19,6 +19,7 @@ import ./reset_screens
 import ./service_screen
 import ./sheet_screen
 import ./sign_in { SignInForm }
+import ./wording_screen
 import ./work_screen
 
 // The page's settings, which an ordinary app leaves as they are.

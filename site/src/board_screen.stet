@@ -2,7 +2,7 @@
 import icons { Icon }
 import ../../src/account
 import ../../src/boards { ShownBoard }
-import ../../src/history
+import ../../src/history { LoggedStep, ShownEntry }
 import ../../src/matching
 import ./layout { Shell }
 import ./log_entry { LogEntry }
@@ -34,7 +34,16 @@ view BoardScreen(id: Text) at "/boards/{id}" in Shell {
         <h2>"On the board now"</h2>
         if @board.mods.is_empty() { <p class="muted">"It has no modifications."</p> }
         <ul class="list">
-          for mod in @board.mods { <li><ModLink mod={mod}/></li> }
+          for mod in @board.mods {
+            <li>
+              <div><ModLink mod={mod}/></div>
+              if last_applied(@log, mod.number) is some(step) and step.is_reworded {
+                <a class="badge warning" href="/mods/{step.number}/wordings/{step.version}">
+                  "Applied under an earlier wording"
+                </a>
+              }
+            </li>
+          }
         </ul>
       </section>
       if not @board.is_retired { <BuildsForBoard board_id={id} matches={@found}/> }
@@ -46,6 +55,16 @@ view BoardScreen(id: Text) at "/boards/{id}" in Shell {
       </ol>
     </section>
   </div>
+}
+
+// `log` has the newest entry first.
+fn last_applied(log: [ShownEntry], number: Int) -> LoggedStep? {
+  for entry in log {
+    :worked(_, applied) = entry.event else continue
+    if applied.first_where(it => it.number == number) is some(step) { return step }
+  }
+
+  none
 }
 
 view BoardButtons(board: ShownBoard) {

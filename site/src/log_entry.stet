@@ -1,9 +1,9 @@
 // One entry of a board's log.
 import locale
 import ../../share/fit { Verb }
-import ../../src/history { Event, ShownEntry }
+import ../../src/history { Event, LoggedStep, ShownEntry }
 import ../../src/labels { ModLabel }
-import ./parts { ModLink }
+import ./parts { ModLink, ModNumber }
 
 pub view LogEntry(entry: ShownEntry) {
   <div class="entry">
@@ -19,8 +19,8 @@ view EventLines(event: Event) {
     :retired => <p>"Retired"</p>
     :returned => <p>"Returned to service"</p>
     :worked(undone, applied) => {
-      for mod in undone { <DoneStep verb={:undo} mod={mod}/> }
-      for mod in applied { <DoneStep verb={:apply} mod={mod}/> }
+      for step in undone { <DoneStep verb={:undo} step={step}/> }
+      for step in applied { <DoneStep verb={:apply} step={step}/> }
     }
     :edited(was, now) => {
       <ChangedDetail label="Name" was={was.name} now={now.name}/>
@@ -30,8 +30,18 @@ view EventLines(event: Event) {
   }
 }
 
-view DoneStep(verb: Verb, mod: ModLabel) {
-  <p><span class="verb {verb.name}">{verb.done}</span>" "<ModLink mod={mod}/></p>
+view DoneStep(verb: Verb, step: LoggedStep) {
+  <p>
+    <span class="verb {verb.name}">{verb.done}</span>" "
+    if step.is_reworded {
+      <a class="quiet" href="/mods/{step.number}/wordings/{step.version}">
+        <ModNumber number={step.number}/>" {step.title} "
+        <span class="badge warning">"Reworded since"</span>
+      </a>
+    } else {
+      <ModLink mod={ModLabel { number: step.number, title: step.title }}/>
+    }
+  </p>
 }
 
 view ChangedDetail(label: Str, was: Str, now: Str) {
