@@ -32,6 +32,7 @@ The record:
 - Every change to a board is in its log, with who made it and when, and the log accounts for every modification on it.
 - The log is never rewritten. A mistake is corrected by recording the opposite, with a note.
 - No edit loses a wording, or changes which wording a logged step shows.
+- Work is never logged under a wording that its checklist hadn't shown.
 - No board, modification or build is ever deleted.
 
 ## Other rules that a user would notice
@@ -46,6 +47,7 @@ The record:
 - Whatever is entered to alter a board, or for a build, stays on the device, for that screen, until it's saved, canceled or discarded. A reason for retiring comes back as one, even if someone else has retired the board meanwhile.
 - If an edit to a board comes back after someone else has changed the same field, you're also asked which to keep.
 - A step that has been ticked on a bench sheet stays there, above the others, even if the build stops needing it. The warning of lost builds covers it too.
+- If a ticked step's wording has changed since the checklist was loaded, even before the tick, the checklist shows both. Saving is refused until you untick it or confirm that your work matches the new one. While there are ticks or a note to bring back, a reload or Back confirms nothing.
 - A tick is dropped once anyone logs work on its modification, even if they then reverse that.
 - A retired board is left out of every answer, and has to be returned to service before anything else about it can change.
 - An archived build is left off the overview and the boards' screens, but its own screen still says which boards suit it.

@@ -75,7 +75,8 @@ a.quiet:hover { color: var(--primary-text); text-decoration: underline }
 .step { display: flex; flex: 1; gap: .5rem; align-items: baseline }
 .step > .title { flex: 1; overflow-wrap: anywhere }
 .step > .muted { white-space: nowrap }
-.changed { padding: 1rem; border: 1px solid var(--copper); border-radius: var(--radius); background: color-mix(in srgb, var(--copper-tint) 50%, var(--card)) }
+.reworded { margin-top: .75rem }
+.changed, .reworded { padding: 1rem; border: 1px solid var(--copper); border-radius: var(--radius); background: color-mix(in srgb, var(--copper-tint) 50%, var(--card)) }
 
 /* A person's own change can arrive before the answer to their save, and isn't news to them. */
 form[aria-busy] .changed { display: none }
@@ -85,7 +86,7 @@ form[aria-busy] .changed { display: none }
 .wording h3 { overflow-wrap: anywhere }
 a.badge { text-decoration: none }
 a.badge:hover { text-decoration: underline }
-.wording p { margin: 0 }
+.card.wording p { margin: 0 }
 
 /* Builds */
 .needs { align-content: start; --gap: .5rem }

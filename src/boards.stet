@@ -92,6 +92,9 @@ export mutation record_work(
       and not was.is_retired
       and work.is_possible_on(was.mods)
       and (old db).defines(work.apply)
+      and (every number in work.mods() {
+        (old db).mods.row(number)?.version == seen.value.version_of(number)
+      })
       and not (work.is_empty() and unicode.trim(note).is_empty()))
 
   claim if succeeds {

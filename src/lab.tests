@@ -2,6 +2,7 @@
 import calls { Edit, Seen }
 import server/scenarios { TestClient }
 import ../share/fit { Needs, Work }
+import ./bench
 import ./boards
 import ./build_form { BuildForm }
 import ./builds
@@ -46,7 +47,7 @@ pub fn work(undo: [Int] = [], apply: [Int] = []) -> Work {
   Work { undo: Set.of(undo), apply: Set.of(apply) }
 }
 
-// What a screen sends if it was loaded at this revision of the board.
+// What a screen sends if it was loaded at this revision of the board, before any rewording.
 pub fn seen_at(revision: Int) -> Seen<Viewed> { Seen.of(Viewed { revision }) }
 
 // Returns the id of a new board that has these modifications.
@@ -58,8 +59,10 @@ pub fn add_board(engineer: TestClient, name: Name, applied: [Int] = []) -> Text 
 
 // Records work as if from a screen that has just been loaded.
 pub fn record(engineer: TestClient, id: Str, done: Work) {
-  revision = engineer.send(Server.boards.one(id)).revision
-  engineer.send(Server.boards.record_work(id, seen_at(revision), done, ""))
+  loaded = engineer.send(Server.bench.open(id))
+  versions = Map.of(loaded.steps, step => (step.mod.number, step.version))
+  seen = Seen.of(Viewed { revision: loaded.board.revision, versions })
+  engineer.send(Server.boards.record_work(id, seen, done, ""))
 }
 
 pub fn mods_on(viewer: TestClient, id: Str) -> List<Int> {

@@ -26,7 +26,8 @@ pub fn mods(db: State, numbers: Set<Int>) -> List<ModLabel> {
   numbers.keys().sorted().map(number => ModLabel { number, title: db.mod(number).details.title })
 }
 
-pub data Step { verb: Verb, mod: ModLabel, procedure: Procedure }
+// `version` is that of the wording which it's from.
+pub data Step { verb: Verb, mod: ModLabel, procedure: Procedure, version: Int }
 
 pub Step is fields.Fields
 
@@ -39,8 +40,9 @@ pub fn steps(db: State, work: Work) -> List<Step> {
 }
 
 fn step(db: State, verb: Verb, mod: ModLabel) -> Step {
-  details = db.mod(mod.number).details
-  Step { verb, mod, procedure: if verb is :undo { details.undo } else { details.apply } }
+  saved = db.mod(mod.number)
+  procedure = if verb is :undo { saved.details.undo } else { saved.details.apply }
+  Step { verb, mod, procedure, version: saved.version }
 }
 
 // ## What those lists have to be
@@ -74,10 +76,11 @@ spec fn has_step(listed: [Step], verb: Verb, number: Int) -> Bool {
   any one in listed { one.verb == verb and one.mod.number == number }
 }
 
-// It has its modification's title, and the instructions and minutes for its own verb.
+// It has its modification's title and version, and the instructions and minutes for its own verb.
 pub spec fn is_as_defined(db: State, one: Step) -> Bool {
   db.mods.row(one.mod.number) is some(saved)
     and one.mod.title == saved.details.title
+    and one.version == saved.version
     and (if one.verb is :undo { one.procedure == saved.details.undo })
     and (if one.verb is :apply { one.procedure == saved.details.apply })
 }

@@ -17,14 +17,25 @@ pub fn State.change_board(edit self, id: Str, seen: Seen<Viewed>, entry: Entry) 
       and (if entry.change is :worked(done) { done.is_possible_on(was.mods) })
   }
 
+  // Work is never logged under a wording that its checklist hadn't shown.
+  claim if succeeds and entry.change is :worked(done) {
+    @log.row((id, seen.value.revision + 1)) is some(logged)
+      and every number in done.mods() { logged.version_of(number) == seen.value.version_of(number) }
+  }
+
   // Nobody's work on another board is disturbed.
   claim @boards.differs_only_at(old @boards, id)
 
   board = @board(id)
   if board.revision != seen.value.revision { fail @out_of_date(id, board) }
   @check_possible(id, board, entry.change)
+  versions = @versions_for(entry.change)
+  for number, version in versions {
+    if seen.value.version_of(number) != version { fail @reworded(number) }
+  }
+
   changed = board.after(entry.change)
-  @log.insert((id, changed.revision), Entry { ..entry, versions: @versions_for(entry.change) })
+  @log.insert((id, changed.revision), Entry { ..entry, versions })
   @boards.put(id, changed)
 }
 
@@ -47,6 +58,12 @@ fn State.out_of_date(self, id: Str, board: Board) -> calls.CallError {
   who = @names.get(@last_change(id, board).user_id) else "Someone"
   message: Text = "{who} changed {board.details.name} after this screen was loaded, so nothing was saved. Read what changed, and then try again."
   calls.invalid(message).with_code("board_changed")
+}
+
+fn State.reworded(self, number: Int) -> calls.CallError {
+  who = @names.get(@mod(number).present_wording().written.user_id) else "Someone"
+  message: Text = "{who} reworded M{number} after this checklist was loaded, so nothing was saved. Read both wordings, and then confirm that step or untick it."
+  calls.invalid(message).with_code("reworded")
 }
 
 fn State.check_possible(self, id: Str, board: Board, change: Change) {

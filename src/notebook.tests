@@ -1,15 +1,16 @@
 // Runs generated days in the lab on both the server and a plain notebook. The proofs leave out a
 // call that panics, restarts, and the log as it's read back, and this covers those.
+import calls { Seen }
 import server/scenarios { TestClient, kill, start }
 import ./bench
 import ./boards
 import ./history { Event, LoggedStep }
 import ./lab {
-  add_board, board_details, define_mods, edit_mod, firmware_engineer, hardware_engineer, seen_at,
-  work,
+  add_board, board_details, define_mods, edit_mod, firmware_engineer, hardware_engineer, work,
 }
 import ./main { play }
 import ./records { BoardDetails, ModDetails }
+import ./viewed { Viewed }
 
 with scenarios
 
@@ -32,7 +33,11 @@ type Action =
 
 type Day = List<Action> where it.size <= 24
 
-// One board's page in the notebook. `seen` has how many lines it had when each person last looked.
+// The title of each of M1 to M3, and how many wordings it has had.
+data Listed { title: Text, version: Int = 1 }
+
+// One board's page in the notebook. `seen` has how many lines it had when each person last looked,
+// and `versions_seen` has the wordings of that time.
 data Page {
   id: Text,
   details: BoardDetails,
@@ -40,6 +45,7 @@ data Page {
   is_retired: Bool = false,
   lines: List<Text> = ["hana: added"],
   seen: List<Int> = [1, 1, 1],
+  versions_seen: List<List<Int>> = List.filled(3, [1, 1, 1]),
 }
 
 fn Page.steps_of(self, deed: Deed) -> (List<Int>, List<Int>) {
@@ -51,7 +57,7 @@ fn Page.steps_of(self, deed: Deed) -> (List<Int>, List<Int>) {
 }
 
 // Returns whether the deed is accepted.
-fn Page.write(edit self, person: Person, deed: Deed, titles: [Text]) -> Bool {
+fn Page.write(edit self, person: Person, deed: Deed, catalog: [Listed]) -> Bool {
   if person is :finn { return false }
   if deed is :move(place) and place.name == @details.location { return true }
   if @seen[Int(person)] != @lines.size or @is_retired != (deed is :bring_back) { return false }
@@ -62,8 +68,10 @@ fn Page.write(edit self, person: Person, deed: Deed, titles: [Text]) -> Bool {
         return false
       }
 
+      versions = @versions_seen[Int(person)]
+      if (undo + apply).any(it => versions[it - 1] != catalog[it - 1].version) { return false }
       @applied = (@applied.filter(it => not undo.has(it)) + apply).sorted()
-      @lines.push("{person.name}: {work_line(named(undo, titles), named(apply, titles))}")
+      @lines.push("{person.name}: {work_line(named(undo, catalog), named(apply, catalog))}")
     }
     :move(place) => {
       @lines.push("{person.name}: moved from {@details.location} to {place.name}")
@@ -78,8 +86,8 @@ fn Page.write(edit self, person: Person, deed: Deed, titles: [Text]) -> Bool {
   true
 }
 
-fn named(numbers: [Int], titles: [Text]) -> List<Text> {
-  numbers.map(number => "M{number} {titles[number - 1]}")
+fn named(numbers: [Int], catalog: [Listed]) -> List<Text> {
+  numbers.map(number => "M{number} {catalog[number - 1].title}")
 }
 
 fn named_as_shown(steps: [LoggedStep]) -> List<Text> { steps.map(it => "M{it.number} {it.title}") }
@@ -99,16 +107,15 @@ fn amend(edit details: ModDetails, part: Part, count: Int) {
   }
 }
 
-fn send(client: TestClient, page: Page, seen: Int, deed: Deed) {
+fn send(client: TestClient, page: Page, person: Person, deed: Deed) {
+  versions = Map.of([1, 2, 3], number => (number, page.versions_seen[Int(person)][number - 1]))
+  seen = Seen.of(Viewed { revision: page.seen[Int(person)], versions })
   (undo, apply) = page.steps_of(deed)
   client.send(match deed {
-    :flip(_) | :swap(_, _) =>
-      Server.boards.record_work(page.id, seen_at(seen), work(undo, apply), "")
-    :move(place) => Server.boards.update(page.id, seen_at(seen), BoardDetails {
-      ..page.details,
-      location: place.name,
-    })
-    :retire | :bring_back => Server.boards.set_retired(page.id, seen_at(seen), deed is :retire, "")
+    :flip(_) | :swap(_, _) => Server.boards.record_work(page.id, seen, work(undo, apply), "")
+    :move(place) =>
+      Server.boards.update(page.id, seen, BoardDetails { ..page.details, location: place.name })
+    :retire | :bring_back => Server.boards.set_retired(page.id, seen, deed is :retire, "")
   })
 }
 
@@ -139,23 +146,28 @@ fn run_day(day: [Action]) {
     details: board_details(name),
   })
 
-  var titles: List<Text> = ["Pull-ups", "Crystal", "Bypass"]
+  var catalog = ["Pull-ups", "Crystal", "Bypass"].map(title => Listed { title })
   for count, action in day {
     match action {
       :fresh(person, which, deed) | :late(person, which, deed) => {
         edit page = pages[Int(which)]
-        if action is :fresh(_, _, _) { page.seen[Int(person)] = page.lines.size }
-        (client, before, seen) = (clients[Int(person)], copy page, page.seen[Int(person)])
-        if page.write(person, deed, titles) {
-          expect send(client, before, seen, deed) succeeds
+        if action is :fresh(_, _, _) {
+          page.seen[Int(person)] = page.lines.size
+          page.versions_seen[Int(person)] = catalog.map(it => it.version)
+        }
+
+        (client, before) = (clients[Int(person)], copy page)
+        if page.write(person, deed, catalog) {
+          expect send(client, before, person, deed) succeeds
         } else {
-          expect send(client, before, seen, deed) fails e
+          expect send(client, before, person, deed) fails e
             and e.kind == (if person is :finn { :forbidden } else { :invalid })
         }
       }
       :amend(number, part) => {
         edit_mod(clients[1], number, (edit details) => amend(edit details, part, count))
-        if part is :title { titles[number - 1] = "Title {count}" }
+        if part is :title { catalog[number - 1].title = "Title {count}" }
+        if part is not (:minutes | :purpose) { catalog[number - 1].version += 1 }
       }
       :restart => {
         kill()

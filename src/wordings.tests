@@ -1,11 +1,15 @@
 // What happens to the log and to open checklists when a modification is reworded.
-import test_tabs { css }
+import calls { Edit }
+import tasks
+import test_tabs { BrowserTab, css }
 import server/scenarios { kill, start, wait }
+import ./boards
 import ./lab {
-  Lab, add_board, define_mods, edit_mod, firmware_engineer, hardware_engineer, mods_on, record,
-  register_build, stocked_lab, work,
+  Lab, add_board, define_mods, edit_mod, firmware_engineer, hardware_engineer, mod_details, mods_on,
+  record, register_build, seen_at, stocked_lab, work,
 }
 import ./main { play }
+import ./mods
 
 with scenarios, test_tabs
 
@@ -129,5 +133,105 @@ test "each unread step leads to the wording of its own time" {
     expect tab.texts(css("h1, h3")) == ["M1 Wording 2 of 3", "Second"]
     tab.visit("/mods/1/wordings/{each(0, 4)}")
     expect tab.is_visible("M1 has no such wording.")
+  })
+}
+
+// ## Open checklists
+
+const confirm_m1 = "My work matches the new wording of M1"
+
+fn tick_both_steps(lab: Lab) -> BrowserTab {
+  tab = lab.hana.open_tab("/builds/{lab.v2}/on/{lab.evt_1}")
+  for step in ["Undo M2 Crystal", "Apply M1 Pull-ups"] { tab.click(step) }
+  tab
+}
+
+fn expect_refused(lab: Lab, tab: BrowserTab, was: Str, now: Str) {
+  tab.click("Save to the log")
+  expect tab.has_text(css("form"), "Hugo reworded M1 after this checklist was loaded")
+  expect lab.hana.send(Server.boards.one(lab.evt_1)).revision == 2
+  expect tab.texts(css(".reworded .prose")) == [was, "Remove Pull-ups.", now, "Remove Pull-ups."]
+}
+
+test "a reworded step is refused until it's confirmed or unticked" {
+  set_time_limit(2m)
+  (has_heard, confirms) = (each(true, false), each(true, false))
+  play(() => {
+    (lab, hugo) = (small_lab(), hardware_engineer("Hugo"))
+    tab = tick_both_steps(lab)
+    edit_mod(hugo, 1, (edit m1) => m1.apply.instructions = "Fit 2.2k.")
+    if has_heard { wait(3s) }
+    expect tab.is_visible(confirm_m1) == has_heard
+    expect_refused(lab, tab, "Fit Pull-ups.", "Fit 2.2k.")
+    tab.reload()
+    expect_refused(lab, tab, "Fit Pull-ups.", "Fit 2.2k.")
+    tab.click("Mods")
+    tab.back()
+    for _ in 0..2 { tab.click("Apply M1 Pull-ups") }
+    expect_refused(lab, tab, "Fit Pull-ups.", "Fit 2.2k.")
+
+    tab.click(if confirms { confirm_m1 } else { "Apply M1 Pull-ups" })
+    tab.click("Save to the log")
+    tab.visit("/boards/{lab.evt_1}")
+    expect tab.texts(css(".event")) == [
+      if confirms { "Undid M2 Crystal Applied M1 Pull-ups" } else { "Undid M2 Crystal" },
+      "Applied M2 Crystal",
+      "Added to the lab",
+    ]
+  })
+}
+
+test "confirming one wording doesn't confirm the next, even one that puts the first back" {
+  play(() => {
+    (lab, hugo) = (small_lab(), hardware_engineer("Hugo"))
+    tab = tick_both_steps(lab)
+    edit_mod(hugo, 1, (edit m1) => m1.apply.instructions = "Fit 2.2k.")
+    wait(3s)
+    tab.set_network(:offline)
+    next = each("Fit 1k.", "Fit Pull-ups.")
+    edit_mod(hugo, 1, (edit m1) => m1.apply.instructions = next)
+    tab.click(confirm_m1)
+    tab.set_network(:ok)
+    wait(10s)
+    expect_refused(lab, tab, "Fit 2.2k.", next)
+  })
+}
+
+test "new minutes and a new purpose aren't a new wording" {
+  play(() => {
+    lab = small_lab()
+    tab = tick_both_steps(lab)
+    edit_mod(hardware_engineer("Hugo"), 1, (edit m1) => (m1.apply.minutes, m1.reason) = (12, "I2C"))
+    wait(3s)
+    expect tab.texts(css("h2")) == ["2 steps, 37 min"]
+    tab.click("Save to the log")
+    expect mods_on(lab.hana, lab.evt_1) == [1]
+    for address in ["/", "/mods/1", "/boards/{lab.evt_1}"] {
+      tab.visit(address)
+      expect tab.count(css(".wording, .badge.warning")) == 0
+    }
+  })
+}
+
+test "work that's sent during a rewording is refused, or else logged under the old wording" {
+  play(() => {
+    (lab, hugo) = (small_lab(), hardware_engineer("Hugo"))
+    change = Edit.of(mod_details("Pull-ups", 10, 4), mod_details("Pull-downs"))
+    recording = Server.boards.record_work(lab.evt_1, seen_at(2), work(apply: [1]), "")
+    replies = simulate(only: [], () => tasks.map_index(2, i => {
+      if i == 0 {
+        lab.hana.post_call(recording)
+      } else {
+        hugo.post_call(Server.mods.update(1, change))
+      }
+    }))
+
+    expect replies[1].status() == 200
+    latest = lab.finn.open_tab("/boards/{lab.evt_1}").texts(css(".event"))[0]
+    if replies[0].status() == 200 {
+      expect latest == "Applied M1 Pull-ups Reworded since"
+    } else {
+      expect replies[0].contains("reworded") and latest == "Applied M2 Crystal"
+    }
   })
 }

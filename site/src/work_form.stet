@@ -12,6 +12,7 @@ import ./changed_notice { ChangedNotice }
 import ./checklist { Mark, tick_for }
 import ./parts { ModNumber }
 import ./reading { Reading }
+import ./reworded_notice { RewordedNotice }
 import ./words
 
 // What has been entered and not yet saved, which outlasts a reload.
@@ -84,6 +85,9 @@ pub view WorkForm(
             <StepHeading step={step}/>
           </label>
           if is_ticked or planned is not none { <p class="prose">{step.procedure.instructions}</p> }
+          if is_ticked and step.version != @so_far.version_of(step.mod.number) {
+            <RewordedNotice number={step.mod.number} so_far={edit @so_far}/>
+          }
         </li>
       }
     </ul>
