@@ -199,3 +199,16 @@ test "a sheet's ticks and note are still there after a reload" {
     expect mods_on(lab.hana, lab.evt_1).is_empty()
   })
 }
+
+test "a sheet says who made the board's latest entry, and when" {
+  play(() => {
+    (lab, hugo) = (stocked_lab(), hardware_engineer("Hugo"))
+    wait(29h + 30m)
+    hugo.send(Server.boards.record_work(lab.evt_1, seen_at(2), work(), "Smells warm."))
+    wait(2h)
+    for reader in [lab.hana, lab.finn] {
+      tab = reader.open_tab("/builds/{lab.v2}/on/{lab.evt_1}")
+      expect tab.is_visible("Latest log entry by Hugo on Mar 2, 2027, 2:30 PM")
+    }
+  })
+}
