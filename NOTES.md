@@ -5,7 +5,6 @@
 - **Does your own change in another tab count as "somebody else's"?** We say yes, since that screen is just as out of date.
 - **May a build's needs be corrected after it's registered?** We say yes, by any firmware engineer, since a conflict is often found later. The build shows who edited it last, but not what it said before. Archiving isn't signed at all.
 - **Who wrote a wording that was saved before wordings were kept?** The record doesn't say what an edit changed. So we credit whoever last edited the modification, or else whoever defined it. The alternative is always to credit the definer, who may never have seen those words.
-- **Should a printed sheet say how old it is?** It has no date, so nothing on paper shows that the board has changed since. The alternative is to print the board's last change on it.
 - **Are "hub debug" 1.0 and "hub" "debug 1.0" the same build?** We say no, so both can be registered with opposite needs, and every list calls both "hub debug 1.0". The alternative is to refuse a build whose whole title is taken.
 
 ## Rules that must always hold
@@ -46,6 +45,7 @@ The record:
 - After someone else's change, a screen that alters a board shows what they did, and is refused until you say that you've read it. Loading the screen again is only enough if it has no ticks or typing to bring back.
 - Whatever is entered to alter a board, or for a build, stays on the device, for that screen, until it's saved, canceled or discarded. A reason for retiring comes back as one, even if someone else has retired the board meanwhile.
 - If an edit to a board comes back after someone else has changed the same field, you're also asked which to keep.
+- A bench sheet gives the author, date and time of the board's latest log entry, on screen and on paper, in the reader's time zone.
 - A step that has been ticked on a bench sheet stays there, above the others, even if the build stops needing it. The warning of lost builds covers it too.
 - If a ticked step's wording has changed since the checklist was loaded, even before the tick, the checklist shows both. Saving is refused until you untick it or confirm that your work matches the new one. While there are ticks or a note to bring back, a reload or Back confirms nothing.
 - A tick is dropped once anyone logs work on its modification, even if they then reverse that.

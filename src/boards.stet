@@ -39,6 +39,8 @@ pub spec fn is_as_saved(db: State, board: ShownBoard) -> Bool {
     and board.is_retired == saved.is_retired
     and board.revision == saved.revision
     and labels.are_labels_of(db, board.mods, saved.mods)
+    and db.log.row((board.id, saved.revision)) is some(latest)
+    and board.changed == labels.byline(db, latest.made)
 }
 
 export query list(user: User, db: State) -> List<ShownBoard> {

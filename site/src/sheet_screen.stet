@@ -2,6 +2,7 @@
 // and a hardware engineer can tick it off.
 import drafts
 import icons { Icon }
+import locale
 import router
 import ../../src/account
 import ../../src/bench
@@ -17,6 +18,7 @@ view SheetScreen(build_id: Text, board_id: Text) at "/builds/{build_id}/on/{boar
   live sheet = await Server.bench.sheet(build_id, board_id)
   var so_far = Reading(@sheet.on_bench)
   live details = @sheet.on_bench.board.details
+  live changed = @sheet.on_bench.board.changed
 
   // Work that has been done still has to be recorded if the build stops needing it meanwhile.
   var has_begun = false
@@ -36,6 +38,7 @@ view SheetScreen(build_id: Text, board_id: Text) at "/builds/{build_id}/on/{boar
         " for {@sheet.build_title}"
       </h1>
       <p>{words.dotted(["Bench sheet", @details.design, @details.location])}</p>
+      <p class="as-of">"Latest log entry by {@changed.name} on {locale.date_time(@changed.at)}"</p>
     </hgroup>
     <button on.click={Window.print()}><Icon name={icons.printer}/>"Print"</button>
   </header>
