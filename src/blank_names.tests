@@ -1,8 +1,9 @@
 // A name that can't be seen can't be read, clicked or told from another.
 import test_tabs { css }
 import server/scenarios
+import ./account { signed_in }
 import ./boards
-import ./lab { add_board, hardware_engineer }
+import ./lab { add_board, hardware_engineer, stocked_lab }
 import ./main { play }
 
 with scenarios, test_tabs
@@ -13,5 +14,55 @@ test "a board can't be named only U+200B, though a name may have one" {
     expect add_board(hana, "\u{200b}") fails e and e.field == "name"
     _ = add_board(hana, "EVT-5\u{200b}")
     expect hana.send(Server.boards.list()).map(it => it.details.name) == ["EVT-5\u{200b}"]
+  })
+}
+
+// Each row is a field that takes a name, a version or a title.
+table Place    | address: Str         | field: Str   | button: Str {
+  new_board    | "/boards/new"        | "Name"       | "Add"
+  board        | "/boards/BOARD/edit" | "Name"       | "Save"
+  new_mod      | "/mods/new"          | "Title"      | "Define"
+  mod          | "/mods/1/edit"       | "Title"      | "Save"
+  new_firmware | "/builds/new"        | "Firmware"   | "Register"
+  new_version  | "/builds/new"        | "Version"    | "Register"
+  firmware     | "/builds/BUILD/edit" | "Firmware"   | "Save"
+  version      | "/builds/BUILD/edit" | "Version"    | "Save"
+  invitation   | "/people"            | "Their name" | "Invite"
+  person       | "/people"            | "Their name" | "Save"
+}
+
+test "every form refuses an invisible name at its field, just as it does a blank one" {
+  set_time_limit(5m)
+  place = each(Place.all)
+  play(() => {
+    lab = stocked_lab()
+    user = match place {
+      :new_board | :board | :new_mod | :mod => lab.hana
+      :invitation | :person => signed_in("admin")
+      else => lab.finn
+    }
+
+    tab = user.open_tab(place.address.replace("BOARD", lab.evt_1).replace("BUILD", lab.v2))
+    match place {
+      :new_mod => for verb in ["apply", "undo"] {
+        for field in ["How to {verb} it", "Minutes to {verb}"] { tab.type(field, "5") }
+      }
+      :new_firmware | :new_version => for field in ["Firmware", "Version"] { tab.type(field, "5") }
+      :invitation => {
+        tab.click("Invite someone")
+        tab.type("Their email", "ann@example.com")
+      }
+      :person => for step in ["Manage finn@example.com", "Rename"] { tab.click(step) }
+      else => {}
+    }
+
+    refusals = [" ", "\u{200b}", "\u{a0}\u{2060}", "\u{3164}"].map(name => {
+      tab.type(place.field, name)
+      tab.click(place.button)
+      tab.texts(css("div:has(> .field-error)"))
+    })
+
+    expect refusals[0].size == 1 and refusals[0][0].starts_with(place.field)
+    expect refusals.all(it => it == refusals[0])
   })
 }

@@ -18,6 +18,16 @@ pub fn name_key(name: Str) -> Text {
   unicode.name_key(drawn.join(""))
 }
 
+// Whether a name has nothing to see. U+2800 is the braille pattern with no dots. The types of names
+// can't ask this, since rows that were saved with such a name still have to be read.
+pub fn looks_blank(name: Str) -> Bool {
+  drawn = unicode.trim_where(name, c => {
+    c.is_space() or unicode.is_default_ignorable(c) or c.is_unsafe_to_print() or c == '\u{2800}'
+  })
+
+  drawn.is_empty()
+}
+
 // ## Modifications
 
 pub type ModTitle = Text

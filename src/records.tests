@@ -26,3 +26,10 @@ test "any further letter, digit or sign makes a name different" (before: Text, a
     expect name_key("{before}{extra}{after}") != name_key("{before}{after}")
   }
 }
+
+test "a name looks blank unless it has a character that's drawn" {
+  for extra in unseen + ['\u{7}', '\u{2800}'] {
+    expect looks_blank("{extra}") and looks_blank("\u{a0}{extra}\u{2060}")
+    for drawn in "a0.-é板⠁".chars { expect not looks_blank("{extra}{drawn}{extra}") }
+  }
+}

@@ -1,6 +1,6 @@
 // The longer conditions of `State.rules` and `State.invariants`. Each compares the State before a
 // change with the one after.
-import ./records { Board, Stamp }
+import ./records { Board, Stamp, looks_blank }
 import ./state { State }
 
 // Each board that changed has a new entry, and is just what that entry makes of it. So reading a
@@ -103,6 +103,27 @@ pub proof fn no_wording_changes(
 ) {
   require wordings_are_kept(before, after, made)
   claim if before.wording(number, version) is some(was) { after.wording(number, version) == was }
+}
+
+// A name that's already saved may stay as it is.
+pub fn new_names_can_be_seen(before: State, after: State) -> Bool {
+  after.boards.all_new_values(before.boards, it => it.details.name, name => not looks_blank(name))
+    and after.builds.all_new_values(
+      before.builds,
+      it => it.details.name,
+      name => not looks_blank(name),
+    )
+    and after.builds.all_new_values(
+      before.builds,
+      it => it.details.version,
+      name => not looks_blank(name),
+    )
+    and after.mods.all_new_values(
+      before.mods,
+      it => it.details.title,
+      name => not looks_blank(name),
+    )
+    and after.names.all_new_values(before.names, it => it, name => not looks_blank(name))
 }
 
 pub fn nothing_is_deleted(before: State, after: State) -> Bool {

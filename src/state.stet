@@ -153,6 +153,12 @@ pub State is saved_state.Stored {
     )
     proved require kept_retired
 
+    kept_visible = tx.keeps_rule(
+      "no name, version or title is given that looks blank",
+      rules.new_names_can_be_seen(before, after),
+    )
+    proved require kept_visible
+
     kept_rows = tx.keeps_rule("nothing is deleted", rules.nothing_is_deleted(before, after))
     proved require kept_rows
   }

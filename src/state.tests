@@ -196,6 +196,24 @@ test "a retired board takes no change but its return" {
   }
 }
 
+test "no name, version or title is given that looks blank" {
+  name = each("\u{3164}", "5\u{3164}")
+  is_seen = name.starts_with("5")
+  expect is_change_allowed(small_lab(), "new", :added(board_details(name))) == is_seen
+  mod = Mod { ..a_mod(), details: mod_details(name) }
+  expect is_allowed("hana", current => current.mods.put(3, mod)) == is_seen
+  expect is_allowed("bo", current => current.names.put("bo", name)) == is_seen
+  var build = a_build()
+  if each(false, true) { build.details.name = name } else { build.details.version = name }
+  expect is_allowed("finn", current => current.builds.put("v1", build)) == is_seen
+}
+
+test "a board that was saved with a blank name can still be worked on" {
+  var before = small_lab()
+  force_change(edit before, "old", :added(board_details("\u{200b}")))
+  expect is_change_allowed(before, "old", :worked(work(apply: [1])))
+}
+
 test "only modifications that exist are named" {
   expect not is_allowed("hana", current => force_work(edit current, stamp("hana"), 3, 3))
   unknown = each(a_build(required: [3]), a_build(forbidden: [3]))
