@@ -60,7 +60,8 @@ pub fn add_board(engineer: TestClient, name: Name, applied: [Int] = []) -> Text 
 // Records work as if from a screen that has just been loaded.
 pub fn record(engineer: TestClient, id: Str, done: Work) {
   loaded = engineer.send(Server.bench.open(id))
-  versions = Map.of(loaded.steps, step => (step.mod.number, step.version))
+  reworded = loaded.steps.filter(step => step.version > 1)
+  versions = Map.of(reworded, step => (step.mod.number, step.version))
   seen = Seen.of(Viewed { revision: loaded.board.revision, versions })
   engineer.send(Server.boards.record_work(id, seen, done, ""))
 }
