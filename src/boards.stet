@@ -60,12 +60,12 @@ export query one(user: User, db: State, id: Text) -> ShownBoard {
 // Returns the new board's id. It starts with no modifications.
 export mutation add(edit db: State, edit tx: Tx, details: BoardDetails) -> Text {
   claim if (old db).is_engineer(tx.user_id, :hardware)
-      and is_name_free(old db, details.name, none) {
+      and can_take_name(old db, details.name, none) {
     succeeds
   }
 
   claim if succeeds {
-    is_name_free(old db, details.name, result)
+    can_take_name(old db, details.name, result)
       and (old db).boards.row(result) is none
       and db.boards.row(result) is some(now)
       and now.details == details
@@ -131,7 +131,7 @@ export mutation update(
     succeeds
       == (may_change(old db, tx, id, seen)
         and (old db).boards.row(id)?.is_retired == false
-        and is_name_free(old db, details.name, id))
+        and can_take_name(old db, details.name, id))
   }
 
   claim if succeeds and not is_same {
@@ -184,8 +184,9 @@ spec fn may_change(db: State, tx: Tx, id: Text, seen: Seen<Viewed>) -> Bool {
   db.is_engineer(tx.user_id, :hardware) and db.boards.row(id)?.revision == seen.value.revision
 }
 
-spec fn is_name_free(db: State, name: Str, own_id: Text?) -> Bool {
-  every id: Text {
+// The name can be seen, and no other board has it.
+spec fn can_take_name(db: State, name: Str, own_id: Text?) -> Bool {
+  not records.looks_blank(name) and every id: Text {
     if db.boards.row(id) is some(board) and own_id != id {
       records.name_key(board.details.name) != records.name_key(name)
     }

@@ -122,6 +122,8 @@ export mutation set_archived(user: User, edit db: State, edit tx: Tx, id: Text, 
 fn check_details(db: State, id: Str, details: BuildDetails) {
   claim succeeds == can_save(db, details, id)
 
+  records.check_visible(details.name, "name")
+  records.check_visible(details.version, "version")
   db.check_defined(details.needs.required)
   db.check_defined(details.needs.forbidden)
   if db.builds.find(it => it.release, details.release_key()) is some((other_id, _))
@@ -132,11 +134,16 @@ fn check_details(db: State, id: Str, details: BuildDetails) {
 
 // ## The words that those claims use
 
-// The details name only modifications that exist, and no other build has their name and version.
+// The details name only modifications that exist. Their name and version can be seen, and no other
+// build has both.
 spec fn can_save(db: State, details: BuildDetails, own_id: Text?) -> Bool {
-  db.defines(details.needs.required) and db.defines(details.needs.forbidden) and every id: Text {
-    if db.builds.row(id) is some(other) and own_id != id {
-      other.details.release_key() != details.release_key()
+  not records.looks_blank(details.name)
+    and not records.looks_blank(details.version)
+    and db.defines(details.needs.required)
+    and db.defines(details.needs.forbidden)
+    and every id: Text {
+      if db.builds.row(id) is some(other) and own_id != id {
+        other.details.release_key() != details.release_key()
+      }
     }
-  }
 }

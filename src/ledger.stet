@@ -2,7 +2,7 @@
 part of state
 
 pub fn State.add_board(edit self, id: Str, details: BoardDetails, made: Stamp) {
-  @check_name_is_free(id, details.name)
+  @check_name(id, details.name)
   board = Board { details }.after(:added(details))
   @log.insert((id, board.revision), Entry { change: :added(details), note: "", made })
   @boards.insert(id, board)
@@ -40,6 +40,13 @@ pub fn State.change_board(edit self, id: Str, seen: Seen<Viewed>, entry: Entry) 
 }
 
 fn State.versions_for(self, change: Change) -> Map<Int, Int> {
+  claim if change is :worked(done) {
+    every number: Int {
+      result.get(number)
+        == (if done.mods().has(number) { @mods.row(number)?.version } else { none })
+    }
+  }
+
   :worked(work) = change else return Map()
   Map.of(work.mods().keys(), number => (number, @mod(number).version))
 }
@@ -73,7 +80,7 @@ fn State.check_possible(self, id: Str, board: Board, change: Change) {
     _ if board.is_retired => fail calls.invalid("{name} is retired. Return it to service first.")
     :retired => {}
     :added(_) => panic("only add_board logs that")
-    :edited(_, details) => @check_name_is_free(id, details.name)
+    :edited(_, details) => @check_name(id, details.name)
     :worked(work) => {
       @check_defined(work.apply)
       if not work.is_possible_on(board.mods) {
@@ -83,7 +90,8 @@ fn State.check_possible(self, id: Str, board: Board, change: Change) {
   }
 }
 
-fn State.check_name_is_free(self, id: Str, name: Str) {
+fn State.check_name(self, id: Str, name: Str) {
+  records.check_visible(name, "name")
   if @boards.find(it => it.name, records.name_key(name)) is some((other_id, _)) and other_id != id {
     fail calls.invalid("Another board already has that name.", field: "name")
   }

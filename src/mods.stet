@@ -87,7 +87,8 @@ fn builds_where(user: User, db: State, is_wanted: fn(Needs) -> Bool) -> List<Bui
 
 // Returns the new modification's number. None is ever deleted, so a number is never reused.
 export mutation define(edit db: State, edit tx: Tx, details: ModDetails) -> Int {
-  claim succeeds == (old db).is_engineer(tx.user_id, :hardware)
+  claim succeeds
+    == ((old db).is_engineer(tx.user_id, :hardware) and not records.looks_blank(details.title))
   claim if succeeds {
     (old db).mods.row(result) is none
       and db.mods.row(result) == Mod { details, defined: access.stamp_of(tx) }
@@ -95,6 +96,7 @@ export mutation define(edit db: State, edit tx: Tx, details: ModDetails) -> Int 
   }
 
   defined = access.as_engineer(db, tx, :hardware)
+  check_title(details)
   number = db.mods.size() + 1
   db.mods.insert(number, Mod { details, defined })
   number
@@ -111,7 +113,8 @@ export mutation update(
   claim succeeds
     == ((old db).is_engineer(tx.user_id, :hardware)
       and (old db).mods.row(number) is some(was)
-      and change.over(was.details) returns _)
+      and change.over(was.details) returns typed
+      and not records.looks_blank(typed.title))
 
   claim if succeeds {
     (old db).mods.row(number) is some(was)
@@ -125,9 +128,19 @@ export mutation update(
       and db.mods.differs_only_at((old db).mods, number)
   }
 
+  // Whichever wording a logged step led to, it still does.
+  claim every any_number: Int {
+    every version: Int {
+      if (old db).wording(any_number, version) is some(kept) {
+        db.wording(any_number, version) == kept
+      }
+    }
+  }
+
   edited = access.as_engineer(db, tx, :hardware)
   saved = access.mod(db, user, number)
   details = change.over(saved.details)
+  check_title(details)
   if details == saved.details { return details }
 
   present = saved.present_wording()
@@ -145,4 +158,8 @@ export mutation update(
   }
 
   details
+}
+
+fn check_title(details: ModDetails) {
+  records.check_visible(details.title, "title", "Enter a title of up to 80 characters.")
 }

@@ -12,6 +12,7 @@ import ../share/disciplines { Discipline }
 import ./account
 import ./account { UserName }
 import ./account_mail
+import ./records
 import ./roles
 import ./roles { Role }
 import ./state { database, State }
@@ -72,6 +73,7 @@ data Invitation { name: UserName, email: Text, disciplines: Set<Discipline> }
 
 Invitation is backend.Change {
   fn save(self, staff: Staff, edit db: State, edit tx: Tx) {
+    check_name(@name)
     member = password_reset.invite(edit tx, @email, members.as_staff(staff), database)
     db.names.put(member.id, @name)
     db.disciplines.put(member.id, @disciplines)
@@ -85,12 +87,20 @@ export mutation withdraw(staff: Staff, edit db: State, edit tx: Tx, id: Text) {
   db.disciplines.remove(id)
 }
 
+// It's a record so that a refusal can name its field.
+pub data NameForm { name: UserName }
+
 // Only admins can rename people, since a name signs the entries in the log.
-export mutation rename(_: Staff, edit db: State, id: Text, change: Edit<UserName>) -> UserName {
+export mutation rename(_: Staff, edit db: State, id: Text, change: Edit<NameForm>) -> NameForm {
   saved = db.names.get(id) else fail calls.not_found("That person no longer has an account.")
-  name = change.over(saved)
-  db.names.put(id, name)
-  name
+  entered = change.over(NameForm { name: saved })
+  check_name(entered.name)
+  db.names.put(id, entered.name)
+  entered
+}
+
+fn check_name(name: Str) {
+  records.check_visible(name, "name", "Enter a name of up to 100 characters.")
 }
 
 // This sets one discipline, so that a screen that's out of date can't put back the other.

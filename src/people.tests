@@ -63,7 +63,8 @@ test "an engineer can't invite anyone, give a role or change an account" with sc
     ((ann, ann_id), (_, bo_id)) = (invited("ann", [:firmware]), invited("bo"))
     inviting = Server.people.invite("cy", "cy@example.com", Set())
     expect ann.send(inviting) fails e and e.kind is :forbidden
-    renaming = Server.people.rename(ann_id, Edit.of("ann", "bo"))
+    renaming =
+      Server.people.rename(ann_id, Edit.of(NameForm { name: "ann" }, NameForm { name: "bo" }))
     expect ann.send(renaming) fails e and e.kind is :forbidden
     for call in [
       Server.people.set_discipline(ann_id, :hardware, true),

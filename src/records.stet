@@ -1,4 +1,5 @@
 // The rows that the server saves. A form shows the message that follows each `where`.
+import calls
 import fields
 import unicode
 import ../share/fit { Needs, Work }
@@ -26,6 +27,11 @@ pub fn looks_blank(name: Str) -> Bool {
   })
 
   drawn.is_empty()
+}
+
+// `message` is the one that the field's type has for a blank entry.
+pub fn check_visible(name: Str, field: Str, message: Str = "Enter from 1 to 40 characters.") {
+  if looks_blank(name) { fail calls.invalid(message, field: field) }
 }
 
 // ## Modifications

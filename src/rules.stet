@@ -93,18 +93,6 @@ pub fn wordings_are_kept(before: State, after: State, made: Stamp) -> Bool {
   in_mods and in_earlier
 }
 
-// So whatever a modification's number and a version have once led to, they always will.
-pub proof fn no_wording_changes(
-  before: State,
-  after: State,
-  made: Stamp,
-  number: Int,
-  version: Int,
-) {
-  require wordings_are_kept(before, after, made)
-  claim if before.wording(number, version) is some(was) { after.wording(number, version) == was }
-}
-
 // A name that's already saved may stay as it is.
 pub fn new_names_can_be_seen(before: State, after: State) -> Bool {
   after.boards.all_new_values(before.boards, it => it.details.name, name => not looks_blank(name))
@@ -123,7 +111,6 @@ pub fn new_names_can_be_seen(before: State, after: State) -> Bool {
       it => it.details.title,
       name => not looks_blank(name),
     )
-    and after.names.all_new_values(before.names, it => it, name => not looks_blank(name))
 }
 
 pub fn nothing_is_deleted(before: State, after: State) -> Bool {

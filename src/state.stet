@@ -84,6 +84,9 @@ pub State is saved_state.Stored {
     only_own_name = names.all_changes(before.names, (member_id, _, _) => member_id == tx.user_id)
     tx.guard_rule("only an admin can set someone else's name", only_own_name or is_admin)
 
+    are_visible = names.all_new_values(before.names, it => it, it => not records.looks_blank(it))
+    tx.guard_rule("nobody is given a name that looks blank", are_visible)
+
     // A name signs the log, so its owner can't change it either.
     kept_names = tx.keeps_rule(
       "only an admin can rename someone",
@@ -189,6 +192,8 @@ pub fn State.is_engineer(self, user_id: Str, discipline: Discipline) -> Bool {
 
 // For a number that a saved row has.
 pub fn State.mod(self, number: Int) -> Mod {
+  claim identical(@mods.row(number), some(result))
+
   @mods.get(number) else panic("saved rows only name modifications that exist")
 }
 

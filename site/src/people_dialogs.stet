@@ -3,7 +3,7 @@ import editing { Draft }
 import widgets/dialog
 import widgets/toasts
 import ../../share/disciplines { Discipline }
-import ../../src/people { Person }
+import ../../src/people { NameForm, Person }
 import ./layout { Field }
 
 pub view InviteDialog(on.close) {
@@ -36,7 +36,7 @@ pub view InviteDialog(on.close) {
 }
 
 pub view RenameDialog(person: Person, on.close) {
-  var draft = Draft.of(person.name)
+  var draft = Draft.of(NameForm { name: person.name })
 
   <dialog.Dialog aria-label="Rename {person.name}" on.close={on.close()}>
     <form
@@ -48,7 +48,7 @@ pub view RenameDialog(person: Person, on.close) {
       }
     >
       <h2>"Rename {person.name}"</h2>
-      <Field label="Their name" value={edit @draft} required/>
+      <Field label="Their name" value={edit @draft.name} required/>
       <footer>
         <button type="button" on.click={on.close()}>"Cancel"</button>
         <button class="primary">"Save"</button>
