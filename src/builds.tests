@@ -156,6 +156,25 @@ test "an edit to one need doesn't drop another that someone has just added" with
   })
 }
 
+test "someone who clears a need that has just been reversed is told what it is now" with test_tabs {
+  (answer, forbidden) = each(("Keep mine", "M2 Crystal"), ("Use theirs", "M1 Pull-ups M2 Crystal"))
+  play(() => {
+    define_mods(hardware_engineer("Hana"))
+    (finn, fay) = (firmware_engineer("Finn"), firmware_engineer("Fay"))
+    id = register_build(finn, "2.0", required: [1], forbidden: [2])
+    (his, hers) = (finn.open_tab("/builds/{id}/edit"), fay.open_tab("/builds/{id}/edit"))
+    his.click("M1 Either way")
+    for step in ["M1 Forbidden", "Save"] { hers.click(step) }
+    his.click("Save")
+    expect his.is_visible("M1 Pull-ups is now forbidden.")
+
+    his.click(answer)
+    wait(1s)
+    his.click("Save")
+    expect his.texts(css(".needs")) == ["Requires Nothing", "Forbids {forbidden}"]
+  })
+}
+
 const stances: List<Text> = ["Required", "Either way", "Forbidden"]
 
 // Each person moves one modification on from the stance that it had, and Finn also forbids M3.
