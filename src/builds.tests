@@ -222,3 +222,58 @@ fn insist_on_saving(tab: BrowserTab) {
   wait(1s)
   tab.click("Save")
 }
+
+const new_stances: List<Text> = ["is now required", "can now be either way", "is now forbidden"]
+
+// Finn and Fay take M1 and M2 in opposite directions, and only Finn changes M3.
+test "each need that two people dispute is asked about by name, with the other's choice"
+    with test_tabs {
+  set_time_limit(5m)
+  (before, step, is_reloaded) = (each(0..3), each(1, 2), each(false, true))
+  (finns, fays) = ((before + step) % 3, (before + 3 - step) % 3)
+  play(() => {
+    define_mods(hardware_engineer("Hana"))
+    (finn, fay) = (firmware_engineer("Finn"), firmware_engineer("Fay"))
+    at_first = [before, before, 0]
+    id = register_build(
+      finn,
+      "1.0",
+      with_stance(at_first, "Required"),
+      with_stance(at_first, "Forbidden"),
+    )
+    (his, hers) = (finn.open_tab("/builds/{id}/edit"), fay.open_tab("/builds/{id}/edit"))
+    for number in 1..=2 {
+      his.click("M{number} {stances[finns]}")
+      hers.click("M{number} {stances[fays]}")
+    }
+
+    his.click("M3 Either way")
+    expect his.texts(css(".theirs")).is_empty()
+    hers.click("Save")
+    if is_reloaded { his.reload() }
+    his.click("Save")
+    expect his.texts(css(".theirs"))
+      == ["M1 Pull-ups {new_stances[fays]}.", "M2 Crystal {new_stances[fays]}."]
+
+    his.click(css(".need:nth-child(1) button", text: "Use theirs"))
+    his.click(css(".need:nth-child(2) button", text: "Keep mine"))
+    wait(1s)
+    his.click("Save")
+    after = [fays, finns, 1]
+    expect finn.send(Server.builds.one(id)).details
+      == build_details("1.0", with_stance(after, "Required"), with_stance(after, "Forbidden"))
+  })
+}
+
+test "a modification that's defined during an edit can be chosen, and doesn't stop the save"
+    with test_tabs {
+  play(() => {
+    (hana, finn) = (hardware_engineer("Hana"), firmware_engineer("Finn"))
+    tab = finn.open_tab("/builds/{register_build(finn, "1.0")}/edit")
+    tab.type("Notes", "Needs a rework.")
+    define_mods(hana)
+    wait(3s)
+    for step in ["M2 Required", "Save"] { tab.click(step) }
+    expect tab.texts(css("#required a")) == ["M2 Crystal"]
+  })
+}
