@@ -41,7 +41,7 @@ The record:
 - A modification's *wording* is its title and its two sets of instructions, and not its minutes or purpose. Its screen has the earlier ones, newest first, with who wrote each and when. Putting an earlier one back makes a new one.
 - No two boards share a name, and no two builds share a name and a version. Case, spaces of any kind and invisible characters don't make a name different.
 - A name, a version or a title that has only spaces and invisible characters is refused as a blank one is, and so is such a name for a person. One that was saved earlier stays, and has to be replaced when its record is next edited.
-- If two people edit a build at once, their needs are merged one modification at a time. The later is stopped once, and is asked about any that both have changed.
+- If two people edit a build at once, their needs are merged one modification at a time. The later is stopped once, and is asked about any that both have changed, by its name and with the other's choice.
 - Work with several steps is recorded whole or not at all. A note can be logged with no steps.
 - After someone else's change, a screen that alters a board shows what they did, and is refused until you say that you've read it. Loading the screen again is only enough if it has no ticks or typing to bring back.
 - Whatever is entered to alter a board, or for a build, stays on the device, for that screen, until it's saved, canceled or discarded. A reason for retiring comes back as one, even if someone else has retired the board meanwhile.

@@ -8,6 +8,8 @@ pub data Needs { required: Set<Int> = Set(), forbidden: Set<Int> = Set() }
 
 pub Needs is fields.Fields
 
+pub fn Needs.mods(self) -> Set<Int> { @required.union(@forbidden) }
+
 pub table Verb | to_do: Str | done: Str {
   undo         | "Undo"     | "Undid"
   apply        | "Apply"    | "Applied"

@@ -91,6 +91,8 @@ a.badge:hover { text-decoration: underline }
 /* Builds */
 .needs { align-content: start; --gap: .5rem }
 .need { flex-wrap: wrap; align-items: center }
+.theirs { display: block; margin-top: .4rem; color: var(--copper) }
+.need:not(:has(.field-error)) .theirs { display: none }
 .need .required[aria-pressed=true] { background: var(--primary); color: var(--primary-foreground) }
 .need .forbidden[aria-pressed=true] { background: #b3261e; color: white }
 .steps { display: grid; gap: .35rem; padding-block: .3rem }

@@ -4,7 +4,9 @@ import fields
 import ../share/fit { Needs }
 import ./records { BuildDetails, Name, Note }
 
-pub type Stance = required | forbidden
+// A need that has been cleared keeps its row, as `either`. If someone has removed a row, Stet can't
+// ask about it in its own place, or bring back a draft that changes it.
+pub type Stance = required | either | forbidden
 pub data Need { key number: Int, stance: Stance }
 
 pub type NeedRows = List<Need>
@@ -17,15 +19,25 @@ pub Need is fields.Fields
 pub BuildForm is fields.Fields
 
 // The rows are in the order of their numbers.
-pub fn of(saved: BuildDetails) -> BuildForm {
+pub fn of(saved: BuildDetails, named_before: Set<Int> = Set()) -> BuildForm {
   claim result.says(saved)
 
-  needs = saved.needs.required.union(saved.needs.forbidden).keys().sorted().map(number => Need {
-    number,
-    stance: if saved.needs.required.has(number) { :required } else { :forbidden },
-  })
+  numbers = saved.needs.mods().union(named_before).keys().sorted()
+  needs = numbers.map(number => Need { number, stance: stance_on(saved.needs, number) })
+  prove every number: Int {
+    if saved.needs.mods().has(number) { numbers.has(number) }
+  }
+
+  prove every number in numbers {
+    needs.has(Need { number, stance: stance_on(saved.needs, number) })
+  }
 
   BuildForm { name: saved.name, version: saved.version, notes: saved.notes, needs }
+}
+
+fn stance_on(needs: Needs, number: Int) -> Stance {
+  if needs.required.has(number) { return :required }
+  if needs.forbidden.has(number) { :forbidden } else { :either }
 }
 
 pub fn BuildForm.to_save(self) -> BuildDetails {

@@ -25,7 +25,7 @@ fn shown(db: State, id: Str, saved: Build) -> ShownBuild {
   ShownBuild {
     id,
     title: saved.title(),
-    details: build_form.of(saved.details),
+    details: build_form.of(saved.details, saved.named_before),
     required: labels.mods(db, saved.details.needs.required),
     forbidden: labels.mods(db, saved.details.needs.forbidden),
     is_archived: saved.is_archived,
@@ -81,28 +81,36 @@ export mutation update(
   claim succeeds
     == ((old db).is_engineer(tx.user_id, :firmware)
       and (old db).builds.row(id) is some(was)
-      and change.over(build_form.of(was.details)) returns typed
+      and change.over(build_form.of(was.details, was.named_before)) returns typed
       and can_save(old db, typed.to_save(), id))
 
   claim if succeeds {
     (old db).builds.row(id) is some(was)
-      and change.over(build_form.of(was.details)) returns typed
+      and change.over(build_form.of(was.details, was.named_before)) returns typed
       and result.says(typed.to_save())
       and db.builds.row(id)
         == (if typed.to_save() == was.details {
           was
         } else {
-          Build { ..was, details: typed.to_save(), edited: access.stamp_of(tx) }
+          Build {
+            ..was,
+            details: typed.to_save(),
+            edited: access.stamp_of(tx),
+            named_before: was.named_before.union(was.details.needs.mods()),
+          }
         })
       and db.builds.differs_only_at((old db).builds, id)
   }
 
   edited = access.as_engineer(db, tx, :firmware)
   saved = access.build(db, user, id)
-  details = change.over(build_form.of(saved.details)).to_save()
+  details = change.over(build_form.of(saved.details, saved.named_before)).to_save()
   check_details(db, id, details)
-  if details != saved.details { db.builds.put(id, Build { ..saved, details, edited }) }
-  build_form.of(details)
+  if details == saved.details { return build_form.of(details, saved.named_before) }
+
+  named_before = saved.named_before.union(saved.details.needs.mods())
+  db.builds.put(id, Build { ..saved, details, edited, named_before })
+  build_form.of(details, named_before)
 }
 
 export mutation set_archived(user: User, edit db: State, edit tx: Tx, id: Text, is_archived: Bool) {

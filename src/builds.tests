@@ -260,8 +260,9 @@ test "each need that two people dispute is asked about by name, with the other's
     wait(1s)
     his.click("Save")
     after = [fays, finns, 1]
-    expect finn.send(Server.builds.one(id)).details
-      == build_details("1.0", with_stance(after, "Required"), with_stance(after, "Forbidden"))
+    saved = finn.send(Server.builds.one(id))
+    expect saved.required.map(mod => mod.number) == with_stance(after, "Required")
+    expect saved.forbidden.map(mod => mod.number) == with_stance(after, "Forbidden")
   })
 }
 
@@ -275,5 +276,21 @@ test "a modification that's defined during an edit can be chosen, and doesn't st
     wait(3s)
     for step in ["M2 Required", "Save"] { tab.click(step) }
     expect tab.texts(css("#required a")) == ["M2 Crystal"]
+  })
+}
+
+test "two people who clear the same need aren't asked about it" with test_tabs {
+  play(() => {
+    define_mods(hardware_engineer("Hana"))
+    (finn, fay) = (firmware_engineer("Finn"), firmware_engineer("Fay"))
+    id = register_build(finn, "1.0", required: [1])
+    (his, hers) = (finn.open_tab("/builds/{id}/edit"), fay.open_tab("/builds/{id}/edit"))
+    for step in ["M1 Either way", "M3 Forbidden"] { his.click(step) }
+    for step in ["M1 Either way", "Save"] { hers.click(step) }
+    if each(false, true) { his.reload() }
+    his.click("Save")
+    expect not his.is_visible("Keep mine")
+    insist_on_saving(his)
+    expect his.texts(css(".needs")) == ["Requires Nothing", "Forbids M3 Bypass"]
   })
 }

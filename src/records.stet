@@ -143,11 +143,13 @@ pub BuildDetails is fields.Fields
 
 pub fn BuildDetails.release_key(self) -> (Text, Text) { (name_key(@name), name_key(@version)) }
 
+// `named_before` has the modifications in its earlier needs, and only its form reads that.
 pub data Build {
   details: BuildDetails,
   registered: Stamp,
   edited: Stamp? = none,
   is_archived: Bool = false,
+  named_before: Set<Int> = Set(),
 }
 
 pub fn Build.title(self) -> Text { "{@details.name} {@details.version}" }

@@ -3,7 +3,7 @@ import drafts
 import editing { Draft }
 import router
 import ../../src/account
-import ../../src/build_form { BuildForm }
+import ../../src/build_form { BuildForm, Need }
 import ../../src/builds
 import ../../src/mods { ShownMod }
 import ./layout { Field, Shell }
@@ -51,7 +51,7 @@ view RegisterForm(catalog: [ShownMod], previous: BuildForm?) {
     }
   >
     <drafts.Autosave name="build"/>
-    <BuildFields catalog={catalog} details={edit @draft}/>
+    <BuildFields catalog={catalog} saved={[]} details={edit @draft}/>
     <footer>
       <button
         type="button"
@@ -86,7 +86,7 @@ view EditBuild(id: Text) at "/builds/{id}/edit" in Shell {
       }
     >
       <drafts.Autosave name="build"/>
-      <BuildFields catalog={@catalog} details={edit @draft}/>
+      <BuildFields catalog={@catalog} saved={@build.details.needs} details={edit @draft}/>
       <footer>
         <button
           type="button"
@@ -103,11 +103,11 @@ view EditBuild(id: Text) at "/builds/{id}/edit" in Shell {
   </OnlyFor>
 }
 
-view BuildFields(catalog: [ShownMod], edit details: Draft<BuildForm>) {
+view BuildFields(catalog: [ShownMod], saved: [Need], edit details: Draft<BuildForm>) {
   <div class="columns">
     <Field label="Firmware" value={edit @details.name} placeholder="Such as sensor-hub" required/>
     <Field label="Version" value={edit @details.version} placeholder="A tag or a commit" required/>
   </div>
   <div><label>"Notes" <textarea value={edit @details.notes}></textarea></label></div>
-  <NeedsPicker catalog={catalog} needs={edit @details.needs}/>
+  <NeedsPicker catalog={catalog} saved={saved} needs={edit @details.needs}/>
 }
