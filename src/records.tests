@@ -33,3 +33,17 @@ test "a name looks blank unless it has a character that's drawn" {
     for drawn in "a0.-é板⠁".chars { expect not looks_blank("{extra}{drawn}{extra}") }
   }
 }
+
+test "a modification from before wordings were kept has its first, by whoever saved it last" {
+  (hana, hugo) = (
+    Stamp { user_id: "hana", at: Moment.epoch() },
+    Stamp { user_id: "hugo", at: Moment.epoch() + 1h },
+  )
+  procedure = Procedure { instructions: "Solder it.", minutes: 5 }
+  details = ModDetails { title: "Pull-ups", reason: "", apply: procedure, undo: procedure }
+  saved = Mod { details, defined: hana }
+  expect saved.present_wording().written == hana
+  expect Mod { ..saved, edited: hugo }.present_wording().written == hugo
+  expect Entry { change: :worked(Work { apply: Set.of([1]) }), note: "", made: hana }.version_of(1)
+    == saved.version
+}

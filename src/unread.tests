@@ -3,7 +3,7 @@
 import test_tabs { BrowserTab, css }
 import server/scenarios { TestClient, wait }
 import ./boards
-import ./lab { Lab, hardware_engineer, record, seen_at, stocked_lab, work }
+import ./lab { Lab, edit_mod, hardware_engineer, record, seen_at, stocked_lab, work }
 import ./main { play }
 import ./records { BoardDetails }
 
@@ -24,6 +24,9 @@ data Desk { form: Form, address: Text, lab: Lab, hugo: TestClient, tab: BrowserT
 
 fn sit_down(form: Form) -> Desk {
   lab = stocked_lab()
+
+  // A draft then has a wording to keep too.
+  edit_mod(lab.hana, 1, (edit m1) => m1.title = "I2C pull-ups")
   if form is :bring_back {
     lab.hana.send(Server.boards.set_retired(lab.evt_1, seen_at(2), true, ""))
   }

@@ -16,7 +16,15 @@ import ./reworded_notice { RewordedNotice }
 import ./words
 
 // What has been entered and not yet saved, which outlasts a reload.
-data Sitting { marks: List<Mark> = [], note: Note = "", so_far: Reading? = none }
+data Sitting {
+  marks: List<Mark> = [],
+  remark: Note = "",
+  so_far: Reading? = none,
+
+  // Only a draft from before wordings were kept has these.
+  note: Note = "",
+  seen_revision: Int? = none,
+}
 
 pub const draft_name = "work"
 
@@ -43,6 +51,16 @@ pub view WorkForm(
   live read_log = on_bench.log.filter(entry => entry.revision <= @so_far.revision)
   live has_ticks = not checklist.standing_ticks(@marks, @read_log).is_empty()
 
+  // If an old draft doesn't say what had been read, nothing counts as read.
+  task convert_old_draft {
+    run while @draft.note.text() != "" or @draft.seen_revision.value() is not none
+
+    @so_far = Reading { ..@so_far, revision: @draft.seen_revision.value() else 0, wordings: [] }
+    editing.enter(edit @draft.remark, Text(@draft.note.text()))
+    @draft.note.set("")
+    @draft.seen_revision.set(none)
+  }
+
   fn set_tick(step: Step, is_ticked: Bool) {
     mark = Mark { verb: step.verb, number: step.mod.number, revision: on_bench.board.revision }
     @draft.marks.retain(other => other.number.value() != mark.number)
@@ -50,7 +68,7 @@ pub view WorkForm(
   }
 
   fn save(entered: Sitting) {
-    await Server.boards.record_work(on_bench.board.id, @so_far.seen(), @done, entered.note)
+    await Server.boards.record_work(on_bench.board.id, @so_far.seen(), @done, entered.remark)
     toasts.show("Saved in the log of {on_bench.board.details.name}.", kind: :success)
   }
 
@@ -96,7 +114,7 @@ pub view WorkForm(
       <label>
         "Note"
         <textarea
-          value={edit @draft.note}
+          value={edit @draft.remark}
           placeholder="Anything that the next person should know"
         ></textarea>
       </label>
@@ -105,7 +123,7 @@ pub view WorkForm(
       log={on_bench.log}
       so_far={edit @so_far}
       kept={edit @draft.so_far}
-      has_entries={@has_ticks or @draft.note.text() != ""}
+      has_entries={@has_ticks or @draft.remark.text() != ""}
     />
     <footer>
       <button
