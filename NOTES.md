@@ -1,11 +1,8 @@
 # Notes
 
 ## Open questions about the spec
-- **Can a modification depend on another, clash with one, or be impossible to undo?** The brief doesn't say, so each is independent and can be undone. Bench work lists what to undo before what to apply, and any other caution goes in the modification's instructions.
-- **Does your own change in another tab count as "somebody else's"?** We say yes, since that screen is just as out of date.
-- **May a build's needs be corrected after it's registered?** We say yes, by any firmware engineer, since a conflict is often found later. The build shows who edited it last, but not what it said before. Archiving isn't signed at all.
 - **Who wrote a wording that was saved before wordings were kept?** The record doesn't say what an edit changed. So we credit whoever last edited the modification, or else whoever defined it. The alternative is always to credit the definer, who may never have seen those words.
-- **Are "hub debug" 1.0 and "hub" "debug 1.0" the same build?** We say no, so both can be registered with opposite needs, and every list calls both "hub debug 1.0". The alternative is to refuse a build whose whole title is taken.
+- **Is a wording that has been put back the same wording?** We say no, as for a board that has been put back. So after a mistaken edit and its reversal, older steps are still marked as reworded. The alternative is to compare the words.
 
 ## Rules that must always hold
 Who may do what:
@@ -38,11 +35,14 @@ The record:
 - Someone can be a hardware engineer, a firmware engineer, both or neither. Being an admin makes them neither, but an admin can make themselves either.
 - Inviting someone again, before they've accepted, replaces their name and what they do.
 - Modifications are numbered M1, M2 and so on, in the order that they're defined.
-- A modification's *wording* is its title and its two sets of instructions, and not its minutes or purpose. Its screen has the earlier ones, newest first, with who wrote each and when. Putting an earlier one back makes a new one.
-- No two boards share a name, and no two builds share a name and a version. Case, spaces of any kind and invisible characters don't make a name different.
+- Modifications are independent, and each can be undone. Bench work lists what to undo before what to apply, and any other caution goes in the instructions.
+- A modification's *wording* is its title and its two sets of instructions, and not its minutes or purpose. Its screen has the earlier ones, newest first, with who wrote each and when.
+- No two boards share a name, and no two builds share a name and a version. Case, spaces of any kind and invisible characters don't make a name different. "hub debug" 1.0 and "hub" "debug 1.0" are two builds.
+- Any firmware engineer can correct a build's needs. The build shows who edited it last, but not what it said before. Archiving isn't signed.
 - A name, a version or a title that has only spaces and invisible characters is refused as a blank one is, and so is such a name for a person. One that was saved earlier stays, and has to be replaced when its record is next edited.
 - If two people edit a build at once, their needs are merged one modification at a time. The later is stopped once, and is asked about any that both have changed, by its name and with the other's choice.
 - Work with several steps is recorded whole or not at all. A note can be logged with no steps.
+- Your own change in another tab counts as somebody else's.
 - After someone else's change, a screen that alters a board shows what they did, and is refused until you say that you've read it. Loading the screen again is only enough if it has no ticks or typing to bring back.
 - Whatever is entered to alter a board, or for a build, stays on the device, for that screen, until it's saved, canceled or discarded. A reason for retiring comes back as one, even if someone else has retired the board meanwhile.
 - If an edit to a board comes back after someone else has changed the same field, you're also asked which to keep.

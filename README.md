@@ -4,6 +4,8 @@ A log of hand modifications to prototype circuit boards, which tells firmware en
 
 Hardware engineers define modifications, and record applying and undoing them. Firmware engineers register builds, with what each requires and forbids. The overview sets every build against every board. Where a board doesn't suit, its *bench sheet* has the steps, their instructions, the time they'll take and the builds that the board would stop running. It can be printed, or ticked off into the board's log. NOTES.md has the rules, and the open questions.
 
+A modification's title and instructions can be corrected. Every wording is kept, and the log shows each step under the wording of its time. **The app can't tell a correction from a different circuit.** A board that had M1 before an edit is marked, but still counts as having M1, and suits the same builds. So if the circuit changes, define a new modification.
+
 ## Starting it
 
     ADMIN_EMAIL=you@example.com ADMIN_PASSWORD=a-long-password stet run
@@ -20,27 +22,31 @@ The bench work, for any board and any build (share/fit.stet, src/labels.stet, an
 - Otherwise the steps that it lists can be done, make the board suit the build, are all necessary, and leave the other modifications alone.
 - Each step comes once, with the instructions and minutes for its own modification and verb. Every Undo is before every Apply, and the time is the sum of the steps'.
 
-What the server sends to the screens (src/overview.stet, src/matching.stet and src/bench.stet):
+What the server sends to the screens (src/overview.stet, src/matching.stet, src/bench.stet, src/history.stet and src/mods.stet):
 - The bench sheet and a build's screen get that same work, and the overview and a board's screen get its number of steps and its time.
 - The overview and a build's screen get each board in service once, and no retired one. The overview and the screen of a board in service get each current build once, and no archived one. A retired board gets no builds, and no work on its sheet.
 - A build's boards and a board's builds come quickest first.
 - The builds that work is said to lose are just the current ones that the board runs now, and then wouldn't.
-- A form gets the board as it's saved, with its revision. A build's form gets just the needs that are saved.
+- A form or a sheet gets the board as it's saved, with its revision, and the author and time of its latest entry. Each step says which wording it's from. A build's form requires and forbids just what's saved.
+- Each step of a log entry gets the title of the wording that it was logged under, and is marked exactly when that has been replaced.
+- A modification's screen gets every wording, newest first, with its author and time.
 
 The checklist (site/src/checklist.stet):
 - A sheet's list is the server's steps in their order, below any that were ticked and are no longer needed.
 - The work that it makes of its ticks is just the steps that are listed and ticked.
 
 Each mutation of the lab (src/boards.stet, src/builds.stet and src/mods.stet):
-- Work is accepted exactly when a hardware engineer sends it with the board's latest revision, the board is in service, it undoes only what the board has, it applies only defined modifications that the board hasn't, and it has a step or a note.
-- An edit, a retirement or a return also needs a hardware engineer and the latest revision. It's then only refused if it edits a retired board, takes another board's name, or asks for the status that the board has. Saving the details as they are changes nothing, whatever the revision.
+- Work is accepted exactly when a hardware engineer sends it with the board's latest revision, the board is in service, it undoes only what the board has, it applies only defined modifications that the board hasn't, the screen had the present wording of each step, and it has a step or a note. Each step is logged under the wording that the screen had.
+- An edit, a retirement or a return also needs a hardware engineer and the latest revision. It's then only refused if it edits a retired board, takes another board's name or one that looks blank, or asks for the status that the board has. Saving the details as they are changes nothing, whatever the revision.
 - The board and its one new log entry then hold exactly what was sent, and no other board or entry changes.
-- A hardware engineer can add a board under any free name, and define any modification. A firmware engineer can register any build whose version is free and whose modifications exist, edit one on the same terms, and archive it. Each is saved as it was sent, as is an edit to a modification. Whether an edit to a build or a modification is out of date is left to Stet's `Edit`.
+- So long as no name, version or title looks blank, a hardware engineer can add a board under any free name, and define any modification. A firmware engineer can register any build whose version is free and whose modifications exist, edit one on the same terms, and archive it. Each is saved as it was sent, as is an edit to a modification. Whether an edit to a build or a modification is out of date is left to Stet's `Edit`.
 
 For every mutation, including any that's added later (`State.rules` and `State.invariants` in src/state.stet, and src/rules.stet):
 - Only hardware engineers change boards and modifications, only firmware engineers change builds, and only admins rename people or say who is an engineer.
 - Every change to a board adds a log entry that accounts for it, stamped with the account that made it and the time. No entry is edited or removed.
 - An edit's entry has the true old details, and no entry applies what the board had or undoes what it hadn't.
+- No wording is lost or altered. A new one comes only when the title or the instructions change, and is stamped with the account and the time. A step is logged under the wording that stands.
+- No board, build or modification is given a name, a version or a title that looks blank.
 - A retired board takes no change but its return.
 - Boards and builds are only given modifications that exist, and no board, build or modification is deleted.
 
@@ -48,26 +54,27 @@ The call for joining without an invitation always fails (src/account.stet). Swit
 
 ### Where the proofs stop
 - They take Stet's store and accounts on trust, including who the caller is, and that a refused change saves nothing.
-- They're about calls that end without a panic, so "accepted" means "not refused". A call panics if a board's latest entry or a modification that's named is missing, or if a new row's key is taken.
+- They're about calls that end without a panic, so "accepted" means "not refused". A call panics if a board's latest entry, a wording or a modification that's named is missing, or if a new row's key is taken.
 - `State.rules` is about this version's changes, and doesn't look at rows that were saved some other way. A start only checks that their boards and builds name modifications that exist, and that each board has its latest entry (`State.invariants`).
 - That the revision is the screen's rests on a type, and not on a rule. Only src/ledger.stet can write to a board, its `change_board` takes a `calls.Seen`, and package.stet doesn't let the server call `Seen.of`. So a later mutation that passes the board's own revision doesn't compile (test/own_revision.sh). That doesn't stop one that decodes a `Seen` on purpose, as if it were a request, or a new way to write inside src/ledger.stet itself.
-- They go by `name_key` for which names count as the same, and by `Build.title` for what a build is called.
+- They go by `name_key` for which names count as the same, by `looks_blank` for which can't be seen, and by `Build.title` for what a build is called. A step or a screen that names no wording is taken to mean the first, and `Mod.present_wording` says who wrote one.
 - They don't cover the views, which draw the answers and pass on what's ticked and typed. Screens that were loaded at different times can differ until they hear of the change.
 
 ## What's checked at run time
 - That no build both requires and forbids a modification, and the limits on lengths and minutes. A request that breaks one is refused as it's read.
-- That only an admin names someone else who has no name yet, which is the one `guard_rule`.
+- That only an admin names someone else who has no name yet, and that nobody is given a name that looks blank. Those are the two uses of `guard_rule`.
 - The store's indexes refuse a second board with a name, or a second build with a version, whichever mutation saves it.
 
 ## What's only tested
 - What the screens draw. src/screens.tests reads the overview, both kinds of screen and every bench sheet, for all the boards and builds that three modifications allow.
-- That each form sends what was entered, with the revision that its screen was loaded with, until the person has read what changed.
+- That each form sends what was entered, with the revision and the wordings that it was begun with, until the person has read or confirmed what changed. src/unread.tests tries each form that alters a board through a reload, Back and a new tab.
+- That a checklist shows both wordings, which modifications a board's screen marks, and that a sheet prints its latest entry.
 - Which ticks still count, and which work a sheet warns of, as the board and the build change under it. src/sittings.tests compares generated sittings with a paper sheet.
-- That the lab's forms keep what was entered through a reload or Back, and that two people's edits to a build are merged.
+- That the lab's forms keep what was entered through a reload or Back, and that two people's edits to a build are merged, with each dispute named.
 - That every link has an address, and that the sidebar's lead to their screens.
 - The log as it's read back, and that ordinary changes don't panic. src/notebook.tests compares generated days with a plain model.
 - The lists of boards, builds and modifications, a build's needs as they're shown, where a modification is used, and the order of names.
-- That case, spaces and invisible characters don't make a name different.
+- That case, spaces and invisible characters don't make a name different, and that a name with nothing else looks blank.
 - Signing in and invitations, that visitors see nothing, and that only admins see email addresses.
 - Several people saving at once, lost replies, crashes and restarts.
 
@@ -77,6 +84,7 @@ Start with share/fit.stet, and then src/records.stet, src/state.stet and src/led
 The page uses Stet's look, data tables, tabs, menus, dialogs, toasts, tooltips and icons. It leaves these:
 - `MultiSelect`, for a build's needs. One three-way choice for each modification shows the whole catalog, and can't be both required and forbidden.
 - `calls.deciding_on`, for boards. It stops one press after a change and lets the next through, where the brief wants a refusal. So a form keeps its revision until the person says that they've read the change.
+- `diff_view`, for two wordings. Its `Prose` merges them into one text, and its `Diff` is for files of code. Someone has to check their work against the whole of each wording, so those are two cards.
 - Shortcuts, since there are only four places to go.
 
 ## Putting it online
@@ -90,3 +98,5 @@ For a hosting service, run `stet release --verify --target x86_64-linux-gnu` and
 - SMTP is the mail relay's HOST:PORT, and SMTP_LOGIN is user:password@HOST if it needs a login. MAIL_FROM is the sender's address, and SITE_URL is where a mail's links lead.
 
 A release won't start on data in which two boards, or two builds, have what it counts as the same name. Its log has their ids. Rename one in the release that saved them.
+
+A lab that was saved before wordings were kept opens as it was. Once this release has saved an edit or some work, going back to that one takes a backup.
