@@ -1,32 +1,41 @@
 # Notes
 
 ## Open questions about the spec
-- **Who wrote a wording that was saved before wordings were kept?** The record doesn't say what an edit changed. So we credit whoever last edited the modification, or else whoever defined it. The alternative is always to credit the definer, who may never have seen those words.
-- **Is a wording that has been put back the same wording?** We say no, as for a board that has been put back. So after a mistaken edit and its reversal, older steps are still marked as reworded. The alternative is to compare the words.
+- **Is it a rewording when a permanent modification gets its first undo instructions?** Instructions are wording, but no entry may change when a modification stops being permanent. So we keep and sign a new wording, and mark no entry or board for it. A step of that modification which is ticked at the time still has to be confirmed, since work is never logged under a wording that its checklist hadn't shown. The alternative is to mark them as for any other edit.
+- **Can a ticked Strike off be saved once its modification has stopped being permanent?** We say no, since the relations at the moment of saving count. The tick stays until it's taken off, and the mistake is then corrected by an Undo. The alternative is to let any modification be struck off.
 
 ## Rules that must always hold
 Who may do what:
 - Only people whom an admin has invited can sign in, and a visitor sees nothing of the lab.
 - Everyone who is signed in sees every board, modification, build and log entry.
 - Only hardware engineers can add a board or change its record.
-- Only hardware engineers can define or edit a modification.
+- Only hardware engineers can define or edit a modification, or its relations.
 - Only firmware engineers can register, edit or archive a build.
 - Only admins can say who is a hardware or a firmware engineer, and only they see email addresses.
 
 Which board runs what:
 - A board suits a build exactly when it has every modification that the build requires, and none that it forbids.
 - Wording never affects which boards suit a build.
-- Doing the bench work that's shown makes the board suit the build, and none of that work can be left out.
+- The steps shown can be done in their order, leaving the board sound after each and suitable after the last. None can be left out, and none undoes anything permanent.
+- "Can't" is shown exactly when no such work exists.
 - The bench sheet, the overview, a build's screen and a board's screen give the same answer, and no board in service is left out.
 - No build both requires and forbids the same modification.
 - Boards and builds only name modifications that have been defined.
+
+Relations:
+- Every board in service is *sound*: it has everything that its modifications are built on, and no two that clash.
+- "Built on" never goes round in a circle, and every modification is one that some sound board could have.
+- A clash is mutual.
+- No build is saved with needs that no sound board could meet.
+- A permanent modification is never undone. It only leaves a board's record by being struck off, with a note.
+- Setting a relation or making a modification permanent loses no instructions, and changes no log entry.
 
 The record:
 - A change to a board is refused if the board has been altered since the screen was loaded, even if it has been put back as it was.
 - Nothing begun before someone else's change to a board is saved until that change has been read.
 - Nobody can apply a modification that a board already has, or undo one that it doesn't have.
 - Every change to a board is in its log, with who made it and when, and the log accounts for every modification on it.
-- The log is never rewritten. A mistake is corrected by recording the opposite, with a note.
+- The log is never rewritten. A mistake is corrected by recording the opposite, or by striking off what's permanent, with a note.
 - No edit loses a wording, or changes which wording a logged step shows.
 - Work is never logged under a wording that its checklist hadn't shown.
 - No board, modification or build is ever deleted.
@@ -35,8 +44,17 @@ The record:
 - Someone can be a hardware engineer, a firmware engineer, both or neither. Being an admin makes them neither, but an admin can make themselves either.
 - Inviting someone again, before they've accepted, replaces their name and what they do.
 - Modifications are numbered M1, M2 and so on, in the order that they're defined.
-- Modifications are independent, and each can be undone. Bench work lists what to undo before what to apply, and any other caution goes in the instructions.
-- A modification's *wording* is its title and its two sets of instructions, and not its minutes or purpose. Its screen has the earlier ones, newest first, with who wrote each and when.
+- Bench work lists what to undo before what to apply. A modification is undone before what it's built on, and applied after it. Of the steps that could come next, the lowest number goes first.
+- A step that the build doesn't itself ask for gives one reason. A step that applies a permanent modification warns of that, in print too.
+- "Can't" comes last in a list. Its sheet plans no steps, and names the permanent modifications or the relation in the way.
+- A definition or an edit is refused if it would make a circle, leave a modification that no sound board could have, or make boards in service unsound, which it names. Retired boards and builds never block it.
+- Work that would leave a board unsound is refused whole, and so is the return of an unsound board. Both name the modifications.
+- If a later relation leaves a build with needs that no sound board could meet, its screen says why. It can be archived or unarchived, but an edit has to correct those needs.
+- A clash can be added or removed on either modification's form. Only that one is then shown as edited. If two people edit a modification at once, their relations are merged one at a time.
+- A permanent modification needs no undo instructions or minutes, but can't be given just one of the two. Those that it has are kept, even if they're left blank on its form, and aren't shown on its screen while it's permanent.
+- Strike off is offered only on the Record work screen, in place of Undo for a permanent modification. It takes no time, and its note has to have something that can be seen.
+- The relations that count are those at the moment of saving. A tick survives a change to them, and keeps its verb.
+- A modification's *wording* is its title and its two sets of instructions, and not its minutes, purpose or relations. Its screen has the earlier ones, newest first, with who wrote each and when. One that's put back is a new wording, and one from before wordings were kept is credited to the modification's last editor, or else its definer.
 - No two boards share a name, and no two builds share a name and a version. Case, spaces of any kind and invisible characters don't make a name different. "hub debug" 1.0 and "hub" "debug 1.0" are two builds.
 - Any firmware engineer can correct a build's needs. The build shows who edited it last, but not what it said before. Archiving isn't signed.
 - A name, a version or a title that has only spaces and invisible characters is refused as a blank one is, and so is such a name for a person. One that was saved earlier stays, and has to be replaced when its record is next edited.
