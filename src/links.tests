@@ -44,3 +44,9 @@ test "each link in the sidebar opens its screen, and is then marked as current" 
     expect headings == ["Which board runs this?", "Builds", "Boards", "Modifications", "People"]
   })
 }
+
+test "the avatar has its light colors, on the dark sidebar" {
+  play(() => {
+    expect signed_in("admin").open_tab("/").count(css("header.dark .avatar.light")) == 1
+  })
+}

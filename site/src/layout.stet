@@ -47,7 +47,8 @@ pub view Shell(children: view()) in Layout {
         }
       </nav>
       <div class="row">
-        <Avatar name={@me.name}/>
+        // Each name's dark color is close to the sidebar's, and its light one is pale.
+        <Avatar class="light" name={@me.name}/>
         <a class="my-name" href="/account">{@me.name}</a>
         <button
           class="ghost icon end"
