@@ -94,6 +94,7 @@ export mutation record_work(
       and not was.is_retired
       and work.is_possible_on(was.mods)
       and (old db).defines(work.apply)
+      and (old db).relations.is_sound(work.done_on(was.mods))
       and (every number in work.mods() {
         (old db).mods.row(number)?.version == seen.value.version_of(number)
       })
@@ -160,7 +161,10 @@ export mutation set_retired(
   note: Note,
 ) {
   claim succeeds
-    == (may_change(old db, tx, id, seen) and (old db).boards.row(id)?.is_retired != is_retired)
+    == (may_change(old db, tx, id, seen)
+      and (old db).boards.row(id) is some(was)
+      and was.is_retired != is_retired
+      and (is_retired or (old db).relations.is_sound(was.mods)))
 
   claim if succeeds {
     (old db).boards.row(id) is some(was)

@@ -6,16 +6,17 @@ import ./bench
 import ./boards
 import ./build_form { BuildForm }
 import ./builds
+import ./mod_form { Base, ModForm, Rival }
 import ./mods
 import ./people { invited }
-import ./records { BoardDetails, BuildDetails, Minutes, ModDetails, ModTitle, Name, Procedure }
+import ./records { BoardDetails, BuildDetails, Minutes, ModTitle, Name, Procedure }
 import ./viewed { Viewed }
 
 pub fn hardware_engineer(name: Str) -> TestClient { invited(name, [:hardware]).0 }
 pub fn firmware_engineer(name: Str) -> TestClient { invited(name, [:firmware]).0 }
 
-pub fn mod_details(title: ModTitle, to_apply: Minutes = 10, to_undo: Minutes = 5) -> ModDetails {
-  ModDetails {
+pub fn mod_details(title: ModTitle, to_apply: Minutes = 10, to_undo: Minutes = 5) -> ModForm {
+  ModForm {
     title,
     reason: "",
     apply: Procedure { instructions: "Fit {title}.", minutes: to_apply },
@@ -32,11 +33,19 @@ pub fn define_mods(engineer: TestClient) {
   }
 }
 
-pub fn edit_mod(engineer: TestClient, number: Int, change: fn(edit ModDetails)) {
+pub fn edit_mod(engineer: TestClient, number: Int, change: fn(edit ModForm)) {
   was = engineer.send(Server.mods.one(number)).details
   var now = copy was
   change(edit now)
   _ = engineer.send(Server.mods.update(number, Edit.of(was, now)))
+}
+
+// Replaces what a modification is built on, and what it clashes with.
+pub fn relate(engineer: TestClient, number: Int, built_on: [Int] = [], clashes: [Int] = []) {
+  edit_mod(engineer, number, (edit details) => {
+    details.built_on = built_on.map(base => Base { number: base })
+    details.clashes = clashes.map(rival => Rival { number: rival })
+  })
 }
 
 pub fn board_details(name: Name) -> BoardDetails {
@@ -100,4 +109,47 @@ pub fn stocked_lab() -> Lab {
   _ = register_build(finn, "1.0", required: [2])
   v2 = register_build(finn, "2.0", required: [1], forbidden: [2])
   Lab { hana, finn, evt_1, v2 }
+}
+
+pub data RelatedLab {
+  hana: TestClient,
+  hugo: TestClient,
+  finn: TestClient,
+  evt_1: Text,
+  evt_2: Text,
+  evt_3: Text,
+  v2: Text,
+  v3: Text,
+}
+
+// M3 is built on M5, which is built on M6. M7 is built on M2, which clashes with M4. EVT-1 has M2
+// and M7, EVT-2 has M5 and M6, and EVT-3 has M1. Build 1.0 requires M2, and 2.0 requires M1, M3 and
+// M4. Build 3.0 requires M1 and forbids M6.
+pub fn related_lab() -> RelatedLab {
+  (hana, hugo, finn) = (hardware_engineer("Hana"), hardware_engineer("Hugo"), firmware_engineer("Finn"))
+  for details in [
+    mod_details("Pull-ups", 10, 4),
+    mod_details("Crystal", 70, 25),
+    mod_details("Level shifter", 15, 7),
+    ModForm { ..mod_details("Oscillator", 30, 12), clashes: [Rival { number: 2 }] },
+    mod_details("Header", 20, 8),
+    mod_details("Cut trace", 5),
+    ModForm { ..mod_details("Trim caps", 6, 3), built_on: [Base { number: 2 }] },
+  ] {
+    _ = hana.send(Server.mods.define(details))
+  }
+
+  relate(hana, 3, built_on: [5])
+  relate(hana, 5, built_on: [6])
+  _ = register_build(finn, "1.0", required: [2])
+  RelatedLab {
+    evt_1: add_board(hana, "EVT-1", [2, 7]),
+    evt_2: add_board(hana, "EVT-2", [5, 6]),
+    evt_3: add_board(hana, "EVT-3", [1]),
+    v2: register_build(finn, "2.0", required: [1, 3, 4]),
+    v3: register_build(finn, "3.0", required: [1], forbidden: [6]),
+    hana,
+    hugo,
+    finn,
+  }
 }

@@ -76,7 +76,10 @@ fn State.reworded(self, number: Int) -> calls.CallError {
 fn State.check_possible(self, id: Str, board: Board, change: Change) {
   name = board.details.name
   match change {
-    :returned => if not board.is_retired { fail calls.invalid("{name} is already in service.") }
+    :returned => {
+      if not board.is_retired { fail calls.invalid("{name} is already in service.") }
+      @check_sound(board.mods, "{name} isn't sound, so it can't be returned to service.")
+    }
     _ if board.is_retired => fail calls.invalid("{name} is retired. Return it to service first.")
     :retired => {}
     :added(_) => panic("only add_board logs that")
@@ -86,7 +89,20 @@ fn State.check_possible(self, id: Str, board: Board, change: Change) {
       if not work.is_possible_on(board.mods) {
         fail calls.invalid("You can only undo what {name} has, and apply what it doesn't have.")
       }
+
+      @check_sound(
+        work.done_on(board.mods),
+        "That would leave {name} unsound, so nothing was saved.",
+      )
     }
+  }
+}
+
+fn State.check_sound(self, mods: Set<Int>, refusal: Str) {
+  claim succeeds == @relations.is_sound(mods)
+
+  if not @relations.is_sound(mods) {
+    fail calls.invalid("{refusal} {explain.unsound(@relations, mods)}")
   }
 }
 

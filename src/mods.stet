@@ -4,15 +4,18 @@ import fields
 import server/backend { Tx, User }
 import ../share/fit { Needs }
 import ./access
+import ./explain
 import ./labels { BoardLabel, BuildLabel, Byline }
-import ./records { Mod, ModDetails, Wording }
+import ./mod_form { ModForm }
+import ./records { Mod, Wording }
+import ./relations { Relations }
 import ./state { State }
 
 // `code` is the number as people write it and search for it, such as "M4".
 pub data ShownMod {
   key number: Int,
   code: Text,
-  details: ModDetails,
+  details: ModForm,
   defined: Byline,
   edited: Byline?,
 }
@@ -23,7 +26,7 @@ fn shown(db: State, number: Int, saved: Mod) -> ShownMod {
   ShownMod {
     number,
     code: "M{number}",
-    details: saved.details,
+    details: mod_form.of(saved.details, db.relations, number),
     defined: labels.byline(db, saved.defined),
     edited: saved.edited.map(stamp => labels.byline(db, stamp)),
   }
@@ -86,19 +89,22 @@ fn builds_where(user: User, db: State, is_wanted: fn(Needs) -> Bool) -> List<Bui
 }
 
 // Returns the new modification's number. None is ever deleted, so a number is never reused.
-export mutation define(edit db: State, edit tx: Tx, details: ModDetails) -> Int {
+export mutation define(user: User, edit db: State, edit tx: Tx, entered: ModForm) -> Int {
   claim succeeds
-    == ((old db).is_engineer(tx.user_id, :hardware) and not records.looks_blank(details.title))
+    == ((old db).is_engineer(tx.user_id, :hardware)
+      and can_save(old db, (old db).mods.size() + 1, entered))
   claim if succeeds {
     (old db).mods.row(result) is none
-      and db.mods.row(result) == Mod { details, defined: access.stamp_of(tx) }
+      and db.mods.row(result) == Mod { details: entered.to_save(), defined: access.stamp_of(tx) }
       and db.mods.differs_only_at((old db).mods, result)
+      and db.relations == relations_with(old db, result, entered)
   }
 
   defined = access.as_engineer(db, tx, :hardware)
-  check_title(details)
   number = db.mods.size() + 1
-  db.mods.insert(number, Mod { details, defined })
+  check_form(user, db, number, entered)
+  db.relations = relations_with(db, number, entered)
+  db.mods.insert(number, Mod { details: entered.to_save(), defined })
   number
 }
 
@@ -107,23 +113,27 @@ export mutation update(
   edit db: State,
   edit tx: Tx,
   number: Int,
-  change: Edit<ModDetails>,
-) -> ModDetails {
-  // `over` gives what was typed, unless the modification has been edited since the form began.
+  change: Edit<ModForm>,
+) -> ModForm {
+  // `over` gives what was typed, unless the modification has been edited since the form began. That
+  // includes a clash that was added or removed on the other modification's form.
   claim succeeds
     == ((old db).is_engineer(tx.user_id, :hardware)
       and (old db).mods.row(number) is some(was)
-      and change.over(was.details) returns typed
-      and not records.looks_blank(typed.title))
+      and change.over(mod_form.of(was.details, (old db).relations, number)) returns typed
+      and can_save(old db, number, typed))
 
   claim if succeeds {
     (old db).mods.row(number) is some(was)
-      and result == change.over(was.details)
+      and change.over(mod_form.of(was.details, (old db).relations, number)) returns typed
+      and db.relations == relations_with(old db, number, typed)
       and db.mods.row(number) is some(now)
-      and (if result == was.details {
+      and now.details == typed.to_save()
+      and result == mod_form.of(now.details, db.relations, number)
+      and (if now.details == was.details and db.relations == (old db).relations {
         now == was
       } else {
-        now.details == result and now.defined == was.defined and now.edited == access.stamp_of(tx)
+        now.defined == was.defined and now.edited == access.stamp_of(tx)
       })
       and db.mods.differs_only_at((old db).mods, number)
   }
@@ -139,10 +149,14 @@ export mutation update(
 
   edited = access.as_engineer(db, tx, :hardware)
   saved = access.mod(db, user, number)
-  details = change.over(saved.details)
-  check_title(details)
-  if details == saved.details { return details }
+  entered = change.over(mod_form.of(saved.details, db.relations, number))
+  check_form(user, db, number, entered)
+  (details, related) = (entered.to_save(), relations_with(db, number, entered))
+  if details == saved.details and related == db.relations {
+    return mod_form.of(saved.details, db.relations, number)
+  }
 
+  db.relations = related
   present = saved.present_wording()
   if details.wording() == present.wording {
     db.mods.put(number, Mod { ..saved, details, edited, worded: present.written })
@@ -157,9 +171,44 @@ export mutation update(
     })
   }
 
-  details
+  mod_form.of(details, db.relations, number)
 }
 
-fn check_title(details: ModDetails) {
-  records.check_visible(details.title, "title", "Enter a title of up to 80 characters.")
+fn relations_with(db: State, number: Int, entered: ModForm) -> Relations {
+  db.relations.edited(number, entered.bases(), entered.rivals())
+}
+
+fn check_form(user: User, db: State, number: Int, entered: ModForm) {
+  claim succeeds == can_save(db, number, entered)
+
+  records.check_visible(entered.title, "title", "Enter a title of up to 80 characters.")
+  db.check_defined(entered.bases())
+  db.check_defined(entered.rivals())
+  proposed = relations_with(db, number, entered)
+  if proposed.flaw() is some(flaw) { fail calls.invalid(explain.flaw(proposed, flaw)) }
+
+  unsound =
+    access.boards_in_service(db, user).filter(((_, board)) => not proposed.is_sound(board.mods))
+  if not unsound.is_empty() {
+    faults = unsound.map(((_, board)) => {
+      "{board.details.name} would be unsound. {explain.unsound(proposed, board.mods)}"
+    })
+
+    fail calls.invalid("{faults.join(" ")} Boards in service have to be reworked or retired first.")
+  }
+}
+
+// ## The words that those claims use
+
+// Its title can be seen, and its relations name only modifications that exist. They make no circle,
+// leave every modification possible, and leave every board in service sound.
+spec fn can_save(db: State, number: Int, entered: ModForm) -> Bool {
+  proposed = relations_with(db, number, entered)
+  not records.looks_blank(entered.title)
+    and db.defines(entered.bases())
+    and db.defines(entered.rivals())
+    and proposed.are_workable()
+    and every id: Text {
+      if db.boards.row(id) is some(board) { board.is_retired or proposed.is_sound(board.mods) }
+    }
 }

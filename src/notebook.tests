@@ -9,7 +9,8 @@ import ./lab {
   add_board, board_details, define_mods, edit_mod, firmware_engineer, hardware_engineer, work,
 }
 import ./main { play }
-import ./records { BoardDetails, ModDetails }
+import ./mod_form { ModForm }
+import ./records { BoardDetails }
 import ./viewed { Viewed }
 
 with scenarios
@@ -97,7 +98,7 @@ fn work_line(undone: [Text], applied: [Text]) -> Text {
 }
 
 // `count` makes each edit different from the last.
-fn amend(edit details: ModDetails, part: Part, count: Int) {
+fn amend(edit details: ModForm, part: Part, count: Int) {
   match part {
     :title => details.title = "Title {count}"
     :how_to_apply => details.apply.instructions = "Fit {count}."

@@ -7,7 +7,9 @@ import server/members
 import server/saved_state
 import server/store
 import ../share/disciplines { Discipline }
+import ./explain
 import ./records { Board, BoardDetails, Build, Change, Entry, Mod, SignedWording, Stamp }
+import ./relations { Relations }
 import ./roles { Role }
 import ./rules
 import ./viewed { Viewed }
@@ -23,6 +25,9 @@ pub type State {
   pub disciplines: store.Table<Text, Set<Discipline>> = store.Table(),                 // by user id
   pub mods: store.Table<Int, Mod> = store.Table(),                                     // by number
   pub builds: store.Table<Text, Build, store.InMemory, BuildIndexes> = store.Table(),  // by id
+
+  // These are judged as a whole, and a clash belongs to two modifications, so they're one value.
+  pub relations: Relations = Relations {},
 
   // The wordings that have been replaced, by their modification's number and their version.
   pub earlier_wordings: store.Table<(Int, Int), SignedWording> = store.Table(),
@@ -77,7 +82,8 @@ pub State is saved_state.Stored {
   // This runs after every change, and nothing is saved if a rule is broken. Each `proved require`
   // shows that no mutation can break its rule.
   fn rules(before: State, after: State, edit tx: saved_state.Tx) {
-    State { names, disciplines, mods, builds, earlier_wordings: _, boards: _, log: _ } = after
+    State { names, disciplines, mods, builds, relations, earlier_wordings: _, boards: _, log: _ } =
+      after
     made = Stamp { user_id: tx.user_id, at: tx.now }
     is_admin = tx.role >= Role.admin.rank()
 
@@ -106,6 +112,12 @@ pub State is saved_state.Stored {
       mods.all_changes(before.mods, (_, _, _) => is_hardware),
     )
     proved require kept_mods
+
+    kept_relations = tx.keeps_rule(
+      "only a hardware engineer can change a relation",
+      is_hardware or relations == before.relations,
+    )
+    proved require kept_relations
 
     kept_wordings = tx.keeps_rule(
       "no wording is lost, changed or forged",
@@ -180,6 +192,16 @@ pub State is saved_state.Stored {
       rules.latest_revisions_are_logged(before, after),
     )
     proved require kept_latest
+
+    kept_workable = checks.keeps_rule(
+      "relations have no circle, and leave every modification possible",
+      after.relations == before.relations or after.relations.flaw() is none,
+    )
+    proved require kept_workable
+
+    kept_sound =
+      checks.keeps_rule("every board in service is sound", rules.boards_stay_sound(before, after))
+    proved require kept_sound
   }
 }
 

@@ -5,7 +5,7 @@ import ./lab { board_details, build_details, mod_details, work }
 fn stamp(user_id: Str) -> Stamp { Stamp { user_id, at: Moment.epoch() } }
 
 fn a_mod() -> Mod {
-  Mod { details: mod_details("Pull-ups"), defined: stamp("hana") }
+  Mod { details: mod_details("Pull-ups").to_save(), defined: stamp("hana") }
 }
 
 fn a_build(required: [Int] = [], forbidden: [Int] = []) -> Build {
@@ -61,7 +61,8 @@ test "only an admin can say who is an engineer" {
 }
 
 test "only a hardware engineer can define or edit a modification" {
-  (number, mod) = (each(1, 3), Mod { ..a_mod(), details: mod_details("Pull-ups", to_apply: 99) })
+  (number, mod) =
+    (each(1, 3), Mod { ..a_mod(), details: mod_details("Pull-ups", to_apply: 99).to_save() })
   expect is_allowed("hana", current => current.mods.put(number, mod))
 
   // A new one is signed by Finn, so that it breaks no other rule.
@@ -74,7 +75,7 @@ fn force_rewording(edit current: State, kept: SignedWording?, version: Int = 2, 
   if kept is some(wording) { current.earlier_wordings.put((1, 1), wording) }
   current.mods.put(1, Mod {
     ..a_mod(),
-    details: mod_details("Crystal"),
+    details: mod_details("Crystal").to_save(),
     version,
     worded: stamp(by),
   })
@@ -200,7 +201,7 @@ test "no name, version or title is given that looks blank" {
   name = each("\u{3164}", "5\u{3164}")
   is_seen = name.starts_with("5")
   expect is_change_allowed(small_lab(), "new", :added(board_details(name))) == is_seen
-  mod = Mod { ..a_mod(), details: mod_details(name) }
+  mod = Mod { ..a_mod(), details: mod_details(name).to_save() }
   expect is_allowed("hana", current => current.mods.put(3, mod)) == is_seen
   expect is_allowed("bo", current => current.names.put("bo", name)) == is_seen
   var build = a_build()
@@ -234,4 +235,35 @@ test "only a firmware engineer can register or change a build" {
   expect not is_allowed("hana", Role.admin.rank(), current => current.builds.put("v1", a_build([
     1,
   ])))
+}
+
+fn set_relations(edit current: State, built_on: [(Int, Int)] = [], clashes: [(Int, Int)] = []) {
+  current.relations = Relations { built_on: Set.of(built_on), clashes: Set.of(clashes) }
+}
+
+test "only a hardware engineer can change a relation" {
+  expect is_allowed("hana", current => set_relations(edit current, [(1, 2)]))
+  expect not is_allowed("finn", Role.admin.rank(), current => set_relations(edit current, [(1, 2)]))
+}
+
+test "relations name modifications that exist, have no circle, and leave each one possible" {
+  expect is_allowed("hana", current => set_relations(edit current, clashes: [(1, 2)]))
+  expect not is_allowed("hana", current => set_relations(edit current, [(1, 3)]))
+  expect not is_allowed("hana", current => set_relations(edit current, [(1, 2), (2, 1)]))
+  expect not is_allowed("hana", current => set_relations(edit current, [(1, 2)], [(1, 2)]))
+}
+
+test "every board in service is sound, after work, a new relation or its return" {
+  var related = small_lab()
+  set_relations(edit related, [(1, 2)])
+  expect is_change_allowed(related, "b", :worked(work(apply: [1, 2])))
+  expect not is_change_allowed(related, "b", :worked(work(apply: [1])))
+
+  var before = small_lab()
+  force_change(edit before, "b", :worked(work(apply: [1])))
+  expect not is_allowed_in(before, "hana", 0, current => set_relations(edit current, [(1, 2)]))
+  force_change(edit before, "b", :retired)
+  expect is_allowed_in(before, "hana", 0, current => set_relations(edit current, [(1, 2)]))
+  set_relations(edit before, [(1, 2)])
+  expect not is_change_allowed(before, "b", :returned)
 }

@@ -2,14 +2,15 @@
 import editing { Draft }
 import router
 import ../../src/account
+import ../../src/mod_form { ModForm }
 import ../../src/mods
-import ../../src/records { ModDetails, Procedure }
+import ../../src/records { Procedure }
 import ./layout { Field, Shell }
 import ./parts { OnlyFor }
 
 view NewMod() at "/mods/new" in Shell {
   live me = await Server.account.me()
-  var draft = Draft<ModDetails>.blank()
+  var draft = Draft<ModForm>.blank()
 
   <title>"Define a modification"</title>
   <h1>"Define a modification"</h1>
@@ -63,7 +64,7 @@ view EditMod(number: Int) at "/mods/{number}/edit" in Shell {
   </OnlyFor>
 }
 
-view ModFields(edit details: Draft<ModDetails>) {
+view ModFields(edit details: Draft<ModForm>) {
   <Field label="Title" value={edit @details.title} placeholder="Swap UART TX and RX" required/>
   <div><label>"What it's for" <textarea value={edit @details.reason}></textarea></label></div>
   <div class="columns">

@@ -1,0 +1,45 @@
+// Sentences that say what a relation stands in the way of. They decide nothing.
+import graph
+import ../share/fit { Needs }
+import ./relations { Conflict, Flaw, Relations }
+
+// Names each relation that a board with these modifications would break.
+pub fn unsound(relations: Relations, board: Set<Int>) -> Text {
+  unsupported = relations.built_on.keys().sorted()
+    .filter(((top, base)) => board.has(top) and not board.has(base))
+    .map(((top, base)) => "It would have M{top} without M{base}, which M{top} is built on.")
+  clashing = relations.clashes.keys().sorted()
+    .filter(((one, other)) => board.has(one) and board.has(other))
+    .map(((one, other)) => "It would have M{one} and M{other}, which clash.")
+  (unsupported + clashing).join(" ")
+}
+
+// Says why no sound board could meet these needs, and traces that back to what's required.
+pub fn conflict(relations: Relations, needs: Needs, found: Conflict) -> Text {
+  (summary, needed) = match found {
+    :forbidden(mod) => (Text("It needs M{mod}, and also forbids it."), Set.of([mod]))
+    :clash(one, other) => (Text("It needs M{one} and M{other}, which clash."), Set.of([one, other]))
+  }
+
+  causes = needed.difference(needs.required).filter_map(base => {
+    top = try relations.with_tops(Set.of([base])).intersection(needs.required).keys().min()
+    some(Text("M{top} can't go on without M{base}."))
+  })
+
+  ([summary] + causes).join(" ")
+}
+
+pub fn flaw(relations: Relations, found: Flaw) -> Text {
+  match found {
+    :circle => "That would make a circle: {circle(relations)}."
+    :impossible(mod, why) =>
+      "No sound board could have M{mod}. {conflict(relations, Needs { required: Set.of([mod]) }, why)}"
+  }
+}
+
+fn circle(relations: Relations) -> Text {
+  :cycle(mods) = graph.dependency_order(relations.mods().keys().sorted(), relations.built_on.keys())
+    else panic("`flaw` has found a circle")
+  bases = (mods[1..] + mods[..1]).map(base => "M{base}")
+  "M{mods[0]} would be built on {bases.join(", which is built on ")}"
+}
