@@ -49,7 +49,7 @@ test "only admins can tell what a member's email address is" with scenarios {
 // What may be used follows `except`, so that a route that's added later is refused too.
 const only_for_hardware = """
   /_calls/boards/* /_calls/mods/* except /_calls/boards/list /_calls/boards/one
-  /_calls/mods/list /_calls/mods/one /_calls/mods/uses /_calls/mods/wordings
+  /_calls/mods/list /_calls/mods/one /_calls/mods/related /_calls/mods/uses /_calls/mods/wordings
   """
 
 const only_for_firmware = "/_calls/builds/* except /_calls/builds/list /_calls/builds/one"

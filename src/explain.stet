@@ -5,10 +5,12 @@ import ./relations { Conflict, Flaw, Relations }
 
 // Names each relation that a board with these modifications would break.
 pub fn unsound(relations: Relations, board: Set<Int>) -> Text {
-  unsupported = relations.built_on.keys().sorted()
+  unsupported = relations.built_on.keys()
+    .sorted()
     .filter(((top, base)) => board.has(top) and not board.has(base))
     .map(((top, base)) => "It would have M{top} without M{base}, which M{top} is built on.")
-  clashing = relations.clashes.keys().sorted()
+  clashing = relations.clashes.keys()
+    .sorted()
     .filter(((one, other)) => board.has(one) and board.has(other))
     .map(((one, other)) => "It would have M{one} and M{other}, which clash.")
   (unsupported + clashing).join(" ")
@@ -32,8 +34,7 @@ pub fn conflict(relations: Relations, needs: Needs, found: Conflict) -> Text {
 pub fn flaw(relations: Relations, found: Flaw) -> Text {
   match found {
     :circle => "That would make a circle: {circle(relations)}."
-    :impossible(mod, why) =>
-      "No sound board could have M{mod}. {conflict(relations, Needs { required: Set.of([mod]) }, why)}"
+    :impossible(mod, why) => "No sound board could have M{mod}. {conflict(relations, Needs { required: Set.of([mod]) }, why)}"
   }
 }
 

@@ -126,7 +126,8 @@ pub data RelatedLab {
 // and M7, EVT-2 has M5 and M6, and EVT-3 has M1. Build 1.0 requires M2, and 2.0 requires M1, M3 and
 // M4. Build 3.0 requires M1 and forbids M6.
 pub fn related_lab() -> RelatedLab {
-  (hana, hugo, finn) = (hardware_engineer("Hana"), hardware_engineer("Hugo"), firmware_engineer("Finn"))
+  (hana, hugo, finn) =
+    (hardware_engineer("Hana"), hardware_engineer("Hugo"), firmware_engineer("Finn"))
   for details in [
     mod_details("Pull-ups", 10, 4),
     mod_details("Crystal", 70, 25),

@@ -35,7 +35,10 @@ pub fn of(saved: ModDetails, relations: Relations, number: Int) -> ModForm {
     apply: saved.apply,
     undo: saved.undo,
     built_on: relations.bases_of(number).keys().sorted().map(base => Base { number: base }),
-    clashes: relations.clashing_with(Set.of([number])).keys().sorted().map(rival => Rival { number: rival }),
+    clashes: relations.clashing_with(Set.of([number]))
+      .keys()
+      .sorted()
+      .map(rival => Rival { number: rival }),
   }
 }
 

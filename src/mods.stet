@@ -5,7 +5,7 @@ import server/backend { Tx, User }
 import ../share/fit { Needs }
 import ./access
 import ./explain
-import ./labels { BoardLabel, BuildLabel, Byline }
+import ./labels { BoardLabel, BuildLabel, Byline, ModLabel }
 import ./mod_form { ModForm }
 import ./records { Mod, Wording }
 import ./relations { Relations }
@@ -38,6 +38,17 @@ export query list(user: User, db: State) -> List<ShownMod> {
 
 export query one(user: User, db: State, number: Int) -> ShownMod {
   shown(db, number, access.mod(db, user, number))
+}
+
+pub data Related { built_on: List<ModLabel>, clashes: List<ModLabel>, base_of: List<ModLabel> }
+
+export query related(user: User, db: State, number: Int) -> Related {
+  _ = access.mod(db, user, number)
+  Related {
+    built_on: labels.mods(db, db.relations.bases_of(number)),
+    clashes: labels.mods(db, db.relations.clashing_with(Set.of([number]))),
+    base_of: labels.mods(db, db.relations.built_on_top_of(number)),
+  }
 }
 
 pub data ShownWording { key version: Int, wording: Wording, written: Byline }

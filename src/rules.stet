@@ -135,14 +135,17 @@ pub fn mods_are_defined(before: State, after: State) -> Bool {
     },
   )
 
-  in_relations = after.relations == before.relations or after.relations.mods().all(number => after.mods.has(number))
+  in_relations = after.relations == before.relations
+    or after.relations.mods().all(number => after.mods.has(number))
   on_boards and in_builds and in_relations
 }
 
 // While the relations stay as they are, only a board that's reworked or returned needs testing.
 pub fn boards_stay_sound(before: State, after: State) -> Bool {
   if after.relations != before.relations {
-    return after.boards.all().values().all(board => board.is_retired or after.relations.is_sound(board.mods))
+    return after.boards.all()
+      .values()
+      .all(board => board.is_retired or after.relations.is_sound(board.mods))
   }
 
   after.boards.all_changes(before.boards, (_, old_board, new_board) => {

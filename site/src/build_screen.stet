@@ -2,11 +2,10 @@
 import icons { Icon }
 import ../../src/account
 import ../../src/builds { ShownBuild }
-import ../../src/labels { ModLabel }
 import ../../src/matching
 import ./layout { Shell }
 import ./matches { BoardsToRework, SuitableBoards }
-import ./parts { BackLink, Credits, ModLink }
+import ./parts { BackLink, Credits, ModsCard }
 
 view BuildScreen(id: Text) at "/builds/{id}" in Shell {
   live me = await Server.account.me()
@@ -27,8 +26,8 @@ view BuildScreen(id: Text) at "/builds/{id}" in Shell {
   }
   if not @build.details.notes.is_blank() { <p class="prose">{@build.details.notes}</p> }
   <div class="columns">
-    <NeedsCard id="required" title="Requires" mods={@build.required}/>
-    <NeedsCard id="forbidden" title="Forbids" mods={@build.forbidden}/>
+    <ModsCard id="required" title="Requires" mods={@build.required}/>
+    <ModsCard id="forbidden" title="Forbids" mods={@build.forbidden}/>
   </div>
   <SuitableBoards matches={@found}/>
   <BoardsToRework build_id={id} matches={@found}/>
@@ -43,12 +42,4 @@ view BuildButtons(build: ShownBuild) {
   </button>
   <a class="button" href="/builds/{build.id}/edit"><Icon name={icons.pencil}/>"Edit"</a>
   <a class="button" href="/builds/{build.id}/next"><Icon name={icons.copy_plus}/>"Next version"</a>
-}
-
-view NeedsCard(title: Str, mods: [ModLabel], ...div) {
-  <div class="card stack needs" ...>
-    <h2>{title}</h2>
-    if mods.is_empty() { <p class="muted">"Nothing"</p> }
-    for mod in mods { <ModLink mod={mod}/> }
-  </div>
 }

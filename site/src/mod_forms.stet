@@ -1,15 +1,18 @@
 // The screens that define a modification and edit one.
+import drafts
 import editing { Draft }
 import router
 import ../../src/account
 import ../../src/mod_form { ModForm }
-import ../../src/mods
+import ../../src/mods { ShownMod }
 import ../../src/records { Procedure }
 import ./layout { Field, Shell }
 import ./parts { OnlyFor }
+import ./relation_picker { RelationPickers }
 
 view NewMod() at "/mods/new" in Shell {
   live me = await Server.account.me()
+  live catalog = await Server.mods.list()
   var draft = Draft<ModForm>.blank()
 
   <title>"Define a modification"</title>
@@ -24,9 +27,18 @@ view NewMod() at "/mods/new" in Shell {
         router.push("/mods/{number}")
       }
     >
-      <ModFields details={edit @draft}/>
+      <drafts.Autosave name="mod"/>
+      <ModFields others={@catalog} details={edit @draft}/>
       <footer>
-        <button type="button" on.click={router.push("/mods")}>"Cancel"</button>
+        <button
+          type="button"
+          on.click={
+            form.reset()
+            router.push("/mods")
+          }
+        >
+          "Cancel"
+        </button>
         <button class="primary">"Define"</button>
       </footer>
     </form>
@@ -36,6 +48,7 @@ view NewMod() at "/mods/new" in Shell {
 view EditMod(number: Int) at "/mods/{number}/edit" in Shell {
   live me = await Server.account.me()
   live mod = await Server.mods.one(number)
+  live catalog = await Server.mods.list()
   var draft = Draft.of(@mod.details)
 
   <title>"Edit M{number}"</title>
@@ -55,22 +68,36 @@ view EditMod(number: Int) at "/mods/{number}/edit" in Shell {
         router.push("/mods/{number}")
       }
     >
-      <ModFields details={edit @draft}/>
+      <drafts.Autosave name="mod"/>
+      <ModFields others={@catalog.filter(other => other.number != number)} details={edit @draft}/>
       <footer>
-        <button type="button" on.click={router.push("/mods/{number}")}>"Cancel"</button>
+        <button
+          type="button"
+          on.click={
+            form.reset()
+            router.push("/mods/{number}")
+          }
+        >
+          "Cancel"
+        </button>
         <button class="primary">"Save"</button>
       </footer>
     </form>
   </OnlyFor>
 }
 
-view ModFields(edit details: Draft<ModForm>) {
+view ModFields(others: [ShownMod], edit details: Draft<ModForm>) {
   <Field label="Title" value={edit @details.title} placeholder="Swap UART TX and RX" required/>
   <div><label>"What it's for" <textarea value={edit @details.reason}></textarea></label></div>
   <div class="columns">
     <ProcedureFields verb="apply" procedure={edit @details.apply}/>
     <ProcedureFields verb="undo" procedure={edit @details.undo}/>
   </div>
+  <RelationPickers
+    others={others}
+    built_on={edit @details.built_on}
+    clashes={edit @details.clashes}
+  />
 }
 
 view ProcedureFields(verb: Str, edit procedure: Draft<Procedure>) {

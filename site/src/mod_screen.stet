@@ -5,13 +5,14 @@ import ../../src/labels { BuildLabel }
 import ../../src/mods
 import ../../src/records { Procedure }
 import ./layout { Shell }
-import ./parts { BackLink, Credits, ModNumber }
+import ./parts { BackLink, Credits, ModNumber, ModsCard }
 import ./wording_card { WordingCard }
 import ./words
 
 view ModScreen(number: Int) at "/mods/{number}" in Shell {
   live me = await Server.account.me()
   live mod = await Server.mods.one(number)
+  live related = await Server.mods.related(number)
   live uses = await Server.mods.uses(number)
   live wordings = await Server.mods.wordings(number)
 
@@ -30,6 +31,11 @@ view ModScreen(number: Int) at "/mods/{number}" in Shell {
   <div class="columns">
     <ProcedureCard title="To apply it" procedure={@mod.details.apply}/>
     <ProcedureCard title="To undo it" procedure={@mod.details.undo}/>
+  </div>
+  <div class="columns">
+    <ModsCard id="built-on" title="Built on" mods={@related.built_on}/>
+    <ModsCard id="clashes" title="Clashes with" mods={@related.clashes}/>
+    <ModsCard id="base-of" title="What's built on it" mods={@related.base_of}/>
   </div>
   <div class="columns roomy uses">
     <section>

@@ -26,6 +26,14 @@ pub view ModNumbers(mods: [ModLabel], if_none: Str) {
   </span>
 }
 
+pub view ModsCard(title: Str, mods: [ModLabel], ...div) {
+  <div class="card stack needs" ...>
+    <h2>{title}</h2>
+    if mods.is_empty() { <p class="muted">"Nothing"</p> }
+    for mod in mods { <ModLink mod={mod}/> }
+  </div>
+}
+
 // Says who made a record, and who last edited it.
 pub view Credits(verb: Str, made: Byline, edited: Byline?) {
   <p class="credits muted">

@@ -1,0 +1,119 @@
+// Setting relations on a modification's form, and reading them on its screen.
+import test_tabs { BrowserTab, css }
+import server/scenarios { kill, start, wait }
+import ./lab { relate, related_lab }
+import ./main { play }
+
+with scenarios, test_tabs
+
+fn pick(tab: BrowserTab, field: Str, mod: Str) {
+  tab.type(field, mod)
+  tab.click(css("[role=option]", text: mod))
+}
+
+fn unpick(tab: BrowserTab, mod: Str) { tab.click(css(".chip-remove[aria-label*='{mod}']")) }
+
+// What the modification is built on, what it clashes with, and what's built on it.
+fn relations_on(tab: BrowserTab, number: Int) -> List<Text> {
+  tab.visit("/mods/{number}")
+  ["#built-on a", "#clashes a", "#base-of a"].map(links => tab.texts(css(links)).join(", "))
+}
+
+// The first press is stopped if someone else has saved an edit.
+fn save_twice(tab: BrowserTab) {
+  tab.click("Save")
+  wait(1s)
+  if tab.is_visible("Save") { tab.click("Save") }
+  expect not tab.is_visible("Save")
+}
+
+test "a modification is defined with relations, which both sides show after a restart" {
+  play(() => {
+    lab = related_lab()
+    tab = lab.hana.open_tab("/mods/new")
+    tab.type("Title", "Shield")
+    for verb in ["apply", "undo"] {
+      tab.type("How to {verb} it", "Solder it.")
+      tab.type("Minutes to {verb}", "5")
+    }
+
+    for base in ["M5 Header", "M1 Pull-ups"] { pick(tab, "Built on", base) }
+    pick(tab, "Clashes with", "M2 Crystal")
+    if each(false, true) { tab.reload() }
+    tab.click("Define")
+    kill()
+    start([])
+    expect relations_on(tab, 8) == ["M1 Pull-ups, M5 Header", "M2 Crystal", ""]
+    expect relations_on(tab, 5) == ["M6 Cut trace", "", "M3 Level shifter, M8 Shield"]
+    expect relations_on(tab, 2) == ["", "M4 Oscillator, M8 Shield", "M7 Trim caps"]
+  })
+}
+
+test "a refused edit says why on its form, and keeps what was picked" {
+  play(() => {
+    tab = related_lab().hana.open_tab("/mods/2/edit")
+    pick(tab, "Built on", "M7 Trim caps")
+    tab.click("Save")
+    expect tab.has_text(css(".form-error"), "That would make a circle")
+    expect tab.texts(css(".chip")) == ["M7 Trim caps ×", "M4 Oscillator ×"]
+    tab.click("Cancel")
+    tab.back()
+    expect tab.texts(css(".chip")) == ["M4 Oscillator ×"]
+  })
+}
+
+test "a firmware engineer sees every relation, and can change none" {
+  play(() => {
+    lab = related_lab()
+    expect relate(lab.finn, 4) fails e and e.kind is :forbidden
+    tab = lab.finn.open_tab("/mods/4/edit")
+    expect not tab.is_visible("Clashes with")
+    expect relations_on(tab, 4) == ["", "M2 Crystal", ""]
+    expect relations_on(tab, 5) == ["M6 Cut trace", "", "M3 Level shifter"]
+  })
+}
+
+test "a clash that's added from the other side survives an open form, and can be removed on it" {
+  (delay, is_reloaded) = (each(0s, 5s), each(false, true))
+  play(() => {
+    lab = related_lab()
+    (hers, his) = (lab.hana.open_tab("/mods/5/edit"), lab.hugo.open_tab("/mods/7/edit"))
+    hers.type("Minutes to apply", "21")
+    pick(his, "Clashes with", "M5 Header")
+    his.click("Save")
+    wait(delay)
+    if is_reloaded { hers.reload() }
+    save_twice(hers)
+    expect hers.has_text(css("main"), "21 min")
+    expect relations_on(hers, 5)[1] == "M7 Trim caps" and relations_on(hers, 7)[1] == "M5 Header"
+
+    hers.visit("/mods/5/edit")
+    unpick(hers, "M7 Trim caps")
+    hers.click("Save")
+    expect relations_on(hers, 5)[1] == "" and relations_on(hers, 7)[1] == ""
+  })
+}
+
+// Each of them removes M4's clash with M2, or adds one with M1 or M5.
+test "two people's edits to one modification's clashes are both kept" {
+  set_time_limit(2m)
+  titles: List<Text> = ["M1 Pull-ups", "M2 Crystal", "M5 Header"]
+  (changed, is_reloaded) = ([titles[each(0..3)], titles[each(0..3)]], each(false, true))
+  play(() => {
+    lab = related_lab()
+    tabs = [lab.hana, lab.hugo].map(engineer => engineer.open_tab("/mods/4/edit"))
+    for i, tab in tabs {
+      if changed[i] == "M2 Crystal" {
+        unpick(tab, "M2 Crystal")
+      } else {
+        pick(tab, "Clashes with", changed[i])
+      }
+    }
+
+    tabs[0].click("Save")
+    if is_reloaded { tabs[1].reload() }
+    save_twice(tabs[1])
+    expect relations_on(tabs[1], 4)[1]
+      == titles.filter(title => changed.has(title) != (title == "M2 Crystal")).join(", ")
+  })
+}
