@@ -50,6 +50,12 @@ pub spec fn is_closed(links: Links, numbers: Set<Int>) -> Bool {
   }
 }
 
+pub spec fn has_no_way_in(links: Links, numbers: Set<Int>) -> Bool {
+  every (from, to) in links {
+    if numbers.has(to) { numbers.has(from) }
+  }
+}
+
 // The starts are found, and nothing else is unless a link leads to it, and it can't be left out.
 pub spec fn is_found_fairly(links: Links, starts: Set<Int>, found: Set<Int>) -> Bool {
   found.has_all(starts)
@@ -58,6 +64,9 @@ pub spec fn is_found_fairly(links: Links, starts: Set<Int>, found: Set<Int>) -> 
     })
     and (every other: Set<Int> {
       if other.has_all(starts) and is_closed(links, other) { other.has_all(found) }
+    })
+    and (every other: Set<Int> {
+      if not other.has_any(starts) and has_no_way_in(links, other) { not other.has_any(found) }
     })
 }
 

@@ -7,7 +7,7 @@ import ./chains { Links }
 // A link in `built_on` leads from a modification to its base. A clash is kept once, for both sides.
 pub data Relations { built_on: Links = Set(), clashes: Set<(Int, Int)> = Set() }
 
-pub spec fn Relations.clash(self, one: Int, other: Int) -> Bool {
+pub fn Relations.clash(self, one: Int, other: Int) -> Bool {
   @clashes.has((one, other)) or @clashes.has((other, one))
 }
 
@@ -110,12 +110,36 @@ pub fn Relations.is_sound(self, board: Set<Int>) -> Bool {
 
 // Gives these modifications, and all that they're built on.
 pub fn Relations.with_bases(self, numbers: Set<Int>) -> Set<Int> {
+  claim @are_with_bases(numbers, result)
+
   chains.reach(@built_on, numbers)
+}
+
+pub spec fn Relations.are_with_bases(self, numbers: Set<Int>, found: Set<Int>) -> Bool {
+  chains.is_closed(@built_on, found) and chains.is_found_fairly(@built_on, numbers, found)
 }
 
 // Gives these modifications, and all that's built on them.
 pub fn Relations.with_tops(self, numbers: Set<Int>) -> Set<Int> {
-  chains.reach(chains.flipped(@built_on), numbers)
+  claim @are_with_tops(numbers, result)
+
+  upward = chains.flipped(@built_on)
+  prove every board: Set<Int> {
+    if @is_sound(board) { chains.has_no_way_in(upward, board) }
+  }
+
+  chains.reach(upward, numbers)
+}
+
+pub spec fn Relations.are_with_tops(self, numbers: Set<Int>, found: Set<Int>) -> Bool {
+  found.has_all(numbers)
+    and chains.has_no_way_in(@built_on, found)
+    and (every top in found {
+      numbers.has(top) or any base in found { @built_on.has((top, base)) }
+    })
+    and (every board: Set<Int> {
+      if @is_sound(board) and not board.has_any(numbers) { not board.has_any(found) }
+    })
 }
 
 // Why no sound board could meet a build's needs. It can't do without the modifications named.
