@@ -4,12 +4,9 @@ test "a board needs every required modification and no forbidden one" {
   needs = Needs { required: mods([1, 2]), forbidden: mods([3, 4]) }
   expect suits(mods([2, 1]), needs) and suits(mods([1, 2, 5]), needs)
   expect not suits(mods([1]), needs) and not suits(mods([1, 2, 4]), needs)
-  expect work_to_suit(mods([2, 4, 5]), needs) == Work { undo: mods([4]), apply: mods([1]) }
 }
 
-test "a build with no needs runs on any board" (board: Set<Int>) {
-  expect suits(board, Needs {}) and work_to_suit(board, Needs {}).is_empty()
-}
+test "a build with no needs runs on any board" (board: Set<Int>) { expect suits(board, Needs {}) }
 
 test "one piece of work can't both apply and undo a modification" {
   both = Work { undo: mods([1]), apply: mods([1]) }

@@ -72,10 +72,11 @@ a.quiet:hover { color: var(--primary-text); text-decoration: underline }
 .checklist > li:has(:checked) { border-color: var(--primary); background: color-mix(in srgb, var(--primary) 6%, var(--card)) }
 .checklist label { display: flex; gap: .75rem; align-items: center; width: 100%; cursor: pointer }
 .checklist p { margin: .5rem 0 0 }
-.checklist label + p { margin-inline-start: 1.75rem }
+.checklist label ~ p { margin-inline-start: 1.75rem }
 .step { display: flex; flex: 1; gap: .5rem; align-items: baseline }
 .step > .title { flex: 1; overflow-wrap: anywhere }
 .step > .muted { white-space: nowrap }
+.reason { color: var(--muted-foreground); font-style: italic }
 .reworded { margin-top: .75rem }
 .changed, .reworded { padding: 1rem; border: 1px solid var(--copper); border-radius: var(--radius); background: color-mix(in srgb, var(--copper-tint) 50%, var(--card)) }
 
@@ -113,6 +114,7 @@ a.sheet-link { color: var(--primary-text); font-weight: 550 }
 .matrix thead th:not(:first-child) { font: 600 .8rem var(--silkscreen) }
 .pad { display: inline-grid; place-items: center; box-sizing: border-box; width: 1.9rem; height: 1.9rem; border: 1px solid var(--border); border-radius: 50%; color: var(--muted-foreground); text-decoration: none; vertical-align: middle }
 .pad.runs { border-color: var(--primary); background: var(--primary); color: var(--primary-foreground) }
+.pad.cant, .legend .pad.cant { width: auto; padding-inline: .4rem; border-color: transparent; border-radius: var(--radius); background: light-dark(#fde8e6, #4a1a16); color: light-dark(#b3261e, #ffa79e); font-size: .8rem; font-weight: 600 }
 a.pad:hover { outline: 2px solid var(--copper) }
 .titled > .none-suit { color: var(--copper); font-weight: 600 }
 .legend { gap: .5rem 1.5rem; font-size: .9em }

@@ -1,12 +1,12 @@
 // What someone at the bench needs to work on a board.
 import server/backend { User }
-import ../share/fit
-import ../share/fit { Work }
 import ./access
+import ./answers { Answer }
 import ./boards { ShownBoard }
 import ./history { ShownEntry }
 import ./labels { Step }
-import ./matching { Plan }
+import ./matching
+import ./planning { Move }
 import ./state { State }
 
 // These come from one query, so that they're all of the same revision. `steps` has all that could
@@ -34,17 +34,23 @@ export query open(user: User, db: State, board_id: Text) -> Bench {
   }
 
   saved = access.board(db, user, board_id)
-  defined = Set.of(access.mods(db, user).keys())
+  defined = access.mods(db, user).keys()
+  moves = defined
+      .filter(number => saved.mods.has(number))
+      .map(number => Move { verb: :undo, number })
+    + defined
+      .filter(number => not saved.mods.has(number))
+      .map(number => Move { verb: :apply, number })
   Bench {
     board: boards.shown(db, board_id, saved),
-    steps: labels.steps(db, Work { undo: saved.mods, apply: defined.difference(saved.mods) }),
+    steps: labels.steps(db, moves),
     log: history.of_board(user, db, board_id),
   }
 }
 
 // `lost` has the titles of the builds that the board would stop running. A retired board has no
-// plan.
-pub data Sheet { on_bench: Bench, build_title: Text, plan: Plan?, lost: List<Text> }
+// answer.
+pub data Sheet { on_bench: Bench, build_title: Text, answer: Answer?, lost: List<Text> }
 
 // Gives all that's on a bench sheet at once, so that the page has nothing to work out.
 export query sheet(user: User, db: State, build_id: Text, board_id: Text) -> Sheet {
@@ -55,7 +61,7 @@ export query sheet(user: User, db: State, build_id: Text, board_id: Text) -> She
   }
 
   claim if succeeds {
-    result.plan
+    result.answer
       == (if db.boards.row(board_id)?.is_retired == true {
         none
       } else {
@@ -66,16 +72,27 @@ export query sheet(user: User, db: State, build_id: Text, board_id: Text) -> She
   claim if succeeds
       and db.boards.row(board_id) is some(saved)
       and db.builds.row(build_id) is some(wanted) {
-    matching.are_lost(db, result.lost, saved, fit.work_to_suit(saved.mods, wanted.details.needs))
+    if result.answer is some(:possible(_)) {
+      matching.are_lost(
+        db,
+        result.lost,
+        saved,
+        planning.work_to_suit(db.relations, saved.mods, wanted.details.needs),
+      )
+    } else {
+      result.lost.is_empty()
+    }
   }
 
   build = access.build(db, user, build_id)
   board = access.board(db, user, board_id)
   needs = build.details.needs
-  Sheet {
-    on_bench: open(user, db, board_id),
-    build_title: build.title(),
-    plan: if board.is_retired { none } else { matching.plan(db, board, needs) },
-    lost: matching.lost_by(user, db, board, fit.work_to_suit(board.mods, needs)),
+  answer = if board.is_retired { none } else { some(answers.work_out(db, board, needs)) }
+  lost = if answer is some(:possible(_)) {
+    matching.lost_by(user, db, board, planning.work_to_suit(db.relations, board.mods, needs))
+  } else {
+    []
   }
+
+  Sheet { on_bench: open(user, db, board_id), build_title: build.title(), answer, lost }
 }

@@ -16,8 +16,12 @@ pub fn unsound(relations: Relations, board: Set<Int>) -> Text {
   (unsupported + clashing).join(" ")
 }
 
-// Says why no sound board could meet these needs, and traces that back to what's required.
-pub fn conflict(relations: Relations, needs: Needs, found: Conflict) -> Text {
+pub fn unmet(relations: Relations, needs: Needs, found: Conflict) -> Text {
+  "No sound board could run this build. {conflict(relations, needs, found)}"
+}
+
+// Traces each modification that it names back to one that's required.
+fn conflict(relations: Relations, needs: Needs, found: Conflict) -> Text {
   (summary, needed) = match found {
     :forbidden(mod) => (Text("It needs M{mod}, and also forbids it."), Set.of([mod]))
     :clash(one, other) => (Text("It needs M{one} and M{other}, which clash."), Set.of([one, other]))

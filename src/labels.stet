@@ -1,7 +1,8 @@
 // Saved rows refer to things by id. These are the forms in which the screens name them.
 import fields
-import ../share/fit { Verb, Work }
+import ../share/fit { Verb }
 import ./account
+import ./planning { Move, Reason }
 import ./records { Procedure, Stamp }
 import ./state { State }
 
@@ -26,23 +27,28 @@ pub fn mods(db: State, numbers: Set<Int>) -> List<ModLabel> {
   numbers.keys().sorted().map(number => ModLabel { number, title: db.mod(number).details.title })
 }
 
-// `version` is that of the wording which it's from.
-pub data Step { verb: Verb, mod: ModLabel, procedure: Procedure, version: Int }
+// `version` is that of the wording which it's from. It has a reason if it's in a plan whose build
+// doesn't itself ask for it.
+pub data Step { verb: Verb, mod: ModLabel, procedure: Procedure, version: Int, reason: Reason? }
 
 pub Step is fields.Fields
 
-// What's undone comes first, since two modifications may want the same pads.
-pub fn steps(db: State, work: Work) -> List<Step> {
-  claim are_steps_of(db, result, work)
+pub fn steps(db: State, moves: [Move], reasons: Map<Int, Reason> = Map()) -> List<Step> {
+  claim are_steps_of(db, result, moves)
+  claim every one in result { one.reason == reasons.get(one.mod.number) }
 
-  mods(db, work.undo).map(mod => step(db, :undo, mod))
-    + mods(db, work.apply).map(mod => step(db, :apply, mod))
+  moves.map(move => step(db, move, reasons.get(move.number)))
 }
 
-fn step(db: State, verb: Verb, mod: ModLabel) -> Step {
-  saved = db.mod(mod.number)
-  procedure = if verb is :undo { saved.details.undo } else { saved.details.apply }
-  Step { verb, mod, procedure, version: saved.version }
+fn step(db: State, move: Move, reason: Reason?) -> Step {
+  saved = db.mod(move.number)
+  Step {
+    verb: move.verb,
+    mod: ModLabel { number: move.number, title: saved.details.title },
+    procedure: if move.verb is :undo { saved.details.undo } else { saved.details.apply },
+    version: saved.version,
+    reason,
+  }
 }
 
 // ## What those lists have to be
@@ -60,20 +66,13 @@ pub spec fn are_labels_of(db: State, listed: [ModLabel], numbers: Set<Int>) -> B
     })
 }
 
-// The steps are all of the work and nothing else. Each comes once, in order, as the catalog has it.
-pub spec fn are_steps_of(db: State, listed: [Step], work: Work) -> Bool {
-  (every one in listed {
-    work.includes(one.verb, one.mod.number) and is_as_defined(db, one)
-  })
-    and (every number in work.undo { has_step(listed, :undo, number) })
-    and (every number in work.apply { has_step(listed, :apply, number) })
-    and (every j in 0..listed.size {
-      every i in 0..j { comes_before(listed[i], listed[j]) }
-    })
-}
-
-spec fn has_step(listed: [Step], verb: Verb, number: Int) -> Bool {
-  any one in listed { one.verb == verb and one.mod.number == number }
+// The steps are those moves, in their order, each as the catalog has it.
+pub spec fn are_steps_of(db: State, listed: [Step], moves: [Move]) -> Bool {
+  listed.size == moves.size and every i in 0..listed.size {
+    listed[i].verb == moves[i].verb
+      and listed[i].mod.number == moves[i].number
+      and is_as_defined(db, listed[i])
+  }
 }
 
 // It has its modification's title and version, and the instructions and minutes for its own verb.
@@ -83,13 +82,4 @@ pub spec fn is_as_defined(db: State, one: Step) -> Bool {
     and one.version == saved.version
     and (if one.verb is :undo { one.procedure == saved.details.undo })
     and (if one.verb is :apply { one.procedure == saved.details.apply })
-}
-
-// Every Undo is before every Apply, and numbers go up within each. No step comes before itself.
-spec fn comes_before(earlier: Step, later: Step) -> Bool {
-  if earlier.verb == later.verb {
-    earlier.mod.number < later.mod.number
-  } else {
-    earlier.verb is :undo
-  }
 }

@@ -2,11 +2,12 @@
 import fields
 import server/backend { User }
 import ./access
+import ./answers { Effort }
 import ./labels { BoardLabel }
 import ./matching
 import ./state { State }
 
-pub data Cell { board_id: Text, steps: Int, minutes: Int }
+pub data Cell { board_id: Text, effort: Effort? }
 pub data BuildRow { key id: Text, title: Text, cells: List<Cell> }
 pub data Grid { boards: List<BoardLabel>, builds: List<BuildRow>, has_mods: Bool }
 
@@ -21,16 +22,13 @@ export query grid(user: User, db: State) -> Grid {
   claim succeeds and every row in result.builds {
     db.builds.row(row.id)?.title() == row.title
       and access.are_in_service(db, row.cells.map(cell => cell.board_id))
-      and every cell in row.cells {
-        matching.is_effort(db, cell.board_id, row.id, cell.steps, cell.minutes)
-      }
+      and every cell in row.cells { matching.is_effort(db, cell.board_id, row.id, cell.effort) }
   }
 
   boards = access.boards_in_service(db, user)
   builds = access.current_builds(db, user).map(((id, build)) => {
     cells = boards.map(((board_id, board)) => {
-      plan = matching.plan(db, board, build.details.needs)
-      Cell { board_id, steps: plan.steps.size, minutes: plan.minutes }
+      Cell { board_id, effort: answers.work_out(db, board, build.details.needs).effort() }
     })
 
     BuildRow { id, title: build.title(), cells }

@@ -1,4 +1,5 @@
 // The least work that leaves a sound board both sound and suitable, and the order to do it in.
+import fields
 import ../share/fit
 import ../share/fit { Needs, Verb, Work }
 import ./chains
@@ -60,6 +61,8 @@ pub spec fn is_unavoidable(relations: Relations, needs: Needs, work: Work) -> Bo
 
 // Why there's a step that the build doesn't ask for. Each case has another step's modification.
 pub type Reason = base_of(Int) | built_on(Int) | clashes_with(Int)
+
+pub Reason is fields.Fields
 
 // Gives one for each such step, by its modification's number.
 pub fn reasons(relations: Relations, needs: Needs, work: Work) -> Map<Int, Reason> {

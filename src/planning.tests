@@ -24,3 +24,12 @@ test "what isn't in the way is left alone" {
   expect lines([3, 5, 6, 4], needs([], [3])) == ["undo 3"]
   expect lines([2, 7], needs([2], [4])).is_empty()
 }
+
+test "with no relations, the work is just what the build asks for" {
+  expect work_to_suit(Relations {}, Set.of([2, 4, 5]), needs([1, 2], [3, 4]))
+    == Work { undo: Set.of([4]), apply: Set.of([1]) }
+}
+
+test "a build with no needs takes no work on any board" (relations: Relations, board: Set<Int>) {
+  expect work_to_suit(relations, board, Needs {}).is_empty()
+}

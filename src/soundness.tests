@@ -83,7 +83,7 @@ test "work that would leave a board unsound is refused, from any screen or none"
   refusal = "That would leave EVT-1 unsound, so nothing was saved. It would have {fault}."
   play(() => {
     lab = related_lab()
-    for address in ["/boards/{lab.evt_1}/work"] {
+    for address in ["/builds/{lab.v2}/on/{lab.evt_1}", "/boards/{lab.evt_1}/work"] {
       tab = lab.hana.open_tab(address)
       tab.click(step)
       tab.click("Save to the log")

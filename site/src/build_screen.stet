@@ -4,7 +4,7 @@ import ../../src/account
 import ../../src/builds { ShownBuild }
 import ../../src/matching
 import ./layout { Shell }
-import ./matches { BoardsToRework, SuitableBoards }
+import ./matches { BoardsToRework, RuledOutBoards, SuitableBoards }
 import ./parts { BackLink, Credits, ModsCard }
 
 view BuildScreen(id: Text) at "/builds/{id}" in Shell {
@@ -31,6 +31,7 @@ view BuildScreen(id: Text) at "/builds/{id}" in Shell {
   </div>
   <SuitableBoards matches={@found}/>
   <BoardsToRework build_id={id} matches={@found}/>
+  <RuledOutBoards build_id={id} matches={@found}/>
 }
 
 view BuildButtons(build: ShownBuild) {

@@ -29,13 +29,19 @@ fn is_work_on(event: Event, number: Int) -> Bool {
 pub fn for_sheet(planned: [Step], possible: [Step], ticks: [Tick]) -> List<Step> {
   spec above = result.size - planned.size
   claim above >= 0 and result[above..] == planned
-  claim every step in result[..above] { ticks.has(tick_for(step)) and not planned.has(step) }
-  claim every step in possible {
-    if ticks.has(tick_for(step)) { result.has(step) }
+  claim every step in result[..above] {
+    ticks.has(tick_for(step)) and not has_step(planned, tick_for(step))
   }
 
-  possible.filter(step => ticks.has(tick_for(step)) and not planned.has(step)) + planned
+  claim every step in possible {
+    if ticks.has(tick_for(step)) { has_step(result, tick_for(step)) }
+  }
+
+  possible.filter(step => ticks.has(tick_for(step)) and not has_step(planned, tick_for(step)))
+    + planned
 }
+
+fn has_step(steps: [Step], tick: Tick) -> Bool { steps.any(step => tick_for(step) == tick) }
 
 // What's recorded is just the steps that are listed and ticked.
 pub fn ticked_work(listed: [Step], ticks: [Tick]) -> Work {

@@ -1,17 +1,35 @@
 // The answers to "Which board runs this?" and "What does this board run?".
+import fields
 import icons { Icon }
 import extra/data_table
+import ../../src/answers { Plan }
+import ../../src/boards { ShownBoard }
 import ../../src/matching { BoardMatch, BuildMatch }
-import ./parts { ModNumber, Pages }
+import ./parts { CantBadge, ModNumber, Pages }
 import ./words
 
+data Rework { board: ShownBoard, plan: Plan }
+
+Rework is fields.Fields
+
+fn reworks(matches: [BoardMatch]) -> List<Rework> {
+  matches.filter_map(found => {
+    :possible(plan) = found.answer else return none
+    if plan.steps.is_empty() { none } else { some(Rework { board: found.board, plan }) }
+  })
+}
+
 pub view SuitableBoards(matches: [BoardMatch]) {
-  live suitable = matches.filter(found => found.plan.steps.is_empty()).map(found => found.board)
+  live suitable = matches
+    .filter(found => found.answer is :possible(plan) and plan.steps.is_empty())
+    .map(found => found.board)
 
   <section id="suitable">
     <h2>"Runs on {@suitable.size} of {matches.size.with_noun("board", "boards")}"</h2>
     if matches.is_empty() {
       <p class="muted">"There are no boards in service."</p>
+    } else if matches.all(found => found.answer is :cant(_)) {
+      <p class="muted">"No board in service suits this build, or can be made to."</p>
     } else if @suitable.is_empty() {
       <p class="muted">"No board suits this build yet. The quickest to rework is first below."</p>
     }
@@ -27,7 +45,7 @@ pub view SuitableBoards(matches: [BoardMatch]) {
 }
 
 pub view BoardsToRework(build_id: Str, matches: [BoardMatch]) {
-  live unsuitable = matches.filter(found => not found.plan.steps.is_empty())
+  live unsuitable = reworks(matches)
   live columns = [
     data_table.column("board.details.name", "Board", cell_class: "wrap"),
     data_table.column("steps", "Bench work", cell_class: "wrap", has_data: false),
@@ -48,7 +66,7 @@ pub view BoardsToRework(build_id: Str, matches: [BoardMatch]) {
   </section>
 }
 
-view ReworkCell(build_id: Str, found: BoardMatch, field: Str) {
+view ReworkCell(build_id: Str, found: Rework, field: Str) {
   details = found.board.details
 
   match field {
@@ -65,6 +83,9 @@ view ReworkCell(build_id: Str, found: BoardMatch, field: Str) {
             <span class="verb {step.verb.name}">{step.verb.to_do}</span>" "
             <ModNumber number={step.mod.number}/>
             " {step.mod.title}"
+            if step.reason is some(why) {
+              " " <small class="reason">{words.reason(why)}</small>
+            }
           </span>
         }
       </div>
@@ -82,6 +103,29 @@ view ReworkCell(build_id: Str, found: BoardMatch, field: Str) {
   }
 }
 
+pub view RuledOutBoards(build_id: Str, matches: [BoardMatch]) {
+  live ruled_out = matches.filter(found => found.answer is :cant(_))
+
+  if @ruled_out.is_empty() { return }
+  <section id="cant">
+    <h2>"{@ruled_out.size.with_noun("board", "boards")} can't be made to suit it"</h2>
+    <ul class="list">
+      for found in @ruled_out key found.board.id {
+        :cant(why) = found.answer else continue
+        <li>
+          <div>
+            <a class="quiet board-name" href="/builds/{build_id}/on/{found.board.id}">
+              {found.board.details.name}
+            </a>
+            <small>{why}</small>
+          </div>
+          <CantBadge/>
+        </li>
+      }
+    </ul>
+  </section>
+}
+
 pub view BuildsForBoard(board_id: Str, matches: [BuildMatch]) {
   <section id="builds">
     <h2>"What it runs"</h2>
@@ -90,12 +134,14 @@ pub view BuildsForBoard(board_id: Str, matches: [BuildMatch]) {
       for found in matches {
         <li>
           <div><a class="quiet" href="/builds/{found.build_id}">{found.title}</a></div>
-          if found.steps == 0 {
-            <span class="badge success">"Runs"</span>
-          } else {
-            <a href="/builds/{found.build_id}/on/{board_id}">
-              {words.effort(found.steps, found.minutes)}
-            </a>
+          match found.effort {
+            none => <a class="quiet" href="/builds/{found.build_id}/on/{board_id}"><CantBadge/></a>
+            some(effort) if effort.steps == 0 => <span class="badge success">"Runs"</span>
+            some(effort) => {
+              <a href="/builds/{found.build_id}/on/{board_id}">
+                {words.effort(effort.steps, effort.minutes)}
+              </a>
+            }
           }
         </li>
       }

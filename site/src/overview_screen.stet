@@ -63,6 +63,7 @@ view GridTable(grid: Grid) {
     <p class="row muted legend">
       <span><span class="pad runs"><Icon name={icons.check}/></span>"Runs as it is"</span>
       <span><span class="pad">"2"</span>"Steps of work needed. Click for the bench sheet."</span>
+      <span><span class="pad cant">"Can't"</span>"No work would do. Click for why."</span>
     </p>
   </div>
 }
@@ -74,7 +75,7 @@ fn columns_for(boards: [BoardLabel]) -> List<data_table.Column> {
 }
 
 view BuildName(build: BuildRow) {
-  live count = build.cells.count(cell => cell.steps == 0)
+  live count = build.cells.count(cell => cell.effort?.steps == 0)
 
   <div class="titled">
     <a class="quiet" href="/builds/{build.id}">{build.title}</a>
@@ -89,15 +90,34 @@ view BuildName(build: BuildRow) {
 view Verdict(build: BuildRow, board: BoardLabel) {
   cell = build.cells.first_where(it => it.board_id == board.id) else return
 
-  if cell.steps == 0 {
-    summary = "{board.name} runs {build.title}"
-    <a class="pad runs" href="/boards/{board.id}" aria-label={summary} data-tip={summary}>
-      <Icon name={icons.check}/>
-    </a>
-  } else {
-    summary = "{board.name} needs {words.effort(cell.steps, cell.minutes)} for {build.title}"
-    <a class="pad" href="/builds/{build.id}/on/{board.id}" aria-label={summary} data-tip={summary}>
-      "{cell.steps}"
-    </a>
+  match cell.effort {
+    none => {
+      summary = "{board.name} can't be made to run {build.title}"
+      <a
+        class="pad cant"
+        href="/builds/{build.id}/on/{board.id}"
+        aria-label={summary}
+        data-tip={summary}
+      >
+        "Can't"
+      </a>
+    }
+    some(effort) if effort.steps == 0 => {
+      summary = "{board.name} runs {build.title}"
+      <a class="pad runs" href="/boards/{board.id}" aria-label={summary} data-tip={summary}>
+        <Icon name={icons.check}/>
+      </a>
+    }
+    some(effort) => {
+      summary = "{board.name} needs {words.effort(effort.steps, effort.minutes)} for {build.title}"
+      <a
+        class="pad"
+        href="/builds/{build.id}/on/{board.id}"
+        aria-label={summary}
+        data-tip={summary}
+      >
+        "{effort.steps}"
+      </a>
+    }
   }
 }

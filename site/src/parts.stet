@@ -34,6 +34,8 @@ pub view ModsCard(title: Str, mods: [ModLabel], ...div) {
   </div>
 }
 
+pub view CantBadge() { <span class="badge danger">"Can't"</span> }
+
 // Says who made a record, and who last edited it.
 pub view Credits(verb: Str, made: Byline, edited: Byline?) {
   <p class="credits muted">

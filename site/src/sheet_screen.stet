@@ -11,7 +11,7 @@ import ./layout { Shell }
 import ./parts { BackLink }
 import ./reading { Reading }
 import ./words
-import ./work_form { LostBuilds, StepHeading, WorkForm }
+import ./work_form { LostBuilds, StepHeading, StepNotes, WorkForm }
 
 view SheetScreen(build_id: Text, board_id: Text) at "/builds/{build_id}/on/{board_id}" in Shell {
   live me = await Server.account.me()
@@ -46,21 +46,27 @@ view SheetScreen(build_id: Text, board_id: Text) at "/builds/{build_id}/on/{boar
     <p class="alert warning">"This board is retired, so it isn't offered for any build."</p>
   }
 
-  plan = @sheet.plan else return
+  answer = @sheet.answer else return
+  steps = if answer is :possible(plan) { plan.steps } else { [] }
 
-  if plan.steps.is_empty() {
-    <p class="alert success">"{@details.name} suits {@sheet.build_title} as it is."</p>
-  } else {
-    <h2>{words.effort(plan.steps.size, plan.minutes)}</h2>
+  match answer {
+    :cant(why) => {
+      <h2>"Can't"</h2>
+      <p class="alert danger long-form">{why}</p>
+    }
+    :possible(plan) if plan.steps.is_empty() => {
+      <p class="alert success">"{@details.name} suits {@sheet.build_title} as it is."</p>
+    }
+    :possible(plan) => <h2>{words.effort(plan.steps.size, plan.minutes)}</h2>
   }
   if not @me.is_hardware {
     <LostBuilds titles={@sheet.lost}/>
-    <Instructions steps={plan.steps}/>
-  } else if @has_begun or not plan.steps.is_empty() {
+    <Instructions steps={steps}/>
+  } else if @has_begun or not steps.is_empty() {
     <WorkForm
       on_bench={@sheet.on_bench}
       so_far={edit @so_far}
-      planned={plan.steps}
+      planned={steps}
       lost_by_plan={@sheet.lost}
       on.close={router.push("/builds/{build_id}")}
     />
@@ -71,7 +77,11 @@ view Instructions(steps: [Step]) {
   if steps.is_empty() { return }
   <ul class="checklist long-form">
     for i, step in steps key i {
-      <li><StepHeading step={step}/><p class="prose">{step.procedure.instructions}</p></li>
+      <li>
+        <StepHeading step={step}/>
+        <StepNotes step={step}/>
+        <p class="prose">{step.procedure.instructions}</p>
+      </li>
     }
   </ul>
   <p class="muted hint">

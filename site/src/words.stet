@@ -1,4 +1,5 @@
 // How the screens put figures into words.
+import ../../src/planning { Reason }
 
 pub fn duration(minutes: Int) -> Text {
   match (minutes / 60, minutes % 60) {
@@ -12,6 +13,14 @@ expect duration(59) == "59 min" and duration(60) == "1 h" and duration(135) == "
 
 pub fn effort(steps: Int, minutes: Int) -> Text {
   "{steps.with_noun("step", "steps")}, {duration(minutes)}"
+}
+
+pub fn reason(why: Reason) -> Text {
+  match why {
+    :base_of(top) => "M{top} is built on it"
+    :built_on(base) => "Built on M{base}, which has to come off"
+    :clashes_with(rival) => "Clashes with M{rival}"
+  }
 }
 
 // Joins the parts that aren't blank.

@@ -102,6 +102,7 @@ pub view WorkForm(
             />
             <StepHeading step={step}/>
           </label>
+          <StepNotes step={step}/>
           if is_ticked or planned is not none { <p class="prose">{step.procedure.instructions}</p> }
           if is_ticked and step.version != @so_far.version_of(step.mod.number) {
             <RewordedNotice number={step.mod.number} so_far={edit @so_far}/>
@@ -161,4 +162,8 @@ pub view StepHeading(step: Step) {
     <span class="title">{step.mod.title}</span>
     <span class="muted">{words.duration(step.procedure.minutes)}</span>
   </span>
+}
+
+pub view StepNotes(step: Step) {
+  if step.reason is some(why) { <p class="reason">{words.reason(why)}</p> }
 }
