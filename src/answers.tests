@@ -2,7 +2,8 @@
 import test_tabs { css }
 import server/scenarios
 import ./boards
-import ./lab { mods_on, relate, related_lab, seen_at }
+import ./builds
+import ./lab { mods_on, register_build, relate, related_lab, seen_at }
 import ./main { play }
 
 with scenarios, test_tabs
@@ -90,5 +91,44 @@ test "every board is Can't for a build that a later relation makes impossible" {
     expect tab.texts(css("h2, .alert, .step")) == ["Can't", why]
     tab.click("Overview")
     expect tab.texts("EVT-2 can't be made to run hub 2.0") == ["Can't"]
+  })
+}
+
+test "a build that no sound board could run isn't saved, and the form says why" {
+  (choices, why) = each(
+    (
+      ["M3 Required", "M6 Forbidden"],
+      "It needs M6, and also forbids it. M3 can't go on without M6.",
+    ),
+    (["M4 Required", "M7 Required"], "It needs M2 and M4, which clash. M7 can't go on without M2."),
+  )
+  is_new = each(true, false)
+  play(() => {
+    lab = related_lab()
+    id = register_build(lab.finn, "4.0")
+    before = lab.finn.send(Server.builds.list())
+    tab = lab.finn.open_tab(if is_new { "/builds/{id}/next" } else { "/builds/{id}/edit" })
+    tab.type("Version", "4.1")
+    for choice in choices { tab.click(choice) }
+    tab.click(if is_new { "Register" } else { "Save" })
+    expect tab.texts(css(".form-error")) == ["No sound board could run this build. {why}"]
+    expect lab.finn.send(Server.builds.list()) == before
+  })
+}
+
+test "a build that has become impossible says why with no boards, and can be archived or corrected" {
+  play(() => {
+    lab = related_lab()
+    for id in [lab.evt_1, lab.evt_2, lab.evt_3] {
+      lab.hana.send(Server.boards.set_retired(id, seen_at(2), true, ""))
+    }
+
+    relate(lab.hugo, 1, built_on: [2])
+    tab = lab.finn.open_tab("/builds/{lab.v2}")
+    expect tab.has_text(css(".alert.danger"), "It needs M2 and M4, which clash.")
+    tab.click("Archive")
+    expect tab.is_visible("This build is archived, so it's left off the overview.")
+    for press in ["Unarchive", "Edit", "M4 Either way", "Save"] { tab.click(press) }
+    expect tab.texts(css("h1, .alert")) == ["hub 2.0"]
   })
 }

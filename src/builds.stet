@@ -4,16 +4,19 @@ import fields
 import server/backend { Tx, User }
 import ./access
 import ./build_form { BuildForm }
+import ./explain
 import ./labels { Byline, ModLabel }
 import ./records { Build, BuildDetails }
 import ./state { State }
 
+// `conflict` says why no sound board could run it, if a relation has come to make it so.
 pub data ShownBuild {
   key id: Text,
   title: Text,
   details: BuildForm,
   required: List<ModLabel>,
   forbidden: List<ModLabel>,
+  conflict: Text?,
   is_archived: Bool,
   registered: Byline,
   edited: Byline?,
@@ -28,10 +31,18 @@ fn shown(db: State, id: Str, saved: Build) -> ShownBuild {
     details: build_form.of(saved.details, saved.named_before),
     required: labels.mods(db, saved.details.needs.required),
     forbidden: labels.mods(db, saved.details.needs.forbidden),
+    conflict: conflict_in(db, saved.details),
     is_archived: saved.is_archived,
     registered: labels.byline(db, saved.registered),
     edited: saved.edited.map(stamp => labels.byline(db, stamp)),
   }
+}
+
+fn conflict_in(db: State, details: BuildDetails) -> Text? {
+  claim (result is none) == db.relations.could_meet(details.needs)
+
+  found = try db.relations.conflict_in(details.needs)
+  explain.unmet(db.relations, details.needs, found)
 }
 
 export query list(user: User, db: State) -> List<ShownBuild> {
@@ -40,7 +51,9 @@ export query list(user: User, db: State) -> List<ShownBuild> {
 
 export query one(user: User, db: State, id: Text) -> ShownBuild {
   claim if succeeds {
-    db.builds.row(id) is some(saved) and result.details.says(saved.details)
+    db.builds.row(id) is some(saved)
+      and result.details.says(saved.details)
+      and (result.conflict is none) == db.relations.could_meet(saved.details.needs)
   } else {
     db.builds.row(id) is none
   }
@@ -134,6 +147,7 @@ fn check_details(db: State, id: Str, details: BuildDetails) {
   records.check_visible(details.version, "version")
   db.check_defined(details.needs.required)
   db.check_defined(details.needs.forbidden)
+  if conflict_in(db, details) is some(why) { fail calls.invalid(why) }
   if db.builds.find(it => it.release, details.release_key()) is some((other_id, _))
       and other_id != id {
     fail calls.invalid("That version of {details.name} is already registered.", field: "version")
@@ -142,13 +156,14 @@ fn check_details(db: State, id: Str, details: BuildDetails) {
 
 // ## The words that those claims use
 
-// The details name only modifications that exist. Their name and version can be seen, and no other
-// build has both.
+// The details name only modifications that exist, and a sound board could meet their needs. Their
+// name and version can be seen, and no other build has both.
 spec fn can_save(db: State, details: BuildDetails, own_id: Text?) -> Bool {
   not records.looks_blank(details.name)
     and not records.looks_blank(details.version)
     and db.defines(details.needs.required)
     and db.defines(details.needs.forbidden)
+    and db.relations.could_meet(details.needs)
     and every id: Text {
       if db.builds.row(id) is some(other) and own_id != id {
         other.details.release_key() != details.release_key()

@@ -138,6 +138,16 @@ pub State is saved_state.Stored {
     )
     proved require kept_builds
 
+    kept_needs = tx.keeps_rule(
+      "no build is given needs that no sound board could meet",
+      builds.all_new_values(
+        before.builds,
+        it => it.details.needs,
+        needs => relations.conflict_in(needs) is none,
+      ),
+    )
+    proved require kept_needs
+
     kept_logged = tx.keeps_rule(
       "every change to a board is in its log",
       rules.changes_are_logged(before, after),

@@ -267,3 +267,15 @@ test "every board in service is sound, after work, a new relation or its return"
   set_relations(edit before, [(1, 2)])
   expect not is_change_allowed(before, "b", :returned)
 }
+
+test "no build is given needs that no sound board could meet" {
+  var before = small_lab()
+  set_relations(edit before, [(1, 2)])
+  expect is_allowed_in(before, "finn", 0, current => current.builds.put("v1", a_build([2], [1])))
+  expect not is_allowed_in(
+    before,
+    "finn",
+    0,
+    current => current.builds.put("v1", a_build([1], [2])),
+  )
+}

@@ -24,6 +24,7 @@ view BuildScreen(id: Text) at "/builds/{id}" in Shell {
   if @build.is_archived {
     <p class="alert warning">"This build is archived, so it's left off the overview."</p>
   }
+  if @build.conflict is some(why) { <p class="alert danger">{why}</p> }
   if not @build.details.notes.is_blank() { <p class="prose">{@build.details.notes}</p> }
   <div class="columns">
     <ModsCard id="required" title="Requires" mods={@build.required}/>
