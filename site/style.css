@@ -35,6 +35,7 @@ fieldset[name=code] { display: contents }
 .short-form { max-width: 28rem }
 .long-form { max-width: 52rem }
 textarea.tall { min-height: 8rem }
+.permanence { --gap: .2rem }
 .picker { display: grid; gap: .4rem; align-content: start }
 
 /* What several screens share */

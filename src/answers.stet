@@ -23,7 +23,11 @@ pub fn work_out(db: State, board: Board, needs: Needs) -> Answer {
   work = planning.work_to_suit(db.relations, board.mods, needs)
   moves = planning.in_order(db.relations, work)
   steps = labels.steps(db, moves, planning.reasons(db.relations, needs, work))
-  :possible(Plan { steps, minutes: steps.sum(step => Int(step.procedure.minutes)) })
+  :possible(Plan { steps, minutes: steps.sum(step => minutes_of(step)) })
+}
+
+fn minutes_of(step: Step) -> Int {
+  step.procedure?.minutes else panic("a plan only undoes what has a way to be undone")
 }
 
 // For a screen that shows only how much work there is.

@@ -52,23 +52,33 @@ fn steps(db: State, saved: Entry, numbers: Set<Int>) -> List<LoggedStep> {
       number,
       title: db.kept_wording(number, version).wording.title,
       version,
-      is_reworded: version != db.mod(number).version,
+      is_reworded: db.is_reworded_since(number, version),
     }
   })
 }
 
-// Each step has the wording that its entry names, and is marked unless that's still the present
-// one.
+// Each step has the wording that its entry names, and is marked unless that still stands.
 spec fn are_as_logged(db: State, saved: Entry, listed: [LoggedStep], numbers: Set<Int>) -> Bool {
   (every step in listed {
     numbers.has(step.number)
       and step.version == saved.version_of(step.number)
       and db.wording(step.number, step.version)?.wording.title == step.title
-      and step.is_reworded == (db.mods.row(step.number)?.version != step.version)
+      and step.is_reworded != still_stands(db, step.number, step.version)
   })
     and (every number in numbers {
       any step in listed { step.number == number }
     })
+}
+
+// It's the present wording, or else the present one only adds the first undo instructions to it.
+spec fn still_stands(db: State, number: Int, version: Int) -> Bool {
+  db.mods.row(number) is some(now)
+    and (version == now.version
+      or (version == now.version - 1
+        and db.wording(number, version) is some(then)
+        and then.wording.to_undo is none
+        and then.wording.title == now.details.title
+        and then.wording.to_apply == now.details.apply.instructions))
 }
 
 // Gives the newest first.

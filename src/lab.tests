@@ -9,7 +9,7 @@ import ./builds
 import ./mod_form { Base, ModForm, Rival }
 import ./mods
 import ./people { invited }
-import ./records { BoardDetails, BuildDetails, Minutes, ModTitle, Name, Procedure }
+import ./records { BoardDetails, BuildDetails, Minutes, ModTitle, Name, Procedure, Undoing }
 import ./viewed { Viewed }
 
 pub fn hardware_engineer(name: Str) -> TestClient { invited(name, [:hardware]).0 }
@@ -20,7 +20,7 @@ pub fn mod_details(title: ModTitle, to_apply: Minutes = 10, to_undo: Minutes = 5
     title,
     reason: "",
     apply: Procedure { instructions: "Fit {title}.", minutes: to_apply },
-    undo: Procedure { instructions: "Remove {title}.", minutes: to_undo },
+    undo: Undoing { instructions: "Remove {title}.", minutes: to_undo },
   }
 }
 
@@ -38,6 +38,10 @@ pub fn edit_mod(engineer: TestClient, number: Int, change: fn(edit ModForm)) {
   var now = copy was
   change(edit now)
   _ = engineer.send(Server.mods.update(number, Edit.of(was, now)))
+}
+
+pub fn set_permanent(engineer: TestClient, number: Int, is_permanent: Bool) {
+  edit_mod(engineer, number, (edit details) => details.is_permanent = is_permanent)
 }
 
 // Replaces what a modification is built on, and what it clashes with.

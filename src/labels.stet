@@ -29,7 +29,7 @@ pub fn mods(db: State, numbers: Set<Int>) -> List<ModLabel> {
 
 // `version` is that of the wording which it's from. It has a reason if it's in a plan whose build
 // doesn't itself ask for it.
-pub data Step { verb: Verb, mod: ModLabel, procedure: Procedure, version: Int, reason: Reason? }
+pub data Step { verb: Verb, mod: ModLabel, procedure: Procedure?, version: Int, reason: Reason? }
 
 pub Step is fields.Fields
 
@@ -45,7 +45,11 @@ fn step(db: State, move: Move, reason: Reason?) -> Step {
   Step {
     verb: move.verb,
     mod: ModLabel { number: move.number, title: saved.details.title },
-    procedure: if move.verb is :undo { saved.details.undo } else { saved.details.apply },
+    procedure: if move.verb is :undo {
+      saved.details.undo.procedure()
+    } else {
+      saved.details.apply
+    },
     version: saved.version,
     reason,
   }
@@ -80,6 +84,6 @@ pub spec fn is_as_defined(db: State, one: Step) -> Bool {
   db.mods.row(one.mod.number) is some(saved)
     and one.mod.title == saved.details.title
     and one.version == saved.version
-    and (if one.verb is :undo { one.procedure == saved.details.undo })
+    and (if one.verb is :undo { one.procedure == saved.details.undo.procedure() })
     and (if one.verb is :apply { one.procedure == saved.details.apply })
 }

@@ -1,7 +1,8 @@
 // A modification as its form has it. Each relation is a row with a key, so Stet merges two people's
 // edits one relation at a time. It would treat a set as one value, and keep only one person's.
+import calls
 import fields
-import ./records { ModDetails, ModTitle, Note, Procedure }
+import ./records { ModDetails, ModTitle, Note, Procedure, Undoing }
 import ./relations { Relations }
 
 // These are two types, so that Stet doesn't take a row for one that has moved from the other list.
@@ -12,7 +13,8 @@ pub data ModForm {
   title: ModTitle,
   reason: Note,
   apply: Procedure,
-  undo: Procedure,
+  undo: Undoing,
+  is_permanent: Bool = false,
   built_on: List<Base> = [],
   clashes: List<Rival> = [],
 }
@@ -23,7 +25,7 @@ pub ModForm is fields.Fields
 
 // The rows are in the order of their numbers.
 pub fn of(saved: ModDetails, relations: Relations, number: Int) -> ModForm {
-  claim result.to_save() == saved
+  claim result.says(saved, none)
   claim every other: Int {
     result.bases().has(other) == relations.built_on.has((number, other))
       and result.rivals().has(other) == relations.clash(number, other)
@@ -34,6 +36,7 @@ pub fn of(saved: ModDetails, relations: Relations, number: Int) -> ModForm {
     reason: saved.reason,
     apply: saved.apply,
     undo: saved.undo,
+    is_permanent: saved.is_permanent,
     built_on: relations.bases_of(number).keys().sorted().map(base => Base { number: base }),
     clashes: relations.clashing_with(Set.of([number]))
       .keys()
@@ -42,8 +45,38 @@ pub fn of(saved: ModDetails, relations: Relations, number: Int) -> ModForm {
   }
 }
 
-pub fn ModForm.to_save(self) -> ModDetails {
-  ModDetails { title: @title, reason: @reason, apply: @apply, undo: @undo }
+// `kept` is how it was undone before this edit, which stands in for what a permanent one leaves
+// blank.
+pub fn ModForm.to_save(self, kept: Undoing? = none) -> ModDetails {
+  claim succeeds == @is_complete()
+  claim if succeeds { @says(result, kept) }
+
+  if not @is_permanent and @undo.instructions is none {
+    fail calls.invalid("Say how to undo it, or make it permanent.", field: "undo.instructions")
+  }
+
+  if not @is_permanent and @undo.minutes is none {
+    fail calls.invalid("Enter the minutes to undo it, or make it permanent.", field: "undo.minutes")
+  }
+
+  undo = Undoing {
+    instructions: if @undo.instructions is none { kept?.instructions } else { @undo.instructions },
+    minutes: if @undo.minutes is none { kept?.minutes } else { @undo.minutes },
+  }
+
+  ModDetails { title: @title, reason: @reason, apply: @apply, undo, is_permanent: @is_permanent }
+}
+
+pub spec fn ModForm.is_complete(self) -> Bool {
+  @is_permanent or (@undo.instructions is not none and @undo.minutes is not none)
+}
+
+pub spec fn ModForm.says(self, saved: ModDetails, kept: Undoing?) -> Bool {
+  (@title, @reason, @apply, @is_permanent)
+      == (saved.title, saved.reason, saved.apply, saved.is_permanent)
+    and saved.undo.instructions
+      == (if @undo.instructions is none { kept?.instructions } else { @undo.instructions })
+    and saved.undo.minutes == (if @undo.minutes is none { kept?.minutes } else { @undo.minutes })
 }
 
 pub fn ModForm.bases(self) -> Set<Int> {

@@ -1,8 +1,10 @@
 // Setting relations on a modification's form, and reading them on its screen.
 import test_tabs { BrowserTab, css }
 import server/scenarios { kill, start, wait }
-import ./lab { relate, related_lab }
+import ./lab { add_board, edit_mod, relate, related_lab, set_permanent }
 import ./main { play }
+import ./mods
+import ./records { Undoing }
 
 with scenarios, test_tabs
 
@@ -115,5 +117,62 @@ test "two people's edits to one modification's clashes are both kept" {
     save_twice(tabs[1])
     expect relations_on(tabs[1], 4)[1]
       == titles.filter(title => changed.has(title) != (title == "M2 Crystal")).join(", ")
+  })
+}
+
+test "a permanent modification needs no way to undo it, until it stops being permanent" {
+  play(() => {
+    lab = related_lab()
+    tab = lab.hugo.open_tab("/mods/new")
+    for (field, text) in [
+      ("Title", "Pot it"), ("How to apply it", "Pour."), ("Minutes to apply", "9"),
+    ] {
+      tab.type(field, text)
+    }
+
+    for press in ["Define", "Permanent", "Define"] { tab.click(press) }
+    expect tab.texts(css(".procedure h2")) == ["To apply it", "Permanent"]
+    tab.click("All modifications")
+    expect tab.texts(css("tbody tr:last-child td")) == ["M8 Pot it", "9 min", "Permanent"]
+
+    board = lab.finn.open_tab("/boards/{add_board(lab.hana, "EVT-4", [8])}")
+    before = board.screen()
+    expect set_permanent(lab.hugo, 8, false) fails e and e.message.starts_with("Say how to undo it")
+    tab.visit("/mods/8/edit")
+    tab.click("Permanent")
+    for (field, text) in [("How to undo it", "Chip it off."), ("Minutes to undo", "90")] {
+      tab.click("Save")
+      expect tab.count(css(".field-error")) > 0 and tab.address() == "/mods/8/edit"
+      tab.type(field, text)
+    }
+
+    tab.click("Save")
+    expect tab.texts(css(".procedure"))[1] == "To undo it 1 h 30 min Chip it off."
+    expect tab.count(css("#earlier .wording")) == 1
+    board.reload()
+    expect board.screen() == before
+
+    edit_mod(lab.hugo, 8, (edit m8) => m8.undo.instructions = "Grind it off.")
+    board.reload()
+    expect board.is_visible("Reworded since")
+  })
+}
+
+test "relations and permanence mark nothing, and lose no instructions, even ones left blank" {
+  is_blanked = each(false, true)
+  play(() => {
+    lab = related_lab()
+    relate(lab.hugo, 7, built_on: [2], clashes: [5])
+    edit_mod(lab.hugo, 7, (edit m7) => {
+      m7.is_permanent = true
+      if is_blanked { m7.undo = Undoing { instructions: none, minutes: none } }
+    })
+
+    tab = lab.hugo.open_tab("/mods/7/edit")
+    for press in ["Permanent", "Save"] { tab.click(press) }
+    expect tab.texts(css(".procedure"))[1] == "To undo it 3 min Remove Trim caps."
+    expect lab.hana.send(Server.mods.wordings(7)).size == 1
+    tab.visit("/boards/{lab.evt_1}")
+    expect tab.count(css(".badge.warning")) == 0
   })
 }

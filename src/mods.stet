@@ -11,11 +11,13 @@ import ./records { Mod, Wording }
 import ./relations { Relations }
 import ./state { State }
 
-// `code` is the number as people write it and search for it, such as "M4".
+// `code` is the number as people write it and search for it, such as "M4". `minutes_to_undo` is
+// none while it's permanent.
 pub data ShownMod {
   key number: Int,
   code: Text,
   details: ModForm,
+  minutes_to_undo: Int?,
   defined: Byline,
   edited: Byline?,
 }
@@ -27,6 +29,7 @@ fn shown(db: State, number: Int, saved: Mod) -> ShownMod {
     number,
     code: "M{number}",
     details: mod_form.of(saved.details, db.relations, number),
+    minutes_to_undo: if saved.details.is_permanent { none } else { saved.details.undo.minutes },
     defined: labels.byline(db, saved.defined),
     edited: saved.edited.map(stamp => labels.byline(db, stamp)),
   }
@@ -103,19 +106,23 @@ fn builds_where(user: User, db: State, is_wanted: fn(Needs) -> Bool) -> List<Bui
 export mutation define(user: User, edit db: State, edit tx: Tx, entered: ModForm) -> Int {
   claim succeeds
     == ((old db).is_engineer(tx.user_id, :hardware)
+      and entered.is_complete()
       and can_save(old db, (old db).mods.size() + 1, entered))
   claim if succeeds {
     (old db).mods.row(result) is none
-      and db.mods.row(result) == Mod { details: entered.to_save(), defined: access.stamp_of(tx) }
+      and db.mods.row(result) is some(now)
+      and entered.says(now.details, none)
+      and now == Mod { details: now.details, defined: access.stamp_of(tx) }
       and db.mods.differs_only_at((old db).mods, result)
       and db.relations == relations_with(old db, result, entered)
   }
 
   defined = access.as_engineer(db, tx, :hardware)
   number = db.mods.size() + 1
+  details = entered.to_save()
   check_form(user, db, number, entered)
   db.relations = relations_with(db, number, entered)
-  db.mods.insert(number, Mod { details: entered.to_save(), defined })
+  db.mods.insert(number, Mod { details, defined })
   number
 }
 
@@ -132,6 +139,7 @@ export mutation update(
     == ((old db).is_engineer(tx.user_id, :hardware)
       and (old db).mods.row(number) is some(was)
       and change.over(mod_form.of(was.details, (old db).relations, number)) returns typed
+      and typed.is_complete()
       and can_save(old db, number, typed))
 
   claim if succeeds {
@@ -139,7 +147,7 @@ export mutation update(
       and change.over(mod_form.of(was.details, (old db).relations, number)) returns typed
       and db.relations == relations_with(old db, number, typed)
       and db.mods.row(number) is some(now)
-      and now.details == typed.to_save()
+      and typed.says(now.details, was.details.undo)
       and result == mod_form.of(now.details, db.relations, number)
       and (if now.details == was.details and db.relations == (old db).relations {
         now == was
@@ -161,8 +169,9 @@ export mutation update(
   edited = access.as_engineer(db, tx, :hardware)
   saved = access.mod(db, user, number)
   entered = change.over(mod_form.of(saved.details, db.relations, number))
+  details = entered.to_save(saved.details.undo)
   check_form(user, db, number, entered)
-  (details, related) = (entered.to_save(), relations_with(db, number, entered))
+  related = relations_with(db, number, entered)
   if details == saved.details and related == db.relations {
     return mod_form.of(saved.details, db.relations, number)
   }

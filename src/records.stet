@@ -49,13 +49,28 @@ pub type Minutes = Int where 1 <= it <= 9_999, "Enter from 1 to 9,999 minutes."
 // How to apply a modification, or how to undo it.
 pub data Procedure { instructions: Instructions, minutes: Minutes }
 
-pub data ModDetails { title: ModTitle, reason: Note, apply: Procedure, undo: Procedure }
+// A permanent modification needs neither part, and keeps any that it has been given.
+pub data Undoing { instructions: Instructions?, minutes: Minutes? }
+
+pub fn Undoing.procedure(self) -> Procedure? {
+  Procedure { instructions: try @instructions, minutes: try @minutes }
+}
+
+pub data ModDetails {
+  title: ModTitle,
+  reason: Note,
+  apply: Procedure,
+  undo: Undoing,
+  is_permanent: Bool = false,
+} where is_permanent or (undo.instructions is not none and undo.minutes is not none)
 
 pub Procedure is fields.Fields
+pub Undoing is fields.Fields
 pub ModDetails is fields.Fields
 
-// What someone at the bench goes by. A modification's minutes and purpose are no part of it.
-pub data Wording { title: ModTitle, to_apply: Instructions, to_undo: Instructions }
+// What someone at the bench goes by. A modification's minutes, purpose and relations are no part of
+// it.
+pub data Wording { title: ModTitle, to_apply: Instructions, to_undo: Instructions? }
 
 pub fn ModDetails.wording(self) -> Wording {
   // The rules and the mutations both call this, so only this claim would notice a mistake in it.

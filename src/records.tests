@@ -40,7 +40,8 @@ test "a modification from before wordings were kept has its first, by whoever sa
     Stamp { user_id: "hugo", at: Moment.epoch() + 1h },
   )
   procedure = Procedure { instructions: "Solder it.", minutes: 5 }
-  details = ModDetails { title: "Pull-ups", reason: "", apply: procedure, undo: procedure }
+  undo = Undoing { instructions: "Lift it.", minutes: 5 }
+  details = ModDetails { title: "Pull-ups", reason: "", apply: procedure, undo }
   saved = Mod { details, defined: hana }
   expect saved.present_wording().written == hana
   expect Mod { ..saved, edited: hugo }.present_wording().written == hugo

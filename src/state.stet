@@ -8,7 +8,7 @@ import server/saved_state
 import server/store
 import ../share/disciplines { Discipline }
 import ./explain
-import ./records { Board, BoardDetails, Build, Change, Entry, Mod, SignedWording, Stamp }
+import ./records { Board, BoardDetails, Build, Change, Entry, Mod, SignedWording, Stamp, Wording }
 import ./relations { Relations }
 import ./roles { Role }
 import ./rules
@@ -239,6 +239,14 @@ pub fn State.wording(self, number: Int, version: Int) -> SignedWording? {
 // For a version that the modification is known to have had.
 pub fn State.kept_wording(self, number: Int, version: Int) -> SignedWording {
   @wording(number, version) else panic("every wording is kept")
+}
+
+// Whether what a step was logged under has been replaced. A permanent modification can't be made
+// undoable without undo instructions, and that mustn't mark its steps. So first ones don't count.
+pub fn State.is_reworded_since(self, number: Int, version: Int) -> Bool {
+  mod = @mod(number)
+  if version != mod.version - 1 { return version != mod.version }
+  @kept_wording(number, version).wording != Wording { ..mod.details.wording(), to_undo: none }
 }
 
 pub spec fn State.defines(self, numbers: Set<Int>) -> Bool {

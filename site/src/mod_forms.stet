@@ -5,7 +5,6 @@ import router
 import ../../src/account
 import ../../src/mod_form { ModForm }
 import ../../src/mods { ShownMod }
-import ../../src/records { Procedure }
 import ./layout { Field, Shell }
 import ./parts { OnlyFor }
 import ./relation_picker { RelationPickers }
@@ -87,11 +86,39 @@ view EditMod(number: Int) at "/mods/{number}/edit" in Shell {
 }
 
 view ModFields(others: [ShownMod], edit details: Draft<ModForm>) {
+  live is_undoable = @details.is_permanent.value() != true
+
   <Field label="Title" value={edit @details.title} placeholder="Swap UART TX and RX" required/>
   <div><label>"What it's for" <textarea value={edit @details.reason}></textarea></label></div>
   <div class="columns">
-    <ProcedureFields verb="apply" procedure={edit @details.apply}/>
-    <ProcedureFields verb="undo" procedure={edit @details.undo}/>
+    <div class="card stack">
+      <TallField label="How to apply it" value={edit @details.apply.instructions} required/>
+      <Field
+        label="Minutes to apply"
+        inputmode="numeric"
+        value={edit @details.apply.minutes}
+        required
+      />
+    </div>
+    <div class="card stack">
+      <TallField
+        label="How to undo it"
+        value={edit @details.undo.instructions}
+        required={@is_undoable}
+      />
+      <Field
+        label="Minutes to undo"
+        inputmode="numeric"
+        value={edit @details.undo.minutes}
+        required={@is_undoable}
+      />
+    </div>
+  </div>
+  <div class="stack permanence">
+    <label><input type="checkbox" checked={edit @details.is_permanent}/> "Permanent"</label>
+    <small class="muted">
+      "It can't be undone, so it needs no undo instructions or minutes. Any that it has are kept."
+    </small>
   </div>
   <RelationPickers
     others={others}
@@ -100,14 +127,6 @@ view ModFields(others: [ShownMod], edit details: Draft<ModForm>) {
   />
 }
 
-view ProcedureFields(verb: Str, edit procedure: Draft<Procedure>) {
-  <div class="card stack">
-    <div>
-      <label>
-        "How to {verb} it"
-        <textarea class="tall" value={edit @procedure.instructions} required></textarea>
-      </label>
-    </div>
-    <Field label="Minutes to {verb}" inputmode="numeric" value={edit @procedure.minutes} required/>
-  </div>
+view TallField(label: Str, ...textarea) {
+  <div><label>{label} <textarea class="tall" ...></textarea></label></div>
 }

@@ -3,7 +3,6 @@ import icons { Icon }
 import ../../src/account
 import ../../src/labels { BuildLabel }
 import ../../src/mods
-import ../../src/records { Procedure }
 import ./layout { Shell }
 import ./parts { BackLink, Credits, ModNumber, ModsCard }
 import ./wording_card { WordingCard }
@@ -29,8 +28,22 @@ view ModScreen(number: Int) at "/mods/{number}" in Shell {
   </header>
   if not @mod.details.reason.is_blank() { <p class="prose">{@mod.details.reason}</p> }
   <div class="columns">
-    <ProcedureCard title="To apply it" procedure={@mod.details.apply}/>
-    <ProcedureCard title="To undo it" procedure={@mod.details.undo}/>
+    <ProcedureCard
+      title="To apply it"
+      instructions={@mod.details.apply.instructions}
+      minutes={@mod.details.apply.minutes}
+    />
+    if @mod.minutes_to_undo is some(minutes)
+        and @mod.details.undo.instructions is some(instructions) {
+      <ProcedureCard title="To undo it" instructions={instructions} minutes={minutes}/>
+    } else {
+      <div class="card stack procedure">
+        <h2>"Permanent"</h2>
+        <p>
+          "It can't be undone. If it was logged by mistake, it can be struck off on the board's Record work screen."
+        </p>
+      </div>
+    }
   </div>
   <div class="columns">
     <ModsCard id="built-on" title="Built on" mods={@related.built_on}/>
@@ -68,12 +81,12 @@ view BuildLinks(verb: Str, builds: [BuildLabel]) {
   </section>
 }
 
-view ProcedureCard(title: Str, procedure: Procedure) {
+view ProcedureCard(title: Str, instructions: Str, minutes: Int) {
   <div class="card stack procedure">
     <div class="row">
       <h2>{title}</h2>
-      <span class="muted end">{words.duration(procedure.minutes)}</span>
+      <span class="muted end">{words.duration(minutes)}</span>
     </div>
-    <p class="prose">{procedure.instructions}</p>
+    <p class="prose">{instructions}</p>
   </div>
 }

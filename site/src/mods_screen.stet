@@ -15,7 +15,7 @@ view ModsScreen() at "/mods" in Shell {
       "code", "details.reason",
     ]),
     data_table.column("details.apply.minutes", "To apply"),
-    data_table.column("details.undo.minutes", "To undo"),
+    data_table.column("minutes_to_undo", "To undo"),
   ]
   live table = data_table.table(@listed, mod => "{mod.number}", @columns)
 
@@ -52,6 +52,10 @@ view ModCell(mod: ShownMod, field: Text) {
       </div>
     }
     "details.apply.minutes" => "{words.duration(mod.details.apply.minutes)}"
-    else => "{words.duration(mod.details.undo.minutes)}"
+    else => if mod.minutes_to_undo is some(minutes) {
+      "{words.duration(minutes)}"
+    } else {
+      "Permanent"
+    }
   }
 }

@@ -11,7 +11,7 @@ import ./layout { Shell }
 import ./parts { BackLink }
 import ./reading { Reading }
 import ./words
-import ./work_form { LostBuilds, StepHeading, StepNotes, WorkForm }
+import ./work_form { LostBuilds, StepHeading, StepInstructions, StepNotes, WorkForm }
 
 view SheetScreen(build_id: Text, board_id: Text) at "/builds/{build_id}/on/{board_id}" in Shell {
   live me = await Server.account.me()
@@ -47,7 +47,7 @@ view SheetScreen(build_id: Text, board_id: Text) at "/builds/{build_id}/on/{boar
   }
 
   answer = @sheet.answer else return
-  steps = if answer is :possible(plan) { plan.steps } else { [] }
+  steps: List<Step> = if answer is :possible(plan) { plan.steps } else { [] }
 
   match answer {
     :cant(why) => {
@@ -80,7 +80,7 @@ view Instructions(steps: [Step]) {
       <li>
         <StepHeading step={step}/>
         <StepNotes step={step}/>
-        <p class="prose">{step.procedure.instructions}</p>
+        <StepInstructions step={step}/>
       </li>
     }
   </ul>

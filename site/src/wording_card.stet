@@ -9,6 +9,8 @@ pub view WordingCard(shown: ShownWording) {
       <p>"Written by {shown.written.name} on {locale.date_time(shown.written.at)}"</p>
     </hgroup>
     <div><strong>"To apply it"</strong><p class="prose">{shown.wording.to_apply}</p></div>
-    <div><strong>"To undo it"</strong><p class="prose">{shown.wording.to_undo}</p></div>
+    if shown.wording.to_undo is some(to_undo) {
+      <div><strong>"To undo it"</strong><p class="prose">{to_undo}</p></div>
+    }
   </div>
 }

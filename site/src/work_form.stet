@@ -103,7 +103,7 @@ pub view WorkForm(
             <StepHeading step={step}/>
           </label>
           <StepNotes step={step}/>
-          if is_ticked or planned is not none { <p class="prose">{step.procedure.instructions}</p> }
+          if is_ticked or planned is not none { <StepInstructions step={step}/> }
           if is_ticked and step.version != @so_far.version_of(step.mod.number) {
             <RewordedNotice number={step.mod.number} so_far={edit @so_far}/>
           }
@@ -160,10 +160,16 @@ pub view StepHeading(step: Step) {
     <span class="verb {step.verb.name}">{step.verb.to_do}</span>
     <ModNumber number={step.mod.number}/>
     <span class="title">{step.mod.title}</span>
-    <span class="muted">{words.duration(step.procedure.minutes)}</span>
+    if step.procedure is some(procedure) {
+      <span class="muted">{words.duration(procedure.minutes)}</span>
+    }
   </span>
 }
 
 pub view StepNotes(step: Step) {
   if step.reason is some(why) { <p class="reason">{words.reason(why)}</p> }
+}
+
+pub view StepInstructions(step: Step) {
+  if step.procedure is some(procedure) { <p class="prose">{procedure.instructions}</p> }
 }
