@@ -10,13 +10,15 @@ pub Needs is fields.Fields
 
 pub fn Needs.mods(self) -> Set<Int> { @required.union(@forbidden) }
 
-pub table Verb | to_do: Str | done: Str {
-  undo         | "Undo"     | "Undid"
-  apply        | "Apply"    | "Applied"
+pub table Verb | to_do: Str   | done: Str {
+  undo         | "Undo"       | "Undid"
+  apply        | "Apply"      | "Applied"
+  strike_off   | "Strike off" | "Struck off"
 }
 
-// Steps at the bench.
-pub data Work { undo: Set<Int> = Set(), apply: Set<Int> = Set() }
+// Steps at the bench. Striking off takes a permanent modification off the record, if it was logged
+// by mistake.
+pub data Work { undo: Set<Int> = Set(), apply: Set<Int> = Set(), strike_off: Set<Int> = Set() }
 
 pub fn suits(board: Set<Int>, needs: Needs) -> Bool {
   claim result
@@ -26,35 +28,48 @@ pub fn suits(board: Set<Int>, needs: Needs) -> Bool {
   board.has_all(needs.required) and not board.has_any(needs.forbidden)
 }
 
-pub fn Work.is_empty(self) -> Bool { @undo.is_empty() and @apply.is_empty() }
+pub fn Work.is_empty(self) -> Bool {
+  @undo.is_empty() and @apply.is_empty() and @strike_off.is_empty()
+}
+
+pub spec fn Work.removes(self, mod: Int) -> Bool { @undo.has(mod) or @strike_off.has(mod) }
 
 pub fn Work.mods(self) -> Set<Int> {
-  claim every mod: Int { result.has(mod) == (@undo.has(mod) or @apply.has(mod)) }
+  claim every mod: Int { result.has(mod) == (@removes(mod) or @apply.has(mod)) }
 
-  @undo.union(@apply)
+  @undo.union(@apply).union(@strike_off)
 }
 
 pub fn Work.includes(self, verb: Verb, mod: Int) -> Bool {
-  claim result == ((verb is :undo and @undo.has(mod)) or (verb is :apply and @apply.has(mod)))
+  claim result
+    == ((verb is :undo and @undo.has(mod))
+      or (verb is :apply and @apply.has(mod))
+      or (verb is :strike_off and @strike_off.has(mod)))
 
   match verb {
     :undo => @undo.has(mod)
     :apply => @apply.has(mod)
+    :strike_off => @strike_off.has(mod)
   }
 }
 
 pub fn Work.is_possible_on(self, board: Set<Int>) -> Bool {
   claim result
-    == ((every mod in @undo { board.has(mod) }) and (every mod in @apply { not board.has(mod) }))
+    == ((every mod in @undo { board.has(mod) })
+      and (every mod in @apply { not board.has(mod) })
+      and (every mod in @strike_off { board.has(mod) and not @undo.has(mod) }))
 
-  board.has_all(@undo) and not board.has_any(@apply)
+  board.has_all(@undo)
+    and not board.has_any(@apply)
+    and board.has_all(@strike_off)
+    and not @undo.has_any(@strike_off)
 }
 
 // Returns what the board has once this work is done.
 pub fn Work.done_on(self, board: Set<Int>) -> Set<Int> {
   claim every mod: Int {
-    result.has(mod) == (@apply.has(mod) or (board.has(mod) and not @undo.has(mod)))
+    result.has(mod) == (@apply.has(mod) or (board.has(mod) and not @removes(mod)))
   }
 
-  board.difference(@undo).union(@apply)
+  board.difference(@undo).difference(@strike_off).union(@apply)
 }

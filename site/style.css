@@ -52,9 +52,9 @@ textarea.tall { min-height: 8rem }
 a.quiet { color: inherit; text-decoration: none }
 a.quiet:hover { color: var(--primary-text); text-decoration: underline }
 .columns.roomy, .stack.roomy { gap: 2rem 3rem }
-.verb { display: inline-block; min-width: 3.9em; font-weight: 600 }
+.verb { display: inline-block; min-width: 3.9em; font-weight: 600; white-space: nowrap }
 .verb.apply { color: var(--primary-text) }
-.verb.undo { color: light-dark(#b3261e, #ffa79e) }
+.verb.undo, .verb.strike_off { color: light-dark(#b3261e, #ffa79e) }
 
 /* A log is drawn as a copper trace, with a pad for each entry. */
 .trace { padding: 0; list-style: none }
@@ -78,6 +78,7 @@ a.quiet:hover { color: var(--primary-text); text-decoration: underline }
 .step > .title { flex: 1; overflow-wrap: anywhere }
 .step > .muted { white-space: nowrap }
 .reason { color: var(--muted-foreground); font-style: italic }
+.caution { color: var(--copper); font-weight: 600 }
 .reworded { margin-top: .75rem }
 .changed, .reworded { padding: 1rem; border: 1px solid var(--copper); border-radius: var(--radius); background: color-mix(in srgb, var(--copper-tint) 50%, var(--card)) }
 

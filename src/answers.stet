@@ -21,8 +21,11 @@ pub fn work_out(db: State, board: Board, needs: Needs) -> Answer {
   }
 
   work = planning.work_to_suit(db.relations, board.mods, needs)
-  moves = planning.in_order(db.relations, work)
-  steps = labels.steps(db, moves, planning.reasons(db.relations, needs, work))
+  reasons = planning.reasons(db.relations, needs, work)
+  stuck = work.undo.filter(number => db.is_permanent(number))
+  if not stuck.is_empty() { return :cant(explain.stuck(stuck, reasons)) }
+
+  steps = labels.steps(db, planning.in_order(db.relations, work), reasons)
   :possible(Plan { steps, minutes: steps.sum(step => minutes_of(step)) })
 }
 

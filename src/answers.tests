@@ -27,7 +27,7 @@ test "a sheet has every step that the relations call for, in order and with reas
           "Undo M2 Crystal 25 min Clashes with M4 Remove Crystal.",
           "Apply M1 Pull-ups 10 min Fit Pull-ups.",
           "Apply M4 Oscillator 30 min Fit Oscillator.",
-          "Apply M6 Cut trace 5 min M5 is built on it Fit Cut trace.",
+          "Apply M6 Cut trace 5 min M5 is built on it Permanent: this can't be undone. Fit Cut trace.",
           "Apply M5 Header 20 min M3 is built on it Fit Header.",
           "Apply M3 Level shifter 15 min Fit Level shifter.",
         ]
@@ -56,6 +56,7 @@ test "every screen counts those steps, and ticking them all off makes the board 
     expect tab.texts(css("#rework .board-name")) == ["EVT-2", "EVT-3", "EVT-1"]
     expect tab.texts(css("#rework tbody td:nth-child(3)")) == ["55 min", "1 h 10 min", "1 h 48 min"]
     expect tab.count(css(".steps > span")) == 14 and tab.count(css(".steps .reason")) == 6
+    expect tab.texts(css(".steps .badge")) == ["Permanent", "Permanent"]
 
     tab.click("Bench sheet for EVT-1")
     for step in seven_steps { tab.click(step) }

@@ -10,8 +10,9 @@ import ./planning { Move }
 import ./state { State }
 
 // These come from one query, so that they're all of the same revision. `steps` has all that could
-// be done to the board, which is one step for each modification.
-pub data Bench { board: ShownBoard, steps: List<Step>, log: List<ShownEntry> }
+// be done to the board, which is one step for each modification. `barred` has the other way
+// to take each one off, which may have been ticked before it became permanent or stopped being so.
+pub data Bench { board: ShownBoard, steps: List<Step>, barred: List<Step>, log: List<ShownEntry> }
 
 export query open(user: User, db: State, board_id: Text) -> Bench {
   claim succeeds == (db.boards.row(board_id) is not none)
@@ -21,7 +22,9 @@ export query open(user: User, db: State, board_id: Text) -> Bench {
 
   claim if succeeds and db.boards.row(board_id) is some(board) {
     every step in result.steps {
-      (step.verb is :undo) == board.mods.has(step.mod.number) and labels.is_as_defined(db, step)
+      (step.verb is :apply) != board.mods.has(step.mod.number)
+        and (step.verb is :apply or (step.verb is :strike_off) == step.is_permanent)
+        and labels.is_as_defined(db, step)
     }
   }
 
@@ -35,17 +38,21 @@ export query open(user: User, db: State, board_id: Text) -> Bench {
 
   saved = access.board(db, user, board_id)
   defined = access.mods(db, user).keys()
-  moves = defined
-      .filter(number => saved.mods.has(number))
-      .map(number => Move { verb: :undo, number })
+  fitted = defined.filter(number => saved.mods.has(number))
+  moves = fitted.map(number => removal(number, db.is_permanent(number)))
     + defined
       .filter(number => not saved.mods.has(number))
       .map(number => Move { verb: :apply, number })
   Bench {
     board: boards.shown(db, board_id, saved),
     steps: labels.steps(db, moves),
+    barred: labels.steps(db, fitted.map(number => removal(number, not db.is_permanent(number)))),
     log: history.of_board(user, db, board_id),
   }
+}
+
+fn removal(number: Int, is_permanent: Bool) -> Move {
+  Move { verb: if is_permanent { :strike_off } else { :undo }, number }
 }
 
 // `lost` has the titles of the builds that the board would stop running. A retired board has no

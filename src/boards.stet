@@ -94,6 +94,7 @@ export mutation record_work(
       and not was.is_retired
       and work.is_possible_on(was.mods)
       and (old db).defines(work.apply)
+      and (old db).respects_permanence(work, note)
       and (old db).relations.is_sound(work.done_on(was.mods))
       and (every number in work.mods() {
         (old db).mods.row(number)?.version == seen.value.version_of(number)

@@ -1,6 +1,7 @@
 // Sentences that say what a relation stands in the way of. They decide nothing.
 import graph
 import ../share/fit { Needs }
+import ./planning { Reason }
 import ./relations { Conflict, Flaw, Relations }
 
 // Names each relation that a board with these modifications would break.
@@ -14,6 +15,21 @@ pub fn unsound(relations: Relations, board: Set<Int>) -> Text {
     .filter(((one, other)) => board.has(one) and board.has(other))
     .map(((one, other)) => "It would have M{one} and M{other}, which clash.")
   (unsupported + clashing).join(" ")
+}
+
+// Says why each of these permanent modifications is in a build's way.
+pub fn stuck(permanent: Set<Int>, reasons: Map<Int, Reason>) -> Text {
+  sentences = permanent.keys().sorted().map(number => {
+    cause: Text = match reasons.get(number) {
+      some(:built_on(base)) => "it's built on M{base}, which would have to come off"
+      some(:clashes_with(rival)) => "it clashes with M{rival}, which the build needs"
+      else => "the build forbids it"
+    }
+
+    "M{number} is permanent, and {cause}."
+  })
+
+  sentences.join(" ")
 }
 
 pub fn unmet(relations: Relations, needs: Needs, found: Conflict) -> Text {

@@ -12,7 +12,7 @@ pub data LoggedStep { key number: Int, title: Text, version: Int, is_reworded: B
 pub type Event =
   | added
   | edited(was: BoardDetails, now: BoardDetails)
-  | worked(undone: List<LoggedStep>, applied: List<LoggedStep>)
+  | worked(undone: List<LoggedStep>, struck_off: List<LoggedStep>, applied: List<LoggedStep>)
   | retired
   | returned
 
@@ -29,15 +29,20 @@ fn shown(db: State, revision: Int, saved: Entry) -> ShownEntry {
 
 fn event_for(db: State, saved: Entry) -> Event {
   claim if saved.change is :worked(work) {
-    result is :worked(undone, applied)
+    result is :worked(undone, struck_off, applied)
       and are_as_logged(db, saved, undone, work.undo)
+      and are_as_logged(db, saved, struck_off, work.strike_off)
       and are_as_logged(db, saved, applied, work.apply)
   }
 
   match saved.change {
     :added(_) => :added
     :edited(was, now) => :edited(was, now)
-    :worked(work) => :worked(steps(db, saved, work.undo), steps(db, saved, work.apply))
+    :worked(work) => :worked(
+      steps(db, saved, work.undo),
+      steps(db, saved, work.strike_off),
+      steps(db, saved, work.apply),
+    )
     :retired => :retired
     :returned => :returned
   }

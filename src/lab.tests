@@ -9,7 +9,7 @@ import ./builds
 import ./mod_form { Base, ModForm, Rival }
 import ./mods
 import ./people { invited }
-import ./records { BoardDetails, BuildDetails, Minutes, ModTitle, Name, Procedure, Undoing }
+import ./records { BoardDetails, BuildDetails, Minutes, ModTitle, Name, Note, Procedure, Undoing }
 import ./viewed { Viewed }
 
 pub fn hardware_engineer(name: Str) -> TestClient { invited(name, [:hardware]).0 }
@@ -56,8 +56,8 @@ pub fn board_details(name: Name) -> BoardDetails {
   BoardDetails { name, design: "Rev A", location: "Bench 1" }
 }
 
-pub fn work(undo: [Int] = [], apply: [Int] = []) -> Work {
-  Work { undo: Set.of(undo), apply: Set.of(apply) }
+pub fn work(undo: [Int] = [], apply: [Int] = [], strike_off: [Int] = []) -> Work {
+  Work { undo: Set.of(undo), apply: Set.of(apply), strike_off: Set.of(strike_off) }
 }
 
 // What a screen sends if it was loaded at this revision of the board, before any rewording.
@@ -71,12 +71,12 @@ pub fn add_board(engineer: TestClient, name: Name, applied: [Int] = []) -> Text 
 }
 
 // Records work as if from a screen that has just been loaded.
-pub fn record(engineer: TestClient, id: Str, done: Work) {
+pub fn record(engineer: TestClient, id: Str, done: Work, note: Note = "") {
   loaded = engineer.send(Server.bench.open(id))
   reworded = loaded.steps.filter(step => step.version > 1)
   versions = Map.of(reworded, step => (step.mod.number, step.version))
   seen = Seen.of(Viewed { revision: loaded.board.revision, versions })
-  engineer.send(Server.boards.record_work(id, seen, done, ""))
+  engineer.send(Server.boards.record_work(id, seen, done, note))
 }
 
 pub fn mods_on(viewer: TestClient, id: Str) -> List<Int> {
@@ -126,9 +126,9 @@ pub data RelatedLab {
   v3: Text,
 }
 
-// M3 is built on M5, which is built on M6. M7 is built on M2, which clashes with M4. EVT-1 has M2
-// and M7, EVT-2 has M5 and M6, and EVT-3 has M1. Build 1.0 requires M2, and 2.0 requires M1, M3 and
-// M4. Build 3.0 requires M1 and forbids M6.
+// M3 is built on M5, which is built on the permanent M6. M7 is built on M2, which clashes with M4.
+// EVT-1 has M2 and M7, EVT-2 has M5 and M6, and EVT-3 has M1. Build 1.0 requires M2, and 2.0
+// requires M1, M3 and M4. Build 3.0 requires M1 and forbids M6.
 pub fn related_lab() -> RelatedLab {
   (hana, hugo, finn) =
     (hardware_engineer("Hana"), hardware_engineer("Hugo"), firmware_engineer("Finn"))
@@ -138,7 +138,11 @@ pub fn related_lab() -> RelatedLab {
     mod_details("Level shifter", 15, 7),
     ModForm { ..mod_details("Oscillator", 30, 12), clashes: [Rival { number: 2 }] },
     mod_details("Header", 20, 8),
-    mod_details("Cut trace", 5),
+    ModForm {
+      ..mod_details("Cut trace", 5),
+      undo: Undoing { instructions: none, minutes: none },
+      is_permanent: true,
+    },
     ModForm { ..mod_details("Trim caps", 6, 3), built_on: [Base { number: 2 }] },
   ] {
     _ = hana.send(Server.mods.define(details))

@@ -27,9 +27,16 @@ pub fn mods(db: State, numbers: Set<Int>) -> List<ModLabel> {
   numbers.keys().sorted().map(number => ModLabel { number, title: db.mod(number).details.title })
 }
 
-// `version` is that of the wording which it's from. It has a reason if it's in a plan whose build
-// doesn't itself ask for it.
-pub data Step { verb: Verb, mod: ModLabel, procedure: Procedure?, version: Int, reason: Reason? }
+// `version` is that of the wording which it's from. Striking off has no procedure. A step has a
+// reason if it's in a plan whose build doesn't itself ask for it.
+pub data Step {
+  verb: Verb,
+  mod: ModLabel,
+  procedure: Procedure?,
+  version: Int,
+  is_permanent: Bool,
+  reason: Reason?,
+}
 
 pub Step is fields.Fields
 
@@ -45,12 +52,13 @@ fn step(db: State, move: Move, reason: Reason?) -> Step {
   Step {
     verb: move.verb,
     mod: ModLabel { number: move.number, title: saved.details.title },
-    procedure: if move.verb is :undo {
-      saved.details.undo.procedure()
-    } else {
-      saved.details.apply
+    procedure: match move.verb {
+      :undo => saved.details.undo.procedure()
+      :apply => saved.details.apply
+      :strike_off => none
     },
     version: saved.version,
+    is_permanent: saved.details.is_permanent,
     reason,
   }
 }
@@ -79,11 +87,14 @@ pub spec fn are_steps_of(db: State, listed: [Step], moves: [Move]) -> Bool {
   }
 }
 
-// It has its modification's title and version, and the instructions and minutes for its own verb.
+// It has its modification's title, version and permanence, and the instructions and minutes for its
+// own verb.
 pub spec fn is_as_defined(db: State, one: Step) -> Bool {
   db.mods.row(one.mod.number) is some(saved)
     and one.mod.title == saved.details.title
     and one.version == saved.version
+    and one.is_permanent == saved.details.is_permanent
+    and (if one.verb is :strike_off { one.procedure is none })
     and (if one.verb is :undo { one.procedure == saved.details.undo.procedure() })
     and (if one.verb is :apply { one.procedure == saved.details.apply })
 }

@@ -28,7 +28,7 @@ pub fn State.change_board(edit self, id: Str, seen: Seen<Viewed>, entry: Entry) 
 
   board = @board(id)
   if board.revision != seen.value.revision { fail @out_of_date(id, board) }
-  @check_possible(id, board, entry.change)
+  @check_possible(id, board, entry)
   versions = @versions_for(entry.change)
   for number, version in versions {
     if seen.value.version_of(number) != version { fail @reworded(number) }
@@ -73,9 +73,9 @@ fn State.reworded(self, number: Int) -> calls.CallError {
   calls.invalid(message).with_code("reworded")
 }
 
-fn State.check_possible(self, id: Str, board: Board, change: Change) {
+fn State.check_possible(self, id: Str, board: Board, entry: Entry) {
   name = board.details.name
-  match change {
+  match entry.change {
     :returned => {
       if not board.is_retired { fail calls.invalid("{name} is already in service.") }
       @check_sound(board.mods, "{name} isn't sound, so it can't be returned to service.")
@@ -90,12 +90,39 @@ fn State.check_possible(self, id: Str, board: Board, change: Change) {
         fail calls.invalid("You can only undo what {name} has, and apply what it doesn't have.")
       }
 
+      @check_permanence(work, entry.note)
       @check_sound(
         work.done_on(board.mods),
         "That would leave {name} unsound, so nothing was saved.",
       )
     }
   }
+}
+
+fn State.check_permanence(self, work: Work, note: Str) {
+  claim succeeds == @respects_permanence(work, note)
+
+  for number in work.undo {
+    if @is_permanent(number) {
+      fail calls.invalid("M{number} is permanent, so it can't be undone, and nothing was saved.")
+    }
+  }
+
+  for number in work.strike_off {
+    if not @is_permanent(number) {
+      fail calls.invalid("M{number} isn't permanent, so it can't be struck off. Undo it instead.")
+    }
+  }
+
+  if not work.strike_off.is_empty() and records.looks_blank(note) {
+    fail calls.invalid("Write a note that says why it's being struck off.")
+  }
+}
+
+pub spec fn State.respects_permanence(self, work: Work, note: Str) -> Bool {
+  (every number in work.undo { not @is_permanent(number) })
+    and (every number in work.strike_off { @is_permanent(number) })
+    and (work.strike_off.is_empty() or not records.looks_blank(note))
 }
 
 fn State.check_sound(self, mods: Set<Int>, refusal: Str) {

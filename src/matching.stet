@@ -128,6 +128,6 @@ spec fn is_lost(build: Build, board: Board, work: Work) -> Bool {
   not board.is_retired
     and not build.is_archived
     and fit.suits(board.mods, needs)
-    and ((any mod in needs.required { work.undo.has(mod) and not work.apply.has(mod) })
+    and ((any mod in needs.required { work.removes(mod) and not work.apply.has(mod) })
       or (any mod in needs.forbidden { work.apply.has(mod) }))
 }

@@ -124,7 +124,7 @@ fn line_for(event: Event) -> Text {
   match event {
     :added => "added"
     :edited(was, now) => "moved from {was.location} to {now.location}"
-    :worked(undone, applied) => work_line(named_as_shown(undone), named_as_shown(applied))
+    :worked(undone, _, applied) => work_line(named_as_shown(undone), named_as_shown(applied))
     :retired => "retired"
     :returned => "returned"
   }

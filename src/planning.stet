@@ -6,7 +6,7 @@ import ./chains
 import ./relations { Relations }
 
 pub fn work_to_suit(relations: Relations, board: Set<Int>, needs: Needs) -> Work {
-  claim result.is_possible_on(board)
+  claim result.is_possible_on(board) and result.strike_off.is_empty()
   claim if relations.is_sound(board) and relations.could_meet(needs) {
     is_enough(relations, board, needs, result)
   }
@@ -178,6 +178,7 @@ pub spec fn are_moves_of(moves: [Move], work: Work) -> Bool {
   every number: Int {
     moves.has(Move { verb: :undo, number }) == work.undo.has(number)
       and moves.has(Move { verb: :apply, number }) == work.apply.has(number)
+      and not moves.has(Move { verb: :strike_off, number })
   }
 }
 

@@ -52,6 +52,16 @@ pub fn steps_have_present_wordings(before: State, after: State) -> Bool {
   })
 }
 
+pub fn permanence_is_respected(before: State, after: State) -> Bool {
+  after.log.all_changes(before.log, (_, _, new_entry) => {
+    entry = new_entry else return true
+    :worked(work) = entry.change else return true
+    work.undo.all(number => not before.is_permanent(number))
+      and work.strike_off.all(number => before.is_permanent(number))
+      and (work.strike_off.is_empty() or not looks_blank(entry.note))
+  })
+}
+
 // This reads only the boards, so that it holds whatever the log says.
 pub fn retired_boards_only_return(before: State, after: State) -> Bool {
   after.boards.all_changes(before.boards, (_, old_board, new_board) => {

@@ -7,6 +7,7 @@ import server/members
 import server/saved_state
 import server/store
 import ../share/disciplines { Discipline }
+import ../share/fit { Work }
 import ./explain
 import ./records { Board, BoardDetails, Build, Change, Entry, Mod, SignedWording, Stamp, Wording }
 import ./relations { Relations }
@@ -172,6 +173,12 @@ pub State is saved_state.Stored {
     )
     proved require kept_worded
 
+    kept_permanent = tx.keeps_rule(
+      "what's permanent is only struck off, with a note, and nothing else is",
+      rules.permanence_is_respected(before, after),
+    )
+    proved require kept_permanent
+
     kept_retired = tx.keeps_rule(
       "a retired board takes no change but its return",
       rules.retired_boards_only_return(before, after),
@@ -227,6 +234,13 @@ pub fn State.mod(self, number: Int) -> Mod {
   claim identical(@mods.row(number), some(result))
 
   @mods.get(number) else panic("saved rows only name modifications that exist")
+}
+
+pub fn State.is_permanent(self, number: Int) -> Bool {
+  // The rules, the mutations and the plans all call this, so only this claim would notice a slip.
+  claim result == (@mods.row(number)?.details.is_permanent == true)
+
+  @mods.get(number)?.details.is_permanent == true
 }
 
 // One of a modification's wordings, whether that's its present one or an earlier one.

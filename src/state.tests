@@ -279,3 +279,22 @@ test "no build is given needs that no sound board could meet" {
     current => current.builds.put("v1", a_build([1], [2])),
   )
 }
+
+test "what's permanent is only struck off, with a note, and nothing else is" {
+  (is_permanent, is_struck, note) =
+    (each(false, true), each(false, true), each("", "\u{200b}", "Wrong board"))
+  var before = small_lab()
+  force_change(edit before, "b", :worked(work(apply: [1])))
+  _ = before.mods.update(1, mod => { mod.details.is_permanent = is_permanent })
+  is_saved = is_allowed_in(before, "hana", 0, current => {
+    force_change(
+      edit current,
+      "b",
+      :worked(if is_struck { work(strike_off: [1]) } else { work(undo: [1]) }),
+    )
+    _ = current.log.update(("b", 3), entry => { entry.note = note })
+  })
+
+  expect is_saved
+    == (if is_permanent { is_struck and note == "Wrong board" } else { not is_struck })
+}

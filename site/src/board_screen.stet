@@ -60,7 +60,7 @@ view BoardScreen(id: Text) at "/boards/{id}" in Shell {
 // `log` has the newest entry first.
 fn last_applied(log: [ShownEntry], number: Int) -> LoggedStep? {
   for entry in log {
-    :worked(_, applied) = entry.event else continue
+    :worked(_, _, applied) = entry.event else continue
     if applied.first_where(it => it.number == number) is some(step) { return step }
   }
 

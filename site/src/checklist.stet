@@ -22,10 +22,12 @@ pub fn standing_ticks(marks: [Mark], log: [ShownEntry]) -> List<Tick> {
 }
 
 fn is_work_on(event: Event, number: Int) -> Bool {
-  event is :worked(undone, applied) and (undone + applied).any(mod => mod.number == number)
+  event is :worked(undone, struck_off, applied)
+    and (undone + struck_off + applied).any(mod => mod.number == number)
 }
 
-// A sheet lists its plan. Above that go any steps that were ticked before the plan dropped them.
+// A checklist has the steps that it offers, such as a sheet's plan. Above those go any that were
+// ticked before they stopped being offered.
 pub fn for_sheet(planned: [Step], possible: [Step], ticks: [Tick]) -> List<Step> {
   spec above = result.size - planned.size
   claim above >= 0 and result[above..] == planned
@@ -57,7 +59,11 @@ pub fn ticked_work(listed: [Step], ticks: [Tick]) -> Work {
 }
 
 pub fn work_of(steps: [Step]) -> Work {
-  Work { undo: numbers_with(steps, :undo), apply: numbers_with(steps, :apply) }
+  Work {
+    undo: numbers_with(steps, :undo),
+    apply: numbers_with(steps, :apply),
+    strike_off: numbers_with(steps, :strike_off),
+  }
 }
 
 fn numbers_with(steps: [Step], verb: Verb) -> Set<Int> {

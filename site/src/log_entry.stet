@@ -18,8 +18,9 @@ view EventLines(event: Event) {
     :added => <p>"Added to the lab"</p>
     :retired => <p>"Retired"</p>
     :returned => <p>"Returned to service"</p>
-    :worked(undone, applied) => {
+    :worked(undone, struck_off, applied) => {
       for step in undone { <DoneStep verb={:undo} step={step}/> }
+      for step in struck_off { <DoneStep verb={:strike_off} step={step}/> }
       for step in applied { <DoneStep verb={:apply} step={step}/> }
     }
     :edited(was, now) => {

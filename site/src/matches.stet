@@ -86,6 +86,7 @@ view ReworkCell(build_id: Str, found: Rework, field: Str) {
             if step.reason is some(why) {
               " " <small class="reason">{words.reason(why)}</small>
             }
+            if step.is_permanent { " " <span class="badge warning">"Permanent"</span> }
           </span>
         }
       </div>

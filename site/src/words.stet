@@ -1,4 +1,5 @@
 // How the screens put figures into words.
+import ../../share/fit { Verb }
 import ../../src/planning { Reason }
 
 pub fn duration(minutes: Int) -> Text {
@@ -21,6 +22,15 @@ pub fn reason(why: Reason) -> Text {
     :built_on(base) => "Built on M{base}, which has to come off"
     :clashes_with(rival) => "Clashes with M{rival}"
   }
+}
+
+// A step that can't be saved is only listed if it was ticked before its modification changed.
+pub table caution(verb: Verb, is_permanent: Bool) -> Str? {
+  :apply      | true  => "Permanent: this can't be undone."
+  :undo       | true  => "This is now permanent, so it can't be undone. Untick it to save the rest."
+  :strike_off | true  => "It's permanent. Strike it off only if it was logged by mistake, and say so in the note."
+  :strike_off | false => "This is no longer permanent, so it can't be struck off. Undo it instead."
+  _           | false => none
 }
 
 // Joins the parts that aren't blank.

@@ -28,7 +28,7 @@ data Sitting {
 
 pub const draft_name = "work"
 
-// With `planned`, it lists only those steps, and any that have been ticked.
+// With `planned`, it offers only those steps. It also lists any that have been ticked.
 pub view WorkForm(
   on_bench: Bench,
   edit so_far: Reading,
@@ -39,12 +39,8 @@ pub view WorkForm(
   var draft = Draft<Sitting>.blank()
   live marks = @draft.marks.value() else panic("only whole marks are added")
   live ticks = checklist.standing_ticks(@marks, on_bench.log)
-  live listed = if planned is some(steps) {
-    checklist.for_sheet(steps, on_bench.steps, @ticks)
-  } else {
-    on_bench.steps
-  }
-
+  live listed =
+    checklist.for_sheet(planned else on_bench.steps, on_bench.barred + on_bench.steps, @ticks)
   live done = checklist.ticked_work(@listed, @ticks)
 
   // A tick that someone else's work has ended still counts here, until that work has been read.
@@ -168,6 +164,9 @@ pub view StepHeading(step: Step) {
 
 pub view StepNotes(step: Step) {
   if step.reason is some(why) { <p class="reason">{words.reason(why)}</p> }
+  if words.caution(step.verb, step.is_permanent) is some(caution) {
+    <p class="caution">{caution}</p>
+  }
 }
 
 pub view StepInstructions(step: Step) {
