@@ -100,6 +100,7 @@ a.badge:hover { text-decoration: underline }
 .need .required[aria-pressed=true] { background: var(--primary); color: var(--primary-foreground) }
 .need .forbidden[aria-pressed=true] { background: #b3261e; color: white }
 .steps { display: grid; gap: .35rem; padding-block: .3rem }
+.steps .reason { display: block; padding-inline-start: 3.7rem }
 
 /* A board that suits a build is drawn as a little circuit board, with gold fingers along its edge. */
 .pcbs { display: grid; grid-template-columns: repeat(auto-fill, minmax(13rem, 1fr)); gap: .75rem }

@@ -83,10 +83,10 @@ view ReworkCell(build_id: Str, found: Rework, field: Str) {
             <span class="verb {step.verb.name}">{step.verb.to_do}</span>" "
             <ModNumber number={step.mod.number}/>
             " {step.mod.title}"
-            if step.reason is some(why) {
-              " " <small class="reason">{words.reason(why)}</small>
-            }
             if step.is_permanent { " " <span class="badge warning">"Permanent"</span> }
+            if step.reason is some(why) {
+              <small class="reason">{words.reason(why)}</small>
+            }
           </span>
         }
       </div>

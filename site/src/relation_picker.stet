@@ -64,6 +64,8 @@ view ModsPicker(
     <label for={id}>{label}</label>
     <MultiSelect
       id={id}
+      placeholder="Type to find one"
+      data-never-store=""
       chosen={others.filter(mod => chosen.has(mod.number)).map(option_for)}
       options={others.map(option_for).filter(option => text_search.contains(option.label, @search))}
       no_options="No other modification matches."
