@@ -1,6 +1,8 @@
 // No edit, work or return leaves a board in service unsound.
+import calls { Edit }
+import tasks
 import test_tabs { css }
-import server/scenarios
+import server/scenarios { wait }
 import ./boards
 import ./lab { add_board, mod_details, mods_on, record, relate, related_lab, seen_at, work }
 import ./main { play }
@@ -94,5 +96,46 @@ test "work that would leave a board unsound is refused, from any screen or none"
     expect lab.hana.send(Server.boards.one(lab.evt_1)).revision == 2
     record(lab.hana, lab.evt_1, work(undo: [2, 7], apply: [4]))
     expect mods_on(lab.hana, lab.evt_1) == [4]
+  })
+}
+
+test "the relations at the moment of saving count, and ticks survive a change to them" {
+  delay = each(0s, 5s)
+  play(() => {
+    lab = related_lab()
+    tab = lab.hana.open_tab("/builds/{lab.v2}/on/{lab.evt_3}")
+    for step in ["Apply M4 Oscillator", "Apply M6 Cut trace"] { tab.click(step) }
+    relate(lab.hugo, 6, clashes: [4])
+    wait(delay)
+    tab.click("Save to the log")
+    expect tab.has_text(css(".form-error"), "It would have M4 and M6, which clash.")
+
+    relate(lab.hugo, 6)
+    wait(delay)
+    tab.click("Save to the log")
+    expect mods_on(lab.hana, lab.evt_3) == [1, 4, 6]
+  })
+}
+
+// Hana's request is fine by itself, and so is Hugo's edit, but they can't both stand.
+test "of two requests that are sent at once and would break a relation together, one is saved" {
+  is_work = each(true, false)
+  play(() => {
+    lab = related_lab()
+    (m1, m4) =
+      (lab.hana.send(Server.mods.one(1)).details, lab.hana.send(Server.mods.one(4)).details)
+    (hers, his) = (
+      Edit.of(m1, ModForm { ..m1, clashes: [Rival { number: 6 }] }),
+      Edit.of(m4, ModForm { ..m4, built_on: [Base { number: 1 }, Base { number: 6 }] }),
+    )
+    replies = simulate(only: [], () => tasks.map_index(2, i => match (i, is_work) {
+      (0, _) => lab.hana.post_call(Server.mods.update(1, hers))
+      (_, true) =>
+        lab.hugo.post_call(Server.boards.record_work(lab.evt_3, seen_at(2), work(apply: [6]), ""))
+      (_, false) => lab.hugo.post_call(Server.mods.update(4, his))
+    }))
+
+    expect replies.count(reply => reply.status() == 200) == 1
+    expect replies.count(reply => reply.contains("M1 and M6, which clash")) == 1
   })
 }

@@ -12,6 +12,8 @@ fn a_build(required: [Int] = [], forbidden: [Int] = []) -> Build {
   Build { details: build_details("1.0", required, forbidden).to_save(), registered: stamp("finn") }
 }
 
+pub fn empty_state() -> State { State {} }
+
 // Hana is a hardware engineer, and Finn is a firmware engineer. M1 and M2 have been defined, and
 // the board "b" has neither.
 fn small_lab() -> State {
