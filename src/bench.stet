@@ -43,9 +43,19 @@ export query open(user: User, db: State, board_id: Text) -> Bench {
     + defined
       .filter(number => not saved.mods.has(number))
       .map(number => Move { verb: :apply, number })
+  steps = labels.steps(db, moves)
+  prove every number in defined {
+    any move in moves { move.number == number }
+  }
+
+  prove every i in 0..moves.size { steps[i].mod.number == moves[i].number }
+  prove every move in moves {
+    any step in steps { step.mod.number == move.number }
+  }
+
   Bench {
     board: boards.shown(db, board_id, saved),
-    steps: labels.steps(db, moves),
+    steps,
     barred: labels.steps(db, fitted.map(number => removal(number, not db.is_permanent(number)))),
     log: history.of_board(user, db, board_id),
   }

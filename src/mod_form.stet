@@ -27,21 +27,25 @@ pub ModForm is fields.Fields
 pub fn of(saved: ModDetails, relations: Relations, number: Int) -> ModForm {
   claim result.says(saved, none)
   claim every other: Int {
-    result.bases().has(other) == relations.built_on.has((number, other))
-      and result.rivals().has(other) == relations.clash(number, other)
+    result.built_on.has(Base { number: other }) == relations.built_on.has((number, other))
   }
 
+  claim every other: Int {
+    result.clashes.has(Rival { number: other }) == relations.clash(number, other)
+  }
+
+  bases = relations.bases_of(number).keys().sorted()
+  rivals = relations.rivals_of(number).keys().sorted()
+  prove every other: Int { bases.has(other) == relations.built_on.has((number, other)) }
+  prove every other: Int { rivals.has(other) == relations.clash(number, other) }
   ModForm {
     title: saved.title,
     reason: saved.reason,
     apply: saved.apply,
     undo: saved.undo,
     is_permanent: saved.is_permanent,
-    built_on: relations.bases_of(number).keys().sorted().map(base => Base { number: base }),
-    clashes: relations.clashing_with(Set.of([number]))
-      .keys()
-      .sorted()
-      .map(rival => Rival { number: rival }),
+    built_on: bases.map(base => Base { number: base }),
+    clashes: rivals.map(rival => Rival { number: rival }),
   }
 }
 

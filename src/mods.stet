@@ -49,7 +49,7 @@ export query related(user: User, db: State, number: Int) -> Related {
   _ = access.mod(db, user, number)
   Related {
     built_on: labels.mods(db, db.relations.bases_of(number)),
-    clashes: labels.mods(db, db.relations.clashing_with(Set.of([number]))),
+    clashes: labels.mods(db, db.relations.rivals_of(number)),
     base_of: labels.mods(db, db.relations.built_on_top_of(number)),
   }
 }
@@ -157,6 +157,22 @@ export mutation update(
       and db.mods.differs_only_at((old db).mods, number)
   }
 
+  claim if succeeds { db.has_sound_boards(db.relations) }
+
+  // It changes no board, build or entry, and relates only modifications that exist.
+  claim identical(db.boards, (old db).boards)
+    and identical(db.builds, (old db).builds)
+    and identical(db.log, (old db).log)
+  claim if succeeds {
+    every one: Int {
+      every other: Int {
+        if db.relations.relates(one, other) {
+          (old db).relations.relates(one, other) or db.mods.row(one) is not none
+        }
+      }
+    }
+  }
+
   // Whichever wording a logged step led to, it still does.
   claim every any_number: Int {
     every version: Int {
@@ -228,7 +244,5 @@ spec fn can_save(db: State, number: Int, entered: ModForm) -> Bool {
     and db.defines(entered.bases())
     and db.defines(entered.rivals())
     and proposed.are_workable()
-    and every id: Text {
-      if db.boards.row(id) is some(board) { board.is_retired or proposed.is_sound(board.mods) }
-    }
+    and db.has_sound_boards(proposed)
 }

@@ -231,7 +231,44 @@ pub spec fn are_safe(relations: Relations, board: Set<Int>, moves: [Move]) -> Bo
     })
 }
 
-pub proof fn order_is_safe(relations: Relations, board: Set<Int>, work: Work, moves: [Move]) {
+// They're safe and in order, and the board suits the build after the last. None can be left out,
+// since every sound board that suits it is as that move would leave it.
+pub spec fn are_right(relations: Relations, board: Set<Int>, needs: Needs, moves: [Move]) -> Bool {
+  are_safe(relations, board, moves)
+    and is_in_order(relations, moves)
+    and (every mod in needs.required { has_after(board, moves, moves.size, mod) })
+    and (every mod in needs.forbidden { not has_after(board, moves, moves.size, mod) })
+    and every goal: Set<Int> {
+      if is_goal(relations, needs, goal) {
+        every move in moves { goal.has(move.number) == (move.verb is :apply) }
+      }
+    }
+}
+
+pub proof fn moves_are_right(
+  relations: Relations,
+  board: Set<Int>,
+  needs: Needs,
+  work: Work,
+  moves: [Move],
+) {
+  require work.is_possible_on(board) and is_unavoidable(relations, needs, work)
+  require are_moves_of(moves, work) and is_in_order(relations, moves)
+  claim if relations.is_sound(board) and is_enough(relations, board, needs, work) {
+    are_right(relations, board, needs, moves)
+  } by {
+    order_is_safe(relations, board, work, moves)
+    prove every mod: Int {
+      has_after(board, moves, moves.size, mod) == leaves(board, work, mod)
+    }
+
+    prove every move in moves {
+      if move.verb is :apply { work.apply.has(move.number) } else { work.undo.has(move.number) }
+    }
+  }
+}
+
+proof fn order_is_safe(relations: Relations, board: Set<Int>, work: Work, moves: [Move]) {
   require relations.is_sound(board)
     and work.is_possible_on(board)
     and leaves_sound(relations, board, work)

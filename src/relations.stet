@@ -23,6 +23,14 @@ pub fn Relations.built_on_top_of(self, number: Int) -> Set<Int> {
   partners(chains.flipped(@built_on), Set.of([number]))
 }
 
+pub fn Relations.rivals_of(self, number: Int) -> Set<Int> {
+  claim every other: Int { result.has(other) == @clash(number, other) }
+
+  alone = Set.of([number])
+  prove alone.has(number) and every other in alone { other == number }
+  @clashing_with(alone)
+}
+
 pub fn Relations.clashing_with(self, numbers: Set<Int>) -> Set<Int> {
   claim every other: Int {
     result.has(other) == any number in numbers { @clash(number, other) }
@@ -72,6 +80,14 @@ pub fn Relations.edited(self, number: Int, bases: Set<Int>, rivals: Set<Int>) ->
     }
   }
 
+  claim every one: Int {
+    every other: Int {
+      if result.relates(one, other) {
+        @relates(one, other) or one == number or bases.has(one) or rivals.has(one)
+      }
+    }
+  }
+
   var built_on = @built_on.filter(((top, _)) => top != number)
   var clashes = @clashes.filter(((one, other)) => one != number and other != number)
   built_on.extend(bases.map(base => (number, base)))
@@ -106,6 +122,13 @@ pub fn Relations.is_sound(self, board: Set<Int>) -> Bool {
 
   @built_on.all(((top, base)) => board.has(base) or not board.has(top))
     and not @clashes.any(((one, other)) => board.has(one) and board.has(other))
+}
+
+// `==` ignores the order of a set, and so does soundness.
+pub proof fn Relations.equals_agree(self, other: Relations) {
+  claim if other == self {
+    every board: Set<Int> { @is_sound(board) == other.is_sound(board) }
+  }
 }
 
 // Gives these modifications, and all that they're built on.

@@ -146,22 +146,30 @@ pub fn mods_are_defined(before: State, after: State) -> Bool {
   )
 
   in_relations = after.relations == before.relations
-    or after.relations.mods().all(number => after.mods.has(number))
+    or after.relations.mods()
+      .difference(before.relations.mods())
+      .all(number => after.mods.has(number))
   on_boards and in_builds and in_relations
 }
 
-// While the relations stay as they are, only a board that's reworked or returned needs testing.
+// While the relations stay as they are, only the boards that changed need testing. A proof starts
+// from any rows at all, so this lets off one that was in service and unsound already.
+// `State.invariants` goes on to prove that none is.
 pub fn boards_stay_sound(before: State, after: State) -> Bool {
-  if after.relations != before.relations {
-    return after.boards.all()
-      .values()
-      .all(board => board.is_retired or after.relations.is_sound(board.mods))
-  }
+  if after.relations != before.relations { return all_boards_are_sound(after) }
 
   after.boards.all_changes(before.boards, (_, old_board, new_board) => {
     board = new_board else return true
     board.is_retired
-      or (old_board is some(was) and not was.is_retired and was.mods == board.mods)
+      or (old_board is some(was) and not was.is_retired and not after.relations.is_sound(was.mods))
       or after.relations.is_sound(board.mods)
   })
+}
+
+fn all_boards_are_sound(db: State) -> Bool {
+  claim result == db.has_sound_boards(db.relations)
+
+  listed = db.boards.all().to_list()
+  prove every (id, board) in listed { identical(db.boards.row(id), some(board)) }
+  listed.all(((_, board)) => board.is_retired or db.relations.is_sound(board.mods))
 }

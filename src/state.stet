@@ -216,11 +216,28 @@ pub State is saved_state.Stored {
     )
     proved require kept_workable
 
-    kept_sound =
-      checks.keeps_rule("every board in service is sound", rules.boards_stay_sound(before, after))
+    are_sound = rules.boards_stay_sound(before, after)
+    kept_sound = checks.keeps_rule("every board in service is sound", are_sound)
     proved require kept_sound
+
+    // So every board in service is sound, after a start and after each change.
+    proof before.relations.equals_agree(after.relations)
+    spec is_same = after.relations == before.relations
+    proved require if are_sound and not is_same { after.has_sound_boards(after.relations) }
+    proved require if are_sound and is_same and before.has_sound_boards(before.relations) {
+      after.has_sound_boards(after.relations)
+    }
   }
 }
+
+// Every board in service is sound under these relations.
+pub spec fn State.has_sound_boards(self, relations: Relations) -> Bool {
+  every id: Text {
+    if @boards.row(id) is some(board) { board.is_retired or relations.is_sound(board.mods) }
+  }
+}
+
+pub proof fn new_lab_has_sound_boards() { claim State {}.has_sound_boards(Relations {}) }
 
 pub fn State.is_engineer(self, user_id: Str, discipline: Discipline) -> Bool {
   // The rules and the mutations both call this, so only this claim would notice a mistake in it.

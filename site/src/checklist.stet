@@ -67,5 +67,9 @@ pub fn work_of(steps: [Step]) -> Work {
 }
 
 fn numbers_with(steps: [Step], verb: Verb) -> Set<Int> {
+  claim every number: Int {
+    result.has(number) == any step in steps { step.verb == verb and step.mod.number == number }
+  }
+
   Set.of(steps.filter(step => step.verb == verb).map(step => step.mod.number))
 }
