@@ -51,16 +51,18 @@ fn conflict(relations: Relations, needs: Needs, found: Conflict) -> Text {
   ([summary] + causes).join(" ")
 }
 
-pub fn flaw(relations: Relations, found: Flaw) -> Text {
+// `edited` is the modification whose relations brought the flaw.
+pub fn flaw(relations: Relations, edited: Int, found: Flaw) -> Text {
   match found {
-    :circle => "That would make a circle: {circle(relations)}."
+    :circle => "That would make a circle: {circle(relations, edited)}."
     :impossible(mod, why) => "No sound board could have M{mod}. {conflict(relations, Needs { required: Set.of([mod]) }, why)}"
   }
 }
 
-fn circle(relations: Relations) -> Text {
+fn circle(relations: Relations, edited: Int) -> Text {
   :cycle(mods) = graph.dependency_order(relations.mods().keys().sorted(), relations.built_on.keys())
     else panic("`flaw` has found a circle")
-  bases = (mods[1..] + mods[..1]).map(base => "M{base}")
-  "M{mods[0]} would be built on {bases.join(", which is built on ")}"
+  at = mods.find(edited) else panic("there was no circle before the edit")
+  bases = (mods[at + 1..] + mods[..at + 1]).map(base => "M{base}")
+  "M{edited} would be built on {bases.join(", which is built on ")}"
 }

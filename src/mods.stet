@@ -221,7 +221,7 @@ fn check_form(user: User, db: State, number: Int, entered: ModForm) {
   db.check_defined(entered.bases())
   db.check_defined(entered.rivals())
   proposed = relations_with(db, number, entered)
-  if proposed.flaw() is some(flaw) { fail calls.invalid(explain.flaw(proposed, flaw)) }
+  if proposed.flaw() is some(flaw) { fail calls.invalid(explain.flaw(proposed, number, flaw)) }
 
   unsound =
     access.boards_in_service(db, user).filter(((_, board)) => not proposed.is_sound(board.mods))

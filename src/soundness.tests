@@ -17,6 +17,10 @@ test "an edit is refused if it makes a circle, an impossible modification or an 
     before = lab.hana.send(Server.mods.list())
     expect relate(lab.hugo, 2, built_on: [7], clashes: [4]) fails e
       and e.message == "That would make a circle: M2 would be built on M7, which is built on M2."
+    expect relate(lab.hugo, 6, built_on: [1, 3]) fails e
+      and e.message.ends_with(
+        "M6 would be built on M3, which is built on M5, which is built on M6."
+      )
     expect relate(lab.hugo, 1, built_on: [1]) fails e
       and e.message == "That would make a circle: M1 would be built on M1."
     expect relate(lab.hugo, 4, built_on: [7], clashes: [2]) fails e

@@ -12,8 +12,8 @@ table Form   | address: Str             | field: Str       | choice: Str? {
   retire     | "/boards/BOARD/service"  | "Why"            | none
   work       | "/boards/BOARD/work"     | "Note"           | "Apply M3 Bypass"
   sheet      | "/builds/BUILD/on/BOARD" | "Note"           | "Undo M2 Crystal"
-  new_mod    | "/mods/new"              | "How to undo it" | none
-  edit_mod   | "/mods/1/edit"           | "How to undo it" | none
+  new_mod    | "/mods/new"              | "How to undo it" | "Permanent"
+  edit_mod   | "/mods/1/edit"           | "How to undo it" | "Permanent"
   new_build  | "/builds/new"            | "Version"        | "M3 Forbidden"
   next_build | "/builds/BUILD/next"     | "Version"        | "M1 Either way"
   edit_build | "/builds/BUILD/edit"     | "Version"        | "M2 Required"
@@ -31,7 +31,10 @@ fn fill_in(tab: BrowserTab, form: Form) {
 }
 
 fn entries(tab: BrowserTab, form: Form) -> (Text, List<Text>) {
-  (tab.value(form.field), tab.texts(css(":checked + .step, [aria-pressed=true]")))
+  (
+    tab.value(form.field),
+    tab.texts(css(":checked + .step, [aria-pressed=true], .permanence label:has(:checked)")),
+  )
 }
 
 test "every form keeps what was typed and chosen, through a reload or a link and Back" {
