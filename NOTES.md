@@ -3,6 +3,7 @@
 ## Open questions about the spec
 - **Is it a rewording when a permanent modification gets its first undo instructions?** Instructions are wording, but no entry may change when a modification stops being permanent. So we keep and sign a new wording, and mark no entry or board for it. A step of that modification which is ticked at the time still has to be confirmed, since work is never logged under a wording that its checklist hadn't shown. The alternative is to mark them as for any other edit.
 - **Can a ticked Strike off be saved once its modification has stopped being permanent?** We say no, since the relations at the moment of saving count. The tick stays until it's taken off, and the mistake is then corrected by an Undo. The alternative is to let any modification be struck off.
+- **How does an unsound retired board come back?** Its return is refused, and a retired board takes no work. So for now someone has to lift the relation, return the board, rework it and put the relation back. The alternative is to let work that makes it sound be recorded while it's retired.
 
 ## Rules that must always hold
 Who may do what:
@@ -51,7 +52,7 @@ The record:
 - Work that would leave a board unsound is refused whole, and so is the return of an unsound board. Both name the modifications.
 - If a later relation leaves a build with needs that no sound board could meet, its screen says why. It can be archived or unarchived, but an edit has to correct those needs.
 - A clash can be added or removed on either modification's form. Only that one is then shown as edited. If two people edit a modification at once, their relations are merged one at a time.
-- A permanent modification needs no undo instructions or minutes, but can't be given just one of the two. Those that it has are kept, even if they're left blank on its form, and aren't shown on its screen while it's permanent.
+- A permanent modification needs no undo instructions or minutes. Those that it has are kept, even if they're left blank on its form, and aren't shown on its screen while it's permanent.
 - Strike off is offered only on the Record work screen, in place of Undo for a permanent modification. It takes no time, and its note has to have something that can be seen.
 - The relations that count are those at the moment of saving. A tick survives a change to them, and keeps its verb.
 - A modification's *wording* is its title and its two sets of instructions, and not its minutes, purpose or relations. Its screen has the earlier ones, newest first, with who wrote each and when. One that's put back is a new wording, and one from before wordings were kept is credited to the modification's last editor, or else its definer.

@@ -4,6 +4,8 @@ A log of hand modifications to prototype circuit boards, which tells firmware en
 
 Hardware engineers define modifications, and record applying and undoing them. Firmware engineers register builds, with what each requires and forbids. The overview sets every build against every board. Where a board doesn't suit, its *bench sheet* has the steps, their instructions, the time they'll take and the builds that the board would stop running. It can be printed, or ticked off into the board's log. NOTES.md has the rules, and the open questions.
 
+A modification can be *built on* others, *clash* with others, or be *permanent*. A board is *sound* if it has everything that its modifications are built on, and no two that clash, and every board in service is. The bench work is the least that leaves a board suitable and sound, and where no work would do, the screens say "Can't". A permanent modification that was logged by mistake can be struck off.
+
 A modification's title and instructions can be corrected. Every wording is kept, and the log shows each step under the wording of its time. **The app can't tell a correction from a different circuit.** A board that had M1 before an edit is marked, but still counts as having M1, and suits the same builds. So if the circuit changes, define a new modification.
 
 ## Starting it
@@ -17,61 +19,74 @@ Sign in at http://127.0.0.1:8080. Under People, switch on Hardware or Firmware f
     stet test --thorough --scripts    # runs the tests, which need Node 22.15 or later, and Chromium
 
 ## What's proved
-The bench work, for any board and any build (share/fit.stet, src/labels.stet, and `plan` in src/matching.stet):
+The bench work, for any sound board, any build and chains of any length (src/answers.stet and src/planning.stet):
 - The server finds no work to do exactly when the board has every required modification and no forbidden one.
-- Otherwise the steps that it lists can be done, make the board suit the build, are all necessary, and leave the other modifications alone.
-- Each step comes once, with the instructions and minutes for its own modification and verb. Every Undo is before every Apply, and the time is the sum of the steps'.
+- The steps that it lists can be done in their order, leave the board sound after each, and make it suit the build. None undoes anything permanent, and none can be left out, since no sound board suits the build without it.
+- It only says "Can't" if every sound board that suits the build lacks something permanent that this one has, or there's no such board.
+- Each step comes once, with the instructions and minutes for its own modification and verb, and says whether that's permanent. The time is the sum of the steps'.
+- Every Undo is before every Apply. A modification is undone before what it's built on and applied after it, and of the steps that could come next, the lowest number goes first.
+- A step has a reason exactly when the build doesn't itself ask for it, and the reason is true.
 
 What the server sends to the screens (src/overview.stet, src/matching.stet, src/bench.stet, src/history.stet and src/mods.stet):
-- The bench sheet and a build's screen get that same work, and the overview and a board's screen get its number of steps and its time.
+- The bench sheet and a build's screen get that same answer, and the overview and a board's screen get its number of steps and its time, or "Can't".
 - The overview and a build's screen get each board in service once, and no retired one. The overview and the screen of a board in service get each current build once, and no archived one. A retired board gets no builds, and no work on its sheet.
-- A build's boards and a board's builds come quickest first.
-- The builds that work is said to lose are just the current ones that the board runs now, and then wouldn't.
+- A build's boards and a board's builds come quickest first, with "Can't" last.
+- The builds that work is said to lose are just the current ones that the board runs now, and then wouldn't. A "Can't" sheet has none.
+- A build's screen gets a warning exactly when no sound board could meet its needs.
 - A form or a sheet gets the board as it's saved, with its revision, and the author and time of its latest entry. Each step says which wording it's from. A build's form requires and forbids just what's saved.
-- Each step of a log entry gets the title of the wording that it was logged under, and is marked exactly when that has been replaced.
+- Each step of a log entry gets the title of the wording that it was logged under, and is marked exactly when that has been replaced by more than its first undo instructions.
 - A modification's screen gets every wording, newest first, with its author and time.
 
 The checklist (site/src/checklist.stet):
-- A sheet's list is the server's steps in their order, below any that were ticked and are no longer needed.
+- Its list is the server's steps in their order, below any that were ticked and are no longer offered.
 - The work that it makes of its ticks is just the steps that are listed and ticked.
 
 Each mutation of the lab (src/boards.stet, src/builds.stet and src/mods.stet):
-- Work is accepted exactly when a hardware engineer sends it with the board's latest revision, the board is in service, it undoes only what the board has, it applies only defined modifications that the board hasn't, the screen had the present wording of each step, and it has a step or a note. Each step is logged under the wording that the screen had.
-- An edit, a retirement or a return also needs a hardware engineer and the latest revision. It's then only refused if it edits a retired board, takes another board's name or one that looks blank, or asks for the status that the board has. Saving the details as they are changes nothing, whatever the revision.
+- Work is accepted exactly when a hardware engineer sends it with the board's latest revision, the board is in service, it undoes or strikes off only what the board has, it applies only defined modifications that the board hasn't, it leaves the board sound, the screen had the present wording of each step, and it has a step or a note. It also has to undo nothing permanent, and strike off only what's permanent, with a note. Each step is logged under the wording that the screen had.
+- An edit, a retirement or a return also needs a hardware engineer and the latest revision. It's then only refused if it edits a retired board, takes another board's name or one that looks blank, returns an unsound board, or asks for the status that the board has. Saving the details as they are changes nothing, whatever the revision.
 - The board and its one new log entry then hold exactly what was sent, and no other board or entry changes.
-- So long as no name, version or title looks blank, a hardware engineer can add a board under any free name, and define any modification. A firmware engineer can register any build whose version is free and whose modifications exist, edit one on the same terms, and archive it. Each is saved as it was sent, as is an edit to a modification. Whether an edit to a build or a modification is out of date is left to Stet's `Edit`.
+- So long as no name, version or title looks blank, a hardware engineer can add a board under any free name. A firmware engineer can register any build whose version is free, whose modifications exist and whose needs a sound board could meet, and no other. They can edit one on the same terms, and archive any. Each is saved as it was sent.
+- A hardware engineer's definition or edit of a modification is accepted exactly when its title can be seen, it's permanent or says how to undo it, and its relations name modifications that exist, make no circle, leave every related modification possible on some sound board, and leave every board in service sound.
+- It's then saved as it was sent, except that undo instructions or minutes that were left blank stay as they were. Its clashes hold from both sides, and no relation between other modifications changes.
+- Whether an edit to a build or a modification is out of date is left to Stet's `Edit`.
 
 For every mutation, including any that's added later (`State.rules` and `State.invariants` in src/state.stet, and src/rules.stet):
-- Only hardware engineers change boards and modifications, only firmware engineers change builds, and only admins rename people or say who is an engineer.
+- Only hardware engineers change boards, modifications and relations, only firmware engineers change builds, and only admins rename people or say who is an engineer.
+- Every board in service is sound. No change makes a circle of "built on" or a modification that no sound board could have, or gives a build needs that none could meet.
+- No entry undoes what's permanent. One that strikes off has a note, and strikes off only what's permanent.
 - Every change to a board adds a log entry that accounts for it, stamped with the account that made it and the time. No entry is edited or removed.
-- An edit's entry has the true old details, and no entry applies what the board had or undoes what it hadn't.
+- An edit's entry has the true old details, and no entry applies what the board had or takes off what it hadn't.
 - No wording is lost or altered. A new one comes only when the title or the instructions change, and is stamped with the account and the time. A step is logged under the wording that stands.
 - No board, build or modification is given a name, a version or a title that looks blank.
 - A retired board takes no change but its return.
-- Boards and builds are only given modifications that exist, and no board, build or modification is deleted.
+- Boards, builds and relations are only given modifications that exist, and no board, build or modification is deleted.
 
 The call for joining without an invitation always fails (src/account.stet). Switching someone's Hardware or Firmware changes that, and nobody else's (src/people.stet).
 
 ### Where the proofs stop
 - They take Stet's store and accounts on trust, including who the caller is, and that a refused change saves nothing.
-- They're about calls that end without a panic, so "accepted" means "not refused". A call panics if a board's latest entry, a wording or a modification that's named is missing, or if a new row's key is taken.
-- `State.rules` is about this version's changes, and doesn't look at rows that were saved some other way. A start only checks that their boards and builds name modifications that exist, and that each board has its latest entry (`State.invariants`).
+- They're about calls that end without a panic, so "accepted" means "not refused". A call panics if a board's latest entry, a wording or a modification that's named is missing, if a new row's key is taken, or if the saved relations have a circle.
+- `State.rules` is about this version's changes, and doesn't look at rows that were saved some other way. A start only checks that their boards, builds and relations name modifications that exist, that each board has its latest entry, that the relations have no circle and leave each modification possible, and that the boards in service are sound (`State.invariants`).
 - That the revision is the screen's rests on a type, and not on a rule. Only src/ledger.stet can write to a board, its `change_board` takes a `calls.Seen`, and package.stet doesn't let the server call `Seen.of`. So a later mutation that passes the board's own revision doesn't compile (test/own_revision.sh). That doesn't stop one that decodes a `Seen` on purpose, as if it were a request, or a new way to write inside src/ledger.stet itself.
 - They go by `name_key` for which names count as the same, by `looks_blank` for which can't be seen, and by `Build.title` for what a build is called. A step or a screen that names no wording is taken to mean the first, and `Mod.present_wording` says who wrote one.
+- They say when there's a refusal or a "Can't", and not what its sentence names (src/explain.stet).
 - They don't cover the views, which draw the answers and pass on what's ticked and typed. Screens that were loaded at different times can differ until they hear of the change.
 
 ## What's checked at run time
-- That no build both requires and forbids a modification, and the limits on lengths and minutes. A request that breaks one is refused as it's read.
+- That no build both requires and forbids a modification, that one which isn't permanent has a way to be undone, and the limits on lengths and minutes. A request that breaks one is refused as it's read.
 - That only an admin names someone else who has no name yet, and that nobody is given a name that looks blank. Those are the two uses of `guard_rule`.
 - The store's indexes refuse a second board with a name, or a second build with a version, whichever mutation saves it.
 
 ## What's only tested
-- What the screens draw. src/screens.tests reads the overview, both kinds of screen and every bench sheet, for all the boards and builds that three modifications allow.
+- What the screens draw. src/screens.tests reads the overview, both kinds of screen and every bench sheet, for all the boards and builds that three unrelated modifications allow. With relations, src/answers.tests and src/permanence.tests read one lab's screens, and a sheet's reasons and warnings in print.
+- What a refusal or a "Can't" names, and the relations on a modification's screen.
+- That planning ends, and doesn't panic. src/search.tests compares generated labs and days with a search of every board that five modifications allow.
+- That a tick keeps its verb when a relation changes, and that only the Record work screen offers Strike off. The server can't tell which screen a request is from.
 - That each form sends what was entered, with the revision and the wordings that it was begun with, until the person has read or confirmed what changed. src/unread.tests tries each form that alters a board through a reload, Back and a new tab.
 - That a checklist shows both wordings, which modifications a board's screen marks, and that a sheet prints its latest entry.
 - Which ticks still count, and which work a sheet warns of, as the board and the build change under it. src/sittings.tests compares generated sittings with a paper sheet.
-- That the lab's forms keep what was entered through a reload or Back, and that two people's edits to a build are merged, with each dispute named.
-- That every link has an address, and that the sidebar's lead to their screens.
+- That the lab's forms keep what was entered through a reload or Back, and that two people's edits to a build are merged, with each dispute named. So are two people's edits to a modification's clashes.
+- That every link has an address, that the sidebar's lead to their screens, and that its avatar is given light colors. How those look was only checked by eye.
 - The log as it's read back, and that ordinary changes don't panic. src/notebook.tests compares generated days with a plain model.
 - The lists of boards, builds and modifications, a build's needs as they're shown, where a modification is used, and the order of names.
 - That case, spaces and invisible characters don't make a name different, and that a name with nothing else looks blank.
@@ -79,9 +94,9 @@ The call for joining without an invitation always fails (src/account.stet). Swit
 - Several people saving at once, lost replies, crashes and restarts.
 
 ## Reading the code
-Start with share/fit.stet, and then src/records.stet, src/state.stet and src/ledger.stet. src/access.stet says who may do what, and the other files in src/ export what the screens in site/src/ call. No table is `Private`, since everyone who can sign in may read every row.
+Start with share/fit.stet, and then src/records.stet, src/state.stet and src/ledger.stet. The bench work comes from src/relations.stet, src/planning.stet and src/answers.stet, in that order. src/access.stet says who may do what, and the other files in src/ export what the screens in site/src/ call. No table is `Private`, since everyone who can sign in may read every row.
 
-The page uses Stet's look, data tables, tabs, menus, dialogs, toasts, tooltips and icons. It leaves these:
+The page uses Stet's look, data tables, tabs, menus, dialogs, toasts, tooltips and icons, and `MultiSelect` for relations. It leaves these:
 - `MultiSelect`, for a build's needs. One three-way choice for each modification shows the whole catalog, and can't be both required and forbidden.
 - `calls.deciding_on`, for boards. It stops one press after a change and lets the next through, where the brief wants a refusal. So a form keeps its revision until the person says that they've read the change.
 - `diff_view`, for two wordings. Its `Prose` merges them into one text, and its `Diff` is for files of code. Someone has to check their work against the whole of each wording, so those are two cards.
@@ -100,3 +115,5 @@ For a hosting service, run `stet release --verify --target x86_64-linux-gnu` and
 A release won't start on data in which two boards, or two builds, have what it counts as the same name. Its log has their ids. Rename one in the release that saved them.
 
 A lab that was saved before wordings were kept opens as it was. Once this release has saved an edit or some work, going back to that one takes a backup.
+
+A lab that was saved before there were relations opens with none, and gives the same answers. Once this release has saved a modification or some work, going back to that one takes a backup.
