@@ -68,7 +68,7 @@ The call for joining without an invitation always fails (src/account.stet). Swit
 - They're about calls that end without a panic, so "accepted" means "not refused". A call panics if a board's latest entry, a wording or a modification that's named is missing, if a new row's key is taken, or if the saved relations have a circle.
 - `State.rules` is about this version's changes, and doesn't look at rows that were saved some other way. A start only checks that their boards, builds and relations name modifications that exist, that each board has its latest entry, that the relations have no circle and leave each modification possible, and that the boards in service are sound (`State.invariants`).
 - That the revision is the screen's rests on a type, and not on a rule. Only src/ledger.stet can write to a board, its `change_board` takes a `calls.Seen`, and package.stet doesn't let the server call `Seen.of`. So a later mutation that passes the board's own revision doesn't compile (test/own_revision.sh). That doesn't stop one that decodes a `Seen` on purpose, as if it were a request, or a new way to write inside src/ledger.stet itself.
-- They go by `name_key` for which names count as the same, by `looks_blank` for which can't be seen, and by `Build.title` for what a build is called. A step or a screen that names no wording is taken to mean the first, and `Mod.present_wording` says who wrote one.
+- They go by `name_key` for which names count as the same, by `looks_blank` for which can't be seen, by `Build.title` for what a build is called, and by `planning.is_true` and `planning.is_asked_for` for a step's reason. A step or a screen that names no wording is taken to mean the first, and `Mod.present_wording` says who wrote one.
 - They say when there's a refusal or a "Can't", and not what its sentence names (src/explain.stet).
 - They don't cover the views, which draw the answers and pass on what's ticked and typed. Screens that were loaded at different times can differ until they hear of the change.
 
