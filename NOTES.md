@@ -1,9 +1,7 @@
 # Notes
 
 ## Open questions about the spec
-- **Is it a rewording when a permanent modification gets its first undo instructions?** Instructions are wording, but no entry may change when a modification stops being permanent. So we keep and sign a new wording, and mark no entry or board for it. A step of that modification which is ticked at the time still has to be confirmed, since work is never logged under a wording that its checklist hadn't shown. The alternative is to mark them as for any other edit.
-- **Can a ticked Strike off be saved once its modification has stopped being permanent?** We say no, since the relations at the moment of saving count. The tick stays until it's taken off, and the mistake is then corrected by an Undo. The alternative is to let any modification be struck off.
-- **How does an unsound retired board come back?** Its return is refused, and a retired board takes no work. So for now someone has to lift the relation, return the board, rework it and put the relation back. The alternative is to let work that makes it sound be recorded while it's retired.
+- **On Apply to boards, what becomes of a tick when someone else changes that board first?** If they log work on the same modification, the tick is dropped, as on any checklist, and nothing is saved until their entry has been read. If they retire the board, it stays listed and ticked, and saving is refused until it's unticked. The alternative is to keep the tick in both cases.
 
 ## Rules that must always hold
 Who may do what:
@@ -39,6 +37,7 @@ The record:
 - The log is never rewritten. A mistake is corrected by recording the opposite, or by striking off what's permanent, with a note.
 - No edit loses a wording, or changes which wording a logged step shows.
 - Work is never logged under a wording that its checklist hadn't shown.
+- When a modification is applied to several boards at once, either every ticked board gets its entry or none does, and no other board changes.
 - No board, modification or build is ever deleted.
 
 ## Other rules that a user would notice
@@ -53,9 +52,10 @@ The record:
 - If a later relation leaves a build with needs that no sound board could meet, its screen says why. It can be archived or unarchived, but an edit has to correct those needs.
 - A clash can be added or removed on either modification's form. Only that one is then shown as edited. If two people edit a modification at once, their relations are merged one at a time.
 - A permanent modification needs no undo instructions or minutes. Those that it has are kept, even if they're left blank on its form, and aren't shown on its screen while it's permanent.
-- Strike off is offered only on the Record work screen, in place of Undo for a permanent modification. It takes no time, and its note has to have something that can be seen.
+- Strike off is offered only on the Record work screen, in place of Undo for a permanent modification. It takes no time, and its note has to have something that can be seen. One that's ticked is refused once its modification isn't permanent.
 - The relations that count are those at the moment of saving. A tick survives a change to them, and keeps its verb.
 - A modification's *wording* is its title and its two sets of instructions, and not its minutes, purpose or relations. Its screen has the earlier ones, newest first, with who wrote each and when. One that's put back is a new wording, and one from before wordings were kept is credited to the modification's last editor, or else its definer.
+- A permanent modification's first undo instructions make a new wording, but mark no entry or board. A step of it that's ticked at the time still has to be confirmed.
 - No two boards share a name, and no two builds share a name and a version. Case, spaces of any kind and invisible characters don't make a name different. "hub debug" 1.0 and "hub" "debug 1.0" are two builds.
 - Any firmware engineer can correct a build's needs. The build shows who edited it last, but not what it said before. Archiving isn't signed.
 - A name, a version or a title that has only spaces and invisible characters is refused as a blank one is, and so is such a name for a person. One that was saved earlier stays, and has to be replaced when its record is next edited.
@@ -69,6 +69,9 @@ The record:
 - A step that has been ticked on a bench sheet stays there, above the others, even if the build stops needing it. The warning of lost builds covers it too.
 - If a ticked step's wording has changed since the checklist was loaded, even before the tick, the checklist shows both. Saving is refused until you untick it or confirm that your work matches the new one. While there are ticks or a note to bring back, a reload or Back confirms nothing.
 - A tick is dropped once anyone logs work on its modification, even if they then reverse that.
+- Apply to boards lists the boards in service that don't have the modification, in order of name, with none ticked. Each ticked one says which current builds it would stop running. It only applies, and saving with no board ticked is refused, even with a note.
+- Each board that's ticked there gets one ordinary entry, and they all have the same note, author and time. A refusal keeps the ticks and the note, and names each board in the way: one that has changed since the checklist was loaded, is retired, has the modification or would be unsound.
+- A change to a board that isn't ticked there doesn't hold up the others, but has to be read if that board is then ticked. A rewording has to be confirmed once, for all the boards.
 - A retired board is left out of every answer, and has to be returned to service before anything else about it can change.
 - An archived build is left off the overview and the boards' screens, but its own screen still says which boards suit it.
 - Boards that need work are listed quickest first, by the minutes that were estimated for each modification.
