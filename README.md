@@ -6,6 +6,8 @@ Hardware engineers define modifications, and record applying and undoing them. F
 
 A modification can be *built on* others, *clash* with others, or be *permanent*. A board is *sound* if it has everything that its modifications are built on, and no two that clash, and every board in service is. The bench work is the least that leaves a board suitable and sound, and where no work would do, the screens say "Can't". A permanent modification that was logged by mistake can be struck off.
 
+A relation that's added while a board is retired can leave it unsound. It then can't return to service, and a retired board takes no work. The way round is to lift the relation, return the board, rework it, and put the relation back.
+
 A modification's title and instructions can be corrected. Every wording is kept, and the log shows each step under the wording of its time. **The app can't tell a correction from a different circuit.** A board that had M1 before an edit is marked, but still counts as having M1, and suits the same builds. So if the circuit changes, define a new modification.
 
 ## Starting it

@@ -77,6 +77,10 @@ test "a retired board doesn't block an edit, and can't return while it's unsound
     relate(lab.hugo, 1)
     tab.click("Return EVT-3 to service")
     expect not lab.hana.send(Server.boards.one(lab.evt_3)).is_retired
+
+    // The rest of README.md's way round.
+    record(lab.hana, lab.evt_3, work(apply: [2]))
+    expect relate(lab.hugo, 1, built_on: [2]) succeeds
   })
 }
 
