@@ -5,6 +5,7 @@ import unicode
 import server/backend { Tx, User }
 import ../share/fit { Work }
 import ./access
+import ./explain
 import ./labels { Byline, ModLabel }
 import ./records { Board, BoardDetails, Change, Entry, Note }
 import ./state { State }
@@ -116,6 +117,62 @@ export mutation record_work(
   }
 
   db.change_board(id, seen, Entry { change: :worked(work), note, made })
+}
+
+// Applies one modification to several boards. `ticked` has what the checklist had shown of each,
+// by its id.
+export mutation apply_to_each(
+  user: User,
+  edit db: State,
+  edit tx: Tx,
+  number: Int,
+  ticked: Seen<Map<Text, Viewed>>,
+  note: Note,
+) {
+  made = access.as_engineer(db, tx, :hardware)
+  check_ticked(user, db, number, ticked.value)
+  db.change_boards(ticked, Entry { change: :worked(applying(number)), note, made })
+}
+
+fn applying(number: Int) -> Work { Work { apply: Set.of([number]) } }
+
+// `change_boards` would stop at the first board that's in the way, and this names them all.
+fn check_ticked(user: User, db: State, number: Int, ticked: Map<Text, Viewed>) {
+  mod = access.mod(db, user, number)
+  if ticked.is_empty() {
+    fail calls.invalid("Tick the boards that you've applied M{number} to.")
+  }
+
+  for id, _ in ticked { _ = access.board(db, user, id) }
+
+  obstacles = access.boards(db, user)
+    .filter_map(((id, board)) => { obstacle(db, number, id, board, try ticked.get(id)) })
+
+  if not obstacles.is_empty() {
+    fail calls.invalid("Nothing was saved. {obstacles.join(" ")}")
+  }
+
+  if ticked.any((_, viewed) => viewed.version_of(number) != mod.version) {
+    who = labels.byline(db, mod.present_wording().written).name
+    fail calls.invalid(
+      "{who} reworded M{number} after this checklist was loaded, so nothing was saved. Read both wordings, and then confirm that your work matches."
+    )
+  }
+}
+
+// Says why this board can't be given the modification, if it can't.
+fn obstacle(db: State, number: Int, id: Str, board: Board, viewed: Viewed) -> Text? {
+  name = board.details.name
+  if board.revision != viewed.revision {
+    who = labels.byline(db, db.last_change(id, board)).name
+    return "{who} changed {name} after this screen was loaded."
+  }
+
+  if board.is_retired { return "{name} is retired." }
+  if board.mods.has(number) { return "{name} already has M{number}." }
+  reworked = applying(number).done_on(board.mods)
+  if db.relations.is_sound(reworked) { return none }
+  "{name} would be unsound. {explain.unsound(db.relations, reworked)}"
 }
 
 export mutation update(

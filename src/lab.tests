@@ -6,6 +6,7 @@ import ./bench
 import ./boards
 import ./build_form { BuildForm }
 import ./builds
+import ./history { ShownEntry }
 import ./mod_form { Base, ModForm, Rival }
 import ./mods
 import ./people { invited }
@@ -77,6 +78,11 @@ pub fn record(engineer: TestClient, id: Str, done: Work, note: Note = "") {
   versions = Map.of(reworded, step => (step.mod.number, step.version))
   seen = Seen.of(Viewed { revision: loaded.board.revision, versions })
   engineer.send(Server.boards.record_work(id, seen, done, note))
+}
+
+// What Apply to boards sends if it has just been loaded, and these boards are ticked.
+pub fn ticks_on(viewer: TestClient, ids: [Text]) -> Seen<Map<Text, Viewed>> {
+  Seen.of(Map.of(ids, id => (id, Viewed { revision: viewer.send(Server.boards.one(id)).revision })))
 }
 
 pub fn mods_on(viewer: TestClient, id: Str) -> List<Int> {
@@ -161,4 +167,38 @@ pub fn related_lab() -> RelatedLab {
     hugo,
     finn,
   }
+}
+
+// `evt[n]` is the id of EVT-n.
+pub data BatchLab { hana: TestClient, hugo: TestClient, finn: TestClient, evt: List<Text>, v2: Text }
+
+// M3 is permanent. EVT-1 has M2, EVT-3 has M1, and the others have none. EVT-0 is retired. Build
+// 1.0 requires M2 and forbids M1, and 2.0 requires M1 and forbids M3.
+pub fn batch_lab() -> BatchLab {
+  (hana, hugo, finn) =
+    (hardware_engineer("Hana"), hardware_engineer("Hugo"), firmware_engineer("Finn"))
+  for details in [
+    mod_details("Pull-ups", 10, 4),
+    mod_details("Crystal", 70, 25),
+    ModForm { ..mod_details("Cut trace", 5), is_permanent: true },
+  ] {
+    _ = hana.send(Server.mods.define(details))
+  }
+
+  // They're added backward, so that the order of their ids isn't that of their names.
+  evt = [
+    add_board(hana, "EVT-4"),
+    add_board(hana, "EVT-3", [1]),
+    add_board(hana, "EVT-2"),
+    add_board(hana, "EVT-1", [2]),
+    add_board(hana, "EVT-0"),
+  ].reversed()
+  hana.send(Server.boards.set_retired(evt[0], seen_at(1), true, ""))
+  _ = register_build(finn, "1.0", required: [2], forbidden: [1])
+  v2 = register_build(finn, "2.0", required: [1], forbidden: [3])
+  BatchLab { hana, hugo, finn, evt, v2 }
+}
+
+pub fn BatchLab.logs(self) -> List<List<ShownEntry>> {
+  @evt.map(id => @finn.send(Server.history.of_board(id)))
 }

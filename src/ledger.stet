@@ -26,12 +26,22 @@ pub fn State.change_board(edit self, id: Str, seen: Seen<Viewed>, entry: Entry) 
   // Nobody's work on another board is disturbed.
   claim @boards.differs_only_at(old @boards, id)
 
+  @log_change(id, seen.value, entry)
+}
+
+// Gives the same entry to each of the boards that were seen, on the same terms.
+pub fn State.change_boards(edit self, seen: Seen<Map<Text, Viewed>>, entry: Entry) {
+  for id, viewed in seen.value { @log_change(id, viewed, entry) }
+}
+
+// This stays private, since a `Viewed` needn't have come from the request.
+fn State.log_change(edit self, id: Str, viewed: Viewed, entry: Entry) {
   board = @board(id)
-  if board.revision != seen.value.revision { fail @out_of_date(id, board) }
+  if board.revision != viewed.revision { fail @out_of_date(id, board) }
   @check_possible(id, board, entry)
   versions = @versions_for(entry.change)
   for number, version in versions {
-    if seen.value.version_of(number) != version { fail @reworded(number) }
+    if viewed.version_of(number) != version { fail @reworded(number) }
   }
 
   changed = board.after(entry.change)
