@@ -20,6 +20,8 @@ pub table Verb | to_do: Str   | done: Str {
 // by mistake.
 pub data Work { undo: Set<Int> = Set(), apply: Set<Int> = Set(), strike_off: Set<Int> = Set() }
 
+pub fn applying(mod: Int) -> Work { Work { apply: Set.of([mod]) } }
+
 pub fn suits(board: Set<Int>, needs: Needs) -> Bool {
   claim result
     == ((every mod in needs.required { board.has(mod) })

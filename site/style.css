@@ -77,6 +77,7 @@ a.quiet:hover { color: var(--primary-text); text-decoration: underline }
 .step { display: flex; flex: 1; gap: .5rem; align-items: baseline }
 .step > .title { flex: 1; overflow-wrap: anywhere }
 .step > .muted { white-space: nowrap }
+.batch-step { --gap: .5rem }
 .reason { color: var(--muted-foreground); font-style: italic }
 .caution { color: var(--copper); font-weight: 600 }
 .reworded { margin-top: .75rem }

@@ -1,5 +1,6 @@
 // What someone at the bench needs to work on a board.
 import server/backend { User }
+import ../share/fit
 import ./access
 import ./answers { Answer }
 import ./boards { ShownBoard }
@@ -112,4 +113,34 @@ export query sheet(user: User, db: State, build_id: Text, board_id: Text) -> She
   }
 
   Sheet { on_bench: open(user, db, board_id), build_title: build.title(), answer, lost }
+}
+
+// `lost` has the titles of the builds that the board would stop running if it were given the
+// modification.
+pub data Candidate {
+  key id: Text,
+  name: Text,
+  revision: Int,
+  is_retired: Bool,
+  is_offered: Bool,
+  lost: List<Text>,
+}
+
+// The checklist for applying one modification to several boards. It has every board, since one may
+// stop being offered while it's ticked.
+pub data Batch { step: Step, boards: List<Candidate> }
+
+export query batch(user: User, db: State, number: Int) -> Batch {
+  _ = access.mod(db, user, number)
+  Batch {
+    step: labels.step(db, Move { verb: :apply, number }, none),
+    boards: access.boards(db, user).map(((id, board)) => Candidate {
+      id,
+      name: board.details.name,
+      revision: board.revision,
+      is_retired: board.is_retired,
+      is_offered: not board.is_retired and not board.mods.has(number),
+      lost: matching.lost_by(user, db, board, fit.applying(number)),
+    }),
+  }
 }

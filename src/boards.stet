@@ -3,6 +3,7 @@ import calls { Seen }
 import fields
 import unicode
 import server/backend { Tx, User }
+import ../share/fit
 import ../share/fit { Work }
 import ./access
 import ./explain
@@ -131,10 +132,8 @@ export mutation apply_to_each(
 ) {
   made = access.as_engineer(db, tx, :hardware)
   check_ticked(user, db, number, ticked.value)
-  db.change_boards(ticked, Entry { change: :worked(applying(number)), note, made })
+  db.change_boards(ticked, Entry { change: :worked(fit.applying(number)), note, made })
 }
-
-fn applying(number: Int) -> Work { Work { apply: Set.of([number]) } }
 
 // `change_boards` would stop at the first board that's in the way, and this names them all.
 fn check_ticked(user: User, db: State, number: Int, ticked: Map<Text, Viewed>) {
@@ -170,7 +169,7 @@ fn obstacle(db: State, number: Int, id: Str, board: Board, viewed: Viewed) -> Te
 
   if board.is_retired { return "{name} is retired." }
   if board.mods.has(number) { return "{name} already has M{number}." }
-  reworked = applying(number).done_on(board.mods)
+  reworked = fit.applying(number).done_on(board.mods)
   if db.relations.is_sound(reworked) { return none }
   "{name} would be unsound. {explain.unsound(db.relations, reworked)}"
 }

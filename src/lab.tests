@@ -170,7 +170,13 @@ pub fn related_lab() -> RelatedLab {
 }
 
 // `evt[n]` is the id of EVT-n.
-pub data BatchLab { hana: TestClient, hugo: TestClient, finn: TestClient, evt: List<Text>, v2: Text }
+pub data BatchLab {
+  hana: TestClient,
+  hugo: TestClient,
+  finn: TestClient,
+  evt: List<Text>,
+  v2: Text,
+}
 
 // M3 is permanent. EVT-1 has M2, EVT-3 has M1, and the others have none. EVT-0 is retired. Build
 // 1.0 requires M2 and forbids M1, and 2.0 requires M1 and forbids M3.

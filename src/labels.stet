@@ -47,7 +47,7 @@ pub fn steps(db: State, moves: [Move], reasons: Map<Int, Reason> = Map()) -> Lis
   moves.map(move => step(db, move, reasons.get(move.number)))
 }
 
-fn step(db: State, move: Move, reason: Reason?) -> Step {
+pub fn step(db: State, move: Move, reason: Reason?) -> Step {
   saved = db.mod(move.number)
   Step {
     verb: move.verb,

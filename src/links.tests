@@ -21,7 +21,7 @@ test "every link on every screen has an address" {
       "/", "/account", "/people", "/forgot-password", "/reset", "/nowhere",
       "/boards", "/boards/new", board, "{board}/edit", "{board}/service", "{board}/work",
       "/builds", "/builds/new", build, "{build}/edit", "{build}/next", "{build}/on/{lab.evt_1}",
-      "/mods", "/mods/new", "/mods/2", "/mods/2/edit", "/mods/2/wordings/1",
+      "/mods", "/mods/new", "/mods/2", "/mods/2/apply", "/mods/2/edit", "/mods/2/wordings/1",
     ]
 
     for address in addresses {

@@ -12,6 +12,7 @@ table Form   | address: Str             | field: Str       | choice: Str? {
   retire     | "/boards/BOARD/service"  | "Why"            | none
   work       | "/boards/BOARD/work"     | "Note"           | "Apply M3 Bypass"
   sheet      | "/builds/BUILD/on/BOARD" | "Note"           | "Undo M2 Crystal"
+  batch      | "/mods/1/apply"          | "Note"           | "EVT-4"
   new_mod    | "/mods/new"              | "How to undo it" | "Permanent"
   edit_mod   | "/mods/1/edit"           | "How to undo it" | "Permanent"
   new_build  | "/builds/new"            | "Version"        | "M3 Forbidden"

@@ -4,6 +4,7 @@ import calls { CallError }
 import site
 import ./layout { Layout, Lobby }
 import ./account_screen
+import ./batch_screen
 import ./board_forms
 import ./board_screen
 import ./boards_screen

@@ -23,7 +23,12 @@ view ModScreen(number: Int) at "/mods/{number}" in Shell {
       <Credits verb="Defined" made={@mod.defined} edited={@mod.edited}/>
     </hgroup>
     if @me.is_hardware {
-      <a class="button" href="/mods/{number}/edit"><Icon name={icons.pencil}/>"Edit"</a>
+      <div class="row">
+        <a class="button" href="/mods/{number}/edit"><Icon name={icons.pencil}/>"Edit"</a>
+        <a class="button primary" href="/mods/{number}/apply">
+          <Icon name={icons.wrench}/>"Apply to boards"
+        </a>
+      </div>
     }
   </header>
   if not @mod.details.reason.is_blank() { <p class="prose">{@mod.details.reason}</p> }

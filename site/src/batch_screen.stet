@@ -1,0 +1,132 @@
+// The checklist on which a hardware engineer applies one modification to several boards.
+import drafts
+import editing { Draft }
+import router
+import widgets/toasts
+import ../../src/account
+import ../../src/bench
+import ../../src/bench { Batch, Candidate }
+import ../../src/boards
+import ../../src/records { Note }
+import ./batch_reading { BatchReading }
+import ./layout { Shell }
+import ./parts { ModNumber, OnlyFor }
+import ./work_form { StepHeading, StepInstructions, StepNotes }
+
+data BoardMark { key id: Text }
+
+// What has been entered and not yet saved, which outlasts a reload.
+data Sitting { marks: List<BoardMark> = [], note: Note = "", so_far: BatchReading? = none }
+
+view BatchScreen(number: Int) at "/mods/{number}/apply" in Shell {
+  live me = await Server.account.me()
+  live batch = await Server.bench.batch(number)
+  var so_far = BatchReading(@batch)
+
+  <title>"Apply M{number} to boards"</title>
+  <hgroup>
+    <h1>"Apply " <ModNumber number={number}/> " to boards"</h1>
+    <p>"Tick each board that you've done. Either they're all logged, or none is."</p>
+  </hgroup>
+  <OnlyFor engineers="hardware" is_one={@me.is_hardware}>
+    <div class="card stack long-form batch-step">
+      <StepHeading step={@batch.step}/>
+      <StepNotes step={@batch.step}/>
+      <StepInstructions step={@batch.step}/>
+    </div>
+    <BatchForm batch={@batch} so_far={edit @so_far} on.close={router.push("/mods/{number}")}/>
+  </OnlyFor>
+}
+
+view BatchForm(batch: Batch, edit so_far: BatchReading, on.close) {
+  var draft = Draft<Sitting>.blank()
+  live number = batch.step.mod.number
+  live marks = @draft.marks.value() else panic("only whole marks are added")
+  live ticked = @marks.map(mark => mark.id)
+  live listed = batch.boards.filter(board => board.is_offered or @ticked.has(board.id))
+  live has_entries = not @ticked.is_empty() or @draft.note.text() != ""
+
+  // As in `ChangedNotice`, whatever brings the entries back brings what had been read too.
+  task restore {
+    restart on @draft.so_far
+
+    if @draft.so_far.value() is some(restored) { @so_far = restored }
+  }
+
+  task keep {
+    restart on @so_far, @has_entries
+
+    @draft.so_far.set(if @has_entries { @so_far } else { none })
+  }
+
+  fn set_tick(board: Candidate, is_ticked: Bool) {
+    @draft.marks.retain(other => other.id.text() != board.id)
+    if is_ticked { @draft.marks.push(Draft.of(BoardMark { id: board.id })) }
+  }
+
+  fn save(entered: Sitting) {
+    count = @ticked.size
+    await Server.boards.apply_to_each(@number, @so_far.seen(@number, @ticked), entered.note)
+    toasts.show("Logged M{@number} on {count.with_noun("board", "boards")}.", kind: :success)
+  }
+
+  <form
+    class="long-form"
+    edits={edit @draft}
+    key={@number}
+    on.submit={
+      await save(form)
+      form.reset()
+      on.close()
+    }
+  >
+    <drafts.Autosave name="batch"/>
+    if batch.boards.all(board => board.is_retired) {
+      <p class="alert">"There are no boards in service."</p>
+    } else if not batch.boards.any(board => board.is_offered) {
+      <p class="alert success">"Every board in service has M{@number}."</p>
+    }
+    if not @listed.is_empty() {
+      <ul class="checklist">
+        for board in @listed {
+          is_ticked = @ticked.has(board.id)
+          <li>
+            <label>
+              <input type="checkbox" checked={is_ticked} on.change={set_tick(board, checked)}/>
+              <span class="step board-name">{board.name}</span>
+            </label>
+            if is_ticked and not board.lost.is_empty() {
+              <p class="caution lost">"It would stop running {board.lost.join(" and ")}."</p>
+            }
+          </li>
+        }
+      </ul>
+    }
+
+    // A note isn't lost if someone else does the last board meanwhile.
+    can_enter = @has_entries or not @listed.is_empty()
+    if can_enter {
+      <div>
+        <label>
+          "Note"
+          <textarea
+            value={edit @draft.note}
+            placeholder="Goes in each ticked board's log"
+          ></textarea>
+        </label>
+      </div>
+    }
+    <footer>
+      <button
+        type="button"
+        on.click={
+          form.reset()
+          on.close()
+        }
+      >
+        "Cancel"
+      </button>
+      if can_enter { <button class="primary">"Save"</button> }
+    </footer>
+  </form>
+}
