@@ -1,8 +1,12 @@
 // The checklist that applies one modification to several boards.
 import test_tabs { BrowserTab, css }
 import server/scenarios { kill, start, wait }
+import ./boards
 import ./builds
-import ./lab { BatchLab, batch_lab, define_mods, hardware_engineer, mods_on, register_build }
+import ./lab {
+  BatchLab, add_board, batch_lab, define_mods, edit_mod, hardware_engineer, mods_on, record,
+  register_build, relate, seen_at, work,
+}
 import ./main { play }
 
 with scenarios, test_tabs
@@ -135,5 +139,151 @@ test "the ticks outlast a reload and the entries a restart, and each board is un
     expect mods_on(lab.finn, lab.evt[2]).is_empty() and mods_on(lab.finn, lab.evt[4]) == [1]
     tab.visit("/mods/1/apply")
     expect listed(tab) == ["EVT-1", "EVT-2"] and ticked(tab).is_empty() and tab.value("Note") == ""
+  })
+}
+
+// ## When others get there first
+
+fn expect_refused(lab: BatchLab, tab: BrowserTab, why: Str) {
+  (before, note) = (lab.logs(), tab.value("Note"))
+  tab.click("Save")
+  expect tab.has_text(css(".form-error"), why)
+  expect lab.logs() == before and tab.value("Note") == note
+}
+
+// Returns the numbers in the names of the boards that have M1.
+fn with_m1(lab: BatchLab) -> List<Int> {
+  [0, 1, 2, 3, 4].filter(n => mods_on(lab.finn, lab.evt[n]).has(1))
+}
+
+test "a refusal names each board that would be unsound, and keeps the ticks and the note" {
+  play(() => {
+    lab = batch_lab()
+    tab = tick(lab, ["EVT-1", "EVT-2", "EVT-4"], number: 3)
+    tab.type("Note", "Friday batch")
+    relate(lab.hugo, 3, built_on: [2])
+    unsound = "would be unsound. It would have M3 without M2, which M3 is built on."
+    expect_refused(lab, tab, "Nothing was saved. EVT-2 {unsound} EVT-4 {unsound}")
+    expect ticked(tab) == ["EVT-1", "EVT-2", "EVT-4"]
+    for press in ["EVT-2", "EVT-4", "Save"] { tab.click(press) }
+    expect tab.texts(css(".uses .board-name")) == ["EVT-1"]
+  })
+}
+
+test "each ticked board's news has to be read, even from before its tick, and no other board's" {
+  (delay, is_reloaded) = (each(0s, 5s), each(false, true))
+  play(() => {
+    lab = batch_lab()
+    tab = tick(lab, ["EVT-2"])
+    for n in [1, 2, 4] { record(lab.hugo, lab.evt[n], work(apply: [3])) }
+    wait(delay)
+    if is_reloaded { tab.reload() }
+    tab.click("EVT-4")
+    since = "after this screen was loaded."
+    expect_refused(lab, tab, "saved. Hugo changed EVT-2 {since} Hugo changed EVT-4 {since}")
+    expect ticked(tab) == ["EVT-2", "EVT-4"]
+    expect tab.texts(css(".changed .event")) == ["Applied M3 Cut trace", "Applied M3 Cut trace"]
+
+    tab.click("I've read this about EVT-2")
+    expect_refused(lab, tab, "saved. Hugo changed EVT-4 {since}")
+    for press in ["I've read this about EVT-4", "Save"] { tab.click(press) }
+    expect with_m1(lab) == [2, 3, 4]
+  })
+}
+
+test "a board that's added while the checklist is open has to be read too" {
+  play(() => {
+    lab = batch_lab()
+    tab = tick(lab, [])
+    id = add_board(lab.hugo, "EVT-10")
+    wait(3s)
+    expect listed(tab) == ["EVT-1", "EVT-2", "EVT-4", "EVT-10"]
+    tab.click("EVT-10")
+    expect_refused(lab, tab, "Hugo changed EVT-10")
+    for press in ["I've read this about EVT-10", "Save"] { tab.click(press) }
+    expect mods_on(lab.finn, id) == [1]
+  })
+}
+
+test "a ticked board that's retired stays in the way until it's unticked" {
+  (delay, is_reloaded) = (each(0s, 5s), each(false, true))
+  play(() => {
+    lab = batch_lab()
+    tab = tick(lab, ["EVT-2", "EVT-4"])
+    lab.hugo.send(Server.boards.set_retired(lab.evt[2], seen_at(1), true, ""))
+    wait(delay)
+    if is_reloaded { tab.reload() }
+    expect_refused(lab, tab, "Hugo changed EVT-2")
+    tab.click("I've read this about EVT-2")
+    expect_refused(lab, tab, "EVT-2 is retired.")
+    expect ticked(tab) == ["EVT-2", "EVT-4"] and tab.has_text(css(".caution"), "It's now retired")
+    tab.click("EVT-2")
+    expect listed(tab) == ["EVT-1", "EVT-4"]
+    tab.click("Save")
+    expect with_m1(lab) == [3, 4]
+  })
+}
+
+test "someone else's work on the modification ends a tick, and holds up the rest until it's read" {
+  (delay, is_reloaded, is_reversed) = (each(0s, 5s), each(false, true), each(false, true))
+  play(() => {
+    lab = batch_lab()
+    tab = tick(lab, ["EVT-2", "EVT-4"])
+    record(lab.hugo, lab.evt[2], work(apply: [1]))
+    if is_reversed { record(lab.hugo, lab.evt[2], work(undo: [1])) }
+    wait(delay)
+    if is_reloaded { tab.reload() }
+    expect_refused(lab, tab, "Hugo changed EVT-2")
+    expect ticked(tab) == ["EVT-4"] and tab.is_disabled("EVT-2") != is_reversed
+    expect tab.texts(css(".changed .event")).last() == "Applied M1 Pull-ups"
+
+    tab.click("I've read this about EVT-2")
+    expect listed(tab).has("EVT-2") == is_reversed
+    before = lab.logs()
+    tab.click("Save")
+    expect lab.logs()[2] == before[2] and mods_on(lab.finn, lab.evt[4]) == [1]
+  })
+}
+
+test "a note is kept if someone else does every board that was left" {
+  play(() => {
+    lab = batch_lab()
+    tab = tick(lab, [])
+    tab.type("Note", "Friday batch")
+    for n in [1, 2, 4] { record(lab.hugo, lab.evt[n], work(apply: [1])) }
+    tab.reload()
+    expect tab.is_visible("Every board in service has M1.") and tab.value("Note") == "Friday batch"
+  })
+}
+
+test "a rewording, even from before the ticks, is shown both ways and confirmed once for all" {
+  (delay, is_reloaded) = (each(0s, 5s), each(false, true))
+  play(() => {
+    lab = batch_lab()
+    tab = tick(lab, [])
+    edit_mod(lab.hugo, 1, (edit m1) => (m1.title, m1.apply.instructions) = ("2.2k", "Fit 2.2k."))
+    wait(delay)
+    for name in ["EVT-2", "EVT-4"] { tab.click(name) }
+    if is_reloaded { tab.reload() }
+    expect_refused(lab, tab, "Hugo reworded M1 after this checklist was loaded")
+    expect tab.texts(css(".reworded h3")) == ["Pull-ups", "2.2k"] and ticked(tab).size == 2
+
+    for press in ["My work matches the new wording of M1", "Save"] { tab.click(press) }
+    for n in [2, 4] {
+      tab.visit("/boards/{lab.evt[n]}")
+      expect tab.texts(css(".event"))[0] == "Applied M1 2.2k"
+    }
+  })
+}
+
+test "a batch whose reply is lost is logged once" {
+  play(() => {
+    lab = batch_lab()
+    tab = tick(lab, ["EVT-2", "EVT-4"])
+    tab.set_network(:lost_reply(1))
+    tab.click("Save")
+    tab.set_network(:ok)
+    wait(1m)
+    expect tab.address() == "/mods/1" and lab.logs().map(log => log.size) == [2, 2, 2, 2, 2]
   })
 }

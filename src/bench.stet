@@ -116,7 +116,7 @@ export query sheet(user: User, db: State, build_id: Text, board_id: Text) -> She
 }
 
 // `lost` has the titles of the builds that the board would stop running if it were given the
-// modification.
+// modification. `worked_at` has the revisions whose entries applied that or took it off.
 pub data Candidate {
   key id: Text,
   name: Text,
@@ -124,6 +124,7 @@ pub data Candidate {
   is_retired: Bool,
   is_offered: Bool,
   lost: List<Text>,
+  worked_at: List<Int>,
 }
 
 // The checklist for applying one modification to several boards. It has every board, since one may
@@ -141,6 +142,7 @@ export query batch(user: User, db: State, number: Int) -> Batch {
       is_retired: board.is_retired,
       is_offered: not board.is_retired and not board.mods.has(number),
       lost: matching.lost_by(user, db, board, fit.applying(number)),
+      worked_at: history.revisions_with_work_on(user, db, id, number),
     }),
   }
 }

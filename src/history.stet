@@ -91,6 +91,12 @@ export query of_board(user: User, db: State, id: Text) -> List<ShownEntry> {
   access.log_of(db, user, id).map((((_, revision), saved)) => shown(db, revision, saved))
 }
 
+pub fn revisions_with_work_on(user: User, db: State, id: Str, number: Int) -> List<Int> {
+  access.log_of(db, user, id)
+    .filter(((_, saved)) => saved.change is :worked(work) and work.mods().has(number))
+    .map((((_, revision), _)) => revision)
+}
+
 pub data News { board: BoardLabel, entry: ShownEntry }
 
 const latest_count = 8

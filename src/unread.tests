@@ -15,6 +15,7 @@ table Form   | address: Str             | field: Str | button: Str {
   bring_back | "/boards/BOARD/service"  | "Why"      | "Return EVT-1 to service"
   work       | "/boards/BOARD/work"     | "Note"     | "Save to the log"
   sheet      | "/builds/BUILD/on/BOARD" | "Note"     | "Save to the log"
+  batch      | "/mods/1/apply"          | "Note"     | "Save"
 }
 
 // The ways to leave a screen and come to it again.
@@ -33,6 +34,12 @@ fn sit_down(form: Form) -> Desk {
 
   address = form.address.replace("BOARD", lab.evt_1).replace("BUILD", lab.v2)
   Desk { form, address, hugo: hardware_engineer("Hugo"), tab: lab.hana.open_tab(address), lab }
+}
+
+// A batch is only about the boards that are ticked.
+fn Desk.begin(self, text: Str) {
+  @tab.type(@form.field, text)
+  if @form is :batch { @tab.click("EVT-1") }
 }
 
 fn Desk.revision(self) -> Int { @hugo.send(Server.boards.one(@lab.evt_1)).revision }
@@ -80,7 +87,7 @@ test "whatever a form restores is refused until the entries since it was begun h
   (form, trip) = (each(Form.all), each(Trip.all))
   play(() => {
     var desk = sit_down(form)
-    desk.tab.type(form.field, "Half done")
+    desk.begin("Half done")
     news = desk.go(trip)
     for _ in 0..2 {
       expect desk.tab.value(form.field) == "Half done"
@@ -93,7 +100,7 @@ test "whatever a form restores is refused until the entries since it was begun h
     for text in ["", "All done"] { desk.tab.type(form.field, text) }
     expect not desk.saves()
 
-    desk.tab.click("I've read this")
+    desk.tab.click(css("button", text: "I've read this"))
     if each(false, true) { desk.tab.reload() }
     expect desk.saves()
     expect desk.hugo.open_tab("/boards/{desk.lab.evt_1}").has_text(css(".trace"), "All done")
@@ -111,7 +118,7 @@ test "a form with nothing to restore starts afresh" {
 
     _ = desk.go(trip)
     expect desk.tab.count(css(".changed")) == 0
-    desk.tab.type(form.field, "All done")
+    desk.begin("All done")
     expect desk.saves()
   })
 }

@@ -1,7 +1,7 @@
 // What a `Reading` is to one board, this is to the checklist that applies a modification to
 // several.
 import calls { Seen }
-import ../../src/bench { Batch }
+import ../../src/bench { Batch, Candidate }
 import ../../src/viewed { Viewed }
 
 // `version` is that of the modification's wording.
@@ -19,6 +19,28 @@ pub fn BatchReading.new(loaded: Batch) -> BatchReading {
 // Nothing has been read of a board that was added after the checklist was loaded.
 pub fn BatchReading.revision_of(self, id: Str) -> Int {
   @boards.first_where(it => it.id == id)?.revision else 0
+}
+
+pub fn BatchReading.read_through(edit self, id: Str, revision: Int) {
+  @boards.retain(it => it.id != id)
+  @boards.push(ReadBoard { id, revision })
+}
+
+// A tick, and the revision that its board had when it was made.
+pub data BoardMark { key id: Text, revision: Int }
+
+// A tick ends for good once anyone logs work on the modification, on that board.
+pub fn is_ticked(board: Candidate, marks: [BoardMark]) -> Bool {
+  marks.any(mark => mark.id == board.id and board.worked_at.all(at => at <= mark.revision))
+}
+
+// A board whose tick has ended is still sent until that work has been read, and the server then
+// refuses it. Otherwise the rest would be saved by someone who took it to be among them.
+pub fn BatchReading.sends(self, board: Candidate, marks: [BoardMark]) -> Bool {
+  read = @revision_of(board.id)
+  marks.any(
+    mark => mark.id == board.id and not board.worked_at.any(at => mark.revision < at <= read)
+  )
 }
 
 pub fn BatchReading.seen(self, number: Int, ids: [Text]) -> Seen<Map<Text, Viewed>> {

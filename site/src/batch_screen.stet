@@ -7,13 +7,14 @@ import ../../src/account
 import ../../src/bench
 import ../../src/bench { Batch, Candidate }
 import ../../src/boards
+import ../../src/history
 import ../../src/records { Note }
-import ./batch_reading { BatchReading }
+import ./batch_reading { BatchReading, BoardMark }
+import ./changed_notice { UnreadEntries }
 import ./layout { Shell }
 import ./parts { ModNumber, OnlyFor }
+import ./reworded_notice { RewordedNotice }
 import ./work_form { StepHeading, StepInstructions, StepNotes }
-
-data BoardMark { key id: Text }
 
 // What has been entered and not yet saved, which outlasts a reload.
 data Sitting { marks: List<BoardMark> = [], note: Note = "", so_far: BatchReading? = none }
@@ -42,9 +43,9 @@ view BatchForm(batch: Batch, edit so_far: BatchReading, on.close) {
   var draft = Draft<Sitting>.blank()
   live number = batch.step.mod.number
   live marks = @draft.marks.value() else panic("only whole marks are added")
-  live ticked = @marks.map(mark => mark.id)
-  live listed = batch.boards.filter(board => board.is_offered or @ticked.has(board.id))
-  live has_entries = not @ticked.is_empty() or @draft.note.text() != ""
+  live to_send = batch.boards.filter(board => @so_far.sends(board, @marks)).map(board => board.id)
+  live listed = batch.boards.filter(board => board.is_offered or @to_send.has(board.id))
+  live has_entries = not @to_send.is_empty() or @draft.note.text() != ""
 
   // As in `ChangedNotice`, whatever brings the entries back brings what had been read too.
   task restore {
@@ -61,12 +62,14 @@ view BatchForm(batch: Batch, edit so_far: BatchReading, on.close) {
 
   fn set_tick(board: Candidate, is_ticked: Bool) {
     @draft.marks.retain(other => other.id.text() != board.id)
-    if is_ticked { @draft.marks.push(Draft.of(BoardMark { id: board.id })) }
+    if is_ticked {
+      @draft.marks.push(Draft.of(BoardMark { id: board.id, revision: board.revision }))
+    }
   }
 
   fn save(entered: Sitting) {
-    count = @ticked.size
-    await Server.boards.apply_to_each(@number, @so_far.seen(@number, @ticked), entered.note)
+    count = @to_send.size
+    await Server.boards.apply_to_each(@number, @so_far.seen(@number, @to_send), entered.note)
     toasts.show("Logged M{@number} on {count.with_noun("board", "boards")}.", kind: :success)
   }
 
@@ -89,18 +92,27 @@ view BatchForm(batch: Batch, edit so_far: BatchReading, on.close) {
     if not @listed.is_empty() {
       <ul class="checklist">
         for board in @listed {
-          is_ticked = @ticked.has(board.id)
           <li>
-            <label>
-              <input type="checkbox" checked={is_ticked} on.change={set_tick(board, checked)}/>
-              <span class="step board-name">{board.name}</span>
-            </label>
-            if is_ticked and not board.lost.is_empty() {
-              <p class="caution lost">"It would stop running {board.lost.join(" and ")}."</p>
+            <BoardTick
+              board={board}
+              number={@number}
+              is_ticked={batch_reading.is_ticked(board, @marks)}
+              on.tick={set_tick(board, value)}
+            />
+            if @to_send.has(board.id) and board.revision > @so_far.revision_of(board.id) {
+              <BoardNews board={board} so_far={edit @so_far}/>
             }
           </li>
         }
       </ul>
+    }
+    if not @to_send.is_empty() and batch.step.version != @so_far.version {
+      <RewordedNotice
+        number={@number}
+        read_version={@so_far.version}
+        to_untick="those boards"
+        on.confirm={@so_far.version = value}
+      />
     }
 
     // A note isn't lost if someone else does the last board meanwhile.
@@ -129,4 +141,37 @@ view BatchForm(batch: Batch, edit so_far: BatchReading, on.close) {
       if can_enter { <button class="primary">"Save"</button> }
     </footer>
   </form>
+}
+
+// A board that has stopped being offered is only listed if it had been ticked.
+view BoardTick(board: Candidate, number: Int, is_ticked: Bool, on.tick: Bool) {
+  <label>
+    <input
+      type="checkbox"
+      checked={is_ticked}
+      disabled={not is_ticked and not board.is_offered}
+      on.change={on.tick(checked)}
+    />
+    <span class="step board-name">{board.name}</span>
+  </label>
+  if is_ticked and board.is_retired {
+    <p class="caution">
+      "It's now retired, so it can't take M{number}. Untick it to save the rest."
+    </p>
+  } else if is_ticked and not board.lost.is_empty() {
+    <p class="caution lost">"It would stop running {board.lost.join(" and ")}."</p>
+  }
+}
+
+view BoardNews(board: Candidate, edit so_far: BatchReading) {
+  live log = Server.history.of_board(board.id)
+
+  if @log is some(entries) {
+    <UnreadEntries
+      log={entries}
+      since={@so_far.revision_of(board.id)}
+      board_name={board.name}
+      on.read={@so_far.read_through(board.id, value)}
+    />
+  }
 }

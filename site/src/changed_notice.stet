@@ -13,8 +13,6 @@ pub view ChangedNotice(
   edit kept: Draft<Reading?>,
   has_entries: Bool,
 ) {
-  live unread = log.filter(entry => entry.revision > @so_far.revision)
-
   task restore {
     restart on @kept
 
@@ -27,13 +25,27 @@ pub view ChangedNotice(
     @kept.set(if has_entries { @so_far } else { none })
   }
 
+  <UnreadEntries log={log} since={@so_far.revision} on.read={@so_far.revision = value}/>
+}
+
+// `on.read` gets the newest revision that was shown. A screen with several boards gives each one's
+// name.
+pub view UnreadEntries(log: [ShownEntry], since: Int, board_name: Text? = none, on.read: Int) {
+  live unread = log.filter(entry => entry.revision > since)
+
   newest = @unread.first() else return
 
   <div class="changed stack" role="alert">
-    <strong>"This board has changed since you opened this screen."</strong>
+    <strong>"{board_name else "This board"} has changed since you opened this screen."</strong>
     for entry in @unread { <LogEntry entry={entry}/> }
     <div class="row">
-      <button type="button" on.click={@so_far.revision = newest.revision}>"I've read this"</button>
+      <button
+        type="button"
+        aria-label={if board_name is some(name) { "I've read this about {name}" }}
+        on.click={on.read(newest.revision)}
+      >
+        "I've read this"
+      </button>
       <span class="muted">"Nothing can be saved until you have."</span>
     </div>
   </div>

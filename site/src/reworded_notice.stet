@@ -1,14 +1,14 @@
 // A ticked step draws this if its wording has changed since the checklist was loaded.
 import ../../src/mods
-import ./reading { Reading }
 import ./wording_card { WordingCard }
 
-pub view RewordedNotice(number: Int, edit so_far: Reading) {
+// `on.confirm` gets the version that was shown as the new one.
+pub view RewordedNotice(number: Int, read_version: Int, to_untick: Str, on.confirm: Int) {
   live wordings = Server.mods.wordings(number)
 
   all = @wordings else return
   now = all.first() else return
-  was = all.first_where(it => it.version == @so_far.version_of(number)) else return
+  was = all.first_where(it => it.version == read_version) else return
 
   if was.version == now.version { return }
 
@@ -22,11 +22,11 @@ pub view RewordedNotice(number: Int, edit so_far: Reading) {
       <button
         type="button"
         aria-label="My work matches the new wording of M{number}"
-        on.click={@so_far.confirm(number, now.version)}
+        on.click={on.confirm(now.version)}
       >
         "My work matches the new wording"
       </button>
-      <span class="muted">"If it doesn't, untick the step."</span>
+      <span class="muted">"If it doesn't, untick {to_untick}."</span>
     </div>
   </div>
 }

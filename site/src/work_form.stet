@@ -101,7 +101,12 @@ pub view WorkForm(
           <StepNotes step={step}/>
           if is_ticked or planned is not none { <StepInstructions step={step}/> }
           if is_ticked and step.version != @so_far.version_of(step.mod.number) {
-            <RewordedNotice number={step.mod.number} so_far={edit @so_far}/>
+            <RewordedNotice
+              number={step.mod.number}
+              read_version={@so_far.version_of(step.mod.number)}
+              to_untick="the step"
+              on.confirm={@so_far.confirm(step.mod.number, value)}
+            />
           }
         </li>
       }
