@@ -17,6 +17,7 @@ with scenarios
 
 type Person = hana | hugo | finn
 type Which = first | second
+type Ticks = both | only(Which) | neither
 type Place = bench | chamber
 type Number = Int where 1 <= it <= 4  // M4 is never defined.
 type Defined = Int where 1 <= it <= 3
@@ -29,6 +30,7 @@ type Deed = flip(Number) | swap(undo: Number, apply: Number) | move(Place) | ret
 type Action =
   | fresh(Person, Which, Deed)
   | late(Person, Which, Deed)
+  | batch(Person, Defined, Ticks, is_fresh: Bool)
   | amend(Defined, Part)
   | restart
 
@@ -108,9 +110,36 @@ fn amend(edit details: ModForm, part: Part, count: Int) {
   }
 }
 
+fn Page.look(edit self, person: Person, catalog: [Listed]) {
+  @seen[Int(person)] = @lines.size
+  @versions_seen[Int(person)] = catalog.map(it => it.version)
+}
+
+fn Page.viewed_by(self, person: Person) -> Viewed {
+  versions = Map.of([1, 2, 3], number => (number, @versions_seen[Int(person)][number - 1]))
+  Viewed { revision: @seen[Int(person)], versions }
+}
+
+// Returns the pages after a batch, or none if it's refused.
+fn after_batch(
+  pages: [Page],
+  person: Person,
+  number: Int,
+  ticked: [Int],
+  catalog: [Listed],
+) -> List<Page>? {
+  if ticked.is_empty() { return none }
+  var next: List<Page> = pages
+  for i in ticked {
+    if next[i].applied.has(number) { return none }
+    if not next[i].write(person, :flip(Number(number)), catalog) { return none }
+  }
+
+  next
+}
+
 fn send(client: TestClient, page: Page, person: Person, deed: Deed) {
-  versions = Map.of([1, 2, 3], number => (number, page.versions_seen[Int(person)][number - 1]))
-  seen = Seen.of(Viewed { revision: page.seen[Int(person)], versions })
+  seen = Seen.of(page.viewed_by(person))
   (undo, apply) = page.steps_of(deed)
   client.send(match deed {
     :flip(_) | :swap(_, _) => Server.boards.record_work(page.id, seen, work(undo, apply), "")
@@ -152,16 +181,30 @@ fn run_day(day: [Action]) {
     match action {
       :fresh(person, which, deed) | :late(person, which, deed) => {
         edit page = pages[Int(which)]
-        if action is :fresh(_, _, _) {
-          page.seen[Int(person)] = page.lines.size
-          page.versions_seen[Int(person)] = catalog.map(it => it.version)
-        }
-
+        if action is :fresh(_, _, _) { page.look(person, catalog) }
         (client, before) = (clients[Int(person)], copy page)
         if page.write(person, deed, catalog) {
           expect send(client, before, person, deed) succeeds
         } else {
           expect send(client, before, person, deed) fails e
+            and e.kind == (if person is :finn { :forbidden } else { :invalid })
+        }
+      }
+      :batch(person, number, ticks, is_fresh) => {
+        if is_fresh {
+          for edit page in pages { page.look(person, catalog) }
+        }
+
+        ticked = [Which.first, :second]
+          .filter(it => ticks is :both or ticks == :only(it))
+          .map(it => Int(it))
+        seen = Seen.of(Map.of(ticked, i => (pages[i].id, pages[i].viewed_by(person))))
+        applying = Server.boards.apply_to_each(number, seen, "")
+        if after_batch(pages, person, number, ticked, catalog) is some(next) {
+          expect clients[Int(person)].send(applying) succeeds
+          pages = next
+        } else {
+          expect clients[Int(person)].send(applying) fails e
             and e.kind == (if person is :finn { :forbidden } else { :invalid })
         }
       }

@@ -9,7 +9,7 @@ import ./boards
 import ./builds
 import ./lab {
   add_board, board_details, build_details, firmware_engineer, hardware_engineer, mod_details,
-  record, register_build, relate, seen_at, set_permanent, work,
+  record, register_build, relate, seen_at, set_permanent, ticks_on, work,
 }
 import ./main { play }
 import ./mods
@@ -178,8 +178,14 @@ test "every sound board gets the answer that a search finds" (settings: List<Set
 // ## Whole days, on the server
 
 // `rework` applies what the board hasn't, and takes off what it has. `service` retires or returns
-// it.
-type Action = set(Setting) | rework(Number, Number, is_struck: Bool) | service | restart
+// it. `batch` is Apply to boards, with it ticked.
+type Action =
+  | set(Setting)
+  | rework(Number, Number, is_struck: Bool)
+  | batch(Number)
+  | service
+  | restart
+
 type Day = List<Action> where it.size <= 30
 
 fn send_setting(hana: TestClient, finn: TestClient, build_id: Str, was: Model, setting: Setting) {
@@ -240,6 +246,13 @@ fn run_day(day: [Action]) {
         }
 
         expect_outcome(is_accepted, () => record(hana, id, done, "Why"))
+        if is_accepted { board = next }
+      }
+      :batch(number) => {
+        next = numbers.filter(it => board.has(it) or it == number)
+        is_accepted = not is_retired and not board.has(number) and model.is_sound(next)
+        applying = Server.boards.apply_to_each(number, ticks_on(hana, [id]), "")
+        expect_outcome(is_accepted, () => hana.send(applying))
         if is_accepted { board = next }
       }
       :service => {
