@@ -20,7 +20,12 @@ pub table Verb | to_do: Str   | done: Str {
 // by mistake.
 pub data Work { undo: Set<Int> = Set(), apply: Set<Int> = Set(), strike_off: Set<Int> = Set() }
 
-pub fn applying(mod: Int) -> Work { Work { apply: Set.of([mod]) } }
+pub fn applying(mod: Int) -> Work {
+  claim result.undo.is_empty() and result.strike_off.is_empty()
+  claim every other: Int { result.apply.has(other) == (other == mod) }
+
+  Work { apply: Set.of([mod]) }
+}
 
 pub fn suits(board: Set<Int>, needs: Needs) -> Bool {
   claim result

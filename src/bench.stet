@@ -132,6 +132,29 @@ pub data Candidate {
 pub data Batch { step: Step, boards: List<Candidate> }
 
 export query batch(user: User, db: State, number: Int) -> Batch {
+  claim succeeds == (db.mods.row(number) is not none)
+  claim if succeeds {
+    result.step.verb is :apply
+      and result.step.mod.number == number
+      and labels.is_as_defined(db, result.step)
+  }
+
+  claim if succeeds {
+    ids = result.boards.map(board => board.id)
+    ids.all_distinct(id => id) and every id: Text { ids.has(id) == (db.boards.row(id) is not none) }
+  }
+
+  claim if succeeds {
+    every board in result.boards {
+      db.boards.row(board.id) is some(saved)
+        and board.name == saved.details.name
+        and board.revision == saved.revision
+        and board.is_retired == saved.is_retired
+        and board.is_offered == (not saved.is_retired and not saved.mods.has(number))
+        and matching.are_lost(db, board.lost, saved, fit.applying(number))
+    }
+  }
+
   _ = access.mod(db, user, number)
   Batch {
     step: labels.step(db, Move { verb: :apply, number }, none),

@@ -130,13 +130,48 @@ export mutation apply_to_each(
   ticked: Seen<Map<Text, Viewed>>,
   note: Note,
 ) {
+  claim succeeds
+    == ((old db).is_engineer(tx.user_id, :hardware) and can_apply(old db, number, ticked.value))
+
+  // Either every ticked board gets its entry, or none does.
+  claim if fails { identical(db, old db) }
+  claim if succeeds {
+    every id, viewed in ticked.value {
+      (old db).boards.row(id) is some(was)
+        and db.boards.row(id) is some(now)
+        and (every mod: Int { now.mods.has(mod) == (mod == number or was.mods.has(mod)) })
+        and now.details == was.details
+        and not now.is_retired
+        and now.revision == was.revision + 1
+        and db.log.row((id, now.revision)) is some(entry)
+        and identical(entry.change, :worked(fit.applying(number)))
+        and entry.note == note
+        and entry.made == access.stamp_of(tx)
+        and entry.version_of(number) == viewed.version_of(number)
+    }
+  }
+
+  // No other board changes, and no other entry.
+  claim every id: Text {
+    if not ticked.value.has(id) { identical(db.boards.row(id), (old db).boards.row(id)) }
+  }
+
+  claim every id: Text {
+    every revision: Int {
+      (ticked.value.get(id) is some(viewed) and revision == viewed.revision + 1)
+        or identical(db.log.row((id, revision)), (old db).log.row((id, revision)))
+    }
+  }
+
   made = access.as_engineer(db, tx, :hardware)
   check_ticked(user, db, number, ticked.value)
-  db.change_boards(ticked, Entry { change: :worked(fit.applying(number)), note, made })
+  db.work_on_boards(ticked, fit.applying(number), note, made)
 }
 
-// `change_boards` would stop at the first board that's in the way, and this names them all.
+// `work_on_boards` would stop at the first board that's in the way, and this names them all.
 fn check_ticked(user: User, db: State, number: Int, ticked: Map<Text, Viewed>) {
+  claim succeeds == can_apply(db, number, ticked)
+
   mod = access.mod(db, user, number)
   if ticked.is_empty() {
     fail calls.invalid("Tick the boards that you've applied M{number} to.")
@@ -161,6 +196,8 @@ fn check_ticked(user: User, db: State, number: Int, ticked: Map<Text, Viewed>) {
 
 // Says why this board can't be given the modification, if it can't.
 fn obstacle(db: State, number: Int, id: Str, board: Board, viewed: Viewed) -> Text? {
+  claim (result is none) == can_take(db, number, board, viewed)
+
   name = board.details.name
   if board.revision != viewed.revision {
     who = labels.byline(db, db.last_change(id, board)).name
@@ -243,6 +280,23 @@ export mutation set_retired(
 // loaded.
 spec fn may_change(db: State, tx: Tx, id: Text, seen: Seen<Viewed>) -> Bool {
   db.is_engineer(tx.user_id, :hardware) and db.boards.row(id)?.revision == seen.value.revision
+}
+
+// At least one board is ticked, each can take the modification, and the checklist had its present
+// wording.
+spec fn can_apply(db: State, number: Int, ticked: Map<Text, Viewed>) -> Bool {
+  not ticked.is_empty() and db.mods.row(number) is some(mod) and every id, viewed in ticked {
+    db.boards.row(id) is some(board)
+      and can_take(db, number, board, viewed)
+      and viewed.version_of(number) == mod.version
+  }
+}
+
+spec fn can_take(db: State, number: Int, board: Board, viewed: Viewed) -> Bool {
+  board.revision == viewed.revision
+    and not board.is_retired
+    and not board.mods.has(number)
+    and db.relations.is_sound(fit.applying(number).done_on(board.mods))
 }
 
 // The name can be seen, and no other board has it.

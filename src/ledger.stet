@@ -29,13 +29,76 @@ pub fn State.change_board(edit self, id: Str, seen: Seen<Viewed>, entry: Entry) 
   @log_change(id, seen.value, entry)
 }
 
-// Gives the same entry to each of the boards that were seen, on the same terms.
-pub fn State.change_boards(edit self, seen: Seen<Map<Text, Viewed>>, entry: Entry) {
-  for id, viewed in seen.value { @log_change(id, viewed, entry) }
+// Logs the same work on each of the boards that were seen, on the same terms.
+pub fn State.work_on_boards(
+  edit self,
+  seen: Seen<Map<Text, Viewed>>,
+  done: Work,
+  note: Note,
+  made: Stamp,
+) {
+  claim succeeds == every id, viewed in seen.value { (old self).accepts(id, viewed, done, note) }
+  claim identical(self, State { ..old self, boards: @boards, log: @log })
+  claim if succeeds {
+    every id, _ in seen.value { @has_logged(old self, id, done, note, made) }
+  }
+
+  claim if succeeds {
+    every id: Text {
+      seen.value.has(id) or identical(@boards.row(id), (old @boards).row(id))
+    }
+  }
+
+  claim if succeeds {
+    every id: Text {
+      every revision: Int {
+        (seen.value.has(id) and @boards.row(id)?.revision == revision)
+          or identical(@log.row((id, revision)), (old @log).row((id, revision)))
+      }
+    }
+  }
+
+  entry = Entry { change: :worked(done), note, made }
+  for id, viewed in seen.value {
+    invariant identical(self, State { ..old self, boards: @boards, log: @log })
+    invariant every other, theirs in seen.value {
+      _rest.has(other)
+        or ((old self).accepts(other, theirs, done, note)
+          and @has_logged(old self, other, done, note, made))
+    }
+
+    invariant every other: Text {
+      (seen.value.has(other) and not _rest.has(other))
+        or identical(@boards.row(other), (old @boards).row(other))
+    }
+
+    invariant every other: Text {
+      every revision: Int {
+        (seen.value.has(other)
+            and not _rest.has(other)
+            and @boards.row(other)?.revision == revision)
+          or identical(@log.row((other, revision)), (old @log).row((other, revision)))
+      }
+    }
+
+    @log_change(id, viewed, entry)
+  }
 }
 
 // This stays private, since a `Viewed` needn't have come from the request.
 fn State.log_change(edit self, id: Str, viewed: Viewed, entry: Entry) {
+  claim if entry.change is :worked(done) {
+    succeeds == (old self).accepts(id, viewed, done, entry.note)
+  }
+
+  claim if succeeds and entry.change is :worked(done) {
+    @has_logged(old self, id, done, entry.note, entry.made)
+  }
+
+  claim identical(self, State { ..old self, boards: @boards, log: @log })
+  claim @boards.differs_only_at(old @boards, id)
+  claim if succeeds { @log.differs_only_at(old @log, (id, viewed.revision + 1)) }
+
   board = @board(id)
   if board.revision != viewed.revision { fail @out_of_date(id, board) }
   @check_possible(id, board, entry)
@@ -148,4 +211,47 @@ fn State.check_name(self, id: Str, name: Str) {
   if @boards.find(it => it.name, records.name_key(name)) is some((other_id, _)) and other_id != id {
     fail calls.invalid("Another board already has that name.", field: "name")
   }
+}
+
+// ## The words that those claims use
+
+// The board is as it was seen, and this work on it would break no rule.
+spec fn State.accepts(self, id: Text, viewed: Viewed, done: Work, note: Str) -> Bool {
+  @boards.row(id) is some(board)
+    and board.revision == viewed.revision
+    and not board.is_retired
+    and @defines(done.apply)
+    and done.is_possible_on(board.mods)
+    and @respects_permanence(done, note)
+    and @relations.is_sound(done.done_on(board.mods))
+    and every number: Int {
+      if done.removes(number) or done.apply.has(number) {
+        @mods.row(number)?.version == viewed.version_of(number)
+      }
+    }
+}
+
+// The board has had just this work done to it, and has a new entry that says so.
+spec fn State.has_logged(
+  self,
+  before: State,
+  id: Text,
+  done: Work,
+  note: Str,
+  made: Stamp,
+) -> Bool {
+  before.boards.row(id) is some(was)
+    and @boards.row(id) is some(now)
+    and was.after(:worked(done)) returns _
+    and identical(now, was.after(:worked(done)))
+    and before.log.row((id, now.revision)) is none
+    and @log.row((id, now.revision)) is some(logged)
+    and identical(logged.change, :worked(done))
+    and logged.note == note
+    and logged.made == made
+    and every number: Int {
+      if done.removes(number) or done.apply.has(number) {
+        before.mods.row(number)?.version == logged.version_of(number)
+      }
+    }
 }

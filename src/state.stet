@@ -9,7 +9,9 @@ import server/store
 import ../share/disciplines { Discipline }
 import ../share/fit { Work }
 import ./explain
-import ./records { Board, BoardDetails, Build, Change, Entry, Mod, SignedWording, Stamp, Wording }
+import ./records {
+  Board, BoardDetails, Build, Change, Entry, Mod, Note, SignedWording, Stamp, Wording,
+}
 import ./relations { Relations }
 import ./roles { Role }
 import ./rules

@@ -37,6 +37,12 @@ pub fn is_ticked(board: Candidate, marks: [BoardMark]) -> Bool {
 // A board whose tick has ended is still sent until that work has been read, and the server then
 // refuses it. Otherwise the rest would be saved by someone who took it to be among them.
 pub fn BatchReading.sends(self, board: Candidate, marks: [BoardMark]) -> Bool {
+  // No ticked board is left out, and any other that's sent has an entry that hasn't been read.
+  claim if is_ticked(board, marks) { result }
+  claim if result and not is_ticked(board, marks) {
+    any at in board.worked_at { at > @revision_of(board.id) }
+  }
+
   read = @revision_of(board.id)
   marks.any(
     mark => mark.id == board.id and not board.worked_at.any(at => mark.revision < at <= read)
