@@ -9,7 +9,8 @@ cd "$project"
 cp -R package.stet saved share site src "$copy"
 cd "$copy"
 
-# $1 is the revision that it passes, and $2 is part of the error that it has to get.
+# $1 is the revision that it passes, and $2 is part of the error that it has to get. $3 is the
+# method that it calls, if that isn't `change_board`.
 expect_refused() {
   cat "$project/src/boards.stet" - > src/boards.stet <<END_OF_MUTATION
 
@@ -17,7 +18,7 @@ export mutation move(edit db: State, edit tx: Tx, id: Text, location: records.De
   made = access.as_engineer(db, tx, :hardware)
   board = db.board(id)
   change = Change.edited(board.details, BoardDetails { ..board.details, location })
-  db.change_board(id, $1, Entry { change, note: "", made })
+  db.${3:-change_board}(id, $1, Entry { change, note: "", made })
 }
 END_OF_MUTATION
   if stet check > report 2>&1 || ! grep -q "$2" report; then
@@ -29,3 +30,4 @@ END_OF_MUTATION
 
 expect_refused 'board.revision' 'type-mismatch'
 expect_refused 'Seen.of(Viewed { revision: board.revision })' 'nobody may use'
+expect_refused 'Viewed { revision: board.revision }' 'private' log_change
