@@ -2,7 +2,7 @@
 
 A log of hand modifications to prototype circuit boards, which tells firmware engineers which boards can run each build.
 
-Hardware engineers define modifications, and record applying and undoing them. Firmware engineers register builds, with what each requires and forbids. The overview sets every build against every board. Where a board doesn't suit, its *bench sheet* has the steps, their instructions, the time they'll take and the builds that the board would stop running. It can be printed, or ticked off into the board's log. NOTES.md has the rules, and the open questions.
+Hardware engineers define modifications, and record applying and undoing them. Firmware engineers register builds, with what each requires and forbids. The overview sets every build against every board. Where a board doesn't suit, its *bench sheet* has the steps, their instructions, the time they'll take and the builds that the board would stop running. It can be printed, or ticked off into the board's log. When a fix goes on several boards, **Apply to boards** on the modification's screen logs it on them all at once, with one note. NOTES.md has the rules, and the open questions.
 
 A modification can be *built on* others, *clash* with others, or be *permanent*. A board is *sound* if it has everything that its modifications are built on, and no two that clash, and every board in service is. The bench work is the least that leaves a board suitable and sound, and where no work would do, the screens say "Can't". A permanent modification that was logged by mistake can be struck off.
 
@@ -37,16 +37,20 @@ What the server sends to the screens (src/overview.stet, src/matching.stet, src/
 - A build's screen gets a warning exactly when no sound board could meet its needs.
 - A form or a sheet gets the board as it's saved, with its revision, and the author and time of its latest entry. Each step says which wording it's from. A build's form requires and forbids just what's saved.
 - Each step of a log entry gets the title of the wording that it was logged under, and is marked exactly when that has been replaced by more than its first undo instructions.
+- Apply to boards gets the modification's present title, instructions and permanence, and each board once, with its name and revision. A board is marked as offered exactly when it's in service and hasn't the modification, and comes with just the current builds that it would stop running.
 - A modification's screen gets every wording, newest first, with its author and time.
 
-The checklist (site/src/checklist.stet):
-- Its list is the server's steps in their order, below any that were ticked and are no longer offered.
+The checklists (site/src/checklist.stet and site/src/batch_reading.stet):
+- A board's list is the server's steps in their order, below any that were ticked and are no longer offered.
 - The work that it makes of its ticks is just the steps that are listed and ticked.
+- Apply to boards picks every ticked board to be sent, and no other unless it has work on the modification that hasn't been read, which gets the request refused. Finding that work in the log is only tested.
 
 Each mutation of the lab (src/boards.stet, src/builds.stet and src/mods.stet):
 - Work is accepted exactly when a hardware engineer sends it with the board's latest revision, the board is in service, it undoes or strikes off only what the board has, it applies only defined modifications that the board hasn't, it leaves the board sound, the screen had the present wording of each step, and it has a step or a note. It also has to undo nothing permanent, and strike off only what's permanent, with a note. Each step is logged under the wording that the screen had.
 - An edit, a retirement or a return also needs a hardware engineer and the latest revision. It's then only refused if it edits a retired board, takes another board's name or one that looks blank, returns an unsound board, or asks for the status that the board has. Saving the details as they are changes nothing, whatever the revision.
 - The board and its one new log entry then hold exactly what was sent, and no other board or entry changes.
+- Applying a modification to several boards is accepted exactly when a hardware engineer sends at least one board, the screen had the modification's present wording, and each board comes with its latest revision, is in service, hasn't the modification and would be sound with it.
+- Each of those boards then gains just that modification and one entry, all with the same note, author and time. If it's refused, nothing changes. Either way, no other board or entry does.
 - So long as no name, version or title looks blank, a hardware engineer can add a board under any free name. A firmware engineer can register any build whose version is free, whose modifications exist and whose needs a sound board could meet, and no other. They can edit one on the same terms, and archive any. Each is saved as it was sent.
 - A hardware engineer's definition or edit of a modification is accepted exactly when its title can be seen, it's permanent or says how to undo it, and its relations name modifications that exist, make no circle, leave every related modification possible on some sound board, and leave every board in service sound.
 - It's then saved as it was sent, except that undo instructions or minutes that were left blank stay as they were. Its clashes hold from both sides, and no relation between other modifications changes.
@@ -69,7 +73,7 @@ The call for joining without an invitation always fails (src/account.stet). Swit
 - They take Stet's store and accounts on trust, including who the caller is, and that a refused change saves nothing.
 - They're about calls that end without a panic, so "accepted" means "not refused". A call panics if a board's latest entry, a wording or a modification that's named is missing, if a new row's key is taken, or if the saved relations have a circle.
 - `State.rules` is about this version's changes, and doesn't look at rows that were saved some other way. A start only checks that their boards, builds and relations name modifications that exist, that each board has its latest entry, that the relations have no circle and leave each modification possible, and that the boards in service are sound (`State.invariants`).
-- That the revision is the screen's rests on a type, and not on a rule. Only src/ledger.stet can write to a board, its `change_board` takes a `calls.Seen`, and package.stet doesn't let the server call `Seen.of`. So a later mutation that passes the board's own revision doesn't compile (test/own_revision.sh). That doesn't stop one that decodes a `Seen` on purpose, as if it were a request, or a new way to write inside src/ledger.stet itself.
+- That the revision is the screen's rests on a type, and not on a rule. Only src/ledger.stet can write to a board, its `change_board` and `work_on_boards` each take a `calls.Seen`, and package.stet doesn't let the server call `Seen.of`. So a later mutation that passes the board's own revision doesn't compile (test/own_revision.sh). That doesn't stop one that decodes a `Seen` on purpose, as if it were a request, or a new way to write inside src/ledger.stet itself.
 - They go by `name_key` for which names count as the same, by `looks_blank` for which can't be seen, by `Build.title` for what a build is called, and by `planning.is_true` and `planning.is_asked_for` for a step's reason. A step or a screen that names no wording is taken to mean the first, and `Mod.present_wording` says who wrote one.
 - They say when there's a refusal or a "Can't", and not what its sentence names (src/explain.stet).
 - They don't cover the views, which draw the answers and pass on what's ticked and typed. Screens that were loaded at different times can differ until they hear of the change.
@@ -85,6 +89,7 @@ The call for joining without an invitation always fails (src/account.stet). Swit
 - That planning ends, and doesn't panic. src/search.tests compares generated labs and days with a search of every board that five modifications allow.
 - That a tick keeps its verb when a relation changes, and that only the Record work screen offers Strike off. The server can't tell which screen a request is from.
 - That each form sends what was entered, with the revision and the wordings that it was begun with, until the person has read or confirmed what changed. src/unread.tests tries each form that alters a board through a reload, Back and a new tab.
+- That Apply to boards names each board in the way and keeps its ticks and note, and what it does when a ticked board is changed, retired or given the modification meanwhile (src/batches.tests and src/batch_screen.tests).
 - That a checklist shows both wordings, which modifications a board's screen marks, and that a sheet prints its latest entry.
 - Which ticks still count, and which work a sheet warns of, as the board and the build change under it. src/sittings.tests compares generated sittings with a paper sheet.
 - That the lab's forms keep what was entered through a reload or Back, and that two people's edits to a build are merged, with each dispute named. So are two people's edits to a modification's clashes.
@@ -100,6 +105,7 @@ Start with share/fit.stet, and then src/records.stet, src/state.stet and src/led
 
 The page uses Stet's look, data tables, tabs, menus, dialogs, toasts, tooltips and icons, and `MultiSelect` for relations. It leaves these:
 - `MultiSelect`, for a build's needs. One three-way choice for each modification shows the whole catalog, and can't be both required and forbidden.
+- A data table's selection, and `MultiSelect`, for Apply to boards. It's the same checklist as Record work, since its ticks belong to the form's draft, and a ticked board opens out to hold its warning and its unread entries.
 - `calls.deciding_on`, for boards. It stops one press after a change and lets the next through, where the brief wants a refusal. So a form keeps its revision until the person says that they've read the change.
 - `diff_view`, for two wordings. Its `Prose` merges them into one text, and its `Diff` is for files of code. Someone has to check their work against the whole of each wording, so those are two cards.
 - Shortcuts, since there are only four places to go.
