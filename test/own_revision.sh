@@ -30,4 +30,4 @@ END_OF_MUTATION
 
 expect_refused 'board.revision' 'type-mismatch'
 expect_refused 'Seen.of(Viewed { revision: board.revision })' 'nobody may use'
-expect_refused 'Viewed { revision: board.revision }' 'private' log_change
+expect_refused 'Viewed { revision: board.revision }' 'not-public' log_change
