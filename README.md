@@ -21,6 +21,8 @@ Sign in at http://127.0.0.1:8080. Under People, switch on Hardware or Firmware f
     stet test --thorough --scripts    # runs the tests, which need Node 22.15 or later, and Chromium
 
 ## What's proved
+A board is *in service* unless it's retired, and a build is *current* unless it's archived. A board's *revision* counts the entries in its log. A modification's *wording* is its title and instructions. "Where the proofs stop", below, applies to all of these rules.
+
 The bench work, for any sound board, any build and chains of any length (src/answers.stet and src/planning.stet):
 - The server finds no work to do exactly when the board has every required modification and no forbidden one.
 - The steps that it lists can be done in their order, leave the board sound after each, and make it suit the build. None undoes anything permanent, and none can be left out, since no sound board suits the build without it.
@@ -35,26 +37,32 @@ What the server sends to the screens (src/overview.stet, src/matching.stet, src/
 - A build's boards and a board's builds come quickest first, with "Can't" last.
 - The builds that work is said to lose are just the current ones that the board runs now, and then wouldn't. A "Can't" sheet has none.
 - A build's screen gets a warning exactly when no sound board could meet its needs.
-- A form or a sheet gets the board as it's saved, with its revision, and the author and time of its latest entry. Each step says which wording it's from. A build's form requires and forbids just what's saved.
-- Each step of a log entry gets the title of the wording that it was logged under, and is marked exactly when that has been replaced by more than its first undo instructions.
+- A board's form or sheet gets the board as it's saved, with its revision, and the author and time of its latest entry. Each step says which wording it's from.
+- A build's form requires and forbids just what's saved.
+- Each step of a log entry gets the title of the wording that it was logged under. It's marked exactly when the wording has changed since, unless the only change was to add its first undo instructions.
 - Apply to boards gets the modification's present title, instructions and permanence, and each board once, with its name and revision. A board is marked as offered exactly when it's in service and hasn't the modification, and comes with just the current builds that it would stop running.
 - A modification's screen gets every wording, newest first, with its author and time.
 
 The checklists (site/src/checklist.stet and site/src/batch_reading.stet):
 - A board's list is the server's steps in their order, below any that were ticked and are no longer offered.
-- The work that it makes of its ticks is just the steps that are listed and ticked.
-- Apply to boards picks every ticked board to be sent, and no other unless it has work on the modification that hasn't been read, which gets the request refused. Finding that work in the log is only tested.
+- The work to be saved is just the steps that are listed and ticked.
+- Apply to boards picks every ticked board for saving. It picks no other, unless work on that modification has been logged there and you haven't read it yet. Finding that work is only tested. So is making the request from the picked boards, and that unread work gets it refused.
 
 Each mutation of the lab (src/boards.stet, src/builds.stet and src/mods.stet):
-- Work is accepted exactly when a hardware engineer sends it with the board's latest revision, the board is in service, it undoes or strikes off only what the board has, it applies only defined modifications that the board hasn't, it leaves the board sound, the screen had the present wording of each step, and it has a step or a note. It also has to undo nothing permanent, and strike off only what's permanent, with a note. Each step is logged under the wording that the screen had.
-- An edit, a retirement or a return also needs a hardware engineer and the latest revision. It's then only refused if it edits a retired board, takes another board's name or one that looks blank, returns an unsound board, or asks for the status that the board has. Saving the details as they are changes nothing, whatever the revision.
-- The board and its one new log entry then hold exactly what was sent, and no other board or entry changes.
+- Work is accepted exactly when all of these hold:
+  - A hardware engineer sends it, with the board's latest revision and the present wording of each step. The steps are logged under those wordings.
+  - The board is in service, and the work leaves it sound.
+  - It takes off only what the board has, and applies only defined modifications that the board hasn't.
+  - It undoes nothing permanent, and strikes off only what's permanent, with a note.
+  - It has a step or a note.
+- Editing a board, retiring it or returning it to service also needs a hardware engineer and the latest revision. It's then only refused if it edits a retired board, takes another board's name or one that looks blank, returns an unsound board, or asks for the status that the board has. Saving the details as they are changes nothing, whatever the revision.
+- After any of those changes, the board and its one new log entry hold exactly what was sent, and no other board or entry changes.
 - Applying a modification to several boards is accepted exactly when a hardware engineer sends at least one board, the screen had the modification's present wording, and each board comes with its latest revision, is in service, hasn't the modification and would be sound with it.
 - Each of those boards then gains just that modification and one entry, all with the same note, author and time. If it's refused, nothing changes. Either way, no other board or entry does.
 - So long as no name, version or title looks blank, a hardware engineer can add a board under any free name. A firmware engineer can register any build whose version is free, whose modifications exist and whose needs a sound board could meet, and no other. They can edit one on the same terms, and archive any. Each is saved as it was sent.
 - A hardware engineer's definition or edit of a modification is accepted exactly when its title can be seen, it's permanent or says how to undo it, and its relations name modifications that exist, make no circle, leave every related modification possible on some sound board, and leave every board in service sound.
-- It's then saved as it was sent, except that undo instructions or minutes that were left blank stay as they were. Its clashes hold from both sides, and no relation between other modifications changes.
-- Whether an edit to a build or a modification is out of date is left to Stet's `Edit`.
+- It's then saved as it was sent, except that undo instructions or minutes that were left blank stay as they were. Its clashes hold from both sides, and no relation between other modifications changes. Passing the form's relations on to be checked and saved is only tested (`mods.relations_with`).
+- An edit to a build or a modification is also refused if it's out of date. Stet's `Edit` decides that, and it isn't proved here.
 
 For every mutation, including any that's added later (`State.rules` and `State.invariants` in src/state.stet, and src/rules.stet):
 - Only hardware engineers change boards, modifications and relations, only firmware engineers change builds, and only admins rename people or say who is an engineer.
@@ -73,8 +81,13 @@ The call for joining without an invitation always fails (src/account.stet). Swit
 - They take Stet's store and accounts on trust, including who the caller is, and that a refused change saves nothing.
 - They're about calls that end without a panic, so "accepted" means "not refused". A call panics if a board's latest entry, a wording or a modification that's named is missing, if a new row's key is taken, or if the saved relations have a circle.
 - `State.rules` is about this version's changes, and doesn't look at rows that were saved some other way. A start only checks that their boards, builds and relations name modifications that exist, that each board has its latest entry, that the relations have no circle and leave each modification possible, and that the boards in service are sound (`State.invariants`).
-- That the revision is the screen's rests on a type, and not on a rule. Only src/ledger.stet can write to a board, its `change_board` and `work_on_boards` each take a `calls.Seen`, and package.stet doesn't let the server call `Seen.of`. So a later mutation that passes the board's own revision doesn't compile (test/own_revision.sh). That doesn't stop one that decodes a `Seen` on purpose, as if it were a request, or a new way to write inside src/ledger.stet itself.
-- They go by `name_key` for which names count as the same, by `looks_blank` for which can't be seen, by `Build.title` for what a build is called, and by `planning.is_true` and `planning.is_asked_for` for a step's reason. A step or a screen that names no wording is taken to mean the first, and `Mod.present_wording` says who wrote one.
+- A type, and not a proof, makes a later mutation use the revision that the screen sent. Only src/ledger.stet can write to a board, its `change_board` and `work_on_boards` each take a `calls.Seen`, and package.stet doesn't let the server call `Seen.of`. So a later mutation that passes the board's own revision doesn't compile (test/own_revision.sh). That doesn't stop one that decodes a `Seen` on purpose, as if it were a request, or a new way to write inside src/ledger.stet itself.
+- The claims and the code share some helpers, so a mistake in one wouldn't fail a proof. These jobs are only tested:
+  - Deciding which names count as the same (`name_key`), and which look blank (`looks_blank`).
+  - Giving a screen the name and time that were saved with an entry or a wording (`labels.byline` and `Mod.present_wording`), and a build's title (`Build.title`).
+  - Reading an Undo step's instructions and minutes from its modification (`Undoing.procedure`).
+  - Judging a step's reason (`planning.is_true` and `planning.is_asked_for`).
+  - Reading which wording an entry or a request names (`version_of`). If it names none, that means the first.
 - They say when there's a refusal or a "Can't", and not what its sentence names (src/explain.stet).
 - They don't cover the views, which draw the answers and pass on what's ticked and typed. Screens that were loaded at different times can differ until they hear of the change.
 
