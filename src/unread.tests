@@ -3,9 +3,9 @@
 import test_tabs { BrowserTab, css }
 import server/scenarios { TestClient, wait }
 import ./boards
-import ./lab { Lab, edit_mod, hardware_engineer, record, seen_at, stocked_lab, work }
+import ./lab { Lab, edit_mod, hardware_engineer, record, related_lab, seen_at, stocked_lab, work }
 import ./main { play }
-import ./records { BoardDetails }
+import ./records { BoardDetails, Detail }
 
 with scenarios, test_tabs
 
@@ -153,5 +153,64 @@ test "a restored edit keeps what someone else changed, and says at its field tha
     expect desk.saves()
     expect desk.hugo.send(Server.boards.one(desk.lab.evt_1)).details
       == BoardDetails { name: "EVT-9", design: "Rev B", location: "Chamber" }
+  })
+}
+
+fn location_of(viewer: TestClient, id: Str) -> Text {
+  viewer.send(Server.boards.one(id)).details.location
+}
+
+fn move_board(engineer: TestClient, id: Str, location: Detail) {
+  board = engineer.send(Server.boards.one(id))
+  moved = BoardDetails { ..board.details, location }
+  engineer.send(Server.boards.update(id, seen_at(board.revision), moved))
+}
+
+test "an edit that someone else had matched for a while is still refused until all is read" {
+  set_time_limit(2m)
+  (read, keep) = ("I've read this", "Keep mine")
+  answers: List<Str> = each([read], [read, keep], [keep, read])
+  his: Detail = if answers.has(keep) { "Drawer" } else { "Bench 1" }
+  delay = each(0s, 3s)
+  play(() => {
+    lab = related_lab()
+    tab = lab.hana.open_tab("/boards/{lab.evt_1}/edit")
+    tab.type("Location", "Shelf")
+    tab.click("Overview")
+    move_board(lab.hugo, lab.evt_1, "Shelf")
+    tab.back()
+    wait(delay)
+    tab.click("Overview")
+    move_board(lab.hugo, lab.evt_1, his)
+    record(lab.hugo, lab.evt_1, work(apply: [1]), "keep it on the bench")
+
+    tab.visit("/boards/{lab.evt_1}/edit")
+    for is_reloaded in [false, true] {
+      if is_reloaded { tab.reload() }
+      expect tab.value("Location") == "Shelf"
+      expect tab.texts(css(".changed :is(.event, .note)")) == [
+        "Applied M1 Pull-ups",
+        "keep it on the bench",
+        "Location changed from “Shelf” to “{his}”",
+        "Location changed from “Bench 1” to “Shelf”",
+      ]
+
+      tab.click("Save")
+      expect location_of(lab.finn, lab.evt_1) == his
+    }
+
+    for answer in answers {
+      for _ in 0..2 {
+        wait(1s)
+        tab.click("Save")
+      }
+
+      expect location_of(lab.finn, lab.evt_1) == his
+      tab.click(answer)
+    }
+
+    wait(1s)
+    tab.click("Save")
+    expect location_of(lab.finn, lab.evt_1) == "Shelf"
   })
 }
