@@ -58,11 +58,12 @@ fn Desk.let_hugo_work(self) -> List<Text> {
   ["Retired", "Returned to service"]
 }
 
-// Hugo works while Hana is away. Returns his entries.
-fn Desk.go(edit self, trip: Trip) -> List<Text> {
+fn Desk.leave(self, trip: Trip) {
   if trip is :back | :same_address { @tab.click("Mods") }
   if trip is :new_tab { @tab.close() }
-  news = @let_hugo_work()
+}
+
+fn Desk.come_back(edit self, trip: Trip) {
   match trip {
     :reload => @tab.reload()
     :back => @tab.back()
@@ -71,6 +72,13 @@ fn Desk.go(edit self, trip: Trip) -> List<Text> {
   }
 
   wait(3s)
+}
+
+// Hugo works while Hana is away. Returns his entries.
+fn Desk.go(edit self, trip: Trip) -> List<Text> {
+  @leave(trip)
+  news = @let_hugo_work()
+  @come_back(trip)
   news
 }
 
@@ -213,4 +221,128 @@ test "an edit that someone else had matched for a while is still refused until a
     tab.click("Save")
     expect location_of(lab.finn, lab.evt_1) == "Shelf"
   })
+}
+
+// ## Generated visits to a form
+
+// There are few, so that Hana and Hugo often choose the same.
+table Place | text: Str {
+  bench     | "Bench 1"
+  shelf     | "Shelf"
+  drawer    | "Drawer"
+}
+
+// Hana types a place or erases what she had typed, Hugo moves the board, or she reads his entries.
+type Deed = enter(Place) | erase | move(Place) | read
+type Deeds = List<Deed> where it.size <= 3
+
+// After the deeds she leaves, and Hugo moves the board before she's back.
+data Visit { deeds: Deeds, trip: Trip, moved_to: Place }
+type Visits = List<Visit> where it.size <= 4
+
+// What the form's field has if nothing is typed in it.
+fn Desk.untouched(self) -> Text {
+  if @form is :edit_board { location_of(@hugo, @lab.evt_1) } else { "" }
+}
+
+fn Desk.enter(self, text: Str) {
+  @tab.type(@form.field, text)
+  if @form is :batch and @tab.is_checked("EVT-1") == text.is_empty() { @tab.click("EVT-1") }
+}
+
+fn Desk.let_hugo_move(self, place: Place) {
+  if @form is :bring_back {
+    _ = @let_hugo_work()
+  } else {
+    move_board(@hugo, @lab.evt_1, Detail(place.text))
+  }
+}
+
+fn run_visits(form: Form, visits: [Visit]) {
+  var desk = sit_down(form)
+  var read_through = desk.revision(), has_typing = false
+  read_button = css("button", text: "I've read this")
+  for visit in visits {
+    for deed in visit.deeds {
+      match deed {
+        :enter(_) | :erase => {
+          text: Text = if deed is :enter(place) { place.text } else { desk.untouched() }
+          desk.enter(text)
+          has_typing = text != desk.untouched()
+        }
+        :move(place) => desk.let_hugo_move(place)
+        :read => if desk.tab.is_visible(read_button) {
+          desk.tab.click(read_button)
+          read_through = desk.revision()
+        }
+      }
+
+      wait(3s)
+    }
+
+    desk.leave(visit.trip)
+    desk.let_hugo_move(visit.moved_to)
+    desk.come_back(visit.trip)
+    if not has_typing {
+      expect desk.tab.value(form.field) == desk.untouched()
+      read_through = desk.revision()
+    }
+
+    expect desk.tab.count(css(".changed .entry")) == desk.revision() - read_through
+  }
+
+  if desk.tab.value(form.field) == desk.untouched() { desk.enter("All done") }
+  if read_through < desk.revision() {
+    expect not desk.saves()
+    if desk.tab.is_visible("Keep mine") { desk.tab.click("Keep mine") }
+    expect not desk.saves()
+    desk.tab.click(read_button)
+  } else if form is :edit_board {
+    // Stet stops the first press if someone else's edit has come in beside hers.
+    if desk.saves() { return }
+    if desk.tab.is_visible("Keep mine") { desk.tab.click("Keep mine") }
+  }
+
+  expect desk.saves()
+}
+
+test "however often a form is left, what's unread since its typing began is shown, and stops it" (
+  form: Form,
+  visits: Visits,
+) {
+  set_time_limit(5m)
+  play(() => run_visits(form, visits))
+}
+
+// This form's typing can be the same as what's saved, so it gets more of the tries.
+test "however often an edit is left, the same holds whichever places the two choose" (
+  visits: Visits,
+) {
+  set_time_limit(5m)
+  play(() => run_visits(:edit_board, visits))
+}
+
+// Few generated visits have Hugo choose Hana's place and then another, so this tries every way.
+test "however Hugo moves a board while an edit is left twice, it waits until that's read" {
+  set_time_limit(5m)
+  between: Deeds = each([], [:read], [:move(:drawer)], [:enter(:drawer), :enter(:shelf)])
+  visits = [
+    Visit {
+      deeds: [:enter(:shelf)],
+      trip: each(Trip.back, Trip.reload),
+      moved_to: each(Place.all),
+    },
+    Visit { deeds: between, trip: :same_address, moved_to: each(Place.all) },
+  ]
+
+  play(() => run_visits(:edit_board, visits))
+}
+
+test "however soon it's reloaded after Hugo's move, an erased edit doesn't put the old place back" {
+  visits = [
+    Visit { deeds: [:erase], trip: :reload, moved_to: :shelf },
+    Visit { deeds: [], trip: :reload, moved_to: :bench },
+  ]
+
+  play(() => run_visits(:edit_board, visits))
 }
