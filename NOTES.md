@@ -31,7 +31,7 @@ Relations:
 
 The record:
 - A change to a board is refused if the board has been altered since the screen was loaded, even if it has been put back as it was.
-- Nothing begun before someone else's change to a board is saved until that change has been read.
+- Nothing begun before someone else's change to a board is saved until that change has been read, however often its form is left and opened again.
 - Nobody can apply a modification that a board already has, or undo one that it doesn't have.
 - Every change to a board is in its log, with who made it and when, and the log accounts for every modification on it.
 - The log is never rewritten. A mistake is corrected by recording the opposite, or by striking off what's permanent, with a note.
@@ -65,6 +65,7 @@ The record:
 - After someone else's change, a screen that alters a board shows what they did, and is refused until you say that you've read it. Loading the screen again is only enough if it has no ticks or typing to bring back.
 - Whatever is entered to alter a board, or for a build, stays on the device, for that screen, until it's saved, canceled or discarded. A reason for retiring comes back as one, even if someone else has retired the board meanwhile.
 - If an edit to a board comes back after someone else has changed the same field, you're also asked which to keep.
+- If someone else saves just what you've typed for a board while your form is open, that ends your edit. If it was closed, your edit stays, and comes back with the entries that you haven't read.
 - A bench sheet gives the author, date and time of the board's latest log entry, on screen and on paper, in the reader's time zone.
 - A step that has been ticked on a bench sheet stays there, above the others, even if the build stops needing it. The warning of lost builds covers it too.
 - If a ticked step's wording has changed since the checklist was loaded, even before the tick, the checklist shows both. Saving is refused until you untick it or confirm that your work matches the new one. While there are ticks or a note to bring back, a reload or Back confirms nothing.

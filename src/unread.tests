@@ -223,6 +223,28 @@ test "an edit that someone else had matched for a while is still refused until a
   })
 }
 
+test "an edit that's given up for someone else's leaves nothing to restore" {
+  play(() => {
+    var desk = sit_down(:edit_board)
+    desk.begin("Shelf")
+    desk.leave(:back)
+    move_board(desk.hugo, desk.lab.evt_1, "Drawer")
+    desk.come_back(:back)
+    for press in ["Save", "Use theirs"] { desk.tab.click(press) }
+    _ = desk.go(:back)
+    expect desk.tab.value("Location") == "Drawer" and desk.tab.count(css(".changed")) == 0
+  })
+}
+
+test "taking back a slip leaves the caret where it was" {
+  play(() => {
+    tab = sit_down(:edit_board).tab
+    tab.press_in("Location", "home")
+    for key in ["x", "backspace", "y"] { tab.press(key) }
+    expect tab.value("Location") == "yBench 1"
+  })
+}
+
 // ## Generated visits to a form
 
 // There are few, so that Hana and Hugo often choose the same.
@@ -258,6 +280,15 @@ fn Desk.let_hugo_move(self, place: Place) {
   }
 }
 
+// Hugo moves the board while the form is open. If he saves just what she has typed, that's the end
+// of her typing, and the field follows the board again.
+fn Desk.sees_typing_saved(self, place: Place) -> Bool {
+  is_matched =
+    @form is :edit_board and @tab.value("Location") == place.text and @untouched() != place.text
+  @let_hugo_move(place)
+  is_matched
+}
+
 fn run_visits(form: Form, visits: [Visit]) {
   var desk = sit_down(form)
   var read_through = desk.revision(), has_typing = false
@@ -270,7 +301,7 @@ fn run_visits(form: Form, visits: [Visit]) {
           desk.enter(text)
           has_typing = text != desk.untouched()
         }
-        :move(place) => desk.let_hugo_move(place)
+        :move(place) => if desk.sees_typing_saved(place) { has_typing = false }
         :read => if desk.tab.is_visible(read_button) {
           desk.tab.click(read_button)
           read_through = desk.revision()
@@ -281,7 +312,12 @@ fn run_visits(form: Form, visits: [Visit]) {
     }
 
     desk.leave(visit.trip)
-    desk.let_hugo_move(visit.moved_to)
+    if visit.trip is not :reload {
+      desk.let_hugo_move(visit.moved_to)
+    } else if desk.sees_typing_saved(visit.moved_to) {
+      has_typing = false
+    }
+
     desk.come_back(visit.trip)
     if not has_typing {
       expect desk.tab.value(form.field) == desk.untouched()

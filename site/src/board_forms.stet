@@ -36,6 +36,8 @@ view NewBoard() at "/boards/new" in Shell {
   </OnlyFor>
 }
 
+// If someone else saves the same text while the form is closed, the typing can't be seen, but comes
+// back if they change that field again. So a form that opens with no difference keeps its `so_far`.
 data Correction { details: BoardDetails, so_far: Reading? = none }
 
 // A field follows what's saved until it's typed in, so it won't put back what someone else changed.
@@ -48,6 +50,21 @@ view EditBoard(id: Text) at "/boards/{id}/edit" in Shell {
   // allow(unchecked-edit): The revision refuses this if the board has changed at all.
   var draft = Draft.of(Correction { details: @details })
 
+  // What was saved when the typing began, unless that was on an earlier visit.
+  var typed_over: BoardDetails? = none
+  live differs = @draft.details.value() != @details
+  var has_differed = false
+
+  // Typing is over if it stops differing while the form is open, as at "Use theirs".
+  task forget_reading {
+    restart on @differs
+
+    // Someone else's change only reaches the fields after the draw that brings it.
+    await next_draw()
+    if @has_differed and not @differs { @draft.so_far.set(none) }
+    @has_differed = @differs
+  }
+
   fn save(entered: Correction) {
     await Server.boards.update(id, @so_far.seen(), entered.details)
   }
@@ -59,6 +76,15 @@ view EditBoard(id: Text) at "/boards/{id}/edit" in Shell {
       class="card short-form"
       edits={edit @draft}
       key={id}
+      on.input={
+        if @differs {
+          if not @draft.so_far.is_on() { @typed_over = @details }
+          @draft.so_far.set(@so_far)
+        } else if @typed_over != @details {
+          // Only a reset erases typing that has been matched. It also moves the caret.
+          form.reset()
+        }
+      }
       on.submit={
         await save(form)
         form.reset()
@@ -71,7 +97,7 @@ view EditBoard(id: Text) at "/boards/{id}/edit" in Shell {
         log={@on_bench.log}
         so_far={edit @so_far}
         kept={edit @draft.so_far}
-        has_entries={@draft.details.value() != @details}
+        has_entries={@draft.so_far.is_on()}
       />
       <footer>
         <button

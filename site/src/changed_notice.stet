@@ -6,7 +6,7 @@ import ./reading { Reading }
 
 // `log` has the newest entry first. `kept` is the part of the form's draft that holds the Reading
 // while anything is entered. So whatever brings the entries back brings that too, and a form with
-// none starts afresh.
+// none starts afresh. `has_entries` has to stay true for as long as anything could come back.
 pub view ChangedNotice(
   log: [ShownEntry],
   edit so_far: Reading,
