@@ -223,6 +223,31 @@ test "an edit that someone else had matched for a while is still refused until a
   })
 }
 
+// An earlier release left this on the device, once someone else had saved "Shelf" too.
+const old_draft = `{"id":"old","place":"/boards/BOARD/edit#board","path":"/boards/BOARD/edit","key":"BOARD[]","presets":[],"changes":[[["details","location"],"{\"kind\":\"text\",\"isOptional\":false,\"names\":[],\"parts\":[],\"rowKey\":null,\"hasPassword\":false}",[0,"Bench 1","Bench 1",null,false,[]],[0,"Shelf","Shelf",null,false,[]]]],"fields":{"details.location":[{"label":"Location","text":"Shelf"}]},"changedAt":1803891600747}`
+
+test "an edit that comes back without saying what had been read waits until the whole log is" {
+  trip = each(Trip.same_address, Trip.new_tab)
+  play(() => {
+    var desk = sit_down(:edit_board)
+    desk.tab.store(
+      :unsent,
+      "stet-draft/old",
+      old_draft.replace("BOARD", desk.lab.evt_1),
+      is_heard: false,
+    )
+    _ = desk.go(trip)
+    for _ in 0..2 {
+      expect desk.tab.value("Location") == "Shelf"
+      expect desk.tab.count(css(".changed .entry")) == desk.revision() and not desk.saves()
+      desk.tab.reload()
+    }
+
+    desk.tab.click("I've read this")
+    expect desk.saves()
+  })
+}
+
 test "an edit that's given up for someone else's leaves nothing to restore" {
   play(() => {
     var desk = sit_down(:edit_board)

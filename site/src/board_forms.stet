@@ -65,6 +65,17 @@ view EditBoard(id: Text) at "/boards/{id}/edit" in Shell {
     @has_differed = @differs
   }
 
+  // If typing comes back with no Reading, as an earlier release could leave it, nothing counts as
+  // read.
+  task distrust_old_draft {
+    restart on @draft.details.value()
+
+    if @differs and not @draft.so_far.is_on() and drafts.exists("board") {
+      @so_far.revision = 0
+      @draft.so_far.set(@so_far)
+    }
+  }
+
   fn save(entered: Correction) {
     await Server.boards.update(id, @so_far.seen(), entered.details)
   }
