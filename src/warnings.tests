@@ -2,8 +2,9 @@
 import test_tabs { BrowserTab, css }
 import server/scenarios { wait }
 import ./history
-import ./lab { mods_on, record, relate, related_lab, register_build, work }
+import ./lab { RelatedLab, mods_on, record, relate, related_lab, register_build, work }
 import ./main { play }
+import ./mods
 
 with scenarios, test_tabs
 
@@ -105,5 +106,116 @@ test "a tick brings its warning even while the server is out of reach" {
     tab.set_network(:offline)
     tab.click("Apply M3 Level shifter")
     expect warnings_on(tab) == lacking("EVT-3", 3, 5)
+  })
+}
+
+// ## Generated sittings
+
+type Number = Int where 1 <= it <= 7
+type Board = Int where 1 <= it <= 3
+
+// The sheet is for build 2.0.
+type Checklist = record_work(Board) | sheet(Board) | batch(Number)
+
+// Hana ticks or unticks a row, by its position. Hugo applies or undoes a modification, or adds or
+// lifts a relation, unless he's refused.
+type Event = tick(Number) | rework(Board, Number) | base(Number, Number) | clash(Number, Number)
+type Sitting = List<Event> where it.size <= 10
+
+const numbers: List<Int> = [1, 2, 3, 4, 5, 6, 7]
+
+fn toggled(listed: [Int], number: Int) -> List<Int> {
+  numbers.filter(it => listed.has(it) != (it == number))
+}
+
+fn named_in(texts: [Text]) -> List<Int> {
+  numbers.filter(number => texts.any(text => text.contains("M{number}")))
+}
+
+fn id_of(lab: RelatedLab, board: Board) -> Text { [lab.evt_1, lab.evt_2, lab.evt_3][board - 1] }
+
+// The modifications of each relation that such a board would break, from the rule's own words.
+fn in_the_way(lab: RelatedLab, board: [Int]) -> List<Int> {
+  var found = List<Int>()
+  for mod in lab.finn.send(Server.mods.list()).filter(it => board.has(it.number)) {
+    for base in mod.details.built_on {
+      if not board.has(base.number) { found += [mod.number, base.number] }
+    }
+
+    for rival in mod.details.clashes {
+      if board.has(rival.number) { found += [mod.number, rival.number] }
+    }
+  }
+
+  numbers.filter(it => found.has(it))
+}
+
+fn let_hugo(lab: RelatedLab, event: Event) {
+  match event {
+    :tick(_) => {}
+    :rework(board, number) => {
+      id = id_of(lab, board)
+      has_it = mods_on(lab.hugo, id).has(number)
+      record(lab.hugo, id, if has_it { work(undo: [number]) } else { work(apply: [number]) })
+    }
+    :base(number, other) | :clash(number, other) => {
+      details = lab.hugo.send(Server.mods.one(number)).details
+      (bases, rivals) =
+        (details.built_on.map(it => it.number), details.clashes.map(it => it.number))
+      if event is :base(_, _) {
+        relate(lab.hugo, number, toggled(bases, other), rivals)
+      } else {
+        relate(lab.hugo, number, bases, toggled(rivals, other))
+      }
+    }
+  }
+}
+
+fn row(position: Int, part: Str) -> Text { css(".checklist > li:nth-child({position}) {part}") }
+
+fn expect_right_warnings(lab: RelatedLab, tab: BrowserTab, checklist: Checklist) {
+  match checklist {
+    :batch(number) => for i, name in tab.texts(css(".checklist .board-name")) {
+      board = Board(name.strip_prefix("EVT-")?.to_int() else panic("that's how they're named"))
+      expect named_in(tab.texts(row(i + 1, ".unsound")))
+        == in_the_way(lab, mods_on(lab.finn, id_of(lab, board)) + [number])
+    }
+    :record_work(board) | :sheet(board) => {
+      (had, ticked) =
+        (mods_on(lab.finn, id_of(lab, board)), named_in(tab.texts(css(":checked + .step"))))
+      expected = in_the_way(lab, numbers.filter(it => had.has(it) != ticked.has(it)))
+      expect named_in(warnings_on(tab)) == expected
+      expect warnings_on(tab).is_empty() == expected.is_empty()
+    }
+  }
+}
+
+test "every checklist names just the modifications in the way, as ticks, boards and relations change" (
+  sitting: Sitting,
+) {
+  set_time_limit(5m)
+  play(() => {
+    lab = related_lab()
+    checklists: List<Checklist> = [
+      :record_work(1), :record_work(2), :sheet(1), :sheet(3), :batch(3), :batch(4),
+    ]
+    tabs = checklists.map(checklist => lab.hana.open_tab(match checklist {
+      :record_work(board) => "/boards/{id_of(lab, board)}/work"
+      :sheet(board) => "/builds/{lab.v2}/on/{id_of(lab, board)}"
+      :batch(number) => "/mods/{number}/apply"
+    }))
+
+    for i, tab in tabs { expect_right_warnings(lab, tab, checklists[i]) }
+    for event in sitting {
+      let_hugo(lab, event) catch e { expect e.kind is :invalid }
+      for tab in tabs {
+        if event is :tick(position) and tab.count(row(position, "input:enabled")) == 1 {
+          tab.click(row(position, "input"))
+        }
+      }
+
+      wait(3s)
+      for i, tab in tabs { expect_right_warnings(lab, tab, checklists[i]) }
+    }
   })
 }
