@@ -25,6 +25,7 @@ Relations:
 - Every board in service is *sound*: it has everything that its modifications are built on, and no two that clash.
 - "Built on" never goes round in a circle, and every modification is one that some sound board could have.
 - A clash is mutual.
+- A checklist warns of an unsound board exactly when that work would leave it unsound.
 - No build is saved with needs that no sound board could meet.
 - A permanent modification is never undone. It only leaves a board's record by being struck off, with a note.
 - Setting a relation or making a modification permanent loses no instructions, and changes no log entry.
@@ -70,7 +71,7 @@ The record:
 - A step that has been ticked on a bench sheet stays there, above the others, even if the build stops needing it. The warning of lost builds covers it too.
 - If a ticked step's wording has changed since the checklist was loaded, even before the tick, the checklist shows both. Saving is refused until you untick it or confirm that your work matches the new one. While there are ticks or a note to bring back, a reload or Back confirms nothing.
 - A tick is dropped once anyone logs work on its modification, even if they then reverse that.
-- Apply to boards lists the boards in service that don't have the modification, in order of name, with none ticked. Each ticked one says which current builds it would stop running. It only applies, and saving with no board ticked is refused, even with a note.
+- Apply to boards lists the boards in service that don't have the modification, in order of name, with none ticked. Each that would be unsound says so, ticked or not, and names the modifications in the way. Each ticked one says which current builds it would stop running. It only applies, and saving with no board ticked is refused, even with a note.
 - Each board that's ticked there gets one ordinary entry, and they all have the same note, author and time. A refusal keeps the ticks and the note, and names each board in the way: one that has changed since the checklist was loaded, is retired, has the modification or would be unsound.
 - A change to a board that isn't ticked there doesn't hold up the others, but has to be read if that board is then ticked. That includes its being added to the lab. A rewording has to be confirmed once, for all the boards.
 - A retired board is left out of every answer, and has to be returned to service before anything else about it can change.

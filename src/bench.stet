@@ -1,5 +1,6 @@
 // What someone at the bench needs to work on a board.
 import server/backend { User }
+import ../share/breaches { Breach }
 import ../share/fit
 import ./access
 import ./answers { Answer }
@@ -116,7 +117,8 @@ export query sheet(user: User, db: State, build_id: Text, board_id: Text) -> She
 }
 
 // `lost` has the titles of the builds that the board would stop running if it were given the
-// modification. `worked_at` has the revisions whose entries applied that or took it off.
+// modification, and `breaches` has the relations that it would break. `worked_at` has the revisions
+// whose entries applied that modification or took it off.
 pub data Candidate {
   key id: Text,
   name: Text,
@@ -124,6 +126,7 @@ pub data Candidate {
   is_retired: Bool,
   is_offered: Bool,
   lost: List<Text>,
+  breaches: List<Breach>,
   worked_at: List<Int>,
 }
 
@@ -155,6 +158,15 @@ export query batch(user: User, db: State, number: Int) -> Batch {
     }
   }
 
+  // A board has a warning exactly when the modification would leave it unsound.
+  claim if succeeds {
+    every board in result.boards {
+      db.boards.row(board.id) is some(saved)
+        and board.breaches == db.relations.broken_by(fit.applying(number).done_on(saved.mods))
+        and board.breaches.is_empty() == db.relations.is_sound(fit.applying(number).done_on(saved.mods))
+    }
+  }
+
   _ = access.mod(db, user, number)
   Batch {
     step: labels.step(db, Move { verb: :apply, number }, none),
@@ -165,6 +177,7 @@ export query batch(user: User, db: State, number: Int) -> Batch {
       is_retired: board.is_retired,
       is_offered: not board.is_retired and not board.mods.has(number),
       lost: matching.lost_by(user, db, board, fit.applying(number)),
+      breaches: db.relations.broken_by(fit.applying(number).done_on(board.mods)),
       worked_at: history.revisions_with_work_on(user, db, id, number),
     }),
   }

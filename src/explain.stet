@@ -1,20 +1,13 @@
 // Sentences that say what a relation stands in the way of. They decide nothing.
 import graph
+import ../share/breaches
 import ../share/fit { Needs }
 import ./planning { Reason }
 import ./relations { Conflict, Flaw, Relations }
 
 // Names each relation that a board with these modifications would break.
 pub fn unsound(relations: Relations, board: Set<Int>) -> Text {
-  unsupported = relations.built_on.keys()
-    .sorted()
-    .filter(((top, base)) => board.has(top) and not board.has(base))
-    .map(((top, base)) => "It would have M{top} without M{base}, which M{top} is built on.")
-  clashing = relations.clashes.keys()
-    .sorted()
-    .filter(((one, other)) => board.has(one) and board.has(other))
-    .map(((one, other)) => "It would have M{one} and M{other}, which clash.")
-  (unsupported + clashing).join(" ")
+  breaches.in_words(relations.broken_by(board))
 }
 
 // Says why each of these permanent modifications is in a build's way.

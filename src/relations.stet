@@ -1,5 +1,7 @@
 // How modifications depend on each other, and which boards and builds that leaves possible. As in
 // share/fit.stet, a modification is its number, and a board is the set of those that it has.
+import ../share/breaches
+import ../share/breaches { Breach }
 import ../share/fit
 import ../share/fit { Needs }
 import ./chains { Links }
@@ -122,6 +124,12 @@ pub fn Relations.is_sound(self, board: Set<Int>) -> Bool {
 
   @built_on.all(((top, base)) => board.has(base) or not board.has(top))
     and not @clashes.any(((one, other)) => board.has(one) and board.has(other))
+}
+
+pub fn Relations.broken_by(self, board: Set<Int>) -> List<Breach> {
+  claim result.is_empty() == @is_sound(board)
+
+  breaches.on_board(@built_on, @clashes, board)
 }
 
 // `==` ignores the order of a set, and so does soundness.

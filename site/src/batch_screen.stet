@@ -3,6 +3,7 @@ import drafts
 import editing { Draft }
 import router
 import widgets/toasts
+import ../../share/breaches
 import ../../src/account
 import ../../src/bench
 import ../../src/bench { Batch, Candidate }
@@ -154,6 +155,9 @@ view BoardTick(board: Candidate, number: Int, is_ticked: Bool, on.tick: Bool) {
     />
     <span class="step board-name">{board.name}</span>
   </label>
+  if not board.breaches.is_empty() {
+    <p class="unsound">"M{number} would leave it unsound. {breaches.in_words(board.breaches)}"</p>
+  }
   if is_ticked and board.is_retired {
     <p class="caution">
       "It's now retired, so it can't take M{number}. Untick it to save the rest."
