@@ -50,6 +50,7 @@ The record:
 - "Can't" comes last in a list. Its sheet plans no steps, and names the permanent modifications or the relation in the way.
 - A definition or an edit is refused if it would make a circle, leave a modification that no sound board could have, or make boards in service unsound, which it names. Retired boards and builds never block it.
 - Work that would leave a board unsound is refused whole, and so is the return of an unsound board. Both name the modifications.
+- Record work and a bench sheet warn, by the modifications' numbers, whenever the ticked steps together would leave the board unsound. Each ticked step that's involved says so too, above its instructions. Every checklist's warning follows other people's changes, and stops no tick.
 - If a later relation leaves a build with needs that no sound board could meet, its screen says why. It can be archived or unarchived, but an edit has to correct those needs.
 - A clash can be added or removed on either modification's form. Only that one is then shown as edited. If two people edit a modification at once, their relations are merged one at a time.
 - A permanent modification needs no undo instructions or minutes. Those that it has are kept, even if they're left blank on its form, and aren't shown on its screen while it's permanent.

@@ -2,6 +2,12 @@
 
 pub type Breach = missing_base(top: Int, base: Int) | clash(Int, Int)
 
+pub fn Breach.names(self, number: Int) -> Bool {
+  match self {
+    :missing_base(one, other) | :clash(one, other) => number == one or number == other
+  }
+}
+
 // `built_on` and `clashes` are those of a `Relations`.
 pub fn on_board(built_on: Set<(Int, Int)>, clashes: Set<(Int, Int)>, board: Set<Int>) -> List<Breach> {
   claim every one: Int {

@@ -80,7 +80,7 @@ a.quiet:hover { color: var(--primary-text); text-decoration: underline }
 .batch-step { --gap: .5rem }
 .reason { color: var(--muted-foreground); font-style: italic }
 .caution { color: var(--copper); font-weight: 600 }
-.checklist .unsound { color: light-dark(#b3261e, #ffa79e); font-weight: 600 }
+.checklist :is(.unsound, .breach) { color: light-dark(#b3261e, #ffa79e); font-weight: 600 }
 .reworded, .checklist .changed { margin-top: .75rem }
 .changed, .reworded { padding: 1rem; border: 1px solid var(--copper); border-radius: var(--radius); background: color-mix(in srgb, var(--copper-tint) 50%, var(--card)) }
 

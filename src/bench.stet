@@ -14,12 +14,23 @@ import ./state { State }
 // These come from one query, so that they're all of the same revision. `steps` has all that could
 // be done to the board, which is one step for each modification. `barred` has the other way
 // to take each one off, which may have been ticked before it became permanent or stopped being so.
-pub data Bench { board: ShownBoard, steps: List<Step>, barred: List<Step>, log: List<ShownEntry> }
+// With the lab's relations, a checklist can warn at a tick, and needn't wait for the server.
+pub data Bench {
+  board: ShownBoard,
+  steps: List<Step>,
+  barred: List<Step>,
+  built_on: Set<(Int, Int)>,
+  clashes: Set<(Int, Int)>,
+  log: List<ShownEntry>,
+}
 
 export query open(user: User, db: State, board_id: Text) -> Bench {
   claim succeeds == (db.boards.row(board_id) is not none)
   claim if succeeds {
-    result.board.id == board_id and boards.is_as_saved(db, result.board)
+    result.board.id == board_id
+      and boards.is_as_saved(db, result.board)
+      and result.built_on == db.relations.built_on
+      and result.clashes == db.relations.clashes
   }
 
   claim if succeeds and db.boards.row(board_id) is some(board) {
@@ -59,6 +70,8 @@ export query open(user: User, db: State, board_id: Text) -> Bench {
     board: boards.shown(db, board_id, saved),
     steps,
     barred: labels.steps(db, fitted.map(number => removal(number, not db.is_permanent(number)))),
+    built_on: db.relations.built_on,
+    clashes: db.relations.clashes,
     log: history.of_board(user, db, board_id),
   }
 }
@@ -163,7 +176,8 @@ export query batch(user: User, db: State, number: Int) -> Batch {
     every board in result.boards {
       db.boards.row(board.id) is some(saved)
         and board.breaches == db.relations.broken_by(fit.applying(number).done_on(saved.mods))
-        and board.breaches.is_empty() == db.relations.is_sound(fit.applying(number).done_on(saved.mods))
+        and board.breaches.is_empty()
+          == db.relations.is_sound(fit.applying(number).done_on(saved.mods))
     }
   }
 

@@ -99,6 +99,24 @@ test "a sheet has no warning if it's ticked in its order, and has one if a step 
   })
 }
 
+test "a ticked step says which relations it has a part in breaking, above its instructions" {
+  play(() => {
+    lab = related_lab()
+    tab = lab.hana.open_tab("/boards/{lab.evt_1}/work")
+    for step in ["Apply M1 Pull-ups", "Apply M3 Level shifter", "Apply M4 Oscillator"] {
+      tab.click(step)
+    }
+
+    expect tab.texts(css(".checklist :is(.breach, .prose)")) == [
+      "Fit Pull-ups.",
+      "The board would be unsound. It would have M3 without M5, which M3 is built on.",
+      "Fit Level shifter.",
+      "The board would be unsound. It would have M2 and M4, which clash.",
+      "Fit Oscillator.",
+    ]
+  })
+}
+
 test "a tick brings its warning even while the server is out of reach" {
   play(() => {
     lab = related_lab()

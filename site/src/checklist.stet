@@ -1,5 +1,8 @@
 // Which steps a checklist has, and what its ticks record.
+import ../../share/breaches
+import ../../share/breaches { Breach }
 import ../../share/fit { Verb, Work }
+import ../../src/bench { Bench }
 import ../../src/history { Event, ShownEntry }
 import ../../src/labels { Step }
 
@@ -56,6 +59,26 @@ pub fn ticked_work(listed: [Step], ticks: [Tick]) -> Work {
   }
 
   work_of(listed.filter(step => ticks.has(tick_for(step))))
+}
+
+// The relations that the board would break once this work is done.
+pub fn broken_by(work: Work, on_bench: Bench) -> List<Breach> {
+  // There's no warning exactly when the board would have every base, and no two that clash.
+  claim result.is_empty()
+    == ((every (top, base) in on_bench.built_on {
+      if would_have(on_bench, work, top) { would_have(on_bench, work, base) }
+    })
+      and (every (one, other) in on_bench.clashes {
+        not (would_have(on_bench, work, one) and would_have(on_bench, work, other))
+      }))
+
+  reworked = work.done_on(Set.of(on_bench.board.mods.map(mod => mod.number)))
+  breaches.on_board(on_bench.built_on, on_bench.clashes, reworked)
+}
+
+spec fn would_have(on_bench: Bench, work: Work, number: Int) -> Bool {
+  work.apply.has(number)
+    or (not work.removes(number) and any mod in on_bench.board.mods { mod.number == number })
 }
 
 pub fn work_of(steps: [Step]) -> Work {

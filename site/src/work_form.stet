@@ -2,6 +2,7 @@
 import drafts
 import editing { Draft }
 import widgets/toasts
+import ../../share/breaches
 import ../../share/fit { Work }
 import ../../src/bench { Bench }
 import ../../src/boards
@@ -42,6 +43,7 @@ pub view WorkForm(
   live listed =
     checklist.for_sheet(planned else on_bench.steps, on_bench.barred + on_bench.steps, @ticks)
   live done = checklist.ticked_work(@listed, @ticks)
+  live broken = checklist.broken_by(@done, on_bench)
 
   // A tick that someone else's work has ended still counts here, until that work has been read.
   live read_log = on_bench.log.filter(entry => entry.revision <= @so_far.revision)
@@ -99,6 +101,10 @@ pub view WorkForm(
             <StepHeading step={step}/>
           </label>
           <StepNotes step={step}/>
+
+          // The whole warning may be out of sight, and the work may begin at the tick.
+          own = @broken.filter(breach => breach.names(step.mod.number))
+          if is_ticked and not own.is_empty() { <p class="breach">"The board would be unsound. {breaches.in_words(own)}"</p> }
           if is_ticked or planned is not none { <StepInstructions step={step}/> }
           if is_ticked and step.version != @so_far.version_of(step.mod.number) {
             <RewordedNotice
@@ -111,6 +117,11 @@ pub view WorkForm(
         </li>
       }
     </ul>
+    if not @broken.is_empty() {
+      <p class="alert danger long-form unsound" role="alert">
+        "The ticked steps would leave {on_bench.board.details.name} unsound. {breaches.in_words(@broken)}"
+      </p>
+    }
     if planned is none { <LostByWork board_id={on_bench.board.id} work={@done}/> }
     <div>
       <label>
