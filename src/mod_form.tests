@@ -33,12 +33,7 @@ test "a modification is defined with relations, which both sides show after a re
   play(() => {
     lab = related_lab()
     tab = lab.hana.open_tab("/mods/new")
-    tab.type("Title", "Shield")
-    for verb in ["apply", "undo"] {
-      tab.type("How to {verb} it", "Solder it.")
-      tab.type("Minutes to {verb}", "5")
-    }
-
+    fill_in(tab)
     for base in ["M5 Header", "M1 Pull-ups"] { pick(tab, "Built on", base) }
     pick(tab, "Clashes with", "M2 Crystal")
     if each(false, true) { tab.reload() }
@@ -48,6 +43,52 @@ test "a modification is defined with relations, which both sides show after a re
     expect relations_on(tab, 8) == ["M1 Pull-ups, M5 Header", "M2 Crystal", ""]
     expect relations_on(tab, 5) == ["M6 Cut trace", "", "M3 Level shifter, M8 Shield"]
     expect relations_on(tab, 2) == ["", "M4 Oscillator, M8 Shield", "M7 Trim caps"]
+  })
+}
+
+fn fill_in(tab: BrowserTab) {
+  tab.type("Title", "Shield")
+  for verb in ["apply", "undo"] {
+    tab.type("How to {verb} it", "Solder it.")
+    tab.type("Minutes to {verb}", "5")
+  }
+}
+
+const no_match = "No other modification matches."
+
+test "Enter after a mistyped clash keeps the form, and after the right one picks it" {
+  play(() => {
+    lab = related_lab()
+    tab = lab.hana.open_tab("/mods/new")
+    fill_in(tab)
+    tab.type("Clashes with", "Crystl")
+    tab.press("enter")
+    expect lab.finn.send(Server.mods.list()).size == 7
+    expect tab.value("Title") == "Shield" and tab.value("Clashes with") == "Crystl"
+    expect tab.is_visible(no_match)
+
+    tab.type("Clashes with", "Crystal")
+    for _ in 0..2 {
+      tab.press("enter")
+      wait(1s)
+      expect tab.texts(css(".chip")) == ["M2 Crystal ×"]
+    }
+
+    expect lab.finn.send(Server.mods.list()).size == 7
+    tab.click("Define")
+    expect relations_on(tab, 8) == ["", "M2 Crystal", ""]
+  })
+}
+
+test "Enter after a mistyped base doesn't save an edit" {
+  play(() => {
+    lab = related_lab()
+    tab = lab.hana.open_tab("/mods/1/edit")
+    tab.type("Title", "I2C pull-ups")
+    tab.type("Built on", "Hedr")
+    tab.press("enter")
+    expect lab.finn.send(Server.mods.one(1)).details.title == "Pull-ups"
+    expect tab.value("Built on") == "Hedr" and tab.is_visible(no_match)
   })
 }
 
