@@ -92,6 +92,41 @@ test "Enter after a mistyped base doesn't save an edit" {
   })
 }
 
+// It finds the pickers by their role, so it covers any that these forms are given later.
+test "no kind of Enter in any picker saves its form, whatever is typed and whether its list is open" {
+  set_time_limit(5m)
+  (address, key) = (each("/mods/new", "/mods/4/edit"), each("enter", "shift+enter", "ctrl+enter"))
+  play(() => {
+    lab = related_lab()
+    (before, tab) = (lab.finn.send(Server.mods.list()), lab.hana.open_tab(address))
+    fill_in(tab)
+    count = tab.count(css("[role=combobox]"))
+    expect count >= 2
+    for position in 1..=count {
+      picker = css(".picker:nth-child({position}) [role=combobox]")
+      for text in ["", " ", "Crystl", "Oscillator", "Pull", "M"] {
+        for is_closed in [false, true] {
+          tab.type(picker, text)
+          if is_closed { tab.press("escape") }
+          tab.press(key)
+          wait(1s)
+          expect lab.finn.send(Server.mods.list()) == before and tab.address() == address
+          expect tab.count(css(".form-error, .field-error")) == 0
+        }
+      }
+    }
+  })
+}
+
+test "Enter still removes a chip at its button, and saves the form from any other field" {
+  play(() => {
+    tab = related_lab().hana.open_tab("/mods/4/edit")
+    tab.press_in(css(".chip-remove"), "enter")
+    tab.press_in("Title", "enter")
+    expect tab.address() == "/mods/4" and relations_on(tab, 4) == ["", "", ""]
+  })
+}
+
 test "a refused edit says why on its form, and keeps what was picked" {
   play(() => {
     tab = related_lab().hana.open_tab("/mods/2/edit")
