@@ -9,7 +9,11 @@ pub fn Breach.names(self, number: Int) -> Bool {
 }
 
 // `built_on` and `clashes` are those of a `Relations`.
-pub fn on_board(built_on: Set<(Int, Int)>, clashes: Set<(Int, Int)>, board: Set<Int>) -> List<Breach> {
+pub fn on_board(
+  built_on: Set<(Int, Int)>,
+  clashes: Set<(Int, Int)>,
+  board: Set<Int>,
+) -> List<Breach> {
   claim every one: Int {
     every other: Int {
       result.has(:missing_base(one, other))
@@ -24,7 +28,8 @@ pub fn on_board(built_on: Set<(Int, Int)>, clashes: Set<(Int, Int)>, board: Set<
     }
   }
 
-  unsupported = built_on.keys().sorted().filter(((top, base)) => board.has(top) and not board.has(base))
+  unsupported =
+    built_on.keys().sorted().filter(((top, base)) => board.has(top) and not board.has(base))
   clashing = clashes.keys().sorted().filter(((one, other)) => board.has(one) and board.has(other))
   unsupported.map(((top, base)) => Breach.missing_base(top, base))
     + clashing.map(((one, other)) => Breach.clash(one, other))

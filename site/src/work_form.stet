@@ -104,7 +104,9 @@ pub view WorkForm(
 
           // The whole warning may be out of sight, and the work may begin at the tick.
           own = @broken.filter(breach => breach.names(step.mod.number))
-          if is_ticked and not own.is_empty() { <p class="breach">"The board would be unsound. {breaches.in_words(own)}"</p> }
+          if is_ticked and not own.is_empty() {
+            <p class="breach">"The board would be unsound. {breaches.in_words(own)}"</p>
+          }
           if is_ticked or planned is not none { <StepInstructions step={step}/> }
           if is_ticked and step.version != @so_far.version_of(step.mod.number) {
             <RewordedNotice
