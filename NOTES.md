@@ -53,6 +53,7 @@ The record:
 - Record work and a bench sheet warn, by the modifications' numbers, whenever the ticked steps together would leave the board unsound. Each ticked step that's involved says so too, above its instructions. Every checklist's warning follows other people's changes, and stops no tick.
 - If a later relation leaves a build with needs that no sound board could meet, its screen says why. It can be archived or unarchived, but an edit has to correct those needs.
 - A clash can be added or removed on either modification's form. Only that one is then shown as edited. If two people edit a modification at once, their relations are merged one at a time.
+- Enter under "Built on" or "Clashes with" picks a match, and never saves the form. With no match, the text stays.
 - A permanent modification needs no undo instructions or minutes. Those that it has are kept, even if they're left blank on its form, and aren't shown on its screen while it's permanent.
 - Strike off is offered only on the Record work screen, in place of Undo for a permanent modification. It takes no time, and its note has to have something that can be seen. One that's ticked is refused once its modification isn't permanent.
 - The relations that count are those at the moment of saving. A tick survives a change to them, and keeps its verb.

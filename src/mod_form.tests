@@ -71,7 +71,7 @@ test "Enter after a mistyped clash keeps the form, and after the right one picks
     for _ in 0..2 {
       tab.press("enter")
       wait(1s)
-      expect tab.texts(css(".chip")) == ["M2 Crystal ×"]
+      expect tab.texts(css(".chip")) == ["M2 Crystal ×"] and not tab.is_visible(no_match)
     }
 
     expect lab.finn.send(Server.mods.list()).size == 7
@@ -112,6 +112,11 @@ test "no kind of Enter in any picker saves its form, whatever is typed and wheth
           wait(1s)
           expect lab.finn.send(Server.mods.list()) == before and tab.address() == address
           expect tab.count(css(".form-error, .field-error")) == 0
+          if text == "Crystl" and not is_closed { expect tab.value(picker) == text }
+          if text == "Crystl" or tab.value(picker) == "" {
+            expect tab.has_text(css(".picker:nth-child({position})"), no_match)
+              == (tab.value(picker) != "")
+          }
         }
       }
     }

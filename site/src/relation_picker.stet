@@ -53,6 +53,10 @@ view ModsPicker(
   on.remove: Int,
 ) {
   var search = ""
+  live matches = others
+    .filter(mod => not chosen.has(mod.number))
+    .map(option_for)
+    .filter(option => text_search.contains(option.label, @search))
 
   fn choose(options: [Option]) {
     numbers = options.filter_map(option => option.value.to_int())
@@ -60,19 +64,31 @@ view ModsPicker(
     for number in numbers.filter(it => not chosen.has(it)) { on.add(number) }
   }
 
-  <div class="picker">
+  // An Enter that picks nothing would send the form. `on.keydown.enter` wouldn't hear Shift+Enter.
+  <div
+    class="picker"
+    on.keydown={if event.key == "Enter" and event.in_text_field { event.prevent_default() }}
+  >
     <label for={id}>{label}</label>
     <MultiSelect
       id={id}
       placeholder="Type to find one"
       data-never-store=""
       chosen={others.filter(mod => chosen.has(mod.number)).map(option_for)}
-      options={others.map(option_for).filter(option => text_search.contains(option.label, @search))}
-      no_options="No other modification matches."
+      options={@matches}
+      no_options=""
       on.search={@search = value}
       on.change={choose(value)}
     />
-    <small class="muted">{hint}</small>
+
+    // The list could say that nothing matches, but Enter closes it.
+    <small class="muted" role="status">
+      if @search != "" and @matches.is_empty() {
+        <span class="caution">"No other modification matches."</span>
+      } else {
+        {hint}
+      }
+    </small>
   </div>
 }
 
