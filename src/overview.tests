@@ -1,7 +1,13 @@
-import test_tabs { css }
+import test_tabs { BrowserTab, css }
 import server/scenarios { wait }
-import ./lab { add_board, define_mods, hardware_engineer, record, stocked_lab, work }
+import ./build_form { BuildForm }
+import ./builds
+import ./lab {
+  add_board, build_details, define_mods, hardware_engineer, record, register_build, related_lab,
+  stocked_lab, work,
+}
 import ./main { play }
+import ./records { Name }
 
 with scenarios, test_tabs
 
@@ -48,5 +54,48 @@ test "the sidebar's Overview link leads to the overview" {
     tab = hardware_engineer("Hana").open_tab("/boards")
     tab.click("Overview")
     expect tab.texts(css("h1")) == ["Which board runs this?"]
+  })
+}
+
+// ## Widths
+
+// The Build column has at most half of what can be seen, and none of its titles is cut off.
+fn expect_room_for_boards(tab: BrowserTab) {
+  (table, column) =
+    (tab.bounding_box(css(":has(> .matrix)")), tab.bounding_box(css("thead th:first-child")))
+  expect column.width <= table.width / 2.0
+  expect not tab.overflows_horizontally(css("html, tbody td:first-child, .titled, .titled > a"))
+}
+
+// Scrolling sideways brings each board's name and answers clear of the Build column, all at once.
+fn expect_each_board_in_reach(tab: BrowserTab) {
+  for position in 2..=tab.count(css("thead th")) {
+    (name, pinned) = (css("thead th:nth-child({position})"), css("thead th:first-child"))
+    left = tab.bounding_box(pinned).x + tab.bounding_box(pinned).width
+    tab.scroll_by(pinned, tab.bounding_box(name).x - left, 0.0)
+    table = tab.bounding_box(css(".matrix"))
+    cells = css("thead th:nth-child({position}), tbody td:nth-child({position})")
+    expect not tab.overflows_horizontally(cells)
+
+    // A box scrolls by whole pixels.
+    for box in tab.bounding_boxes(cells) {
+      expect box.x >= left - 1.0 and box.x + box.width <= table.x + table.width + 1.0
+    }
+  }
+}
+
+const commit = "3f2a9c1d4e5b6a7f8091a2b3c4d5e6f708192a3b"
+
+test "on a phone, a build that's named by its commit leaves room for the boards" {
+  width = each(360, 390)
+  play(() => {
+    (lab, widest) = (related_lab(), Name("W".repeat(40)))
+    _ = register_build(lab.finn, commit)
+    _ = lab.finn.send(Server.builds.register(BuildForm { ..build_details(widest), name: widest }))
+    tab = lab.finn.open_tab("/")
+    tab.resize(width, 800)
+    expect tab.texts(css(".titled > a"))[..2] == ["{widest} {widest}", "hub {commit}"]
+    expect_room_for_boards(tab)
+    expect_each_board_in_reach(tab)
   })
 }
