@@ -3,8 +3,8 @@ import server/scenarios { wait }
 import ./build_form { BuildForm }
 import ./builds
 import ./lab {
-  add_board, build_details, define_mods, hardware_engineer, record, register_build, related_lab,
-  stocked_lab, work,
+  add_board, build_details, define_mods, firmware_engineer, hardware_engineer, record,
+  register_build, related_lab, stocked_lab, work,
 }
 import ./main { play }
 import ./records { Name }
@@ -97,5 +97,23 @@ test "on a phone, a build that's named by its commit leaves room for the boards"
     expect tab.texts(css(".titled > a"))[..2] == ["{widest} {widest}", "hub {commit}"]
     expect_room_for_boards(tab)
     expect_each_board_in_reach(tab)
+  })
+}
+
+test "at any width and with any names, the Build column takes at most half, and each board fits" {
+  set_time_limit(5m)
+  name = Name(each("a", "W".repeat(40), "WWWWWWW ".repeat(5), "板".repeat(40), "🔧".repeat(40)))
+  board_count = each(1, 12)
+  play(() => {
+    (hana, finn) = (hardware_engineer("Hana"), firmware_engineer("Finn"))
+    _ = add_board(hana, name)
+    for number in 1..board_count { _ = add_board(hana, "EVT-{number}") }
+    _ = finn.send(Server.builds.register(BuildForm { ..build_details(name), name }))
+    tab = finn.open_tab("/")
+    for width in [360, 480, 640, 720, 800, 1024, 1920] {
+      tab.resize(width, 800)
+      expect_room_for_boards(tab)
+      if width is 360 | 800 { expect_each_board_in_reach(tab) }
+    }
   })
 }
