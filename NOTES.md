@@ -78,6 +78,7 @@ The record:
 - A change to a board that isn't ticked there doesn't hold up the others, but has to be read if that board is then ticked. That includes its being added to the lab. A rewording has to be confirmed once, for all the boards.
 - A retired board is left out of every answer, and has to be returned to service before anything else about it can change.
 - An archived build is left off the overview and the boards' screens, but its own screen still says which boards suit it.
+- At 360 pixels or wider, the overview's Build column takes at most half of the table's visible width. A long name or version wraps, and so does a long name of a board.
 - Boards that need work are listed quickest first, by the minutes that were estimated for each modification.
 - Saving a board's details as they already are changes nothing, so it isn't logged or refused.
 - Only an admin can rename someone, and the log then shows the new name.

@@ -117,6 +117,12 @@ a.sheet-link { color: var(--primary-text); font-weight: 550 }
 /* The overview */
 .matrix :is(th, td):not(:first-child) { padding-inline: .35rem; text-align: center }
 .matrix thead th:not(:first-child) { font: 600 .8rem var(--silkscreen) }
+
+/* The Build column is pinned, so no title may widen it, and a board's name has to fit beside it. */
+.matrix :is(th, td):first-child { width: 40% }
+.matrix .titled { min-width: min(8rem, 36vw); contain: inline-size; overflow-wrap: anywhere }
+.matrix thead th:not(:first-child) > * { display: inline-block; width: max-content; max-width: min(9rem, 40vw); padding-block: .3rem; white-space: normal; overflow-wrap: anywhere }
+
 .pad { display: inline-grid; place-items: center; box-sizing: border-box; width: 1.9rem; height: 1.9rem; border: 1px solid var(--border); border-radius: 50%; color: var(--muted-foreground); text-decoration: none; vertical-align: middle }
 .pad.runs { border-color: var(--primary); background: var(--primary); color: var(--primary-foreground) }
 .pad.cant, .legend .pad.cant { width: auto; padding-inline: .4rem; border-color: transparent; border-radius: var(--radius); background: light-dark(#fde8e6, #4a1a16); color: light-dark(#b3261e, #ffa79e); font-size: .8rem; font-weight: 600 }
@@ -124,7 +130,6 @@ a.pad:hover { outline: 2px solid var(--copper) }
 .titled > .none-suit { color: var(--copper); font-weight: 600 }
 .legend { gap: .5rem 1.5rem; font-size: .9em }
 .legend .pad { width: 1.5rem; height: 1.5rem; margin-inline-end: .5rem }
-.matrix .titled { min-width: 8rem }
 .trace > .news { display: grid; grid-template-columns: 6.5rem 1fr; gap: .75rem; align-items: start }
 
 @media (max-width: 40rem) {
