@@ -3,8 +3,11 @@ import test_tabs { css }
 import server/scenarios
 import ./account { signed_in }
 import ./boards
-import ./lab { add_board, hardware_engineer, stocked_lab }
+import ./lab {
+  add_board, board_details, hardware_engineer, register_build, related_lab, seen_at, stocked_lab,
+}
 import ./main { play }
+import ./records { Name }
 
 with scenarios, test_tabs
 
@@ -14,6 +17,22 @@ test "a board can't be named only U+200B, though a name may have one" {
     expect add_board(hana, "\u{200b}") fails e and e.field == "name"
     _ = add_board(hana, "EVT-5\u{200b}")
     expect hana.send(Server.boards.list()).map(it => it.details.name) == ["EVT-5\u{200b}"]
+  })
+}
+
+test "a blank braille pattern or a control character doesn't free a name or a version" {
+  extra = each("\u{2800}", "\u{1}", "\u{7f}")
+  play(() => {
+    lab = related_lab()
+    (twin, taken) = (Name("EVT-1{extra}"), "Another board already has that name.")
+    expect add_board(lab.hana, twin) fails e and e.message == taken
+    expect lab.hana.send(Server.boards.update(lab.evt_2, seen_at(2), board_details(twin))) fails e
+      and e.message == taken
+    expect register_build(lab.finn, Name("1.0{extra}")) fails e
+      and e.message == "That version of hub is already registered."
+
+    _ = add_board(lab.hana, Name("EVT-9{extra}"))
+    expect add_board(lab.hana, "EVT-9") fails e and e.message == taken
   })
 }
 
