@@ -21,6 +21,16 @@ test "nothing that leaves no mark makes a name different, wherever it's put" {
   }
 }
 
+test "of all the characters, just those that look blank by themselves leave a name the same" {
+  for code in 0..=0x10ffff {
+    extra = Char.of(code) else continue
+    is_blank = looks_blank("{extra}")
+    for name in ["{extra}EVT-1", "EVT{extra}-1", "EVT-1{extra}"] {
+      expect (name_key(name) == name_key("EVT-1")) == is_blank
+    }
+  }
+}
+
 test "any further letter, digit or sign makes a name different" (before: Text, after: Text) {
   for extra in "aZ0.-_é板".chars {
     expect name_key("{before}{extra}{after}") != name_key("{before}{after}")
