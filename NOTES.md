@@ -59,7 +59,7 @@ The record:
 - The relations that count are those at the moment of saving. A tick survives a change to them, and keeps its verb.
 - A modification's *wording* is its title and its two sets of instructions, and not its minutes, purpose or relations. Its screen has the earlier ones, newest first, with who wrote each and when. One that's put back is a new wording, and one from before wordings were kept is credited to the modification's last editor, or else its definer.
 - A permanent modification's first undo instructions make a new wording, but mark no entry or board. A step of it that's ticked at the time still has to be confirmed.
-- No two boards share a name, and no two builds share a name and a version. Case, spaces of any kind and invisible characters don't make a name different. "hub debug" 1.0 and "hub" "debug 1.0" are two builds.
+- No two boards share a name, and no two builds share a name and a version. Case doesn't make a name or a version different, and nor does any character that counts as blank by itself: a space of any kind, an invisible or a control character, or the blank braille pattern. "hub debug" 1.0 and "hub" "debug 1.0" are two builds.
 - Any firmware engineer can correct a build's needs. The build shows who edited it last, but not what it said before. Archiving isn't signed.
 - A name, a version or a title that has only spaces and invisible characters is refused as a blank one is, and so is such a name for a person. One that was saved earlier stays, and has to be replaced when its record is next edited.
 - If two people edit a build at once, their needs are merged one modification at a time. The later is stopped once, and is asked about any that both have changed, by its name and with the other's choice.

@@ -12,22 +12,20 @@ pub type Note = Text where it.char_count() <= 1_000, "Keep this to 1,000 charact
 pub type Name = Text
   where not unicode.trim(it).is_empty() and it.char_count() <= 40, "Enter from 1 to 40 characters."
 
-// Names that have the same key count as the same name. One that's pasted may have any kind of
-// space in it, or characters that aren't drawn at all.
+// A name that's pasted may have any kind of space in it, or characters that aren't drawn at all.
+// U+2800 is the braille pattern with no dots.
+fn is_unseen(c: Char) -> Bool {
+  c.is_space() or unicode.is_default_ignorable(c) or c.is_unsafe_to_print() or c == '\u{2800}'
+}
+
+// Names that have the same key count as the same name.
 pub fn name_key(name: Str) -> Text {
-  drawn = unicode.split_where(name, c => c.is_space() or unicode.is_default_ignorable(c))
-  unicode.name_key(drawn.join(""))
+  unicode.name_key(unicode.split_where(name, is_unseen).join(""))
 }
 
-// Whether a name has nothing to see. U+2800 is the braille pattern with no dots. The types of names
-// can't ask this, since rows that were saved with such a name still have to be read.
-pub fn looks_blank(name: Str) -> Bool {
-  drawn = unicode.trim_where(name, c => {
-    c.is_space() or unicode.is_default_ignorable(c) or c.is_unsafe_to_print() or c == '\u{2800}'
-  })
-
-  drawn.is_empty()
-}
+// Whether a name has nothing to see. The types of names can't ask this, since rows that were saved
+// with such a name still have to be read.
+pub fn looks_blank(name: Str) -> Bool { unicode.trim_where(name, is_unseen).is_empty() }
 
 // `message` is the one that the field's type has for a blank entry.
 pub fn check_visible(name: Str, field: Str, message: Str = "Enter from 1 to 40 characters.") {
