@@ -14,25 +14,31 @@ pub fn on_board(
   clashes: Set<(Int, Int)>,
   board: Set<Int>,
 ) -> List<Breach> {
-  claim every one: Int {
-    every other: Int {
-      result.has(:missing_base(one, other))
-        == (built_on.has((one, other)) and board.has(one) and not board.has(other))
+  claim result.is_empty()
+    == ((every (top, base) in built_on { board.has(base) or not board.has(top) })
+      and (every (one, other) in clashes { not (board.has(one) and board.has(other)) }))
+
+  // It names no modification that isn't in the way, and leaves out none that is.
+  claim every breach in result {
+    match breach {
+      :missing_base(top, base) =>
+        built_on.has((top, base)) and board.has(top) and not board.has(base)
+      :clash(one, other) => clashes.has((one, other)) and board.has(one) and board.has(other)
     }
   }
 
-  claim every one: Int {
-    every other: Int {
-      result.has(:clash(one, other))
-        == (clashes.has((one, other)) and board.has(one) and board.has(other))
-    }
+  claim every (top, base) in built_on {
+    if board.has(top) and not board.has(base) { result.has(:missing_base(top, base)) }
   }
 
-  unsupported =
-    built_on.keys().sorted().filter(((top, base)) => board.has(top) and not board.has(base))
-  clashing = clashes.keys().sorted().filter(((one, other)) => board.has(one) and board.has(other))
-  unsupported.map(((top, base)) => Breach.missing_base(top, base))
-    + clashing.map(((one, other)) => Breach.clash(one, other))
+  claim every (one, other) in clashes {
+    if board.has(one) and board.has(other) { result.has(:clash(one, other)) }
+  }
+
+  unsupported = built_on.filter(((top, base)) => board.has(top) and not board.has(base))
+  clashing = clashes.filter(((one, other)) => board.has(one) and board.has(other))
+  unsupported.keys().sorted().map(((top, base)) => Breach.missing_base(top, base))
+    + clashing.keys().sorted().map(((one, other)) => Breach.clash(one, other))
 }
 
 pub fn in_words(breaches: [Breach]) -> Text {
