@@ -1,7 +1,7 @@
 # Notes
 
 ## Open questions about the spec
-- **On Apply to boards, what becomes of a tick when someone else changes that board first?** If they log work on the same modification, the tick is dropped, as on any checklist, and nothing is saved until their entry has been read. If they retire the board, it stays listed and ticked, and saving is refused until it's unticked. The alternative is to keep the tick in both cases.
+None.
 
 ## Rules that must always hold
 Who may do what:
@@ -75,6 +75,7 @@ The record:
 - A tick is dropped once anyone logs work on its modification, even if they then reverse that.
 - Apply to boards lists the boards in service that don't have the modification, in order of name, with none ticked. Each that would be unsound says so, ticked or not, and names the modifications in the way. Each ticked one says which current builds it would stop running. It only applies, and saving with no board ticked is refused, even with a note.
 - Each board that's ticked there gets one ordinary entry, and they all have the same note, author and time. A refusal keeps the ticks and the note, and names each board in the way: one that has changed since the checklist was loaded, is retired, has the modification or would be unsound.
+- Someone else's work on that modification drops a board's tick, and nothing is saved until their entry has been read. A ticked board that's retired stays listed and ticked, and saving is refused until it's unticked.
 - A change to a board that isn't ticked there doesn't hold up the others, but has to be read if that board is then ticked. That includes its being added to the lab. A rewording has to be confirmed once, for all the boards.
 - A retired board is left out of every answer, and has to be returned to service before anything else about it can change.
 - An archived build is left off the overview and the boards' screens, but its own screen still says which boards suit it.

@@ -4,7 +4,7 @@ A log of hand modifications to prototype circuit boards, which tells firmware en
 
 Hardware engineers define modifications, and record applying and undoing them. Firmware engineers register builds, with what each requires and forbids. The overview sets every build against every board. Where a board doesn't suit, its *bench sheet* has the steps, their instructions, the time they'll take and the builds that the board would stop running. It can be printed, or ticked off into the board's log. When a fix goes on several boards, **Apply to boards** on the modification's screen logs it on them all at once, with one note. NOTES.md has the rules, and the open questions.
 
-A modification can be *built on* others, *clash* with others, or be *permanent*. A board is *sound* if it has everything that its modifications are built on, and no two that clash, and every board in service is. The bench work is the least that leaves a board suitable and sound, and where no work would do, the screens say "Can't". A permanent modification that was logged by mistake can be struck off.
+A modification can be *built on* others, *clash* with others, or be *permanent*. A board is *sound* if it has everything that its modifications are built on, and no two that clash, and every board in service is. The bench work is the least that leaves a board suitable and sound, and where no work would do, the screens say "Can't". Every checklist warns, before anything is saved, of work that would leave a board unsound. A permanent modification that was logged by mistake can be struck off.
 
 A relation that's added while a board is retired can leave it unsound. It then can't return to service, and a retired board takes no work. The way round is to lift the relation, return the board, rework it, and put the relation back.
 
@@ -37,15 +37,17 @@ What the server sends to the screens (src/overview.stet, src/matching.stet, src/
 - A build's boards and a board's builds come quickest first, with "Can't" last.
 - The builds that work is said to lose are just the current ones that the board runs now, and then wouldn't. A "Can't" sheet has none.
 - A build's screen gets a warning exactly when no sound board could meet its needs.
-- A board's form or sheet gets the board as it's saved, with its revision, and the author and time of its latest entry. Each step says which wording it's from.
+- A board's form or sheet gets the board as it's saved, with its revision, the author and time of its latest entry, and the lab's relations. Each step says which wording it's from.
 - A build's form requires and forbids just what's saved.
 - Each step of a log entry gets the title of the wording that it was logged under. It's marked exactly when the wording has changed since, unless the only change was to add its first undo instructions.
-- Apply to boards gets the modification's present title, instructions and permanence, and each board once, with its name and revision. A board is marked as offered exactly when it's in service and hasn't the modification, and comes with just the current builds that it would stop running.
+- Apply to boards gets the modification's present title, instructions and permanence, and each board once, with its name and revision. A board is marked as offered exactly when it's in service and hasn't the modification, and comes with just the current builds that it would stop running. It has a warning exactly when it would be unsound with the modification.
 - A modification's screen gets every wording, newest first, with its author and time.
 
-The checklists (site/src/checklist.stet and site/src/batch_reading.stet):
+The checklists (site/src/checklist.stet, site/src/batch_reading.stet and share/breaches.stet):
 - A board's list is the server's steps in their order, below any that were ticked and are no longer offered.
 - The work to be saved is just the steps that are listed and ticked.
+- Given the board and the relations that the screen has, a piece of work gets a warning exactly when it would leave that board unsound. Passing it the ticked work, and drawing the warning, are only tested.
+- The relations that are found to be broken are just those that would be. Putting them into words is only tested.
 - Apply to boards picks every ticked board for saving. It picks no other, unless work on that modification has been logged there and you haven't read it yet. Finding that work is only tested. So is making the request from the picked boards, and that unread work gets it refused.
 
 Each mutation of the lab (src/boards.stet, src/builds.stet and src/mods.stet):
@@ -99,9 +101,12 @@ The call for joining without an invitation always fails (src/account.stet). Swit
 ## What's only tested
 - What the screens draw. src/screens.tests reads the overview, both kinds of screen and every bench sheet, for all the boards and builds that three unrelated modifications allow. With relations, src/answers.tests and src/permanence.tests read one lab's screens, and a sheet's reasons and warnings in print.
 - What a refusal or a "Can't" names, and the relations on a modification's screen.
+- That each checklist's warning names the modifications in the way, and follows the ticks, the boards and the relations. src/warnings.tests compares generated sittings with the relations as they're saved.
+- That Enter in a relation's picker never saves its form.
+- That the overview's Build column takes at most half of the table, and that each board fits beside it. src/overview.tests measures that in Chromium, from 360 to 1,920 pixels.
 - That planning ends, and doesn't panic. src/search.tests compares generated labs and days with a search of every board that five modifications allow.
 - That a tick keeps its verb when a relation changes, and that only the Record work screen offers Strike off. The server can't tell which screen a request is from.
-- That each form sends what was entered, with the revision and the wordings that it was begun with, until the person has read or confirmed what changed. src/unread.tests tries each form that alters a board through a reload, Back and a new tab.
+- That each form sends what was entered, with the revision and the wordings that it was begun with, until the person has read or confirmed what changed. src/unread.tests tries each form that alters a board through a reload, Back and a new tab, and through generated visits while someone else moves the board.
 - That Apply to boards names each board in the way and keeps its ticks and note, and what it does when a ticked board is changed, retired or given the modification meanwhile (src/batches.tests and src/batch_screen.tests).
 - That a checklist shows both wordings, which modifications a board's screen marks, and that a sheet prints its latest entry.
 - Which ticks still count, and which work a sheet warns of, as the board and the build change under it. src/sittings.tests compares generated sittings with a paper sheet.
@@ -109,7 +114,7 @@ The call for joining without an invitation always fails (src/account.stet). Swit
 - That every link has an address, that the sidebar's lead to their screens, and that its avatar is given light colors. How those look was only checked by eye.
 - The log as it's read back, and that ordinary changes don't panic. src/notebook.tests compares generated days with a plain model.
 - The lists of boards, builds and modifications, a build's needs as they're shown, where a modification is used, and the order of names.
-- That case, spaces and invisible characters don't make a name different, and that a name with nothing else looks blank.
+- That case, spaces and invisible characters don't make a name different, and that a name with nothing else looks blank. src/records.tests checks, for every character, that those two rules agree.
 - Signing in and invitations, that visitors see nothing, and that only admins see email addresses.
 - Several people saving at once, lost replies, crashes and restarts.
 
@@ -133,7 +138,9 @@ For a hosting service, run `stet release --verify --target x86_64-linux-gnu` and
 - ADMIN_EMAIL and ADMIN_PASSWORD add an admin. Use an address that's yours, since its mail can reset the password. If no admin can sign in, a new address adds another.
 - SMTP is the mail relay's HOST:PORT, and SMTP_LOGIN is user:password@HOST if it needs a login. MAIL_FROM is the sender's address, and SITE_URL is where a mail's links lead.
 
-A release won't start on data in which two boards, or two builds, have what it counts as the same name. Its log has their ids. Rename one in the release that saved them.
+A release won't start on data in which two boards, or two builds, have what it counts as the same name. Its log has their ids. Rename one in the release that saved them. Earlier releases accepted two names or versions that differ only by a control character or the blank braille pattern, and this one counts them as the same.
+
+An unsaved edit to a board that an earlier release left on someone's device may not say what they had read. They're then asked to read the board's whole log before it's saved.
 
 A lab that was saved before wordings were kept opens as it was. Once this release has saved an edit or some work, going back to that one takes a backup.
 
