@@ -236,7 +236,12 @@ test "an edit that comes back without saying what had been read waits until the 
       old_draft.replace("BOARD", desk.lab.evt_1),
       is_heard: false,
     )
+
+    // It may still be matched when the form opens, and only then come to differ.
+    if each(false, true) { desk.let_hugo_move(:shelf) }
     _ = desk.go(trip)
+    desk.let_hugo_move(:bench)
+    wait(3s)
     for _ in 0..2 {
       expect desk.tab.value("Location") == "Shelf"
       expect desk.tab.count(css(".changed .entry")) == desk.revision() and not desk.saves()

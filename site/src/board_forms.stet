@@ -55,21 +55,17 @@ view EditBoard(id: Text) at "/boards/{id}/edit" in Shell {
   live differs = @draft.details.value() != @details
   var has_differed = false
 
-  // Typing is over if it stops differing while the form is open, as at "Use theirs".
-  task forget_reading {
-    restart on @differs
+  task follow_fields {
+    restart on @differs, @draft.so_far.is_on()
 
     // Someone else's change only reaches the fields after the draw that brings it.
     await next_draw()
+
+    // Typing is over if it stops differing while the form is open, as at "Use theirs".
     if @has_differed and not @differs { @draft.so_far.set(none) }
     @has_differed = @differs
-  }
 
-  // If typing comes back with no Reading, as an earlier release could leave it, nothing counts as
-  // read.
-  task distrust_old_draft {
-    restart on @draft.details.value()
-
+    // An earlier release could leave typing with no Reading. Nothing then counts as read.
     if @differs and not @draft.so_far.is_on() and drafts.exists("board") {
       @so_far.revision = 0
       @draft.so_far.set(@so_far)
