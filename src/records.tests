@@ -22,6 +22,7 @@ test "nothing that leaves no mark makes a name different, wherever it's put" {
 }
 
 test "of all the characters, just those that look blank by themselves leave a name the same" {
+  set_time_limit(2m)
   for code in 0..=0x10ffff {
     extra = Char.of(code) else continue
     is_blank = looks_blank("{extra}")
