@@ -3,8 +3,8 @@ import calls { Edit }
 import test_tabs { css }
 import server/scenarios
 import ./lab {
-  add_board, build_details, define_mods, firmware_engineer, hardware_engineer, seen_at, stocked_lab,
-  work,
+  add_board, build_details, define_mods, firmware_engineer, hardware_engineer, related_lab, seen_at,
+  stocked_lab, work,
 }
 import ./main { play }
 import ./boards
@@ -77,5 +77,22 @@ test "when a build or a modification was made and edited can be read without a m
       == ["Registered by Finn on Mar 1, 2027, 9:00 AM · Edited by Finn on Mar 3, 2027, 9:00 AM"]
     tab.visit("/mods/1")
     expect tab.texts(css(".credits")) == ["Defined by Hana on Mar 1, 2027, 9:00 AM"]
+  })
+}
+
+test "an edit's entry has a line for each detail that was removed, changed or set" {
+  play(() => {
+    lab = related_lab()
+    tab = lab.hana.open_tab("/boards/{lab.evt_1}/edit")
+    tab.type("Location", "")
+    tab.click("Save")
+    expect tab.texts(css(".event"))[0] == "Location “Bench 1” removed"
+
+    tab.click("Edit")
+    for (field, text) in [("Design", "Rev B"), ("Location", "Shelf")] { tab.type(field, text) }
+    tab.click("Save")
+    events = tab.texts(css(".event"))
+    expect events.size == 4
+      and events[0] == "Design changed from “Rev A” to “Rev B” Location set to “Shelf”"
   })
 }

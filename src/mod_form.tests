@@ -80,6 +80,17 @@ test "Enter after a mistyped clash keeps the form, and after the right one picks
   })
 }
 
+test "clicking Define after a mistyped clash defines the modification without it" {
+  play(() => {
+    tab = related_lab().hana.open_tab("/mods/new")
+    fill_in(tab)
+    tab.type("Clashes with", "Crystl")
+    expect tab.is_visible(no_match)
+    tab.click("Define")
+    expect tab.texts(css("h1")) == ["M8 Shield"] and relations_on(tab, 8) == ["", "", ""]
+  })
+}
+
 test "Enter after a mistyped base doesn't save an edit" {
   play(() => {
     lab = related_lab()

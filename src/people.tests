@@ -1,5 +1,5 @@
 import tasks
-import test_tabs { open_tab }
+import test_tabs { BrowserTab, css, open_tab }
 import server/scenarios { TestClient, anonymous, checkpoint }
 import ../share/disciplines { Discipline }
 import ./account { mailed_code, signed_in }
@@ -55,6 +55,44 @@ test "an admin invites an engineer, changes what they do, and disables them"
     office.click("Manage ann@example.com")
     office.click("Disable")
     expect ann.send(Server.people.list()) fails e and e.kind is :signed_out
+  })
+}
+
+fn invite_by_form(office: BrowserTab, name: Str, discipline: Discipline) {
+  office.click("Invite someone")
+  office.type("Their name", name)
+  office.type("Their email", "cy@example.com")
+  for press in [discipline.title, "Invite"] { office.click(press) }
+}
+
+fn people_on(office: BrowserTab) -> List<Text> { office.texts(css("tbody td:nth-child(-n+2)")) }
+
+test "inviting an address again replaces the name and what they do" with scenarios, test_tabs {
+  play(() => {
+    office = signed_in("admin").open_tab("/people")
+    invite_by_form(office, "Cy", :hardware)
+    invite_by_form(office, "Di", :firmware)
+    expect people_on(office) == ["Admin Admin", "admin@example.com", "Di Invited", "cy@example.com"]
+    expect office.is_checked("Di is a firmware engineer")
+    expect not office.is_checked("Di is a hardware engineer")
+  })
+}
+
+test "withdrawing an invitation ends its link, and frees its address" with scenarios, test_tabs {
+  play(() => {
+    (office, since) = (signed_in("admin").open_tab("/people"), checkpoint())
+    invite_by_form(office, "Cy", :hardware)
+    code = mailed_code("cy", since)
+    for press in ["Manage cy@example.com", "Withdraw invitation"] { office.click(press) }
+    expect people_on(office) == ["Admin Admin", "admin@example.com"]
+
+    tab = open_tab("/reset#{code}")
+    tab.type("Password", "a-password")
+    tab.click("Set password")
+    expect tab.is_visible("This link has been used or has expired.")
+
+    invite_by_form(office, "Cy", :hardware)
+    expect people_on(office) == ["Admin Admin", "admin@example.com", "Cy Invited", "cy@example.com"]
   })
 }
 

@@ -2,7 +2,7 @@
 import test_tabs { css }
 import server/scenarios { kill, start, wait }
 import ./boards
-import ./lab { edit_mod, mods_on, record, register_build, related_lab, set_permanent, work }
+import ./lab { edit_mod, mods_on, record, register_build, relate, related_lab, set_permanent, work }
 import ./main { play }
 import ./records { Undoing }
 
@@ -168,5 +168,16 @@ test "a sheet that becomes Can't keeps its ticks and note, and saves those that 
     tab.visit("/builds/{lab.v2}/on/{lab.evt_1}")
     expect tab.texts(css(".checklist li"))[0]
       == "Undo M7 Trim caps 3 min Built on M2, which has to come off Remove Trim caps."
+  })
+}
+
+test "a sheet is Can't if something permanent clashes with what the build needs, and names both" {
+  play(() => {
+    lab = related_lab()
+    relate(lab.hana, 6, clashes: [1])
+    build = register_build(lab.finn, "4.0", required: [1])
+    tab = lab.hana.open_tab("/builds/{build}/on/{lab.evt_2}")
+    expect tab.texts(css("h2, .alert, .step"))
+      == ["Can't", "M6 is permanent, and it clashes with M1, which the build needs."]
   })
 }
