@@ -275,6 +275,11 @@ test "taking back a slip leaves the caret where it was" {
   })
 }
 
+test "Back doesn't bring back an edit that ended when someone else saved the same" {
+  visit = Visit { deeds: [:enter(:shelf), :move(:shelf)], trip: :back, moved_to: :bench }
+  play(() => run_visits(:edit_board, [visit]))
+}
+
 // ## Generated visits to a form
 
 // There are few, so that Hana and Hugo often choose the same.

@@ -11,7 +11,8 @@ import ../../src/boards
 import ../../src/history
 import ../../src/records { Note }
 import ./batch_reading { BatchReading, BoardMark }
-import ./changed_notice { UnreadEntries }
+import ./changed_notice { ChangedNotice }
+import ./keep_reading { KeepReading }
 import ./layout { Shell }
 import ./parts { ModNumber, OnlyFor }
 import ./reworded_notice { RewordedNotice }
@@ -48,19 +49,6 @@ view BatchForm(batch: Batch, edit so_far: BatchReading, on.close) {
   live listed = batch.boards.filter(board => board.is_offered or @to_send.has(board.id))
   live has_entries = not @to_send.is_empty() or @draft.note.text() != ""
 
-  // As in `ChangedNotice`, whatever brings the entries back brings what had been read too.
-  task restore {
-    restart on @draft.so_far
-
-    if @draft.so_far.value() is some(restored) { @so_far = restored }
-  }
-
-  task keep {
-    restart on @so_far, @has_entries
-
-    @draft.so_far.set(if @has_entries { @so_far } else { none })
-  }
-
   fn set_tick(board: Candidate, is_ticked: Bool) {
     @draft.marks.retain(other => other.id.text() != board.id)
     if is_ticked {
@@ -85,6 +73,12 @@ view BatchForm(batch: Batch, edit so_far: BatchReading, on.close) {
     }
   >
     <drafts.Autosave name="batch"/>
+    <KeepReading
+      so_far={edit @so_far}
+      has_entries={@has_entries}
+      kept={@draft.so_far.value()}
+      on.keep={@draft.so_far.set(value)}
+    />
     if batch.boards.all(board => board.is_retired) {
       <p class="alert">"There are no boards in service."</p>
     } else if not batch.boards.any(board => board.is_offered) {
@@ -171,7 +165,7 @@ view BoardNews(board: Candidate, edit so_far: BatchReading) {
   live log = Server.history.of_board(board.id)
 
   if @log is some(entries) {
-    <UnreadEntries
+    <ChangedNotice
       log={entries}
       since={@so_far.revision_of(board.id)}
       board_name={board.name}

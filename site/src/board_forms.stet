@@ -7,6 +7,7 @@ import ../../src/bench
 import ../../src/boards
 import ../../src/records { BoardDetails }
 import ./changed_notice { ChangedNotice }
+import ./keep_reading { KeepReading }
 import ./layout { Field, Shell }
 import ./parts { OnlyFor }
 import ./reading { Reading }
@@ -36,8 +37,6 @@ view NewBoard() at "/boards/new" in Shell {
   </OnlyFor>
 }
 
-// If someone else saves the same text while the form is closed, the typing can't be seen, but comes
-// back if they change that field again. So a form that opens with no difference keeps its `so_far`.
 data Correction { details: BoardDetails, so_far: Reading? = none }
 
 // A field follows what's saved until it's typed in, so it won't put back what someone else changed.
@@ -49,11 +48,15 @@ view EditBoard(id: Text) at "/boards/{id}/edit" in Shell {
 
   // allow(unchecked-edit): The revision refuses this if the board has changed at all.
   var draft = Draft.of(Correction { details: @details })
+  live differs = @draft.details.value() != @details
+
+  // Typing ends if the fields stop differing while the form is open, as at "Use theirs". If someone
+  // else saves the same text while it's closed, the typing is only hidden, until they change that
+  // field again.
+  var is_typing = false
 
   // What was saved when the typing began, unless that was on an earlier visit.
   var typed_over: BoardDetails? = none
-  live differs = @draft.details.value() != @details
-  var has_differed = false
 
   task follow_fields {
     restart on @differs, @draft.so_far.is_on()
@@ -61,15 +64,16 @@ view EditBoard(id: Text) at "/boards/{id}/edit" in Shell {
     // Someone else's change only reaches the fields after the draw that brings it.
     await next_draw()
 
-    // Typing is over if it stops differing while the form is open, as at "Use theirs".
-    if @has_differed and not @differs { @draft.so_far.set(none) }
-    @has_differed = @differs
-
     // An earlier release could leave typing with no Reading. Nothing then counts as read.
-    if @differs and not @draft.so_far.is_on() and drafts.exists("board") {
-      @so_far.revision = 0
-      @draft.so_far.set(@so_far)
-    }
+    if @differs and not @draft.so_far.is_on() and drafts.exists("board") { @so_far.revision = 0 }
+    @is_typing = @differs
+  }
+
+  // This doesn't wait for `KeepReading`. If a keystroke changed only its field, Back would type it
+  // in again, under a new Reading, even after the typing had ended (stet doc WEB.typing).
+  fn begin_typing() {
+    if not @draft.so_far.is_on() { @typed_over = @details }
+    @draft.so_far.set(@so_far)
   }
 
   fn save(entered: Correction) {
@@ -85,10 +89,9 @@ view EditBoard(id: Text) at "/boards/{id}/edit" in Shell {
       key={id}
       on.input={
         if @differs {
-          if not @draft.so_far.is_on() { @typed_over = @details }
-          @draft.so_far.set(@so_far)
+          begin_typing()
         } else if @typed_over != @details {
-          // Only a reset erases typing that has been matched. It also moves the caret.
+          // Only a reset erases typing that's hidden. It also moves the caret.
           form.reset()
         }
       }
@@ -99,12 +102,17 @@ view EditBoard(id: Text) at "/boards/{id}/edit" in Shell {
       }
     >
       <drafts.Autosave name="board"/>
+      <KeepReading
+        so_far={edit @so_far}
+        has_entries={@is_typing}
+        kept={@draft.so_far.value()}
+        on.keep={@draft.so_far.set(value)}
+      />
       <BoardFields details={edit @draft.details}/>
       <ChangedNotice
         log={@on_bench.log}
-        so_far={edit @so_far}
-        kept={edit @draft.so_far}
-        has_entries={@draft.so_far.is_on()}
+        since={@so_far.revision}
+        on.read={@so_far.revision = value}
       />
       <footer>
         <button

@@ -7,6 +7,7 @@ import ../../src/bench
 import ../../src/boards
 import ../../src/records { Note }
 import ./changed_notice { ChangedNotice }
+import ./keep_reading { KeepReading }
 import ./layout { Shell }
 import ./parts { OnlyFor }
 import ./reading { Reading }
@@ -42,12 +43,17 @@ view ServiceScreen(id: Text) at "/boards/{id}/service" in Shell {
       }
     >
       <drafts.Autosave name="service"/>
+      <KeepReading
+        so_far={edit @so_far}
+        has_entries={@draft.note.text() != ""}
+        kept={@draft.so_far.value()}
+        on.keep={@draft.so_far.set(value)}
+      />
       <div><label>"Why" <textarea value={edit @draft.note}></textarea></label></div>
       <ChangedNotice
         log={@on_bench.log}
-        so_far={edit @so_far}
-        kept={edit @draft.so_far}
-        has_entries={@draft.note.text() != ""}
+        since={@so_far.revision}
+        on.read={@so_far.revision = value}
       />
       <footer>
         <button

@@ -11,6 +11,7 @@ import ../../src/matching
 import ../../src/records { Note }
 import ./changed_notice { ChangedNotice }
 import ./checklist { Mark, tick_for }
+import ./keep_reading { KeepReading }
 import ./parts { ModNumber }
 import ./reading { Reading }
 import ./reworded_notice { RewordedNotice }
@@ -87,6 +88,12 @@ pub view WorkForm(
     }
   >
     <drafts.Autosave name={draft_name}/>
+    <KeepReading
+      so_far={edit @so_far}
+      has_entries={@has_ticks or @draft.remark.text() != ""}
+      kept={@draft.so_far.value()}
+      on.keep={@draft.so_far.set(value)}
+    />
     <ul class="checklist">
       for step in @listed key "{step.verb.name} {step.mod.number}" {
         is_ticked = @ticks.has(tick_for(step))
@@ -134,12 +141,7 @@ pub view WorkForm(
         ></textarea>
       </label>
     </div>
-    <ChangedNotice
-      log={on_bench.log}
-      so_far={edit @so_far}
-      kept={edit @draft.so_far}
-      has_entries={@has_ticks or @draft.remark.text() != ""}
-    />
+    <ChangedNotice log={on_bench.log} since={@so_far.revision} on.read={@so_far.revision = value}/>
     <footer>
       <button
         type="button"
