@@ -16,7 +16,7 @@ import ./keep_reading { KeepReading }
 import ./layout { Shell }
 import ./parts { ModNumber, OnlyFor }
 import ./reworded_notice { RewordedNotice }
-import ./work_form { StepHeading, StepInstructions, StepNotes }
+import ./step_views { StepHeading, StepInstructions, StepNotes }
 
 // What has been entered and not yet saved, which outlasts a reload.
 data Sitting { marks: List<BoardMark> = [], note: Note = "", so_far: BatchReading? = none }

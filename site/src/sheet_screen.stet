@@ -8,10 +8,12 @@ import ../../src/account
 import ../../src/bench
 import ../../src/labels { Step }
 import ./layout { Shell }
+import ./lost_builds { LostBuilds }
 import ./parts { BackLink }
 import ./reading { Reading }
+import ./step_views { StepHeading, StepInstructions, StepNotes }
 import ./words
-import ./work_form { LostBuilds, StepHeading, StepInstructions, StepNotes, WorkForm }
+import ./work_form { WorkForm }
 
 view SheetScreen(build_id: Text, board_id: Text) at "/builds/{build_id}/on/{board_id}" in Shell {
   live me = await Server.account.me()

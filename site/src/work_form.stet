@@ -3,19 +3,17 @@ import drafts
 import editing { Draft }
 import widgets/toasts
 import ../../share/breaches
-import ../../share/fit { Work }
 import ../../src/bench { Bench }
 import ../../src/boards
 import ../../src/labels { Step }
-import ../../src/matching
 import ../../src/records { Note }
 import ./changed_notice { ChangedNotice }
 import ./checklist { Mark, tick_for }
 import ./keep_reading { KeepReading }
-import ./parts { ModNumber }
+import ./lost_builds { LostBuilds, LostByWork }
 import ./reading { Reading }
 import ./reworded_notice { RewordedNotice }
-import ./words
+import ./step_views { StepHeading, StepInstructions, StepNotes }
 
 // What has been entered and not yet saved, which outlasts a reload.
 data Sitting {
@@ -155,40 +153,4 @@ pub view WorkForm(
       <button class="primary">"Save to the log"</button>
     </footer>
   </form>
-}
-
-view LostByWork(board_id: Text, work: Work) {
-  live lost = Server.matching.builds_lost(board_id, work)
-
-  if @lost is some(titles) { <LostBuilds titles={titles}/> }
-}
-
-pub view LostBuilds(titles: [Text]) {
-  if not titles.is_empty() {
-    <p class="alert warning long-form lost">
-      "After this work, the board will no longer run {titles.join(" or ")}."
-    </p>
-  }
-}
-
-pub view StepHeading(step: Step) {
-  <span class="step">
-    <span class="verb {step.verb.name}">{step.verb.to_do}</span>
-    <ModNumber number={step.mod.number}/>
-    <span class="title">{step.mod.title}</span>
-    if step.procedure is some(procedure) {
-      <span class="muted">{words.duration(procedure.minutes)}</span>
-    }
-  </span>
-}
-
-pub view StepNotes(step: Step) {
-  if step.reason is some(why) { <p class="reason">{words.reason(why)}</p> }
-  if words.caution(step.verb, step.is_permanent) is some(caution) {
-    <p class="caution">{caution}</p>
-  }
-}
-
-pub view StepInstructions(step: Step) {
-  if step.procedure is some(procedure) { <p class="prose">{procedure.instructions}</p> }
 }
