@@ -31,19 +31,19 @@ fn is_work_on(event: Event, number: Int) -> Bool {
 
 // A checklist has the steps that it offers, such as a sheet's plan. Above those go any that were
 // ticked before they stopped being offered.
-pub fn for_sheet(planned: [Step], possible: [Step], ticks: [Tick]) -> List<Step> {
-  spec above = result.size - planned.size
-  claim above >= 0 and result[above..] == planned
+pub fn listed_steps(offered: [Step], possible: [Step], ticks: [Tick]) -> List<Step> {
+  spec above = result.size - offered.size
+  claim above >= 0 and result[above..] == offered
   claim every step in result[..above] {
-    ticks.has(tick_for(step)) and not has_step(planned, tick_for(step))
+    ticks.has(tick_for(step)) and not has_step(offered, tick_for(step))
   }
 
   claim every step in possible {
     if ticks.has(tick_for(step)) { has_step(result, tick_for(step)) }
   }
 
-  possible.filter(step => ticks.has(tick_for(step)) and not has_step(planned, tick_for(step)))
-    + planned
+  possible.filter(step => ticks.has(tick_for(step)) and not has_step(offered, tick_for(step)))
+    + offered
 }
 
 fn has_step(steps: [Step], tick: Tick) -> Bool { steps.any(step => tick_for(step) == tick) }

@@ -7,8 +7,9 @@ import router
 import ../../src/account
 import ../../src/bench
 import ../../src/labels { Step }
+import ./checklist
 import ./layout { Shell }
-import ./lost_builds { LostBuilds }
+import ./lost_builds { LostBuilds, LostByWork }
 import ./parts { BackLink }
 import ./reading { Reading }
 import ./step_views { StepHeading, StepInstructions, StepNotes }
@@ -68,10 +69,19 @@ view SheetScreen(build_id: Text, board_id: Text) at "/builds/{build_id}/on/{boar
     <WorkForm
       on_bench={@sheet.on_bench}
       so_far={edit @so_far}
-      planned={steps}
-      lost_by_plan={@sheet.lost}
+      offered={steps}
+      shows_all_instructions
       on.close={router.push("/builds/{build_id}")}
-    />
+    >
+      // A sheet's warning is about every step that's on it, even one that has left the plan.
+      view above(listed) {
+        if listed == steps {
+          <LostBuilds titles={@sheet.lost}/>
+        } else {
+          <LostByWork board_id={board_id} work={checklist.work_of(listed)}/>
+        }
+      }
+    </WorkForm>
   }
 }
 

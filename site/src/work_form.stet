@@ -1,8 +1,9 @@
-// The checklist on which a hardware engineer records work.
+// The checklist on which a hardware engineer records work, on Record work or on a bench sheet.
 import drafts
 import editing { Draft }
 import widgets/toasts
 import ../../share/breaches
+import ../../share/fit { Work }
 import ../../src/bench { Bench }
 import ../../src/boards
 import ../../src/labels { Step }
@@ -10,7 +11,6 @@ import ../../src/records { Note }
 import ./changed_notice { ChangedNotice }
 import ./checklist { Mark, tick_for }
 import ./keep_reading { KeepReading }
-import ./lost_builds { LostBuilds, LostByWork }
 import ./reading { Reading }
 import ./reworded_notice { RewordedNotice }
 import ./step_views { StepHeading, StepInstructions, StepNotes }
@@ -28,19 +28,22 @@ data Sitting {
 
 pub const draft_name = "work"
 
-// With `planned`, it offers only those steps. It also lists any that have been ticked.
+// It lists the steps that are `offered`, and any others that have been ticked. A step shows its
+// instructions once it's ticked, or else always. Each screen puts its own warning of lost builds
+// `above` the steps that are listed, or `below` the work that's ticked.
 pub view WorkForm(
   on_bench: Bench,
   edit so_far: Reading,
-  planned: List<Step>? = none,
-  lost_by_plan: List<Text> = [],
+  offered: [Step],
+  shows_all_instructions: Bool = false,
+  above: view(List<Step>),
+  below: view(Work),
   on.close,
 ) {
   var draft = Draft<Sitting>.blank()
   live marks = @draft.marks.value() else panic("only whole marks are added")
   live ticks = checklist.standing_ticks(@marks, on_bench.log)
-  live listed =
-    checklist.for_sheet(planned else on_bench.steps, on_bench.barred + on_bench.steps, @ticks)
+  live listed = checklist.listed_steps(offered, on_bench.barred + on_bench.steps, @ticks)
   live done = checklist.ticked_work(@listed, @ticks)
   live broken = checklist.broken_by(@done, on_bench)
 
@@ -69,12 +72,7 @@ pub view WorkForm(
     toasts.show("Saved in the log of {on_bench.board.details.name}.", kind: :success)
   }
 
-  // A sheet's warning is about every step that's on it.
-  if planned == @listed {
-    <LostBuilds titles={lost_by_plan}/>
-  } else if planned is not none {
-    <LostByWork board_id={on_bench.board.id} work={checklist.work_of(@listed)}/>
-  }
+  above(@listed)
   <form
     class="long-form"
     edits={edit @draft}
@@ -112,7 +110,7 @@ pub view WorkForm(
           if is_ticked and not own.is_empty() {
             <p class="breach">"The board would be unsound. {breaches.in_words(own)}"</p>
           }
-          if is_ticked or planned is not none { <StepInstructions step={step}/> }
+          if is_ticked or shows_all_instructions { <StepInstructions step={step}/> }
           if is_ticked and step.version != @so_far.version_of(step.mod.number) {
             <RewordedNotice
               number={step.mod.number}
@@ -129,7 +127,7 @@ pub view WorkForm(
         "The ticked steps would leave {on_bench.board.details.name} unsound. {breaches.in_words(@broken)}"
       </p>
     }
-    if planned is none { <LostByWork board_id={on_bench.board.id} work={@done}/> }
+    below(@done)
     <div>
       <label>
         "Note"

@@ -3,6 +3,7 @@ import router
 import ../../src/account
 import ../../src/bench
 import ./layout { Shell }
+import ./lost_builds { LostByWork }
 import ./parts { OnlyFor }
 import ./reading { Reading }
 import ./work_form { WorkForm }
@@ -19,6 +20,13 @@ view WorkScreen(id: Text) at "/boards/{id}/work" in Shell {
     <p>"Tick what you've done, or just leave a note."</p>
   </hgroup>
   <OnlyFor engineers="hardware" is_one={@me.is_hardware}>
-    <WorkForm on_bench={@on_bench} so_far={edit @so_far} on.close={router.push("/boards/{id}")}/>
+    <WorkForm
+      on_bench={@on_bench}
+      so_far={edit @so_far}
+      offered={@on_bench.steps}
+      on.close={router.push("/boards/{id}")}
+    >
+      view below(done) { <LostByWork board_id={id} work={done}/> }
+    </WorkForm>
   </OnlyFor>
 }
