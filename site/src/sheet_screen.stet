@@ -14,6 +14,7 @@ import ./parts { BackLink }
 import ./reading { Reading }
 import ./step_views { StepHeading, StepInstructions, StepNotes }
 import ./words
+import ./work_draft
 import ./work_form { WorkForm }
 
 view SheetScreen(build_id: Text, board_id: Text) at "/builds/{build_id}/on/{board_id}" in Shell {
@@ -27,7 +28,7 @@ view SheetScreen(build_id: Text, board_id: Text) at "/builds/{build_id}/on/{boar
   var has_begun = false
 
   task notice_draft {
-    run while drafts.exists(work_form.draft_name)
+    run while drafts.exists(work_draft.draft_name)
 
     @has_begun = true
   }

@@ -7,29 +7,16 @@ import ../../share/fit { Work }
 import ../../src/bench { Bench }
 import ../../src/boards
 import ../../src/labels { Step }
-import ../../src/records { Note }
 import ./changed_notice { ChangedNotice }
 import ./checklist { Mark, tick_for }
 import ./keep_reading { KeepReading }
 import ./reading { Reading }
 import ./reworded_notice { RewordedNotice }
 import ./step_views { StepHeading, StepInstructions, StepNotes }
-
-// What has been entered and not yet saved, which outlasts a reload.
-data Sitting {
-  marks: List<Mark> = [],
-  remark: Note = "",
-  so_far: Reading? = none,
-
-  // Only a draft from before wordings were kept has these.
-  note: Note = "",
-  seen_revision: Int? = none,
-}
-
-pub const draft_name = "work"
+import ./work_draft { ConvertOldDraft, Sitting, draft_name }
 
 // It lists the steps that are `offered`, and any others that have been ticked. A step shows its
-// instructions once it's ticked, or else always. Each screen puts its own warning of lost builds
+// instructions once it's ticked, unless all do. Each screen puts its own warning of lost builds
 // `above` the steps that are listed, or `below` the work that's ticked.
 pub view WorkForm(
   on_bench: Bench,
@@ -50,16 +37,6 @@ pub view WorkForm(
   // A tick that someone else's work has ended still counts here, until that work has been read.
   live read_log = on_bench.log.filter(entry => entry.revision <= @so_far.revision)
   live has_ticks = not checklist.standing_ticks(@marks, @read_log).is_empty()
-
-  // If an old draft doesn't say what had been read, nothing counts as read.
-  task convert_old_draft {
-    run while @draft.note.text() != "" or @draft.seen_revision.value() is not none
-
-    @so_far = Reading { ..@so_far, revision: @draft.seen_revision.value() else 0, wordings: [] }
-    editing.enter(edit @draft.remark, Text(@draft.note.text()))
-    @draft.note.set("")
-    @draft.seen_revision.set(none)
-  }
 
   fn set_tick(step: Step, is_ticked: Bool) {
     mark = Mark { verb: step.verb, number: step.mod.number, revision: on_bench.board.revision }
@@ -84,6 +61,7 @@ pub view WorkForm(
     }
   >
     <drafts.Autosave name={draft_name}/>
+    <ConvertOldDraft draft={edit @draft} so_far={edit @so_far}/>
     <KeepReading
       so_far={edit @so_far}
       has_entries={@has_ticks or @draft.remark.text() != ""}
