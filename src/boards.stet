@@ -6,9 +6,9 @@ import server/backend { Tx, User }
 import ../share/fit
 import ../share/fit { Work }
 import ./access
-import ./explain
 import ./labels { Byline, ModLabel }
 import ./records { Board, BoardDetails, Change, Entry, Note }
+import ./refusals
 import ./state { State }
 import ./viewed { Viewed }
 
@@ -187,10 +187,7 @@ fn check_ticked(user: User, db: State, number: Int, ticked: Map<Text, Viewed>) {
   }
 
   if ticked.any((_, viewed) => viewed.version_of(number) != mod.version) {
-    who = labels.byline(db, mod.present_wording().written).name
-    fail calls.invalid(
-      "{who} reworded M{number} after this checklist was loaded, so nothing was saved. Read both wordings, and then confirm that your work matches."
-    )
+    fail refusals.batch_reworded(db, number)
   }
 }
 
@@ -199,16 +196,12 @@ fn obstacle(db: State, number: Int, id: Str, board: Board, viewed: Viewed) -> Te
   claim (result is none) == can_take(db, number, board, viewed)
 
   name = board.details.name
-  if board.revision != viewed.revision {
-    who = labels.byline(db, db.last_change(id, board)).name
-    return "{who} changed {name} after this screen was loaded."
-  }
-
+  if board.revision != viewed.revision { return "{refusals.who_changed(db, id, board)}." }
   if board.is_retired { return "{name} is retired." }
   if board.mods.has(number) { return "{name} already has M{number}." }
   reworked = fit.applying(number).done_on(board.mods)
   if db.relations.is_sound(reworked) { return none }
-  "{name} would be unsound. {explain.unsound(db.relations, reworked)}"
+  refusals.would_be_unsound(name, db.relations, reworked)
 }
 
 export mutation update(

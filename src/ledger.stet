@@ -100,11 +100,11 @@ fn State.log_change(edit self, id: Str, viewed: Viewed, entry: Entry) {
   claim if succeeds { @log.differs_only_at(old @log, (id, viewed.revision + 1)) }
 
   board = @board(id)
-  if board.revision != viewed.revision { fail @out_of_date(id, board) }
+  if board.revision != viewed.revision { fail refusals.board_changed(self, id, board) }
   @check_possible(id, board, entry)
   versions = @versions_for(entry.change)
   for number, version in versions {
-    if viewed.version_of(number) != version { fail @reworded(number) }
+    if viewed.version_of(number) != version { fail refusals.step_reworded(self, number) }
   }
 
   changed = board.after(entry.change)
@@ -132,18 +132,6 @@ pub fn State.board(self, id: Str) -> Board {
 
 pub fn State.last_change(self, id: Str, board: Board) -> Stamp {
   @log.get((id, board.revision))?.made else panic("every revision is logged")
-}
-
-fn State.out_of_date(self, id: Str, board: Board) -> calls.CallError {
-  who = @names.get(@last_change(id, board).user_id) else "Someone"
-  message: Text = "{who} changed {board.details.name} after this screen was loaded, so nothing was saved. Read what changed, and then try again."
-  calls.invalid(message).with_code("board_changed")
-}
-
-fn State.reworded(self, number: Int) -> calls.CallError {
-  who = @names.get(@mod(number).present_wording().written.user_id) else "Someone"
-  message: Text = "{who} reworded M{number} after this checklist was loaded, so nothing was saved. Read both wordings, and then confirm that step or untick it."
-  calls.invalid(message).with_code("reworded")
 }
 
 fn State.check_possible(self, id: Str, board: Board, entry: Entry) {

@@ -8,6 +8,7 @@ import ./explain
 import ./labels { BoardLabel, BuildLabel, Byline, ModLabel }
 import ./mod_form { ModForm }
 import ./records { Mod, Wording }
+import ./refusals
 import ./relations { Relations }
 import ./state { State }
 
@@ -227,7 +228,7 @@ fn check_form(user: User, db: State, number: Int, entered: ModForm) {
     access.boards_in_service(db, user).filter(((_, board)) => not proposed.is_sound(board.mods))
   if not unsound.is_empty() {
     faults = unsound.map(((_, board)) => {
-      "{board.details.name} would be unsound. {explain.unsound(proposed, board.mods)}"
+      refusals.would_be_unsound(board.details.name, proposed, board.mods)
     })
 
     fail calls.invalid("{faults.join(" ")} Boards in service have to be reworked or retired first.")

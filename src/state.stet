@@ -12,6 +12,7 @@ import ./explain
 import ./records {
   Board, BoardDetails, Build, Change, Entry, Mod, Note, SignedWording, Stamp, Wording,
 }
+import ./refusals
 import ./relations { Relations }
 import ./roles { Role }
 import ./rules
