@@ -6,9 +6,9 @@ import server/backend { Tx, User }
 import ../share/fit
 import ../share/fit { Work }
 import ./access
+import ./batches
 import ./labels { Byline, ModLabel }
 import ./records { Board, BoardDetails, Change, Entry, Note }
-import ./refusals
 import ./state { State }
 import ./viewed { Viewed }
 
@@ -131,7 +131,7 @@ export mutation apply_to_each(
   note: Note,
 ) {
   claim succeeds
-    == ((old db).is_engineer(tx.user_id, :hardware) and can_apply(old db, number, ticked.value))
+    == ((old db).is_engineer(tx.user_id, :hardware) and batches.can_apply(old db, number, ticked.value))
 
   // Either every ticked board gets its entry, or none does.
   claim if fails { identical(db, old db) }
@@ -164,44 +164,8 @@ export mutation apply_to_each(
   }
 
   made = access.as_engineer(db, tx, :hardware)
-  check_ticked(user, db, number, ticked.value)
+  batches.check_ticked(user, db, number, ticked.value)
   db.work_on_boards(ticked, fit.applying(number), note, made)
-}
-
-// `work_on_boards` would stop at the first board that's in the way, and this names them all.
-fn check_ticked(user: User, db: State, number: Int, ticked: Map<Text, Viewed>) {
-  claim succeeds == can_apply(db, number, ticked)
-
-  mod = access.mod(db, user, number)
-  if ticked.is_empty() {
-    fail calls.invalid("Tick the boards that you've applied M{number} to.")
-  }
-
-  for id, _ in ticked { _ = access.board(db, user, id) }
-
-  obstacles = access.boards(db, user)
-    .filter_map(((id, board)) => { obstacle(db, number, id, board, try ticked.get(id)) })
-
-  if not obstacles.is_empty() {
-    fail calls.invalid("Nothing was saved. {obstacles.join(" ")}")
-  }
-
-  if ticked.any((_, viewed) => viewed.version_of(number) != mod.version) {
-    fail refusals.batch_reworded(db, number)
-  }
-}
-
-// Says why this board can't be given the modification, if it can't.
-fn obstacle(db: State, number: Int, id: Str, board: Board, viewed: Viewed) -> Text? {
-  claim (result is none) == can_take(db, number, board, viewed)
-
-  name = board.details.name
-  if board.revision != viewed.revision { return "{refusals.who_changed(db, id, board)}." }
-  if board.is_retired { return "{name} is retired." }
-  if board.mods.has(number) { return "{name} already has M{number}." }
-  reworked = fit.applying(number).done_on(board.mods)
-  if db.relations.is_sound(reworked) { return none }
-  refusals.would_be_unsound(name, db.relations, reworked)
 }
 
 export mutation update(
@@ -273,23 +237,6 @@ export mutation set_retired(
 // loaded.
 spec fn may_change(db: State, tx: Tx, id: Text, seen: Seen<Viewed>) -> Bool {
   db.is_engineer(tx.user_id, :hardware) and db.boards.row(id)?.revision == seen.value.revision
-}
-
-// At least one board is ticked, each can take the modification, and the checklist had its present
-// wording.
-spec fn can_apply(db: State, number: Int, ticked: Map<Text, Viewed>) -> Bool {
-  not ticked.is_empty() and db.mods.row(number) is some(mod) and every id, viewed in ticked {
-    db.boards.row(id) is some(board)
-      and can_take(db, number, board, viewed)
-      and viewed.version_of(number) == mod.version
-  }
-}
-
-spec fn can_take(db: State, number: Int, board: Board, viewed: Viewed) -> Bool {
-  board.revision == viewed.revision
-    and not board.is_retired
-    and not board.mods.has(number)
-    and db.relations.is_sound(fit.applying(number).done_on(board.mods))
 }
 
 // The name can be seen, and no other board has it.
