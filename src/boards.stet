@@ -131,7 +131,8 @@ export mutation apply_to_each(
   note: Note,
 ) {
   claim succeeds
-    == ((old db).is_engineer(tx.user_id, :hardware) and batches.can_apply(old db, number, ticked.value))
+    == ((old db).is_engineer(tx.user_id, :hardware)
+      and batches.can_apply(old db, number, ticked.value))
 
   // Either every ticked board gets its entry, or none does.
   claim if fails { identical(db, old db) }

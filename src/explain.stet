@@ -2,8 +2,8 @@
 import graph
 import ../share/breaches
 import ../share/fit { Needs }
+import ../share/relations { Conflict, Flaw, Relations }
 import ./planning { Reason }
-import ./relations { Conflict, Flaw, Relations }
 
 // Names each relation that a board with these modifications would break.
 pub fn unsound(relations: Relations, board: Set<Int>) -> Text {

@@ -2,8 +2,8 @@
 // edits one relation at a time. It would treat a set as one value, and keep only one person's.
 import calls
 import fields
+import ../share/relations { Relations }
 import ./records { ModDetails, ModTitle, Note, Procedure, Undoing }
-import ./relations { Relations }
 
 // These are two types, so that Stet doesn't take a row for one that has moved from the other list.
 pub data Base { key number: Int }

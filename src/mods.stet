@@ -3,13 +3,13 @@ import calls { Edit }
 import fields
 import server/backend { Tx, User }
 import ../share/fit { Needs }
+import ../share/relations { Relations }
 import ./access
 import ./explain
 import ./labels { BoardLabel, BuildLabel, Byline, ModLabel }
 import ./mod_form { ModForm }
 import ./records { Mod, Wording }
 import ./refusals
-import ./relations { Relations }
 import ./state { State }
 
 // `code` is the number as people write it and search for it, such as "M4". `minutes_to_undo` is

@@ -1,9 +1,9 @@
 // The least work that leaves a sound board both sound and suitable, and the order to do it in.
 import fields
+import ../share/chains
 import ../share/fit
 import ../share/fit { Needs, Verb, Work }
-import ./chains
-import ./relations { Relations }
+import ../share/relations { Relations }
 
 pub fn work_to_suit(relations: Relations, board: Set<Int>, needs: Needs) -> Work {
   claim result.is_possible_on(board) and result.strike_off.is_empty()

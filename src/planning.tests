@@ -1,4 +1,4 @@
-import ./relations { needs, sample }
+import ../share/relations { needs, sample }
 
 fn lines(board: [Int], wanted: Needs) -> List<Text> {
   work = work_to_suit(sample(), Set.of(board), wanted)

@@ -1,9 +1,9 @@
 // The refusals that several mutations have in common, so that each sentence is written once. They
 // decide nothing.
 import calls { CallError }
+import ../share/relations { Relations }
 import ./explain
 import ./records { Board, Stamp }
-import ./relations { Relations }
 import ./state { State }
 
 // ## A board has changed

@@ -3,6 +3,7 @@
 import calls { Edit }
 import server/scenarios { TestClient, kill, start }
 import ../share/fit { Needs }
+import ../share/relations { Relations }
 import ./answers { Answer }
 import ./bench
 import ./boards
@@ -14,7 +15,6 @@ import ./lab {
 import ./main { play }
 import ./mods
 import ./records { Board, Mod, Stamp }
-import ./relations { Relations }
 import ./state { empty_state }
 
 with scenarios

@@ -8,12 +8,12 @@ import server/saved_state
 import server/store
 import ../share/disciplines { Discipline }
 import ../share/fit { Work }
+import ../share/relations { Relations }
 import ./explain
 import ./records {
   Board, BoardDetails, Build, Change, Entry, Mod, Note, SignedWording, Stamp, Wording,
 }
 import ./refusals
-import ./relations { Relations }
 import ./roles { Role }
 import ./rules
 import ./viewed { Viewed }

@@ -1,9 +1,9 @@
 // How modifications depend on each other, and which boards and builds that leaves possible. As in
 // share/fit.stet, a modification is its number, and a board is the set of those that it has.
-import ../share/breaches
-import ../share/breaches { Breach }
-import ../share/fit
-import ../share/fit { Needs }
+import ./breaches
+import ./breaches { Breach }
+import ./fit
+import ./fit { Needs }
 import ./chains { Links }
 
 // A link in `built_on` leads from a modification to its base. A clash is kept once, for both sides.
