@@ -1,13 +1,16 @@
 // How modifications depend on each other, and which boards and builds that leaves possible. As in
 // share/fit.stet, a modification is its number, and a board is the set of those that it has.
-import ./breaches
+import json { Json }
 import ./breaches { Breach }
+import ./chains { Links }
 import ./fit
 import ./fit { Needs }
-import ./chains { Links }
 
 // A link in `built_on` leads from a modification to its base. A clash is kept once, for both sides.
 pub data Relations { built_on: Links = Set(), clashes: Set<(Int, Int)> = Set() }
+
+// A checklist is sent all of this, so that it can warn at a tick.
+pub Relations is Json
 
 pub fn Relations.clash(self, one: Int, other: Int) -> Bool {
   @clashes.has((one, other)) or @clashes.has((other, one))
@@ -128,8 +131,38 @@ pub fn Relations.is_sound(self, board: Set<Int>) -> Bool {
 
 pub fn Relations.broken_by(self, board: Set<Int>) -> List<Breach> {
   claim result.is_empty() == @is_sound(board)
+  claim result.is_empty()
+    == ((every (top, base) in @built_on { board.has(base) or not board.has(top) })
+      and (every (one, other) in @clashes { not (board.has(one) and board.has(other)) }))
 
-  breaches.on_board(@built_on, @clashes, board)
+  // It names no modification that isn't in the way, and leaves out none that is.
+  claim every breach in result {
+    match breach {
+      :missing_base(top, base) =>
+        @built_on.has((top, base)) and board.has(top) and not board.has(base)
+      :clash(one, other) => @clashes.has((one, other)) and board.has(one) and board.has(other)
+    }
+  }
+
+  claim every (top, base) in @built_on {
+    if board.has(top) and not board.has(base) { result.has(:missing_base(top, base)) }
+  }
+
+  claim every (one, other) in @clashes {
+    if board.has(one) and board.has(other) { result.has(:clash(one, other)) }
+  }
+
+  unsupported = @built_on.filter(((top, base)) => board.has(top) and not board.has(base))
+  clashing = @clashes.filter(((one, other)) => board.has(one) and board.has(other))
+  missing = unsupported.keys().sorted().map(((top, base)) => Breach.missing_base(top, base))
+  together = clashing.keys().sorted().map(((one, other)) => Breach.clash(one, other))
+  prove every breach in missing {
+    breach is :missing_base(top, base) and unsupported.has((top, base))
+  }
+
+  prove every breach in together { breach is :clash(one, other) and clashing.has((one, other)) }
+  prove every (one, other) in clashing { together.has(:clash(one, other)) }
+  missing + together
 }
 
 // `==` ignores the order of a set, and so does soundness.

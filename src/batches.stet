@@ -41,7 +41,7 @@ fn obstacle(db: State, number: Int, id: Str, board: Board, viewed: Viewed) -> Te
   if board.mods.has(number) { return "{name} already has M{number}." }
   reworked = fit.applying(number).done_on(board.mods)
   if db.relations.is_sound(reworked) { return none }
-  refusals.would_be_unsound(name, db.relations, reworked)
+  refusals.would_be_unsound(name, db.relations.broken_by(reworked))
 }
 
 // ## The words that those claims use

@@ -2,6 +2,7 @@
 import server/backend { User }
 import ../share/breaches { Breach }
 import ../share/fit
+import ../share/relations { Relations }
 import ./access
 import ./answers { Answer }
 import ./boards { ShownBoard }
@@ -19,8 +20,7 @@ pub data Bench {
   board: ShownBoard,
   steps: List<Step>,
   barred: List<Step>,
-  built_on: Set<(Int, Int)>,
-  clashes: Set<(Int, Int)>,
+  relations: Relations,
   log: List<ShownEntry>,
 }
 
@@ -29,8 +29,7 @@ export query open(user: User, db: State, board_id: Text) -> Bench {
   claim if succeeds {
     result.board.id == board_id
       and boards.is_as_saved(db, result.board)
-      and result.built_on == db.relations.built_on
-      and result.clashes == db.relations.clashes
+      and result.relations == db.relations
   }
 
   claim if succeeds and db.boards.row(board_id) is some(board) {
@@ -70,8 +69,7 @@ export query open(user: User, db: State, board_id: Text) -> Bench {
     board: boards.shown(db, board_id, saved),
     steps,
     barred: labels.steps(db, fitted.map(number => removal(number, not db.is_permanent(number)))),
-    built_on: db.relations.built_on,
-    clashes: db.relations.clashes,
+    relations: db.relations,
     log: history.of_board(user, db, board_id),
   }
 }

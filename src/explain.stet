@@ -1,14 +1,8 @@
 // Sentences that say what a relation stands in the way of. They decide nothing.
 import graph
-import ../share/breaches
 import ../share/fit { Needs }
 import ../share/relations { Conflict, Flaw, Relations }
 import ./planning { Reason }
-
-// Names each relation that a board with these modifications would break.
-pub fn unsound(relations: Relations, board: Set<Int>) -> Text {
-  breaches.in_words(relations.broken_by(board))
-}
 
 // Says why each of these permanent modifications is in a build's way.
 pub fn stuck(permanent: Set<Int>, reasons: Map<Int, Reason>) -> Text {

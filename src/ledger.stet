@@ -190,7 +190,7 @@ fn State.check_sound(self, mods: Set<Int>, refusal: Str) {
   claim succeeds == @relations.is_sound(mods)
 
   if not @relations.is_sound(mods) {
-    fail calls.invalid("{refusal} {explain.unsound(@relations, mods)}")
+    fail calls.invalid("{refusal} {breaches.in_words(@relations.broken_by(mods))}")
   }
 }
 

@@ -228,7 +228,7 @@ fn check_form(user: User, db: State, number: Int, entered: ModForm) {
     access.boards_in_service(db, user).filter(((_, board)) => not proposed.is_sound(board.mods))
   if not unsound.is_empty() {
     faults = unsound.map(((_, board)) => {
-      refusals.would_be_unsound(board.details.name, proposed, board.mods)
+      refusals.would_be_unsound(board.details.name, proposed.broken_by(board.mods))
     })
 
     fail calls.invalid("{faults.join(" ")} Boards in service have to be reworked or retired first.")

@@ -1,8 +1,8 @@
 // The refusals that several mutations have in common, so that each sentence is written once. They
 // decide nothing.
 import calls { CallError }
-import ../share/relations { Relations }
-import ./explain
+import ../share/breaches
+import ../share/breaches { Breach }
 import ./records { Board, Stamp }
 import ./state { State }
 
@@ -42,6 +42,6 @@ fn author(db: State, stamp: Stamp) -> Text { db.names.get(stamp.user_id) else "S
 // ## A board would be unsound
 
 // A batch and an edit to the relations each have this for every board that's in their way.
-pub fn would_be_unsound(name: Str, relations: Relations, mods: Set<Int>) -> Text {
-  "{name} would be unsound. {explain.unsound(relations, mods)}"
+pub fn would_be_unsound(name: Str, broken: [Breach]) -> Text {
+  "{name} would be unsound. {breaches.in_words(broken)}"
 }

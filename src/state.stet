@@ -6,10 +6,10 @@ import calls { Seen }
 import server/members
 import server/saved_state
 import server/store
+import ../share/breaches
 import ../share/disciplines { Discipline }
 import ../share/fit { Work }
 import ../share/relations { Relations }
-import ./explain
 import ./records {
   Board, BoardDetails, Build, Change, Entry, Mod, Note, SignedWording, Stamp, Wording,
 }

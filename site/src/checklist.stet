@@ -1,5 +1,4 @@
 // Which steps a checklist has, and what its ticks record.
-import ../../share/breaches
 import ../../share/breaches { Breach }
 import ../../share/fit { Verb, Work }
 import ../../src/bench { Bench }
@@ -62,18 +61,18 @@ pub fn ticked_work(listed: [Step], ticks: [Tick]) -> Work {
 }
 
 // The relations that the board would break once this work is done.
-pub fn broken_by(work: Work, on_bench: Bench) -> List<Breach> {
+pub fn breaches_after(work: Work, on_bench: Bench) -> List<Breach> {
   // There's no warning exactly when the board would have every base, and no two that clash.
   claim result.is_empty()
-    == ((every (top, base) in on_bench.built_on {
+    == ((every (top, base) in on_bench.relations.built_on {
       if would_have(on_bench, work, top) { would_have(on_bench, work, base) }
     })
-      and (every (one, other) in on_bench.clashes {
+      and (every (one, other) in on_bench.relations.clashes {
         not (would_have(on_bench, work, one) and would_have(on_bench, work, other))
       }))
 
   reworked = work.done_on(Set.of(on_bench.board.mods.map(mod => mod.number)))
-  breaches.on_board(on_bench.built_on, on_bench.clashes, reworked)
+  on_bench.relations.broken_by(reworked)
 }
 
 spec fn would_have(on_bench: Bench, work: Work, number: Int) -> Bool {

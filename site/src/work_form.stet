@@ -32,7 +32,7 @@ pub view WorkForm(
   live ticks = checklist.standing_ticks(@marks, on_bench.log)
   live listed = checklist.listed_steps(offered, on_bench.barred + on_bench.steps, @ticks)
   live done = checklist.ticked_work(@listed, @ticks)
-  live broken = checklist.broken_by(@done, on_bench)
+  live broken = checklist.breaches_after(@done, on_bench)
 
   // A tick that someone else's work has ended still counts here, until that work has been read.
   live read_log = on_bench.log.filter(entry => entry.revision <= @so_far.revision)
