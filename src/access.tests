@@ -3,7 +3,7 @@ import server/access_test { Customer }
 import server/scenarios { anonymous }
 import server/two_worlds
 import ../share/disciplines { Discipline }
-import ./account { joined, signed_in }
+import ./account { signed_in }
 import ./boards
 import ./builds
 import ./lab {
@@ -72,7 +72,7 @@ fn set_up_users(name: Str) -> Customer {
   user.send(Server.boards.set_retired(board_id, seen_at(4), false, ""))
   _ = register_build(user, name, required: [1], forbidden: [2])
 
-  signed_out = joined("old-{name}")
+  signed_out = invited("old-{name}").0
   expect signed_out.post("/_calls/sign_out", "").status() == 204
 
   // `leavers` may still use what's shared, so someone who has left is in `refused` too.

@@ -1,7 +1,7 @@
 // These call the server directly, as anyone could.
 import tasks
 import server/scenarios { anonymous, kill, start }
-import ./account { joined, signed_in }
+import ./account { signed_in }
 import ./build_form { BuildForm }
 import ./builds
 import ./lab {
@@ -46,7 +46,7 @@ test "nobody but a hardware engineer can change a board, not even an admin or a 
     define_mods(hana)
     id = add_board(hana, "EVT-1")
     admin.send(Server.people.set_discipline(hana_id, :hardware, false))
-    for other in [firmware_engineer("Finn"), joined("Val"), admin, hana] {
+    for other in [firmware_engineer("Finn"), invited("Val").0, admin, hana] {
       expect other.send(Server.boards.add(board_details("EVT-2"))) fails e and e.kind is :forbidden
       for call in changes_to_new_board(id) {
         expect other.send(call) fails e and e.message.starts_with("Only hardware engineers")

@@ -1,8 +1,9 @@
 import test_tabs { BrowserTab, css }
 import server/scenarios { wait }
-import ./account { joined, signed_in }
+import ./account { signed_in }
 import ./lab { build_details, define_mods, firmware_engineer, hardware_engineer, register_build }
 import ./main { play }
+import ./people { invited }
 
 with scenarios
 
@@ -10,7 +11,7 @@ test "nobody but a firmware engineer can register, edit or archive a build" {
   play(() => {
     id = register_build(firmware_engineer("Finn"), "1.0")
     change = Edit.of(build_details("1.0"), build_details("1.1"))
-    for other in [hardware_engineer("Hana"), joined("Val"), signed_in("admin")] {
+    for other in [hardware_engineer("Hana"), invited("Val").0, signed_in("admin")] {
       expect register_build(other, "2.0") fails e
         and e.message.starts_with("Only firmware engineers")
       expect other.send(Server.builds.update(id, change)) fails e and e.kind is :forbidden

@@ -1,15 +1,16 @@
 import test_tabs { css, open_tab }
 import server/scenarios
-import ./account { join_by_form, joined, signed_in }
+import ./account { sign_in_by_form, signed_in }
 import ./lab { define_mods, firmware_engineer, hardware_engineer, mod_details, stocked_lab }
 import ./main { play }
+import ./people { invited }
 
 with scenarios
 
 test "a new lab has no modifications, and a sign-out clears every tab" with test_tabs {
   play(() => {
-    tab = open_tab("/mods")
-    join_by_form(tab, "ann")
+    (_, tab) = (invited("ann"), open_tab("/mods"))
+    sign_in_by_form(tab, "ann", "a-password")
     expect tab.is_visible("No modifications have been defined yet.")
     open_tab("/").click("Sign out")
     expect tab.is_visible("Sign in") and not tab.is_visible("Modifications")
@@ -58,7 +59,7 @@ test "nobody but a hardware engineer can define or edit a modification" with tes
   play(() => {
     define_mods(hardware_engineer("Hana"))
     change = Edit.of(mod_details("Pull-ups", 10, 4), mod_details("Pull-downs"))
-    for other in [firmware_engineer("Finn"), joined("Val"), signed_in("admin")] {
+    for other in [firmware_engineer("Finn"), invited("Val").0, signed_in("admin")] {
       expect other.send(Server.mods.define(mod_details("Shield"))) fails e and e.kind is :forbidden
       expect other.send(Server.mods.update(1, change)) fails e and e.kind is :forbidden
       tab = other.open_tab("/mods/1")
