@@ -18,7 +18,7 @@ test "a sheet has every step that the relations call for, in order and with reas
   play(() => {
     lab = related_lab()
     for reader in [lab.hana, lab.finn] {
-      tab = reader.open_tab("/builds/{lab.v2}/on/{lab.evt_1}")
+      tab = reader.open_tab("/builds/{lab.hub("2.0")}/on/{lab.evt(1)}")
       for is_printing in [false, true] {
         tab.set_printing(is_printing)
         expect tab.texts(css("h2")) == ["7 steps, 1 h 48 min"]
@@ -42,9 +42,9 @@ test "every screen counts those steps, and ticking them all off makes the board 
     lab = related_lab()
     tab = lab.hana.open_tab("/")
     for (name, id, effort) in [
-      ("EVT-1", lab.evt_1, "7 steps, 1 h 48 min"),
-      ("EVT-2", lab.evt_2, "3 steps, 55 min"),
-      ("EVT-3", lab.evt_3, "4 steps, 1 h 10 min"),
+      ("EVT-1", lab.evt(1), "7 steps, 1 h 48 min"),
+      ("EVT-2", lab.evt(2), "3 steps, 55 min"),
+      ("EVT-3", lab.evt(3), "4 steps, 1 h 10 min"),
     ] {
       tab.visit("/")
       expect tab.is_visible("{name} needs {effort} for hub 2.0")
@@ -52,7 +52,7 @@ test "every screen counts those steps, and ticking them all off makes the board 
       expect tab.texts(css("#builds li")).has("hub 2.0 {effort}")
     }
 
-    tab.visit("/builds/{lab.v2}")
+    tab.visit("/builds/{lab.hub("2.0")}")
     expect tab.texts(css("#rework .board-name")) == ["EVT-2", "EVT-3", "EVT-1"]
     expect tab.texts(css("#rework tbody td:nth-child(3)")) == ["55 min", "1 h 10 min", "1 h 48 min"]
     expect tab.count(css(".steps > span")) == 14 and tab.count(css(".steps .reason")) == 6
@@ -62,15 +62,15 @@ test "every screen counts those steps, and ticking them all off makes the board 
     for step in seven_steps { tab.click(step) }
     tab.click("Save to the log")
     expect tab.texts(css("#suitable .board-name")) == ["EVT-1"]
-    expect mods_on(lab.hana, lab.evt_1) == [1, 3, 4, 5, 6]
-    expect lab.hana.send(Server.boards.one(lab.evt_1)).revision == 3
+    expect mods_on(lab.hana, lab.evt(1)) == [1, 3, 4, 5, 6]
+    expect lab.hana.send(Server.boards.one(lab.evt(1))).revision == 3
   })
 }
 
 test "part of a sheet can be saved if it leaves the board sound" {
   play(() => {
     lab = related_lab()
-    tab = lab.hana.open_tab("/builds/{lab.v2}/on/{lab.evt_1}")
+    tab = lab.hana.open_tab("/builds/{lab.hub("2.0")}/on/{lab.evt(1)}")
     for press in ["Undo M7 Trim caps", "Save to the log", "Bench sheet for EVT-1"] {
       tab.click(press)
     }
@@ -82,10 +82,10 @@ test "part of a sheet can be saved if it leaves the board sound" {
 test "every board is Can't for a build that a later relation makes impossible" {
   play(() => {
     lab = related_lab()
-    lab.hana.send(Server.boards.set_retired(lab.evt_3, seen_at(2), true, ""))
+    lab.hana.send(Server.boards.set_retired(lab.evt(3), seen_at(2), true, ""))
     relate(lab.hugo, 1, built_on: [2])
     why = "No sound board could run this build. It needs M2 and M4, which clash. M1 can't go on without M2."
-    tab = lab.finn.open_tab("/builds/{lab.v2}")
+    tab = lab.finn.open_tab("/builds/{lab.hub("2.0")}")
     expect tab.texts(css("#cant li")) == ["EVT-1 {why} Can't", "EVT-2 {why} Can't"]
     expect tab.count(css("#rework, .pcb")) == 0
     tab.click("EVT-1")
@@ -120,12 +120,12 @@ test "a build that no sound board could run isn't saved, and the form says why" 
 test "a build that has become impossible says why with no boards, and can be archived or corrected" {
   play(() => {
     lab = related_lab()
-    for id in [lab.evt_1, lab.evt_2, lab.evt_3] {
+    for id in [lab.evt(1), lab.evt(2), lab.evt(3)] {
       lab.hana.send(Server.boards.set_retired(id, seen_at(2), true, ""))
     }
 
     relate(lab.hugo, 1, built_on: [2])
-    tab = lab.finn.open_tab("/builds/{lab.v2}")
+    tab = lab.finn.open_tab("/builds/{lab.hub("2.0")}")
     expect tab.has_text(css(".alert.danger"), "It needs M2 and M4, which clash.")
     tab.click("Archive")
     expect tab.is_visible("This build is archived, so it's left off the overview.")

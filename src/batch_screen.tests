@@ -4,14 +4,14 @@ import server/scenarios { kill, start, wait }
 import ./boards
 import ./builds
 import ./lab {
-  BatchLab, add_board, batch_lab, define_mods, edit_mod, hardware_engineer, mods_on, record,
+  Lab, add_board, batch_lab, define_mods, edit_mod, hardware_engineer, mods_on, record,
   register_build, relate, seen_at, work,
 }
 import ./main { play }
 
 with scenarios, test_tabs
 
-fn tick(lab: BatchLab, names: [Str], number: Int = 1) -> BrowserTab {
+fn tick(lab: Lab, names: [Str], number: Int = 1) -> BrowserTab {
   tab = lab.hana.open_tab("/mods/{number}")
   tab.click("Apply to boards")
   for name in names { tab.click(name) }
@@ -40,12 +40,12 @@ test "each ticked board gets one entry, with the same note, author and time, and
     expect after[2][0] == after[4][0]
     for n in [2, 4] {
       expect after[n][1..] == before[n]
-      tab.visit("/boards/{lab.evt[n]}")
+      tab.visit("/boards/{lab.evt(n)}")
       expect tab.texts(css(".entry"))[0]
         == "Applied M1 Pull-ups Friday batch Hana · Mar 1, 2027, 9:02 AM"
     }
 
-    tab.visit("/builds/{lab.v2}")
+    tab.visit("/builds/{lab.hub("2.0")}")
     expect tab.texts(css("section h2")) == ["Runs on 3 of 4 boards", "1 board needs bench work"]
     expect tab.texts(css("#rework .board-name, #rework tbody td:nth-child(3)"))
       == ["EVT-1", "10 min"]
@@ -78,7 +78,7 @@ test "a permanent modification's checklist warns of that, and is saved with no n
     expect tab.texts(css(".checklist li"))
       == ["EVT-1", "EVT-2", "EVT-3 It would stop running hub 2.0.", "EVT-4"]
     tab.click("Save")
-    tab.visit("/boards/{lab.evt[3]}")
+    tab.visit("/boards/{lab.evt(3)}")
     expect tab.texts(css("#builds li")).has("hub 2.0 Can't") and tab.count(css(".note")) == 0
   })
 }
@@ -134,9 +134,9 @@ test "the ticks outlast a reload and the entries a restart, and each board is un
     start([])
     expect lab.logs() == saved and [2, 4].all(n => saved[n][0].note == "Friday batch")
 
-    his = lab.hugo.open_tab("/boards/{lab.evt[2]}/work")
+    his = lab.hugo.open_tab("/boards/{lab.evt(2)}/work")
     for press in ["Undo M1 Pull-ups", "Save to the log"] { his.click(press) }
-    expect mods_on(lab.finn, lab.evt[2]).is_empty() and mods_on(lab.finn, lab.evt[4]) == [1]
+    expect mods_on(lab.finn, lab.evt(2)).is_empty() and mods_on(lab.finn, lab.evt(4)) == [1]
     tab.visit("/mods/1/apply")
     expect listed(tab) == ["EVT-1", "EVT-2"] and ticked(tab).is_empty() and tab.value("Note") == ""
   })
@@ -144,7 +144,7 @@ test "the ticks outlast a reload and the entries a restart, and each board is un
 
 // ## When others get there first
 
-fn expect_refused(lab: BatchLab, tab: BrowserTab, why: Str) {
+fn expect_refused(lab: Lab, tab: BrowserTab, why: Str) {
   (before, note) = (lab.logs(), tab.value("Note"))
   tab.click("Save")
   expect tab.has_text(css(".form-error"), why)
@@ -152,8 +152,8 @@ fn expect_refused(lab: BatchLab, tab: BrowserTab, why: Str) {
 }
 
 // Returns the numbers in the names of the boards that have M1.
-fn with_m1(lab: BatchLab) -> List<Int> {
-  [0, 1, 2, 3, 4].filter(n => mods_on(lab.finn, lab.evt[n]).has(1))
+fn with_m1(lab: Lab) -> List<Int> {
+  [0, 1, 2, 3, 4].filter(n => mods_on(lab.finn, lab.evt(n)).has(1))
 }
 
 test "a refusal names each board that would be unsound, and keeps the ticks and the note" {
@@ -175,7 +175,7 @@ test "each ticked board's news has to be read, even from before its tick, and no
   play(() => {
     lab = batch_lab()
     tab = tick(lab, ["EVT-2"])
-    for n in [1, 2, 4] { record(lab.hugo, lab.evt[n], work(apply: [3])) }
+    for n in [1, 2, 4] { record(lab.hugo, lab.evt(n), work(apply: [3])) }
     wait(delay)
     if is_reloaded { tab.reload() }
     tab.click("EVT-4")
@@ -210,7 +210,7 @@ test "a ticked board that's retired stays in the way until it's unticked" {
   play(() => {
     lab = batch_lab()
     tab = tick(lab, ["EVT-2", "EVT-4"])
-    lab.hugo.send(Server.boards.set_retired(lab.evt[2], seen_at(1), true, ""))
+    lab.hugo.send(Server.boards.set_retired(lab.evt(2), seen_at(1), true, ""))
     wait(delay)
     if is_reloaded { tab.reload() }
     expect_refused(lab, tab, "Hugo changed EVT-2")
@@ -229,8 +229,8 @@ test "someone else's work on the modification ends a tick, and holds up the rest
   play(() => {
     lab = batch_lab()
     tab = tick(lab, ["EVT-2", "EVT-4"])
-    record(lab.hugo, lab.evt[2], work(apply: [1]))
-    if is_reversed { record(lab.hugo, lab.evt[2], work(undo: [1])) }
+    record(lab.hugo, lab.evt(2), work(apply: [1]))
+    if is_reversed { record(lab.hugo, lab.evt(2), work(undo: [1])) }
     wait(delay)
     if is_reloaded { tab.reload() }
     expect_refused(lab, tab, "Hugo changed EVT-2")
@@ -241,7 +241,7 @@ test "someone else's work on the modification ends a tick, and holds up the rest
     expect listed(tab).has("EVT-2") == is_reversed
     before = lab.logs()
     tab.click("Save")
-    expect lab.logs()[2] == before[2] and mods_on(lab.finn, lab.evt[4]) == [1]
+    expect lab.logs()[2] == before[2] and mods_on(lab.finn, lab.evt(4)) == [1]
   })
 }
 
@@ -250,7 +250,7 @@ test "a note is kept if someone else does every board that was left" {
     lab = batch_lab()
     tab = tick(lab, [])
     tab.type("Note", "Friday batch")
-    for n in [1, 2, 4] { record(lab.hugo, lab.evt[n], work(apply: [1])) }
+    for n in [1, 2, 4] { record(lab.hugo, lab.evt(n), work(apply: [1])) }
     tab.reload()
     expect tab.is_visible("Every board in service has M1.") and tab.value("Note") == "Friday batch"
   })
@@ -270,7 +270,7 @@ test "a rewording, even from before the ticks, is shown both ways and confirmed 
 
     for press in ["My work matches the new wording of M1", "Save"] { tab.click(press) }
     for n in [2, 4] {
-      tab.visit("/boards/{lab.evt[n]}")
+      tab.visit("/boards/{lab.evt(n)}")
       expect tab.texts(css(".event"))[0] == "Applied M1 2.2k"
     }
   })

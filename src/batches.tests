@@ -13,10 +13,10 @@ test "a refusal names each board that's retired or has the modification, and cha
   play(() => {
     lab = batch_lab()
     before = lab.logs()
-    ticked = ticks_on(lab.hana, [lab.evt[2], lab.evt[3], lab.evt[0]])
+    ticked = ticks_on(lab.hana, [lab.evt(2), lab.evt(3), lab.evt(0)])
     expect lab.hana.send(Server.boards.apply_to_each(1, ticked, "Friday batch")) fails e
       and e.message == "Nothing was saved. EVT-0 is retired. EVT-3 already has M1."
-    expect lab.logs() == before and mods_on(lab.hana, lab.evt[2]).is_empty()
+    expect lab.logs() == before and mods_on(lab.hana, lab.evt(2)).is_empty()
   })
 }
 
@@ -24,8 +24,8 @@ test "a refusal names each board that would be unsound, or was altered and put b
   play(() => {
     lab = batch_lab()
     relate(lab.hugo, 3, built_on: [2])
-    ticked = ticks_on(lab.hana, lab.evt[1..])
-    for done in [work(apply: [2]), work(undo: [2])] { record(lab.hugo, lab.evt[4], done) }
+    ticked = ticks_on(lab.hana, [1, 2, 3, 4].map(n => lab.evt(n)))
+    for done in [work(apply: [2]), work(undo: [2])] { record(lab.hugo, lab.evt(4), done) }
     before = lab.logs()
     unsound = "would be unsound. It would have M3 without M2, which M3 is built on."
     expect lab.hana.send(Server.boards.apply_to_each(3, ticked, "")) fails e
@@ -39,7 +39,7 @@ test "nothing is logged for no boards, an unknown board or modification, or an o
   play(() => {
     lab = batch_lab()
     edit_mod(lab.hugo, 1, (edit m1) => m1.apply.instructions = "Fit 2.2k.")
-    (before, ticked) = (lab.logs(), ticks_on(lab.hana, [lab.evt[2], lab.evt[4]]))
+    (before, ticked) = (lab.logs(), ticks_on(lab.hana, [lab.evt(2), lab.evt(4)]))
     expect lab.hana.send(
       Server.boards.apply_to_each(1, ticks_on(lab.hana, []), "Only a note")
     ) fails e and e.message == "Tick the boards that you've applied M1 to."
@@ -61,7 +61,7 @@ test "only a hardware engineer can apply to several boards" {
   play(() => {
     lab = batch_lab()
     before = lab.logs()
-    applying = Server.boards.apply_to_each(1, ticks_on(lab.finn, [lab.evt[2], lab.evt[4]]), "")
+    applying = Server.boards.apply_to_each(1, ticks_on(lab.finn, [lab.evt(2), lab.evt(4)]), "")
     for other in [copy lab.finn, signed_in("admin")] {
       expect other.send(applying) fails e and e.kind is :forbidden
     }
@@ -75,9 +75,9 @@ test "of two batches and a retirement that share a board, just one is saved, and
   play(() => {
     lab = batch_lab()
     changes = [
-      Server.boards.apply_to_each(1, ticks_on(lab.hana, [lab.evt[1], lab.evt[2]]), ""),
-      Server.boards.apply_to_each(2, ticks_on(lab.hugo, [lab.evt[4], lab.evt[2]]), ""),
-      Server.boards.set_retired(lab.evt[2], seen_at(1), true, ""),
+      Server.boards.apply_to_each(1, ticks_on(lab.hana, [lab.evt(1), lab.evt(2)]), ""),
+      Server.boards.apply_to_each(2, ticks_on(lab.hugo, [lab.evt(4), lab.evt(2)]), ""),
+      Server.boards.set_retired(lab.evt(2), seen_at(1), true, ""),
     ]
 
     senders = [copy lab.hana, copy lab.hugo, copy lab.hugo]
@@ -85,14 +85,14 @@ test "of two batches and a retirement that share a board, just one is saved, and
     expect replies.count(reply => reply.contains("changed EVT-2 after")) == 2
     winner = replies.find_where(reply => reply.status() == 200) else panic("nobody succeeded")
     outcomes: List<List<List<Int>>> = [[[1, 2], [1], []], [[2], [2], [2]], [[2], [], []]]
-    expect [1, 2, 4].map(n => mods_on(lab.finn, lab.evt[n])) == outcomes[winner]
+    expect [1, 2, 4].map(n => mods_on(lab.finn, lab.evt(n))) == outcomes[winner]
   })
 }
 
 test "a batch is saved whole and once, even if the server crashes or its disk fails" {
   play(() => {
     lab = batch_lab()
-    ids = [lab.evt[1], lab.evt[2], lab.evt[4]]
+    ids = [lab.evt(1), lab.evt(2), lab.evt(4)]
     same_call = lab.hana.with_header("idempotency-key", "batch")
     applying = Server.boards.apply_to_each(1, ticks_on(lab.hana, ids), "")
     _ = simulate(() => same_call.post_call(applying))

@@ -3,8 +3,8 @@ import test_tabs { css }
 import server/scenarios { becomes_true, wait }
 import ./boards
 import ./lab {
-  add_board, board_details, define_mods, firmware_engineer, hardware_engineer, mods_on, record,
-  seen_at, work,
+  Lab, add_board, board_details, define_mods, empty_lab, firmware_engineer, hardware_engineer,
+  mods_on, record, seen_at, work,
 }
 import ./main { play }
 
@@ -33,7 +33,7 @@ test "only the steps that are left ticked are recorded" {
 
 test "work is refused until someone else's change has been read" {
   play(() => {
-    (hana, hugo) = (hardware_engineer("Hana"), hardware_engineer("Hugo"))
+    Lab { hana, hugo, .. } = empty_lab()
     define_mods(hana)
     id = add_board(hana, "EVT-1")
     tab = hana.open_tab("/boards/{id}/work")
@@ -57,12 +57,12 @@ test "work is refused until someone else's change has been read" {
 
 test "a tick for Apply doesn't come back as Undo after a reload" {
   play(() => {
-    hana = hardware_engineer("Hana")
+    Lab { hana, hugo, .. } = empty_lab()
     define_mods(hana)
     id = add_board(hana, "EVT-1")
     tab = hana.open_tab("/boards/{id}/work")
     tab.click("Apply M1 Pull-ups")
-    record(hardware_engineer("Hugo"), id, work(apply: [1]))
+    record(hugo, id, work(apply: [1]))
     tab.reload()
     expect not tab.is_checked("Undo M1 Pull-ups")
   })
@@ -70,7 +70,7 @@ test "a tick for Apply doesn't come back as Undo after a reload" {
 
 test "a tick doesn't come back once someone else has logged that step and then reversed it" {
   play(() => {
-    (hana, hugo) = (hardware_engineer("Hana"), hardware_engineer("Hugo"))
+    Lab { hana, hugo, .. } = empty_lab()
     define_mods(hana)
     id = add_board(hana, "EVT-1")
     tab = hana.open_tab("/boards/{id}/work")
@@ -117,11 +117,11 @@ test "work is logged once, whatever the network does" {
 
 test "an edit is refused after someone else's, and then keeps both" {
   play(() => {
-    hana = hardware_engineer("Hana")
+    Lab { hana, hugo, .. } = empty_lab()
     id = add_board(hana, "EVT-1")
     tab = hana.open_tab("/boards/{id}/edit")
     tab.type("Location", "Finn's desk")
-    hardware_engineer("Hugo").send(Server.boards.update(id, seen_at(1), board_details("EVT-01")))
+    hugo.send(Server.boards.update(id, seen_at(1), board_details("EVT-01")))
     wait(each(0s, 1m))  // The page may or may not have heard of it.
     tab.click("Save")
     expect tab.has_text(css("main"), "Hugo changed EVT-01 after this screen was loaded")
@@ -151,11 +151,10 @@ test "a board is retired and returned to service" {
 
 test "a board isn't retired if it has been worked on since the screen was loaded" {
   play(() => {
-    hana = hardware_engineer("Hana")
+    Lab { hana, hugo, .. } = empty_lab()
     id = add_board(hana, "EVT-1")
     tab = hana.open_tab("/boards/{id}/service")
-    hardware_engineer("Hugo")
-      .send(Server.boards.record_work(id, seen_at(1), work(), "It boots again."))
+    hugo.send(Server.boards.record_work(id, seen_at(1), work(), "It boots again."))
     expect becomes_true(15s, () => tab.is_visible("It boots again."))
     tab.click("Retire EVT-1")
     expect tab.has_text(css("form"), "Hugo changed EVT-1 after this screen was loaded")
@@ -165,7 +164,7 @@ test "a board isn't retired if it has been worked on since the screen was loaded
 
 test "a reason for retiring that Back brings back isn't saved until the work since has been read" {
   play(() => {
-    (hana, hugo) = (hardware_engineer("Hana"), hardware_engineer("Hugo"))
+    Lab { hana, hugo, .. } = empty_lab()
     define_mods(hana)
     id = add_board(hana, "EVT-1", [2])
     tab = hana.open_tab("/boards/{id}/service")

@@ -26,7 +26,7 @@ test "a blank braille pattern or a control character doesn't free a name or a ve
     lab = related_lab()
     (twin, taken) = (Name("EVT-1{extra}"), "Another board already has that name.")
     expect add_board(lab.hana, twin) fails e and e.message == taken
-    expect lab.hana.send(Server.boards.update(lab.evt_2, seen_at(2), board_details(twin))) fails e
+    expect lab.hana.send(Server.boards.update(lab.evt(2), seen_at(2), board_details(twin))) fails e
       and e.message == taken
     expect register_build(lab.finn, Name("1.0{extra}")) fails e
       and e.message == "That version of hub is already registered."
@@ -61,7 +61,7 @@ test "every form refuses an invisible name at its field, just as it does a blank
       else => lab.finn
     }
 
-    tab = user.open_tab(place.address.replace("BOARD", lab.evt_1).replace("BUILD", lab.v2))
+    tab = user.open_tab(place.address.replace("BOARD", lab.evt(1)).replace("BUILD", lab.hub("2.0")))
     match place {
       :new_mod => for verb in ["apply", "undo"] {
         for field in ["How to {verb} it", "Minutes to {verb}"] { tab.type(field, "5") }

@@ -5,8 +5,8 @@ import ./account { signed_in }
 import ./build_form { BuildForm }
 import ./builds
 import ./lab {
-  add_board, board_details, define_mods, firmware_engineer, hardware_engineer, mods_on, record,
-  seen_at, work,
+  Lab, add_board, board_details, define_mods, empty_lab, firmware_engineer, hardware_engineer,
+  mods_on, record, seen_at, work,
 }
 import ./main { play }
 import ./people { invited }
@@ -27,7 +27,7 @@ test "work is applied and undone, and is still there after a restart" {
 
 test "every kind of change is refused once the board has been altered, even if it's put back" {
   play(() => {
-    (hana, hugo) = (hardware_engineer("Hana"), hardware_engineer("Hugo"))
+    Lab { hana, hugo, .. } = empty_lab()
     define_mods(hana)
     id = add_board(hana, "EVT-1")
     record(hugo, id, work(apply: [1]))

@@ -3,8 +3,8 @@ import calls { Edit }
 import test_tabs { css }
 import server/scenarios
 import ./lab {
-  add_board, build_details, define_mods, firmware_engineer, hardware_engineer, related_lab, seen_at,
-  stocked_lab, work,
+  Lab, add_board, build_details, define_mods, empty_lab, firmware_engineer, hardware_engineer,
+  related_lab, seen_at, stocked_lab, work,
 }
 import ./main { play }
 import ./boards
@@ -46,7 +46,7 @@ test "boards are listed by name with their modifications, and retired ones last"
 
 test "a board's screen has only its own log, newest first, with who did what" {
   play(() => {
-    (hana, hugo) = (hardware_engineer("Hana"), hardware_engineer("Hugo"))
+    Lab { hana, hugo, .. } = empty_lab()
     define_mods(hana)
     (id, _) = (add_board(hana, "EVT-1", [1, 3]), add_board(hana, "EVT-2", [2]))
     hugo.send(
@@ -70,9 +70,12 @@ test "when a build or a modification was made and edited can be read without a m
     lab = stocked_lab()
     scenarios.wait(48h)
     _ = lab.finn.send(
-      Server.builds.update(lab.v2, Edit.of(build_details("2.0", [1], [2]), build_details("2.0")))
+      Server.builds.update(
+        lab.hub("2.0"),
+        Edit.of(build_details("2.0", [1], [2]), build_details("2.0")),
+      )
     )
-    tab = lab.finn.open_tab("/builds/{lab.v2}")
+    tab = lab.finn.open_tab("/builds/{lab.hub("2.0")}")
     expect tab.texts(css(".credits"))
       == ["Registered by Finn on Mar 1, 2027, 9:00 AM · Edited by Finn on Mar 3, 2027, 9:00 AM"]
     tab.visit("/mods/1")
@@ -83,7 +86,7 @@ test "when a build or a modification was made and edited can be read without a m
 test "an edit's entry has a line for each detail that was removed, changed or set" {
   play(() => {
     lab = related_lab()
-    tab = lab.hana.open_tab("/boards/{lab.evt_1}/edit")
+    tab = lab.hana.open_tab("/boards/{lab.evt(1)}/edit")
     tab.type("Location", "")
     tab.click("Save")
     expect tab.texts(css(".event"))[0] == "Location “Bench 1” removed"

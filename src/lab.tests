@@ -104,40 +104,72 @@ pub fn register_build(
   engineer.send(Server.builds.register(build_details(version, required, forbidden)))
 }
 
-pub data Lab { hana: TestClient, finn: TestClient, evt_1: Text, v2: Text }
+// ## Whole labs
+
+// Hana and Hugo are hardware engineers, and Finn is a firmware engineer.
+pub data Lab {
+  hana: TestClient,
+  hugo: TestClient,
+  finn: TestClient,
+  board_ids: Map<Int, Text> = Map(),
+  build_ids: Map<Text, Text> = Map(),
+}
+
+pub fn empty_lab() -> Lab {
+  Lab {
+    hana: hardware_engineer("Hana"),
+    hugo: hardware_engineer("Hugo"),
+    finn: firmware_engineer("Finn"),
+  }
+}
+
+pub fn Lab.add_evt(edit self, number: Int, applied: [Int] = []) {
+  @board_ids[number] = add_board(@hana, Name("EVT-{number}"), applied)
+}
+
+pub fn Lab.add_hub(edit self, version: Name, required: [Int] = [], forbidden: [Int] = []) {
+  @build_ids[version] = register_build(@finn, version, required, forbidden)
+}
+
+// The id of the board that was added as EVT-`number`.
+pub fn Lab.evt(self, number: Int) -> Text {
+  @board_ids.get(number) else panic("this lab has no EVT-{number}")
+}
+
+// The id of the build that was registered with this version.
+pub fn Lab.hub(self, version: Str) -> Text {
+  @build_ids.get(version) else panic("this lab has no hub {version}")
+}
+
+// Each board's log, in the order of their numbers.
+pub fn Lab.logs(self) -> List<List<ShownEntry>> {
+  @board_ids.keys().sorted().map(number => @finn.send(Server.history.of_board(@evt(number))))
+}
 
 // EVT-1 has M2, EVT-2 has M1 and M2, EVT-3 has M1 and M3, and EVT-4 has none. EVT-0 has M1, but is
 // retired. Build 1.0 requires M2, 2.0 requires M1 and forbids M2, and 0.9 is like 1.0, but
 // archived.
 pub fn stocked_lab() -> Lab {
-  (hana, finn) = (hardware_engineer("Hana"), firmware_engineer("Finn"))
-  define_mods(hana)
-  hana.send(Server.boards.set_retired(add_board(hana, "EVT-0", [1]), seen_at(2), true, ""))
-  evt_1 = add_board(hana, "EVT-1", [2])
-  _ = (add_board(hana, "EVT-2", [1, 2]), add_board(hana, "EVT-3", [1, 3]), add_board(hana, "EVT-4"))
-  finn.send(Server.builds.set_archived(register_build(finn, "0.9", required: [2]), true))
-  _ = register_build(finn, "1.0", required: [2])
-  v2 = register_build(finn, "2.0", required: [1], forbidden: [2])
-  Lab { hana, finn, evt_1, v2 }
-}
-
-pub data RelatedLab {
-  hana: TestClient,
-  hugo: TestClient,
-  finn: TestClient,
-  evt_1: Text,
-  evt_2: Text,
-  evt_3: Text,
-  v2: Text,
-  v3: Text,
+  var lab = empty_lab()
+  define_mods(lab.hana)
+  lab.add_evt(0, [1])
+  lab.hana.send(Server.boards.set_retired(lab.evt(0), seen_at(2), true, ""))
+  lab.add_evt(1, [2])
+  lab.add_evt(2, [1, 2])
+  lab.add_evt(3, [1, 3])
+  lab.add_evt(4)
+  lab.add_hub("0.9", required: [2])
+  lab.finn.send(Server.builds.set_archived(lab.hub("0.9"), true))
+  lab.add_hub("1.0", required: [2])
+  lab.add_hub("2.0", required: [1], forbidden: [2])
+  lab
 }
 
 // M3 is built on M5, which is built on the permanent M6. M7 is built on M2, which clashes with M4.
 // EVT-1 has M2 and M7, EVT-2 has M5 and M6, and EVT-3 has M1. Build 1.0 requires M2, and 2.0
 // requires M1, M3 and M4. Build 3.0 requires M1 and forbids M6.
-pub fn related_lab() -> RelatedLab {
-  (hana, hugo, finn) =
-    (hardware_engineer("Hana"), hardware_engineer("Hugo"), firmware_engineer("Finn"))
+pub fn related_lab() -> Lab {
+  var lab = empty_lab()
   for details in [
     mod_details("Pull-ups", 10, 4),
     mod_details("Crystal", 70, 25),
@@ -151,60 +183,40 @@ pub fn related_lab() -> RelatedLab {
     },
     ModForm { ..mod_details("Trim caps", 6, 3), built_on: [Base { number: 2 }] },
   ] {
-    _ = hana.send(Server.mods.define(details))
+    _ = lab.hana.send(Server.mods.define(details))
   }
 
-  relate(hana, 3, built_on: [5])
-  relate(hana, 5, built_on: [6])
-  _ = register_build(finn, "1.0", required: [2])
-  RelatedLab {
-    evt_1: add_board(hana, "EVT-1", [2, 7]),
-    evt_2: add_board(hana, "EVT-2", [5, 6]),
-    evt_3: add_board(hana, "EVT-3", [1]),
-    v2: register_build(finn, "2.0", required: [1, 3, 4]),
-    v3: register_build(finn, "3.0", required: [1], forbidden: [6]),
-    hana,
-    hugo,
-    finn,
-  }
+  relate(lab.hana, 3, built_on: [5])
+  relate(lab.hana, 5, built_on: [6])
+  lab.add_evt(1, [2, 7])
+  lab.add_evt(2, [5, 6])
+  lab.add_evt(3, [1])
+  lab.add_hub("1.0", required: [2])
+  lab.add_hub("2.0", required: [1, 3, 4])
+  lab.add_hub("3.0", required: [1], forbidden: [6])
+  lab
 }
 
-// `evt[n]` is the id of EVT-n.
-pub data BatchLab {
-  hana: TestClient,
-  hugo: TestClient,
-  finn: TestClient,
-  evt: List<Text>,
-  v2: Text,
-}
-
-// M3 is permanent. EVT-1 has M2, EVT-3 has M1, and the others have none. EVT-0 is retired. Build
-// 1.0 requires M2 and forbids M1, and 2.0 requires M1 and forbids M3.
-pub fn batch_lab() -> BatchLab {
-  (hana, hugo, finn) =
-    (hardware_engineer("Hana"), hardware_engineer("Hugo"), firmware_engineer("Finn"))
+// M3 is permanent. EVT-1 has M2, EVT-3 has M1, and EVT-2 and EVT-4 have none. EVT-0 is retired.
+// Build 1.0 requires M2 and forbids M1, and 2.0 requires M1 and forbids M3.
+pub fn batch_lab() -> Lab {
+  var lab = empty_lab()
   for details in [
     mod_details("Pull-ups", 10, 4),
     mod_details("Crystal", 70, 25),
     ModForm { ..mod_details("Cut trace", 5), is_permanent: true },
   ] {
-    _ = hana.send(Server.mods.define(details))
+    _ = lab.hana.send(Server.mods.define(details))
   }
 
   // They're added backward, so that the order of their ids isn't that of their names.
-  evt = [
-    add_board(hana, "EVT-4"),
-    add_board(hana, "EVT-3", [1]),
-    add_board(hana, "EVT-2"),
-    add_board(hana, "EVT-1", [2]),
-    add_board(hana, "EVT-0"),
-  ].reversed()
-  hana.send(Server.boards.set_retired(evt[0], seen_at(1), true, ""))
-  _ = register_build(finn, "1.0", required: [2], forbidden: [1])
-  v2 = register_build(finn, "2.0", required: [1], forbidden: [3])
-  BatchLab { hana, hugo, finn, evt, v2 }
-}
-
-pub fn BatchLab.logs(self) -> List<List<ShownEntry>> {
-  @evt.map(id => @finn.send(Server.history.of_board(id)))
+  lab.add_evt(4)
+  lab.add_evt(3, [1])
+  lab.add_evt(2)
+  lab.add_evt(1, [2])
+  lab.add_evt(0)
+  lab.hana.send(Server.boards.set_retired(lab.evt(0), seen_at(1), true, ""))
+  lab.add_hub("1.0", required: [2], forbidden: [1])
+  lab.add_hub("2.0", required: [1], forbidden: [3])
+  lab
 }

@@ -14,13 +14,13 @@ test "every link on every screen has an address" {
   play(() => {
     lab = stocked_lab()
     edit_mod(lab.hana, 2, (edit m2) => m2.title = "Watch crystal")
-    (board, build) = ("/boards/{lab.evt_1}", "/builds/{lab.v2}")
+    (board, build) = ("/boards/{lab.evt(1)}", "/builds/{lab.hub("2.0")}")
     signed_in("admin").send(Server.people.set_role(invited("Ada", Discipline.all).1, :admin))
     tab = signed_in("Ada").open_tab("/")
     addresses: List<Text> = [
       "/", "/account", "/people", "/forgot-password", "/reset", "/nowhere",
       "/boards", "/boards/new", board, "{board}/edit", "{board}/service", "{board}/work",
-      "/builds", "/builds/new", build, "{build}/edit", "{build}/next", "{build}/on/{lab.evt_1}",
+      "/builds", "/builds/new", build, "{build}/edit", "{build}/next", "{build}/on/{lab.evt(1)}",
       "/mods", "/mods/new", "/mods/2", "/mods/2/apply", "/mods/2/edit", "/mods/2/wordings/1",
     ]
 

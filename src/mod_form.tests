@@ -264,7 +264,7 @@ test "relations and permanence mark nothing, and lose no instructions, even ones
     for press in ["Permanent", "Save"] { tab.click(press) }
     expect tab.texts(css(".procedure"))[1] == "To undo it 3 min Remove Trim caps."
     expect lab.hana.send(Server.mods.wordings(7)).size == 1
-    tab.visit("/boards/{lab.evt_1}")
+    tab.visit("/boards/{lab.evt(1)}")
     expect tab.count(css(".badge.warning")) == 0
   })
 }

@@ -1,7 +1,9 @@
 import test_tabs { css, open_tab }
 import server/scenarios
 import ./account { sign_in_by_form, signed_in }
-import ./lab { define_mods, firmware_engineer, hardware_engineer, mod_details, stocked_lab }
+import ./lab {
+  Lab, define_mods, empty_lab, firmware_engineer, hardware_engineer, mod_details, stocked_lab,
+}
 import ./main { play }
 import ./people { invited }
 
@@ -41,10 +43,9 @@ test "a hardware engineer defines a modification, after a mistake is explained" 
 
 test "an edit doesn't overwrite one that someone else has just saved" with test_tabs {
   play(() => {
-    hana = hardware_engineer("Hana")
+    Lab { hana, hugo, .. } = empty_lab()
     define_mods(hana)
-    (first, second) =
-      (hana.open_tab("/mods/2/edit"), hardware_engineer("Hugo").open_tab("/mods/2/edit"))
+    (first, second) = (hana.open_tab("/mods/2/edit"), hugo.open_tab("/mods/2/edit"))
     first.type("Title", "32 kHz crystal")
     second.type("Title", "Watch crystal")
     first.click("Save")

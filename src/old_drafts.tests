@@ -30,18 +30,18 @@ fn revision_of(viewer: TestClient, id: Str) -> Int { viewer.send(Server.boards.o
 test "a note from before wordings were kept comes back, and waits until the whole log is read" {
   play(() => {
     lab = related_lab()
-    draft = note_before_wordings.replace("BOARD", lab.evt_3)
-    tab = open_with_draft(lab.hana, "/boards/{lab.evt_3}/work", draft)
+    draft = note_before_wordings.replace("BOARD", lab.evt(3))
+    tab = open_with_draft(lab.hana, "/boards/{lab.evt(3)}/work", draft)
     for _ in 0..2 {
       expect tab.value("Note") == "Lifted a pad."
       expect tab.texts(css(".changed .event")) == ["Applied M1 Pull-ups", "Added to the lab"]
       tab.click("Save to the log")
-      expect revision_of(lab.finn, lab.evt_3) == 2
+      expect revision_of(lab.finn, lab.evt(3)) == 2
       tab.reload()
     }
 
     for press in ["I've read this", "Save to the log"] { tab.click(press) }
-    expect revision_of(lab.finn, lab.evt_3) == 3 and tab.texts(css(".note")) == ["Lifted a pad."]
+    expect revision_of(lab.finn, lab.evt(3)) == 3 and tab.texts(css(".note")) == ["Lifted a pad."]
   })
 }
 
@@ -49,20 +49,20 @@ test "a tick from before wordings were kept comes back with its revision, and th
   play(() => {
     lab = related_lab()
     edit_mod(lab.hugo, 1, (edit m1) => m1.apply.instructions = "Fit 2.2k.")
-    record(lab.hugo, lab.evt_1, work(undo: [7]))
-    draft = tick_before_wordings.replace("BOARD", lab.evt_1)
-    tab = open_with_draft(lab.hana, "/boards/{lab.evt_1}/work", draft)
+    record(lab.hugo, lab.evt(1), work(undo: [7]))
+    draft = tick_before_wordings.replace("BOARD", lab.evt(1))
+    tab = open_with_draft(lab.hana, "/boards/{lab.evt(1)}/work", draft)
     if each(false, true) { tab.reload() }
     expect tab.is_checked("Apply M1 Pull-ups") and tab.value("Note") == "Lifted a pad."
     expect tab.texts(css(".changed .event")) == ["Undid M7 Trim caps"]
     for answer in ["I've read this", "My work matches the new wording of M1"] {
       tab.click("Save to the log")
-      expect revision_of(lab.finn, lab.evt_1) == 3
+      expect revision_of(lab.finn, lab.evt(1)) == 3
       tab.click(answer)
     }
 
     tab.click("Save to the log")
-    expect mods_on(lab.finn, lab.evt_1) == [1, 2] and tab.texts(css(".note")) == ["Lifted a pad."]
+    expect mods_on(lab.finn, lab.evt(1)) == [1, 2] and tab.texts(css(".note")) == ["Lifted a pad."]
   })
 }
 
@@ -79,20 +79,20 @@ test "each form's draft comes back with its typing, its ticks and what had been 
   play(() => {
     lab = related_lab()
     edit_mod(lab.hugo, 1, (edit m1) => m1.title = "I2C pull-ups")
-    record(lab.hugo, lab.evt_1, work(undo: [7]))
+    record(lab.hugo, lab.evt(1), work(undo: [7]))
     tab = open_with_draft(
       lab.hana,
-      pattern.replace("BOARD", lab.evt_1).replace("BUILD", lab.v2),
-      draft.replace("BOARD", lab.evt_1).replace("BUILD", lab.v2),
+      pattern.replace("BOARD", lab.evt(1)).replace("BUILD", lab.hub("2.0")),
+      draft.replace("BOARD", lab.evt(1)).replace("BUILD", lab.hub("2.0")),
     )
 
     expect tab.value(field) == "Half done"
     expect tab.texts(css(".changed .event")) == ["Undid M7 Trim caps"]
     tab.click(button)
-    expect revision_of(lab.finn, lab.evt_1) == 3
+    expect revision_of(lab.finn, lab.evt(1)) == 3
 
     for press in [css("button", text: "I've read this"), button] { tab.click(press) }
-    expect revision_of(lab.finn, lab.evt_1) == 4
-    expect mods_on(lab.finn, lab.evt_1).has(1) == (field == "Note")
+    expect revision_of(lab.finn, lab.evt(1)) == 4
+    expect mods_on(lab.finn, lab.evt(1)).has(1) == (field == "Note")
   })
 }

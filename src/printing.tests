@@ -2,7 +2,7 @@
 import test_tabs { css }
 import server/scenarios { wait }
 import ./boards
-import ./lab { board_details, hardware_engineer, record, seen_at, stocked_lab, work }
+import ./lab { board_details, record, seen_at, stocked_lab, work }
 import ./main { play }
 
 with scenarios, test_tabs
@@ -14,14 +14,14 @@ test "every kind of sheet is printed with the board's latest entry, for every re
   set_time_limit(5m)
   deed = each(Deed.all)
   play(() => {
-    (lab, hugo) = (stocked_lab(), hardware_engineer("Hugo"))
-    tabs = [lab.hana, lab.finn].map(it => it.open_tab("/builds/{lab.v2}/on/{lab.evt_1}"))
+    lab = stocked_lab()
+    tabs = [lab.hana, lab.finn].map(it => it.open_tab("/builds/{lab.hub("2.0")}/on/{lab.evt(1)}"))
     wait(2m)
     match deed {
-      :rework => record(hugo, lab.evt_1, work(apply: [3]))
-      :suit => record(hugo, lab.evt_1, work(undo: [2], apply: [1]))
-      :rename => hugo.send(Server.boards.update(lab.evt_1, seen_at(2), board_details("EVT-9")))
-      :retire => hugo.send(Server.boards.set_retired(lab.evt_1, seen_at(2), true, ""))
+      :rework => record(lab.hugo, lab.evt(1), work(apply: [3]))
+      :suit => record(lab.hugo, lab.evt(1), work(undo: [2], apply: [1]))
+      :rename => lab.hugo.send(Server.boards.update(lab.evt(1), seen_at(2), board_details("EVT-9")))
+      :retire => lab.hugo.send(Server.boards.set_retired(lab.evt(1), seen_at(2), true, ""))
     }
 
     wait(1m)

@@ -1,20 +1,20 @@
 // What a checklist says when both its board and its wording have changed, from first press to last.
 import test_tabs { css }
 import server/scenarios
-import ./lab { RelatedLab, edit_mod, mods_on, record, related_lab, work }
+import ./lab { Lab, edit_mod, mods_on, record, related_lab, work }
 import ./main { play }
 
 with scenarios, test_tabs
 
-fn let_hugo_reword_and_log(lab: RelatedLab) {
+fn let_hugo_reword_and_log(lab: Lab) {
   edit_mod(lab.hugo, 1, (edit m1) => m1.apply.instructions = "Fit 2.2k.")
-  record(lab.hugo, lab.evt_2, work(), "Smells warm.")
+  record(lab.hugo, lab.evt(2), work(), "Smells warm.")
 }
 
 test "Record work is refused for the unread entry, and then for the wording" {
   play(() => {
     lab = related_lab()
-    tab = lab.hana.open_tab("/boards/{lab.evt_2}/work")
+    tab = lab.hana.open_tab("/boards/{lab.evt(2)}/work")
     tab.click("Apply M1 Pull-ups")
     let_hugo_reword_and_log(lab)
     tab.click("Save to the log")
@@ -26,11 +26,11 @@ test "Record work is refused for the unread entry, and then for the wording" {
     expect tab.texts(css(".form-error")) == [
       "Hugo reworded M1 after this checklist was loaded, so nothing was saved. Read both wordings, and then confirm that step or untick it.",
     ]
-    expect mods_on(lab.finn, lab.evt_2) == [5, 6]
+    expect mods_on(lab.finn, lab.evt(2)) == [5, 6]
 
     for press in ["My work matches the new wording of M1", "Save to the log"] { tab.click(press) }
     expect tab.is_visible("Saved in the log of EVT-2.")
-    expect mods_on(lab.finn, lab.evt_2) == [1, 5, 6]
+    expect mods_on(lab.finn, lab.evt(2)) == [1, 5, 6]
   })
 }
 
@@ -48,10 +48,10 @@ test "Apply to boards is refused for the unread entry, and then for the wording"
     expect tab.texts(css(".form-error")) == [
       "Hugo reworded M1 after this checklist was loaded, so nothing was saved. Read both wordings, and then confirm that your work matches.",
     ]
-    expect mods_on(lab.finn, lab.evt_1) == [2, 7] and mods_on(lab.finn, lab.evt_2) == [5, 6]
+    expect mods_on(lab.finn, lab.evt(1)) == [2, 7] and mods_on(lab.finn, lab.evt(2)) == [5, 6]
 
     for press in ["My work matches the new wording of M1", "Save"] { tab.click(press) }
     expect tab.is_visible("Logged M1 on 2 boards.")
-    expect mods_on(lab.finn, lab.evt_1) == [1, 2, 7] and mods_on(lab.finn, lab.evt_2) == [1, 5, 6]
+    expect mods_on(lab.finn, lab.evt(1)) == [1, 2, 7] and mods_on(lab.finn, lab.evt(2)) == [1, 5, 6]
   })
 }

@@ -6,8 +6,8 @@ import server/scenarios { TestClient, wait }
 import ./boards
 import ./builds
 import ./lab {
-  add_board, build_details, define_mods, edit_mod, firmware_engineer, hardware_engineer, mods_on,
-  record, register_build, seen_at, work,
+  Lab, add_board, build_details, define_mods, edit_mod, empty_lab, mods_on, record, register_build,
+  seen_at, work,
 }
 import ./main { play }
 
@@ -96,8 +96,7 @@ fn retire_and_return(engineer: TestClient, board_id: Str) {
 }
 
 fn run_sitting(sitting: [Event]) {
-  (hana, hugo, finn) =
-    (hardware_engineer("Hana"), hardware_engineer("Hugo"), firmware_engineer("Finn"))
+  Lab { hana, hugo, finn, .. } = empty_lab()
   define_mods(hana)
   for number in numbers {
     _ = register_build(finn, "with M{number}", required: [number])

@@ -66,9 +66,9 @@ test "a refused edit names every board that it would make unsound, and no other"
 test "a retired board doesn't block an edit, and can't return while it's unsound" {
   play(() => {
     lab = related_lab()
-    lab.hana.send(Server.boards.set_retired(lab.evt_3, seen_at(2), true, ""))
+    lab.hana.send(Server.boards.set_retired(lab.evt(3), seen_at(2), true, ""))
     relate(lab.hugo, 1, built_on: [2])
-    tab = lab.hana.open_tab("/boards/{lab.evt_3}/service")
+    tab = lab.hana.open_tab("/boards/{lab.evt(3)}/service")
     tab.click("Return EVT-3 to service")
     expect tab.texts(css(".form-error")) == [
       "EVT-3 isn't sound, so it can't be returned to service. It would have M1 without M2, which M1 is built on.",
@@ -76,10 +76,10 @@ test "a retired board doesn't block an edit, and can't return while it's unsound
 
     relate(lab.hugo, 1)
     tab.click("Return EVT-3 to service")
-    expect not lab.hana.send(Server.boards.one(lab.evt_3)).is_retired
+    expect not lab.hana.send(Server.boards.one(lab.evt(3))).is_retired
 
     // The rest of README.md's way round.
-    record(lab.hana, lab.evt_3, work(apply: [2]))
+    record(lab.hana, lab.evt(3), work(apply: [2]))
     expect relate(lab.hugo, 1, built_on: [2]) succeeds
   })
 }
@@ -93,17 +93,17 @@ test "work that would leave a board unsound is refused, from any screen or none"
   refusal = "That would leave EVT-1 unsound, so nothing was saved. It would have {fault}."
   play(() => {
     lab = related_lab()
-    for address in ["/builds/{lab.v2}/on/{lab.evt_1}", "/boards/{lab.evt_1}/work"] {
+    for address in ["/builds/{lab.hub("2.0")}/on/{lab.evt(1)}", "/boards/{lab.evt(1)}/work"] {
       tab = lab.hana.open_tab(address)
       tab.click(step)
       tab.click("Save to the log")
       expect tab.texts(css(".form-error")) == [refusal]
     }
 
-    expect record(lab.hana, lab.evt_1, done) fails e and e.message == refusal
-    expect lab.hana.send(Server.boards.one(lab.evt_1)).revision == 2
-    record(lab.hana, lab.evt_1, work(undo: [2, 7], apply: [4]))
-    expect mods_on(lab.hana, lab.evt_1) == [4]
+    expect record(lab.hana, lab.evt(1), done) fails e and e.message == refusal
+    expect lab.hana.send(Server.boards.one(lab.evt(1))).revision == 2
+    record(lab.hana, lab.evt(1), work(undo: [2, 7], apply: [4]))
+    expect mods_on(lab.hana, lab.evt(1)) == [4]
   })
 }
 
@@ -111,7 +111,7 @@ test "the relations at the moment of saving count, and ticks survive a change to
   delay = each(0s, 5s)
   play(() => {
     lab = related_lab()
-    tab = lab.hana.open_tab("/builds/{lab.v2}/on/{lab.evt_3}")
+    tab = lab.hana.open_tab("/builds/{lab.hub("2.0")}/on/{lab.evt(3)}")
     for step in ["Apply M4 Oscillator", "Apply M6 Cut trace"] { tab.click(step) }
     relate(lab.hugo, 6, clashes: [4])
     wait(delay)
@@ -121,7 +121,7 @@ test "the relations at the moment of saving count, and ticks survive a change to
     relate(lab.hugo, 6)
     wait(delay)
     tab.click("Save to the log")
-    expect mods_on(lab.hana, lab.evt_3) == [1, 4, 6]
+    expect mods_on(lab.hana, lab.evt(3)) == [1, 4, 6]
   })
 }
 
@@ -139,7 +139,7 @@ test "of two requests that are sent at once and would break a relation together,
     replies = simulate(only: [], () => tasks.map_index(2, i => match (i, is_work) {
       (0, _) => lab.hana.post_call(Server.mods.update(1, hers))
       (_, true) =>
-        lab.hugo.post_call(Server.boards.record_work(lab.evt_3, seen_at(2), work(apply: [6]), ""))
+        lab.hugo.post_call(Server.boards.record_work(lab.evt(3), seen_at(2), work(apply: [6]), ""))
       (_, false) => lab.hugo.post_call(Server.mods.update(4, his))
     }))
 

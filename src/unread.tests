@@ -3,7 +3,7 @@
 import test_tabs { BrowserTab, css }
 import server/scenarios { TestClient, wait }
 import ./boards
-import ./lab { Lab, edit_mod, hardware_engineer, record, related_lab, seen_at, stocked_lab, work }
+import ./lab { Lab, edit_mod, record, related_lab, seen_at, stocked_lab, work }
 import ./main { play }
 import ./records { BoardDetails, Detail }
 
@@ -21,7 +21,7 @@ table Form   | address: Str             | field: Str | button: Str {
 // The ways to leave a screen and come to it again.
 type Trip = reload | back | same_address | new_tab
 
-data Desk { form: Form, address: Text, lab: Lab, hugo: TestClient, tab: BrowserTab }
+data Desk { form: Form, address: Text, lab: Lab, tab: BrowserTab }
 
 fn sit_down(form: Form) -> Desk {
   lab = stocked_lab()
@@ -29,11 +29,11 @@ fn sit_down(form: Form) -> Desk {
   // A draft then has a wording to keep too.
   edit_mod(lab.hana, 1, (edit m1) => m1.title = "I2C pull-ups")
   if form is :bring_back {
-    lab.hana.send(Server.boards.set_retired(lab.evt_1, seen_at(2), true, ""))
+    lab.hana.send(Server.boards.set_retired(lab.evt(1), seen_at(2), true, ""))
   }
 
-  address = form.address.replace("BOARD", lab.evt_1).replace("BUILD", lab.v2)
-  Desk { form, address, hugo: hardware_engineer("Hugo"), tab: lab.hana.open_tab(address), lab }
+  address = form.address.replace("BOARD", lab.evt(1)).replace("BUILD", lab.hub("2.0"))
+  Desk { form, address, tab: lab.hana.open_tab(address), lab }
 }
 
 // A batch is only about the boards that are ticked.
@@ -42,17 +42,17 @@ fn Desk.begin(self, text: Str) {
   if @form is :batch { @tab.click("EVT-1") }
 }
 
-fn Desk.revision(self) -> Int { @hugo.send(Server.boards.one(@lab.evt_1)).revision }
+fn Desk.revision(self) -> Int { @lab.hugo.send(Server.boards.one(@lab.evt(1))).revision }
 
 // Returns the entries that Hugo makes, newest first. The form's own change is still possible.
 fn Desk.let_hugo_work(self) -> List<Text> {
   if @form is not :bring_back {
-    record(@hugo, @lab.evt_1, work(apply: [3]))
+    record(@lab.hugo, @lab.evt(1), work(apply: [3]))
     return ["Applied M3 Bypass"]
   }
 
   for is_retired in [false, true] {
-    @hugo.send(Server.boards.set_retired(@lab.evt_1, seen_at(@revision()), is_retired, ""))
+    @lab.hugo.send(Server.boards.set_retired(@lab.evt(1), seen_at(@revision()), is_retired, ""))
   }
 
   ["Retired", "Returned to service"]
@@ -111,7 +111,7 @@ test "whatever a form restores is refused until the entries since it was begun h
     desk.tab.click(css("button", text: "I've read this"))
     if each(false, true) { desk.tab.reload() }
     expect desk.saves()
-    expect desk.hugo.open_tab("/boards/{desk.lab.evt_1}").has_text(css(".trace"), "All done")
+    expect desk.lab.hugo.open_tab("/boards/{desk.lab.evt(1)}").has_text(css(".trace"), "All done")
   })
 }
 
@@ -135,7 +135,7 @@ test "a reason for retiring doesn't return a board that someone else has retired
   play(() => {
     desk = sit_down(:retire)
     desk.tab.type("Why", "Dead")
-    desk.hugo.send(Server.boards.set_retired(desk.lab.evt_1, seen_at(2), true, ""))
+    desk.lab.hugo.send(Server.boards.set_retired(desk.lab.evt(1), seen_at(2), true, ""))
     desk.tab.reload()
     expect desk.tab.texts(css(".changed .event")) == ["Retired"]
     desk.tab.click("I've read this")
@@ -149,7 +149,7 @@ test "a restored edit keeps what someone else changed, and says at its field tha
     for (field, text) in [("Name", "EVT-2"), ("Location", "Chamber")] { desk.tab.type(field, text) }
     desk.tab.click("Mods")
     his = BoardDetails { name: "EVT-1", design: "Rev B", location: "Shelf" }
-    desk.hugo.send(Server.boards.update(desk.lab.evt_1, seen_at(2), his))
+    desk.lab.hugo.send(Server.boards.update(desk.lab.evt(1), seen_at(2), his))
     desk.tab.back()
     wait(3s)
     expect not desk.saves()
@@ -159,7 +159,7 @@ test "a restored edit keeps what someone else changed, and says at its field tha
       == ["Name Another board already has that name."]
     desk.tab.type("Name", "EVT-9")
     expect desk.saves()
-    expect desk.hugo.send(Server.boards.one(desk.lab.evt_1)).details
+    expect desk.lab.hugo.send(Server.boards.one(desk.lab.evt(1))).details
       == BoardDetails { name: "EVT-9", design: "Rev B", location: "Chamber" }
   })
 }
@@ -182,17 +182,17 @@ test "an edit that someone else had matched for a while is still refused until a
   delay = each(0s, 3s)
   play(() => {
     lab = related_lab()
-    tab = lab.hana.open_tab("/boards/{lab.evt_1}/edit")
+    tab = lab.hana.open_tab("/boards/{lab.evt(1)}/edit")
     tab.type("Location", "Shelf")
     tab.click("Overview")
-    move_board(lab.hugo, lab.evt_1, "Shelf")
+    move_board(lab.hugo, lab.evt(1), "Shelf")
     tab.back()
     wait(delay)
     tab.click("Overview")
-    move_board(lab.hugo, lab.evt_1, his)
-    record(lab.hugo, lab.evt_1, work(apply: [1]), "keep it on the bench")
+    move_board(lab.hugo, lab.evt(1), his)
+    record(lab.hugo, lab.evt(1), work(apply: [1]), "keep it on the bench")
 
-    tab.visit("/boards/{lab.evt_1}/edit")
+    tab.visit("/boards/{lab.evt(1)}/edit")
     for is_reloaded in [false, true] {
       if is_reloaded { tab.reload() }
       expect tab.value("Location") == "Shelf"
@@ -204,7 +204,7 @@ test "an edit that someone else had matched for a while is still refused until a
       ]
 
       tab.click("Save")
-      expect location_of(lab.finn, lab.evt_1) == his
+      expect location_of(lab.finn, lab.evt(1)) == his
     }
 
     for answer in answers {
@@ -213,13 +213,13 @@ test "an edit that someone else had matched for a while is still refused until a
         tab.click("Save")
       }
 
-      expect location_of(lab.finn, lab.evt_1) == his
+      expect location_of(lab.finn, lab.evt(1)) == his
       tab.click(answer)
     }
 
     wait(1s)
     tab.click("Save")
-    expect location_of(lab.finn, lab.evt_1) == "Shelf"
+    expect location_of(lab.finn, lab.evt(1)) == "Shelf"
   })
 }
 
@@ -233,7 +233,7 @@ test "an edit that comes back without saying what had been read waits until the 
     desk.tab.store(
       :unsent,
       "stet-draft/old",
-      old_draft.replace("BOARD", desk.lab.evt_1),
+      old_draft.replace("BOARD", desk.lab.evt(1)),
       is_heard: false,
     )
 
@@ -258,7 +258,7 @@ test "an edit that's given up for someone else's leaves nothing to restore" {
     var desk = sit_down(:edit_board)
     desk.begin("Shelf")
     desk.leave(:back)
-    move_board(desk.hugo, desk.lab.evt_1, "Drawer")
+    move_board(desk.lab.hugo, desk.lab.evt(1), "Drawer")
     desk.come_back(:back)
     for press in ["Save", "Use theirs"] { desk.tab.click(press) }
     _ = desk.go(:back)
@@ -299,7 +299,7 @@ type Visits = List<Visit> where it.size <= 4
 
 // What the form's field has if nothing is typed in it.
 fn Desk.untouched(self) -> Text {
-  if @form is :edit_board { location_of(@hugo, @lab.evt_1) } else { "" }
+  if @form is :edit_board { location_of(@lab.hugo, @lab.evt(1)) } else { "" }
 }
 
 fn Desk.enter(self, text: Str) {
@@ -311,7 +311,7 @@ fn Desk.let_hugo_move(self, place: Place) {
   if @form is :bring_back {
     _ = @let_hugo_work()
   } else {
-    move_board(@hugo, @lab.evt_1, Detail(place.text))
+    move_board(@lab.hugo, @lab.evt(1), Detail(place.text))
   }
 }
 

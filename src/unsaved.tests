@@ -23,7 +23,7 @@ table Form   | address: Str             | field: Str       | choice: Str? {
 fn open(form: Form) -> BrowserTab {
   lab = stocked_lab()
   engineer = if form is :new_build | :next_build | :edit_build { lab.finn } else { lab.hana }
-  engineer.open_tab(form.address.replace("BOARD", lab.evt_1).replace("BUILD", lab.v2))
+  engineer.open_tab(form.address.replace("BOARD", lab.evt(1)).replace("BUILD", lab.hub("2.0")))
 }
 
 fn fill_in(tab: BrowserTab, form: Form) {

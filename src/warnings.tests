@@ -2,7 +2,7 @@
 import test_tabs { BrowserTab, css }
 import server/scenarios { wait }
 import ./history
-import ./lab { RelatedLab, mods_on, record, relate, related_lab, register_build, work }
+import ./lab { Lab, mods_on, record, relate, related_lab, register_build, work }
 import ./main { play }
 import ./mods
 
@@ -34,13 +34,13 @@ test "Apply to boards warns of a clash, ticked or not, until someone takes it aw
     expect tab.has_text(css(".form-error"), "EVT-1 would be unsound")
     expect lab.finn.send(Server.history.latest()) == before
 
-    record(lab.hugo, lab.evt_1, work(undo: [7, 2]))
+    record(lab.hugo, lab.evt(1), work(undo: [7, 2]))
     wait(3s)
     expect boards_on(tab) == ["EVT-1", "EVT-2", "EVT-3"]
     tab.click("Save")
     expect tab.has_text(css(".form-error"), "Hugo changed EVT-1")
     for press in ["I've read this about EVT-1", "Save"] { tab.click(press) }
-    expect mods_on(lab.finn, lab.evt_1) == [4] and mods_on(lab.finn, lab.evt_2) == [4, 5, 6]
+    expect mods_on(lab.finn, lab.evt(1)) == [4] and mods_on(lab.finn, lab.evt(2)) == [4, 5, 6]
   })
 }
 
@@ -65,7 +65,7 @@ fn lacking(board: Str, top: Int, base: Int) -> List<Text> {
 test "Record work's warning is about all the ticks together" {
   play(() => {
     lab = related_lab()
-    tab = lab.hana.open_tab("/boards/{lab.evt_3}/work")
+    tab = lab.hana.open_tab("/boards/{lab.evt(3)}/work")
     expect warnings_on(tab).is_empty()
     tab.click("Apply M3 Level shifter")
     expect warnings_on(tab) == lacking("EVT-3", 3, 5)
@@ -74,9 +74,9 @@ test "Record work's warning is about all the ticks together" {
     tab.click("Apply M6 Cut trace")
     expect warnings_on(tab).is_empty()
     tab.click("Save to the log")
-    expect mods_on(lab.finn, lab.evt_3) == [1, 3, 5, 6]
+    expect mods_on(lab.finn, lab.evt(3)) == [1, 3, 5, 6]
 
-    tab.visit("/boards/{lab.evt_1}/work")
+    tab.visit("/boards/{lab.evt(1)}/work")
     tab.click("Undo M2 Crystal")
     expect warnings_on(tab) == lacking("EVT-1", 7, 2)
     tab.click("Undo M7 Trim caps")
@@ -88,7 +88,7 @@ test "a sheet has no warning if it's ticked in its order, and has one if a step 
   play(() => {
     lab = related_lab()
     build = register_build(lab.finn, "4.0", required: [3])
-    tab = lab.hana.open_tab("/builds/{build}/on/{lab.evt_3}")
+    tab = lab.hana.open_tab("/builds/{build}/on/{lab.evt(3)}")
     for step in ["Apply M6 Cut trace", "Apply M5 Header", "Apply M3 Level shifter"] {
       tab.click(step)
       expect warnings_on(tab).is_empty()
@@ -102,7 +102,7 @@ test "a sheet has no warning if it's ticked in its order, and has one if a step 
 test "a ticked step says which relations it has a part in breaking, above its instructions" {
   play(() => {
     lab = related_lab()
-    tab = lab.hana.open_tab("/boards/{lab.evt_1}/work")
+    tab = lab.hana.open_tab("/boards/{lab.evt(1)}/work")
     for step in ["Apply M1 Pull-ups", "Apply M3 Level shifter", "Apply M4 Oscillator"] {
       tab.click(step)
     }
@@ -120,7 +120,7 @@ test "a ticked step says which relations it has a part in breaking, above its in
 test "a tick brings its warning even while the server is out of reach" {
   play(() => {
     lab = related_lab()
-    tab = lab.hana.open_tab("/boards/{lab.evt_3}/work")
+    tab = lab.hana.open_tab("/boards/{lab.evt(3)}/work")
     tab.set_network(:offline)
     tab.click("Apply M3 Level shifter")
     expect warnings_on(tab) == lacking("EVT-3", 3, 5)
@@ -150,10 +150,8 @@ fn named_in(texts: [Text]) -> List<Int> {
   numbers.filter(number => texts.any(text => text.contains("M{number}")))
 }
 
-fn id_of(lab: RelatedLab, board: Board) -> Text { [lab.evt_1, lab.evt_2, lab.evt_3][board - 1] }
-
 // The modifications of each relation that such a board would break, from the rule's own words.
-fn in_the_way(lab: RelatedLab, board: [Int]) -> List<Int> {
+fn in_the_way(lab: Lab, board: [Int]) -> List<Int> {
   var found = List<Int>()
   for mod in lab.finn.send(Server.mods.list()).filter(it => board.has(it.number)) {
     for base in mod.details.built_on {
@@ -168,11 +166,11 @@ fn in_the_way(lab: RelatedLab, board: [Int]) -> List<Int> {
   numbers.filter(it => found.has(it))
 }
 
-fn let_hugo(lab: RelatedLab, event: Event) {
+fn let_hugo(lab: Lab, event: Event) {
   match event {
     :tick(_) => {}
     :rework(board, number) => {
-      id = id_of(lab, board)
+      id = lab.evt(board)
       has_it = mods_on(lab.hugo, id).has(number)
       record(lab.hugo, id, if has_it { work(undo: [number]) } else { work(apply: [number]) })
     }
@@ -191,16 +189,16 @@ fn let_hugo(lab: RelatedLab, event: Event) {
 
 fn row(position: Int, part: Str) -> Text { css(".checklist > li:nth-child({position}) {part}") }
 
-fn expect_right_warnings(lab: RelatedLab, tab: BrowserTab, checklist: Checklist) {
+fn expect_right_warnings(lab: Lab, tab: BrowserTab, checklist: Checklist) {
   match checklist {
     :batch(number) => for i, name in tab.texts(css(".checklist .board-name")) {
       board = Board(name.strip_prefix("EVT-")?.to_int() else panic("that's how they're named"))
       expect named_in(tab.texts(row(i + 1, ".unsound")))
-        == in_the_way(lab, mods_on(lab.finn, id_of(lab, board)) + [number])
+        == in_the_way(lab, mods_on(lab.finn, lab.evt(board)) + [number])
     }
     :record_work(board) | :sheet(board) => {
       (had, ticked) =
-        (mods_on(lab.finn, id_of(lab, board)), named_in(tab.texts(css(":checked + .step"))))
+        (mods_on(lab.finn, lab.evt(board)), named_in(tab.texts(css(":checked + .step"))))
       expected = in_the_way(lab, numbers.filter(it => had.has(it) != ticked.has(it)))
       expect named_in(warnings_on(tab)) == expected
       expect warnings_on(tab).is_empty() == expected.is_empty()
@@ -218,8 +216,8 @@ test "every checklist names just the modifications in the way, as ticks, boards 
       :record_work(1), :record_work(2), :sheet(1), :sheet(3), :batch(3), :batch(4),
     ]
     tabs = checklists.map(checklist => lab.hana.open_tab(match checklist {
-      :record_work(board) => "/boards/{id_of(lab, board)}/work"
-      :sheet(board) => "/builds/{lab.v2}/on/{id_of(lab, board)}"
+      :record_work(board) => "/boards/{lab.evt(board)}/work"
+      :sheet(board) => "/builds/{lab.hub("2.0")}/on/{lab.evt(board)}"
       :batch(number) => "/mods/{number}/apply"
     }))
 

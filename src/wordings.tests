@@ -5,8 +5,8 @@ import test_tabs { BrowserTab, css }
 import server/scenarios { kill, start, wait }
 import ./boards
 import ./lab {
-  Lab, add_board, define_mods, edit_mod, firmware_engineer, hardware_engineer, mod_details, mods_on,
-  record, register_build, seen_at, stocked_lab, work,
+  Lab, add_board, define_mods, edit_mod, empty_lab, mod_details, mods_on, record, seen_at,
+  stocked_lab, work,
 }
 import ./main { play }
 import ./mods
@@ -15,20 +15,17 @@ with scenarios, test_tabs
 
 // EVT-1 has M2, and hub 2.0 requires M1 and forbids M2.
 fn small_lab() -> Lab {
-  (hana, finn) = (hardware_engineer("Hana"), firmware_engineer("Finn"))
-  define_mods(hana)
-  Lab {
-    evt_1: add_board(hana, "EVT-1", [2]),
-    v2: register_build(finn, "2.0", [1], [2]),
-    hana,
-    finn,
-  }
+  var lab = empty_lab()
+  define_mods(lab.hana)
+  lab.add_evt(1, [2])
+  lab.add_hub("2.0", required: [1], forbidden: [2])
+  lab
 }
 
 test "an edit to a modification doesn't change what the log said" {
   play(() => {
     lab = stocked_lab()
-    edit_mod(hardware_engineer("Hugo"), 1, (edit m1) => m1.title = "Pull-downs")
+    edit_mod(lab.hugo, 1, (edit m1) => m1.title = "Pull-downs")
     tab = lab.finn.open_tab("/")
     expect tab.has_text(css(".trace"), "Applied M1 Pull-ups")
     expect not tab.has_text(css(".trace"), "Pull-downs")
@@ -38,22 +35,22 @@ test "an edit to a modification doesn't change what the log said" {
 test "a tick isn't logged under a wording that was written after it" {
   play(() => {
     lab = stocked_lab()
-    tab = lab.hana.open_tab("/boards/{lab.evt_1}/work")
+    tab = lab.hana.open_tab("/boards/{lab.evt(1)}/work")
     tab.click("Apply M1 Pull-ups")
-    edit_mod(hardware_engineer("Hugo"), 1, (edit m1) => m1.title = "Pull-downs")
+    edit_mod(lab.hugo, 1, (edit m1) => m1.title = "Pull-downs")
     wait(3s)
     tab.click("Save to the log")
-    expect mods_on(lab.hana, lab.evt_1) == [2]
+    expect mods_on(lab.hana, lab.evt(1)) == [2]
   })
 }
 
 test "a modification's screen has its earlier wordings, newest first, with who wrote each and when" {
   play(() => {
-    (lab, hugo) = (stocked_lab(), hardware_engineer("Hugo"))
+    lab = stocked_lab()
     tab = lab.finn.open_tab("/mods/1")
     for minute in 1..=4 {
       wait(1m)
-      edit_mod(if minute == 3 { lab.hana } else { hugo }, 1, (edit m1) => match minute {
+      edit_mod(if minute == 3 { lab.hana } else { lab.hugo }, 1, (edit m1) => match minute {
         1 => (m1.apply.minutes, m1.reason) = (12, "For I2C.")
         2 => m1.title = "I2C pull-ups"
         3 => m1.undo.minutes = 3
@@ -74,10 +71,10 @@ test "a modification's screen has its earlier wordings, newest first, with who w
 
 test "a step keeps its wording, and a board is marked until the work is done again" {
   play(() => {
-    (lab, hugo) = (small_lab(), hardware_engineer("Hugo"))
+    lab = small_lab()
     evt_2 = add_board(lab.hana, "EVT-2", [1])
     edit_mod(
-      hugo,
+      lab.hugo,
       1,
       (edit m1) => (m1.title, m1.apply.instructions) = ("I2C pull-ups", "Fit 2.2k."),
     )
@@ -103,7 +100,7 @@ test "a step keeps its wording, and a board is marked until the work is done aga
     expect tab.texts(css("#mods li")) == ["M1 I2C pull-ups Applied under an earlier wording"]
     expect tab.texts(css("#builds li")) == ["hub 2.0 Runs"]
 
-    record(lab.hana, lab.evt_1, work(apply: [1]))
+    record(lab.hana, lab.evt(1), work(apply: [1]))
     for done in [work(undo: [1]), work(apply: [1])] { record(lab.hana, evt_2, done) }
     kill()
     start([])
@@ -111,7 +108,7 @@ test "a step keeps its wording, and a board is marked until the work is done aga
     expect tab.texts(css("#mods li")) == ["M1 I2C pull-ups"]
     expect tab.texts(css(".event"))
       == ["Applied M1 I2C pull-ups", "Undid M1 I2C pull-ups", first, "Added to the lab"]
-    tab.visit("/boards/{lab.evt_1}")
+    tab.visit("/boards/{lab.evt(1)}")
     expect tab.texts(css("#mods li")) == ["M1 I2C pull-ups", "M2 Crystal"]
     expect tab.texts(css(".event"))[0] == "Applied M1 I2C pull-ups"
   })
@@ -119,11 +116,11 @@ test "a step keeps its wording, and a board is marked until the work is done aga
 
 test "each unread step leads to the wording of its own time" {
   play(() => {
-    (lab, hugo) = (small_lab(), hardware_engineer("Hugo"))
-    tab = lab.hana.open_tab("/boards/{lab.evt_1}/service")
+    lab = small_lab()
+    tab = lab.hana.open_tab("/boards/{lab.evt(1)}/service")
     for (done, title) in [(work(apply: [1]), "Second"), (work(undo: [1]), "Third")] {
-      record(hugo, lab.evt_1, done)
-      edit_mod(hugo, 1, (edit m1) => m1.title = title)
+      record(lab.hugo, lab.evt(1), done)
+      edit_mod(lab.hugo, 1, (edit m1) => m1.title = title)
     }
 
     wait(3s)
@@ -141,7 +138,7 @@ test "each unread step leads to the wording of its own time" {
 const confirm_m1 = "My work matches the new wording of M1"
 
 fn tick_both_steps(lab: Lab) -> BrowserTab {
-  tab = lab.hana.open_tab("/builds/{lab.v2}/on/{lab.evt_1}")
+  tab = lab.hana.open_tab("/builds/{lab.hub("2.0")}/on/{lab.evt(1)}")
   for step in ["Undo M2 Crystal", "Apply M1 Pull-ups"] { tab.click(step) }
   tab
 }
@@ -149,7 +146,7 @@ fn tick_both_steps(lab: Lab) -> BrowserTab {
 fn expect_refused(lab: Lab, tab: BrowserTab, was: Str, now: Str) {
   tab.click("Save to the log")
   expect tab.has_text(css("form"), "Hugo reworded M1 after this checklist was loaded")
-  expect lab.hana.send(Server.boards.one(lab.evt_1)).revision == 2
+  expect lab.hana.send(Server.boards.one(lab.evt(1))).revision == 2
   expect tab.texts(css(".reworded .prose")) == [was, "Remove Pull-ups.", now, "Remove Pull-ups."]
 }
 
@@ -157,9 +154,9 @@ test "a reworded step is refused until it's confirmed or unticked" {
   set_time_limit(2m)
   (has_heard, confirms) = (each(true, false), each(true, false))
   play(() => {
-    (lab, hugo) = (small_lab(), hardware_engineer("Hugo"))
+    lab = small_lab()
     tab = tick_both_steps(lab)
-    edit_mod(hugo, 1, (edit m1) => m1.apply.instructions = "Fit 2.2k.")
+    edit_mod(lab.hugo, 1, (edit m1) => m1.apply.instructions = "Fit 2.2k.")
     if has_heard { wait(3s) }
     expect tab.is_visible(confirm_m1) == has_heard
     expect_refused(lab, tab, "Fit Pull-ups.", "Fit 2.2k.")
@@ -172,7 +169,7 @@ test "a reworded step is refused until it's confirmed or unticked" {
 
     tab.click(if confirms { confirm_m1 } else { "Apply M1 Pull-ups" })
     tab.click("Save to the log")
-    tab.visit("/boards/{lab.evt_1}")
+    tab.visit("/boards/{lab.evt(1)}")
     expect tab.texts(css(".event")) == [
       if confirms { "Undid M2 Crystal Applied M1 Pull-ups" } else { "Undid M2 Crystal" },
       "Applied M2 Crystal",
@@ -183,13 +180,13 @@ test "a reworded step is refused until it's confirmed or unticked" {
 
 test "confirming one wording doesn't confirm the next, even one that puts the first back" {
   play(() => {
-    (lab, hugo) = (small_lab(), hardware_engineer("Hugo"))
+    lab = small_lab()
     tab = tick_both_steps(lab)
-    edit_mod(hugo, 1, (edit m1) => m1.apply.instructions = "Fit 2.2k.")
+    edit_mod(lab.hugo, 1, (edit m1) => m1.apply.instructions = "Fit 2.2k.")
     wait(3s)
     tab.set_network(:offline)
     next = each("Fit 1k.", "Fit Pull-ups.")
-    edit_mod(hugo, 1, (edit m1) => m1.apply.instructions = next)
+    edit_mod(lab.hugo, 1, (edit m1) => m1.apply.instructions = next)
     tab.click(confirm_m1)
     tab.set_network(:ok)
     wait(10s)
@@ -201,12 +198,12 @@ test "new minutes and a new purpose aren't a new wording" {
   play(() => {
     lab = small_lab()
     tab = tick_both_steps(lab)
-    edit_mod(hardware_engineer("Hugo"), 1, (edit m1) => (m1.apply.minutes, m1.reason) = (12, "I2C"))
+    edit_mod(lab.hugo, 1, (edit m1) => (m1.apply.minutes, m1.reason) = (12, "I2C"))
     wait(3s)
     expect tab.texts(css("h2")) == ["2 steps, 37 min"]
     tab.click("Save to the log")
-    expect mods_on(lab.hana, lab.evt_1) == [1]
-    for address in ["/", "/mods/1", "/boards/{lab.evt_1}"] {
+    expect mods_on(lab.hana, lab.evt(1)) == [1]
+    for address in ["/", "/mods/1", "/boards/{lab.evt(1)}"] {
       tab.visit(address)
       expect tab.count(css(".wording, .badge.warning")) == 0
     }
@@ -215,19 +212,19 @@ test "new minutes and a new purpose aren't a new wording" {
 
 test "work that's sent during a rewording is refused, or else logged under the old wording" {
   play(() => {
-    (lab, hugo) = (small_lab(), hardware_engineer("Hugo"))
+    lab = small_lab()
     change = Edit.of(mod_details("Pull-ups", 10, 4), mod_details("Pull-downs"))
-    recording = Server.boards.record_work(lab.evt_1, seen_at(2), work(apply: [1]), "")
+    recording = Server.boards.record_work(lab.evt(1), seen_at(2), work(apply: [1]), "")
     replies = simulate(only: [], () => tasks.map_index(2, i => {
       if i == 0 {
         lab.hana.post_call(recording)
       } else {
-        hugo.post_call(Server.mods.update(1, change))
+        lab.hugo.post_call(Server.mods.update(1, change))
       }
     }))
 
     expect replies[1].status() == 200
-    latest = lab.finn.open_tab("/boards/{lab.evt_1}").texts(css(".event"))[0]
+    latest = lab.finn.open_tab("/boards/{lab.evt(1)}").texts(css(".event"))[0]
     if replies[0].status() == 200 {
       expect latest == "Applied M1 Pull-ups Reworded since"
     } else {
