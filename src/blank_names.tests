@@ -3,6 +3,7 @@ import test_tabs { css }
 import server/scenarios
 import ./account { signed_in }
 import ./boards
+import ./forms { Form }
 import ./lab {
   add_board, board_details, hardware_engineer, register_build, related_lab, seen_at, stocked_lab,
 }
@@ -36,18 +37,18 @@ test "a blank braille pattern or a control character doesn't free a name or a ve
   })
 }
 
-// Each row is a field that takes a name, a version or a title.
-table Place    | address: Str         | field: Str   | button: Str {
-  new_board    | "/boards/new"        | "Name"       | "Add"
-  board        | "/boards/BOARD/edit" | "Name"       | "Save"
-  new_mod      | "/mods/new"          | "Title"      | "Define"
-  mod          | "/mods/1/edit"       | "Title"      | "Save"
-  new_firmware | "/builds/new"        | "Firmware"   | "Register"
-  new_version  | "/builds/new"        | "Version"    | "Register"
-  firmware     | "/builds/BUILD/edit" | "Firmware"   | "Save"
-  version      | "/builds/BUILD/edit" | "Version"    | "Save"
-  invitation   | "/people"            | "Their name" | "Invite"
-  person       | "/people"            | "Their name" | "Save"
+// Each row is a field that takes a name, a version or a title. The last two are under People.
+table Place    | form: Form? | field: Str {
+  new_board    | :new_board  | "Name"
+  board        | :edit_board | "Name"
+  new_mod      | :new_mod    | "Title"
+  mod          | :edit_mod   | "Title"
+  new_firmware | :new_build  | "Firmware"
+  new_version  | :new_build  | "Version"
+  firmware     | :edit_build | "Firmware"
+  version      | :edit_build | "Version"
+  invitation   | none        | "Their name"
+  person       | none        | "Their name"
 }
 
 test "every form refuses an invisible name at its field, just as it does a blank one" {
@@ -55,13 +56,14 @@ test "every form refuses an invisible name at its field, just as it does a blank
   place = each(Place.all)
   play(() => {
     lab = stocked_lab()
-    user = match place {
-      :new_board | :board | :new_mod | :mod => lab.hana
-      :invitation | :person => signed_in("admin")
-      else => lab.finn
+    (tab, button) = match place.form {
+      some(form) => (form.open(lab), form.button)
+      none => (
+        signed_in("admin").open_tab("/people"),
+        if place is :invitation { "Invite" } else { "Save" },
+      )
     }
 
-    tab = user.open_tab(place.address.replace("BOARD", lab.evt(1)).replace("BUILD", lab.hub("2.0")))
     match place {
       :new_mod => for verb in ["apply", "undo"] {
         for field in ["How to {verb} it", "Minutes to {verb}"] { tab.type(field, "5") }
@@ -77,7 +79,7 @@ test "every form refuses an invisible name at its field, just as it does a blank
 
     refusals = [" ", "\u{200b}", "\u{a0}\u{2060}", "\u{3164}"].map(name => {
       tab.type(place.field, name)
-      tab.click(place.button)
+      tab.click(button)
       tab.texts(css("div:has(> .field-error)"))
     })
 

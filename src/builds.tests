@@ -1,6 +1,7 @@
 import test_tabs { BrowserTab, css }
 import server/scenarios { wait }
 import ./account { signed_in }
+import ./forms { insist_on_saving }
 import ./lab { build_details, define_mods, firmware_engineer, hardware_engineer, register_build }
 import ./main { play }
 import ./people { invited }
@@ -200,7 +201,7 @@ test "when two people edit a build, each need ends as the last who chose it left
     second.click("M{fays_index + 1} {stances[fays]}")
     first.click("Save")
     wait(delay)
-    insist_on_saving(second)
+    insist_on_saving(second, keeps_mine: true)
 
     var after = [finns, before[1], 2]
     after[fays_index] = fays
@@ -213,15 +214,6 @@ test "when two people edit a build, each need ends as the last who chose it left
 
 fn with_stance(chosen: [Int], stance: Str) -> List<Int> {
   [1, 2, 3].filter(number => stances[chosen[number - 1]] == stance)
-}
-
-// The first press is stopped if someone else has saved an edit.
-fn insist_on_saving(tab: BrowserTab) {
-  tab.click("Save")
-  if not tab.is_visible("Save") { return }
-  if tab.is_visible("Keep mine") { tab.click("Keep mine") }
-  wait(1s)
-  tab.click("Save")
 }
 
 const new_stances: List<Text> = ["is now required", "can now be either way", "is now forbidden"]

@@ -89,6 +89,11 @@ pub fn mods_on(viewer: TestClient, id: Str) -> List<Int> {
   viewer.send(Server.boards.one(id)).mods.map(mod => mod.number)
 }
 
+// Adds the number or takes it out, for a model that keeps its modifications in order.
+pub fn toggled(listed: [Int], number: Int) -> List<Int> {
+  if listed.has(number) { listed.filter(it => it != number) } else { (listed + [number]).sorted() }
+}
+
 pub fn build_details(version: Name, required: [Int] = [], forbidden: [Int] = []) -> BuildForm {
   needs = Needs { required: Set.of(required), forbidden: Set.of(forbidden) }
   build_form.of(BuildDetails { name: "hub", version, notes: "", needs })

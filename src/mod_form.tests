@@ -1,6 +1,7 @@
 // Setting relations on a modification's form, and reading them on its screen.
 import test_tabs { BrowserTab, css }
 import server/scenarios { kill, start, wait }
+import ./forms { insist_on_saving }
 import ./lab { add_board, edit_mod, relate, related_lab, set_permanent }
 import ./main { play }
 import ./mods
@@ -19,14 +20,6 @@ fn unpick(tab: BrowserTab, mod: Str) { tab.click(css(".chip-remove[aria-label*='
 fn relations_on(tab: BrowserTab, number: Int) -> List<Text> {
   tab.visit("/mods/{number}")
   ["#built-on a", "#clashes a", "#base-of a"].map(links => tab.texts(css(links)).join(", "))
-}
-
-// The first press is stopped if someone else has saved an edit.
-fn save_twice(tab: BrowserTab) {
-  tab.click("Save")
-  wait(1s)
-  if tab.is_visible("Save") { tab.click("Save") }
-  expect not tab.is_visible("Save")
 }
 
 test "a modification is defined with relations, which both sides show after a restart" {
@@ -177,7 +170,7 @@ test "a clash that's added from the other side survives an open form, and can be
     his.click("Save")
     wait(delay)
     if is_reloaded { hers.reload() }
-    save_twice(hers)
+    insist_on_saving(hers)
     expect hers.has_text(css("main"), "21 min")
     expect relations_on(hers, 5)[1] == "M7 Trim caps" and relations_on(hers, 7)[1] == "M5 Header"
 
@@ -206,7 +199,7 @@ test "two people's edits to one modification's clashes are both kept" {
 
     tabs[0].click("Save")
     if is_reloaded { tabs[1].reload() }
-    save_twice(tabs[1])
+    insist_on_saving(tabs[1])
     expect relations_on(tabs[1], 4)[1]
       == titles.filter(title => changed.has(title) != (title == "M2 Crystal")).join(", ")
   })

@@ -3,6 +3,7 @@
 import test_tabs { BrowserTab, css }
 import server/scenarios { TestClient, wait }
 import ./boards
+import ./forms { Form, with_ids }
 import ./lab { edit_mod, mods_on, record, related_lab, work }
 import ./main { play }
 
@@ -69,30 +70,25 @@ test "a tick from before wordings were kept comes back with its revision, and th
 // Each was begun at EVT-1's second entry and M1's second wording. The checklists have a tick for
 // M1.
 test "each form's draft comes back with its typing, its ticks and what had been read" {
-  (draft, pattern, field, button) = each(
-    (edit_draft, "/boards/BOARD/edit", "Location", "Save"),
-    (retire_draft, "/boards/BOARD/service", "Why", "Retire EVT-1"),
-    (work_draft, "/boards/BOARD/work", "Note", "Save to the log"),
-    (sheet_draft, "/builds/BUILD/on/BOARD", "Note", "Save to the log"),
-    (batch_draft, "/mods/1/apply", "Note", "Save"),
+  (form, draft) = each(
+    (Form.edit_board, edit_draft),
+    (Form.retire, retire_draft),
+    (Form.work, work_draft),
+    (Form.sheet, sheet_draft),
+    (Form.batch, batch_draft),
   )
   play(() => {
     lab = related_lab()
     edit_mod(lab.hugo, 1, (edit m1) => m1.title = "I2C pull-ups")
     record(lab.hugo, lab.evt(1), work(undo: [7]))
-    tab = open_with_draft(
-      lab.hana,
-      pattern.replace("BOARD", lab.evt(1)).replace("BUILD", lab.hub("2.0")),
-      draft.replace("BOARD", lab.evt(1)).replace("BUILD", lab.hub("2.0")),
-    )
-
-    expect tab.value(field) == "Half done"
+    tab = open_with_draft(lab.hana, with_ids(form.address, lab), with_ids(draft, lab))
+    expect tab.value(form.field) == "Half done"
     expect tab.texts(css(".changed .event")) == ["Undid M7 Trim caps"]
-    tab.click(button)
+    tab.click(form.button)
     expect revision_of(lab.finn, lab.evt(1)) == 3
 
-    for press in [css("button", text: "I've read this"), button] { tab.click(press) }
+    for press in [css("button", text: "I've read this"), form.button] { tab.click(press) }
     expect revision_of(lab.finn, lab.evt(1)) == 4
-    expect mods_on(lab.finn, lab.evt(1)).has(1) == (field == "Note")
+    expect mods_on(lab.finn, lab.evt(1)).has(1) == (form is :work | :sheet | :batch)
   })
 }

@@ -10,7 +10,7 @@ import ./boards
 import ./builds
 import ./lab {
   add_board, board_details, build_details, firmware_engineer, hardware_engineer, mod_details,
-  record, register_build, relate, seen_at, set_permanent, ticks_on, work,
+  record, register_build, relate, seen_at, set_permanent, ticks_on, toggled, work,
 }
 import ./main { play }
 import ./mods
@@ -33,10 +33,6 @@ data Model {
   permanent: List<Int> = [],
   required: List<Int> = [],
   forbidden: List<Int> = [],
-}
-
-fn toggled(listed: [Int], number: Int) -> List<Int> {
-  numbers.filter(it => listed.has(it) != (it == number))
 }
 
 fn toggle_pair(edit pairs: List<(Int, Int)>, pair: (Int, Int)) {

@@ -7,7 +7,7 @@ import ./boards
 import ./builds
 import ./lab {
   Lab, add_board, build_details, define_mods, edit_mod, empty_lab, mods_on, record, register_build,
-  seen_at, work,
+  seen_at, toggled, work,
 }
 import ./main { play }
 
@@ -44,10 +44,6 @@ data Paper {
   reworded: List<Int> = [],
   has_begun: Bool = false,
   has_news: Bool = false,
-}
-
-fn toggled(listed: [Int], number: Int) -> List<Int> {
-  numbers.filter(it => listed.has(it) != (it == number))
 }
 
 fn Paper.forbidden(self) -> List<Int> { numbers.filter(it => not @required.has(it)) }

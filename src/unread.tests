@@ -1,22 +1,18 @@
 // Nothing that was begun before someone else's change to a board is saved until that change has
-// been read. List each new form that alters a board here.
+// been read.
 import test_tabs { BrowserTab, css }
 import server/scenarios { TestClient, wait }
 import ./boards
+import ./forms { Form, with_ids }
 import ./lab { Lab, edit_mod, record, related_lab, seen_at, stocked_lab, work }
 import ./main { play }
 import ./records { BoardDetails, Detail }
 
 with scenarios, test_tabs
 
-table Form   | address: Str             | field: Str | button: Str {
-  edit_board | "/boards/BOARD/edit"     | "Location" | "Save"
-  retire     | "/boards/BOARD/service"  | "Why"      | "Retire EVT-1"
-  bring_back | "/boards/BOARD/service"  | "Why"      | "Return EVT-1 to service"
-  work       | "/boards/BOARD/work"     | "Note"     | "Save to the log"
-  sheet      | "/builds/BUILD/on/BOARD" | "Note"     | "Save to the log"
-  batch      | "/mods/1/apply"          | "Note"     | "Save"
-}
+type BoardForm = Form where it.alters_board()
+
+const board_forms: List<Form> = Form.all.filter(it => it.alters_board())
 
 // The ways to leave a screen and come to it again.
 type Trip = reload | back | same_address | new_tab
@@ -28,12 +24,7 @@ fn sit_down(form: Form) -> Desk {
 
   // A draft then has a wording to keep too.
   edit_mod(lab.hana, 1, (edit m1) => m1.title = "I2C pull-ups")
-  if form is :bring_back {
-    lab.hana.send(Server.boards.set_retired(lab.evt(1), seen_at(2), true, ""))
-  }
-
-  address = form.address.replace("BOARD", lab.evt(1)).replace("BUILD", lab.hub("2.0"))
-  Desk { form, address, tab: lab.hana.open_tab(address), lab }
+  Desk { form, address: with_ids(form.address, lab), tab: form.open(lab), lab }
 }
 
 // A batch is only about the boards that are ticked.
@@ -92,7 +83,7 @@ fn Desk.saves(self) -> Bool {
 
 test "whatever a form restores is refused until the entries since it was begun have been read" {
   set_time_limit(5m)
-  (form, trip) = (each(Form.all), each(Trip.all))
+  (form, trip) = (each(board_forms), each(Trip.all))
   play(() => {
     var desk = sit_down(form)
     desk.begin("Half done")
@@ -117,7 +108,7 @@ test "whatever a form restores is refused until the entries since it was begun h
 
 test "a form with nothing to restore starts afresh" {
   set_time_limit(5m)
-  (form, trip, was_erased) = (each(Form.all), each(Trip.reload, Trip.back), each(false, true))
+  (form, trip, was_erased) = (each(board_forms), each(Trip.reload, Trip.back), each(false, true))
   play(() => {
     var desk = sit_down(form)
     if was_erased {
@@ -230,12 +221,7 @@ test "an edit that comes back without saying what had been read waits until the 
   trip = each(Trip.same_address, Trip.new_tab)
   play(() => {
     var desk = sit_down(:edit_board)
-    desk.tab.store(
-      :unsent,
-      "stet-draft/old",
-      old_draft.replace("BOARD", desk.lab.evt(1)),
-      is_heard: false,
-    )
+    desk.tab.store(:unsent, "stet-draft/old", with_ids(old_draft, desk.lab), is_heard: false)
 
     // It may still be matched when the form opens, and only then come to differ.
     if each(false, true) { desk.let_hugo_move(:shelf) }
@@ -378,7 +364,7 @@ fn run_visits(form: Form, visits: [Visit]) {
 }
 
 test "however often a form is left, what's unread since its typing began is shown, and stops it" (
-  form: Form,
+  form: BoardForm,
   visits: Visits,
 ) {
   set_time_limit(5m)

@@ -2,7 +2,7 @@
 import test_tabs { BrowserTab, css }
 import server/scenarios { wait }
 import ./history
-import ./lab { Lab, mods_on, record, relate, related_lab, register_build, work }
+import ./lab { Lab, mods_on, record, register_build, relate, related_lab, toggled, work }
 import ./main { play }
 import ./mods
 
@@ -141,10 +141,6 @@ type Event = tick(Number) | rework(Board, Number) | base(Number, Number) | clash
 type Sitting = List<Event> where it.size <= 10
 
 const numbers: List<Int> = [1, 2, 3, 4, 5, 6, 7]
-
-fn toggled(listed: [Int], number: Int) -> List<Int> {
-  numbers.filter(it => listed.has(it) != (it == number))
-}
 
 fn named_in(texts: [Text]) -> List<Int> {
   numbers.filter(number => texts.any(text => text.contains("M{number}")))
