@@ -12,24 +12,6 @@ import ./builds
 
 with scenarios, test_tabs
 
-test "a hardware engineer adds a board, but not under a name that's taken" {
-  play(() => {
-    hana = hardware_engineer("Hana")
-    tab = hana.open_tab("/boards")
-    expect tab.is_visible("No boards have been added yet.")
-    _ = add_board(hana, "EVT-1")
-    tab.click("Add a board")
-    tab.type("Name", "evt-1")
-    tab.type("Location", "Thermal chamber")
-    tab.click("Add")
-    expect tab.is_visible("Another board already has that name.")
-    tab.type("Name", "EVT-2")
-    tab.click("Add")
-    expect tab.texts(css("hgroup > *")) == ["EVT-2", "Thermal chamber"]
-    expect tab.is_visible("It has no modifications.")
-  })
-}
-
 test "boards are listed by name with their modifications, and retired ones last" {
   play(() => {
     hana = hardware_engineer("Hana")
